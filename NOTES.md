@@ -1,0 +1,39 @@
+# Notes
+
+## Open questions
+The brief leaves these open. Each is decided in the way that's least likely to hide an exposure.
+
+- **Has a keeper "received" the credential?** We say yes. A keeper counts as knowing every version that's current while they keep it, from the moment that a lead names them. Otherwise a keeper could leave and expose nothing.
+- **What if a handover was never recorded, and its recipient has left?** The keeper can still record it, as a late handover, and the credential is then exposed. An ordinary handover to someone who has left is refused, so that nobody makes a late one by accident.
+- **What if a credential is switched off instead of replaced?** Its keeper retires it. It then has no current version, so it can't be exposed. Putting it back in use brings back the same version, with everyone who knew it.
+- **What if a departure was a mistake, or the person returns?** A lead can bring them back. They then expose nothing, and have the access that they had before.
+
+## Rules that must always hold
+1. A credential is exposed exactly when someone who has left received its current version, even if they gave up access earlier.
+2. Only a credential's keeper can record a handover. A lead who isn't its keeper can't.
+3. A handover entered from an old screen is refused if the credential has since been replaced.
+4. Nobody can be untold: the record that someone received a version is never changed or removed, and nor is that person or that credential.
+5. Only its keeper can record that a credential was replaced or retired. Versions go up by one and never back.
+6. A replacement ends the exposure, since only the keeper knows the new version.
+7. The colleagues who will need the new version are exactly those who have access and haven't left, apart from the keeper, who makes it.
+8. Only a lead can list a credential, edit it, name its keeper, invite someone or record a departure.
+9. Someone who has left can't see or change anything.
+10. The app never asks for a secret, and has nowhere to keep one.
+
+### Who may see and do what
+| Who | Sees | Does |
+|-|-|-|
+| A visitor | The sign-in form | Nothing. People join only by invitation |
+| An engineer | Each credential's name, purpose, impact, keeper and version, and their own access | Requests a credential, withdraws the request, gives up access |
+| A credential's keeper, who may be an engineer or a lead | For that credential: who knows it, who needs it, whether it's exposed, and its history. Everyone's name | Records handovers and replacements, declines requests, ends someone's access, retires it |
+| A security lead | All of that for every credential, and everyone's account | Lists and edits credentials, names keepers, invites and renames people, gives roles, records departures |
+
+## Other rules
+- No two credentials have the same name, and no two people do, whatever the case of their letters.
+- A keeper can record a handover that nobody requested, or whose request was withdrawn, since what matters is who was told. A handover gives access, unless it's a late one.
+- A replacement, a retirement or a refusal of a request is also refused if it comes from an old screen.
+- A keeper can't give up access. A former keeper has access until they give it up.
+- If a keeper leaves, their credentials wait for a lead to name a new one, who has to be on the team.
+- Someone who has been invited can be given credentials before they first sign in. After that their invitation can't be withdrawn, and a lead records their departure instead.
+- A lead can't record their own departure or change their own role, so one lead is always left.
+- Text that looks like a well-known kind of secret, such as a private key or an AWS key, is refused. An ordinary password can't be recognized.
