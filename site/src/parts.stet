@@ -1,0 +1,31 @@
+// Small views that several screens share.
+import avatar { Avatar }
+import widgets/dialog
+
+// An input and its label. If what's typed is refused, Stet puts the reason after the label, inside
+// the div.
+pub view Field(label: Str, hint: Str = "", ...input) {
+  <div>
+    <label>{label} <input .../></label>
+    if not hint.is_empty() { <small class="muted">{hint}</small> }
+  </div>
+}
+
+pub view TitledDialog(title: Str, on.close, children: view()) {
+  <dialog.Dialog class="titled" aria-label={title} on.close={on.close()}>
+    <h2>{title}</h2>
+    children()
+  </dialog.Dialog>
+}
+
+pub view FormButtons(submit: Str, on.cancel) {
+  <footer>
+    <button type="button" on.click={on.cancel()}>"Cancel"</button>
+    <button class="primary">{submit}</button>
+  </footer>
+}
+
+// The initials are only decoration, since the name is always beside them.
+pub view Initials(name: Str) {
+  <span class="initials" aria-hidden="true"><Avatar name={name}/></span>
+}

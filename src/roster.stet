@@ -1,0 +1,35 @@
+// Changes to who is on the team.
+part of state
+
+fn State.find_person(self, id: Str) -> Person {
+  @people.get(id) else fail calls.not_found("There's no such person.")
+}
+
+fn State.person_named(self, name: Str) -> Text? {
+  @people.find(it => it.name, unicode.name_key(name))?.0
+}
+
+// Adds a person, or renames one.
+pub fn State.name_person(edit self, id: Str, name: Name) {
+  if @person_named(name) is some(namesake) and namesake != id {
+    fail calls.invalid(
+      "Someone already has that name. Add an initial to tell them apart.",
+      field: "name",
+    )
+  }
+
+  @people.put(id, Person { name })
+}
+
+// A lead who comes from the server's settings has only an address, until they rename themselves.
+pub fn State.add_unnamed_lead(edit self, id: Str) {
+  var name: Name = "Security lead", number = 1
+  while @person_named(name) is not none {
+    number += 1
+    name = "Security lead {number}"
+  }
+
+  @people.insert(id, Person { name })
+}
+
+pub fn State.remove_invitee(edit self, id: Str) { @people.remove(id) }
