@@ -12,5 +12,10 @@ pub fn State.viewer(self, user: User) -> Viewer {
 
 pub fn State.person(self, _viewer: Viewer, id: Str) -> Person { @find_person(id) }
 
+// Everyone sees the catalog, since that's what they request from.
+pub fn State.credential_ids(self, _viewer: Viewer) -> List<Text> { @credentials.all().keys() }
+
+pub fn State.credential(self, _viewer: Viewer, id: Str) -> Credential { @find_credential(id) }
+
 // This is all that a visitor may know.
 pub fn State.is_set_up(self) -> Bool { @people.size() > 0 }

@@ -1,6 +1,7 @@
 import server/access_test { Customer }
 import server/scenarios { anonymous }
 import server/two_worlds
+import ./credentials { listed }
 import ./main { play }
 import ./people { first_lead, invited }
 
@@ -8,7 +9,10 @@ import ./people { first_lead, invited }
 // finds each export by itself.
 test "each route keeps engineers apart" with scenarios {
   set_time_limit(5m)
-  access_test.run(play, set_up_users, [:shared("/_calls/reset/*")])
+  access_test.run(play, set_up_users, [
+    :shared("/_calls/reset/*"),
+    :shared("/_calls/credentials/list /_calls/credentials/one"),
+  ])
 }
 
 // This plays a scene twice, changing only a secret, and fails if any route then sends an outsider
@@ -30,10 +34,14 @@ test "only a lead can tell what someone's email address is" with scenarios {
 fn set_up_users(name: Str) -> Customer {
   (lead, engineer, signed_out) = (first_lead(), invited(name), invited("old-{name}").client)
   expect signed_out.post("/_calls/sign_out", "").status() == 204
+  _ = listed(lead, "Key of {name}", engineer)
   Customer {
     people: [engineer.client],
     staff: [lead.client],
-    staff_only: ["/_calls/people/*"],
+    staff_only: [
+      "/_calls/people/*",
+      "/_calls/credentials/* except /_calls/credentials/list /_calls/credentials/one",
+    ],
     refused: [(signed_out, "/_calls/account/me")],
   }
 }

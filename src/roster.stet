@@ -32,4 +32,10 @@ pub fn State.add_unnamed_lead(edit self, id: Str) {
   @people.insert(id, Person { name })
 }
 
-pub fn State.remove_invitee(edit self, id: Str) { @people.remove(id) }
+pub fn State.remove_invitee(edit self, id: Str) {
+  if @receipts.count_by(it => it.person, id) > 0 {
+    fail calls.invalid("They've already been told a credential. Record their departure instead.")
+  }
+
+  @people.remove(id)
+}

@@ -16,3 +16,38 @@ pub PersonIndexes is store.Indexes<Text, Person> {
     @name.add_unique(unicode.name_key(person.name))
   }
 }
+
+pub type Note = Text where it.char_count() <= 300, "Keep it to 300 characters."
+
+// How much harm a credential could do in the wrong hands. The worst comes first.
+pub type Impact = critical | high | normal
+
+// The secret itself is never here. `version` counts how many there have been.
+pub data Credential {
+  name: Name,
+  purpose: Note,
+  impact: Impact,
+  keeper_id: Text,
+  version: Int = 1,
+  version_since: Moment,
+}
+
+pub data CredentialIndexes { name: store.Index<Text> }
+
+pub CredentialIndexes is store.Indexes<Text, Credential> {
+  fn add_keys(edit self, _id: Text, credential: Credential) {
+    @name.add_unique(unicode.name_key(credential.name))
+  }
+}
+
+// The credential's id, the version and the person's id.
+pub type ReceiptKey = (Text, Int, Text)
+
+// That one person received one version, by a handover or by being its keeper.
+pub data Receipt { at: Moment }
+
+pub data ReceiptIndexes { person: store.Index<Text> }
+
+pub ReceiptIndexes is store.Indexes<ReceiptKey, Receipt> {
+  fn add_keys(edit self, key: ReceiptKey, _receipt: Receipt) { @person.add(key.2) }
+}

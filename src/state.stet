@@ -1,7 +1,9 @@
 // What the server saves, and the rules that every change has to follow. The tables are private to
 // this module, so the exports can only reach a row through one of its parts.
 part access
+part catalog
 part roster
+part rules
 
 import calls
 import unicode
@@ -10,10 +12,15 @@ import server/members
 import server/saved_state { Tx }
 import server/store
 import ./roles { Role }
-import ./rows { Name, Person, PersonIndexes }
+import ./rows {
+  Credential, CredentialIndexes, Impact, Name, Note, Person, PersonIndexes, Receipt, ReceiptIndexes,
+  ReceiptKey,
+}
 
 pub type State {
   // by account id
+  credentials: store.Table<Text, Credential, store.InMemory, CredentialIndexes> = store.Table(),
+  receipts: store.Table<ReceiptKey, Receipt, store.InMemory, ReceiptIndexes> = store.Table(),
   people: store.Table<Text, Person, store.InMemory, PersonIndexes> = store.Table(),
 }
 
@@ -35,15 +42,27 @@ pub State is saved_state.Stored {
   keeps_jobs = true
   staff_role = Role.lead.rank()
 
-  // This runs after every change, whatever made it. If a rule is broken, nothing is saved.
+  // These run after every change, and are proved for every mutation. rules.stet spells them out.
   fn rules(before: State, after: State, edit tx: Tx) {
-    State { people } = after
-    is_lead = tx.role >= Role.lead.rank()
-
-    kept_roster = tx.keeps_rule(
-      "only a lead can change who is on the team",
-      people.all_changes(before.people, (_, _, _) => is_lead),
+    kept_leads = tx.keeps_rule(
+      "only a lead changes the team or the catalog",
+      only_leads_organize(before, after, tx),
     )
-    proved require kept_roster
+    proved require kept_leads
+
+    kept_record = tx.keeps_rule("nobody can be untold", nothing_is_forgotten(before, after))
+    proved require kept_record
+  }
+
+  // A release also tests these on the rows that it starts with.
+  fn invariants(before: State, after: State, edit checks: saved_state.Checks) {
+    kept_keepers = checks.keeps_rule("a keeper knows what they keep", keepers_know(before, after))
+    proved require kept_keepers
+
+    kept_receipts = checks.keeps_rule(
+      "a receipt is for a real person and version",
+      receipts_are_real(before, after),
+    )
+    proved require kept_receipts
   }
 }

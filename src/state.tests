@@ -1,10 +1,25 @@
 // These tests break each rule on purpose. The mutations never do, so nothing else would notice if
 // one were weakened.
 
+// Kim keeps the VPN's password, which is at version 2.
 fn sample_state() -> State {
   var sample = State {}
   for id in ["lea", "kim", "ann", "bo"] { sample.people.insert(id, Person { name: id }) }
+  sample.credentials.insert("vpn", Credential { ..kept_by_kim("VPN"), version: 2 })
+  for version in 1..=2 { tell(edit sample, "kim", version) }
   sample
+}
+
+fn kept_by_kim(name: Name) -> Credential {
+  Credential { name, purpose: "", impact: :high, keeper_id: "kim", version_since: Moment.epoch() }
+}
+
+fn tell(edit db: State, person_id: Str, version: Int, credential_id: Str = "vpn") {
+  db.receipts.put((credential_id, version, person_id), Receipt { at: Moment.epoch() })
+}
+
+fn change_vpn(edit db: State, change: fn(edit Credential)) {
+  _ = db.credentials.update("vpn", change)
 }
 
 // Returns the name of the rule that this edit breaks, if it breaks one. Lea is the only lead.
@@ -19,7 +34,35 @@ fn broken_by(user_id: Str, make_edit: fn(edit State)) -> Text? {
 test "only a lead can change who is on the team" {
   expect broken_by("lea", db => db.people.put("cy", Person { name: "Cy" })) is none
   expect broken_by("ann", db => db.people.put(each("ann", "cy"), Person { name: "Cy" }))
-    == "only a lead can change who is on the team"
+    == "only a lead changes the team or the catalog"
+}
+
+test "only a lead can list a credential, edit it or name its keeper" {
+  rule = "only a lead changes the team or the catalog"
+  expect broken_by("lea", db => change_vpn(edit db, vpn => { vpn.name = "Wi-Fi" })) is none
+  expect broken_by("kim", db => change_vpn(edit db, vpn => { vpn.name = "Wi-Fi" })) == rule
+  expect broken_by("kim", db => change_vpn(edit db, vpn => { vpn.impact = :normal })) == rule
+  expect broken_by("kim", db => change_vpn(edit db, vpn => { vpn.keeper_id = "ann" })) == rule
+  expect broken_by("kim", db => db.credentials.insert("wifi", kept_by_kim("Wi-Fi"))) == rule
+}
+
+test "nobody can be untold" {
+  (rule, later) = ("nobody can be untold", Receipt { at: Moment.epoch() + 1h })
+  expect broken_by(each("lea", "kim"), db => db.receipts.remove(("vpn", 1, "kim"))) == rule
+  expect broken_by("kim", db => db.receipts.put(("vpn", 2, "kim"), later)) == rule
+  expect broken_by("lea", db => db.credentials.remove("vpn")) == rule
+  expect broken_by("lea", db => db.people.remove("kim")) == rule
+  expect broken_by("lea", db => db.people.remove("bo")) is none
+}
+
+test "a keeper knows what they keep" {
+  expect broken_by("lea", db => change_vpn(edit db, vpn => { vpn.keeper_id = "ann" }))
+    == "a keeper knows what they keep"
+}
+
+test "a receipt is for a real person" {
+  expect broken_by("kim", db => tell(edit db, "nobody", 2))
+    == "a receipt is for a real person and version"
 }
 
 test "each lead who comes from the settings gets a name of their own" {

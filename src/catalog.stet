@@ -1,0 +1,44 @@
+// The changes that leads make to credentials.
+part of state
+
+fn State.find_credential(self, id: Str) -> Credential {
+  @credentials.get(id) else fail calls.not_found("There's no such credential.")
+}
+
+fn State.check_name_is_free(self, id: Str, name: Str) {
+  if @credentials.find(it => it.name, unicode.name_key(name)) is some((other_id, _))
+      and other_id != id {
+    fail calls.invalid("Another credential already has that name.", field: "name")
+  }
+}
+
+pub fn State.list_credential(edit self, edit tx: Tx, credential: Credential) -> Text {
+  id = tx.new_id()
+  @check_name_is_free(id, credential.name)
+  @entrust(tx, id, credential)
+  id
+}
+
+pub fn State.describe_credential(edit self, id: Str, name: Name, purpose: Note, impact: Impact) {
+  credential = @find_credential(id)
+  @check_name_is_free(id, name)
+  @credentials.put(id, Credential { ..credential, name, purpose, impact })
+}
+
+pub fn State.name_keeper(edit self, edit tx: Tx, id: Str, keeper_id: Str) {
+  credential = @find_credential(id)
+  if keeper_id == credential.keeper_id { return }
+  @entrust(tx, id, Credential { ..credential, keeper_id })
+}
+
+// Saves a credential whose keeper or version is new, and counts the keeper as knowing that version.
+fn State.entrust(edit self, tx: Tx, id: Str, credential: Credential) {
+  _ = @find_person(credential.keeper_id)
+  @credentials.put(id, credential)
+  @add_receipt(tx, (id, credential.version, credential.keeper_id))
+}
+
+// Someone who is told a version twice keeps the date when they first knew it.
+fn State.add_receipt(edit self, tx: Tx, key: ReceiptKey) {
+  if not @receipts.has(key) { @receipts.insert(key, Receipt { at: tx.now }) }
+}

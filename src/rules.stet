@@ -1,0 +1,38 @@
+// What each rule in state.stet means. Each compares the rows before a change with those after it.
+part of state
+
+fn only_leads_organize(before: State, after: State, tx: Tx) -> Bool {
+  is_lead = tx.role >= Role.lead.rank()
+  after.people.all_changes(before.people, (_, _, _) => is_lead)
+    and after.credentials.all_new_values(
+      before.credentials,
+      it => (it.name, it.purpose, it.impact, it.keeper_id),
+      _ => is_lead,
+    )
+}
+
+fn nothing_is_forgotten(before: State, after: State) -> Bool {
+  after.receipts.all_old_rows(before.receipts, _ => false)
+    and after.credentials.all_changes(
+      before.credentials,
+      (_, _, credential) => credential is not none,
+    )
+    and after.people.all_changes(before.people, (id, _, person) => {
+      person is not none or after.receipts.count_by(it => it.person, id) == 0
+    })
+}
+
+fn keepers_know(before: State, after: State) -> Bool {
+  after.credentials.all_changes(before.credentials, (id, _, changed) => {
+    credential = changed else return true
+    after.receipts.has((id, credential.version, credential.keeper_id))
+  })
+}
+
+fn receipts_are_real(before: State, after: State) -> Bool {
+  after.receipts.all_changes(before.receipts, ((id, version, person_id), _, _) => {
+    after.people.has(person_id)
+      and after.credentials.get(id) is some(credential)
+      and version <= credential.version
+  })
+}
