@@ -21,7 +21,7 @@ pub fn add_first_lead() {
     "ADMIN_PASSWORD",
     database,
     Role.lead.rank(),
-    (draft, lead) => { draft.state.add_unnamed_lead(lead.id) },
+    (draft, lead) => { draft.state.add_unnamed_lead(draft.tx, lead.id) },
   )
 }
 

@@ -22,7 +22,9 @@ pub fn State.name_person(edit self, id: Str, name: Name) {
 }
 
 // A lead who comes from the server's settings has only an address, until they rename themselves.
-pub fn State.add_unnamed_lead(edit self, id: Str) {
+pub fn State.add_unnamed_lead(edit self, tx: Tx, id: Str) {
+  require tx.role >= Role.lead.rank()
+
   var name: Name = "Security lead", number = 1
   while @person_named(name) is not none {
     number += 1

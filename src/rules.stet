@@ -23,8 +23,12 @@ fn nothing_is_forgotten(before: State, after: State) -> Bool {
 }
 
 fn keepers_know(before: State, after: State) -> Bool {
-  after.credentials.all_changes(before.credentials, (id, _, changed) => {
+  after.credentials.all_changes(before.credentials, (id, earlier, changed) => {
     credential = changed else return true
+    if earlier?.version == credential.version and earlier?.keeper_id == credential.keeper_id {
+      return true
+    }
+
     after.receipts.has((id, credential.version, credential.keeper_id))
   })
 }

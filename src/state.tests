@@ -67,6 +67,7 @@ test "a receipt is for a real person" {
 
 test "each lead who comes from the settings gets a name of their own" {
   var db = State {}
-  for id in ["1", "2"] { db.add_unnamed_lead(id) }
+  tx = saved_state.fake_tx("lea", Moment.epoch(), Role.lead.rank())
+  for id in ["1", "2"] { db.add_unnamed_lead(tx, id) }
   expect db.people.all().values().map(it => it.name) == ["Security lead", "Security lead 2"]
 }
