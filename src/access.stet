@@ -19,3 +19,33 @@ pub fn State.credential(self, _viewer: Viewer, id: Str) -> Credential { @find_cr
 
 // This is all that a visitor may know.
 pub fn State.is_set_up(self) -> Bool { @people.size() > 0 }
+
+// ## Who knows what
+// That tells an attacker whom to go after, so it's only for a credential's keeper and the leads.
+
+// The right to see one credential's ledger. Each function that gives out part of one asks for this.
+pub check Oversight { pub readonly id: Text, pub readonly is_keeper: Bool }
+
+pub fn State.oversight(self, viewer: Viewer, id: Str) -> Oversight? {
+  claim (result is not none)
+    == (@credentials.row(id) is some(credential)
+      and (viewer.is_lead or credential.keeper_id == viewer.id))
+
+  is_keeper = (try @credentials.get(id)).keeper_id == viewer.id
+  if is_keeper or viewer.is_lead { Oversight { id, is_keeper } } else { none }
+}
+
+pub fn State.knowers(self, overseen: Oversight) -> List<Text> { @who_knows(overseen.id) }
+
+pub fn State.told_at(self, overseen: Oversight, person_id: Str) -> Moment? {
+  @known_since(overseen.id, person_id)
+}
+
+// ## What only a keeper may do
+
+fn State.kept_credential(self, tx: Tx, id: Str) -> Credential {
+  credential = @find_credential(id)
+  if credential.keeper_id != tx.user_id { fail calls.forbidden("Only its keeper can do that.") }
+
+  credential
+}

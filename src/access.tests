@@ -2,6 +2,7 @@ import server/access_test { Customer }
 import server/scenarios { anonymous }
 import server/two_worlds
 import ./credentials { listed }
+import ./keeper { tell }
 import ./main { play }
 import ./people { first_lead, invited }
 
@@ -12,6 +13,8 @@ test "each route keeps engineers apart" with scenarios {
   access_test.run(play, set_up_users, [
     :shared("/_calls/reset/*"),
     :shared("/_calls/credentials/list /_calls/credentials/one"),
+    // A keeper may hand their own credential to any colleague.
+    :shared_input("/_calls/keeper/hand_over", "people"),
   ])
 }
 
@@ -34,7 +37,7 @@ test "only a lead can tell what someone's email address is" with scenarios {
 fn set_up_users(name: Str) -> Customer {
   (lead, engineer, signed_out) = (first_lead(), invited(name), invited("old-{name}").client)
   expect signed_out.post("/_calls/sign_out", "").status() == 204
-  _ = listed(lead, "Key of {name}", engineer)
+  tell(engineer, listed(lead, "Key of {name}", engineer), [lead])
   Customer {
     people: [engineer.client],
     staff: [lead.client],

@@ -15,7 +15,8 @@ fn State.check_name_is_free(self, id: Str, name: Str) {
 pub fn State.list_credential(edit self, edit tx: Tx, credential: Credential) -> Text {
   id = tx.new_id()
   @check_name_is_free(id, credential.name)
-  @entrust(tx, id, credential)
+  @credentials.insert(id, credential)
+  @entrust_keeper(tx, id)
   id
 }
 
@@ -28,13 +29,14 @@ pub fn State.describe_credential(edit self, id: Str, name: Name, purpose: Note, 
 pub fn State.name_keeper(edit self, edit tx: Tx, id: Str, keeper_id: Str) {
   credential = @find_credential(id)
   if keeper_id == credential.keeper_id { return }
-  @entrust(tx, id, Credential { ..credential, keeper_id })
+  @credentials.put(id, Credential { ..credential, keeper_id })
+  @entrust_keeper(tx, id)
 }
 
-// Saves a credential whose keeper or version is new, and counts the keeper as knowing that version.
-fn State.entrust(edit self, tx: Tx, id: Str, credential: Credential) {
+// A keeper counts as knowing the current version, so this follows any change to either.
+fn State.entrust_keeper(edit self, tx: Tx, id: Str) {
+  credential = @find_credential(id)
   _ = @find_person(credential.keeper_id)
-  @credentials.put(id, credential)
   @add_receipt(tx, (id, credential.version, credential.keeper_id))
 }
 

@@ -30,6 +30,12 @@ pub data Credential {
   keeper_id: Text,
   version: Int = 1,
   version_since: Moment,
+  is_retired: Bool = false,
+}
+
+// A retired credential has been switched off, so no version of it opens anything.
+pub fn Credential.current_version(self) -> Int? {
+  if @is_retired { none } else { @version }
 }
 
 pub data CredentialIndexes { name: store.Index<Text> }

@@ -22,6 +22,32 @@ fn nothing_is_forgotten(before: State, after: State) -> Bool {
     })
 }
 
+// The one receipt that someone else can cause is a new keeper's own.
+fn only_keepers_hand_over(before: State, after: State, tx: Tx) -> Bool {
+  after.receipts.all_changes(before.receipts, ((id, _, person_id), _, _) => {
+    keeper_id = before.credentials.get(id)?.keeper_id
+    keeper_id == tx.user_id
+      or (keeper_id != person_id and after.credentials.get(id)?.keeper_id == person_id)
+  })
+}
+
+fn only_current_versions_are_handed_over(before: State, after: State) -> Bool {
+  after.receipts.all_changes(before.receipts, ((id, version, _), _, _) => {
+    after.credentials.get(id)?.version == version
+  })
+}
+
+fn only_keepers_replace(before: State, after: State, tx: Tx) -> Bool {
+  after.credentials.all_changes(before.credentials, (_, old_row, new_row) => {
+    (some(earlier), some(changed)) = (old_row, new_row) else return true
+    if earlier.keeper_id == tx.user_id {
+      changed.version == earlier.version or i128(changed.version) == i128(earlier.version) + 1
+    } else {
+      changed.version == earlier.version and changed.is_retired == earlier.is_retired
+    }
+  })
+}
+
 fn keepers_know(before: State, after: State) -> Bool {
   after.credentials.all_changes(before.credentials, (id, earlier, changed) => {
     credential = changed else return true

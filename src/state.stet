@@ -2,6 +2,8 @@
 // this module, so the exports can only reach a row through one of its parts.
 part access
 part catalog
+part exposure
+part keeping
 part roster
 part rules
 
@@ -52,6 +54,22 @@ pub State is saved_state.Stored {
 
     kept_record = tx.keeps_rule("nobody can be untold", nothing_is_forgotten(before, after))
     proved require kept_record
+
+    kept_handovers =
+      tx.keeps_rule("only its keeper records a handover", only_keepers_hand_over(before, after, tx))
+    proved require kept_handovers
+
+    kept_current = tx.keeps_rule(
+      "only the current version is handed over",
+      only_current_versions_are_handed_over(before, after),
+    )
+    proved require kept_current
+
+    kept_versions = tx.keeps_rule(
+      "only its keeper moves a credential on, one version at a time",
+      only_keepers_replace(before, after, tx),
+    )
+    proved require kept_versions
   }
 
   // A release also tests these on the rows that it starts with.

@@ -55,6 +55,30 @@ test "nobody can be untold" {
   expect broken_by("lea", db => db.people.remove("bo")) is none
 }
 
+test "only its keeper records a handover" {
+  expect broken_by("kim", db => tell(edit db, "ann", 2)) is none
+  expect broken_by(each("lea", "ann", ""), db => tell(edit db, "ann", 2))
+    == "only its keeper records a handover"
+}
+
+test "only the current version is handed over" {
+  expect broken_by("kim", db => tell(edit db, "ann", each(1, 3)))
+    == "only the current version is handed over"
+}
+
+fn move_to_version(edit db: State, version: Int) {
+  change_vpn(edit db, vpn => { vpn.version = version })
+  if version > 2 { tell(edit db, "kim", version) }
+}
+
+test "only its keeper moves a credential on, one version at a time" {
+  rule = "only its keeper moves a credential on, one version at a time"
+  expect broken_by("kim", db => move_to_version(edit db, 3)) is none
+  expect broken_by("kim", db => move_to_version(edit db, each(1, 4))) == rule
+  expect broken_by("lea", db => change_vpn(edit db, vpn => { vpn.version = 3 })) == rule
+  expect broken_by("lea", db => change_vpn(edit db, vpn => { vpn.is_retired = true })) == rule
+}
+
 test "a keeper knows what they keep" {
   expect broken_by("lea", db => change_vpn(edit db, vpn => { vpn.keeper_id = "ann" }))
     == "a keeper knows what they keep"

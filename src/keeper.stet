@@ -1,0 +1,20 @@
+// What a keeper does. `version` is always the one that their screen showed.
+import calls
+import server/backend { Tx }
+import ./state { State }
+
+// Records all of these handovers, or none of them.
+export mutation hand_over(edit db: State, edit tx: Tx, id: Text, version: Int, people: List<Text>) {
+  if people.is_empty() { fail calls.invalid("Choose who you gave it to.") }
+  db.hand_over(edit tx, id, version, people)
+}
+
+export mutation record_replacement(edit db: State, edit tx: Tx, id: Text, version: Int) {
+  db.replace(edit tx, id, version)
+}
+
+export mutation retire(edit db: State, edit tx: Tx, id: Text, version: Int) {
+  db.retire(edit tx, id, version)
+}
+
+export mutation restore(edit db: State, edit tx: Tx, id: Text) { db.restore(edit tx, id) }

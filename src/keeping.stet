@@ -1,0 +1,63 @@
+// What a keeper records. Each of these takes the version that was on the keeper's screen.
+part of state
+
+// Whether this caller keeps the credential, and `version` is its current one.
+spec fn State.keeps_version(self, user_id: Str, id: Str, version: Int) -> Bool {
+  @credentials.row(id) is some(credential)
+    and credential.keeper_id == user_id
+    and credential.version == version
+    and not credential.is_retired
+}
+
+fn State.kept_at_version(self, tx: Tx, id: Str, version: Int) -> Credential {
+  credential = @kept_credential(tx, id)
+  if credential.is_retired { fail calls.invalid("{credential.name} has been retired.") }
+  if credential.version != version {
+    fail calls.invalid(
+      "Nothing was recorded. Your screen showed version {version}, but {credential.name} has since been replaced, and is at version {credential.version}."
+    )
+  }
+
+  credential
+}
+
+fn State.check_handover(self, tx: Tx, id: Str, version: Int, people: [Text]) {
+  // The rules would all hold if every handover were refused, so this says exactly when one isn't.
+  claim succeeds
+    == (@keeps_version(tx.user_id, id, version)
+      and every person_id in people { @people.has(person_id) })
+
+  _ = @kept_at_version(tx, id, version)
+  for person_id in people { _ = @find_person(person_id) }
+}
+
+pub fn State.hand_over(edit self, edit tx: Tx, id: Str, version: Int, people: [Text]) {
+  @check_handover(tx, id, version, people)
+  spec earlier = @receipts
+  for person_id in people {
+    invariant every key: ReceiptKey {
+      identical(@receipts.row(key), earlier.row(key))
+        or (earlier.row(key) is none and key.0 == id and key.1 == version and @people.has(key.2))
+    }
+
+    @add_receipt(tx, (id, version, person_id))
+  }
+}
+
+pub fn State.replace(edit self, edit tx: Tx, id: Str, version: Int) {
+  credential = @kept_at_version(tx, id, version)
+  @credentials.put(id, Credential { ..credential, version: version + 1, version_since: tx.now })
+  @entrust_keeper(tx, id)
+}
+
+pub fn State.retire(edit self, edit tx: Tx, id: Str, version: Int) {
+  credential = @kept_at_version(tx, id, version)
+  @credentials.put(id, Credential { ..credential, is_retired: true })
+}
+
+// The version that was retired is current again, so this can't be used to clear an exposure.
+pub fn State.restore(edit self, edit tx: Tx, id: Str) {
+  credential = @kept_credential(tx, id)
+  if not credential.is_retired { return }
+  @credentials.put(id, Credential { ..credential, is_retired: false })
+}
