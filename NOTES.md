@@ -24,8 +24,8 @@ The brief leaves these open. Each is decided in the way that's least likely to h
 | Who | Sees | Does |
 |-|-|-|
 | A visitor | The sign-in form | Nothing. People join only by invitation |
-| An engineer | Each credential's name, purpose, impact, keeper and version, and their own access | Requests a credential, withdraws the request, gives up access |
-| A credential's keeper, who may be an engineer or a lead | For that credential: who knows it, who needs it, whether it's exposed, and its history. Everyone's name | Records handovers and replacements, declines requests, ends someone's access, retires it |
+| An engineer | Each credential's name, purpose, impact, keeper and version, their own access, everyone's name, and who has left | Requests a credential, withdraws the request, gives up access |
+| A credential's keeper, who may be an engineer or a lead | For that credential: who knows it, who needs it, whether it's exposed, and its history | Records handovers and replacements, declines requests, ends someone's access, retires it |
 | A security lead | All of that for every credential, and everyone's account | Lists and edits credentials, names keepers, invites and renames people, gives roles, records departures |
 
 ## Other rules

@@ -6,9 +6,14 @@ part of state
 pub check Viewer { pub readonly id: Text, pub readonly is_lead: Bool }
 
 pub fn State.viewer(self, user: User) -> Viewer {
-  if not @people.has(user.id) { fail calls.forbidden("You aren't on this team.") }
+  if not @people.has(user.id) or @has_left(user.id) {
+    fail calls.forbidden("You aren't on this team.")
+  }
+
   Viewer { id: user.id, is_lead: user.role >= Role.lead.rank() }
 }
+
+pub fn State.person_ids(self, _viewer: Viewer) -> List<Text> { @people.all().keys() }
 
 pub fn State.person(self, _viewer: Viewer, id: Str) -> Person { @find_person(id) }
 
@@ -36,6 +41,8 @@ pub fn State.oversight(self, viewer: Viewer, id: Str) -> Oversight? {
 }
 
 pub fn State.knowers(self, overseen: Oversight) -> List<Text> { @who_knows(overseen.id) }
+
+pub fn State.exposed_to(self, overseen: Oversight) -> List<Text> { @leavers_who_know(overseen.id) }
 
 pub fn State.told_at(self, overseen: Oversight, person_id: Str) -> Moment? {
   @known_since(overseen.id, person_id)

@@ -5,6 +5,7 @@ import ./credentials { listed }
 import ./keeper { tell }
 import ./main { play }
 import ./people { first_lead, invited }
+import ./departures
 
 // This fails if an engineer can see or change what's another's, or use what's only for leads. It
 // finds each export by itself.
@@ -12,6 +13,7 @@ test "each route keeps engineers apart" with scenarios {
   set_time_limit(5m)
   access_test.run(play, set_up_users, [
     :shared("/_calls/reset/*"),
+    :shared("/_calls/colleagues/everyone"),
     :shared("/_calls/credentials/list /_calls/credentials/one"),
     // A keeper may hand their own credential to any colleague.
     :shared_input("/_calls/keeper/hand_over", "people"),
@@ -38,13 +40,15 @@ fn set_up_users(name: Str) -> Customer {
   (lead, engineer, signed_out) = (first_lead(), invited(name), invited("old-{name}").client)
   expect signed_out.post("/_calls/sign_out", "").status() == 204
   tell(engineer, listed(lead, "Key of {name}", engineer), [lead])
+  leaver = invited("left-{name}", :lead)
   Customer {
     people: [engineer.client],
     staff: [lead.client],
     staff_only: [
-      "/_calls/people/*",
+      "/_calls/people/* /_calls/departures/*",
       "/_calls/credentials/* except /_calls/credentials/list /_calls/credentials/one",
     ],
     refused: [(signed_out, "/_calls/account/me")],
+    leavers: [(leaver.client, lead.client.new_call(Server.departures.record(leaver.id)))],
   }
 }

@@ -36,7 +36,11 @@ pub fn State.name_keeper(edit self, edit tx: Tx, id: Str, keeper_id: Str) {
 // A keeper counts as knowing the current version, so this follows any change to either.
 fn State.entrust_keeper(edit self, tx: Tx, id: Str) {
   credential = @find_credential(id)
-  _ = @find_person(credential.keeper_id)
+  keeper = @find_person(credential.keeper_id)
+  if keeper.left_at is not none {
+    fail calls.invalid("{keeper.name} has left, so choose another keeper.")
+  }
+
   @add_receipt(tx, (id, credential.version, credential.keeper_id))
 }
 

@@ -1,4 +1,5 @@
-// Who knows each credential. It's worked out from the receipts each time, so it can't fall behind.
+// Who knows each credential, and whether it's exposed. Neither is saved. They're worked out from
+// the receipts each time, so they can't fall behind.
 part of state
 
 // Whether this person was given the version that's in use now.
@@ -13,6 +14,18 @@ fn State.who_knows(self, id: Text) -> List<Text> {
 
   version = @credentials.get(id)?.current_version() else return []
   @receipts.all().under((id, version)).keys().map(key => key.2)
+}
+
+// A credential is exposed if this isn't empty. Whether someone still has access plays no part.
+fn State.leavers_who_know(self, id: Text) -> List<Text> {
+  claim every person_id: Text {
+    result.has(person_id)
+      == (@people.row(person_id) is some(person)
+        and person.left_at is not none
+        and @received_current(person_id, id))
+  }
+
+  @who_knows(id).filter(person_id => @has_left(person_id))
 }
 
 // Returns when they were given the version that's in use now, if they were.

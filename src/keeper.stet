@@ -9,6 +9,16 @@ export mutation hand_over(edit db: State, edit tx: Tx, id: Text, version: Int, p
   db.hand_over(edit tx, id, version, people)
 }
 
+export mutation hand_over_late(
+  edit db: State,
+  edit tx: Tx,
+  id: Text,
+  version: Int,
+  person_id: Text,
+) {
+  db.hand_over_late(edit tx, id, version, person_id)
+}
+
 export mutation record_replacement(edit db: State, edit tx: Tx, id: Text, version: Int) {
   db.replace(edit tx, id, version)
 }

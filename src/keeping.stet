@@ -24,11 +24,19 @@ fn State.kept_at_version(self, tx: Tx, id: Str, version: Int) -> Credential {
 fn State.check_handover(self, tx: Tx, id: Str, version: Int, people: [Text]) {
   // The rules would all hold if every handover were refused, so this says exactly when one isn't.
   claim succeeds
-    == (@keeps_version(tx.user_id, id, version)
-      and every person_id in people { @people.has(person_id) })
+    == (@keeps_version(tx.user_id, id, version) and every person_id in people {
+      @people.row(person_id) is some(person) and person.left_at is none
+    })
 
   _ = @kept_at_version(tx, id, version)
-  for person_id in people { _ = @find_person(person_id) }
+  for person_id in people {
+    person = @find_person(person_id)
+    if person.left_at is not none {
+      fail calls.invalid(
+        "Nothing was recorded, because {person.name} has left. If you've already told them, record a late handover."
+      )
+    }
+  }
 }
 
 pub fn State.hand_over(edit self, edit tx: Tx, id: Str, version: Int, people: [Text]) {
@@ -42,6 +50,17 @@ pub fn State.hand_over(edit self, edit tx: Tx, id: Str, version: Int, people: [T
 
     @add_receipt(tx, (id, version, person_id))
   }
+}
+
+// For someone who has left. To refuse this would hide an exposure.
+pub fn State.hand_over_late(edit self, edit tx: Tx, id: Str, version: Int, person_id: Str) {
+  _ = @kept_at_version(tx, id, version)
+  person = @find_person(person_id)
+  if person.left_at is none {
+    fail calls.invalid("{person.name} is on the team, so record an ordinary handover.")
+  }
+
+  @add_receipt(tx, (id, version, person_id))
 }
 
 pub fn State.replace(edit self, edit tx: Tx, id: Str, version: Int) {

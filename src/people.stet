@@ -25,7 +25,13 @@ pub fn add_first_lead() {
   )
 }
 
-pub type Presence = on_the_team | invited
+pub type Presence = on_the_team | invited | left
+
+table presence(has_left: Bool, is_invited: Bool) -> Presence {
+  true  | _     => :left
+  false | true  => :invited
+  false | false => :on_the_team
+}
 
 pub data Account {
   key id: Text,
@@ -46,7 +52,10 @@ export query list(lead: Staff) -> List<Account> {
     name: db.person(viewer, member.id).name,
     email: member.name,
     role: roles.with_rank(member.role),
-    presence: if member.invited { :invited } else { :on_the_team },
+    presence: presence(
+      has_left: db.person(viewer, member.id).left_at is not none,
+      is_invited: member.invited,
+    ),
     is_me: member.id == viewer.id,
   })
 }

@@ -5,6 +5,8 @@ fn State.find_person(self, id: Str) -> Person {
   @people.get(id) else fail calls.not_found("There's no such person.")
 }
 
+fn State.has_left(self, id: Str) -> Bool { @people.get(id)?.left_at is not none }
+
 fn State.person_named(self, name: Str) -> Text? {
   @people.find(it => it.name, unicode.name_key(name))?.0
 }
@@ -18,7 +20,7 @@ pub fn State.name_person(edit self, id: Str, name: Name) {
     )
   }
 
-  @people.put(id, Person { name })
+  @people.put(id, Person { name, left_at: @people.get(id)?.left_at })
 }
 
 // A lead who comes from the server's settings has only an address, until they rename themselves.
@@ -40,4 +42,15 @@ pub fn State.remove_invitee(edit self, id: Str) {
   }
 
   @people.remove(id)
+}
+
+// Nothing else changes, since everything that follows from a departure is worked out from this.
+pub fn State.record_departure(edit self, tx: Tx, id: Str) {
+  person = @find_person(id)
+  if person.left_at is none { @people.put(id, Person { ..person, left_at: tx.now }) }
+}
+
+pub fn State.bring_back(edit self, id: Str) {
+  person = @find_person(id)
+  @people.put(id, Person { ..person, left_at: none })
 }

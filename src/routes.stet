@@ -3,7 +3,9 @@ import server/backend
 import server/http
 import ./account
 import ./account_mail
+import ./colleagues
 import ./credentials
+import ./departures
 import ./keeper
 import ./ledgers
 import ./people
@@ -20,7 +22,9 @@ pub fn config() -> http.Config {
 // A file's add_routes serves its queries and mutations.
 pub fn add(edit router: backend.Router) {
   account.add_routes(edit router)
+  colleagues.add_routes(edit router)
   credentials.add_routes(edit router)
+  departures.add_routes(edit router)
   keeper.add_routes(edit router)
   ledgers.add_routes(edit router)
   people.add_routes(edit router)

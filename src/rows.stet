@@ -6,7 +6,7 @@ import server/store
 pub type Name = Text
   where not it.is_blank() and it.char_count() <= 80, "Enter a name of up to 80 characters."
 
-pub data Person { name: Name }
+pub data Person { name: Name, left_at: Moment? = none }
 
 pub data PersonIndexes { name: store.Index<Text> }
 

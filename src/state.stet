@@ -70,6 +70,10 @@ pub State is saved_state.Stored {
       only_keepers_replace(before, after, tx),
     )
     proved require kept_versions
+
+    // A leaver has no session to make a change with. The prover can't know that, so this one rule
+    // is only checked as the server runs.
+    tx.guard_rule("someone who has left changes nothing", not before.has_left(tx.user_id))
   }
 
   // A release also tests these on the rows that it starts with.

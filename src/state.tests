@@ -1,10 +1,11 @@
 // These tests break each rule on purpose. The mutations never do, so nothing else would notice if
 // one were weakened.
 
-// Kim keeps the VPN's password, which is at version 2.
+// Kim keeps the VPN's password, which is at version 2. Dee has left.
 fn sample_state() -> State {
   var sample = State {}
   for id in ["lea", "kim", "ann", "bo"] { sample.people.insert(id, Person { name: id }) }
+  sample.people.insert("dee", Person { name: "dee", left_at: Moment.epoch() })
   sample.credentials.insert("vpn", Credential { ..kept_by_kim("VPN"), version: 2 })
   for version in 1..=2 { tell(edit sample, "kim", version) }
   sample
@@ -77,6 +78,10 @@ test "only its keeper moves a credential on, one version at a time" {
   expect broken_by("kim", db => move_to_version(edit db, each(1, 4))) == rule
   expect broken_by("lea", db => change_vpn(edit db, vpn => { vpn.version = 3 })) == rule
   expect broken_by("lea", db => change_vpn(edit db, vpn => { vpn.is_retired = true })) == rule
+}
+
+test "someone who has left changes nothing" {
+  expect broken_by("dee", _ => {}) == "someone who has left changes nothing"
 }
 
 test "a keeper knows what they keep" {

@@ -1,0 +1,127 @@
+import calls { Edit }
+import tasks
+import server/scenarios { anonymous }
+import ./credentials { listed, make_keeper }
+import ./keeper { Team, rotate, small_team, tell }
+import ./ledgers
+import ./main { play }
+import ./people { Actor, actor }
+import ./account
+
+with scenarios
+
+pub fn see_off(lead: Actor, leaver: Actor) { lead.send(Server.departures.record(leaver.id)) }
+
+pub fn exposed_to(overseer: Actor, id: Str) -> List<Text> {
+  ledger = overseer.send(Server.ledgers.one(id)) else panic("they don't oversee it")
+  ledger.exposed_to.map(it => it.name)
+}
+
+test "a departure exposes the current version, until it's replaced, and never an older one" {
+  play(() => {
+    Team { lead, kim, ann, bo, vpn } = small_team()
+    tell(kim, vpn, [ann, bo])
+    expect exposed_to(kim, vpn).is_empty()
+    see_off(lead, ann)
+    expect exposed_to(kim, vpn) == ["Ann"]
+    rotate(kim, vpn)
+    see_off(lead, bo)
+    expect exposed_to(kim, vpn).is_empty()
+  })
+}
+
+test "a keeper who leaves exposes what they kept, and a new keeper has to replace it" {
+  play(() => {
+    Team { lead, kim, ann, vpn, .. } = small_team()
+    rotate(kim, vpn)
+    see_off(lead, kim)
+    make_keeper(lead, vpn, ann)
+    expect exposed_to(ann, vpn) == ["Kim"]
+    rotate(ann, vpn)
+    expect exposed_to(ann, vpn).is_empty()
+
+    refusal = "Kim has left, so choose another keeper."
+    expect make_keeper(lead, vpn, kim) fails e and e.message == refusal
+    expect listed(lead, "Wi-Fi", kim) fails e and e.message == refusal
+  })
+}
+
+test "renaming a leaver, inviting them again or restoring a credential hides no exposure" {
+  play(() => {
+    Team { lead, kim, ann, vpn, .. } = small_team()
+    tell(kim, vpn, [ann])
+    see_off(lead, ann)
+    _ = lead.send(Server.people.rename(ann.id, Edit.of("Ann", "Ann Lee")))
+    expect lead.send(Server.people.invite("Ann", "ann@example.com", :engineer)) fails _
+    kim.send(Server.keeper.retire(vpn, 1))
+    expect exposed_to(kim, vpn).is_empty()
+    kim.send(Server.keeper.restore(vpn))
+    expect exposed_to(kim, vpn) == ["Ann Lee"]
+  })
+}
+
+test "a handover to someone who has left has to be a late one, which exposes the credential" {
+  play(() => {
+    Team { lead, kim, ann, bo, vpn } = small_team()
+    see_off(lead, ann)
+    rotate(kim, vpn)
+    expect tell(kim, vpn, [ann]) fails e and e.message.contains("record a late handover")
+    expect kim.send(Server.keeper.hand_over_late(vpn, 2, bo.id)) fails e
+      and e.message.contains("Bo is on the team")
+    expect kim.send(Server.keeper.hand_over_late(vpn, 1, ann.id)) fails e
+      and e.message.contains("has since been replaced")
+    expect lead.send(Server.keeper.hand_over_late(vpn, 2, ann.id)) fails e and e.kind is :forbidden
+    expect exposed_to(kim, vpn).is_empty()
+    kim.send(Server.keeper.hand_over_late(vpn, 2, ann.id))
+    expect exposed_to(kim, vpn) == ["Ann"]
+  })
+}
+
+test "a leaver is shut out until they're brought back, and then exposes nothing" {
+  play(() => {
+    Team { lead, kim, vpn, .. } = small_team()
+    see_off(lead, kim)
+    expect kim.send(Server.keeper.record_replacement(vpn, 1)) fails e and e.kind is :signed_out
+    expect anonymous().send(Server.account.sign_in("kim@example.com", "a-password")) fails _
+    lead.send(Server.departures.bring_back(kim.id))
+    expect exposed_to(actor("kim"), vpn).is_empty()
+  })
+}
+
+test "only a lead records a departure, and not their own" {
+  play(() => {
+    Team { lead, kim, ann, .. } = small_team()
+    expect see_off(kim, ann) fails e and e.kind is :forbidden
+    expect see_off(lead, lead) fails e and e.message == "Another lead has to record your departure."
+  })
+}
+
+test "of two leads who see each other off at once, one stays" {
+  play(() => {
+    Team { lead, ann, .. } = small_team()
+    lead.send(Server.people.set_role(ann.id, :lead))
+    leads = [lead, ann]
+    simulate(only: [], () => {
+      replies = tasks.map_index(
+        2,
+        i => leads[i].client.post_call(Server.departures.record(leads[1 - i].id)),
+      )
+      expect replies.count(reply => reply.status() == 200) == 1
+    })
+  })
+}
+
+test "a handover that races a departure either exposes the credential or is refused" {
+  play(() => {
+    Team { lead, kim, ann, vpn, .. } = small_team()
+    racing = [
+      (kim, Server.keeper.hand_over(vpn, 1, [ann.id])),
+      (lead, Server.departures.record(ann.id)),
+    ]
+    simulate(only: [], () => {
+      replies = tasks.map_index(2, i => racing[i].0.client.post_call(racing[i].1))
+      expect replies[1].status() == 200
+      expect (replies[0].status() == 200) == (exposed_to(kim, vpn) == ["Ann"])
+    })
+  })
+}
