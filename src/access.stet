@@ -22,6 +22,12 @@ pub fn State.credential_ids(self, _viewer: Viewer) -> List<Text> { @credentials.
 
 pub fn State.credential(self, _viewer: Viewer, id: Str) -> Credential { @find_credential(id) }
 
+pub fn State.own_need(self, viewer: Viewer, id: Str) -> Need? { @needs.get((id, viewer.id)) }
+
+pub fn State.knows(self, viewer: Viewer, id: Str) -> Bool {
+  @known_since(id, viewer.id) is not none
+}
+
 // This is all that a visitor may know.
 pub fn State.is_set_up(self) -> Bool { @people.size() > 0 }
 
@@ -48,6 +54,16 @@ pub fn State.told_at(self, overseen: Oversight, person_id: Str) -> Moment? {
   @known_since(overseen.id, person_id)
 }
 
+pub fn State.will_need(self, overseen: Oversight) -> List<Text> { @who_will_need(overseen.id) }
+
+pub fn State.is_granted(self, overseen: Oversight, person_id: Str) -> Bool {
+  @has_access(overseen.id, person_id)
+}
+
+pub fn State.requests(self, overseen: Oversight) -> List<(Text, Request)> {
+  @open_requests(overseen.id)
+}
+
 // ## What only a keeper may do
 
 fn State.kept_credential(self, tx: Tx, id: Str) -> Credential {
@@ -55,4 +71,9 @@ fn State.kept_credential(self, tx: Tx, id: Str) -> Credential {
   if credential.keeper_id != tx.user_id { fail calls.forbidden("Only its keeper can do that.") }
 
   credential
+}
+
+// Anyone may end their own access, but only the keeper may end someone else's.
+fn State.credential_to_end_access_to(self, tx: Tx, id: Str, person_id: Str) -> Credential {
+  if person_id == tx.user_id { @find_credential(id) } else { @kept_credential(tx, id) }
 }

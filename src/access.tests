@@ -2,10 +2,11 @@ import server/access_test { Customer }
 import server/scenarios { anonymous }
 import server/two_worlds
 import ./credentials { listed }
-import ./keeper { tell }
+import ./keeper { Team, ledger_of, small_team, tell }
 import ./main { play }
-import ./people { first_lead, invited }
-import ./departures
+import ./people { Actor, first_lead, invited }
+import ./departures { see_off }
+import ./requests { ask }
 
 // This fails if an engineer can see or change what's another's, or use what's only for leads. It
 // finds each export by itself.
@@ -17,6 +18,9 @@ test "each route keeps engineers apart" with scenarios {
     :shared("/_calls/credentials/list /_calls/credentials/one"),
     // A keeper may hand their own credential to any colleague.
     :shared_input("/_calls/keeper/hand_over", "people"),
+    :shared_input("/_calls/keeper/hand_over_late", "person_id"),
+    // Anyone may request any credential in the catalog, and change their mind.
+    :shared_input("/_calls/requests/make /_calls/requests/give_up", "id"),
   ])
 }
 
@@ -35,11 +39,26 @@ test "only a lead can tell what someone's email address is" with scenarios {
   })
 }
 
+test "an engineer can't tell who else asked for a credential, knows it or exposed it"
+    with scenarios {
+  set_time_limit(5m)
+  two_worlds.run(play, worlds => {
+    Team { lead, kim, ann, bo, vpn } = small_team()
+    tell(kim, vpn, [bo])
+    _ = worlds.secretly(owner: kim.client, outsiders: [bo.client, anonymous()], () => {
+      ask(lead, vpn, "For the audit")
+      kim.client.post_call(Server.keeper.hand_over(vpn, 1, [ann.id]))
+    })
+
+    see_off(lead, ann)
+  })
+}
+
 // This is called for each of two engineers, on one server.
 fn set_up_users(name: Str) -> Customer {
   (lead, engineer, signed_out) = (first_lead(), invited(name), invited("old-{name}").client)
   expect signed_out.post("/_calls/sign_out", "").status() == 204
-  tell(engineer, listed(lead, "Key of {name}", engineer), [lead])
+  use_each_route(name, lead, engineer)
   leaver = invited("left-{name}", :lead)
   Customer {
     people: [engineer.client],
@@ -51,4 +70,17 @@ fn set_up_users(name: Str) -> Customer {
     refused: [(signed_out, "/_calls/account/me")],
     leavers: [(leaver.client, lead.client.new_call(Server.departures.record(leaver.id)))],
   }
+}
+
+// These calls only work after others, so the test couldn't find them by itself.
+fn use_each_route(name: Str, lead: Actor, engineer: Actor) {
+  (id, gone) = (listed(lead, "Key of {name}", engineer), invited("gone-{name}"))
+  ask(lead, id, "For {name}")
+  request = ledger_of(engineer, id).requests[0]
+  engineer.send(Server.requests.decline(id, request, "From {name}"))
+  tell(engineer, id, [lead])
+  engineer.send(Server.requests.end_access(id, lead.id))
+  see_off(lead, gone)
+  engineer.send(Server.keeper.hand_over_late(id, 1, gone.id))
+  ask(engineer, listed(lead, "Key for {name}", lead), "Reason of {name}")
 }

@@ -42,6 +42,7 @@ fn State.entrust_keeper(edit self, tx: Tx, id: Str) {
   }
 
   @add_receipt(tx, (id, credential.version, credential.keeper_id))
+  @needs.put((id, credential.keeper_id), :granted)
 }
 
 // Someone who is told a version twice keeps the date when they first knew it.

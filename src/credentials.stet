@@ -3,7 +3,7 @@ import calls { Edit, Seen }
 import fields
 import server/backend { Staff, Tx, User }
 import ./colleagues { Colleague }
-import ./rows { Credential, Impact, Name, Note }
+import ./rows { Credential, Impact, Name, Need, Note }
 import ./secrets
 import ./state { State, Viewer }
 
@@ -11,13 +11,48 @@ pub data Details { name: Name, purpose: Note = "", impact: Impact = :normal }
 
 pub Details is fields.Fields
 
-// What anyone on the team may know about a credential.
+// Where the viewer stands with a credential. After `access_ended`, they still know this version.
+pub type Standing =
+  | keeper
+  | up_to_date
+  | out_of_date
+  | requested
+  | declined
+  | access_ended
+  | no_access
+
+table standing(is_retired: Bool, is_keeper: Bool, need: Need?, knows_it: Bool) -> Standing {
+  _    | true | _                   | _     => :keeper
+  true | _    | _                   | _     => :no_access
+  _    | _    | some(:granted)      | true  => :up_to_date
+  _    | _    | some(:granted)      | false => :out_of_date
+  _    | _    | some(:requested(_)) | _     => :requested
+  _    | _    | some(:declined(_))  | _     => :declined
+  _    | _    | none                | true  => :access_ended
+  _    | _    | none                | false => :no_access
+}
+
+// To someone who doesn't oversee it, an exposed credential is just in use.
+pub type Status = exposed | in_use | retired
+
+fn status(db: State, viewer: Viewer, id: Str) -> Status {
+  if db.oversight(viewer, id) is some(overseen) and not db.exposed_to(overseen).is_empty() {
+    return :exposed
+  }
+
+  if db.credential(viewer, id).is_retired { :retired } else { :in_use }
+}
+
+// A credential, as the catalog shows it to one person.
 pub data Entry {
   key id: Text,
   details: Details,
   keeper: Colleague,
   version: Int,
   version_since: Moment,
+  status: Status,
+  standing: Standing,
+  refusal: Text,  // What the keeper said, if they declined this person's request.
 }
 
 pub Entry is fields.Fields
@@ -27,13 +62,17 @@ fn details_of(credential: Credential) -> Details {
 }
 
 pub fn entry(db: State, viewer: Viewer, id: Str) -> Entry {
-  credential = db.credential(viewer, id)
+  (credential, need) = (db.credential(viewer, id), db.own_need(viewer, id))
+  is_keeper = credential.keeper_id == viewer.id
   Entry {
     id,
     details: details_of(credential),
     keeper: colleagues.one(db, viewer, credential.keeper_id),
     version: credential.version,
     version_since: credential.version_since,
+    status: status(db, viewer, id),
+    standing: standing(credential.is_retired, is_keeper, need, db.knows(viewer, id)),
+    refusal: if need is some(:declined(note)) { note } else { "" },
   }
 }
 

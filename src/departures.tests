@@ -2,8 +2,7 @@ import calls { Edit }
 import tasks
 import server/scenarios { anonymous }
 import ./credentials { listed, make_keeper }
-import ./keeper { Team, rotate, small_team, tell }
-import ./ledgers
+import ./keeper { Team, ledger_of, rotate, small_team, tell }
 import ./main { play }
 import ./people { Actor, actor }
 import ./account
@@ -13,8 +12,7 @@ with scenarios
 pub fn see_off(lead: Actor, leaver: Actor) { lead.send(Server.departures.record(leaver.id)) }
 
 pub fn exposed_to(overseer: Actor, id: Str) -> List<Text> {
-  ledger = overseer.send(Server.ledgers.one(id)) else panic("they don't oversee it")
-  ledger.exposed_to.map(it => it.name)
+  ledger_of(overseer, id).exposed_to.map(it => it.name)
 }
 
 test "a departure exposes the current version, until it's replaced, and never an older one" {

@@ -26,9 +26,12 @@ pub fn rotate(keeper: Actor, id: Str) {
 
 fn version_of(anyone: Actor, id: Str) -> Int { anyone.send(Server.credentials.one(id)).version }
 
+pub fn ledger_of(overseer: Actor, id: Str) -> ledgers.Ledger {
+  overseer.send(Server.ledgers.one(id)) else panic("they don't oversee it")
+}
+
 pub fn known_to(overseer: Actor, id: Str) -> List<Text> {
-  ledger = overseer.send(Server.ledgers.one(id)) else panic("they don't oversee it")
-  ledger.knowers.map(it => it.person.name)
+  ledger_of(overseer, id).knowers.map(it => it.person.name)
 }
 
 test "a handover is for one version, and a new version is known only to its keeper" {

@@ -41,14 +41,23 @@ fn State.check_handover(self, tx: Tx, id: Str, version: Int, people: [Text]) {
 
 pub fn State.hand_over(edit self, edit tx: Tx, id: Str, version: Int, people: [Text]) {
   @check_handover(tx, id, version, people)
-  spec earlier = @receipts
+  spec earlier = self
   for person_id in people {
+    // The loop only adds receipts for this version, and only changes who needs this credential.
     invariant every key: ReceiptKey {
-      identical(@receipts.row(key), earlier.row(key))
-        or (earlier.row(key) is none and key.0 == id and key.1 == version and @people.has(key.2))
+      identical(@receipts.row(key), earlier.receipts.row(key))
+        or (earlier.receipts.row(key) is none
+          and key.0 == id
+          and key.1 == version
+          and @people.has(key.2))
+    }
+
+    invariant every key: (Text, Text) {
+      key.0 == id or identical(@needs.row(key), earlier.needs.row(key))
     }
 
     @add_receipt(tx, (id, version, person_id))
+    @needs.put((id, person_id), :granted)
   }
 }
 

@@ -2,21 +2,41 @@
 import server/backend { User }
 import ./colleagues { Colleague }
 import ./credentials { Entry }
+import ./rows { Note }
 import ./state { Oversight, State, Viewer }
 
 // Someone who was given the current version.
-pub data Knower { person: Colleague, since: Moment }
+pub data Knower { person: Colleague, since: Moment, has_access: Bool }
 
-pub data Ledger { entry: Entry, is_mine: Bool, knowers: List<Knower>, exposed_to: List<Colleague> }
+pub data OpenRequest { person: Colleague, reason: Note, at: Moment }
+
+pub data Ledger {
+  entry: Entry,
+  is_mine: Bool,
+  knowers: List<Knower>,
+  exposed_to: List<Colleague>,
+  will_need: List<Colleague>,  // They have to be told the next version.
+  waiting: List<Colleague>,    // They have access, but haven't been told this version.
+  requests: List<OpenRequest>,
+}
 
 pub fn ledger(db: State, viewer: Viewer, overseen: Oversight) -> Ledger {
+  will_need = colleagues.by_name(db, viewer, db.will_need(overseen))
   Ledger {
     entry: credentials.entry(db, viewer, overseen.id),
     is_mine: overseen.is_keeper,
-    exposed_to: colleagues.by_name(db, viewer, db.exposed_to(overseen)),
     knowers: colleagues.by_name(db, viewer, db.knowers(overseen)).map(person => Knower {
       person,
       since: db.told_at(overseen, person.id) else panic("a knower has a receipt"),
+      has_access: db.is_granted(overseen, person.id) and person.left_at is none,
+    }),
+    exposed_to: colleagues.by_name(db, viewer, db.exposed_to(overseen)),
+    waiting: will_need.filter(person => db.told_at(overseen, person.id) is none),
+    will_need,
+    requests: db.requests(overseen).map(((person_id, request)) => OpenRequest {
+      person: colleagues.one(db, viewer, person_id),
+      reason: request.reason,
+      at: request.at,
     }),
   }
 }

@@ -9,6 +9,7 @@ import ./departures
 import ./keeper
 import ./ledgers
 import ./people
+import ./requests
 import ./reset
 import ./state { database }
 
@@ -28,6 +29,7 @@ pub fn add(edit router: backend.Router) {
   keeper.add_routes(edit router)
   ledgers.add_routes(edit router)
   people.add_routes(edit router)
+  requests.add_routes(edit router)
   reset.add_routes(edit router)
   backend.add_sign_out(edit router, database)
   router.background(() => account_mail.send_links(database))

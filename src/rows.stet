@@ -57,3 +57,9 @@ pub data ReceiptIndexes { person: store.Index<Text> }
 pub ReceiptIndexes is store.Indexes<ReceiptKey, Receipt> {
   fn add_keys(edit self, key: ReceiptKey, _receipt: Receipt) { @person.add(key.2) }
 }
+
+pub data Request { reason: Note, at: Moment }
+
+// Where one person stands with one credential. Someone who is `granted` has access, and so should
+// be told each new version. That says nothing of what they know, which is in the receipts.
+pub type Need = requested(Request) | declined(Note) | granted

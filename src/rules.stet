@@ -48,6 +48,17 @@ fn only_keepers_replace(before: State, after: State, tx: Tx) -> Bool {
   })
 }
 
+// Anyone may ask for access or give it up, and a new keeper gets it with the job.
+fn only_keepers_grant(before: State, after: State, tx: Tx) -> Bool {
+  after.needs.all_changes(before.needs, ((id, person_id), _, need) => {
+    before.credentials.get(id)?.keeper_id == tx.user_id or match need {
+      some(:requested(_)) | none => person_id == tx.user_id
+      some(:granted) => after.credentials.get(id)?.keeper_id == person_id
+      some(:declined(_)) => false
+    }
+  })
+}
+
 fn keepers_know(before: State, after: State) -> Bool {
   after.credentials.all_changes(before.credentials, (id, earlier, changed) => {
     credential = changed else return true

@@ -4,6 +4,7 @@ part access
 part catalog
 part exposure
 part keeping
+part needs
 part roster
 part rules
 
@@ -15,14 +16,15 @@ import server/saved_state { Tx }
 import server/store
 import ./roles { Role }
 import ./rows {
-  Credential, CredentialIndexes, Impact, Name, Note, Person, PersonIndexes, Receipt, ReceiptIndexes,
-  ReceiptKey,
+  Credential, CredentialIndexes, Impact, Name, Need, Note, Person, PersonIndexes, Receipt,
+  ReceiptIndexes, ReceiptKey, Request,
 }
 
 pub type State {
   // by account id
   credentials: store.Table<Text, Credential, store.InMemory, CredentialIndexes> = store.Table(),
   receipts: store.Table<ReceiptKey, Receipt, store.InMemory, ReceiptIndexes> = store.Table(),
+  needs: store.Table<(Text, Text), Need> = store.Table(),  // by credential id and person id
   people: store.Table<Text, Person, store.InMemory, PersonIndexes> = store.Table(),
 }
 
@@ -70,6 +72,10 @@ pub State is saved_state.Stored {
       only_keepers_replace(before, after, tx),
     )
     proved require kept_versions
+
+    kept_access =
+      tx.keeps_rule("only its keeper decides who has access", only_keepers_grant(before, after, tx))
+    proved require kept_access
 
     // A leaver has no session to make a change with. The prover can't know that, so this one rule
     // is only checked as the server runs.

@@ -80,6 +80,16 @@ test "only its keeper moves a credential on, one version at a time" {
   expect broken_by("lea", db => change_vpn(edit db, vpn => { vpn.is_retired = true })) == rule
 }
 
+test "only its keeper decides who has access" {
+  rule = "only its keeper decides who has access"
+  request = Need.requested(Request { reason: "", at: Moment.epoch() })
+  expect broken_by("kim", db => db.needs.put(("vpn", "ann"), :granted)) is none
+  expect broken_by("ann", db => db.needs.put(("vpn", "ann"), request)) is none
+  expect broken_by("bo", db => db.needs.put(("vpn", "ann"), request)) == rule
+  expect broken_by("lea", db => db.needs.put(("vpn", "ann"), :declined(""))) == rule
+  expect broken_by(each("ann", "lea"), db => db.needs.put(("vpn", "ann"), :granted)) == rule
+}
+
 test "someone who has left changes nothing" {
   expect broken_by("dee", _ => {}) == "someone who has left changes nothing"
 }

@@ -1,0 +1,76 @@
+// Who wants each credential, and who has access to it. None of this touches a receipt, since
+// giving up access doesn't make anyone forget.
+part of state
+
+fn State.has_access(self, id: Str, person_id: Str) -> Bool {
+  @needs.get((id, person_id)) is some(:granted)
+}
+
+// The colleagues whom the keeper has to tell after a replacement.
+fn State.who_will_need(self, id: Text) -> List<Text> {
+  claim every person_id: Text {
+    result.has(person_id)
+      == (@credentials.row(id) is some(kept)
+        and not kept.is_retired
+        and person_id != kept.keeper_id
+        and @needs.row((id, person_id)) is some(:granted)
+        and @people.row(person_id)?.left_at is none)
+  }
+
+  credential = @credentials.get(id) else return []
+  if credential.is_retired { return [] }
+  @needs.all().under(id).keys().map(key => key.1).filter(person_id => {
+    @has_access(id, person_id) and person_id != credential.keeper_id and not @has_left(person_id)
+  })
+}
+
+// Oldest first, with the id of the person who made each.
+fn State.open_requests(self, id: Str) -> List<(Text, Request)> {
+  var open = List<(Text, Request)>()
+  if @find_credential(id).is_retired { return open }
+  for ((_, person_id), need) in @needs.all().under(id).to_list() {
+    if need is :requested(request) and not @has_left(person_id) { open.push((person_id, request)) }
+  }
+
+  open.sorted_by(((_, request)) => request.at)
+}
+
+pub fn State.request(edit self, edit tx: Tx, id: Str, reason: Note) {
+  credential = @find_credential(id)
+  if credential.is_retired { fail calls.invalid("{credential.name} has been retired.") }
+  match @needs.get((id, tx.user_id)) {
+    some(:granted) => fail calls.invalid("You already have access to {credential.name}.")
+    some(:requested(_)) => fail calls.invalid("You've already requested {credential.name}.")
+    some(:declined(_)) | none => {}
+  }
+
+  @needs.put((id, tx.user_id), :requested(Request { reason, at: tx.now }))
+}
+
+// Withdraws a request, or clears away one that was declined.
+pub fn State.drop_request(edit self, edit tx: Tx, id: Str) {
+  need = @needs.get((id, tx.user_id)) else return
+  if need is :granted {
+    fail calls.invalid("It has already been handed over to you. You can give up access instead.")
+  }
+
+  @needs.remove((id, tx.user_id))
+}
+
+pub fn State.decline(edit self, edit tx: Tx, id: Str, person_id: Str, seen: Request, note: Note) {
+  _ = @kept_credential(tx, id)
+  if @needs.get((id, person_id)) != Need.requested(seen) {
+    fail calls.invalid("That request has been withdrawn or answered since you saw it.")
+  }
+
+  @needs.put((id, person_id), :declined(note))
+}
+
+pub fn State.end_access(edit self, edit tx: Tx, id: Str, person_id: Str) {
+  if @credential_to_end_access_to(tx, id, person_id).keeper_id == person_id {
+    fail calls.invalid("A keeper can't give up access. Ask a lead to name another keeper first.")
+  }
+
+  if not @has_access(id, person_id) { return }
+  @needs.remove((id, person_id))
+}
