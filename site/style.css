@@ -22,6 +22,7 @@ h1, h2, h3 { overflow-wrap: anywhere }
 
 /* Forms */
 .short-form { max-width: 26rem }
+.picker { display: grid; gap: 0.375rem }
 dialog.titled { width: 32rem; text-align: start; white-space: normal }
 dialog.titled[open] { display: grid; gap: 1rem }
 
@@ -29,3 +30,17 @@ dialog.titled[open] { display: grid; gap: 1rem }
 .named { display: flex; align-items: center; gap: 0.75rem }
 .named small { display: block; color: var(--muted-foreground); font-weight: 400 }
 .initials { display: inline-flex; flex: none }
+.named a { font-weight: 600 }
+
+/* A person, in a line of text or a list */
+.person { display: inline-flex; align-items: center; gap: 0.4rem }
+.person .avatar { width: 1.5rem; height: 1.5rem; font-size: 0.625rem }
+.has-left .avatar { filter: grayscale(1) }
+
+/* Impact, as one to three bars */
+.impact { display: inline-flex; align-items: center; gap: 0.4rem; white-space: nowrap }
+.bars { display: inline-flex; align-items: end; gap: 2px }
+.bars i { width: 3px; height: 5px; border-radius: 1px; background: var(--brass) }
+.bars i:nth-child(2) { height: 9px }
+.bars i:nth-child(3) { height: 13px }
+.impact-high i:nth-child(3), .impact-normal i:nth-child(n + 2) { opacity: 0.22 }

@@ -38,6 +38,9 @@ pub view Shell(children: view()) in Layout {
         <a href="/" aria-current={if @section == "" { "page" }}>
           <Icon name={icons.list_checks}/>"To do"
         </a>
+        <a href="/credentials" aria-current={if @section == "credentials" { "page" }}>
+          <Icon name={icons.key_square}/>"Credentials"
+        </a>
         if @me.is_lead {
           <a href="/people" aria-current={if @section == "people" { "page" }}>
             <Icon name={icons.users}/>"People"

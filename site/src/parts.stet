@@ -1,6 +1,7 @@
 // Small views that several screens share.
 import avatar { Avatar }
 import widgets/dialog
+import ../../src/colleagues { Colleague }
 
 // An input and its label. If what's typed is refused, Stet puts the reason after the label, inside
 // the div.
@@ -28,4 +29,14 @@ pub view FormButtons(submit: Str, on.cancel) {
 // The initials are only decoration, since the name is always beside them.
 pub view Initials(name: Str) {
   <span class="initials" aria-hidden="true"><Avatar name={name}/></span>
+}
+
+pub view PersonName(person: Colleague) {
+  <span class="person" class.has-left={person.left_at is not none}>
+    <Initials name={person.name}/>
+    <span class="name">
+      {person.name}
+      if person.left_at is not none { " (left)" }
+    </span>
+  </span>
 }

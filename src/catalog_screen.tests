@@ -1,0 +1,47 @@
+import test_tabs { css }
+import server/scenarios
+import ./departures { see_off }
+import ./main { play }
+import ./people { first_lead, invited }
+import ./sample_team { SampleTeam, sample_team }
+
+with scenarios, test_tabs
+
+test "a lead lists a credential, after being stopped from saving its secret" {
+  play(() => {
+    (_, tab) = (invited("Kim"), first_lead().open_tab("/credentials"))
+    expect tab.is_visible("No credentials have been listed yet.")
+    tab.click("List a credential")
+    tab.type("Name", "Backups")
+    tab.type("What it opens", "AKIAIOSFODNN7EXAMPLE")
+    tab.type("Impact if it's misused", "High")
+    tab.type("Kept by", "Kim")
+    tab.click("List it")
+    expect tab.has_text(css("dialog"), "That looks like a secret")
+
+    tab.type("What it opens", "The bucket")
+    tab.click("List it")
+    expect tab.texts(css("tbody td"))
+      == ["Backups The bucket", "In use", "High", "K Kim", "1", "No access"]
+  })
+}
+
+test "the catalog puts exposed credentials first, for those who may know" {
+  play(() => {
+    SampleTeam { lena, omar, bo, dev, .. } = sample_team()
+    see_off(lena, dev)
+    (names, exposed) = (css("tbody a"), css("tr:has(.danger) a"))
+    leads = lena.open_tab("/credentials")
+    expect leads.texts(exposed) == ["AWS root account", "Office Wi-Fi", "Orders database"]
+    expect leads.texts(names)[3..] == ["Domain registrar", "VPN shared key"]
+    expect omar.open_tab("/credentials").texts(exposed) == ["Orders database"]
+
+    tab = bo.open_tab("/credentials")
+    expect tab.count(exposed) == 0 and not tab.is_visible("List a credential")
+    expect tab.texts(css("td:nth-child(5)")) == ["1", "1", "1", "2", "2"]
+    expect tab.texts(css("td:nth-child(6)"))
+      == ["Requested", "No access", "No access", "Out of date", "Up to date"]
+    tab.type(css("input[type=search]"), "postgres")
+    expect tab.texts(names) == ["Orders database"]
+  })
+}

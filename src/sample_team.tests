@@ -1,0 +1,62 @@
+// A team with some history, for the page's tests and for screenshots.
+import calls { Edit }
+import server/scenarios { wait }
+import ./credentials { Details }
+import ./keeper { rotate, tell }
+import ./people { Actor, first_lead, invited }
+import ./requests { ask }
+import ./rows { Impact }
+
+pub data SampleTeam {
+  lena: Actor,
+  kim: Actor,
+  omar: Actor,
+  ann: Actor,
+  bo: Actor,
+  dev: Actor,
+  aws: Text,
+  orders: Text,
+  registrar: Text,
+  vpn: Text,
+  wifi: Text,
+}
+
+// Lena is the lead, and nobody has left yet. Each credential would catch a different mistake in
+// Dev's list:
+//
+//     Credential  Keeper  Version  Also told it  Notes
+//     aws         Kim     1        Ann, Dev      Bo has asked for it
+//     orders      Omar    2        Ann, Dev      Bo has access, but only had version 1
+//     registrar   Lena    1        Omar          Dev only asked for it
+//     vpn         Kim     2        Bo            Dev and Ann have access, but only had version 1
+//     wifi        Kim     1        Dev           Dev has given up access
+pub fn sample_team() -> SampleTeam {
+  lena = first_lead()
+  _ = lena.send(Server.people.rename(lena.id, Edit.of("Security lead", "Lena Fischer")))
+  (kim, omar) = (invited("Kim Park"), invited("Omar Haddad"))
+  (dev, bo, ann) = (invited("Dev Patel"), invited("Bo Lindqvist"), invited("Ann Okafor"))
+  wifi = add(lena, "Office Wi-Fi", "The staff network on both floors", :normal, kim)
+  vpn = add(lena, "VPN shared key", "The tunnel to staging and production", :high, kim)
+  orders = add(lena, "Orders database", "The Postgres superuser in production", :high, omar)
+  aws = add(lena, "AWS root account", "Billing, and every cloud resource", :critical, kim)
+  registrar = add(lena, "Domain registrar", "DNS and renewals for all our domains", :critical, lena)
+
+  tell(kim, aws, [ann, dev])
+  tell(omar, orders, [ann, bo])
+  tell(lena, registrar, [omar])
+  tell(kim, vpn, [ann, bo, dev])
+  tell(kim, wifi, [dev])
+  wait(24h)
+  rotate(omar, orders)
+  tell(omar, orders, [ann, dev])
+  rotate(kim, vpn)
+  tell(kim, vpn, [bo])
+  dev.send(Server.requests.give_up(wifi))
+  ask(dev, registrar)
+  ask(bo, aws, "I'm setting up the billing alerts.")
+  SampleTeam { lena, kim, omar, ann, bo, dev, aws, orders, registrar, vpn, wifi }
+}
+
+fn add(lead: Actor, name: Str, purpose: Str, impact: Impact, keeper: Actor) -> Text {
+  lead.send(Server.credentials.add(Details { name, purpose, impact }, keeper.id))
+}
