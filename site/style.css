@@ -44,3 +44,10 @@ dialog.titled[open] { display: grid; gap: 1rem }
 .bars i:nth-child(2) { height: 9px }
 .bars i:nth-child(3) { height: 13px }
 .impact-high i:nth-child(3), .impact-normal i:nth-child(n + 2) { opacity: 0.22 }
+
+/* One credential, or one person */
+.back { display: inline-flex; align-items: center; gap: 0.3rem; font-size: 0.875rem; text-decoration: none }
+.facts { display: flex; flex-wrap: wrap; gap: 1rem 3rem }
+.facts dt { color: var(--muted-foreground); font-size: 0.8125rem; font-weight: 400 }
+.facts dd { display: flex; align-items: center; min-height: 2rem; margin: 0 }
+.own-access p { flex: 1 1 16rem; overflow-wrap: anywhere }

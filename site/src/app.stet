@@ -5,6 +5,7 @@ import site
 import ./layout { Doorway, Layout }
 import ./account_screen
 import ./catalog_screen
+import ./credential_screen
 import ./home_screen
 import ./people_screen
 import ./reset_screens

@@ -1,4 +1,5 @@
 // What the page calls things.
+import ../../src/credentials { Entry }
 import ../../src/roles { Role }
 import ../../src/rows { Impact }
 
@@ -11,4 +12,19 @@ pub table impact(of: Impact) -> Str {
   :critical => "Critical"
   :high     => "High"
   :normal   => "Normal"
+}
+
+pub fn standing(entry: Entry) -> Text {
+  keeper = if entry.keeper.left_at is none { entry.keeper.name[..] } else { "its next keeper" }
+  match entry.standing {
+    :keeper => "You keep this, and it's at version {entry.version}."
+    :up_to_date => "You have version {entry.version}, which is the current one."
+    :out_of_date =>
+      "Yours has been replaced, and {keeper} has yet to give you version {entry.version}."
+    :requested => "You've requested this from {keeper}."
+    :declined if entry.refusal.is_blank() => "Your request was declined."
+    :declined => "Your request was declined: “{entry.refusal}”"
+    :access_ended => "Your access has ended, but you count as knowing this until it's replaced."
+    :no_access => "You don't have access to this."
+  }
 }
