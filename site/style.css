@@ -51,3 +51,10 @@ dialog.titled[open] { display: grid; gap: 1rem }
 .facts dt { color: var(--muted-foreground); font-size: 0.8125rem; font-weight: 400 }
 .facts dd { display: flex; align-items: center; min-height: 2rem; margin: 0 }
 .own-access p { flex: 1 1 16rem; overflow-wrap: anywhere }
+.roomy { gap: 2rem }
+.list strong { font-weight: 600 }
+.list li > div { overflow-wrap: anywhere }
+.card.exposed { border-inline-start: 4px solid var(--destructive) }
+.labeled { display: grid; gap: 0.4rem; align-content: start }
+.labeled > :is(h3, h4) { color: var(--muted-foreground); font-size: 0.8125rem; font-weight: 400 }
+.people { display: flex; flex-wrap: wrap; gap: 0.4rem 1rem; margin: 0; padding: 0; list-style: none }

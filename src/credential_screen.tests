@@ -1,7 +1,10 @@
 import test_tabs { BrowserTab, css }
-import server/scenarios { becomes_true }
-import ./keeper { Team, ledger_of, rotate, small_team, tell }
+import server/scenarios { becomes_true, wait }
+import ./departures { see_off }
+import ./keeper { Team, known_to, ledger_of, rotate, small_team, tell }
 import ./main { play }
+import ./requests { ask }
+import ./sample_team { SampleTeam, sample_team }
 
 with scenarios, test_tabs
 
@@ -44,5 +47,95 @@ test "a lead edits a credential and names another keeper" {
     tab.click("Make them keeper")
     expect tab.texts(css(".facts .name")) == ["Bo"]
       and tab.texts(css(".facts .impact")) == ["Critical"]
+  })
+}
+
+test "a ledger shows who knows this version, who is waiting and who will need the next" {
+  play(() => {
+    SampleTeam { lena, kim, omar, ann, dev, orders, .. } = sample_team()
+    tell(omar, orders, [kim])
+    kim.send(Server.requests.give_up(orders))
+    see_off(lena, dev)
+    tab = lena.open_tab("/credentials/{orders}")
+    expect tab.has_text(css(".exposed"), "Dev Patel left the team knowing version 2.")
+    expect tab.texts(css(".exposed .name")) == ["Ann Okafor", "Bo Lindqvist"]
+    expect tab.texts(css("#waiting strong")) == ["Bo Lindqvist"]
+    expect tab.texts(css("#knowers strong"))
+      == ["Ann Okafor", "Dev Patel", "Kim Park", "Omar Haddad"]
+    expect tab.texts(css("#knowers .badge")) == ["Has left", "Access ended", "Keeper"]
+    expect not tab.is_visible("Record a handover") and tab.count(css("section button")) == 0
+    expect not ann.open_tab("/credentials/{orders}").has_text(css("body"), "Dev")
+  })
+}
+
+test "a keeper grants one request, declines another and later ends the access" {
+  play(() => {
+    Team { kim, ann, bo, vpn, .. } = small_team()
+    for engineer in [ann, bo] { ask(engineer, vpn) }
+    tab = kim.open_tab("/credentials/{vpn}")
+    tab.click("Hand over VPN to Ann")
+    tab.click("Record the handover")
+    tab.click("Decline VPN for Bo")
+    tab.type("Tell them why", "Use SSO")
+    tab.click("Decline it")
+    expect tab.count(css("#requests")) == 0
+    expect bo.open_tab("/credentials/{vpn}").is_visible("Your request was declined: “Use SSO”")
+
+    tab.click("End access for Ann")
+    tab.click("End their access")
+    expect tab.texts(css("#knowers strong")) == ["Ann", "Kim"]
+    expect tab.texts(css("#knowers .badge")) == ["Access ended", "Keeper"]
+  })
+}
+
+test "a handover form that was opened before a replacement is refused, however often it's sent" {
+  play(() => {
+    Team { kim, ann, vpn, .. } = small_team()
+    ask(ann, vpn)
+    tab = kim.open_tab("/credentials/{vpn}")
+    tab.click("Hand over VPN to Ann")
+    rotate(kim, vpn)
+    expect comes_to_show(tab, "Who knows version 2")
+    for _ in 0..2 {
+      tab.click("Record the handover")
+      expect tab.has_text(css("dialog"), "VPN has since been replaced")
+    }
+
+    expect known_to(kim, vpn) == ["Kim"]
+    tab.click("Cancel")
+    tab.click("Hand over VPN to Ann")
+    tab.click("Record the handover")
+    expect known_to(kim, vpn) == ["Ann", "Kim"]
+  })
+}
+
+test "a replacement is recorded once, whatever the network does" {
+  play(() => {
+    Team { kim, vpn, .. } = small_team()
+    tab = kim.open_tab("/credentials/{vpn}")
+    tab.click("Record a replacement of VPN")
+    tab.set_network(each(:lost_request(1), :lost_reply(1), :repeat(5s)))
+    tab.click("I've replaced it")
+    wait(45s)
+    expect tab.is_visible("Who knows version 2") and tab.count(css("dialog")) == 0
+  })
+}
+
+test "a keeper owns up to a late handover, retires the credential and restores it" {
+  play(() => {
+    Team { lead, kim, ann, vpn, .. } = small_team()
+    see_off(lead, ann)
+    tab = kim.open_tab("/credentials/{vpn}")
+    tab.click("More")
+    tab.click("Record a late handover")
+    tab.type("Who was told?", "Ann")
+    tab.click("Record the handover")
+    expect tab.is_visible("Exposed")
+    tab.click("More")
+    tab.click("Retire")
+    tab.click("Retire it")
+    expect tab.is_visible("Retired")
+    tab.click("Put it back in use")
+    expect tab.is_visible("Exposed")
   })
 }

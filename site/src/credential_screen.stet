@@ -1,17 +1,21 @@
-// One credential.
+// One credential. Its ledger only comes to its keeper and the leads.
 import icons { Icon }
 import locale
 import ../../src/account
 import ../../src/credentials { Entry }
+import ../../src/ledgers
 import ./badges { ImpactBadge, StatusBadge }
 import ./catalog_forms { EditButton, NameKeeperButton }
+import ./keeper_buttons { KeeperToolbar }
 import ./layout { Shell }
+import ./ledger_sections { LedgerSections }
 import ./own_access { OwnAccess }
 import ./parts { PersonName }
 
 view CredentialScreen(id: Text) at "/credentials/{id}" in Shell {
   live me = await Server.account.me()
   live entry = await Server.credentials.one(id)
+  live ledger = await Server.ledgers.one(id)
 
   <title>{@entry.details.name}</title>
   <header>
@@ -26,11 +30,13 @@ view CredentialScreen(id: Text) at "/credentials/{id}" in Shell {
       <EditButton entry={@entry}/>
       <NameKeeperButton entry={@entry}/>
     }
+    if @ledger is some(ledger) and ledger.is_mine { <KeeperToolbar ledger={ledger}/> }
   </header>
   <Facts entry={@entry}/>
   if @entry.standing is not :keeper and @entry.status is not :retired {
     <OwnAccess entry={@entry}/>
   }
+  if @ledger is some(ledger) { <LedgerSections ledger={ledger}/> }
 }
 
 view Facts(entry: Entry) {

@@ -40,3 +40,13 @@ pub view PersonName(person: Colleague) {
     </span>
   </span>
 }
+
+pub view PeopleList(people: [Colleague], empty: Str = "") {
+  if people.is_empty() {
+    <p class="muted">{empty}</p>
+  } else {
+    <ul class="people">
+      for person in people { <li><PersonName person={person}/></li> }
+    </ul>
+  }
+}

@@ -28,3 +28,21 @@ pub view PersonField(label: Str, name: HtmlName, hint: Str = "", offers_leavers:
     if not hint.is_empty() { <small class="muted">{hint}</small> }
   </div>
 }
+
+pub view PeopleField(label: Str, edit chosen: List<Option>) {
+  live everyone = Server.colleagues.everyone()
+  var typed = ""
+  live offered = @everyone?.filter(person => person.left_at is none)
+
+  <div class="picker">
+    <label for="people">{label}</label>
+    <combobox.MultiSelect
+      id="people"
+      chosen={@chosen}
+      options={@offered.map(people => options_for(people, @typed))}
+      no_options="Nobody matches."
+      on.search={@typed = value}
+      on.change={@chosen = value}
+    />
+  </div>
+}

@@ -1,4 +1,5 @@
 // What the page calls things.
+import ../../src/colleagues { Colleague }
 import ../../src/credentials { Entry }
 import ../../src/roles { Role }
 import ../../src/rows { Impact }
@@ -27,4 +28,11 @@ pub fn standing(entry: Entry) -> Text {
     :access_ended => "Your access has ended, but you count as knowing this until it's replaced."
     :no_access => "You don't have access to this."
   }
+}
+
+// As in "Ann, Bo and Cy".
+pub fn names(people: [Colleague]) -> Text {
+  var earlier = people.map(person => person.name)
+  last = earlier.pop() else return "nobody"
+  if earlier.is_empty() { last } else { "{earlier.join(", ")} and {last}" }
 }

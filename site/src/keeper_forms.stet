@@ -1,0 +1,124 @@
+// The forms in which a keeper records things. Screens follow other people's changes, but a form
+// keeps the credential as it was when it opened. So it sends the version that the keeper read, and
+// the server refuses that if it's no longer current.
+import widgets/combobox { Option }
+import widgets/toasts
+import ../../src/colleagues { Colleague }
+import ../../src/credentials { Entry }
+import ../../src/keeper
+import ../../src/ledgers { OpenRequest }
+import ../../src/requests
+import ./parts { Field, FormButtons, PeopleList, TitledDialog }
+import ./pickers { PeopleField, PersonField }
+
+pub type KeeperForm =
+  | handover(Entry, to: List<Colleague>)
+  | late_handover(Entry)
+  | replacement(Entry, will_need: List<Colleague>)
+  | decline(Entry, OpenRequest)
+
+var opened: KeeperForm? = none
+
+pub fn open(wanted: KeeperForm) { @opened = wanted }
+
+fn close() { @opened = none }
+
+fn finish(news: Str) {
+  toasts.show(news, kind: :success)
+  close()
+}
+
+// The layout draws this, so that a form outlasts the row whose button opened it.
+pub view OpenForm() {
+  match @opened {
+    some(:handover(entry, people)) => <HandoverForm entry={entry} people={people}/>
+    some(:late_handover(entry)) => <LateHandoverForm entry={entry}/>
+    some(:replacement(entry, people)) => <ReplacementForm entry={entry} will_need={people}/>
+    some(:decline(entry, request)) => <DeclineForm entry={entry} request={request}/>
+    none => {}
+  }
+}
+
+view HandoverForm(entry: Entry, people: [Colleague]) {
+  var chosen = people.map(person => Option { value: person.id, label: person.name })
+
+  <TitledDialog title="Hand over {entry.details.name}" on.close={close()}>
+    <form
+      data-never-store=""
+      on.submit={
+        await Server.keeper.hand_over(entry.id, entry.version, @chosen.map(it => it.value))
+        finish("The handover is recorded.")
+      }
+    >
+      <p>
+        "Give them "
+        <strong>"version {entry.version}"</strong>
+        " in your usual safe way, and record it here. A handover can't be undone."
+      </p>
+      <PeopleField label="Given to" chosen={edit @chosen}/>
+      <FormButtons submit="Record the handover" on.cancel={close()}/>
+    </form>
+  </TitledDialog>
+}
+
+view LateHandoverForm(entry: Entry) {
+  <TitledDialog title="Late handover of {entry.details.name}" on.close={close()}>
+    <form
+      data-never-store=""
+      on.submit={
+        await Server.keeper.hand_over_late(entry.id, entry.version, form)
+        close()
+      }
+    >
+      <p>
+        "If someone who has left was told "
+        <strong>"version {entry.version}"</strong>
+        " and it was never recorded, say so here. The credential will then be exposed."
+      </p>
+      <PersonField label="Who was told?" name="person_id" offers_leavers={true}/>
+      <FormButtons submit="Record the handover" on.cancel={close()}/>
+    </form>
+  </TitledDialog>
+}
+
+view ReplacementForm(entry: Entry, will_need: [Colleague]) {
+  <TitledDialog title="Replace {entry.details.name}" on.close={close()}>
+    <form
+      on.submit={
+        await Server.keeper.record_replacement(entry.id, entry.version)
+        finish("{entry.details.name} is now at version {entry.version + 1}.")
+      }
+    >
+      <p>
+        "First change the secret where it's used, so that "
+        <strong>"version {entry.version}"</strong>
+        " no longer works. Recording that can't be undone."
+      </p>
+      <div class="labeled">
+        <h3>"Will need the new version"</h3>
+        <PeopleList people={will_need} empty="Nobody else"/>
+      </div>
+      <FormButtons submit="I've replaced it" on.cancel={close()}/>
+    </form>
+  </TitledDialog>
+}
+
+view DeclineForm(entry: Entry, request: OpenRequest) {
+  <TitledDialog title="Decline {request.person.name}'s request" on.close={close()}>
+    <form
+      data-never-store=""
+      on.submit={
+        await Server.requests.decline(entry.id, request, form)
+        close()
+      }
+    >
+      <Field
+        label="Tell them why"
+        name="note"
+        hint="They can request {entry.details.name} again."
+        autocomplete="off"
+      />
+      <FormButtons submit="Decline it" on.cancel={close()}/>
+    </form>
+  </TitledDialog>
+}

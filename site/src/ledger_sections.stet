@@ -1,0 +1,98 @@
+// The part of a credential's screen that's for its keeper and the leads.
+import locale
+import widgets/relative_time { RelativeTime }
+import ../../src/ledgers { Knower, Ledger, OpenRequest }
+import ./keeper_buttons { AnswerButtons, EndAccessButton, HandOverButton }
+import ./parts { Initials, PeopleList }
+import ./words
+
+pub view LedgerSections(ledger: Ledger) {
+  if not ledger.exposed_to.is_empty() { <Exposure ledger={ledger}/> }
+  <div class="stack roomy">
+    if not ledger.requests.is_empty() { <Requests ledger={ledger}/> }
+    if not ledger.waiting.is_empty() { <Waiting ledger={ledger}/> }
+    if ledger.entry.status is not :retired { <Knowers ledger={ledger}/> }
+  </div>
+}
+
+view Exposure(ledger: Ledger) {
+  <div class="card stack exposed">
+    <p>
+      <strong class="danger">"This has to be replaced. "</strong>
+      "{words.names(ledger.exposed_to)} left the team knowing version {ledger.entry.version}."
+    </p>
+    <div class="labeled">
+      <h3>"Will need the new version"</h3>
+      <PeopleList people={ledger.will_need} empty="Nobody else"/>
+    </div>
+  </div>
+}
+
+view Requests(ledger: Ledger) {
+  <section id="requests" class="stack">
+    <h2>"Requests"</h2>
+    <ul class="list">
+      for request in ledger.requests key request.person.id {
+        <li>
+          <Initials name={request.person.name}/>
+          <div><strong>{request.person.name}</strong><RequestDetail request={request}/></div>
+          if ledger.is_mine { <AnswerButtons entry={ledger.entry} request={request}/> }
+        </li>
+      }
+    </ul>
+  </section>
+}
+
+pub view RequestDetail(request: OpenRequest) {
+  <small>
+    if not request.reason.is_blank() { "“{request.reason}” · " }
+    <RelativeTime at={request.at} is_past={true}/>
+  </small>
+}
+
+view Waiting(ledger: Ledger) {
+  <section id="waiting" class="stack">
+    <h2>"Waiting for version {ledger.entry.version}"</h2>
+    <ul class="list">
+      for person in ledger.waiting {
+        <li>
+          <Initials name={person.name}/>
+          <div><strong>{person.name}</strong><small>"Only has an older version"</small></div>
+          if ledger.is_mine {
+            <EndAccessButton entry={ledger.entry} person={person}/>
+            <HandOverButton entry={ledger.entry} people={[person]}/>
+          }
+        </li>
+      }
+    </ul>
+  </section>
+}
+
+view Knowers(ledger: Ledger) {
+  <section id="knowers" class="stack">
+    <h2>"Who knows version {ledger.entry.version}"</h2>
+    <ul class="list">
+      for knower in ledger.knowers key knower.person.id {
+        <KnowerRow knower={knower} ledger={ledger}/>
+      }
+    </ul>
+  </section>
+}
+
+view KnowerRow(knower: Knower, ledger: Ledger) {
+  <li class.has-left={knower.person.left_at is not none}>
+    <Initials name={knower.person.name}/>
+    <div>
+      <strong>{knower.person.name}</strong><small>"Since {locale.date_time(knower.since)}"</small>
+    </div>
+    if knower.person.left_at is not none {
+      <span class="badge danger">"Has left"</span>
+    } else if knower.person.id == ledger.entry.keeper.id {
+      <span class="badge primary">"Keeper"</span>
+    } else if not knower.has_access {
+      <span class="badge">"Access ended"</span>
+    } else if ledger.is_mine {
+      <EndAccessButton entry={ledger.entry} person={knower.person}/>
+    }
+  </li>
+}
