@@ -58,3 +58,13 @@ dialog.titled[open] { display: grid; gap: 1rem }
 .labeled { display: grid; gap: 0.4rem; align-content: start }
 .labeled > :is(h3, h4) { color: var(--muted-foreground); font-size: 0.8125rem; font-weight: 400 }
 .people { display: flex; flex-wrap: wrap; gap: 0.4rem 1rem; margin: 0; padding: 0; list-style: none }
+
+/* Lists of work */
+.to-do { display: grid; grid-template-columns: minmax(0, 1fr); gap: 2.5rem; align-items: start }
+@media (min-width: 60rem) { .to-do { grid-template-columns: minmax(0, 1fr) 21rem } }
+a.credential { color: var(--foreground); font-weight: 600; text-decoration: none }
+a.credential:hover { text-decoration: underline }
+.key-card { break-inside: avoid }
+.key-card .who { display: flex; flex-wrap: wrap; gap: 1rem }
+.key-card .who > * { flex: 0 1 11.5rem }
+.key-card .who > .will-need { flex: 1 1 14rem }

@@ -1,6 +1,7 @@
 // The catalog of credentials, which everyone reads and leads look after.
 import calls { Edit, Seen }
 import fields
+import text_search
 import server/backend { Staff, Tx, User }
 import ./colleagues { Colleague }
 import ./rows { Credential, Impact, Name, Need, Note }
@@ -76,9 +77,17 @@ pub fn entry(db: State, viewer: Viewer, id: Str) -> Entry {
   }
 }
 
+// The id of every credential, by impact and then by name.
+pub fn worst_first(db: State, viewer: Viewer) -> List<Text> {
+  db.credential_ids(viewer).sorted_by(id => {
+    credential = db.credential(viewer, id)
+    (Int(credential.impact), text_search.fold(credential.name))
+  })
+}
+
 export query list(user: User, db: State) -> List<Entry> {
   viewer = db.viewer(user)
-  db.credential_ids(viewer).map(id => entry(db, viewer, id))
+  worst_first(db, viewer).map(id => entry(db, viewer, id))
 }
 
 export query one(user: User, db: State, id: Text) -> Entry { entry(db, db.viewer(user), id) }

@@ -46,3 +46,15 @@ export query one(user: User, db: State, id: Text) -> Ledger? {
   viewer = db.viewer(user)
   ledger(db, viewer, try db.oversight(viewer, id))
 }
+
+pub fn all_overseen(db: State, viewer: Viewer) -> List<Oversight> {
+  credentials.worst_first(db, viewer).filter_map(id => db.oversight(viewer, id))
+}
+
+// The ledgers in which something is waiting for the keeper.
+export query needing_work(user: User, db: State) -> List<Ledger> {
+  viewer = db.viewer(user)
+  all_overseen(db, viewer)
+    .map(overseen => ledger(db, viewer, overseen))
+    .filter(it => it.exposed_to.size + it.waiting.size + it.requests.size > 0)
+}

@@ -1,8 +1,137 @@
 // The first screen has whatever is waiting for this person.
+import icons { Icon }
+import ../../src/account
+import ../../src/credentials { Entry }
+import ../../src/ledgers { Ledger }
+import ./badges { StandingBadge }
+import ./catalog_forms { NameKeeperButton }
+import ./keeper_buttons { AnswerButtons, HandOverButton }
+import ./key_card { KeyCard }
 import ./layout { Shell }
+import ./ledger_sections { RequestDetail }
+import ./parts { CredentialLink, Initials }
+import ./words
 
 view HomeScreen() at "/" in Shell {
+  live me = await Server.account.me()
+  live catalog = await Server.credentials.list()
+  live work = await Server.ledgers.needing_work()
+  live exposed = @work.filter(it => it.entry.status is :exposed)
+  live due = @work.filter(it => it.is_mine and not it.waiting.is_empty())
+  live requested = @work.filter(it => it.is_mine and not it.requests.is_empty())
+  live in_use = @catalog.filter(it => it.status is not :retired)
+  live unkept = @in_use.filter(it => @me.is_lead and it.keeper.left_at is not none)
+
   <title>"To do"</title>
   <h1>"To do"</h1>
-  <p class="empty">"Nothing is waiting for you."</p>
+  if @me.is_lead or @in_use.any(it => it.standing is :keeper) {
+    <dl class="stats">
+      <div>
+        <dt>"Keys to change"</dt><dd class.danger={not @exposed.is_empty()}>{@exposed.size}</dd>
+      </div>
+      <div><dt>"Handovers due"</dt><dd>{@due.sum(it => it.waiting.size)}</dd></div>
+      <div><dt>"Requests"</dt><dd>{@requested.sum(it => it.requests.size)}</dd></div>
+    </dl>
+  }
+  <div class="to-do">
+    <div class="stack roomy">
+      if not @unkept.is_empty() { <Unkept entries={@unkept}/> }
+      if not @exposed.is_empty() { <KeysToChange exposed={@exposed}/> }
+      if not @due.is_empty() { <HandoversDue due={@due}/> }
+      if not @requested.is_empty() { <Requests requested={@requested}/> }
+      if @me.is_lead and @catalog.is_empty() {
+        <FirstSteps/>
+      } else if @unkept.size + @exposed.size + @due.size + @requested.size == 0 {
+        <p class="empty"><Icon name={icons.shield_check}/>"Nothing is waiting for you."</p>
+      }
+    </div>
+    <OwnCredentials entries={@in_use.filter(it => it.standing is not :no_access)}/>
+  </div>
+}
+
+view FirstSteps() {
+  <section class="card stack">
+    <h2>"Start your team's record"</h2>
+    <ol>
+      <li><a href="/people">"Invite your colleagues"</a> ", and put in your own name."</li>
+      <li><a href="/credentials">"List the shared credentials"</a> ", each with a keeper."</li>
+      <li>"Ask each keeper to record who has already been told."</li>
+    </ol>
+  </section>
+}
+
+view Unkept(entries: [Entry]) {
+  <section id="unkept" class="stack">
+    <h2>"Needs a new keeper"</h2>
+    <ul class="list">
+      for entry in entries {
+        <li>
+          <div><CredentialLink entry={entry}/><small>"{entry.keeper.name} has left."</small></div>
+          <NameKeeperButton entry={entry}/>
+        </li>
+      }
+    </ul>
+  </section>
+}
+
+view KeysToChange(exposed: [Ledger]) {
+  <section class="stack">
+    <h2>"Keys to change"</h2>
+    for ledger in exposed key ledger.entry.id { <KeyCard ledger={ledger}/> }
+  </section>
+}
+
+view HandoversDue(due: [Ledger]) {
+  <section id="due" class="stack">
+    <h2>"Handovers due"</h2>
+    <ul class="list">
+      for ledger in due key ledger.entry.id {
+        <li>
+          <div>
+            <CredentialLink entry={ledger.entry}/>
+            <small>"Version {ledger.entry.version}, for {words.names(ledger.waiting)}"</small>
+          </div>
+          <HandOverButton entry={ledger.entry} people={ledger.waiting}/>
+        </li>
+      }
+    </ul>
+  </section>
+}
+
+view Requests(requested: [Ledger]) {
+  <section id="requests" class="stack">
+    <h2>"Requests"</h2>
+    <ul class="list">
+      for ledger in requested key ledger.entry.id {
+        for request in ledger.requests key request.person.id {
+          <li>
+            <Initials name={request.person.name}/>
+            <div>
+              <p>"{request.person.name} needs " <CredentialLink entry={ledger.entry}/></p>
+              <RequestDetail request={request}/>
+            </div>
+            <AnswerButtons entry={ledger.entry} request={request}/>
+          </li>
+        }
+      }
+    </ul>
+  </section>
+}
+
+view OwnCredentials(entries: [Entry]) {
+  <section id="own" class="card stack">
+    <h2>"Your credentials"</h2>
+    if entries.is_empty() {
+      <p class="muted">"You don't have any yet."</p>
+    } else {
+      <ul class="list">
+        for entry in entries {
+          <li>
+            <div><CredentialLink entry={entry}/></div><StandingBadge standing={entry.standing}/>
+          </li>
+        }
+      </ul>
+    }
+    <a class="button" href="/credentials">"Find one to request"</a>
+  </section>
 }

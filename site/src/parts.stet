@@ -2,6 +2,7 @@
 import avatar { Avatar }
 import widgets/dialog
 import ../../src/colleagues { Colleague }
+import ../../src/credentials { Entry }
 
 // An input and its label. If what's typed is refused, Stet puts the reason after the label, inside
 // the div.
@@ -49,4 +50,8 @@ pub view PeopleList(people: [Colleague], empty: Str = "") {
       for person in people { <li><PersonName person={person}/></li> }
     </ul>
   }
+}
+
+pub view CredentialLink(entry: Entry) {
+  <a class="credential" href="/credentials/{entry.id}">{entry.details.name}</a>
 }

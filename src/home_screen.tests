@@ -1,0 +1,90 @@
+import test_tabs { BrowserTab, css }
+import server/scenarios
+import ./credential_screen { comes_to_show }
+import ./departures { see_off }
+import ./keeper { known_to }
+import ./main { play }
+import ./people { first_lead, invited }
+import ./sample_team { SampleTeam, sample_team }
+
+with scenarios, test_tabs
+
+// Reads each card as "CREDENTIAL, VERSION: KEEPER tells PEOPLE".
+pub fn key_cards(tab: BrowserTab) -> List<Text> {
+  List.filled_by(tab.count(css(".key-card")), i => {
+    parts = ["h3", ".version", ".keeper .name", ".will-need :is(.name, p)"].map(
+      selector => tab.texts(css(".key-card:nth-of-type({i + 1}) {selector}")).join(", ")
+    )
+    "{parts[0]}, {parts[1]}: {parts[2]} tells {parts[3]}"
+  })
+}
+
+test "a departure puts a keeper's own credentials on their list, and they work through it" {
+  play(() => {
+    SampleTeam { lena, kim, dev, aws, .. } = sample_team()
+    tab = kim.open_tab("/")
+    expect tab.texts(css(".stats dd")) == ["0", "2", "1"]
+    see_off(lena, dev)
+    expect comes_to_show(tab, "Left knowing it")
+    expect tab.texts(css(".stats dd")) == ["2", "1", "1"]
+    expect key_cards(tab) == [
+      "AWS root account, Version 1: Kim Park tells Ann Okafor",
+      "Office Wi-Fi, Version 1: Kim Park tells Nobody else",
+    ]
+    expect tab.texts(css(".leavers .name")) == ["Dev Patel (left)", "Dev Patel (left)"]
+    expect tab.texts(css("#requests p")) == ["Bo Lindqvist needs AWS root account"]
+
+    tab.click("Record a replacement of AWS root account")
+    expect tab.texts(css("dialog .name")) == ["Ann Okafor"]
+    tab.click("I've replaced it")
+    expect tab.texts(css("#due small"))
+      == ["Version 2, for Ann Okafor", "Version 2, for Ann Okafor"]
+    tab.click("Hand over AWS root account to Ann Okafor")
+    tab.type("Given to", "lind")
+    tab.click(css("[role=option]"))
+    tab.click("Record the handover")
+    expect known_to(kim, aws) == ["Ann Okafor", "Bo Lindqvist", "Kim Park"]
+    expect tab.texts(css(".stats dd")) == ["1", "1", "0"]
+  })
+}
+
+test "a lead sees every exposed credential, worst first, and finds a keeper for a leaver's" {
+  play(() => {
+    SampleTeam { lena, omar, dev, .. } = sample_team()
+    for leaver in [dev, omar] { see_off(lena, leaver) }
+    tab = lena.open_tab("/")
+    expect tab.texts(css(".stats dd")) == ["4", "0", "0"]
+    expect key_cards(tab) == [
+      "AWS root account, Version 1: Kim Park tells Ann Okafor",
+      "Domain registrar, Version 1: Lena Fischer tells Nobody else",
+      "Orders database, Version 2: Omar Haddad (left) tells Ann Okafor, Bo Lindqvist",
+      "Office Wi-Fi, Version 1: Kim Park tells Nobody else",
+    ]
+    expect tab.texts(css(".key-card:has(button) h3")) == ["Domain registrar"]
+
+    expect tab.texts(css("#unkept a")) == ["Orders database"]
+    tab.click("Change keeper of Orders database")
+    tab.type("New keeper", "Ann Okafor")
+    tab.click("Make them keeper")
+    expect tab.count(css("#unkept")) == 0
+    expect key_cards(tab)[2] == "Orders database, Version 2: Ann Okafor tells Bo Lindqvist"
+  })
+}
+
+test "an engineer sees only their own credentials" {
+  play(() => {
+    SampleTeam { lena, bo, dev, .. } = sample_team()
+    see_off(lena, dev)
+    tab = bo.open_tab("/")
+    expect tab.is_visible("Nothing is waiting for you.") and not tab.is_visible("People")
+    expect tab.texts(css("#own li"))
+      == ["AWS root account Requested", "Orders database Out of date", "VPN shared key Up to date"]
+  })
+}
+
+test "a new team's screens say what to do first" {
+  play(() => {
+    expect first_lead().open_tab("/").is_visible("Start your team's record")
+    expect invited("Ann").open_tab("/").is_visible("You don't have any yet.")
+  })
+}
