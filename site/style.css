@@ -60,11 +60,19 @@ dialog.titled[open] { display: grid; gap: 1rem }
 .people { display: flex; flex-wrap: wrap; gap: 0.4rem 1rem; margin: 0; padding: 0; list-style: none }
 
 /* Lists of work */
-.to-do { display: grid; grid-template-columns: minmax(0, 1fr); gap: 2.5rem; align-items: start }
-@media (min-width: 60rem) { .to-do { grid-template-columns: minmax(0, 1fr) 21rem } }
+.with-aside { display: grid; grid-template-columns: minmax(0, 1fr); gap: 2.5rem; align-items: start }
+@media (min-width: 60rem) { .with-aside { grid-template-columns: minmax(0, 1fr) 21rem } }
 a.credential { color: var(--foreground); font-weight: 600; text-decoration: none }
 a.credential:hover { text-decoration: underline }
 .key-card { break-inside: avoid }
 .key-card .who { display: flex; flex-wrap: wrap; gap: 1rem }
 .key-card .who > * { flex: 0 1 11.5rem }
 .key-card .who > .will-need { flex: 1 1 14rem }
+
+/* History, as dots on a line. A version begins at each brass one. */
+.timeline { margin: 0; padding: 0; padding-inline-start: 5px; list-style: none; font-size: 0.9rem }
+.timeline li { position: relative; margin: 0; padding-inline-start: 1.1rem; padding-bottom: 0.9rem; border-inline-start: 1px solid var(--border); overflow-wrap: anywhere }
+.timeline li:last-child { padding-bottom: 0; border-color: transparent }
+.timeline li::before { content: ""; position: absolute; inset-inline-start: -5px; top: 0.4rem; width: 9px; height: 9px; border-radius: 50%; background: var(--input) }
+.timeline .milestone::before { background: var(--brass); box-shadow: 0 0 0 3px color-mix(in srgb, var(--brass) 25%, transparent) }
+.timeline .milestone p { font-weight: 600 }

@@ -64,6 +64,10 @@ pub fn State.requests(self, overseen: Oversight) -> List<(Text, Request)> {
   @open_requests(overseen.id)
 }
 
+pub fn State.events(self, overseen: Oversight) -> List<Event> {
+  @history.all().under(overseen.id).values()
+}
+
 // ## What only a keeper may do
 
 fn State.kept_credential(self, tx: Tx, id: Str) -> Credential {

@@ -17,20 +17,32 @@ pub fn State.list_credential(edit self, edit tx: Tx, credential: Credential) -> 
   @check_name_is_free(id, credential.name)
   @credentials.insert(id, credential)
   @entrust_keeper(tx, id)
+  @log(tx, id, :listed(credential.keeper_id))
   id
 }
 
-pub fn State.describe_credential(edit self, id: Str, name: Name, purpose: Note, impact: Impact) {
+pub fn State.describe_credential(
+  edit self,
+  tx: Tx,
+  id: Str,
+  name: Name,
+  purpose: Note,
+  impact: Impact,
+) {
   credential = @find_credential(id)
   @check_name_is_free(id, name)
-  @credentials.put(id, Credential { ..credential, name, purpose, impact })
+  edited = Credential { ..credential, name, purpose, impact }
+  if edited == credential { return }
+  @credentials.put(id, edited)
+  @log(tx, id, :edited)
 }
 
-pub fn State.name_keeper(edit self, edit tx: Tx, id: Str, keeper_id: Str) {
+pub fn State.name_keeper(edit self, tx: Tx, id: Str, keeper_id: Str) {
   credential = @find_credential(id)
   if keeper_id == credential.keeper_id { return }
   @credentials.put(id, Credential { ..credential, keeper_id })
   @entrust_keeper(tx, id)
+  @log(tx, id, :keeper_named(keeper_id))
 }
 
 // A keeper counts as knowing the current version, so this follows any change to either.

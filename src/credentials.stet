@@ -110,10 +110,16 @@ export mutation add(
   })
 }
 
-export mutation describe(lead: Staff, edit db: State, id: Text, change: Edit<Details>) -> Details {
+export mutation describe(
+  lead: Staff,
+  edit db: State,
+  edit tx: Tx,
+  id: Text,
+  change: Edit<Details>,
+) -> Details {
   details = change.over(details_of(db.credential(db.viewer(User.of_staff(lead)), id)))
   refuse_secrets(details)
-  db.describe_credential(id, details.name, details.purpose, details.impact)
+  db.describe_credential(tx, id, details.name, details.purpose, details.impact)
   details
 }
 
@@ -130,7 +136,7 @@ export mutation name_keeper(
     credential.keeper_id,
     message: "Another lead has just named a keeper for this.",
   )
-  db.name_keeper(edit tx, id, keeper_id)
+  db.name_keeper(tx, id, keeper_id)
 }
 
 fn refuse_secrets(details: Details) {

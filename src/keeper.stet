@@ -6,7 +6,7 @@ import ./state { State }
 // Records all of these handovers, or none of them.
 export mutation hand_over(edit db: State, edit tx: Tx, id: Text, version: Int, people: List<Text>) {
   if people.is_empty() { fail calls.invalid("Choose who you gave it to.") }
-  db.hand_over(edit tx, id, version, people)
+  db.hand_over(tx, id, version, people)
 }
 
 export mutation hand_over_late(
@@ -16,15 +16,15 @@ export mutation hand_over_late(
   version: Int,
   person_id: Text,
 ) {
-  db.hand_over_late(edit tx, id, version, person_id)
+  db.hand_over_late(tx, id, version, person_id)
 }
 
 export mutation record_replacement(edit db: State, edit tx: Tx, id: Text, version: Int) {
-  db.replace(edit tx, id, version)
+  db.replace(tx, id, version)
 }
 
 export mutation retire(edit db: State, edit tx: Tx, id: Text, version: Int) {
-  db.retire(edit tx, id, version)
+  db.retire(tx, id, version)
 }
 
-export mutation restore(edit db: State, edit tx: Tx, id: Text) { db.restore(edit tx, id) }
+export mutation restore(edit db: State, edit tx: Tx, id: Text) { db.restore(tx, id) }

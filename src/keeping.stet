@@ -39,7 +39,7 @@ fn State.check_handover(self, tx: Tx, id: Str, version: Int, people: [Text]) {
   }
 }
 
-pub fn State.hand_over(edit self, edit tx: Tx, id: Str, version: Int, people: [Text]) {
+pub fn State.hand_over(edit self, tx: Tx, id: Str, version: Int, people: [Text]) {
   @check_handover(tx, id, version, people)
   spec earlier = self
   for person_id in people {
@@ -59,10 +59,12 @@ pub fn State.hand_over(edit self, edit tx: Tx, id: Str, version: Int, people: [T
     @add_receipt(tx, (id, version, person_id))
     @needs.put((id, person_id), :granted)
   }
+
+  @log(tx, id, :handed_over(people))
 }
 
 // For someone who has left. To refuse this would hide an exposure.
-pub fn State.hand_over_late(edit self, edit tx: Tx, id: Str, version: Int, person_id: Str) {
+pub fn State.hand_over_late(edit self, tx: Tx, id: Str, version: Int, person_id: Str) {
   _ = @kept_at_version(tx, id, version)
   person = @find_person(person_id)
   if person.left_at is none {
@@ -70,22 +72,26 @@ pub fn State.hand_over_late(edit self, edit tx: Tx, id: Str, version: Int, perso
   }
 
   @add_receipt(tx, (id, version, person_id))
+  @log(tx, id, :handed_over_late(person_id))
 }
 
-pub fn State.replace(edit self, edit tx: Tx, id: Str, version: Int) {
+pub fn State.replace(edit self, tx: Tx, id: Str, version: Int) {
   credential = @kept_at_version(tx, id, version)
   @credentials.put(id, Credential { ..credential, version: version + 1, version_since: tx.now })
   @entrust_keeper(tx, id)
+  @log(tx, id, :replaced)
 }
 
-pub fn State.retire(edit self, edit tx: Tx, id: Str, version: Int) {
+pub fn State.retire(edit self, tx: Tx, id: Str, version: Int) {
   credential = @kept_at_version(tx, id, version)
   @credentials.put(id, Credential { ..credential, is_retired: true })
+  @log(tx, id, :retired)
 }
 
 // The version that was retired is current again, so this can't be used to clear an exposure.
-pub fn State.restore(edit self, edit tx: Tx, id: Str) {
+pub fn State.restore(edit self, tx: Tx, id: Str) {
   credential = @kept_credential(tx, id)
   if not credential.is_retired { return }
   @credentials.put(id, Credential { ..credential, is_retired: false })
+  @log(tx, id, :restored)
 }

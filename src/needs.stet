@@ -35,7 +35,7 @@ fn State.open_requests(self, id: Str) -> List<(Text, Request)> {
   open.sorted_by(((_, request)) => request.at)
 }
 
-pub fn State.request(edit self, edit tx: Tx, id: Str, reason: Note) {
+pub fn State.request(edit self, tx: Tx, id: Str, reason: Note) {
   credential = @find_credential(id)
   if credential.is_retired { fail calls.invalid("{credential.name} has been retired.") }
   match @needs.get((id, tx.user_id)) {
@@ -45,32 +45,36 @@ pub fn State.request(edit self, edit tx: Tx, id: Str, reason: Note) {
   }
 
   @needs.put((id, tx.user_id), :requested(Request { reason, at: tx.now }))
+  @log(tx, id, :requested(reason))
 }
 
 // Withdraws a request, or clears away one that was declined.
-pub fn State.drop_request(edit self, edit tx: Tx, id: Str) {
+pub fn State.drop_request(edit self, tx: Tx, id: Str) {
   need = @needs.get((id, tx.user_id)) else return
   if need is :granted {
     fail calls.invalid("It has already been handed over to you. You can give up access instead.")
   }
 
   @needs.remove((id, tx.user_id))
+  if need is :requested(_) { @log(tx, id, :request_withdrawn) }
 }
 
-pub fn State.decline(edit self, edit tx: Tx, id: Str, person_id: Str, seen: Request, note: Note) {
+pub fn State.decline(edit self, tx: Tx, id: Str, person_id: Str, seen: Request, note: Note) {
   _ = @kept_credential(tx, id)
   if @needs.get((id, person_id)) != Need.requested(seen) {
     fail calls.invalid("That request has been withdrawn or answered since you saw it.")
   }
 
   @needs.put((id, person_id), :declined(note))
+  @log(tx, id, :declined(person_id, note))
 }
 
-pub fn State.end_access(edit self, edit tx: Tx, id: Str, person_id: Str) {
+pub fn State.end_access(edit self, tx: Tx, id: Str, person_id: Str) {
   if @credential_to_end_access_to(tx, id, person_id).keeper_id == person_id {
     fail calls.invalid("A keeper can't give up access. Ask a lead to name another keeper first.")
   }
 
   if not @has_access(id, person_id) { return }
   @needs.remove((id, person_id))
+  @log(tx, id, :access_ended(person_id))
 }

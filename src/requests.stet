@@ -7,22 +7,19 @@ import ./state { State }
 
 export mutation make(edit db: State, edit tx: Tx, id: Text, reason: Note) {
   secrets.refuse_in(reason, "reason")
-  db.request(edit tx, id, reason)
+  db.request(tx, id, reason)
 }
 
-export mutation withdraw(edit db: State, edit tx: Tx, id: Text) { db.drop_request(edit tx, id) }
+export mutation withdraw(edit db: State, edit tx: Tx, id: Text) { db.drop_request(tx, id) }
 
 // `seen` is the request that the keeper read, so that a newer one isn't declined unread.
 export mutation decline(edit db: State, edit tx: Tx, id: Text, seen: OpenRequest, note: Note) {
   secrets.refuse_in(note, "note")
-  db.decline(edit tx, id, seen.person.id, Request { reason: seen.reason, at: seen.at }, note)
+  db.decline(tx, id, seen.person.id, Request { reason: seen.reason, at: seen.at }, note)
 }
 
 export mutation end_access(edit db: State, edit tx: Tx, id: Text, person_id: Text) {
-  db.end_access(edit tx, id, person_id)
+  db.end_access(tx, id, person_id)
 }
 
-export mutation give_up(edit db: State, edit tx: Tx, id: Text) {
-  own_id = copy tx.user_id
-  db.end_access(edit tx, id, own_id)
-}
+export mutation give_up(edit db: State, edit tx: Tx, id: Text) { db.end_access(tx, id, tx.user_id) }

@@ -6,6 +6,7 @@ import ./account_mail
 import ./colleagues
 import ./credentials
 import ./departures
+import ./history
 import ./keeper
 import ./ledgers
 import ./people
@@ -26,6 +27,7 @@ pub fn add(edit router: backend.Router) {
   colleagues.add_routes(edit router)
   credentials.add_routes(edit router)
   departures.add_routes(edit router)
+  history.add_routes(edit router)
   keeper.add_routes(edit router)
   ledgers.add_routes(edit router)
   people.add_routes(edit router)

@@ -63,3 +63,20 @@ pub data Request { reason: Note, at: Moment }
 // Where one person stands with one credential. Someone who is `granted` has access, and so should
 // be told each new version. That says nothing of what they know, which is in the receipts.
 pub type Need = requested(Request) | declined(Note) | granted
+
+pub type Deed =
+  | listed(keeper_id: Text)
+  | edited
+  | keeper_named(keeper_id: Text)
+  | handed_over(person_ids: List<Text>)
+  | handed_over_late(person_id: Text)
+  | replaced
+  | retired
+  | restored
+  | requested(reason: Note)
+  | request_withdrawn
+  | declined(person_id: Text, note: Note)
+  | access_ended(person_id: Text)
+
+// One line of a credential's history. `version` is the one that it had afterward.
+pub data Event { at: Moment, by_id: Text, version: Int, deed: Deed }

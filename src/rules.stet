@@ -13,6 +13,7 @@ fn only_leads_organize(before: State, after: State, tx: Tx) -> Bool {
 
 fn nothing_is_forgotten(before: State, after: State) -> Bool {
   after.receipts.all_old_rows(before.receipts, _ => false)
+    and after.history.all_old_rows(before.history, _ => false)
     and after.credentials.all_changes(
       before.credentials,
       (_, _, credential) => credential is not none,

@@ -16,15 +16,16 @@ import server/saved_state { Tx }
 import server/store
 import ./roles { Role }
 import ./rows {
-  Credential, CredentialIndexes, Impact, Name, Need, Note, Person, PersonIndexes, Receipt,
-  ReceiptIndexes, ReceiptKey, Request,
+  Credential, CredentialIndexes, Deed, Event, Impact, Name, Need, Note, Person, PersonIndexes,
+  Receipt, ReceiptIndexes, ReceiptKey, Request,
 }
 
 pub type State {
   // by account id
   credentials: store.Table<Text, Credential, store.InMemory, CredentialIndexes> = store.Table(),
   receipts: store.Table<ReceiptKey, Receipt, store.InMemory, ReceiptIndexes> = store.Table(),
-  needs: store.Table<(Text, Text), Need> = store.Table(),  // by credential id and person id
+  needs: store.Table<(Text, Text), Need> = store.Table(),    // by credential id and person id
+  history: store.Table<(Text, Int), Event> = store.Table(),  // by credential id, in order
   people: store.Table<Text, Person, store.InMemory, PersonIndexes> = store.Table(),
 }
 
@@ -93,4 +94,9 @@ pub State is saved_state.Stored {
     )
     proved require kept_receipts
   }
+}
+
+fn State.log(edit self, tx: Tx, id: Str, deed: Deed) {
+  event = Event { at: tx.now, by_id: tx.user_id, version: @find_credential(id).version, deed }
+  @history.insert((id, @history.count_under(id)), event)
 }

@@ -8,6 +8,13 @@ fn sample_state() -> State {
   sample.people.insert("dee", Person { name: "dee", left_at: Moment.epoch() })
   sample.credentials.insert("vpn", Credential { ..kept_by_kim("VPN"), version: 2 })
   for version in 1..=2 { tell(edit sample, "kim", version) }
+  sample.history.insert(("vpn", 0), Event {
+    at: Moment.epoch(),
+    by_id: "kim",
+    version: 2,
+    deed: :replaced,
+  })
+
   sample
 }
 
@@ -51,6 +58,7 @@ test "nobody can be untold" {
   (rule, later) = ("nobody can be untold", Receipt { at: Moment.epoch() + 1h })
   expect broken_by(each("lea", "kim"), db => db.receipts.remove(("vpn", 1, "kim"))) == rule
   expect broken_by("kim", db => db.receipts.put(("vpn", 2, "kim"), later)) == rule
+  expect broken_by("lea", db => db.history.remove(("vpn", 0))) == rule
   expect broken_by("lea", db => db.credentials.remove("vpn")) == rule
   expect broken_by("lea", db => db.people.remove("kim")) == rule
   expect broken_by("lea", db => db.people.remove("bo")) is none

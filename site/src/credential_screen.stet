@@ -3,6 +3,7 @@ import icons { Icon }
 import locale
 import ../../src/account
 import ../../src/credentials { Entry }
+import ../../src/history
 import ../../src/ledgers
 import ./badges { ImpactBadge, StatusBadge }
 import ./catalog_forms { EditButton, NameKeeperButton }
@@ -11,11 +12,13 @@ import ./layout { Shell }
 import ./ledger_sections { LedgerSections }
 import ./own_access { OwnAccess }
 import ./parts { PersonName }
+import ./timeline { Timeline }
 
 view CredentialScreen(id: Text) at "/credentials/{id}" in Shell {
   live me = await Server.account.me()
   live entry = await Server.credentials.one(id)
   live ledger = await Server.ledgers.one(id)
+  live lines = await Server.history.lines(id)
 
   <title>{@entry.details.name}</title>
   <header>
@@ -36,7 +39,12 @@ view CredentialScreen(id: Text) at "/credentials/{id}" in Shell {
   if @entry.standing is not :keeper and @entry.status is not :retired {
     <OwnAccess entry={@entry}/>
   }
-  if @ledger is some(ledger) { <LedgerSections ledger={ledger}/> }
+  if @ledger is some(ledger) {
+    <div class="with-aside">
+      <LedgerSections ledger={ledger}/>
+      <Timeline lines={@lines}/>
+    </div>
+  }
 }
 
 view Facts(entry: Entry) {

@@ -33,7 +33,7 @@ view HomeScreen() at "/" in Shell {
       <div><dt>"Requests"</dt><dd>{@requested.sum(it => it.requests.size)}</dd></div>
     </dl>
   }
-  <div class="to-do">
+  <div class="with-aside">
     <div class="stack roomy">
       if not @unkept.is_empty() { <Unkept entries={@unkept}/> }
       if not @exposed.is_empty() { <KeysToChange exposed={@exposed}/> }

@@ -7,8 +7,8 @@ import ./parts { Initials, PeopleList }
 import ./words
 
 pub view LedgerSections(ledger: Ledger) {
-  if not ledger.exposed_to.is_empty() { <Exposure ledger={ledger}/> }
   <div class="stack roomy">
+    if not ledger.exposed_to.is_empty() { <Exposure ledger={ledger}/> }
     if not ledger.requests.is_empty() { <Requests ledger={ledger}/> }
     if not ledger.waiting.is_empty() { <Waiting ledger={ledger}/> }
     if ledger.entry.status is not :retired { <Knowers ledger={ledger}/> }

@@ -1,4 +1,5 @@
 // What the page calls things.
+import ../../share/prose
 import ../../src/colleagues { Colleague }
 import ../../src/credentials { Entry }
 import ../../src/roles { Role }
@@ -30,9 +31,4 @@ pub fn standing(entry: Entry) -> Text {
   }
 }
 
-// As in "Ann, Bo and Cy".
-pub fn names(people: [Colleague]) -> Text {
-  var earlier = people.map(person => person.name)
-  last = earlier.pop() else return "nobody"
-  if earlier.is_empty() { last } else { "{earlier.join(", ")} and {last}" }
-}
+pub fn names(people: [Colleague]) -> Text { prose.series(people.map(person => person.name)) }

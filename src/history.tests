@@ -1,0 +1,51 @@
+import calls { Edit }
+import test_tabs { css }
+import server/scenarios
+import ./credentials { Details, make_keeper }
+import ./departures { see_off }
+import ./keeper { Team, ledger_of, rotate, small_team, tell }
+import ./main { play }
+import ./requests { ask }
+
+test "the history says who did each thing, and only to those who may know"
+    with scenarios, test_tabs {
+  play(() => {
+    Team { lead, kim, ann, bo, vpn } = small_team()
+    ask(ann, vpn, "On call")
+    kim.send(Server.requests.decline(vpn, ledger_of(kim, vpn).requests[0], "Not yet"))
+    ask(bo, vpn)
+    for engineer in [ann, bo] { engineer.send(Server.requests.withdraw(vpn)) }
+    tell(kim, vpn, [ann, bo])
+    ann.send(Server.requests.give_up(vpn))
+    kim.send(Server.requests.end_access(vpn, bo.id))
+    rotate(kim, vpn)
+    see_off(lead, ann)
+    kim.send(Server.keeper.hand_over_late(vpn, 2, ann.id))
+    kim.send(Server.keeper.retire(vpn, 2))
+    kim.send(Server.keeper.restore(vpn))
+    _ = lead.send(
+      Server.credentials.describe(vpn, Edit.of(Details { name: "VPN" }, Details { name: "Tunnel" }))
+    )
+    make_keeper(lead, vpn, bo)
+
+    tab = bo.open_tab("/credentials/{vpn}")
+    tab.click("Show all 14")
+    expect tab.texts(css(".timeline p")).reversed() == [
+      "Security lead listed it, with Kim as keeper.",
+      "Ann requested it: “On call”",
+      "Kim declined Ann's request: “Not yet”",
+      "Bo requested it.",
+      "Bo withdrew their request.",
+      "Kim gave version 1 to Ann and Bo.",
+      "Ann gave up access.",
+      "Kim ended Bo's access.",
+      "Kim replaced it with version 2.",
+      "Kim recorded that Ann left knowing version 2.",
+      "Kim retired it.",
+      "Kim put version 2 back in use.",
+      "Security lead edited its details.",
+      "Security lead made Bo its keeper.",
+    ]
+    expect kim.send(Server.history.lines(vpn)).is_empty()
+  })
+}
