@@ -76,3 +76,7 @@ a.credential:hover { text-decoration: underline }
 .timeline li::before { content: ""; position: absolute; inset-inline-start: -5px; top: 0.4rem; width: 9px; height: 9px; border-radius: 50%; background: var(--input) }
 .timeline .milestone::before { background: var(--brass); box-shadow: 0 0 0 3px color-mix(in srgb, var(--brass) 25%, transparent) }
 .timeline .milestone p { font-weight: 600 }
+
+.tally { gap: 0.5rem }
+.tally strong { font-size: 1.5rem }
+.tally progress { width: 100% }

@@ -54,6 +54,10 @@ pub fn State.told_at(self, overseen: Oversight, person_id: Str) -> Moment? {
   @known_since(overseen.id, person_id)
 }
 
+pub fn State.was_given(self, overseen: Oversight, version: Int, person_id: Str) -> Bool {
+  @receipts.has((overseen.id, version, person_id))
+}
+
 pub fn State.will_need(self, overseen: Oversight) -> List<Text> { @who_will_need(overseen.id) }
 
 pub fn State.is_granted(self, overseen: Oversight, person_id: Str) -> Bool {

@@ -64,7 +64,7 @@ fn set_up_users(name: Str) -> Customer {
     people: [engineer.client],
     staff: [lead.client],
     staff_only: [
-      "/_calls/people/* /_calls/departures/*",
+      "/_calls/people/* /_calls/departures/* /_calls/checklists/*",
       "/_calls/credentials/* except /_calls/credentials/list /_calls/credentials/one",
     ],
     refused: [(signed_out, "/_calls/account/me")],
@@ -74,6 +74,7 @@ fn set_up_users(name: Str) -> Customer {
 
 // These calls only work after others, so the test couldn't find them by itself.
 fn use_each_route(name: Str, lead: Actor, engineer: Actor) {
+  ask(engineer, listed(lead, "Key for {name}", lead), "Reason of {name}")
   (id, gone) = (listed(lead, "Key of {name}", engineer), invited("gone-{name}"))
   ask(lead, id, "For {name}")
   request = ledger_of(engineer, id).requests[0]
@@ -82,5 +83,4 @@ fn use_each_route(name: Str, lead: Actor, engineer: Actor) {
   engineer.send(Server.requests.end_access(id, lead.id))
   see_off(lead, gone)
   engineer.send(Server.keeper.hand_over_late(id, 1, gone.id))
-  ask(engineer, listed(lead, "Key for {name}", lead), "Reason of {name}")
 }

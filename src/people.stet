@@ -9,9 +9,10 @@ import server/backend { After, Staff, Tx, User }
 import server/members
 import server/password_reset
 import ./account_mail
+import ./ledgers
 import ./roles { Role }
 import ./rows { Name }
-import ./state { database, State }
+import ./state { database, Oversight, State, Viewer }
 
 // If the role went to whoever came first, a stranger could take over a new server. If no lead can
 // sign in, a new ADMIN_EMAIL adds another.
@@ -40,24 +41,36 @@ pub data Account {
   role: Role,
   presence: Presence,
   is_me: Bool,
+  known_count: Int,  // How many credentials they know the current version of.
 }
 
 pub Account is fields.Fields
 
+fn account_of(db: State, viewer: Viewer, member: members.Member, overseen: [Oversight]) -> Account {
+  person = db.person(viewer, member.id)
+  Account {
+    id: member.id,
+    name: person.name,
+    email: member.name,
+    role: roles.with_rank(member.role),
+    presence: presence(has_left: person.left_at is not none, is_invited: member.invited),
+    is_me: member.id == viewer.id,
+    known_count: overseen.count(it => db.told_at(it, member.id) is not none),
+  }
+}
+
 export query list(lead: Staff) -> List<Account> {
   db = database.state()
   viewer = db.viewer(User.of_staff(lead))
-  database.members().list().items.map(member => Account {
-    id: member.id,
-    name: db.person(viewer, member.id).name,
-    email: member.name,
-    role: roles.with_rank(member.role),
-    presence: presence(
-      has_left: db.person(viewer, member.id).left_at is not none,
-      is_invited: member.invited,
-    ),
-    is_me: member.id == viewer.id,
-  })
+  overseen = ledgers.all_overseen(db, viewer)
+  database.members().list().items.map(member => account_of(db, viewer, member, overseen))
+}
+
+export query one(lead: Staff, id: Text) -> Account {
+  db = database.state()
+  viewer = db.viewer(User.of_staff(lead))
+  member = database.members().get(id) else fail calls.not_found("There's no such person.")
+  account_of(db, viewer, member, ledgers.all_overseen(db, viewer))
 }
 
 // Adds a person, and mails them a link.

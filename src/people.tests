@@ -40,12 +40,15 @@ test "a lead invites another, renames them and makes them an engineer" with scen
     ann = actor("ann")
     expect ann.send(Server.people.list()).size == 2
 
+    tab.click("Ann")
     tab.click("Account of Ann")
     tab.click("Rename")
     tab.type("New name", "Ann Lee")
     tab.click("Save")
-    expect tab.texts(css("td strong")) == ["Ann Lee", "Security lead"]
+    tab.click("All people")
+    expect tab.texts(css("td a")) == ["Ann Lee", "Security lead"]
 
+    tab.click("Ann Lee")
     tab.click("Account of Ann Lee")
     tab.click("Make an engineer")
     expect ann.send(Server.people.list()) fails e and e.kind is :forbidden
@@ -77,7 +80,8 @@ pub fn invitee(lead: Actor, name: Str) -> Text {
   lead.send(Server.people.list()).first_where(it => it.name == name)?.id else panic("not listed")
 }
 
-test "inviting someone again, or withdrawing the invitation, ends their link" with scenarios {
+test "inviting someone again, or withdrawing the invitation, ends their link"
+    with scenarios, test_tabs {
   play(() => {
     (lead, at_first) = (first_lead(), checkpoint())
     (ann_id, first_code) = (invitee(lead, "Ann"), mailed_code("ann", at_first))
@@ -86,7 +90,10 @@ test "inviting someone again, or withdrawing the invitation, ends their link" wi
     second_code = mailed_code("ann", later)
     expect anonymous().send(Server.reset.set_password(first_code, "a-password")) fails _
 
-    lead.send(Server.people.withdraw(ann_id))
+    tab = lead.open_tab("/people/{ann_id}")
+    tab.click("Account of Ann")
+    tab.click("Withdraw the invitation")
+    expect tab.address() == "/people"
     expect anonymous().send(Server.reset.set_password(second_code, "a-password")) fails _
     expect lead.send(Server.people.list()).size == 1
   })

@@ -3,6 +3,7 @@ import server/backend
 import server/http
 import ./account
 import ./account_mail
+import ./checklists
 import ./colleagues
 import ./credentials
 import ./departures
@@ -24,6 +25,7 @@ pub fn config() -> http.Config {
 // A file's add_routes serves its queries and mutations.
 pub fn add(edit router: backend.Router) {
   account.add_routes(edit router)
+  checklists.add_routes(edit router)
   colleagues.add_routes(edit router)
   credentials.add_routes(edit router)
   departures.add_routes(edit router)

@@ -80,3 +80,12 @@ pub type Deed =
 
 // One line of a credential's history. `version` is the one that it had afterward.
 pub data Event { at: Moment, by_id: Text, version: Int, deed: Deed }
+
+// The version that this put out of use, if it did.
+pub fn Event.ended_version(self) -> Int? {
+  match @deed {
+    :replaced => @version - 1
+    :retired => @version
+    else => none
+  }
+}

@@ -8,6 +8,7 @@ import ./catalog_screen
 import ./credential_screen
 import ./home_screen
 import ./people_screen
+import ./person_screen
 import ./reset_screens
 import ./sign_in { SignInForm }
 

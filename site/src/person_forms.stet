@@ -1,6 +1,7 @@
 // What a lead does to an account.
 import editing { Draft }
 import icons { Icon }
+import router
 import widgets/dialog
 import widgets/menus
 import widgets/toasts
@@ -50,9 +51,7 @@ pub view AccountMenu(person: Account) {
     }
     if person.presence is :invited {
       <menus.MenuItem on.click={invite_again(person)}>"Invite again"</menus.MenuItem>
-      <menus.MenuItem on.click={await Server.people.withdraw(person.id)}>
-        "Withdraw the invitation"
-      </menus.MenuItem>
+      <menus.MenuItem on.click={withdraw(person)}>"Withdraw the invitation"</menus.MenuItem>
     }
   </menus.Menu>
   if @is_renaming {
@@ -77,6 +76,13 @@ action invite_again(person: Account) {
 
   await Server.people.invite_again(person.id)
   toasts.show("A new link is on its way to {person.email}.", kind: :success)
+}
+
+action withdraw(person: Account) {
+  skip if running
+
+  await Server.people.withdraw(person.id)
+  router.replace("/people")
 }
 
 view RenameDialog(person: Account, on.close) {

@@ -31,4 +31,6 @@ pub fn standing(entry: Entry) -> Text {
   }
 }
 
-pub fn names(people: [Colleague]) -> Text { prose.series(people.map(person => person.name)) }
+pub fn names(people: [Colleague]) -> Text {
+  if people.is_empty() { "nobody" } else { prose.series(people.map(person => person.name)) }
+}

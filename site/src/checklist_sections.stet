@@ -1,0 +1,66 @@
+// The parts of a leaver's checklist.
+import icons { Icon }
+import locale
+import widgets/toasts
+import ../../src/checklists { Checklist, Settled }
+import ../../src/ledgers { Ledger }
+import ./parts { CredentialLink }
+import ./words
+
+pub view Progress(checklist: Checklist) {
+  live done = checklist.settled.size
+  live total = @done + checklist.to_replace.size
+
+  if checklist.to_replace.is_empty() {
+    <p class="alert success">
+      <Icon name={icons.shield_check}/>"Nothing that they were told is still in use."
+    </p>
+  } else {
+    <div class="stack tally">
+      <p><strong>"{@done} of {@total}"</strong> " dealt with"</p>
+      <progress aria-label="Dealt with" max={@total} value={@done}></progress>
+    </div>
+  }
+}
+
+pub view SettledList(settled: [Settled]) {
+  <section id="settled" class="stack">
+    <h2>"Dealt with since they left"</h2>
+    <ul class="list">
+      for item in settled key item.entry.id {
+        deed = if item.was_retired { "Retired" } else { "Replaced" }
+        <li>
+          <Icon name={icons.circle_check} class="success"/>
+          <div>
+            <CredentialLink entry={item.entry}/>
+            <small>"{deed} by {item.by} · {locale.date_time(item.at)}"</small>
+          </div>
+        </li>
+      }
+    </ul>
+  </section>
+}
+
+// Copies the list as Markdown, to paste into a ticket.
+pub view CopyButton(name: Str, to_replace: [Ledger]) {
+  <button
+    class="ghost"
+    on.click={
+      if await Clipboard.write(
+        "Keys to change for {name}\n\n{to_replace.map(task_line).join("")}"
+      ) {
+        toasts.show("The list is copied.", kind: :success)
+      } else {
+        toasts.show("Your browser didn't allow the list to be copied.", kind: :error)
+      }
+    }
+  >
+    <Icon name={icons.clipboard_list}/>"Copy the list"
+  </button>
+}
+
+fn task_line(ledger: Ledger) -> Text {
+  entry = ledger.entry
+  keeper = if entry.keeper.left_at is none { entry.keeper.name[..] } else { "to be named" }
+  "- [ ] {entry.details.name}, version {entry.version}. Keeper: {keeper}. Then tell {words.names(ledger.will_need)}.\n"
+}

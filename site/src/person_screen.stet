@@ -1,0 +1,83 @@
+// One person, for a lead: what their departure means replacing, before it happens and after.
+import icons { Icon }
+import locale
+import widgets/dialog
+import ../../src/checklists
+import ../../src/departures
+import ../../src/people { Account }
+import ./checklist_sections { CopyButton, Progress, SettledList }
+import ./key_card { KeyCard }
+import ./layout { Shell }
+import ./person_forms { AccountMenu }
+import ./words
+
+view PersonScreen(id: Text) at "/people/{id}" in Shell {
+  live person = await Server.people.one(id)
+  live checklist = await Server.checklists.for_person(id)
+  live to_replace = @checklist.to_replace
+  live has_left = @checklist.left_at is not none
+
+  <title>{@person.name}</title>
+  <header>
+    <hgroup>
+      <p><a class="back" href="/people"><Icon name={icons.arrow_left}/>"All people"</a></p>
+      <h1>{@person.name}</h1>
+      <p>
+        "{words.role(@person.role)} · {@person.email}"
+        if @checklist.left_at is some(left_at) { " · Left {locale.date_time(left_at)}" }
+      </p>
+    </hgroup>
+    if not @to_replace.is_empty() {
+      <CopyButton name={@person.name} to_replace={@to_replace}/>
+    }
+    if @has_left {
+      <button on.click={bring_back(@person)}>"Bring back"</button>
+    } else if not @person.is_me {
+      <button class="primary" on.click={record_departure(@person, @to_replace.size)}>
+        <Icon name={icons.door_open}/>"Record departure"
+      </button>
+    }
+    <AccountMenu person={@person}/>
+  </header>
+  if @has_left { <Progress checklist={@checklist}/> }
+  if not (@has_left and @to_replace.is_empty()) {
+    <section class="stack">
+      <h2>
+        if @has_left { "Still to replace" } else { "To replace if they left today" }
+      </h2>
+      for ledger in @to_replace key ledger.entry.id { <KeyCard ledger={ledger}/> }
+      if @to_replace.is_empty() {
+        <p class="empty">"They don't know the current version of any credential."</p>
+      }
+    </section>
+  }
+  if not @checklist.settled.is_empty() { <SettledList settled={@checklist.settled}/> }
+}
+
+action record_departure(person: Account, known_count: Int) {
+  skip if running
+
+  known = known_count.with_noun("credential", "credentials")
+  detail = "They'll be signed out, and {known} will have to be replaced."
+  if await dialog.confirm(
+    "Has {person.name} left the team?",
+    detail: detail,
+    accept: "Yes, they've left",
+    is_destructive: true,
+  ) {
+    await Server.departures.record(person.id)
+  }
+}
+
+action bring_back(person: Account) {
+  skip if running
+
+  detail = "They'll be able to sign in, and have the access that they had before. What they know will no longer count as exposed."
+  if await dialog.confirm(
+    "Is {person.name} on the team again?",
+    detail: detail,
+    accept: "Yes, bring them back",
+  ) {
+    await Server.departures.bring_back(person.id)
+  }
+}

@@ -1,0 +1,42 @@
+// The list of what to replace because one person has left, or would have to if they did.
+import server/backend { Staff, User }
+import ./credentials { Entry }
+import ./ledgers { Ledger }
+import ./state { Oversight, State, Viewer }
+
+// A credential that they left knowing, and that has been dealt with since.
+pub data Settled { entry: Entry, at: Moment, by: Text, was_retired: Bool }
+
+pub data Checklist { left_at: Moment?, to_replace: List<Ledger> = [], settled: List<Settled> = [] }
+
+export query for_person(lead: Staff, db: State, id: Text) -> Checklist {
+  viewer = db.viewer(User.of_staff(lead))
+  var checklist = Checklist { left_at: db.person(viewer, id).left_at }
+  for overseen in ledgers.all_overseen(db, viewer) {
+    if db.knowers(overseen).has(id) {
+      var ledger = ledgers.ledger(db, viewer, overseen)
+      ledger.will_need.retain(person => person.id != id)  // They may not have left yet.
+      checklist.to_replace.push(ledger)
+    } else if settlement(db, viewer, overseen, id) is some(settled) {
+      checklist.settled.push(settled)
+    }
+  }
+
+  checklist
+}
+
+fn settlement(db: State, viewer: Viewer, overseen: Oversight, person_id: Str) -> Settled? {
+  left_at = try db.person(viewer, person_id).left_at
+  ending = try db.events(overseen).last_where(event => {
+    event.at >= left_at
+      and event.ended_version() is some(version)
+      and db.was_given(overseen, version, person_id)
+  })
+
+  Settled {
+    entry: credentials.entry(db, viewer, overseen.id),
+    at: ending.at,
+    by: db.person(viewer, ending.by_id).name,
+    was_retired: ending.deed is :retired,
+  }
+}

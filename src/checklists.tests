@@ -1,0 +1,66 @@
+import test_tabs { css }
+import server/scenarios
+import ./credential_screen { comes_to_show }
+import ./departures { see_off }
+import ./home_screen { key_cards }
+import ./keeper { rotate }
+import ./main { play }
+import ./sample_team { SampleTeam, sample_team }
+
+with scenarios, test_tabs
+
+test "a lead previews a departure, records it, and watches the keepers finish the list" {
+  play(() => {
+    SampleTeam { lena, kim, omar, aws, orders, registrar, vpn, wifi, .. } = sample_team()
+    devs_list: List<Text> = [
+      "AWS root account, Version 1: Kim Park tells Ann Okafor",
+      "Orders database, Version 2: Omar Haddad tells Ann Okafor, Bo Lindqvist",
+      "Office Wi-Fi, Version 1: Kim Park tells Nobody else",
+    ]
+
+    tab = lena.open_tab("/people")
+    tab.click("Dev Patel")
+    expect key_cards(tab) == devs_list and tab.count(css(".exposed")) == 0
+    tab.click("Record departure")
+    expect tab.has_text(css("dialog"), "3 credentials will have to be replaced")
+    tab.click("Yes, they've left")
+    expect key_cards(tab) == devs_list and tab.is_visible("0 of 3 dealt with")
+
+    // Only the first of these is one that Dev left knowing.
+    for (keeper, id) in [(kim, aws), (kim, vpn), (lena, registrar)] { rotate(keeper, id) }
+    expect comes_to_show(tab, "1 of 3 dealt with") and key_cards(tab) == devs_list[1..]
+    tab.click("Copy the list")
+    expect tab.copied() == """
+      Keys to change for Dev Patel
+
+      - [ ] Orders database, version 2. Keeper: Omar Haddad. Then tell Ann Okafor and Bo Lindqvist.
+      - [ ] Office Wi-Fi, version 1. Keeper: Kim Park. Then tell nobody.
+
+      """
+
+    rotate(omar, orders)
+    kim.send(Server.keeper.retire(wifi, 1))
+    expect comes_to_show(tab, "Nothing that they were told is still in use.")
+    expect tab.texts(css("#settled li")).map(text => Text(text.cut_text(" · ").0)) == [
+      "AWS root account Replaced by Kim Park",
+      "Orders database Replaced by Omar Haddad",
+      "Office Wi-Fi Retired by Kim Park",
+    ]
+
+    tab.click("Bring back")
+    tab.click("Yes, bring them back")
+    expect tab.is_visible("They don't know the current version of any credential.")
+  })
+}
+
+test "the list of people counts the current versions that each knows, and is only for leads" {
+  play(() => {
+    SampleTeam { lena, kim, dev, .. } = sample_team()
+    see_off(lena, dev)
+    tab = lena.open_tab("/people")
+    expect tab.texts(css("tbody a")).map(name => Text(name.cut(' ').0))
+      == ["Ann", "Bo", "Dev", "Kim", "Lena", "Omar"]
+    expect tab.texts(css("td:nth-child(4)")) == ["2", "1", "3 to replace", "3", "1", "2"]
+    expect kim.send(Server.checklists.for_person(dev.id)) fails e and e.kind is :forbidden
+  })
+}
