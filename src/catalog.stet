@@ -39,7 +39,10 @@ pub fn State.describe_credential(
 
 pub fn State.name_keeper(edit self, tx: Tx, id: Str, keeper_id: Str) {
   credential = @find_credential(id)
-  if keeper_id == credential.keeper_id { return }
+  if keeper_id == credential.keeper_id {
+    fail calls.invalid("They already keep {credential.name}.")
+  }
+
   @credentials.put(id, Credential { ..credential, keeper_id })
   @entrust_keeper(tx, id)
   @log(tx, id, :keeper_named(keeper_id))

@@ -4,6 +4,7 @@ import fields
 import text_search
 import server/backend { Staff, Tx, User }
 import ./colleagues { Colleague }
+import ./notices
 import ./rows { Credential, Impact, Name, Need, Note }
 import ./secrets
 import ./state { State, Viewer }
@@ -137,6 +138,7 @@ export mutation name_keeper(
     message: "Another lead has just named a keeper for this.",
   )
   db.name_keeper(tx, id, keeper_id)
+  notices.queue(edit tx, keeper_id, :named_keeper)
 }
 
 fn refuse_secrets(details: Details) {

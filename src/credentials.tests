@@ -54,6 +54,7 @@ test "a keeper isn't named over one that the lead hasn't seen" {
     (lead, kim, ann) = (first_lead(), invited("Kim"), invited("Ann"))
     vpn = listed(lead, "VPN", kim)
     make_keeper(lead, vpn, ann)
+    expect make_keeper(lead, vpn, ann) fails e and e.message == "They already keep VPN."
     expect lead.send(Server.credentials.name_keeper(vpn, Seen.of(kim.id), lead.id)) fails e
       and e.message == "Another lead has just named a keeper for this."
     expect kim.send(Server.credentials.one(vpn)).keeper.name == "Ann"

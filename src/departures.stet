@@ -1,8 +1,10 @@
 // When somebody leaves the team.
 import calls
-import server/backend { Staff, Tx }
+import server/backend { Staff, Tx, User }
 import server/members
-import ./state { database, State }
+import ./ledgers
+import ./notices
+import ./state { database, State, Viewer }
 
 // This also signs them out and keeps them out. It never waits for the lead to have seen the latest
 // list, since a departure has happened whatever it exposes.
@@ -11,8 +13,17 @@ export mutation record(lead: Staff, edit db: State, edit tx: Tx, id: Text) {
     fail calls.forbidden("Another lead has to record your departure.")
   }
 
+  viewer = db.viewer(User.of_staff(lead))
+  if db.person(viewer, id).left_at is not none { return }
+
   db.record_departure(tx, id)
   members.disable(edit tx, id, members.as_staff(lead), database)
+  for keeper_id in keepers_affected(db, viewer, id) { notices.queue(edit tx, keeper_id, :exposed) }
+}
+
+fn keepers_affected(db: State, viewer: Viewer, leaver_id: Text) -> Set<Text> {
+  known = ledgers.all_overseen(db, viewer).filter(it => db.knowers(it).has(leaver_id))
+  Set.of(known.map(it => db.credential(viewer, it.id).keeper_id))
 }
 
 export mutation bring_back(lead: Staff, edit db: State, edit tx: Tx, id: Text) {

@@ -1,13 +1,15 @@
 // Asking for a credential, and doing without it. A request is granted by a handover (keeper.stet).
-import server/backend { Tx }
+import server/backend { Tx, User }
 import ./ledgers { OpenRequest }
+import ./notices
 import ./rows { Note, Request }
 import ./secrets
 import ./state { State }
 
-export mutation make(edit db: State, edit tx: Tx, id: Text, reason: Note) {
+export mutation make(user: User, edit db: State, edit tx: Tx, id: Text, reason: Note) {
   secrets.refuse_in(reason, "reason")
   db.request(tx, id, reason)
+  notices.queue(edit tx, db.credential(db.viewer(user), id).keeper_id, :requested)
 }
 
 export mutation withdraw(edit db: State, edit tx: Tx, id: Text) { db.drop_request(tx, id) }

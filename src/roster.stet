@@ -47,7 +47,7 @@ pub fn State.remove_invitee(edit self, id: Str) {
 // Nothing else changes, since everything that follows from a departure is worked out from this.
 pub fn State.record_departure(edit self, tx: Tx, id: Str) {
   person = @find_person(id)
-  if person.left_at is none { @people.put(id, Person { ..person, left_at: tx.now }) }
+  @people.put(id, Person { ..person, left_at: tx.now })
 }
 
 pub fn State.bring_back(edit self, id: Str) {

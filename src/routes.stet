@@ -10,6 +10,7 @@ import ./departures
 import ./history
 import ./keeper
 import ./ledgers
+import ./notices
 import ./people
 import ./requests
 import ./reset
@@ -37,6 +38,7 @@ pub fn add(edit router: backend.Router) {
   reset.add_routes(edit router)
   backend.add_sign_out(edit router, database)
   router.background(() => account_mail.send_links(database))
+  router.background(() => notices.send_queued())
 }
 
 // Says who sent each request.

@@ -1,0 +1,62 @@
+// Mail that tells a keeper when something is waiting for them. It names no credential and no
+// person, since a mailbox is a poor place for a list of what's exposed.
+import error
+import json { Json }
+import smtp
+import server/backend { Tx }
+import server/jobs
+import server/mail
+import ./mail_settings { Mailer }
+import ./state { database }
+
+pub table Topic | subject: Str {
+  exposed       | "A credential that you keep has to be replaced"
+  requested     | "A colleague has requested a credential that you keep"
+  named_keeper  | "You've been made the keeper of a credential"
+}
+
+pub Topic is Json { is_saved = true }
+
+data Notice { keeper_id: Text, topic: Topic }
+
+Notice is Json { is_saved = true }
+
+data Notices {}
+
+Notices is jobs.Queue {
+  name = "notices"
+  Value = Notice
+}
+
+// The mail is only sent if the change is saved. Nobody is told of what they did themselves.
+pub fn queue(edit tx: Tx, keeper_id: Str, topic: Topic) {
+  if keeper_id != tx.user_id {
+    Notices {}.add(edit tx, keeper_id, Notice { keeper_id, topic })
+  }
+}
+
+// Runs until the server stops. `account_mail.send_links` logs what's wrong with the settings.
+pub fn send_queued() {
+  mailer = mail_settings.mailer() catch _ { return }
+  site_url = mail_settings.site_url() catch _ { return }
+  Notices {}.run_calls(database, :one_peer, job => send(mailer, site_url, job))
+}
+
+// If this fails, it's called again later.
+fn send(mailer: Mailer, site_url: Href, job: jobs.Job<Notice>) {
+  member = database.members().get(job.value.keeper_id) else return
+
+  // Someone who hasn't accepted their invitation hasn't shown that the address is theirs.
+  if member.disabled or member.invited { return }
+  address =
+    smtp.Address.parse_international(member.name) else fail jobs.give_up(error.other("bad address"))
+  subject = job.value.topic.subject
+  message = smtp.Mail {
+    sender: smtp.Mailbox { name: "Keys to Change", address: mailer.sender },
+    to: [smtp.Mailbox { name: "", address }],
+    subject,
+    text: "{subject}.\n\nYour to-do list has the details: {site_url}\n",
+  }
+
+  jobs.require_sent(mail.try_send_smtp(mailer.relay, job.idempotency_key, message))
+}

@@ -1,0 +1,52 @@
+import server/scenarios { Checkpoint, checkpoint, last_as_reply, wait }
+import ./credentials { make_keeper }
+import ./departures { see_off }
+import ./keeper { Team, small_team }
+import ./main { play }
+import ./requests { ask }
+import ./sample_team { SampleTeam, sample_team }
+
+with scenarios
+
+fn mail_count(name: Str, since: Checkpoint) -> Int {
+  since.outgoing_calls("MAIL {name}@example.com").size
+}
+
+fn last_mail(name: Str, since: Checkpoint) -> Text {
+  last_as_reply(since.outgoing_calls("MAIL {name}@example.com")).body
+}
+
+test "a departure mails each keeper who has something to replace, once, and names nothing" {
+  play(() => {
+    SampleTeam { lena, bo, dev, .. } = sample_team()
+    wait(1m)
+    since = checkpoint()
+    see_off(lena, bo)
+    wait(1m)
+    expect ["kim", "omar"].map(name => mail_count(name, since)) == [1, 0]
+
+    // Dev knows two of Kim's credentials and one of Omar's.
+    for _ in 0..2 { see_off(lena, dev) }
+    wait(1m)
+    expect ["kim", "omar", "ann", "dev"].map(name => mail_count(name, since)) == [2, 1, 0, 0]
+    text = last_mail("omar", since)
+    expect text.contains("has to be replaced")
+      and not text.contains("Orders")
+      and not text.contains("Dev")
+  })
+}
+
+test "a keeper hears of a request and of being named, unless they have left" {
+  play(() => {
+    Team { lead, kim, ann, bo, vpn } = small_team()
+    since = checkpoint()
+    ask(ann, vpn)
+    wait(1m)
+    see_off(lead, kim)
+    ask(lead, vpn)
+    make_keeper(lead, vpn, bo)
+    wait(1m)
+    expect mail_count("kim", since) == 1 and last_mail("kim", since).contains("has requested")
+    expect last_mail("bo", since).contains("made the keeper")
+  })
+}
