@@ -7,6 +7,7 @@ import ./main { play }
 import ./people { Actor, first_lead, invited }
 import ./departures { see_off }
 import ./requests { ask }
+import ./history
 
 // This fails if an engineer can see or change what's another's, or use what's only for leads. It
 // finds each export by itself.
@@ -58,8 +59,8 @@ test "an engineer can't tell who else asked for a credential, knows it or expose
 fn set_up_users(name: Str) -> Customer {
   (lead, engineer, signed_out) = (first_lead(), invited(name), invited("old-{name}").client)
   expect signed_out.post("/_calls/sign_out", "").status() == 204
-  use_each_route(name, lead, engineer)
   leaver = invited("left-{name}", :lead)
+  use_each_route(name, lead, engineer)
   Customer {
     people: [engineer.client],
     staff: [lead.client],
@@ -83,4 +84,5 @@ fn use_each_route(name: Str, lead: Actor, engineer: Actor) {
   engineer.send(Server.requests.end_access(id, lead.id))
   see_off(lead, gone)
   engineer.send(Server.keeper.hand_over_late(id, 1, gone.id))
+  _ = engineer.send(Server.history.lines(id))
 }
