@@ -37,7 +37,11 @@ table standing(is_retired: Bool, is_keeper: Bool, need: Need?, knows_it: Bool) -
 // To someone who doesn't oversee it, an exposed credential is just in use.
 pub type Status = exposed | in_use | retired
 
-fn status(db: State, viewer: Viewer, id: Str) -> Status {
+fn status(db: State, viewer: Viewer, id: Text) -> Status {
+  claim if succeeds {
+    (result is :exposed) == (db.oversight(viewer, id) is not none and db.is_exposed(id))
+  }
+
   if db.oversight(viewer, id) is some(overseen) and not db.exposed_to(overseen).is_empty() {
     return :exposed
   }
