@@ -137,5 +137,7 @@ test "a keeper owns up to a late handover, retires the credential and restores i
     expect tab.is_visible("Retired")
     tab.click("Put it back in use")
     expect tab.is_visible("Exposed")
+    tab.click("Record a handover")
+    expect tab.has_text(css("dialog"), "This version is exposed")
   })
 }

@@ -62,6 +62,7 @@ test "a lead sees every exposed credential, worst first, and finds a keeper for 
     ]
     expect tab.texts(css(".key-card:has(button) h3")) == ["Domain registrar"]
 
+    expect lena.open_tab("/people/{omar.id}").texts(css("#unkept a")) == ["Orders database"]
     expect tab.texts(css("#unkept a")) == ["Orders database"]
     tab.click("Change keeper of Orders database")
     tab.type("New keeper", "Ann Okafor")
@@ -76,7 +77,11 @@ test "an engineer sees only their own credentials" {
     SampleTeam { lena, bo, dev, .. } = sample_team()
     see_off(lena, dev)
     tab = bo.open_tab("/")
-    expect tab.is_visible("Nothing is waiting for you.") and not tab.is_visible("People")
+    expect key_cards(tab).is_empty() and not tab.is_visible("People")
+    expect tab.texts(css("#awaited small")) == [
+      "You've requested this from Kim Park.",
+      "Yours has been replaced, and Omar Haddad has yet to give you version 2.",
+    ]
     expect tab.texts(css("#own li"))
       == ["AWS root account Requested", "Orders database Out of date", "VPN shared key Up to date"]
   })
@@ -85,6 +90,8 @@ test "an engineer sees only their own credentials" {
 test "a new team's screens say what to do first" {
   play(() => {
     expect first_lead().open_tab("/").is_visible("Start your team's record")
-    expect invited("Ann").open_tab("/").is_visible("You don't have any yet.")
+    tab = invited("Ann").open_tab("/")
+    expect tab.is_visible("Nothing is waiting for you.")
+    expect tab.is_visible("You don't have any yet.")
   })
 }

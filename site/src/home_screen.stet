@@ -20,6 +20,7 @@ view HomeScreen() at "/" in Shell {
   live due = @work.filter(it => it.is_mine and not it.waiting.is_empty())
   live requested = @work.filter(it => it.is_mine and not it.requests.is_empty())
   live in_use = @catalog.filter(it => it.status is not :retired)
+  live awaited = @in_use.filter(it => it.standing is :requested | :declined | :out_of_date)
   live unkept = @in_use.filter(it => @me.is_lead and it.keeper.left_at is not none)
 
   <title>"To do"</title>
@@ -29,8 +30,8 @@ view HomeScreen() at "/" in Shell {
       <div>
         <dt>"Keys to change"</dt><dd class.danger={not @exposed.is_empty()}>{@exposed.size}</dd>
       </div>
-      <div><dt>"Handovers due"</dt><dd>{@due.sum(it => it.waiting.size)}</dd></div>
-      <div><dt>"Requests"</dt><dd>{@requested.sum(it => it.requests.size)}</dd></div>
+      <div><dt>"To hand over"</dt><dd>{@due.sum(it => it.waiting.size)}</dd></div>
+      <div><dt>"To answer"</dt><dd>{@requested.sum(it => it.requests.size)}</dd></div>
     </dl>
   }
   <div class="with-aside">
@@ -39,10 +40,13 @@ view HomeScreen() at "/" in Shell {
       if not @exposed.is_empty() { <KeysToChange exposed={@exposed}/> }
       if not @due.is_empty() { <HandoversDue due={@due}/> }
       if not @requested.is_empty() { <Requests requested={@requested}/> }
+      if not @awaited.is_empty() { <Awaited entries={@awaited}/> }
       if @me.is_lead and @catalog.is_empty() {
         <FirstSteps/>
-      } else if @unkept.size + @exposed.size + @due.size + @requested.size == 0 {
-        <p class="empty"><Icon name={icons.shield_check}/>"Nothing is waiting for you."</p>
+      } else if @unkept.size + @exposed.size + @due.size + @requested.size + @awaited.size == 0 {
+        <div class="card stack all-clear">
+          <Icon name={icons.shield_check} class="success"/><p>"Nothing is waiting for you."</p>
+        </div>
       }
     </div>
     <OwnCredentials entries={@in_use.filter(it => it.standing is not :no_access)}/>
@@ -60,7 +64,7 @@ view FirstSteps() {
   </section>
 }
 
-view Unkept(entries: [Entry]) {
+pub view Unkept(entries: [Entry]) {
   <section id="unkept" class="stack">
     <h2>"Needs a new keeper"</h2>
     <ul class="list">
@@ -83,7 +87,7 @@ view KeysToChange(exposed: [Ledger]) {
 
 view HandoversDue(due: [Ledger]) {
   <section id="due" class="stack">
-    <h2>"Handovers due"</h2>
+    <h2>"New versions to hand over"</h2>
     <ul class="list">
       for ledger in due key ledger.entry.id {
         <li>
@@ -100,7 +104,7 @@ view HandoversDue(due: [Ledger]) {
 
 view Requests(requested: [Ledger]) {
   <section id="requests" class="stack">
-    <h2>"Requests"</h2>
+    <h2>"Requests to answer"</h2>
     <ul class="list">
       for ledger in requested key ledger.entry.id {
         for request in ledger.requests key request.person.id {
@@ -113,6 +117,17 @@ view Requests(requested: [Ledger]) {
             <AnswerButtons entry={ledger.entry} request={request}/>
           </li>
         }
+      }
+    </ul>
+  </section>
+}
+
+view Awaited(entries: [Entry]) {
+  <section id="awaited" class="stack">
+    <h2>"To follow up"</h2>
+    <ul class="list">
+      for entry in entries {
+        <li><div><CredentialLink entry={entry}/><small>{words.standing(entry)}</small></div></li>
       }
     </ul>
   </section>

@@ -58,14 +58,16 @@ pub view HandOverButton(entry: Entry, people: List<Colleague>) {
 }
 
 pub view AnswerButtons(entry: Entry, request: OpenRequest) {
-  <button
-    class="small ghost"
-    aria-label="Decline {entry.details.name} for {request.person.name}"
-    on.click={keeper_forms.open(:decline(entry, request))}
-  >
-    "Decline"
-  </button>
-  <HandOverButton entry={entry} people={[request.person]}/>
+  <span class="row end">
+    <button
+      class="small ghost"
+      aria-label="Decline {entry.details.name} for {request.person.name}"
+      on.click={keeper_forms.open(:decline(entry, request))}
+    >
+      "Decline"
+    </button>
+    <HandOverButton entry={entry} people={[request.person]}/>
+  </span>
 }
 
 pub view EndAccessButton(entry: Entry, person: Colleague) {

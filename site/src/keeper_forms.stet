@@ -55,6 +55,11 @@ view HandoverForm(entry: Entry, people: [Colleague]) {
         <strong>"version {entry.version}"</strong>
         " in your usual safe way, and record it here. A handover can't be undone."
       </p>
+      if entry.status is :exposed {
+        <p class="alert warning">
+          "This version is exposed, so it's best to replace it before you tell anyone else."
+        </p>
+      }
       <PeopleField label="Given to" chosen={edit @chosen}/>
       <FormButtons submit="Record the handover" on.cancel={close()}/>
     </form>

@@ -11,7 +11,11 @@ pub view LedgerSections(ledger: Ledger) {
     if not ledger.exposed_to.is_empty() { <Exposure ledger={ledger}/> }
     if not ledger.requests.is_empty() { <Requests ledger={ledger}/> }
     if not ledger.waiting.is_empty() { <Waiting ledger={ledger}/> }
-    if ledger.entry.status is not :retired { <Knowers ledger={ledger}/> }
+    if ledger.entry.status is :retired {
+      <p class="card all-clear">"This has been retired, so it no longer matters who knows it."</p>
+    } else {
+      <Knowers ledger={ledger}/>
+    }
   </div>
 }
 
@@ -59,8 +63,10 @@ view Waiting(ledger: Ledger) {
           <Initials name={person.name}/>
           <div><strong>{person.name}</strong><small>"Only has an older version"</small></div>
           if ledger.is_mine {
-            <EndAccessButton entry={ledger.entry} person={person}/>
-            <HandOverButton entry={ledger.entry} people={[person]}/>
+            <span class="row end">
+              <EndAccessButton entry={ledger.entry} person={person}/>
+              <HandOverButton entry={ledger.entry} people={[person]}/>
+            </span>
           }
         </li>
       }

@@ -6,6 +6,7 @@ import ../../src/checklists
 import ../../src/departures
 import ../../src/people { Account }
 import ./checklist_sections { CopyButton, Progress, SettledList }
+import ./home_screen { Unkept }
 import ./key_card { KeyCard }
 import ./layout { Shell }
 import ./person_forms { AccountMenu }
@@ -15,6 +16,7 @@ view PersonScreen(id: Text) at "/people/{id}" in Shell {
   live person = await Server.people.one(id)
   live checklist = await Server.checklists.for_person(id)
   live to_replace = @checklist.to_replace
+  live unkept = @to_replace.map(it => it.entry).filter(it => it.keeper.left_at is not none)
   live has_left = @checklist.left_at is not none
 
   <title>{@person.name}</title>
@@ -40,6 +42,7 @@ view PersonScreen(id: Text) at "/people/{id}" in Shell {
     <AccountMenu person={@person}/>
   </header>
   if @has_left { <Progress checklist={@checklist}/> }
+  if not @unkept.is_empty() { <Unkept entries={@unkept}/> }
   if not (@has_left and @to_replace.is_empty()) {
     <section class="stack">
       <h2>

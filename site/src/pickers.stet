@@ -22,6 +22,7 @@ pub view PersonField(label: Str, name: HtmlName, hint: Str = "", offers_leavers:
       name={name}
       required
       options={@offered.map(people => options_for(people, @typed))}
+      placeholder="Type a name"
       no_options="Nobody matches."
       on.search={@typed = value}
     />
@@ -40,6 +41,7 @@ pub view PeopleField(label: Str, edit chosen: List<Option>) {
       id="people"
       chosen={@chosen}
       options={@offered.map(people => options_for(people, @typed))}
+      placeholder="Type a name"
       no_options="Nobody matches."
       on.search={@typed = value}
       on.change={@chosen = value}
