@@ -1,0 +1,92 @@
+#!/usr/bin/env python3
+"""Fills the built server with a large team, kills it, and checks the lists after a restart."""
+import contextlib
+import http.client
+import json
+import os
+import random
+import subprocess
+import tempfile
+import time
+
+PEOPLE, CREDENTIALS, TOLD_EACH, LEAVERS = 200, 500, 20, 10
+PORT = int(os.environ["PORT"])
+LOGIN = {"email": "lead@example.com", "password": "only-for-this-test"}
+headers = {"content-type": "application/json", "origin": f"http://127.0.0.1:{PORT}"}
+
+
+def call(name, /, **arguments):
+    with contextlib.closing(http.client.HTTPConnection("127.0.0.1", PORT, timeout=60)) as server:
+        server.request("POST", f"/_calls/{name}", json.dumps(arguments), headers)
+        reply = server.getresponse()
+        body = reply.read()
+    assert reply.status == 200, (name, reply.status, body)
+    if cookie := reply.getheader("set-cookie"):
+        headers["cookie"] = cookie.split(";")[0]
+    return json.loads(body)
+
+
+def timed(name, /, **arguments):
+    start = time.monotonic()
+    result = call(name, **arguments)
+    print(f"{name}: {1000 * (time.monotonic() - start):.0f} ms")
+    return result
+
+
+@contextlib.contextmanager
+def running_server(folder):
+    settings = {"DATA": folder, "ADMIN_EMAIL": LOGIN["email"], "ADMIN_PASSWORD": LOGIN["password"], "SMTP": "log"}
+    server = subprocess.Popen([os.environ["PROGRAM"]], env=os.environ | settings, stderr=subprocess.DEVNULL)
+    try:
+        for _ in range(600):
+            with contextlib.suppress(ConnectionError):
+                call("account/is_set_up")
+                break
+            time.sleep(0.1)
+        yield
+    finally:
+        server.kill()
+        server.wait()
+
+
+def fill(rng):
+    """Returns the leavers, and for each credential, who knows it and who has access."""
+    call("account/sign_in", **LOGIN)
+    keeper_id = call("account/me")["id"]
+    for n in range(PEOPLE):
+        call("people/invite", name=f"Engineer {n}", email=f"e{n}@example.com", role="engineer")
+    people = [person["id"] for person in call("people/list") if not person["is_me"]]
+
+    knows, has_access = {}, {}
+    for n in range(CREDENTIALS):
+        details = {"name": f"Key {n}", "purpose": "", "impact": "normal"}
+        key = call("credentials/add", details=details, keeper_id=keeper_id)
+        earlier, current = rng.sample(people, TOLD_EACH), rng.sample(people, TOLD_EACH)
+        call("keeper/hand_over", id=key, version=1, people=earlier)
+        call("keeper/record_replacement", id=key, version=1)
+        call("keeper/hand_over", id=key, version=2, people=current)
+        knows[key], has_access[key] = set(current), set(earlier + current)
+
+    leavers = set(people[:LEAVERS])
+    for leaver in leavers:
+        call("departures/record", id=leaver)
+    return leavers, knows, has_access
+
+
+def check(leavers, knows, has_access):
+    exposed = {key for key in knows if knows[key] & leavers}
+    assert {entry["id"] for entry in timed("credentials/list") if entry["status"] == "exposed"} == exposed
+    assert {it["entry"]["id"] for it in timed("ledgers/needing_work") if it["exposed_to"]} == exposed
+    assert sum(person["known_count"] for person in timed("people/list")) == CREDENTIALS * (TOLD_EACH + 1)
+
+    leaver = min(leavers)
+    to_replace = timed("checklists/for_person", id=leaver)["to_replace"]
+    listed = {it["entry"]["id"]: {person["id"] for person in it["will_need"]} for it in to_replace}
+    assert listed == {key: has_access[key] - leavers for key in knows if leaver in knows[key]}
+
+
+with tempfile.TemporaryDirectory() as data:
+    with running_server(data):
+        expected = fill(random.Random(1))
+    with running_server(data):
+        check(*expected)
