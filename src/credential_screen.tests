@@ -68,6 +68,23 @@ test "a ledger shows who knows this version, who is waiting and who will need th
   })
 }
 
+test "a credential's screen dates its version, and when each person first knew it" {
+  play(() => {
+    Team { kim, ann, vpn, .. } = small_team()
+    wait(24h)
+    rotate(kim, vpn)
+    for _ in 0..2 {
+      wait(24h)
+      tell(kim, vpn, [ann])
+    }
+
+    tab = kim.open_tab("/credentials/{vpn}")
+    expect tab.has_text(css(".facts"), "2, since Mar 2, 2027")
+    expect tab.texts(css("#knowers small")).map(text => Text(text.cut(',').0))
+      == ["Since Mar 3", "Since Mar 2"]
+  })
+}
+
 test "a keeper grants one request, declines another and later ends the access" {
   play(() => {
     Team { kim, ann, bo, vpn, .. } = small_team()

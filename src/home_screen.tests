@@ -2,9 +2,10 @@ import test_tabs { BrowserTab, css }
 import server/scenarios
 import ./credential_screen { comes_to_show }
 import ./departures { see_off }
-import ./keeper { known_to }
+import ./keeper { Team, known_to, small_team }
 import ./main { play }
 import ./people { first_lead, invited }
+import ./requests { ask }
 import ./sample_team { SampleTeam, sample_team }
 
 with scenarios, test_tabs
@@ -69,6 +70,16 @@ test "a lead sees every exposed credential, worst first, and finds a keeper for 
     tab.click("Make them keeper")
     expect tab.count(css("#unkept")) == 0
     expect key_cards(tab)[2] == "Orders database, Version 2: Ann Okafor tells Bo Lindqvist"
+  })
+}
+
+test "each request for a credential is counted, and the oldest comes first" {
+  play(() => {
+    Team { kim, ann, bo, vpn, .. } = small_team()
+    for engineer in [ann, bo] { ask(engineer, vpn) }
+    tab = kim.open_tab("/")
+    expect tab.texts(css(".stats dd")) == ["0", "0", "2"]
+    expect tab.texts(css("#requests p")) == ["Ann needs VPN", "Bo needs VPN"]
   })
 }
 
