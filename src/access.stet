@@ -1,4 +1,4 @@
-// Who may see and do what. Every test of who the caller is belongs in this file.
+// Who may see and do what. The exports that are only for leads say so by taking `Staff`.
 part of state
 
 // A caller who is on the team. Only this module can make one, so an export can't skip the check, or

@@ -9,7 +9,7 @@ spec fn State.received_current(self, person_id: Text, id: Text) -> Bool {
     and @receipts.row((id, credential.version, person_id)) is not none
 }
 
-// The brief's rule, word for word.
+// The brief's rule: a departed person received its current version.
 pub spec fn State.is_exposed(self, id: Text) -> Bool {
   any person_id: Text {
     @people.row(person_id)?.left_at is not none and @received_current(person_id, id)

@@ -1,4 +1,4 @@
-// What a keeper records. Each of these takes the version that was on the keeper's screen.
+// What a keeper records. `version` is always the one that was on the keeper's screen.
 part of state
 
 // Whether this caller keeps the credential, and `version` is its current one.

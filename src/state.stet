@@ -21,11 +21,11 @@ import ./rows {
 }
 
 pub type State {
-  // by account id
   credentials: store.Table<Text, Credential, store.InMemory, CredentialIndexes> = store.Table(),
   receipts: store.Table<ReceiptKey, Receipt, store.InMemory, ReceiptIndexes> = store.Table(),
   needs: store.Table<(Text, Text), Need> = store.Table(),    // by credential id and person id
   history: store.Table<(Text, Int), Event> = store.Table(),  // by credential id, in order
+  // by account id
   people: store.Table<Text, Person, store.InMemory, PersonIndexes> = store.Table(),
 }
 
