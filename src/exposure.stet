@@ -2,20 +2,6 @@
 // the receipts each time, so they can't fall behind.
 part of state
 
-// Whether this person was given the version that's in use now.
-spec fn State.received_current(self, person_id: Text, id: Text) -> Bool {
-  @credentials.row(id) is some(credential)
-    and not credential.is_retired
-    and @receipts.row((id, credential.version, person_id)) is not none
-}
-
-// The brief's rule: a departed person received its current version.
-pub spec fn State.is_exposed(self, id: Text) -> Bool {
-  any person_id: Text {
-    @people.row(person_id)?.left_at is not none and @received_current(person_id, id)
-  }
-}
-
 fn State.who_knows(self, id: Text) -> List<Text> {
   claim every person_id: Text { result.has(person_id) == @received_current(person_id, id) }
 

@@ -1,10 +1,41 @@
 // What a keeper does. `version` is always the one that their screen showed.
+//
+// The claims are on the mutations themselves, so they cover everything between a call and its save.
 import calls
 import server/backend { Tx }
+import ./rows { ReceiptKey }
 import ./state { State }
 
 // Records all of these handovers, or none of them.
 export mutation hand_over(edit db: State, edit tx: Tx, id: Text, version: Int, people: List<Text>) {
+  claim succeeds
+    == ((old db).keeps_version(old tx.user_id, id, version)
+      and not people.is_empty()
+      and every person_id in people { (old db).is_on_team(person_id) })
+
+  // These people, and no others, now count as having received this version, and no other.
+  claim if succeeds {
+    every key: ReceiptKey {
+      db.has_receipt(key)
+        == ((old db).has_receipt(key) or (key.0 == id and key.1 == version and people.has(key.2)))
+    }
+  }
+
+  claim if succeeds {
+    every person_id in people { db.received_current(person_id, id) }
+  }
+
+  // They get access, and nobody else's changes.
+  claim if succeeds {
+    every key: (Text, Text) {
+      if key.0 == id and people.has(key.1) {
+        db.need(key) is some(:granted)
+      } else {
+        identical(db.need(key), (old db).need(key))
+      }
+    }
+  }
+
   if people.is_empty() { fail calls.invalid("Choose who you gave it to.") }
   db.hand_over(tx, id, version, people)
 }
@@ -16,6 +47,17 @@ export mutation hand_over_late(
   version: Int,
   person_id: Text,
 ) {
+  claim succeeds
+    == ((old db).keeps_version(old tx.user_id, id, version) and (old db).is_leaver(person_id))
+  claim if succeeds {
+    every key: ReceiptKey {
+      db.has_receipt(key) == ((old db).has_receipt(key) or key == (id, version, person_id))
+    }
+  }
+
+  claim if succeeds { db.is_exposed(id) }
+  claim every key: (Text, Text) { identical(db.need(key), (old db).need(key)) }
+
   db.hand_over_late(tx, id, version, person_id)
 }
 

@@ -1,14 +1,6 @@
 // What a keeper records. `version` is always the one that was on the keeper's screen.
 part of state
 
-// Whether this caller keeps the credential, and `version` is its current one.
-spec fn State.keeps_version(self, user_id: Str, id: Str, version: Int) -> Bool {
-  @credentials.row(id) is some(credential)
-    and credential.keeper_id == user_id
-    and credential.version == version
-    and not credential.is_retired
-}
-
 fn State.kept_at_version(self, tx: Tx, id: Str, version: Int) -> Credential {
   credential = @kept_credential(tx, id)
   if credential.is_retired { fail calls.invalid("{credential.name} has been retired.") }
@@ -42,18 +34,25 @@ fn State.check_handover(self, tx: Tx, id: Str, version: Int, people: [Text]) {
 pub fn State.hand_over(edit self, tx: Tx, id: Str, version: Int, people: [Text]) {
   @check_handover(tx, id, version, people)
   spec earlier = self
-  for person_id in people {
-    // The loop only adds receipts for this version, and only changes who needs this credential.
+  for done, person_id in people {
+    // So far, the loop has given just these people a receipt for this version, and access.
     invariant every key: ReceiptKey {
-      identical(@receipts.row(key), earlier.receipts.row(key))
-        or (earlier.receipts.row(key) is none
-          and key.0 == id
+      if key.0 == id
           and key.1 == version
-          and @people.has(key.2))
+          and people[..done].has(key.2)
+          and not earlier.has_receipt(key) {
+        @has_receipt(key)
+      } else {
+        identical(@receipts.row(key), earlier.receipts.row(key))
+      }
     }
 
     invariant every key: (Text, Text) {
-      key.0 == id or identical(@needs.row(key), earlier.needs.row(key))
+      if key.0 == id and people[..done].has(key.1) {
+        @need(key) is some(:granted)
+      } else {
+        identical(@need(key), earlier.need(key))
+      }
     }
 
     @add_receipt(tx, (id, version, person_id))

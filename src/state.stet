@@ -3,6 +3,7 @@
 part access
 part catalog
 part exposure
+part facts
 part keeping
 part needs
 part roster

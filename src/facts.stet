@@ -1,0 +1,36 @@
+// The words in which claims speak of the private tables. These read the rows themselves, and call
+// none of the code that they judge. They're never built, so they show nothing to anyone.
+part of state
+
+// Whether this caller keeps the credential, and `version` is its current one.
+pub spec fn State.keeps_version(self, user_id: Str, id: Str, version: Int) -> Bool {
+  @credentials.row(id) is some(credential)
+    and credential.keeper_id == user_id
+    and credential.version == version
+    and not credential.is_retired
+}
+
+pub spec fn State.is_on_team(self, person_id: Text) -> Bool {
+  @people.row(person_id) is some(person) and person.left_at is none
+}
+
+pub spec fn State.is_leaver(self, person_id: Text) -> Bool {
+  @people.row(person_id)?.left_at is not none
+}
+
+pub spec fn State.has_receipt(self, key: ReceiptKey) -> Bool { @receipts.row(key) is not none }
+
+// The key is the credential's id and the person's.
+pub spec fn State.need(self, key: (Text, Text)) -> Need? { @needs.row(key) }
+
+// Whether this person was given the version that's in use now.
+pub spec fn State.received_current(self, person_id: Text, id: Text) -> Bool {
+  @credentials.row(id) is some(credential)
+    and not credential.is_retired
+    and @receipts.row((id, credential.version, person_id)) is not none
+}
+
+// The brief's rule: a departed person received its current version.
+pub spec fn State.is_exposed(self, id: Text) -> Bool {
+  any person_id: Text { @is_leaver(person_id) and @received_current(person_id, id) }
+}
