@@ -62,6 +62,34 @@ export mutation hand_over_late(
 }
 
 export mutation record_replacement(edit db: State, edit tx: Tx, id: Text, version: Int) {
+  // A keeper who has left can't be the one to know the new version.
+  claim succeeds
+    == ((old db).keeps_version(old tx.user_id, id, version) and (old db).is_on_team(old tx.user_id))
+  claim if succeeds { db.keeps_version(tx.user_id, id, version + 1) }
+
+  // Only the keeper knows the new version, so the exposure is over.
+  claim if succeeds and (old db).is_valid() {
+    every person_id: Text {
+      db.received_current(person_id, id) == (person_id == tx.user_id)
+    }
+  }
+
+  claim if succeeds and (old db).is_valid() { not db.is_exposed(id) }
+
+  // It takes no other credential off anyone's checklist.
+  claim every other_id: Text {
+    every person_id: Text {
+      other_id == id
+        or db.received_current(person_id, other_id)
+          == (old db).received_current(person_id, other_id)
+    }
+  }
+
+  // Everyone's access and requests stay as they were.
+  claim if (old db).is_valid() {
+    every key: (Text, Text) { identical(db.need(key), (old db).need(key)) }
+  }
+
   db.replace(tx, id, version)
 }
 

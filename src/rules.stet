@@ -78,3 +78,39 @@ fn receipts_are_real(before: State, after: State) -> Bool {
       and version <= credential.version
   })
 }
+
+// This can be broken from either side: by naming a keeper, or by changing someone's access.
+fn keepers_have_access(before: State, after: State) -> Bool {
+  after.credentials.all_changes(before.credentials, (id, earlier, changed) => {
+    credential = changed else return true
+    earlier?.keeper_id == credential.keeper_id
+      or after.needs.get((id, credential.keeper_id)) is some(:granted)
+  })
+    and after.needs.all_changes(before.needs, ((id, person_id), earlier, need) => {
+      is_lost = earlier is some(:granted) and need is not some(:granted)
+      not is_lost or after.credentials.get(id)?.keeper_id != person_id
+    })
+}
+
+// What the invariants add up to. `State.invariants` proves it of every State that the server can
+// have, so a claim loses nothing by assuming it.
+pub spec fn State.is_valid(self) -> Bool {
+  (every key: ReceiptKey { @is_valid_receipt(key) }) and every id: Text { @is_valid_credential(id) }
+}
+
+spec fn State.is_valid_receipt(self, key: ReceiptKey) -> Bool {
+  if @has_receipt(key) {
+    @people.row(key.2) is not none
+      and @credentials.row(key.0) is some(credential)
+      and key.1 <= credential.version
+  }
+}
+
+spec fn State.is_valid_credential(self, id: Text) -> Bool {
+  if @credentials.row(id) is some(kept) {
+    @has_receipt((id, kept.version, kept.keeper_id))
+      and @need((id, kept.keeper_id)) is some(:granted)
+  }
+}
+
+pub proof fn new_state_is_valid() { claim State {}.is_valid() }

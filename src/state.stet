@@ -94,6 +94,23 @@ pub State is saved_state.Stored {
       receipts_are_real(before, after),
     )
     proved require kept_receipts
+
+    kept_access =
+      checks.keeps_rule("a keeper has access to what they keep", keepers_have_access(before, after))
+    proved require kept_access
+
+    // Every State is valid. The first two lines are steps toward that, about the rows that are new.
+    proved require if before.is_valid() and checks.have_passed() {
+      every key: ReceiptKey { before.has_receipt(key) or after.is_valid_receipt(key) }
+    }
+
+    proved require if before.is_valid() and checks.have_passed() {
+      every id: Text {
+        before.credentials.row(id) is not none or after.is_valid_credential(id)
+      }
+    }
+
+    proved require if before.is_valid() and checks.have_passed() { after.is_valid() }
   }
 }
 

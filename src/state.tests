@@ -8,6 +8,7 @@ fn sample_state() -> State {
   sample.people.insert("dee", Person { name: "dee", left_at: Moment.epoch() })
   sample.credentials.insert("vpn", Credential { ..kept_by_kim("VPN"), version: 2 })
   for version in 1..=2 { tell(edit sample, "kim", version) }
+  sample.needs.insert(("vpn", "kim"), :granted)
   sample.history.insert(("vpn", 0), Event {
     at: Moment.epoch(),
     by_id: "kim",
@@ -105,6 +106,16 @@ test "someone who has left changes nothing" {
 test "a keeper knows what they keep" {
   expect broken_by("lea", db => change_vpn(edit db, vpn => { vpn.keeper_id = "ann" }))
     == "a keeper knows what they keep"
+}
+
+test "a keeper has access to what they keep" {
+  rule = "a keeper has access to what they keep"
+  expect broken_by("kim", db => db.needs.remove(("vpn", "kim"))) == rule
+  expect broken_by("kim", db => db.needs.put(("vpn", "kim"), :declined(""))) == rule
+  expect rule == broken_by("lea", db => {
+    change_vpn(edit db, vpn => { vpn.keeper_id = "ann" })
+    tell(edit db, "ann", 2)
+  })
 }
 
 test "a receipt is for a real person" {
