@@ -34,3 +34,8 @@ pub spec fn State.received_current(self, person_id: Text, id: Text) -> Bool {
 pub spec fn State.is_exposed(self, id: Text) -> Bool {
   any person_id: Text { @is_leaver(person_id) and @received_current(person_id, id) }
 }
+
+// What the first line that's been added to a credential's history since `earlier` says was done.
+pub spec fn State.deed_since(self, earlier: State, id: Text) -> Deed? {
+  @history.row((id, earlier.history.count_in(:under(id))))?.deed
+}

@@ -3,7 +3,7 @@ import test_tabs { css }
 import server/scenarios
 import ./credentials { Details, make_keeper }
 import ./departures { see_off }
-import ./keeper { Team, ledger_of, rotate, small_team, tell }
+import ./keeper { Team, known_to, ledger_of, rotate, small_team, tell }
 import ./main { play }
 import ./requests { ask }
 
@@ -47,5 +47,18 @@ test "the history says who did each thing, and only to those who may know"
       "Security lead made Bo its keeper.",
     ]
     expect kim.send(Server.history.lines(vpn)).is_empty()
+  })
+}
+
+test "a lead who makes themselves keeper, and then hands it back, leaves a trace" with scenarios {
+  play(() => {
+    Team { lead, kim, vpn, .. } = small_team()
+    for keeper in [lead, kim] { make_keeper(lead, vpn, keeper) }
+    expect kim.send(Server.history.lines(vpn)).map(it => it.text) == [
+      "Security lead made Kim its keeper.",
+      "Security lead made Security lead its keeper.",
+      "Security lead listed it, with Kim as keeper.",
+    ]
+    expect known_to(kim, vpn) == ["Kim", "Security lead"]
   })
 }

@@ -3,7 +3,7 @@
 // The claims are on the mutations themselves, so they cover everything between a call and its save.
 import calls
 import server/backend { Tx }
-import ./rows { ReceiptKey }
+import ./rows { Deed, ReceiptKey }
 import ./state { State }
 
 // Records all of these handovers, or none of them.
@@ -36,6 +36,9 @@ export mutation hand_over(edit db: State, edit tx: Tx, id: Text, version: Int, p
     }
   }
 
+  // Even a handover to people who already knew it has its line of history.
+  claim if succeeds { db.deed_since(old db, id) == Deed.handed_over(people) }
+
   if people.is_empty() { fail calls.invalid("Choose who you gave it to.") }
   db.hand_over(tx, id, version, people)
 }
@@ -57,6 +60,9 @@ export mutation hand_over_late(
 
   claim if succeeds { db.is_exposed(id) }
   claim every key: (Text, Text) { identical(db.need(key), (old db).need(key)) }
+  claim if succeeds {
+    db.deed_since(old db, id) == Deed.handed_over_late(person_id)
+  }
 
   db.hand_over_late(tx, id, version, person_id)
 }

@@ -4,6 +4,7 @@ part access
 part catalog
 part exposure
 part facts
+part history_rules
 part keeping
 part needs
 part roster
@@ -78,6 +79,22 @@ pub State is saved_state.Stored {
     kept_access =
       tx.keeps_rule("only its keeper decides who has access", only_keepers_grant(before, after, tx))
     proved require kept_access
+
+    kept_changes_logged = tx.keeps_rule(
+      "a change of keeper, a replacement or a retirement adds its line of history",
+      credential_changes_are_logged(before, after),
+    )
+    proved require kept_changes_logged
+
+    kept_receipts_logged =
+      tx.keeps_rule("a handover adds its line of history", receipts_are_logged(before, after, tx))
+    proved require kept_receipts_logged
+
+    kept_signed = tx.keeps_rule(
+      "a line of history says who did it, when, and to which version",
+      lines_are_signed(before, after, tx),
+    )
+    proved require kept_signed
 
     // A leaver has no session to make a change with. The prover can't know that, so this one rule
     // is only checked as the server runs.

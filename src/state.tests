@@ -32,10 +32,12 @@ fn change_vpn(edit db: State, change: fn(edit Credential)) {
 }
 
 // Returns the name of the rule that this edit breaks, if it breaks one. Lea is the only lead.
-fn broken_by(user_id: Str, make_edit: fn(edit State)) -> Text? {
+// `logged` is what the same change adds to the VPN's history.
+fn broken_by(user_id: Str, make_edit: fn(edit State), logged: [Deed] = []) -> Text? {
   (before, role) = (sample_state(), if user_id == "lea" { Role.lead } else { Role.engineer })
   var after = copy before, tx = saved_state.fake_tx(user_id, Moment.epoch(), role.rank())
   make_edit(edit after)
+  for deed in logged { after.log(tx, "vpn", deed) }
   saved_state.run_rules(before, after, edit tx)
   tx.broken_rule.map(rule => "{rule.text()}")
 }
@@ -66,7 +68,7 @@ test "nobody can be untold" {
 }
 
 test "only its keeper records a handover" {
-  expect broken_by("kim", db => tell(edit db, "ann", 2)) is none
+  expect broken_by("kim", db => tell(edit db, "ann", 2), logged: [:handed_over(["ann"])]) is none
   expect broken_by(each("lea", "ann", ""), db => tell(edit db, "ann", 2))
     == "only its keeper records a handover"
 }
@@ -83,7 +85,7 @@ fn move_to_version(edit db: State, version: Int) {
 
 test "only its keeper moves a credential on, one version at a time" {
   rule = "only its keeper moves a credential on, one version at a time"
-  expect broken_by("kim", db => move_to_version(edit db, 3)) is none
+  expect broken_by("kim", db => move_to_version(edit db, 3), logged: [:replaced]) is none
   expect broken_by("kim", db => move_to_version(edit db, each(1, 4))) == rule
   expect broken_by("lea", db => change_vpn(edit db, vpn => { vpn.version = 3 })) == rule
   expect broken_by("lea", db => change_vpn(edit db, vpn => { vpn.is_retired = true })) == rule
@@ -103,23 +105,76 @@ test "someone who has left changes nothing" {
   expect broken_by("dee", _ => {}) == "someone who has left changes nothing"
 }
 
+fn make_lea_keeper(edit db: State, knows: Bool = true, has_access: Bool = true) {
+  change_vpn(edit db, vpn => { vpn.keeper_id = "lea" })
+  if knows { tell(edit db, "lea", 2) }
+  if has_access { db.needs.put(("vpn", "lea"), :granted) }
+}
+
+test "a change of keeper, a replacement or a retirement adds its line of history" {
+  rule = "a change of keeper, a replacement or a retirement adds its line of history"
+  wrong: List<Deed> = each([], [:edited], [:keeper_named("ann")], [:restored])
+  expect broken_by("lea", db => make_lea_keeper(edit db), logged: wrong) == rule
+  expect broken_by("kim", db => move_to_version(edit db, 3), logged: wrong) == rule
+  expect broken_by(
+    "kim",
+    db => change_vpn(edit db, vpn => { vpn.is_retired = true }),
+    logged: wrong,
+  ) == rule
+  expect broken_by("lea", db => make_lea_keeper(edit db), logged: [:keeper_named("lea")]) is none
+
+  // This line is in the wrong credential's history.
+  expect broken_by("lea", db => db.credentials.insert("wifi", kept_by_kim("Wi-Fi")), logged: [
+    :listed("kim"),
+  ]) == rule
+}
+
+test "a handover adds its line of history" {
+  wrong: List<Deed> =
+    each([], [:edited], [:handed_over(["bo"])], [:handed_over_late("dee")], [:replaced])
+  expect broken_by("kim", db => tell(edit db, "ann", 2), logged: wrong)
+    == "a handover adds its line of history"
+}
+
+test "one change may add several lines of history" {
+  both: List<Deed> = [:replaced, :handed_over(["ann"])]
+  broken = broken_by("kim", db => {
+    move_to_version(edit db, 3)
+    tell(edit db, "ann", 3)
+  }, logged: both)
+
+  expect broken is none
+}
+
+test "a line of history says who did it, when, and to which version" {
+  honest = Event { at: Moment.epoch(), by_id: "lea", version: 2, deed: :edited }
+  forged = each(
+    Event { ..honest, by_id: "kim" },
+    Event { ..honest, at: honest.at + 1h },
+    Event { ..honest, version: 1 },
+  )
+  expect broken_by("lea", db => db.history.insert(("vpn", 1), honest)) is none
+  expect broken_by("lea", db => db.history.insert(("vpn", 1), forged))
+    == "a line of history says who did it, when, and to which version"
+}
+
 test "a keeper knows what they keep" {
-  expect broken_by("lea", db => change_vpn(edit db, vpn => { vpn.keeper_id = "ann" }))
-    == "a keeper knows what they keep"
+  expect broken_by("lea", db => make_lea_keeper(edit db, knows: false), logged: [
+    :keeper_named("lea"),
+  ]) == "a keeper knows what they keep"
 }
 
 test "a keeper has access to what they keep" {
   rule = "a keeper has access to what they keep"
   expect broken_by("kim", db => db.needs.remove(("vpn", "kim"))) == rule
   expect broken_by("kim", db => db.needs.put(("vpn", "kim"), :declined(""))) == rule
-  expect rule == broken_by("lea", db => {
-    change_vpn(edit db, vpn => { vpn.keeper_id = "ann" })
-    tell(edit db, "ann", 2)
-  })
+  expect broken_by("lea", db => make_lea_keeper(edit db, has_access: false), logged: [
+    :keeper_named("lea"),
+  ]) == rule
 }
 
 test "a receipt is for a real person" {
-  expect broken_by("kim", db => tell(edit db, "nobody", 2))
+  expect broken_by("kim", db => tell(edit db, "nobody", 2), logged: [:handed_over(["nobody"])])
     == "a receipt is for a real person and version"
 }
 

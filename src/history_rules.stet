@@ -1,0 +1,46 @@
+// The rules in state.stet that keep the history complete and honest. rules.stet has the others.
+part of state
+
+// Whether this change added a line to the credential's history, with such a deed.
+fn adds_line(before: State, after: State, id: Text, is_wanted: fn(Deed) -> Bool) -> Bool {
+  // The first is read by itself, since a proof follows that far more easily than it does a walk.
+  first = (id, before.history.count_under(id))
+  (after.history.get(first) is some(event) and is_wanted(event.deed))
+    or after.history.all().under(id).after(first).values().any(later => is_wanted(later.deed))
+}
+
+fn credential_changes_are_logged(before: State, after: State) -> Bool {
+  after.credentials.all_changes(before.credentials, (id, old_row, new_row) => {
+    changed = new_row else return true
+    earlier = old_row else return logs(before, after, id, :listed(changed.keeper_id))
+    (changed.keeper_id == earlier.keeper_id
+        or logs(before, after, id, :keeper_named(changed.keeper_id)))
+      and (changed.version == earlier.version or logs(before, after, id, :replaced))
+      and (changed.is_retired == earlier.is_retired
+        or logs(before, after, id, if changed.is_retired { :retired } else { :restored }))
+  })
+}
+
+fn logs(before: State, after: State, id: Text, deed: Deed) -> Bool {
+  adds_line(before, after, id, logged => logged == deed)
+}
+
+fn receipts_are_logged(before: State, after: State, tx: Tx) -> Bool {
+  after.receipts.all_changes(before.receipts, ((id, _, person_id), _, _) => {
+    adds_line(before, after, id, deed => match deed {
+      :handed_over(told_ids) => told_ids.has(person_id)
+      :handed_over_late(told_id) | :listed(told_id) | :keeper_named(told_id) => told_id == person_id
+      :replaced => person_id == tx.user_id
+      else => false
+    })
+  })
+}
+
+fn lines_are_signed(before: State, after: State, tx: Tx) -> Bool {
+  after.history.all_changes(before.history, ((id, _), _, line) => {
+    event = line else return true
+    event.by_id == tx.user_id
+      and event.at == tx.now
+      and after.credentials.get(id)?.version == event.version
+  })
+}
