@@ -13,6 +13,15 @@ pub fn State.viewer(self, user: User) -> Viewer {
   Viewer { id: user.id, is_lead: user.role >= Role.lead.rank() }
 }
 
+// For an answer that has to cover every credential. Only leads are staff today, but if a lower role
+// ever were, it should be refused, and not given a list that's silently short.
+pub fn State.lead_viewer(self, staff: Staff) -> Viewer {
+  viewer = @viewer(User.of_staff(staff))
+  if not viewer.is_lead { fail calls.forbidden("Only a security lead can see that.") }
+
+  viewer
+}
+
 pub fn State.person_ids(self, _viewer: Viewer) -> List<Text> { @people.all().keys() }
 
 pub fn State.person(self, _viewer: Viewer, id: Str) -> Person { @find_person(id) }
@@ -38,9 +47,7 @@ pub fn State.is_set_up(self) -> Bool { @people.size() > 0 }
 pub check Oversight { pub readonly id: Text, pub readonly is_keeper: Bool }
 
 pub fn State.oversight(self, viewer: Viewer, id: Str) -> Oversight? {
-  claim (result is not none)
-    == (@credentials.row(id) is some(credential)
-      and (viewer.is_lead or credential.keeper_id == viewer.id))
+  claim (result is not none) == @oversees(viewer, id)
 
   is_keeper = (try @credentials.get(id)).keeper_id == viewer.id
   if is_keeper or viewer.is_lead { Oversight { id, is_keeper } } else { none }

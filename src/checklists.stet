@@ -1,5 +1,5 @@
 // The list of what to replace because one person has left, or would have to if they did.
-import server/backend { Staff, User }
+import server/backend { Staff }
 import ./credentials { Entry }
 import ./ledgers { Ledger }
 import ./state { Oversight, State, Viewer }
@@ -10,7 +10,30 @@ pub data Settled { entry: Entry, at: Moment, by: Text, was_retired: Bool }
 pub data Checklist { left_at: Moment?, to_replace: List<Ledger> = [], settled: List<Settled> = [] }
 
 export query for_person(lead: Staff, db: State, id: Text) -> Checklist {
-  viewer = db.viewer(User.of_staff(lead))
+  // It has exactly the credentials whose current version they received.
+  claim if succeeds {
+    every credential_id: Text {
+      result.to_replace.any(it => it.entry.id == credential_id)
+        == db.received_current(id, credential_id)
+    }
+  }
+
+  // For each, it names exactly the remaining colleagues who will need the new version.
+  claim if succeeds {
+    every listed in result.to_replace {
+      every person_id: Text {
+        listed.will_need.any(it => it.id == person_id)
+          == (person_id != id and db.needs_next_version(person_id, listed.entry.id))
+      }
+    }
+  }
+
+  // Nothing that they could still use is shown as dealt with.
+  claim if succeeds {
+    every settled in result.settled { not db.received_current(id, settled.entry.id) }
+  }
+
+  viewer = db.lead_viewer(lead)
   var checklist = Checklist { left_at: db.person(viewer, id).left_at }
   for overseen in ledgers.all_overseen(db, viewer) {
     if db.knowers(overseen).has(id) {

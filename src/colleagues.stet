@@ -14,6 +14,10 @@ pub fn one(db: State, viewer: Viewer, id: Str) -> Colleague {
 }
 
 pub fn by_name(db: State, viewer: Viewer, ids: [Text]) -> List<Colleague> {
+  claim if succeeds {
+    every id: Text { result.any(it => it.id == id) == ids.has(id) }
+  }
+
   ids.map(id => one(db, viewer, id)).sorted_by(it => text_search.fold(it.name))
 }
 

@@ -84,6 +84,10 @@ pub fn entry(db: State, viewer: Viewer, id: Str) -> Entry {
 
 // The id of every credential, by impact and then by name.
 pub fn worst_first(db: State, viewer: Viewer) -> List<Text> {
+  claim if succeeds {
+    every id: Text { result.has(id) == db.is_listed(id) }
+  }
+
   db.credential_ids(viewer).sorted_by(id => {
     credential = db.credential(viewer, id)
     (Int(credential.impact), text_search.fold(credential.name))

@@ -35,6 +35,21 @@ pub spec fn State.is_exposed(self, id: Text) -> Bool {
   any person_id: Text { @is_leaver(person_id) and @received_current(person_id, id) }
 }
 
+// Whether the keeper has to tell this person the next version.
+pub spec fn State.needs_next_version(self, person_id: Text, id: Text) -> Bool {
+  @credentials.row(id) is some(kept)
+    and not kept.is_retired
+    and person_id != kept.keeper_id
+    and @needs.row((id, person_id)) is some(:granted)
+    and not @is_leaver(person_id)
+}
+
+pub spec fn State.is_listed(self, id: Text) -> Bool { @credentials.row(id) is not none }
+
+pub spec fn State.oversees(self, viewer: Viewer, id: Str) -> Bool {
+  @credentials.row(id) is some(credential) and (viewer.is_lead or credential.keeper_id == viewer.id)
+}
+
 // What the first line that's been added to a credential's history since `earlier` says was done.
 pub spec fn State.deed_since(self, earlier: State, id: Text) -> Deed? {
   @history.row((id, earlier.history.count_in(:under(id))))?.deed

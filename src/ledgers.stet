@@ -21,6 +21,14 @@ pub data Ledger {
 }
 
 pub fn ledger(db: State, viewer: Viewer, overseen: Oversight) -> Ledger {
+  claim if succeeds { result.entry.id == overseen.id }
+  claim if succeeds {
+    every person_id: Text {
+      result.will_need.any(it => it.id == person_id)
+        == db.needs_next_version(person_id, overseen.id)
+    }
+  }
+
   will_need = colleagues.by_name(db, viewer, db.will_need(overseen))
   Ledger {
     entry: credentials.entry(db, viewer, overseen.id),
@@ -48,6 +56,10 @@ export query one(user: User, db: State, id: Text) -> Ledger? {
 }
 
 pub fn all_overseen(db: State, viewer: Viewer) -> List<Oversight> {
+  claim if succeeds {
+    every id: Text { result.any(it => it.id == id) == db.oversees(viewer, id) }
+  }
+
   credentials.worst_first(db, viewer).filter_map(id => db.oversight(viewer, id))
 }
 

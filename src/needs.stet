@@ -8,14 +8,7 @@ fn State.has_access(self, id: Str, person_id: Str) -> Bool {
 
 // The colleagues whom the keeper has to tell after a replacement.
 fn State.who_will_need(self, id: Text) -> List<Text> {
-  claim every person_id: Text {
-    result.has(person_id)
-      == (@credentials.row(id) is some(kept)
-        and not kept.is_retired
-        and person_id != kept.keeper_id
-        and @needs.row((id, person_id)) is some(:granted)
-        and @people.row(person_id)?.left_at is none)
-  }
+  claim every person_id: Text { result.has(person_id) == @needs_next_version(person_id, id) }
 
   credential = @credentials.get(id) else return []
   if credential.is_retired { return [] }

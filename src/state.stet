@@ -12,7 +12,7 @@ part rules
 
 import calls
 import unicode
-import server/backend { User }
+import server/backend { Staff, User }
 import server/members
 import server/saved_state { Tx }
 import server/store
