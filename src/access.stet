@@ -47,7 +47,7 @@ pub fn State.is_set_up(self) -> Bool { @people.size() > 0 }
 pub check Oversight { pub readonly id: Text, pub readonly is_keeper: Bool }
 
 pub fn State.oversight(self, viewer: Viewer, id: Str) -> Oversight? {
-  claim (result is not none) == @oversees(viewer, id)
+  claim (result is not none) == @oversees(viewer.id, viewer.is_lead, id)
 
   is_keeper = (try @credentials.get(id)).keeper_id == viewer.id
   if is_keeper or viewer.is_lead { Oversight { id, is_keeper } } else { none }

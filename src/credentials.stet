@@ -85,7 +85,7 @@ pub fn entry(db: State, viewer: Viewer, id: Str) -> Entry {
 // The id of every credential, by impact and then by name.
 pub fn worst_first(db: State, viewer: Viewer) -> List<Text> {
   claim if succeeds {
-    every id: Text { result.has(id) == db.is_listed(id) }
+    every id: Text { result.has(id) == (db.listed(id) is not none) }
   }
 
   db.credential_ids(viewer).sorted_by(id => {

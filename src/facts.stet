@@ -44,10 +44,28 @@ pub spec fn State.needs_next_version(self, person_id: Text, id: Text) -> Bool {
     and not @is_leaver(person_id)
 }
 
-pub spec fn State.is_listed(self, id: Text) -> Bool { @credentials.row(id) is not none }
+// They have access, but haven't been told the current version.
+pub spec fn State.is_waiting_for(self, person_id: Text, id: Text) -> Bool {
+  @needs_next_version(person_id, id) and not @received_current(person_id, id)
+}
 
-pub spec fn State.oversees(self, viewer: Viewer, id: Str) -> Bool {
-  @credentials.row(id) is some(credential) and (viewer.is_lead or credential.keeper_id == viewer.id)
+pub spec fn State.has_open_request(self, person_id: Text, id: Text) -> Bool {
+  @credentials.row(id)?.is_retired == false
+    and @needs.row((id, person_id)) is some(:requested(_))
+    and not @is_leaver(person_id)
+}
+
+// Whether the keeper has to replace it, hand it over or answer a request.
+pub spec fn State.needs_work(self, id: Text) -> Bool {
+  @is_exposed(id) or any person_id: Text {
+    @is_waiting_for(person_id, id) or @has_open_request(person_id, id)
+  }
+}
+
+pub spec fn State.listed(self, id: Text) -> Credential? { @credentials.row(id) }
+
+pub spec fn State.oversees(self, user_id: Text, is_lead: Bool, id: Str) -> Bool {
+  @credentials.row(id) is some(credential) and (is_lead or credential.keeper_id == user_id)
 }
 
 // What the first line that's been added to a credential's history since `earlier` says was done.

@@ -2,6 +2,7 @@
 import server/backend { User }
 import ./colleagues { Colleague }
 import ./credentials { Entry }
+import ./roles { Role }
 import ./rows { Note }
 import ./state { Oversight, State, Viewer }
 
@@ -20,13 +21,45 @@ pub data Ledger {
   requests: List<OpenRequest>,
 }
 
-pub fn ledger(db: State, viewer: Viewer, overseen: Oversight) -> Ledger {
-  claim if succeeds { result.entry.id == overseen.id }
-  claim if succeeds {
-    every person_id: Text {
-      result.will_need.any(it => it.id == person_id)
-        == db.needs_next_version(person_id, overseen.id)
+// Each of its lists has exactly the right people, and it has the right version, keeper and status.
+spec fn Ledger.agrees_with(self, db: State) -> Bool {
+  id = @entry.id
+  db.listed(id) is some(credential)
+    and @entry.version == credential.version
+    and @entry.keeper.id == credential.keeper_id
+    and (@entry.status is :exposed) == db.is_exposed(id)
+    and every person_id: Text {
+      @knowers.any(it => it.person.id == person_id) == db.received_current(person_id, id)
+        and @exposed_to.any(it => it.id == person_id)
+          == (db.is_leaver(person_id) and db.received_current(person_id, id))
+        and @will_need.any(it => it.id == person_id) == db.needs_next_version(person_id, id)
+        and @waiting.any(it => it.id == person_id) == db.is_waiting_for(person_id, id)
+        and @requests.any(it => it.person.id == person_id) == db.has_open_request(person_id, id)
     }
+}
+
+fn Ledger.has_work(self) -> Bool { @exposed_to.size + @waiting.size + @requests.size > 0 }
+
+proof fn shows_its_work(shown: Ledger, db: State) {
+  require shown.agrees_with(db)
+  claim shown.has_work() == db.needs_work(shown.entry.id)
+
+  id = shown.entry.id
+  if shown.exposed_to.first() is some(leaver) {
+    prove db.is_leaver(leaver.id) and db.received_current(leaver.id, id)
+  }
+
+  if shown.waiting.first() is some(person) { prove db.is_waiting_for(person.id, id) }
+  if shown.requests.first() is some(request) { prove db.has_open_request(request.person.id, id) }
+}
+
+pub fn ledger(db: State, viewer: Viewer, overseen: Oversight) -> Ledger {
+  claim if succeeds {
+    result.entry.id == overseen.id and result.is_mine == overseen.is_keeper
+  }
+
+  claim if succeeds and db.oversees(viewer.id, viewer.is_lead, overseen.id) {
+    result.agrees_with(db)
   }
 
   will_need = colleagues.by_name(db, viewer, db.will_need(overseen))
@@ -51,13 +84,27 @@ pub fn ledger(db: State, viewer: Viewer, overseen: Oversight) -> Ledger {
 
 // Gives none to someone who may only see the credential's entry in the catalog.
 export query one(user: User, db: State, id: Text) -> Ledger? {
+  claim if succeeds {
+    (result is not none) == db.oversees(user.id, user.role >= Role.lead.rank(), id)
+  }
+
+  claim if succeeds and result is some(shown) { shown.entry.id == id and shown.agrees_with(db) }
+
   viewer = db.viewer(user)
   ledger(db, viewer, try db.oversight(viewer, id))
 }
 
 pub fn all_overseen(db: State, viewer: Viewer) -> List<Oversight> {
   claim if succeeds {
-    every id: Text { result.any(it => it.id == id) == db.oversees(viewer, id) }
+    every id: Text {
+      result.any(it => it.id == id) == db.oversees(viewer.id, viewer.is_lead, id)
+    }
+  }
+
+  claim if succeeds {
+    every overseen in result {
+      overseen.is_keeper == (db.listed(overseen.id)?.keeper_id == viewer.id)
+    }
   }
 
   credentials.worst_first(db, viewer).filter_map(id => db.oversight(viewer, id))
@@ -65,8 +112,26 @@ pub fn all_overseen(db: State, viewer: Viewer) -> List<Oversight> {
 
 // The ledgers in which something is waiting for the keeper.
 export query needing_work(user: User, db: State) -> List<Ledger> {
+  // A keeper gets exactly those of their own credentials that need work, and a lead gets
+  // everyone's.
+  claim if succeeds {
+    every id: Text {
+      result.any(it => it.entry.id == id)
+        == (db.oversees(user.id, user.role >= Role.lead.rank(), id) and db.needs_work(id))
+    }
+  }
+
+  claim if succeeds {
+    every shown in result {
+      shown.agrees_with(db) and shown.is_mine == (shown.entry.keeper.id == user.id)
+    }
+  }
+
   viewer = db.viewer(user)
-  all_overseen(db, viewer)
-    .map(overseen => ledger(db, viewer, overseen))
-    .filter(it => it.exposed_to.size + it.waiting.size + it.requests.size > 0)
+  all = all_overseen(db, viewer).map(overseen => ledger(db, viewer, overseen))
+  prove every shown in all { shown.has_work() == db.needs_work(shown.entry.id) } by {
+    shows_its_work(shown, db)
+  }
+
+  all.filter(it => it.has_work())
 }

@@ -6,24 +6,39 @@ fn State.has_access(self, id: Str, person_id: Str) -> Bool {
   @needs.get((id, person_id)) is some(:granted)
 }
 
+// Everyone who has requested it, been declined or has access.
+fn State.who_has_need(self, id: Text) -> List<Text> {
+  claim every person_id: Text {
+    result.has(person_id) == (@need((id, person_id)) is not none)
+  }
+
+  @needs.all().under(id).keys().map(key => key.1)
+}
+
 // The colleagues whom the keeper has to tell after a replacement.
 fn State.who_will_need(self, id: Text) -> List<Text> {
   claim every person_id: Text { result.has(person_id) == @needs_next_version(person_id, id) }
 
   credential = @credentials.get(id) else return []
   if credential.is_retired { return [] }
-  @needs.all().under(id).keys().map(key => key.1).filter(person_id => {
+  @who_has_need(id).filter(person_id => {
     @has_access(id, person_id) and person_id != credential.keeper_id and not @has_left(person_id)
   })
 }
 
 // Oldest first, with the id of the person who made each.
-fn State.open_requests(self, id: Str) -> List<(Text, Request)> {
-  var open = List<(Text, Request)>()
-  if @find_credential(id).is_retired { return open }
-  for ((_, person_id), need) in @needs.all().under(id).to_list() {
-    if need is :requested(request) and not @has_left(person_id) { open.push((person_id, request)) }
+fn State.open_requests(self, id: Text) -> List<(Text, Request)> {
+  claim if succeeds {
+    every person_id: Text {
+      result.any(it => it.0 == person_id) == @has_open_request(person_id, id)
+    }
   }
+
+  if @find_credential(id).is_retired { return [] }
+  open = @who_has_need(id).filter_map(person_id => {
+    some(:requested(request)) = @needs.get((id, person_id)) else return none
+    if @has_left(person_id) { none } else { some((person_id, request)) }
+  })
 
   open.sorted_by(((_, request)) => request.at)
 }
