@@ -140,6 +140,10 @@ export mutation name_keeper(
   seen_keeper_id: Seen<Text>,
   keeper_id: Text,
 ) {
+  claim if succeeds {
+    db.listed(id)?.keeper_id == keeper_id and db.is_on_team(keeper_id)
+  }
+
   credential = db.credential(db.viewer(User.of_staff(lead)), id)
   seen_keeper_id.check_unchanged(
     credential.keeper_id,

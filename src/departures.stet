@@ -9,6 +9,20 @@ import ./state { database, State, Viewer }
 // This also signs them out and keeps them out. It never waits for the lead to have seen the latest
 // list, since a departure has happened whatever it exposes.
 export mutation record(lead: Staff, edit db: State, edit tx: Tx, id: Text) {
+  // This person has now left, and nobody else has left or come back.
+  claim if succeeds {
+    every person_id: Text {
+      db.is_leaver(person_id) == (person_id == id or (old db).is_leaver(person_id))
+    }
+  }
+
+  // Nothing that they knew is missed.
+  claim if succeeds {
+    every known_id: Text {
+      if (old db).received_current(id, known_id) { db.is_exposed(known_id) }
+    }
+  }
+
   if id == lead.id {
     fail calls.forbidden("Another lead has to record your departure.")
   }
@@ -27,6 +41,12 @@ fn keepers_affected(db: State, viewer: Viewer, leaver_id: Text) -> Set<Text> {
 }
 
 export mutation bring_back(lead: Staff, edit db: State, edit tx: Tx, id: Text) {
+  claim if succeeds {
+    every person_id: Text {
+      db.is_leaver(person_id) == (person_id != id and (old db).is_leaver(person_id))
+    }
+  }
+
   db.bring_back(id)
   members.enable(edit tx, id, members.as_staff(lead), database)
 }

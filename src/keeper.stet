@@ -100,7 +100,21 @@ export mutation record_replacement(edit db: State, edit tx: Tx, id: Text, versio
 }
 
 export mutation retire(edit db: State, edit tx: Tx, id: Text, version: Int) {
+  claim succeeds == (old db).keeps_version(old tx.user_id, id, version)
+  claim if succeeds {
+    db.listed(id) is some(kept) and kept.is_retired and kept.version == version
+  }
+
   db.retire(tx, id, version)
 }
 
-export mutation restore(edit db: State, edit tx: Tx, id: Text) { db.restore(tx, id) }
+export mutation restore(edit db: State, edit tx: Tx, id: Text) {
+  claim succeeds == ((old db).listed(id)?.keeper_id == old tx.user_id)
+
+  // The same version comes back, so retiring and restoring can't clear an exposure.
+  claim if succeeds and (old db).listed(id) is some(kept) {
+    db.keeps_version(tx.user_id, id, kept.version)
+  }
+
+  db.restore(tx, id)
+}

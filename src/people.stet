@@ -108,6 +108,9 @@ export mutation withdraw(lead: Staff, edit db: State, edit tx: Tx, id: Text) {
 }
 
 export mutation rename(lead: Staff, edit db: State, id: Text, name: Edit<Name>) -> Name {
+  // This saves their whole row, so it mustn't undo a departure.
+  claim db.is_leaver(id) == (old db).is_leaver(id)
+
   new_name = name.over(db.person(db.viewer(User.of_staff(lead)), id).name)
   db.name_person(id, new_name)
   new_name
