@@ -1,5 +1,4 @@
 import calls { Edit }
-import tasks
 import server/scenarios { anonymous }
 import ./credentials { listed, make_keeper }
 import ./keeper { Team, ledger_of, rotate, small_team, tell }
@@ -91,35 +90,5 @@ test "only a lead records a departure, and not their own" {
     Team { lead, kim, ann, .. } = small_team()
     expect see_off(kim, ann) fails e and e.kind is :forbidden
     expect see_off(lead, lead) fails e and e.message == "Another lead has to record your departure."
-  })
-}
-
-test "of two leads who see each other off at once, one stays" {
-  play(() => {
-    Team { lead, ann, .. } = small_team()
-    lead.send(Server.people.set_role(ann.id, :lead))
-    leads = [lead, ann]
-    simulate(only: [], () => {
-      replies = tasks.map_index(
-        2,
-        i => leads[i].client.post_call(Server.departures.record(leads[1 - i].id)),
-      )
-      expect replies.count(reply => reply.status() == 200) == 1
-    })
-  })
-}
-
-test "a handover that races a departure either exposes the credential or is refused" {
-  play(() => {
-    Team { lead, kim, ann, vpn, .. } = small_team()
-    racing = [
-      (kim, Server.keeper.hand_over(vpn, 1, [ann.id])),
-      (lead, Server.departures.record(ann.id)),
-    ]
-    simulate(only: [], () => {
-      replies = tasks.map_index(2, i => racing[i].0.client.post_call(racing[i].1))
-      expect replies[1].status() == 200
-      expect (replies[0].status() == 200) == (exposed_to(kim, vpn) == ["Ann"])
-    })
   })
 }

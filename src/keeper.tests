@@ -1,4 +1,3 @@
-import tasks
 import server/scenarios { anonymous, kill, start }
 import ./credentials { listed, make_keeper }
 import ./main { play }
@@ -104,20 +103,6 @@ test "a retired credential has no version to know, until it's back in use" {
     expect tell(kim, vpn, [bo]) fails e and e.message == "VPN has been retired."
     kim.send(Server.keeper.restore(vpn))
     expect known_to(kim, vpn) == ["Ann", "Kim"]
-  })
-}
-
-test "a handover that races two replacements never lands on the new version" {
-  play(() => {
-    Team { kim, ann, vpn, .. } = small_team()
-    replacing = Server.keeper.record_replacement(vpn, 1)
-    racing = [replacing, replacing, Server.keeper.hand_over(vpn, 1, [ann.id])]
-    simulate(only: [], () => {
-      replies = tasks.map_index(racing.size, i => kim.client.post_call(racing[i]))
-      expect replies[..2].count(reply => reply.status() == 200) == 1
-    })
-
-    expect version_of(kim, vpn) == 2 and known_to(kim, vpn) == ["Kim"]
   })
 }
 

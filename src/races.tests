@@ -1,0 +1,105 @@
+// Calls that are sent at about the same time. Each test checks every reply, and what was saved.
+import calls { ExportCall, Seen }
+import tasks
+import server/scenarios { wait }
+import ./colleagues
+import ./credentials
+import ./departures { exposed_to }
+import ./history
+import ./keeper { Team, known_to, ledger_of, small_team }
+import ./main { play }
+import ./people { Actor }
+import ./checklists
+
+with scenarios
+
+// Sends the calls together, and returns each one's status. A whole server is slow to start, so one
+// `simulate` only tries about ten orders. This runs one for each head start or delay of the last
+// call.
+fn race(racing: [(Actor, ExportCall<()>)]) -> List<Int> {
+  head_start_ms = each(-10..=10)
+  simulate(only: [], () => tasks.map_index(racing.size, i => {
+    delay_ms = if i == racing.size - 1 { -head_start_ms } else { head_start_ms }
+    if delay_ms > 0 { wait(1ms * delay_ms) }
+    (caller, call) = racing[i]
+    caller.client.post_call(call).status()
+  }))
+}
+
+// Oldest first, from after it was listed.
+fn history_of(overseer: Actor, id: Str) -> List<Text> {
+  overseer.send(Server.history.lines(id)).reversed()[1..].map(it => it.text)
+}
+
+test "a handover that races two replacements never lands on the new version" {
+  set_time_limit(5m)
+  play(() => {
+    Team { kim, ann, vpn, .. } = small_team()
+    replacing = (kim, Server.keeper.record_replacement(vpn, 1))
+    statuses = race([replacing, replacing, (kim, Server.keeper.hand_over(vpn, 1, [ann.id]))])
+    expect statuses[..2].sorted() == [200, 400] and statuses[2] is 200 | 400
+    expect ledger_of(kim, vpn).entry.version == 2 and known_to(kim, vpn) == ["Kim"]
+
+    var lines: List<Text> = ["Kim replaced it with version 2."]
+    if statuses[2] == 200 { lines.insert(0, "Kim gave version 1 to Ann.") }
+    expect history_of(kim, vpn) == lines
+  })
+}
+
+test "a handover that races a departure either exposes the credential or is refused" {
+  set_time_limit(5m)
+  play(() => {
+    Team { lead, kim, ann, vpn, .. } = small_team()
+    statuses = race([
+      (kim, Server.keeper.hand_over(vpn, 1, [ann.id])),
+      (lead, Server.departures.record(ann.id)),
+    ])
+
+    leavers = exposed_to(kim, vpn)
+    expect (statuses == [200, 200] and leavers == ["Ann"])
+      or (statuses == [400, 200] and leavers.is_empty())
+  })
+}
+
+test "of two leads who see each other off at once, one stays" {
+  set_time_limit(5m)
+  play(() => {
+    Team { lead, kim, ann, .. } = small_team()
+    lead.send(Server.people.set_role(ann.id, :lead))
+    statuses =
+      race([(lead, Server.departures.record(ann.id)), (ann, Server.departures.record(lead.id))])
+    left =
+      kim.send(Server.colleagues.everyone()).filter(it => it.left_at is not none).map(it => it.id)
+    expect (statuses == [200, 401] and left == [ann.id])
+      or (statuses == [401, 200] and left == [lead.id])
+  })
+}
+
+test "a keeper whose departure is being recorded can't retire a credential after it" {
+  set_time_limit(5m)
+  play(() => {
+    Team { lead, kim, vpn, .. } = small_team()
+    statuses = race([(kim, Server.keeper.retire(vpn, 1)), (lead, Server.departures.record(kim.id))])
+    checklist = lead.send(Server.checklists.for_person(kim.id))
+    expect (statuses == [200, 200] and checklist.to_replace.is_empty())
+      or (statuses == [401, 200] and checklist.to_replace.size == 1)
+    expect checklist.left_at is some(left_at)
+      and lead.send(Server.history.lines(vpn)).all(it => it.at <= left_at)
+  })
+}
+
+test "a handover that races a change of keeper comes before it or is refused" {
+  set_time_limit(5m)
+  play(() => {
+    Team { lead, kim, ann, bo, vpn } = small_team()
+    statuses = race([
+      (kim, Server.keeper.hand_over(vpn, 1, [ann.id])),
+      (lead, Server.credentials.name_keeper(vpn, Seen.of(kim.id), bo.id)),
+    ])
+    expect statuses[0] is 200 | 403 and statuses[1] == 200
+
+    var lines: List<Text> = ["Security lead made Bo its keeper."]
+    if statuses[0] == 200 { lines.insert(0, "Kim gave version 1 to Ann.") }
+    expect history_of(bo, vpn) == lines and known_to(bo, vpn).has("Ann") == (statuses[0] == 200)
+  })
+}
