@@ -1,6 +1,7 @@
 // Four people do things at random, rightly or wrongly, and the server is compared with a plain
 // model after each. The model has no receipts. It just forgets who knew a credential when that's
-// replaced.
+// replaced. This covers what the claims on the queries leave out: that they answer at all, with
+// nothing twice and in order, and what a checklist shows as dealt with.
 import random
 import server/scenarios { wait }
 import ./checklists
@@ -10,6 +11,7 @@ import ./keeper { ledger_of }
 import ./main { play }
 import ./people { Actor, actor, first_lead, invited }
 import ./requests { ask }
+import ./ledgers
 
 const names: List<Text> = ["ann", "bo", "cy", "di"]
 
@@ -20,7 +22,9 @@ type Verb =
   | retire
   | restore
   | ask
+  | withdraw
   | give_up
+  | end_access
   | name_keeper
   | leave
   | come_back
@@ -28,7 +32,8 @@ type Verb =
 // A verb is here as many times as it takes to keep the team busy.
 const verbs: List<Verb> = [
   :hand_over, :hand_over, :hand_over, :hand_over_late, :replace, :replace, :retire, :restore,
-  :restore, :restore, :ask, :give_up, :name_keeper, :leave, :come_back, :come_back,
+  :restore, :restore, :ask, :ask, :withdraw, :give_up, :end_access, :name_keeper, :leave,
+  :come_back, :come_back,
 ]
 
 // People are their positions in `names`.
@@ -39,12 +44,22 @@ data Model {
   keeper: Int,
   knows: List<Bool>,
   has_access: List<Bool>,
+  has_asked: List<Bool>,
+  is_settled: List<Bool>,  // They left knowing it, and it has been replaced or retired since.
   version: Int = 1,
   is_retired: Bool = false,
 }
 
 fn Model.new(id: Text, keeper: Int) -> Model {
-  Model { id, keeper, knows: only(keeper), has_access: only(keeper) }
+  nobody = List.filled(names.size, false)
+  Model {
+    id,
+    keeper,
+    knows: only(keeper),
+    has_access: only(keeper),
+    has_asked: nobody,
+    is_settled: nobody,
+  }
 }
 
 fn only(person: Int) -> List<Bool> { List.filled_by(names.size, i => i == person) }
@@ -53,30 +68,59 @@ fn names_where(is_wanted: fn(Int) -> Bool) -> List<Text> {
   List.filled_by(names.size, i => i).filter(i => is_wanted(i)).map(i => names[i])
 }
 
-// A step that should be refused changes nothing.
-fn Model.apply(edit self, edit has_left: List<Bool>, step: Step) {
+// Returns whether the step should be accepted. One that should be refused changes nothing.
+fn Model.apply(edit self, edit has_left: List<Bool>, step: Step) -> Bool {
   Step { verb, by, whom, version } = step
   is_keeper = by == @keeper and not has_left[by]
   may_record = is_keeper and version == @version and not @is_retired
+  is_outsider = not has_left[whom] and not @has_access[whom]
   match verb {
     :hand_over if may_record and not has_left[whom] => @give(whom)
     :hand_over_late if may_record and has_left[whom] => @knows[whom] = true
-    :replace if may_record => (@version, @knows) = (version + 1, only(by))
-    :retire if may_record => @is_retired = true
+    :replace | :retire if may_record => {
+      for i in 0..names.size {
+        if has_left[i] and @knows[i] { @is_settled[i] = true }
+      }
+
+      if verb is :retire {
+        @is_retired = true
+      } else {
+        (@version, @knows) = (version + 1, only(by))
+      }
+    }
     :restore if is_keeper => @is_retired = false
+    :ask if is_outsider and not @has_asked[whom] and not @is_retired => @has_asked[whom] = true
+    :withdraw if is_outsider => @has_asked[whom] = false
     :give_up if whom != @keeper and not has_left[whom] => @has_access[whom] = false
-    :name_keeper if not has_left[whom] => {
+    :end_access if whom != @keeper and (is_keeper or (by == whom and not has_left[by])) =>
+      @has_access[whom] = false
+    :name_keeper if whom != @keeper and not has_left[whom] => {
       @keeper = whom
       @give(whom)
     }
     :leave | :come_back => has_left[whom] = verb is :leave
-    else => {}
+    else => return false
   }
+
+  true
 }
 
 fn Model.give(edit self, person: Int) {
   @knows[person] = true
   @has_access[person] = true
+  @has_asked[person] = false
+}
+
+fn Model.knows_current(self, person: Int) -> Bool { @knows[person] and not @is_retired }
+
+fn Model.needs_work(self, has_left: [Bool]) -> Bool {
+  causes = names_where(i => if has_left[i] {
+    @knows[i]
+  } else {
+    @has_asked[i] or (@has_access[i] and not @knows[i])
+  })
+
+  not @is_retired and not causes.is_empty()
 }
 
 fn send(lead: Actor, edit team: List<Actor>, id: Str, step: Step) {
@@ -88,7 +132,9 @@ fn send(lead: Actor, edit team: List<Actor>, id: Str, step: Step) {
     :retire => by.send(Server.keeper.retire(id, step.version))
     :restore => by.send(Server.keeper.restore(id))
     :ask => ask(whom, id)
+    :withdraw => whom.send(Server.requests.withdraw(id))
     :give_up => whom.send(Server.requests.give_up(id))
+    :end_access => by.send(Server.requests.end_access(id, whom.id))
     :name_keeper => make_keeper(lead, id, whom)
     :leave => see_off(lead, whom)
     :come_back => {
@@ -98,7 +144,7 @@ fn send(lead: Actor, edit team: List<Actor>, id: Str, step: Step) {
   }
 }
 
-fn compare(lead: Actor, team: [Actor], model: Model, has_left: [Bool]) {
+fn compare(lead: Actor, model: Model, has_left: [Bool]) {
   (ledger, is_in_use) = (ledger_of(lead, model.id), not model.is_retired)
   knowers = names_where(i => is_in_use and model.knows[i])
   leavers = names_where(i => is_in_use and model.knows[i] and has_left[i])
@@ -108,10 +154,30 @@ fn compare(lead: Actor, team: [Actor], model: Model, has_left: [Bool]) {
     and ledger.entry.version == model.version
   expect ledger.will_need.map(it => it.name)
     == names_where(i => is_in_use and model.has_access[i] and not has_left[i] and i != model.keeper)
-  expect knowers == names_where(i => {
-    lead.send(Server.checklists.for_person(team[i].id)).to_replace
-      .any(it => it.entry.id == model.id)
-  })
+  expect ledger.waiting.map(it => it.name) == names_where(
+    i => is_in_use and model.has_access[i] and not has_left[i] and not model.knows[i]
+  )
+  expect ledger.requests.map(it => Text(it.person.name)).sorted()
+    == names_where(i => is_in_use and model.has_asked[i] and not has_left[i])
+}
+
+// Each person's checklist and to-do list, and the lead's.
+fn compare_lists(lead: Actor, team: [Actor], models: [Model], has_left: [Bool]) {
+  to_do = models.filter(it => it.needs_work(has_left))
+  expect lead.send(Server.ledgers.needing_work()).map(it => it.entry.id) == to_do.map(it => it.id)
+  for i, person in team {
+    checklist = lead.send(Server.checklists.for_person(person.id))
+    expect checklist.to_replace.map(it => (it.entry.id, it.entry.version, it.entry.keeper.name))
+      == models.filter(it => it.knows_current(i)).map(it => (it.id, it.version, names[it.keeper]))
+    expect checklist.settled.map(it => it.entry.id)
+      == models.filter(it => it.is_settled[i] and not it.knows_current(i)).map(it => it.id)
+    if has_left[i] {
+      expect person.send(Server.ledgers.needing_work()) fails e and e.kind is :signed_out
+    } else {
+      expect person.send(Server.ledgers.needing_work()).map(it => it.entry.id)
+        == to_do.filter(it => it.keeper == i).map(it => it.id)
+    }
+  }
 }
 
 test "the server agrees with a plain model, whatever people do" with scenarios {
@@ -131,12 +197,19 @@ test "the server agrees with a plain model, whatever people do" with scenarios {
         version: if rng.below(5) == 0 { model.version - 1 } else { model.version },
       }
 
+      var was_accepted = true
       send(lead, edit team, model.id, step) catch refusal {
         expect refusal.kind is :invalid | :forbidden | :signed_out
+        was_accepted = false
       }
 
-      model.apply(edit has_left, step)
-      compare(lead, team, model, has_left)
+      expect was_accepted == model.apply(edit has_left, step)
+      compare(lead, model, has_left)
+      if step.verb is :come_back {
+        for edit other in models { other.is_settled[step.whom] = false }
+      }
+
+      compare_lists(lead, team, models, has_left)
       wait(10s)
     }
   })
