@@ -43,9 +43,13 @@ test "only a lead can tell what someone's email address is" with scenarios {
 test "an engineer can't tell who else asked for a credential, knows it or exposed it"
     with scenarios {
   set_time_limit(5m)
+  is_bo_a_keeper = each(false, true)
   two_worlds.run(play, worlds => {
     Team { lead, kim, ann, bo, vpn } = small_team()
     tell(kim, vpn, [bo])
+
+    // Keeping another credential, which Ann also leaves knowing, tells Bo no more about this one.
+    if is_bo_a_keeper { tell(bo, listed(lead, "Wi-Fi", bo), [ann]) }
     _ = worlds.secretly(owner: kim.client, outsiders: [bo.client, anonymous()], () => {
       ask(lead, vpn, "For the audit")
       kim.client.post_call(Server.keeper.hand_over(vpn, 1, [ann.id]))

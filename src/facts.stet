@@ -72,3 +72,14 @@ pub spec fn State.oversees(self, user_id: Text, is_lead: Bool, id: Str) -> Bool 
 pub spec fn State.deed_since(self, earlier: State, id: Text) -> Deed? {
   @history.row((id, earlier.history.count_in(:under(id))))?.deed
 }
+
+// Whether two States have the same team and catalog, and agree on what this user has of this
+// credential. They may differ in any way in their history, and in other people's rows.
+pub spec fn State.has_same_open_rows(self, other: State, user_id: Text, id: Text) -> Bool {
+  identical(@people, other.people)
+    and identical(@credentials, other.credentials)
+    and identical(@need((id, user_id)), other.need((id, user_id)))
+    and every version: Int {
+      @has_receipt((id, version, user_id)) == other.has_receipt((id, version, user_id))
+    }
+}
