@@ -6,6 +6,8 @@ part of state
 pub check Viewer { pub readonly id: Text, pub readonly is_lead: Bool }
 
 pub fn State.viewer(self, user: User) -> Viewer {
+  claim succeeds == @is_on_team(user.id)
+
   if not @people.has(user.id) or @has_left(user.id) {
     fail calls.forbidden("You aren't on this team.")
   }

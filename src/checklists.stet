@@ -18,6 +18,10 @@ export query for_person(lead: Staff, db: State, id: Text) -> Checklist {
     }
   }
 
+  claim if succeeds {
+    every listed in result.to_replace { listed.entry.agrees_with(db, is_overseen: true) }
+  }
+
   // For each, it names exactly the remaining colleagues who will need the new version.
   claim if succeeds {
     every listed in result.to_replace {

@@ -68,6 +68,10 @@ fn details_of(credential: Credential) -> Details {
 }
 
 pub fn entry(db: State, viewer: Viewer, id: Str) -> Entry {
+  claim if succeeds {
+    result.id == id and result.agrees_with(db, db.oversees(viewer.id, viewer.is_lead, id))
+  }
+
   (credential, need) = (db.credential(viewer, id), db.own_need(viewer, id))
   is_keeper = credential.keeper_id == viewer.id
   Entry {
@@ -94,12 +98,34 @@ pub fn worst_first(db: State, viewer: Viewer) -> List<Text> {
   })
 }
 
+// It has the right version and keeper. It shows as exposed exactly when it is, if they may know.
+pub spec fn Entry.agrees_with(self, db: State, is_overseen: Bool) -> Bool {
+  db.listed(@id) is some(credential)
+    and @version == credential.version
+    and @keeper.id == credential.keeper_id
+    and (@status is :exposed) == (is_overseen and db.is_exposed(@id))
+}
+
 export query list(user: User, db: State) -> List<Entry> {
+  claim if succeeds {
+    every id: Text { result.any(it => it.id == id) == (db.listed(id) is not none) }
+  }
+
+  claim if succeeds {
+    every shown in result { shown.agrees_with(db, db.is_overseer(user, shown.id)) }
+  }
+
   viewer = db.viewer(user)
   worst_first(db, viewer).map(id => entry(db, viewer, id))
 }
 
-export query one(user: User, db: State, id: Text) -> Entry { entry(db, db.viewer(user), id) }
+export query one(user: User, db: State, id: Text) -> Entry {
+  claim if succeeds {
+    result.id == id and result.agrees_with(db, db.is_overseer(user, id))
+  }
+
+  entry(db, db.viewer(user), id)
+}
 
 export mutation add(
   _: Staff,

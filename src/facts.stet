@@ -68,6 +68,10 @@ pub spec fn State.oversees(self, user_id: Text, is_lead: Bool, id: Str) -> Bool 
   @credentials.row(id) is some(credential) and (is_lead or credential.keeper_id == user_id)
 }
 
+pub spec fn State.is_overseer(self, user: User, id: Str) -> Bool {
+  @oversees(user.id, user.role >= Role.lead.rank(), id)
+}
+
 // What the first line that's been added to a credential's history since `earlier` says was done.
 pub spec fn State.deed_since(self, earlier: State, id: Text) -> Deed? {
   @history.row((id, earlier.history.count_in(:under(id))))?.deed

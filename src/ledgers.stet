@@ -2,7 +2,6 @@
 import server/backend { User }
 import ./colleagues { Colleague }
 import ./credentials { Entry }
-import ./roles { Role }
 import ./rows { Note }
 import ./state { Oversight, State, Viewer }
 
@@ -24,18 +23,14 @@ pub data Ledger {
 // Each of its lists has exactly the right people, and it has the right version, keeper and status.
 spec fn Ledger.agrees_with(self, db: State) -> Bool {
   id = @entry.id
-  db.listed(id) is some(credential)
-    and @entry.version == credential.version
-    and @entry.keeper.id == credential.keeper_id
-    and (@entry.status is :exposed) == db.is_exposed(id)
-    and every person_id: Text {
-      @knowers.any(it => it.person.id == person_id) == db.received_current(person_id, id)
-        and @exposed_to.any(it => it.id == person_id)
-          == (db.is_leaver(person_id) and db.received_current(person_id, id))
-        and @will_need.any(it => it.id == person_id) == db.needs_next_version(person_id, id)
-        and @waiting.any(it => it.id == person_id) == db.is_waiting_for(person_id, id)
-        and @requests.any(it => it.person.id == person_id) == db.has_open_request(person_id, id)
-    }
+  @entry.agrees_with(db, is_overseen: true) and every person_id: Text {
+    @knowers.any(it => it.person.id == person_id) == db.received_current(person_id, id)
+      and @exposed_to.any(it => it.id == person_id)
+        == (db.is_leaver(person_id) and db.received_current(person_id, id))
+      and @will_need.any(it => it.id == person_id) == db.needs_next_version(person_id, id)
+      and @waiting.any(it => it.id == person_id) == db.is_waiting_for(person_id, id)
+      and @requests.any(it => it.person.id == person_id) == db.has_open_request(person_id, id)
+  }
 }
 
 fn Ledger.has_work(self) -> Bool { @exposed_to.size + @waiting.size + @requests.size > 0 }
@@ -84,9 +79,7 @@ pub fn ledger(db: State, viewer: Viewer, overseen: Oversight) -> Ledger {
 
 // Gives none to someone who may only see the credential's entry in the catalog.
 export query one(user: User, db: State, id: Text) -> Ledger? {
-  claim if succeeds {
-    (result is not none) == db.oversees(user.id, user.role >= Role.lead.rank(), id)
-  }
+  claim if succeeds { (result is not none) == db.is_overseer(user, id) }
 
   claim if succeeds and result is some(shown) { shown.entry.id == id and shown.agrees_with(db) }
 
@@ -116,8 +109,7 @@ export query needing_work(user: User, db: State) -> List<Ledger> {
   // everyone's.
   claim if succeeds {
     every id: Text {
-      result.any(it => it.entry.id == id)
-        == (db.oversees(user.id, user.role >= Role.lead.rank(), id) and db.needs_work(id))
+      result.any(it => it.entry.id == id) == (db.is_overseer(user, id) and db.needs_work(id))
     }
   }
 

@@ -4,7 +4,6 @@ import server/backend { User }
 import ./credentials
 import ./history
 import ./ledgers
-import ./roles { Role }
 import ./state { State }
 
 // A refusal could give something away too.
@@ -16,8 +15,7 @@ fn outcome<T, E>(ask: fn() -> T fails E) -> Outcome<T, E> {
 
 // Nothing that this user may know about this credential tells the two States apart.
 spec fn look_alike(db: State, other: State, user: User, id: Text) -> Bool {
-  not db.oversees(user.id, user.role >= Role.lead.rank(), id)
-    and db.has_same_open_rows(other, user.id, id)
+  not db.is_overseer(user, id) and db.has_same_open_rows(other, user.id, id)
 }
 
 pub fn entry_tells_nothing(db: State, other: State, user: User, id: Text) -> ProofOnly<Bool>
