@@ -14,11 +14,14 @@ The brief leaves these open. Each is decided in the way that's least likely to h
 3. A handover entered from an old screen is refused if the credential has since been replaced.
 4. Nobody can be untold: the record that someone received a version is never changed or removed, and nor is a line of history. That person and that credential are never removed either.
 5. Only its keeper can record that a credential was replaced or retired. Versions go up by one and never back.
-6. A replacement ends the exposure, since only the keeper knows the new version.
+6. A replacement ends the exposure, since only the keeper knows the new version. It leaves everyone's access as it was.
 7. The colleagues who will need the new version are exactly those who have access and haven't left, apart from the keeper, who makes it.
 8. Only a lead can list a credential, edit it, name its keeper, invite someone or record a departure.
 9. Someone who has left can't see or change anything.
 10. The app never asks for a secret, and has nowhere to keep one.
+11. A person's checklist has exactly the credentials whose current version they received.
+12. A keeper's to-do list has exactly those of their credentials that are exposed, that someone with access hasn't been told, or that have an open request. A leaver's access and requests don't count.
+13. Every handover, replacement and change of keeper adds a line to the credential's history, which says who did it and when.
 
 ### Who may see and do what
 | Who | Sees | Does |

@@ -24,19 +24,39 @@ No mutation can break these (src/state.stet and src/rules.stet):
 - Only its keeper replaces or retires a credential, or decides on someone else's access, though a new keeper gets access with the job. Versions go up one at a time.
 - The record that someone received a version is never changed or removed, and nor is a line of history. That person and that credential are never removed either.
 - Only a lead lists or edits a credential, names its keeper, adds or renames a person, or records or undoes a departure.
+- Every handover, replacement and change of keeper adds its line of history, and so does listing, retiring or restoring a credential. Each line has the person who really made the change, its time and the version.
+- A keeper knows the latest version of what they keep, and has access to it. Nobody has received a version that's still to come.
 
-These are proved of the functions that decide them. Carrying their answers to the screen is only tested.
-- A credential shows as exposed, to its keeper and the leads, exactly when someone who has left received its current version. Giving up access first hides nothing. A retired credential has no current version.
-- Those who will need the new version are exactly the people who have access and haven't left, apart from the keeper.
-- An ordinary handover passes its check exactly when the keeper makes it, names the current version, and gives it to people who are on the team. That the page sends the version that it showed, and that the handover is then saved, are only tested.
-- The right to see who knows a credential goes to its keeper and the leads, and nobody else. The tables are private to one module, and that its queries ask for this right is only tested.
+The mutations do what they say (src/keeper.stet and src/departures.stet):
+- A handover is accepted exactly when the keeper makes it, names the current version, and gives it to one or more people who are on the team. So one from an old screen is refused. Just those people gain that version, and access.
+- A late handover is accepted exactly when the keeper makes it, names the current version, and gives it to someone who has left. It exposes the credential, and gives no access.
+- A replacement is accepted exactly when a keeper who is on the team names the current version. Then only the keeper knows the new one, so the exposure is over. Everyone's access and requests stay as they were, and so does who knows any other credential.
+- A retirement from an old screen is refused, and restoring a credential brings back the same version.
+- Once a departure is accepted, every credential whose current version that person received is exposed, and nobody else counts as having left because of it.
+
+Whenever these queries answer, their answers are right. src/facts.stet defines the words that the claims use.
+- **A checklist** has exactly the credentials whose current version that person received, and for each, exactly the other colleagues who will need the new version. None of them is also shown as dealt with.
+- **A to-do list** has exactly those of the keeper's credentials that are exposed, that someone with access hasn't been told, or that have an open request. A lead's has every keeper's.
+- **The catalog** has every credential. One shows as exposed, to its keeper and the leads alone, exactly when someone who has left received its current version. Giving up access first hides nothing. A retired credential has no current version.
+- **A ledger** goes only to the keeper and the leads. It has exactly the people who know this version, left knowing it, are waiting for it, have requested it, or will need the next. Those last are the people who have access and haven't left, apart from the keeper.
+
+When an engineer asks for the entry, the ledger or the history of a credential that they don't keep, neither the reply nor a refusal depends on its history, or on anyone else's requests, access or handovers (src/privacy.stet).
+
+The proofs stop at the server's exports, and trust Stet's libraries to say who is calling and to store the rows. They say nothing of a call that panics, or of how long one takes.
+
+## What's only checked as it runs
+- That someone who has left changes nothing. Every change is checked for that.
+- That the rows which another release saved fit together. If they don't, the server doesn't start. The proofs about a replacement rest on that.
 
 ## What's only tested
-- That a replacement ends an exposure, and that a leaver's checklist has the right credentials. Both are compared with a plain model over random histories.
-- That a leaver is shut out. That they change nothing is also checked on every change.
-- That no query tells an engineer about other people's requests or handovers.
-- Old screens, races, lost replies, crashes, and a team of 200 with 500 credentials.
-- Roles, signing in, the mail, the history's wording, refusing text that looks like a secret, and everything on the page.
+- That the queries answer at all, in the right order and with nothing twice, and that a checklist shows all that's been dealt with. A plain model is compared with the server over random histories (src/model.tests).
+- That a fair departure, request or change to the catalog is accepted.
+- That a leaver is shut out.
+- That the whole catalog, the to-do list and the mutations tell an engineer nothing about the requests and handovers of a credential that they don't keep.
+- That a request, an edit or the end of someone's access adds a line of history, that no line tells of something that didn't happen, and that the history shows every line, in the right words.
+- Five races, each in about 200 orders (src/races.tests). Also lost replies, crashes, and a team of 200 with 500 credentials.
+- Everything on the page, including that a form sends the version that it showed.
+- Roles, signing in, the mail, the names and dates in a reply, and refusing text that looks like a secret.
 
 The app only knows what keepers record. Leads are trusted: any of them can demote or shut out another, or make themselves a credential's keeper, which its history then shows.
 
