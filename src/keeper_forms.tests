@@ -23,3 +23,26 @@ test "a handover waits for a name that's typed to be picked" {
     expect known_to(kim, vpn) == ["Ann", "Bo", "Kim"]
   })
 }
+
+test "a handover that's recorded has everyone whom its form showed" {
+  set_time_limit(5m)
+  (typed, last_key) = (each("Bo", "b", "Nobody", ""), each("end", "down", "tab", "enter"))
+  play(() => {
+    Team { kim, ann, vpn, .. } = small_team()
+    ask(ann, vpn)
+    tab = kim.open_tab("/credentials/{vpn}")
+    tab.click("Hand over VPN to Ann")
+    tab.type("Given to", typed)
+    tab.press(last_key)
+    if tab.count(css("dialog")) > 0 { tab.press_in("Record the handover", "enter") }
+
+    told: List<Text> = match (typed, last_key) {
+      ("", _) => ["Ann"]
+      ("Bo" | "b", "enter") => ["Ann", "Bo"]
+      else => []
+    }
+
+    expect known_to(kim, vpn) == told + ["Kim"]
+    expect tab.is_visible("The handover is recorded.") == (told.size > 0)
+  })
+}
