@@ -1,6 +1,7 @@
 // The forms in which a keeper records things. Screens follow other people's changes, but a form
 // keeps the credential as it was when it opened. So it sends the version that the keeper read, and
 // the server refuses that if it's no longer current.
+import calls
 import widgets/combobox { Option }
 import widgets/toasts
 import ../../src/colleagues { Colleague }
@@ -41,11 +42,16 @@ pub view OpenForm() {
 
 view HandoverForm(entry: Entry, people: [Colleague]) {
   var chosen = people.map(person => Option { value: person.id, label: person.name })
+  var typed = ""
 
   <TitledDialog title="Hand over {entry.details.name}" on.close={close()}>
     <form
       data-never-store=""
       on.submit={
+        if not @typed.is_blank() {
+          fail calls.invalid("Nothing was recorded. Pick “{@typed}” from the list, or clear it.")
+        }
+
         await Server.keeper.hand_over(entry.id, entry.version, @chosen.map(it => it.value))
         finish("The handover is recorded.")
       }
@@ -60,7 +66,7 @@ view HandoverForm(entry: Entry, people: [Colleague]) {
           "This version is exposed, so it's best to replace it before you tell anyone else."
         </p>
       }
-      <PeopleField label="Given to" chosen={edit @chosen}/>
+      <PeopleField label="Given to" chosen={edit @chosen} typed={edit @typed}/>
       <FormButtons submit="Record the handover" on.cancel={close()}/>
     </form>
   </TitledDialog>

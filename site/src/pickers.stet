@@ -30,9 +30,9 @@ pub view PersonField(label: Str, name: HtmlName, hint: Str = "", offers_leavers:
   </div>
 }
 
-pub view PeopleField(label: Str, edit chosen: List<Option>) {
+// `typed` is what's in the field and hasn't been picked, which the form mustn't ignore.
+pub view PeopleField(label: Str, edit chosen: List<Option>, edit typed: Text) {
   live everyone = Server.colleagues.everyone()
-  var typed = ""
   live offered = @everyone?.filter(person => person.left_at is none)
 
   <div class="picker">
