@@ -1,6 +1,7 @@
 import test_tabs { css }
-import server/scenarios
-import ./keeper { Team, known_to, small_team }
+import server/scenarios { wait }
+import ./departures { see_off }
+import ./keeper { Team, known_to, small_team, tell }
 import ./main { play }
 import ./requests { ask }
 
@@ -44,5 +45,17 @@ test "a handover that's recorded has everyone whom its form showed" {
 
     expect known_to(kim, vpn) == told + ["Kim"]
     expect tab.is_visible("The handover is recorded.") == (told.size > 0)
+  })
+}
+
+test "an open replacement form stops naming someone who leaves" {
+  play(() => {
+    Team { lead, kim, ann, bo, vpn } = small_team()
+    tell(kim, vpn, [ann, bo])
+    tab = kim.open_tab("/credentials/{vpn}")
+    tab.click("Record a replacement of VPN")
+    see_off(lead, ann)
+    wait(15s)
+    expect tab.texts(css("dialog .name")) == ["Bo"]
   })
 }
