@@ -41,7 +41,7 @@ pub view ReplaceButton(ledger: Ledger) {
   <button
     class.primary={ledger.entry.status is :exposed}
     aria-label="Record a replacement of {ledger.entry.details.name}"
-    on.click={keeper_forms.open(:replacement(ledger.entry, ledger.will_need))}
+    on.click={keeper_forms.open(:replacement(ledger.entry))}
   >
     <Icon name={icons.refresh_cw}/>"Record a replacement"
   </button>

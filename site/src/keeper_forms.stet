@@ -1,6 +1,7 @@
 // The forms in which a keeper records things. Screens follow other people's changes, but a form
 // keeps the credential as it was when it opened. So it sends the version that the keeper read, and
-// the server refuses that if it's no longer current.
+// the server refuses that if it's no longer current. What it says of people does follow the server,
+// since someone can leave while it's open.
 import calls
 import widgets/combobox { Option }
 import widgets/toasts
@@ -15,7 +16,7 @@ import ./pickers { PeopleField, PersonField }
 pub type KeeperForm =
   | handover(Entry, to: List<Colleague>)
   | late_handover(Entry)
-  | replacement(Entry, will_need: List<Colleague>)
+  | replacement(Entry)
   | decline(Entry, OpenRequest)
 
 var opened: KeeperForm? = none
@@ -34,7 +35,7 @@ pub view OpenForm() {
   match @opened {
     some(:handover(entry, people)) => <HandoverForm entry={entry} people={people}/>
     some(:late_handover(entry)) => <LateHandoverForm entry={entry}/>
-    some(:replacement(entry, people)) => <ReplacementForm entry={entry} will_need={people}/>
+    some(:replacement(entry)) => <ReplacementForm entry={entry}/>
     some(:decline(entry, request)) => <DeclineForm entry={entry} request={request}/>
     none => {}
   }
@@ -43,6 +44,8 @@ pub view OpenForm() {
 view HandoverForm(entry: Entry, people: [Colleague]) {
   var chosen = people.map(person => Option { value: person.id, label: person.name })
   var typed = ""
+  live everyone = Server.colleagues.everyone()
+  live leavers = @everyone?.filter(person => person.left_at is not none) else []
 
   <TitledDialog title="Hand over {entry.details.name}" on.close={close()}>
     <form
@@ -67,6 +70,9 @@ view HandoverForm(entry: Entry, people: [Colleague]) {
         </p>
       }
       <PeopleField label="Given to" chosen={edit @chosen} typed={edit @typed}/>
+      for person in @leavers if @chosen.any(it => it.value == person.id) {
+        <p class="alert warning" role="alert">"{person.name} has left, so don't give it to them."</p>
+      }
       <FormButtons submit="Record the handover" on.cancel={close()}/>
     </form>
   </TitledDialog>
@@ -92,7 +98,9 @@ view LateHandoverForm(entry: Entry) {
   </TitledDialog>
 }
 
-view ReplacementForm(entry: Entry, will_need: [Colleague]) {
+view ReplacementForm(entry: Entry) {
+  live reply = Server.ledgers.one(entry.id)
+
   <TitledDialog title="Replace {entry.details.name}" on.close={close()}>
     <form
       on.submit={
@@ -105,10 +113,12 @@ view ReplacementForm(entry: Entry, will_need: [Colleague]) {
         <strong>"version {entry.version}"</strong>
         " no longer works. Recording that can't be undone."
       </p>
-      <div class="labeled">
-        <h3>"Will need the new version"</h3>
-        <PeopleList people={will_need} empty="Nobody else"/>
-      </div>
+      if @reply is some(some(ledger)) {
+        <div class="labeled">
+          <h3>"Will need the new version"</h3>
+          <PeopleList people={ledger.will_need} empty="Nobody else"/>
+        </div>
+      }
       <FormButtons submit="I've replaced it" on.cancel={close()}/>
     </form>
   </TitledDialog>
