@@ -1,3 +1,4 @@
+import tasks
 import test_tabs { css }
 import server/scenarios
 import ./credential_screen { comes_to_show }
@@ -6,10 +7,10 @@ import ./home_screen { key_cards }
 import ./keeper { rotate }
 import ./main { play }
 import ./sample_team { SampleTeam, sample_team }
+import ./state { with_long_history }
 
-with scenarios, test_tabs
-
-test "a lead previews a departure, records it, and watches the keepers finish the list" {
+test "a lead previews a departure, records it, and watches the keepers finish the list"
+    with scenarios, test_tabs {
   play(() => {
     SampleTeam { lena, kim, omar, aws, orders, registrar, vpn, wifi, .. } = sample_team()
     devs_list: List<Text> = [
@@ -53,7 +54,8 @@ test "a lead previews a departure, records it, and watches the keepers finish th
   })
 }
 
-test "the list of people counts the current versions that each knows, and is only for leads" {
+test "the list of people counts the current versions that each knows, and is only for leads"
+    with scenarios, test_tabs {
   play(() => {
     SampleTeam { lena, kim, dev, .. } = sample_team()
     see_off(lena, dev)
@@ -63,4 +65,13 @@ test "the list of people counts the current versions that each knows, and is onl
     expect tab.texts(css("td:nth-child(4)")) == ["2", "1", "3 to replace", "3", "1", "2"]
     expect kim.send(Server.checklists.for_person(dev.id)) fails e and e.kind is :forbidden
   })
+}
+
+// A request may use 256 MiB. A smaller limit shows the same with a shorter history.
+test "a checklist's memory doesn't grow with a credential's history" {
+  db = with_long_history(:requested("x".repeat(300)))
+  viewer = db.viewer(backend.fake_user("kim"))
+  overseen = db.oversight(viewer, "vpn") else panic("Kim keeps it")
+  limits = tasks.Limits { memory: 1 << 20 }
+  expect tasks.isolated(limits: limits, () => settlement(db, viewer, overseen, "dee")) is none
 }

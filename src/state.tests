@@ -184,3 +184,12 @@ test "each lead who comes from the settings gets a name of their own" {
   for id in ["1", "2"] { db.add_unnamed_lead(tx, id) }
   expect db.people.all().values().map(it => it.name) == ["Security lead", "Security lead 2"]
 }
+
+// The sample, after someone has done the same thing to the VPN very many times.
+pub fn with_long_history(deed: Deed) -> State {
+  var db = sample_state()
+  tx = saved_state.fake_tx("kim", Moment.epoch() + 1h)
+  for _ in 0..20_000 { db.log(tx, "vpn", deed) }
+
+  db
+}
