@@ -78,6 +78,9 @@ pub fn State.requests(self, overseen: Oversight) -> List<(Text, Request)> {
 }
 
 pub fn State.events(self, overseen: Oversight) -> List<Event> {
+  // A history only grows, so no export may be given the whole of one.
+  claim result.size <= 100
+
   @history.all().under(overseen.id).values()
 }
 

@@ -1,4 +1,5 @@
 import calls { Edit }
+import tasks
 import test_tabs { css }
 import server/scenarios
 import ./credentials { Details, make_keeper }
@@ -6,6 +7,9 @@ import ./departures { see_off }
 import ./keeper { Team, known_to, ledger_of, rotate, small_team, tell }
 import ./main { play }
 import ./requests { ask }
+import ./rows { Deed }
+import ./state { with_long_history }
+import ./ledgers
 
 test "the history says who did each thing, and only to those who may know"
     with scenarios, test_tabs {
@@ -61,4 +65,21 @@ test "a lead who makes themselves keeper, and then hands it back, leaves a trace
     ]
     expect known_to(kim, vpn) == ["Kim", "Security lead"]
   })
+}
+
+test "what a keeper's screens read takes little memory, whatever has filled the history" {
+  deed: Deed = each(:requested("x".repeat(300)), :handed_over(["ann", "bo"]), :replaced, :retired)
+  (db, kim) = (with_long_history(deed), backend.fake_user("kim"))
+  (newest, ledger, to_do, catalog) = tasks.isolated(
+    limits: tasks.Limits { memory: 1 << 20 },
+    () => (
+      lines(kim, db, "vpn"),
+      ledgers.one(kim, db, "vpn"),
+      ledgers.needing_work(kim, db),
+      credentials.list(kim, db),
+    ),
+  )
+
+  expect newest[0].number == 20_000
+  expect ledger is not none and to_do.is_empty() and catalog.size == 1
 }
