@@ -63,10 +63,6 @@ pub fn State.told_at(self, overseen: Oversight, person_id: Str) -> Moment? {
   @known_since(overseen.id, person_id)
 }
 
-pub fn State.was_given(self, overseen: Oversight, version: Int, person_id: Str) -> Bool {
-  @receipts.has((overseen.id, version, person_id))
-}
-
 pub fn State.will_need(self, overseen: Oversight) -> List<Text> { @who_will_need(overseen.id) }
 
 pub fn State.is_granted(self, overseen: Oversight, person_id: Str) -> Bool {
@@ -77,11 +73,35 @@ pub fn State.requests(self, overseen: Oversight) -> List<(Text, Request)> {
   @open_requests(overseen.id)
 }
 
-pub fn State.events(self, overseen: Oversight) -> List<Event> {
+// One page of the history, newest first, with each line's number. Those are all under `before`.
+pub fn State.events(self, overseen: Oversight, before: Int?) -> List<(Int, Event)> {
   // A history only grows, so no export may be given the whole of one.
   claim result.size <= 100
 
-  @history.all().under(overseen.id).values()
+  end = (overseen.id, before else Int.max_value())
+  var page = List<(Int, Event)>()
+  for row in @history.all().under(overseen.id).before(end).reversed() {
+    if page.size == history_page_size { break }
+    page.push((row.key().1, row.value()))
+  }
+
+  page
+}
+
+const history_page_size = 100
+
+// The latest replacement or retirement, since this person left, of a version that they were given.
+pub fn State.ending_after_departure(self, overseen: Oversight, person_id: Str) -> Event? {
+  left_at = try @people.get(person_id)?.left_at
+  for row in @history.all().under(overseen.id).reversed() {
+    event = row.value()
+    if event.at < left_at { break }
+    if event.ended_version() is some(version) and @receipts.has((overseen.id, version, person_id)) {
+      return event
+    }
+  }
+
+  none
 }
 
 // ## What only a keeper may do

@@ -53,13 +53,7 @@ export query for_person(lead: Staff, db: State, id: Text) -> Checklist {
 }
 
 fn settlement(db: State, viewer: Viewer, overseen: Oversight, person_id: Str) -> Settled? {
-  left_at = try db.person(viewer, person_id).left_at
-  ending = try db.events(overseen).last_where(event => {
-    event.at >= left_at
-      and event.ended_version() is some(version)
-      and db.was_given(overseen, version, person_id)
-  })
-
+  ending = try db.ending_after_departure(overseen, person_id)
   Settled {
     entry: credentials.entry(db, viewer, overseen.id),
     at: ending.at,

@@ -6,12 +6,13 @@ import ../share/prose
 
 pub data Line { key number: Int, at: Moment, text: Text, starts_version: Bool }
 
-// Newest first. It's empty for anyone but the keeper and the leads.
-export query lines(user: User, db: State, id: Text) -> List<Line> {
+// One page, newest first. For the next, pass the last line's number as `before`. It's empty for
+// anyone but the keeper and the leads.
+export query lines(user: User, db: State, id: Text, before: Int? = none) -> List<Line> {
   viewer = db.viewer(user)
   overseen = db.oversight(viewer, id) else return []
   var told = List<Line>()
-  for number, event in reverse db.events(overseen) {
+  for (number, event) in db.events(overseen, before) {
     told.push(Line {
       number,
       at: event.at,

@@ -83,3 +83,31 @@ test "what a keeper's screens read takes little memory, whatever has filled the 
   expect newest[0].number == 20_000
   expect ledger is not none and to_do.is_empty() and catalog.size == 1
 }
+
+test "every line of a long history can be reached, a page at a time" with scenarios, test_tabs {
+  set_time_limit(2m)
+  play(() => {
+    Team { kim, vpn, .. } = small_team()
+    var written: List<Text> = ["Security lead listed it, with Kim as keeper."]
+    for version in 1..=200 {
+      kim.send(Server.keeper.record_replacement(vpn, version))
+      written.insert(0, "Kim replaced it with version {version + 1}.")
+    }
+
+    tab = kim.open_tab("/credentials/{vpn}")
+    expect tab.texts(css(".timeline p")) == written[..10]
+    for (button, from, to) in [
+      ("Show more", 0, 100), ("Show older lines", 100, 200), ("Show older lines", 200, 201),
+    ] {
+      tab.click(button)
+      expect tab.texts(css(".timeline p")) == written[from..to]
+    }
+
+    expect not tab.is_visible("Show older lines")
+    tab.click("Back to the newest")
+    expect tab.texts(css(".timeline p")) == written[..100]
+    for before in [0, Int.min_value()] {
+      expect kim.send(Server.history.lines(vpn, before)).is_empty()
+    }
+  })
+}

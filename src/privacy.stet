@@ -38,12 +38,12 @@ pub fn ledger_tells_nothing(db: State, other: State, user: User, id: Text) -> Pr
   proof_only(identical(here, there))
 }
 
-pub fn history_tells_nothing(db: State, other: State, user: User, id: Text) -> ProofOnly<Bool>
+pub fn history_tells_nothing(db: State, other: State, user: User, id: Text, before: Int?) -> ProofOnly<Bool>
     fails nothing {
   proved require look_alike(db, other, user, id)
   claim result
 
-  here = outcome(() => history.lines(user, db, id))
-  there = outcome(() => history.lines(user, other, id))
+  here = outcome(() => history.lines(user, db, id, before))
+  there = outcome(() => history.lines(user, other, id, before))
   proof_only(identical(here, there))
 }

@@ -14,11 +14,11 @@ import ./own_access { OwnAccess }
 import ./parts { PersonName }
 import ./timeline { Timeline }
 
-view CredentialScreen(id: Text) at "/credentials/{id}" in Shell {
+view CredentialScreen(id: Text, edit history_before: Int? = none) at "/credentials/{id}" in Shell {
   live me = await Server.account.me()
   live entry = await Server.credentials.one(id)
   live ledger = await Server.ledgers.one(id)
-  live lines = await Server.history.lines(id)
+  live lines = await Server.history.lines(id, @history_before)
 
   <title>{@entry.details.name}</title>
   <header>
@@ -42,7 +42,7 @@ view CredentialScreen(id: Text) at "/credentials/{id}" in Shell {
   if @ledger is some(ledger) {
     <div class="with-aside">
       <LedgerSections ledger={ledger}/>
-      <Timeline lines={@lines}/>
+      <Timeline lines={@lines} before={edit @history_before}/>
     </div>
   }
 }

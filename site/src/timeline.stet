@@ -1,11 +1,12 @@
-// A credential's history, newest first.
+// A credential's history, newest first, a page at a time.
 import locale
 import ../../src/history { Line }
 
 const recent_count = 10
 
-pub view Timeline(lines: [Line]) {
-  var shows_all = false
+pub view Timeline(lines: [Line], edit before: Int?) {
+  var shows_all = @before is not none
+  live older_count = lines.last()?.number else 0
   live shown_count = if @shows_all { lines.size } else { min(lines.size, recent_count) }
 
   <section class="card stack">
@@ -19,7 +20,12 @@ pub view Timeline(lines: [Line]) {
       }
     </ol>
     if @shown_count < lines.size {
-      <button on.click={@shows_all = true}>"Show all {lines.size}"</button>
+      <button on.click={@shows_all = true}>
+        if @older_count == 0 { "Show all {lines.size}" } else { "Show more" }
+      </button>
+    } else if @older_count > 0 {
+      <button on.click={@before = @older_count}>"Show older lines"</button>
     }
+    if @before is not none { <button on.click={@before = none}>"Back to the newest"</button> }
   </section>
 }
