@@ -111,3 +111,11 @@ test "every line of a long history can be reached, a page at a time" with scenar
     }
   })
 }
+
+test "a handover's line names each person once" with scenarios {
+  play(() => {
+    Team { kim, ann, bo, vpn, .. } = small_team()
+    tell(kim, vpn, [ann, bo, ann, ann])
+    expect kim.send(Server.history.lines(vpn))[0].text == "Kim gave version 1 to Ann and Bo."
+  })
+}
