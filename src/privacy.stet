@@ -38,8 +38,13 @@ pub fn ledger_tells_nothing(db: State, other: State, user: User, id: Text) -> Pr
   proof_only(identical(here, there))
 }
 
-pub fn history_tells_nothing(db: State, other: State, user: User, id: Text, before: Int?) -> ProofOnly<Bool>
-    fails nothing {
+pub fn history_tells_nothing(
+  db: State,
+  other: State,
+  user: User,
+  id: Text,
+  before: Int?,
+) -> ProofOnly<Bool> fails nothing {
   proved require look_alike(db, other, user, id)
   claim result
 

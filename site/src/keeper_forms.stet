@@ -71,7 +71,9 @@ view HandoverForm(entry: Entry, people: [Colleague]) {
       }
       <PeopleField label="Given to" chosen={edit @chosen} typed={edit @typed}/>
       for person in @leavers if @chosen.any(it => it.value == person.id) {
-        <p class="alert warning" role="alert">"{person.name} has left, so don't give it to them."</p>
+        <p class="alert warning" role="alert">
+          "{person.name} has left, so don't give it to them."
+        </p>
       }
       <FormButtons submit="Record the handover" on.cancel={close()}/>
     </form>

@@ -26,6 +26,8 @@ pub view Timeline(lines: [Line], edit before: Int?) {
     } else if @older_count > 0 {
       <button on.click={@before = @older_count}>"Show older lines"</button>
     }
-    if @before is not none { <button on.click={@before = none}>"Back to the newest"</button> }
+    if @before is not none {
+      <button on.click={@before = none}>"Back to the newest"</button>
+    }
   </section>
 }
