@@ -132,6 +132,9 @@ pub State is saved_state.Stored {
 }
 
 fn State.log(edit self, tx: Tx, id: Str, deed: Deed) {
+  // A line is never removed, so none may be longer than the team is large.
+  proved require if deed is :handed_over(told_ids) { told_ids.all_distinct(it => it) }
+
   event = Event { at: tx.now, by_id: tx.user_id, version: @find_credential(id).version, deed }
   @history.insert((id, @history.count_under(id)), event)
 }
