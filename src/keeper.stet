@@ -37,7 +37,10 @@ export mutation hand_over(edit db: State, edit tx: Tx, id: Text, version: Int, p
   }
 
   // Even a handover to people who already knew it has its line of history.
-  claim if succeeds { db.deed_since(old db, id) == Deed.handed_over(people) }
+  claim if succeeds {
+    db.deed_since(old db, id) is some(:handed_over(told_ids))
+      and every person_id: Text { told_ids.has(person_id) == people.has(person_id) }
+  }
 
   if people.is_empty() { fail calls.invalid("Choose who you gave it to.") }
   db.hand_over(tx, id, version, people)

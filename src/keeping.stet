@@ -59,7 +59,14 @@ pub fn State.hand_over(edit self, tx: Tx, id: Str, version: Int, people: [Text])
     @needs.put((id, person_id), :granted)
   }
 
-  @log(tx, id, :handed_over(people))
+  @log(tx, id, :handed_over(each_once(people)))
+}
+
+fn each_once(ids: [Text]) -> List<Text> {
+  claim result.all_distinct(it => it)
+  claim every id: Text { result.has(id) == ids.has(id) }
+
+  Set.of(ids).into_list()
 }
 
 // For someone who has left. To refuse this would hide an exposure.
