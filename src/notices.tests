@@ -50,3 +50,17 @@ test "a keeper hears of a request and of being named, unless they have left" {
     expect last_mail("bo", since).contains("made the keeper")
   })
 }
+
+test "requesting and withdrawing over and over doesn't fill a keeper's mailbox" {
+  play(() => {
+    Team { ann, vpn, .. } = small_team()
+    since = checkpoint()
+    for _ in 0..30 {
+      _ = ann.client.post_call(Server.requests.make(vpn, ""))
+      ann.send(Server.requests.withdraw(vpn))
+    }
+
+    wait(1m)
+    expect mail_count("kim", since) == 5
+  })
+}
