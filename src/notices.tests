@@ -1,10 +1,12 @@
+import random
 import server/scenarios { Checkpoint, checkpoint, last_as_reply, wait }
-import ./credentials { make_keeper }
+import ./credentials { listed, make_keeper }
 import ./departures { see_off }
 import ./keeper { Team, small_team }
 import ./main { play }
 import ./requests { ask }
 import ./sample_team { SampleTeam, sample_team }
+import ./history
 
 with scenarios
 
@@ -62,5 +64,42 @@ test "requesting and withdrawing over and over doesn't fill a keeper's mailbox" 
 
     wait(1m)
     expect mail_count("kim", since) == 5
+  })
+}
+
+// These are all the changes that someone who isn't a keeper or a lead can make.
+test "in a day, each engineer can cause five mails and ten lines for each credential" {
+  set_time_limit(5m)
+  seed = each(1..=2)
+  play(() => {
+    Team { lead, kim, ann, bo, vpn } = small_team()
+    (engineers, ids) = ([ann, bo], [vpn, listed(lead, "Wi-Fi", kim)])
+    wait(1m)
+    var rng = random.new(u64(seed))
+    for day in 1..=2 {
+      since = checkpoint()
+      for _ in 0..500 {
+        (engineer, id) = (engineers[rng.below(2)], ids[rng.below(2)])
+        choices = [
+          Server.requests.make(id, ""),
+          Server.requests.withdraw(id),
+          Server.requests.give_up(id),
+          Server.requests.end_access(id, engineer.id),
+        ]
+        engineer.send(choices[rng.below(choices.size)]) catch refusal {
+          expect refusal.kind is :invalid
+        }
+      }
+
+      for id in ids {
+        for engineer in engineers { engineer.send(Server.requests.withdraw(id)) }
+        expect kim.send(Server.history.lines(id)).size == 1 + day * engineers.size * 10
+      }
+
+      wait(23h)
+      expect mail_count("kim", since) == engineers.size * ids.size * 5
+      expect ask(ann, vpn) fails e and e.message.contains("5 times in a day")
+      wait(1h)
+    }
   })
 }
