@@ -36,6 +36,7 @@ The brief leaves these open. Each is decided in the way that's least likely to h
 - A keeper can record a handover that nobody requested, or whose request was withdrawn, since what matters is who was told. A handover gives access, unless it's a late one.
 - A handover or a replacement can't be undone. A departure takes effect when it's recorded, and can't be dated ahead.
 - A replacement, a retirement or a refusal of a request is also refused if it comes from an old screen.
+- One person can request one credential at most five times in 24 hours.
 - A keeper can't give up access. A former keeper has access until they give it up.
 - If a keeper leaves, their credentials wait for a lead to name a new one, who has to be on the team.
 - Someone who has been invited can be given credentials before they first sign in. After that their invitation can't be withdrawn, and a lead records their departure instead.

@@ -43,6 +43,20 @@ fn State.open_requests(self, id: Text) -> List<(Text, Request)> {
   open.sorted_by(((_, request)) => request.at)
 }
 
+// This is for one person and one credential. Each request sends a mail, and stays in the history.
+const max_daily_requests = 5
+
+fn State.requests_since(self, id: Str, person_id: Str, since: Moment) -> Int {
+  var count = 0
+  for row in @history.all().under(id).reversed() {
+    event = row.value()
+    if event.at < since { break }
+    if event.by_id == person_id and event.deed is :requested(_) { count += 1 }
+  }
+
+  count
+}
+
 pub fn State.request(edit self, tx: Tx, id: Str, reason: Note) {
   credential = @find_credential(id)
   if credential.is_retired { fail calls.invalid("{credential.name} has been retired.") }
@@ -50,6 +64,12 @@ pub fn State.request(edit self, tx: Tx, id: Str, reason: Note) {
     some(:granted) => fail calls.invalid("You already have access to {credential.name}.")
     some(:requested(_)) => fail calls.invalid("You've already requested {credential.name}.")
     some(:declined(_)) | none => {}
+  }
+
+  if @requests_since(id, tx.user_id, tx.now - 24h) >= max_daily_requests {
+    fail calls.invalid(
+      "You've requested {credential.name} {max_daily_requests} times in a day. Ask its keeper, or try tomorrow."
+    )
   }
 
   @needs.put((id, tx.user_id), :requested(Request { reason, at: tx.now }))
