@@ -98,3 +98,15 @@ test "inviting someone again, or withdrawing the invitation, ends their link"
     expect lead.send(Server.people.list()).size == 1
   })
 }
+
+test "an invitation can't take over the address of someone who is already invited" with scenarios {
+  play(() => {
+    (lead, since) = (first_lead(), checkpoint())
+    (_, code) = (invitee(lead, "Ann"), mailed_code("ann", since))
+    expect lead.send(Server.people.invite("Bo", "ANN@example.com", :lead)) fails e
+      and e.message == "Ann has already been invited at that address."
+    anonymous().send(Server.reset.set_password(code, "a-password"))
+    me = actor("ann").send(Server.account.me())
+    expect me.name == "Ann" and not me.is_lead
+  })
+}
