@@ -10,6 +10,8 @@ pub spec fn State.keeps_version(self, user_id: Str, id: Str, version: Int) -> Bo
     and not credential.is_retired
 }
 
+pub spec fn State.person_row(self, person_id: Text) -> Person? { @people.row(person_id) }
+
 pub spec fn State.is_on_team(self, person_id: Text) -> Bool {
   @people.row(person_id) is some(person) and person.left_at is none
 }

@@ -85,6 +85,11 @@ data Invitation { name: Name, email: Text, role: Role }
 
 Invitation is backend.Change {
   fn save(self, lead: Staff, edit db: State, edit tx: Tx) {
+    // Everyone who was already on the record stays just as they were.
+    claim every id: Text {
+      (old db).person_row(id) is none or identical(db.person_row(id), (old db).person_row(id))
+    }
+
     member = password_reset.invite(edit tx, @email, members.as_staff(lead), database)
     members.set_role(edit tx, member.id, @role.rank(), members.as_staff(lead), database)
     db.name_person(member.id, @name)
@@ -110,6 +115,9 @@ export mutation withdraw(lead: Staff, edit db: State, edit tx: Tx, id: Text) {
 export mutation rename(lead: Staff, edit db: State, id: Text, name: Edit<Name>) -> Name {
   // This saves their whole row, so it mustn't undo a departure.
   claim db.is_leaver(id) == (old db).is_leaver(id)
+  claim every other_id: Text {
+    other_id == id or identical(db.person_row(other_id), (old db).person_row(other_id))
+  }
 
   new_name = name.over(db.person(db.viewer(User.of_staff(lead)), id).name)
   db.name_person(id, new_name)
