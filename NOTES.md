@@ -39,6 +39,7 @@ The brief leaves these open. Each is decided in the way that's least likely to h
 - One person can request one credential at most five times in 24 hours.
 - A keeper can't give up access. A former keeper has access until they give it up.
 - If a keeper leaves, their credentials wait for a lead to name a new one, who has to be on the team.
+- A new invitation is refused if its address already has one. "Invite again" sends that person a new link.
 - Someone who has been invited can be given credentials before they first sign in. After that their invitation can't be withdrawn, and a lead records their departure instead.
 - A lead can't record their own departure or change their own role, so one lead is always left.
 - Text that looks like a well-known kind of secret, such as a private key or an AWS key, is refused. An ordinary password can't be recognized.

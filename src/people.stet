@@ -92,7 +92,7 @@ Invitation is backend.Change {
 
     member = password_reset.invite(edit tx, @email, members.as_staff(lead), database)
     members.set_role(edit tx, member.id, @role.rank(), members.as_staff(lead), database)
-    db.name_person(member.id, @name)
+    db.add_invitee(member.id, @name)
   }
 }
 
@@ -120,7 +120,7 @@ export mutation rename(lead: Staff, edit db: State, id: Text, name: Edit<Name>) 
   }
 
   new_name = name.over(db.person(db.viewer(User.of_staff(lead)), id).name)
-  db.name_person(id, new_name)
+  db.rename_person(id, new_name)
   new_name
 }
 

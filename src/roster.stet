@@ -11,16 +11,29 @@ fn State.person_named(self, name: Str) -> Text? {
   @people.find(it => it.name, unicode.name_key(name))?.0
 }
 
-// Adds a person, or renames one.
-pub fn State.name_person(edit self, id: Str, name: Name) {
+fn State.check_no_namesake(self, id: Str, name: Str) {
   if @person_named(name) is some(namesake) and namesake != id {
     fail calls.invalid(
       "Someone already has that name. Add an initial to tell them apart.",
       field: "name",
     )
   }
+}
 
-  @people.put(id, Person { name, left_at: @people.get(id)?.left_at })
+// An invitation to an address that already has one is given the earlier account's id.
+pub fn State.add_invitee(edit self, id: Str, name: Name) {
+  if @people.get(id) is some(earlier) {
+    fail calls.invalid("{earlier.name} has already been invited at that address.", field: "email")
+  }
+
+  @check_no_namesake(id, name)
+  @people.insert(id, Person { name })
+}
+
+pub fn State.rename_person(edit self, id: Str, name: Name) {
+  person = @find_person(id)
+  @check_no_namesake(id, name)
+  @people.put(id, Person { ..person, name })
 }
 
 // A lead who comes from the server's settings has only an address, until they rename themselves.
