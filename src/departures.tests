@@ -3,7 +3,7 @@ import server/scenarios { anonymous }
 import ./credentials { listed, make_keeper }
 import ./keeper { Team, ledger_of, rotate, small_team, tell }
 import ./main { play }
-import ./people { Actor, actor }
+import ./people { Actor, actor, invitee }
 import ./account
 
 with scenarios
@@ -90,5 +90,17 @@ test "only a lead records a departure, and not their own" {
     Team { lead, kim, ann, .. } = small_team()
     expect see_off(kim, ann) fails e and e.kind is :forbidden
     expect see_off(lead, lead) fails e and e.message == "Another lead has to record your departure."
+  })
+}
+
+test "withdrawing a leaver's invitation doesn't erase their departure" {
+  play(() => {
+    Team { lead, kim, vpn, .. } = small_team()
+    cy_id = invitee(lead, "Cy")
+    lead.send(Server.departures.record(cy_id))
+    expect lead.send(Server.people.withdraw(cy_id)) fails e
+      and e.message == "They've left the team, so they stay on the record."
+    kim.send(Server.keeper.hand_over_late(vpn, 1, cy_id))
+    expect exposed_to(kim, vpn) == ["Cy"]
   })
 }
