@@ -18,8 +18,10 @@ fn nothing_is_forgotten(before: State, after: State) -> Bool {
       before.credentials,
       (_, _, credential) => credential is not none,
     )
-    and after.people.all_changes(before.people, (id, _, person) => {
-      person is not none or after.receipts.count_by(it => it.person, id) == 0
+    and after.people.all_changes(before.people, (id, earlier, person) => {
+      // A leaver with no receipt may yet be named in a late handover.
+      person is not none
+        or (earlier?.left_at is none and after.receipts.count_by(it => it.person, id) == 0)
     })
 }
 

@@ -63,7 +63,7 @@ test "nobody can be untold" {
   expect broken_by("kim", db => db.receipts.put(("vpn", 2, "kim"), later)) == rule
   expect broken_by("lea", db => db.history.remove(("vpn", 0))) == rule
   expect broken_by("lea", db => db.credentials.remove("vpn")) == rule
-  expect broken_by("lea", db => db.people.remove("kim")) == rule
+  expect broken_by("lea", db => db.people.remove(each("kim", "dee"))) == rule
   expect broken_by("lea", db => db.people.remove("bo")) is none
 }
 
