@@ -12,7 +12,7 @@ The brief leaves these open. Each is decided in the way that's least likely to h
 1. A credential is exposed exactly when someone who has left received its current version, even if they gave up access earlier.
 2. Only a credential's keeper can record a handover. A lead who isn't its keeper can't.
 3. A handover entered from an old screen is refused if the credential has since been replaced.
-4. Nobody can be untold: the record that someone received a version is never changed or removed, and nor is a line of history. That person and that credential are never removed either.
+4. Nobody can be untold: the record that someone received a version is never changed or removed, and nor is a line of history. That person and that credential are never removed either, and nor is anyone who has left.
 5. Only its keeper can record that a credential was replaced or retired. Versions go up by one and never back.
 6. A replacement ends the exposure, since only the keeper knows the new version. It leaves everyone's access as it was.
 7. The colleagues who will need the new version are exactly those who have access and haven't left, apart from the keeper, who makes it.

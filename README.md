@@ -22,7 +22,7 @@ Sign in at http://127.0.0.1:8081 as that first lead, and invite the others. Unti
 No mutation can break these (src/state.stet and src/rules.stet):
 - Only a credential's keeper records a handover, and only of its latest version. The one other way to count as knowing it is to be named its keeper.
 - Only its keeper replaces or retires a credential, or decides on someone else's access, though a new keeper gets access with the job. Versions go up one at a time.
-- The record that someone received a version is never changed or removed, and nor is a line of history. That person and that credential are never removed either.
+- The record that someone received a version is never changed or removed, and nor is a line of history. That person and that credential are never removed either, and nor is anyone who has left.
 - Only a lead lists or edits a credential, names its keeper, adds or renames a person, or records or undoes a departure.
 - Every handover, replacement and change of keeper adds its line of history, and so does listing, retiring or restoring a credential. Each line has the person who really made the change, its time and the version.
 - A keeper knows the latest version of what they keep, and has access to it. Nobody has received a version that's still to come.

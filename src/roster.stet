@@ -50,6 +50,10 @@ pub fn State.add_unnamed_lead(edit self, tx: Tx, id: Str) {
 }
 
 pub fn State.remove_invitee(edit self, id: Str) {
+  if @has_left(id) {
+    fail calls.invalid("They've left the team, so they stay on the record.")
+  }
+
   if @receipts.count_by(it => it.person, id) > 0 {
     fail calls.invalid("They've already been told a credential. Record their departure instead.")
   }
