@@ -1,5 +1,6 @@
 #!/usr/bin/env python3
 """Fills the built server with a large team, kills it, and checks the lists after a restart."""
+import concurrent.futures
 import contextlib
 import http.client
 import json
@@ -7,6 +8,7 @@ import os
 import random
 import subprocess
 import tempfile
+import threading
 import time
 
 PEOPLE, CREDENTIALS, TOLD_EACH, LEAVERS = 200, 500, 20, 10
@@ -85,8 +87,34 @@ def check(leavers, knows, has_access):
     assert listed == {key: has_access[key] - leavers for key in knows if leaver in knows[key]}
 
 
+@contextlib.contextmanager
+def reading(names):
+    """Repeats these queries meanwhile, each in a thread, and fails if one ever goes unanswered."""
+    is_over = threading.Event()
+
+    def read(name):
+        while not is_over.is_set():
+            call(name)
+
+    with concurrent.futures.ThreadPoolExecutor(len(names)) as pool:
+        readers = [pool.submit(read, name) for name in names]
+        try:
+            yield
+        finally:
+            is_over.set()
+        for reader in readers:
+            reader.result()
+
+
+def invite_under_readers():
+    with reading(["people/list"] * 4):
+        for n in range(150):
+            call("people/invite", name=f"Newcomer {n}", email=f"n{n}@example.com", role="engineer")
+
+
 with tempfile.TemporaryDirectory() as data:
     with running_server(data):
         expected = fill(random.Random(1))
     with running_server(data):
         check(*expected)
+        invite_under_readers()
