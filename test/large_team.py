@@ -106,10 +106,21 @@ def reading(names):
             reader.result()
 
 
-def invite_under_readers():
-    with reading(["people/list"] * 4):
+def change_under_readers():
+    """A scene can't show a query that reads the store twice, but a server on several cores does."""
+    keeper_id = call("account/me")["id"]
+    with reading(["people/list"] * 4 + ["colleagues/everyone", "credentials/list", "ledgers/needing_work"]):
         for n in range(150):
             call("people/invite", name=f"Newcomer {n}", email=f"n{n}@example.com", role="engineer")
+        newcomers = [it["id"] for it in call("colleagues/everyone") if it["name"].startswith("Newcomer")]
+        for newcomer in newcomers[5:]:
+            call("people/withdraw", id=newcomer)
+        for n, newcomer in enumerate(newcomers[:5]):
+            key = call("credentials/add", details={"name": f"New key {n}"}, keeper_id=keeper_id)
+            call("keeper/hand_over", id=key, version=1, people=[newcomer])
+            call("departures/record", id=newcomer)
+            call("keeper/record_replacement", id=key, version=1)
+    assert len(call("people/list")) == 1 + PEOPLE + 5
 
 
 with tempfile.TemporaryDirectory() as data:
@@ -117,4 +128,4 @@ with tempfile.TemporaryDirectory() as data:
         expected = fill(random.Random(1))
     with running_server(data):
         check(*expected)
-        invite_under_readers()
+        change_under_readers()
