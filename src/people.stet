@@ -63,7 +63,11 @@ export query list(lead: Staff) -> List<Account> {
   db = database.state()
   viewer = db.viewer(User.of_staff(lead))
   overseen = ledgers.all_overseen(db, viewer)
-  database.members().list().items.map(member => account_of(db, viewer, member, overseen))
+
+  // The accounts are read after `db`, so they can include someone who has been invited since.
+  person_ids = Set.of(db.person_ids(viewer))
+  accounts = database.members().list().items.filter(member => person_ids.has(member.id))
+  accounts.map(member => account_of(db, viewer, member, overseen))
 }
 
 export query one(lead: Staff, id: Text) -> Account {
