@@ -110,3 +110,11 @@ test "an invitation can't take over the address of someone who is already invite
     expect me.name == "Ann" and not me.is_lead
   })
 }
+
+test "a second space doesn't make a name different" with scenarios {
+  play(() => {
+    (lead, _) = (first_lead(), invited("Ann Lee"))
+    expect lead.send(Server.people.invite("Ann  Lee", "other@example.com", :engineer)) fails e
+      and e.message.contains("already has that name")
+  })
+}
