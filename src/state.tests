@@ -193,3 +193,27 @@ pub fn with_long_history(deed: Deed) -> State {
 
   db
 }
+
+test "a person's or a credential's name is refused exactly when it reads as another's" {
+  gap = each(" ", "   ", "\t", "\n", "\u{a0}", " \u{200b} ", "-", "")
+  unseen = each("", "\u{200b}", "\u{ad}", "\u{200e}")
+  name = Name.of("RE{unseen}NE\u{301}{gap}lee{unseen}") else panic("it's short")
+  is_same = gap is not "-" | ""
+
+  var db = sample_state(), tx = saved_state.fake_tx("lea", Moment.epoch(), Role.lead.rank())
+  db.add_invitee("rene", "René Lee")
+  _ = db.list_credential(edit tx, kept_by_kim("René Lee"))
+  var refusal = ""
+  {
+    match each(0..4) {
+      0 => db.add_invitee("other", name)
+      1 => db.rename_person("ann", name)
+      2 => _ = db.list_credential(edit tx, kept_by_kim(name))
+      else => db.describe_credential(tx, "vpn", name, "", :high)
+    }
+  } catch e {
+    refusal = e.message
+  }
+
+  expect refusal.contains("already has that name") == is_same and refusal.is_empty() != is_same
+}
