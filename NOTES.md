@@ -32,7 +32,7 @@ The brief leaves these open. Each is decided in the way that's least likely to h
 | A security lead | All of that for every credential, and everyone's account | Lists and edits credentials, names keepers, invites and renames people, gives roles, records departures |
 
 ## Other rules
-- No two credentials have the same name, and no two people do, whatever the case of their letters.
+- No two credentials have the same name, and no two people do, whatever the case of their letters, their spacing or any characters that aren't drawn.
 - A keeper can record a handover that nobody requested, or whose request was withdrawn, since what matters is who was told. A handover gives access, unless it's a late one.
 - A handover or a replacement can't be undone. A departure takes effect when it's recorded, and can't be dated ahead.
 - A replacement, a retirement or a refusal of a request is also refused if it comes from an old screen.

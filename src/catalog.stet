@@ -6,9 +6,11 @@ fn State.find_credential(self, id: Str) -> Credential {
 }
 
 fn State.check_name_is_free(self, id: Str, name: Str) {
-  if @credentials.find(it => it.name, unicode.name_key(name)) is some((other_id, _))
-      and other_id != id {
-    fail calls.invalid("Another credential already has that name.", field: "name")
+  wanted = rows.reading(name)
+  for (other_id, other) in @credentials.all().to_list() {
+    if other_id != id and rows.reading(other.name) == wanted {
+      fail calls.invalid("Another credential already has that name.", field: "name")
+    }
   }
 }
 

@@ -7,12 +7,15 @@ fn State.find_person(self, id: Str) -> Person {
 
 fn State.has_left(self, id: Str) -> Bool { @people.get(id)?.left_at is not none }
 
-fn State.person_named(self, name: Str) -> Text? {
-  @people.find(it => it.name, unicode.name_key(name))?.0
+fn State.has_namesake(self, id: Str, name: Str) -> Bool {
+  wanted = rows.reading(name)
+  @people.all()
+    .to_list()
+    .any(((other_id, other)) => other_id != id and rows.reading(other.name) == wanted)
 }
 
 fn State.check_no_namesake(self, id: Str, name: Str) {
-  if @person_named(name) is some(namesake) and namesake != id {
+  if @has_namesake(id, name) {
     fail calls.invalid(
       "Someone already has that name. Add an initial to tell them apart.",
       field: "name",
@@ -41,7 +44,7 @@ pub fn State.add_unnamed_lead(edit self, tx: Tx, id: Str) {
   require tx.role >= Role.lead.rank()
 
   var name: Name = "Security lead", number = 1
-  while @person_named(name) is not none {
+  while @has_namesake(id, name) {
     number += 1
     name = "Security lead {number}"
   }

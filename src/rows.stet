@@ -6,6 +6,17 @@ import server/store
 pub type Name = Text
   where not it.is_blank() and it.char_count() <= 80, "Enter a name of up to 80 characters."
 
+// Names with the same reading differ only in case, in spacing or in characters that aren't drawn.
+// The indexes below don't use this, since names that are already saved may differ in just that way.
+pub fn reading(name: Str) -> Text {
+  var drawn = ""
+  for c in name.chars {
+    if not unicode.is_default_ignorable(c) { drawn.push_char(c) }
+  }
+
+  unicode.name_key(unicode.words(drawn).join(" "))
+}
+
 pub data Person { name: Name, left_at: Moment? = none }
 
 pub data PersonIndexes { name: store.Index<Text> }

@@ -11,7 +11,6 @@ part roster
 part rules
 
 import calls
-import unicode
 import server/backend { Staff, User }
 import server/members
 import server/saved_state { Tx }
