@@ -53,7 +53,9 @@ fn is_link_with_password(word: [u8]) -> Bool {
 expect has_secret(
   each(
     "-----BEGIN OPENSSH PRIVATE KEY-----",
+    "-----BEGIN PGP PRIVATE KEY BLOCK-----",
     "AKIAIOSFODNN7EXAMPLE",
+    "AKIAIOSFODNNQEXAMPLE",
     "use key=\"AKIAIOSFODNN7EXAMPLE\" for backups",
     "postgres://app:hunter2@db.example/orders",
   )
@@ -64,7 +66,11 @@ expect not has_secret(
     "",
     "Stripe key (starts with sk_live_)",
     "npm_publishing_token_for_ci",
+    "npm_Publish_token_2024",
     "ASIA-PACIFIC-VPN-GATEWAY",
+    "ASIA-PACIFIC-VPN-GATEWAY-2",
+    "xoxb-deploy-bot-token",
+    "github_pat_for_deploys",
     "https://db.example:5432/users/ann@example.com",
     "ssh://deploy@bastion.example:22",
     "Clé privée du café",
