@@ -1,0 +1,69 @@
+import calls { Edit }
+import random
+import server/scenarios { count_writes_containing }
+import ./credentials { Details }
+import ./keeper { Team, ledger_of, small_team }
+import ./main { play }
+import ./people
+import ./requests { ask }
+import ./rows
+
+const digits = "0123456789"
+const base32 = "ABCDEFGHIJKLMNOPQRSTUVWXYZ234567"
+const base62 = "ABCDEFGHIJKLMNOPQRSTUVWXYZabcdefghijklmnopqrstuvwxyz0123456789"
+
+fn drawn(edit rng: random.Rng, count: Int, alphabet: Str) -> Text {
+  var text = ""
+  for _ in 0..count { text.push_char(Char(alphabet[rng.below(alphabet.size)])) }
+
+  text
+}
+
+test "every token of a well-known kind is recognized, wherever it is in the text" (seed: u64) {
+  var rng = random.new(seed)
+  tokens: List<Text> = [
+    "AKIA{drawn(edit rng, 16, base32)}",
+    "ASIA{drawn(edit rng, 16, base32)}",
+    "AIza{drawn(edit rng, 35, "{base62}-_")}",
+    "gh{drawn(edit rng, 1, "pos")}_{drawn(edit rng, 36, base62)}",
+    "github_pat_{drawn(edit rng, 22, base62)}_{drawn(edit rng, 59, base62)}",
+    "glpat-{drawn(edit rng, 20, "{base62}-_")}",
+    "npm_{drawn(edit rng, 36, base62)}",
+    "{drawn(edit rng, 1, "rs")}k_live_{drawn(edit rng, 24, base62)}",
+    "sk_test_{drawn(edit rng, 24, base62)}",
+    "xoxb-{drawn(edit rng, 12, digits)}-{drawn(edit rng, 24, base62)}",
+    "xoxp-{drawn(edit rng, 10, digits)}-{drawn(edit rng, 32, "{digits}abcdef")}",
+    "eyJhbGciOiJIUzI1NiJ9.{drawn(edit rng, 40, base62)}.{drawn(edit rng, 43, base62)}",
+  ]
+
+  for token in tokens {
+    expect has_secret(token) and has_secret("Clé: key=\"{token}\", for backups")
+  }
+}
+
+test "no name or note saves a secret" with scenarios {
+  play(() => {
+    Team { lead, kim, ann, bo, vpn } = small_team()
+    ask(ann, vpn)
+    secret: rows.Name = "AKIAIOSFODNN7EXAMPLE"
+    (named, described) = (Details { name: secret }, Details { name: "AWS", purpose: secret })
+    for reply in [
+      lead.client.post_call(Server.credentials.add(named, kim.id)),
+      lead.client.post_call(Server.credentials.add(described, kim.id)),
+      lead.client.post_call(
+        Server.credentials.describe(vpn, Edit.of(Details { name: "VPN" }, named))
+      ),
+      lead.client.post_call(
+        Server.credentials.describe(vpn, Edit.of(Details { name: "VPN" }, described))
+      ),
+      lead.client.post_call(Server.people.invite(secret, "cy@example.com", :engineer)),
+      lead.client.post_call(Server.people.rename(ann.id, Edit.of("Ann", secret))),
+      bo.client.post_call(Server.requests.make(vpn, secret)),
+      kim.client.post_call(Server.requests.decline(vpn, ledger_of(kim, vpn).requests[0], secret)),
+    ] {
+      expect reply.status() == 400 and reply.contains("looks like a secret")
+    }
+
+    expect count_writes_containing(secret) == 0
+  })
+}
