@@ -42,6 +42,6 @@ The brief leaves these open. Each is decided in the way that's least likely to h
 - A new invitation is refused if its address already has one. "Invite again" sends that person a new link.
 - Someone who has been invited can be given credentials before they first sign in. After that their invitation can't be withdrawn, and a lead records their departure instead.
 - A lead can't record their own departure or change their own role, so one lead is always left.
-- Text that looks like a well-known kind of secret, such as a private key or an AWS key, is refused. An ordinary password can't be recognized.
+- A name or a note that looks like a well-known kind of secret, such as a private key, a GitHub token or an AWS key's id, is refused. An ordinary password can't be recognized, and nor can the secret half of an AWS key.
 - A keeper is mailed when a departure exposes one of their credentials, when one is requested, and when they take one over. The mail names no credential and no person.
 - To an engineer who doesn't keep it, an exposed credential shows as "In use".

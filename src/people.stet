@@ -12,6 +12,7 @@ import ./account_mail
 import ./ledgers
 import ./roles { Role }
 import ./rows { Name }
+import ./secrets
 import ./state { database, Oversight, State, Viewer }
 
 // If the role went to whoever came first, a stranger could take over a new server. If no lead can
@@ -81,6 +82,7 @@ export query one(lead: Staff, id: Text) -> Account {
 // Checking the mail settings needs a port, which a transaction can't use. So this returns `After`,
 // and Invitation's `save` is the transaction.
 export mutation invite(_: Staff, name: Name, email: Text, role: Role) -> After<Invitation, ()> {
+  secrets.refuse_in(name, "name")
   account_mail.check_can_send()
   After(Invitation { name, email, role })
 }
@@ -124,6 +126,7 @@ export mutation rename(lead: Staff, edit db: State, id: Text, name: Edit<Name>) 
   }
 
   new_name = name.over(db.person(db.viewer(User.of_staff(lead)), id).name)
+  secrets.refuse_in(new_name, "name")
   db.rename_person(id, new_name)
   new_name
 }

@@ -2,13 +2,34 @@
 // shape can be recognized, which an ordinary password doesn't have.
 import calls
 
-const token_prefixes: List<Text> = [
-  "AKIA", "ASIA", "AIza", "ghp_", "gho_", "ghs_", "github_pat_", "glpat-", "npm_", "sk_live_",
-  "sk_test_", "rk_live_", "xoxb-", "xoxp-", "eyJ",
+type Alphabet = capitals_and_digits | letters_and_digits | digits_and_dashes | url_safe
+
+table Alphabet.has(self, c: u8) -> Bool {
+  _                                | '0'..='9'                         => true
+  :capitals_and_digits or :letters_and_digits or :url_safe | 'A'..='Z' => true
+  :letters_and_digits or :url_safe | 'a'..='z'                         => true
+  :digits_and_dashes or :url_safe  | '-'                               => true
+  :url_safe                        | '_'                               => true
+  _                                | _                                 => false
+}
+
+// A token is a prefix, and then at least this many characters of its alphabet. A name such as
+// npm_publishing_token starts as one does, but doesn't go on like one.
+data TokenKind { prefixes: List<Text>, size: Size, alphabet: Alphabet }
+
+const token_kinds: List<TokenKind> = [
+  TokenKind { prefixes: ["AKIA", "ASIA"], size: 16, alphabet: :capitals_and_digits },
+  TokenKind {
+    prefixes: ["ghp_", "gho_", "ghs_", "github_pat_", "npm_", "sk_live_", "sk_test_", "rk_live_"],
+    size: 20,
+    alphabet: :letters_and_digits,
+  },
+  TokenKind { prefixes: ["xoxb-", "xoxp-"], size: 10, alphabet: :digits_and_dashes },
+  TokenKind { prefixes: ["AIza", "glpat-"], size: 20, alphabet: :url_safe },
+  TokenKind { prefixes: ["eyJ"], size: 17, alphabet: :url_safe },
 ]
 
-const token_bytes = ascii_set_where(c => c is 'a'..='z' | 'A'..='Z' | '0'..='9' | '_' | '-')
-const shortest_token = 20
+const token_bytes = ascii_set_where(c => Alphabet.url_safe.has(c))
 
 pub fn refuse_in(text: Str, field: Str) {
   if has_secret(text) {
@@ -21,6 +42,7 @@ pub fn refuse_in(text: Str, field: Str) {
 
 fn has_secret(text: Str) -> Bool {
   text.contains("PRIVATE KEY-----")
+    or text.contains("PRIVATE KEY BLOCK-----")
     or has_token(text)
     or text.words().list().any(word => is_link_with_password(word))
 }
@@ -29,19 +51,19 @@ fn has_token(text: [u8]) -> Bool {
   var start = 0
   while start < text.size {
     end = text.skip(start, token_bytes)
-    if is_token(text[start..end]) { return true }
+    if token_kinds.any(kind => kind.fits(text[start..end])) { return true }
     start = end + 1
   }
 
   false
 }
 
-// A name such as npm_publishing_token_for_ci starts as a token does, but has no capitals.
-fn is_token(word: [u8]) -> Bool {
-  word.size >= shortest_token
-    and token_prefixes.any(prefix => word.starts_with(prefix))
-    and word.any(c => c is 'A'..='Z')
-    and word.any(c => c.is_digit())
+fn TokenKind.fits(self, word: [u8]) -> Bool {
+  @prefixes.any(prefix => {
+    word.strip_prefix(prefix) is some(rest)
+      and rest.size >= @size
+      and rest[..@size].all(c => @alphabet.has(c))
+  })
 }
 
 fn is_link_with_password(word: [u8]) -> Bool {
