@@ -4,13 +4,13 @@ import calls
 
 type Alphabet = capitals_and_digits | letters_and_digits | digits_and_dashes | url_safe
 
-table Alphabet.has(self, c: u8) -> Bool {
-  _                                | '0'..='9'                         => true
-  :capitals_and_digits or :letters_and_digits or :url_safe | 'A'..='Z' => true
-  :letters_and_digits or :url_safe | 'a'..='z'                         => true
-  :digits_and_dashes or :url_safe  | '-'                               => true
-  :url_safe                        | '_'                               => true
-  _                                | _                                 => false
+fn Alphabet.has(self, c: u8) -> Bool {
+  match self {
+    :capitals_and_digits => c is 'A'..='Z' | '0'..='9'
+    :letters_and_digits => c is 'a'..='z' | 'A'..='Z' | '0'..='9'
+    :digits_and_dashes => c is '0'..='9' | '-'
+    :url_safe => c is 'a'..='z' | 'A'..='Z' | '0'..='9' | '_' | '-'
+  }
 }
 
 // A token is a prefix, and then at least this many characters of its alphabet. A name such as

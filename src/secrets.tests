@@ -6,7 +6,7 @@ import ./keeper { Team, ledger_of, small_team }
 import ./main { play }
 import ./people
 import ./requests { ask }
-import ./rows
+import ./rows { Name }
 
 const digits = "0123456789"
 const base32 = "ABCDEFGHIJKLMNOPQRSTUVWXYZ234567"
@@ -45,7 +45,7 @@ test "no name or note saves a secret" with scenarios {
   play(() => {
     Team { lead, kim, ann, bo, vpn } = small_team()
     ask(ann, vpn)
-    secret: rows.Name = "AKIAIOSFODNN7EXAMPLE"
+    secret: Name = "AKIAIOSFODNN7EXAMPLE"
     (named, described) = (Details { name: secret }, Details { name: "AWS", purpose: secret })
     for reply in [
       lead.client.post_call(Server.credentials.add(named, kim.id)),
