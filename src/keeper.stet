@@ -108,6 +108,15 @@ export mutation retire(edit db: State, edit tx: Tx, id: Text, version: Int) {
     db.listed(id) is some(kept) and kept.is_retired and kept.version == version
   }
 
+  // It takes no other credential off anyone's checklist.
+  claim every other_id: Text {
+    every person_id: Text {
+      other_id == id
+        or db.received_current(person_id, other_id)
+          == (old db).received_current(person_id, other_id)
+    }
+  }
+
   db.retire(tx, id, version)
 }
 

@@ -21,7 +21,26 @@ export mutation decline(edit db: State, edit tx: Tx, id: Text, seen: OpenRequest
 }
 
 export mutation end_access(edit db: State, edit tx: Tx, id: Text, person_id: Text) {
+  claim if succeeds { only_ends_access(old db, db, id, person_id) }
+
   db.end_access(tx, id, person_id)
 }
 
-export mutation give_up(edit db: State, edit tx: Tx, id: Text) { db.end_access(tx, id, tx.user_id) }
+export mutation give_up(edit db: State, edit tx: Tx, id: Text) {
+  claim if succeeds { only_ends_access(old db, db, id, tx.user_id) }
+
+  db.end_access(tx, id, tx.user_id)
+}
+
+// Just this person loses access to just this credential, and nothing comes off anyone's checklist.
+spec fn only_ends_access(before: State, after: State, id: Text, person_id: Text) -> Bool {
+  after.need((id, person_id)) is not some(:granted)
+    and (every key: (Text, Text) {
+      key == (id, person_id) or identical(after.need(key), before.need(key))
+    })
+    and every known_id: Text {
+      every knower_id: Text {
+        after.received_current(knower_id, known_id) == before.received_current(knower_id, known_id)
+      }
+    }
+}
