@@ -1,7 +1,17 @@
 # Notes
 
 ## Open questions
-The brief leaves these open. Each is decided in the way that's least likely to hide an exposure.
+### For the owner to decide before a release
+Each of these lets a trusted person do harm, and every proof permits it. The brief doesn't settle them.
+
+- **Should bringing someone back leave a trace?** Today one lead can do it alone. It clears all that person's exposures, however long they were away, gives back their role, and leaves no sign in the app that they ever left. It could instead add a line to each history, or keep the exposures unless the departure was a mistake.
+- **Should a keeper's word be enough, just before they leave?** A credential that they retire before their departure is recorded isn't on their checklist at all, though nobody else has said that it's switched off. The checklist could list those for a lead to confirm.
+- **Should a lead be able to make themselves keeper?** They can, and can then record handovers, or a replacement that ends an exposure. The history shows it, but the former keeper isn't told. It could need a second lead, or mail the former keeper.
+- **Should a note ever be erased?** A password that's typed into a request stays in the history for good, where later keepers and every lead can read it, without counting as knowing it. Today the remedy is to replace the credential. A lead could instead be allowed to blank a note.
+- **Should keepers and leads have a limit?** Only requests have one. A keeper's script could record replacements until the server is full. A daily limit would have to allow for replacing everything after a departure.
+
+### Decided for now
+The brief leaves these open too.
 
 - **Has a keeper "received" the credential?** We say yes. A keeper counts as knowing every version that's current while they keep it, from the moment that a lead names them. Otherwise a keeper could leave and expose nothing.
 - **What if a handover was never recorded, and its recipient has left?** The keeper can still record it, as a late handover, and the credential is then exposed. An ordinary handover to someone who has left is refused, so that nobody makes a late one by accident.
@@ -34,6 +44,8 @@ The brief leaves these open. Each is decided in the way that's least likely to h
 ## Other rules
 - No two credentials have the same name, and no two people do, whatever the case of their letters, their spacing or any characters that aren't drawn.
 - A keeper can record a handover that nobody requested, or whose request was withdrawn, since what matters is who was told. A handover gives access, unless it's a late one.
+- The handover form records nothing while a name is typed in it but not picked, and warns if someone in it has left.
+- A history is shown 100 lines at a time.
 - A handover or a replacement can't be undone. A departure takes effect when it's recorded, and can't be dated ahead.
 - A replacement, a retirement or a refusal of a request is also refused if it comes from an old screen.
 - One person can request one credential at most five times in 24 hours.
@@ -43,5 +55,5 @@ The brief leaves these open. Each is decided in the way that's least likely to h
 - Someone who has been invited can be given credentials before they first sign in. After that their invitation can't be withdrawn, and a lead records their departure instead.
 - A lead can't record their own departure or change their own role, so one lead is always left.
 - A name or a note that looks like a well-known kind of secret, such as a private key, a GitHub token or an AWS key's id, is refused. An ordinary password can't be recognized, and nor can the secret half of an AWS key.
-- A keeper is mailed when a departure exposes one of their credentials, when one is requested, and when they take one over. The mail names no credential and no person.
+- A keeper is mailed when a departure exposes one of their credentials, when one is requested, and when they take one over. The mail names no credential and no person. None goes to the first keeper of a new credential, to a keeper who has left or hasn't accepted their invitation, or to whoever made the change.
 - To an engineer who doesn't keep it, an exposed credential shows as "In use".

@@ -24,14 +24,16 @@ No mutation can break these (src/state.stet and src/rules.stet):
 - Only its keeper replaces or retires a credential, or decides on someone else's access, though a new keeper gets access with the job. Versions go up one at a time.
 - The record that someone received a version is never changed or removed, and nor is a line of history. That person and that credential are never removed either, and nor is anyone who has left.
 - Only a lead lists or edits a credential, names its keeper, adds or renames a person, or records or undoes a departure.
-- Every handover, replacement and change of keeper adds its line of history, and so does listing, retiring or restoring a credential. Each line has the person who really made the change, its time and the version.
+- Every handover, replacement and change of keeper adds its line of history, and so does listing, retiring or restoring a credential. Each line has the person who really made the change, its time and the version. A handover's line names nobody twice.
 - A keeper knows the latest version of what they keep, and has access to it. Nobody has received a version that's still to come.
 
-The mutations do what they say (src/keeper.stet and src/departures.stet):
+The mutations do what they say (src/keeper.stet, src/departures.stet, src/requests.stet and src/people.stet):
 - A handover is accepted exactly when the keeper makes it, names the current version, and gives it to one or more people who are on the team. So one from an old screen is refused. Just those people gain that version, and access.
 - A late handover is accepted exactly when the keeper makes it, names the current version, and gives it to someone who has left. It exposes the credential, and gives no access.
 - A replacement is accepted exactly when a keeper who is on the team names the current version. Then only the keeper knows the new one, so the exposure is over. Everyone's access and requests stay as they were, and so does who knows any other credential.
-- A retirement from an old screen is refused, and restoring a credential brings back the same version.
+- A retirement from an old screen is refused, and one that's accepted takes no other credential off a checklist. Restoring a credential brings back the same version.
+- Ending someone's access, or giving it up, changes no other access or request, and takes nothing off a checklist.
+- Inviting or renaming someone changes nobody else's name or departure.
 - Once a departure is accepted, every credential whose current version that person received is exposed, and nobody else counts as having left because of it.
 
 Whenever these queries answer, their answers are right. src/facts.stet defines the words that the claims use.
@@ -54,11 +56,12 @@ The proofs stop at the server's exports, and trust Stet's libraries to say who i
 - That a leaver is shut out.
 - That the whole catalog, the to-do list and the mutations tell an engineer nothing about the requests and handovers of a credential that they don't keep.
 - That a request, an edit or the end of someone's access adds a line of history, that no line tells of something that didn't happen, and that the history shows every line, in the right words.
-- Five races, each in about 200 orders (src/races.tests). Also lost replies, crashes, and a team of 200 with 500 credentials.
-- Everything on the page, including that a form sends the version that it showed.
-- Roles, signing in, the mail, the names and dates in a reply, and refusing text that looks like a secret.
+- Five races, each in about 200 orders (src/races.tests). Also lost replies, crashes, and a team of 200 with 500 credentials, whose lists are read while it changes.
+- That a long history doesn't stop a screen from loading, and the limit on repeated requests.
+- Everything on the page, including that a form sends the version and the people that it showed.
+- Roles, signing in, the mail, the names and dates in a reply, and refusing a name that reads as another's, or text that looks like a secret.
 
-The app only knows what keepers record. Leads are trusted: any of them can demote or shut out another, or make themselves a credential's keeper, which its history then shows.
+The app only knows what keepers record. Leads are trusted: any of them can demote or shut out another, or make themselves a credential's keeper, which its history then shows. NOTES.md asks the owner about the harm that this trust permits.
 
 ## The code
 Start at src/rows.stet and src/state.stet, and then read src/exposure.stet, src/keeping.stet and src/access.stet, which are parts of that module. The files that src/routes.stet lists export what the screens in site/src/ call.
