@@ -177,6 +177,7 @@ export mutation name_keeper(
   )
   db.name_keeper(tx, id, keeper_id)
   notices.queue(edit tx, keeper_id, :named_keeper)
+  notices.queue(edit tx, credential.keeper_id, :former_keeper)
 }
 
 fn refuse_secrets(details: Details) {

@@ -1,5 +1,5 @@
-// Mail that tells a keeper when something is waiting for them. It names no credential and no
-// person, since a mailbox is a poor place for a list of what's exposed.
+// Mail that tells a keeper when something is waiting for them, or has passed to another. It names
+// no credential and no person, since a mailbox is a poor place for a list of what's exposed.
 import error
 import json { Json }
 import smtp
@@ -13,6 +13,7 @@ pub table Topic | subject: Str {
   exposed       | "A credential that you keep has to be replaced"
   requested     | "A colleague has requested a credential that you keep"
   named_keeper  | "You've been made the keeper of a credential"
+  former_keeper | "A credential that you kept has a new keeper"
 }
 
 pub Topic is Json { is_saved = true }
@@ -51,11 +52,17 @@ fn send(mailer: Mailer, site_url: Href, job: jobs.Job<Notice>) {
   address =
     smtp.Address.parse_international(member.name) else fail jobs.give_up(error.other("bad address"))
   subject = job.value.topic.subject
+  shown = if job.value.topic is :former_keeper {
+    "the ones that you still keep"
+  } else {
+    "the details"
+  }
+
   message = smtp.Mail {
     sender: smtp.Mailbox { name: "Keys to Change", address: mailer.sender },
     to: [smtp.Mailbox { name: "", address }],
     subject,
-    text: "{subject}.\n\nYour to-do list has the details: {site_url}\n",
+    text: "{subject}.\n\nYour to-do list has {shown}: {site_url}\n",
   }
 
   jobs.require_sent(mail.try_send_smtp(mailer.relay, job.idempotency_key, message))

@@ -1,9 +1,11 @@
+import calls { Seen }
 import random
 import server/scenarios { Checkpoint, checkpoint, last_as_reply, wait }
 import ./credentials { listed, make_keeper }
 import ./departures { see_off }
 import ./keeper { Team, small_team }
 import ./main { play }
+import ./people { invitee }
 import ./requests { ask }
 import ./sample_team { SampleTeam, sample_team }
 import ./history
@@ -50,6 +52,38 @@ test "a keeper hears of a request and of being named, unless they have left" {
     wait(1m)
     expect mail_count("kim", since) == 1 and last_mail("kim", since).contains("has requested")
     expect last_mail("bo", since).contains("made the keeper")
+  })
+}
+
+test "a former keeper is told, unless they made the change, and the mail names nothing" {
+  play(() => {
+    Team { lead, ann, vpn, .. } = small_team()
+    (mailboxes, since) = (["kim", "admin", "ann"], checkpoint())
+    make_keeper(lead, vpn, lead)
+    wait(1m)
+    expect mailboxes.map(name => mail_count(name, since)) == [1, 0, 0]
+    text = last_mail("kim", since)
+    expect text.contains("A credential that you kept has a new keeper")
+      and not ["VPN", "Kim", "Security lead"].any(name => text.contains(name))
+
+    make_keeper(lead, vpn, ann)
+    expect make_keeper(lead, vpn, ann) fails _
+    wait(1m)
+    expect mailboxes.map(name => mail_count(name, since)) == [1, 0, 1]
+  })
+}
+
+test "a former keeper who has left, or hasn't accepted their invitation, isn't told" {
+  play(() => {
+    Team { lead, kim, ann, vpn, .. } = small_team()
+    cy_id = invitee(lead, "Cy")
+    see_off(lead, kim)
+    wait(1m)
+    since = checkpoint()
+    lead.send(Server.credentials.name_keeper(vpn, Seen.of(kim.id), cy_id))
+    lead.send(Server.credentials.name_keeper(vpn, Seen.of(cy_id), ann.id))
+    wait(1m)
+    expect ["kim", "cy", "ann"].map(name => mail_count(name, since)) == [0, 0, 1]
   })
 }
 
