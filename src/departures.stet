@@ -47,6 +47,6 @@ export mutation bring_back(lead: Staff, edit db: State, edit tx: Tx, id: Text) {
     }
   }
 
-  db.bring_back(id)
+  db.bring_back(tx, id)
   members.enable(edit tx, id, members.as_staff(lead), database)
 }

@@ -3,7 +3,7 @@ import server/scenarios { anonymous }
 import ./credentials { listed, make_keeper }
 import ./keeper { Team, ledger_of, rotate, small_team, tell }
 import ./main { play }
-import ./people { Actor, actor, invitee }
+import ./people { Actor, actor, first_lead, invitee }
 import ./account
 
 with scenarios
@@ -102,5 +102,20 @@ test "withdrawing a leaver's invitation doesn't erase their departure" {
       and e.message == "They've left the team, so they stay on the record."
     kim.send(Server.keeper.hand_over_late(vpn, 1, cy_id))
     expect exposed_to(kim, vpn) == ["Cy"]
+  })
+}
+
+test "someone who has left and come back can't have their invitation withdrawn" {
+  play(() => {
+    lead = first_lead()
+    (bo_id, cy_id) = (invitee(lead, "Bo"), invitee(lead, "Cy"))
+    lead.send(Server.departures.record(bo_id))
+    for id in [bo_id, cy_id] { lead.send(Server.departures.bring_back(id)) }
+    expect lead.send(Server.people.withdraw(bo_id)) fails e
+      and e.message == "They've left the team before, so they stay on the record."
+    expect lead.send(Server.people.one(bo_id)).presence is :invited
+
+    // Cy never left, so there was no return.
+    lead.send(Server.people.withdraw(cy_id))
   })
 }

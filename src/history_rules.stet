@@ -44,3 +44,25 @@ fn lines_are_signed(before: State, after: State, tx: Tx) -> Bool {
       and after.credentials.get(id)?.version == event.version
   })
 }
+
+// A departure is in the person's row until they return, and is then the next of their absences.
+fn departures_stay_on_record(before: State, after: State, tx: Tx) -> Bool {
+  after.people.all_changes(before.people, (id, earlier, person) => {
+    left_by_id = earlier?.left_by_id
+    match (earlier?.left_at, person?.left_at) {
+      (none, none) => true
+      (none, some(left_at)) => left_at == tx.now and person?.left_by_id == tx.user_id
+      (some(left_at), some(still)) => still == left_at and person?.left_by_id == left_by_id
+      (some(left_at), none) => after.absences.get((id, before.absences.count_under(id)))
+        == Absence { left_at, left_by_id, back_at: tx.now, back_by_id: tx.user_id }
+    }
+  })
+}
+
+fn absences_really_ended(before: State, after: State) -> Bool {
+  after.absences.all_changes(before.absences, ((id, number), _, _) => {
+    number == before.absences.count_under(id)
+      and before.people.get(id)?.left_at is not none
+      and after.people.get(id)?.left_at is none
+  })
+}

@@ -57,6 +57,10 @@ pub fn State.remove_invitee(edit self, id: Str) {
     fail calls.invalid("They've left the team, so they stay on the record.")
   }
 
+  if @absences.count_under(id) > 0 {
+    fail calls.invalid("They've left the team before, so they stay on the record.")
+  }
+
   if @receipts.count_by(it => it.person, id) > 0 {
     fail calls.invalid("They've already been told a credential. Record their departure instead.")
   }
@@ -64,13 +68,22 @@ pub fn State.remove_invitee(edit self, id: Str) {
   @people.remove(id)
 }
 
-// Nothing else changes, since everything that follows from a departure is worked out from this.
+// Exposure is worked out from this, so no credential or receipt changes.
 pub fn State.record_departure(edit self, tx: Tx, id: Str) {
   person = @find_person(id)
-  @people.put(id, Person { ..person, left_at: tx.now })
+  @people.put(id, Person { ..person, left_at: tx.now, left_by_id: tx.user_id })
 }
 
-pub fn State.bring_back(edit self, id: Str) {
+pub fn State.bring_back(edit self, tx: Tx, id: Str) {
   person = @find_person(id)
-  @people.put(id, Person { ..person, left_at: none })
+  left_at = person.left_at else return
+  absence = Absence {
+    left_at,
+    left_by_id: person.left_by_id,
+    back_at: tx.now,
+    back_by_id: tx.user_id,
+  }
+
+  @absences.insert((id, @absences.count_under(id)), absence)
+  @people.put(id, Person { ..person, left_at: none, left_by_id: none })
 }

@@ -17,7 +17,11 @@ pub fn reading(name: Str) -> Text {
   unicode.name_key(unicode.words(drawn).join(" "))
 }
 
-pub data Person { name: Name, left_at: Moment? = none }
+// `left_by_id` is the lead who recorded the departure. Those that were saved early on have none.
+pub data Person { name: Name, left_at: Moment? = none, left_by_id: Text? = none }
+
+// A departure that's over, and the return that ended it.
+pub data Absence { left_at: Moment, left_by_id: Text?, back_at: Moment, back_by_id: Text }
 
 pub data PersonIndexes { name: store.Index<Text> }
 

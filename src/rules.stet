@@ -14,6 +14,7 @@ fn only_leads_organize(before: State, after: State, tx: Tx) -> Bool {
 fn nothing_is_forgotten(before: State, after: State) -> Bool {
   after.receipts.all_old_rows(before.receipts, _ => false)
     and after.history.all_old_rows(before.history, _ => false)
+    and after.absences.all_old_rows(before.absences, _ => false)
     and after.credentials.all_changes(
       before.credentials,
       (_, _, credential) => credential is not none,
@@ -21,7 +22,9 @@ fn nothing_is_forgotten(before: State, after: State) -> Bool {
     and after.people.all_changes(before.people, (id, earlier, person) => {
       // A leaver with no receipt may yet be named in a late handover.
       person is not none
-        or (earlier?.left_at is none and after.receipts.count_by(it => it.person, id) == 0)
+        or (earlier?.left_at is none
+          and before.absences.count_under(id) == 0
+          and after.receipts.count_by(it => it.person, id) == 0)
     })
 }
 

@@ -17,8 +17,8 @@ import server/saved_state { Tx }
 import server/store
 import ./roles { Role }
 import ./rows {
-  Credential, CredentialIndexes, Deed, Event, Impact, Name, Need, Note, Person, PersonIndexes,
-  Receipt, ReceiptIndexes, ReceiptKey, Request,
+  Absence, Credential, CredentialIndexes, Deed, Event, Impact, Name, Need, Note, Person,
+  PersonIndexes, Receipt, ReceiptIndexes, ReceiptKey, Request,
 }
 
 pub type State {
@@ -28,6 +28,7 @@ pub type State {
   history: store.Table<(Text, Int), Event> = store.Table(),  // by credential id, in order
   // by account id
   people: store.Table<Text, Person, store.InMemory, PersonIndexes> = store.Table(),
+  absences: store.Table<(Text, Int), Absence> = store.Table(),  // by account id, in order
 }
 
 pub State is store.Tables
@@ -94,6 +95,16 @@ pub State is saved_state.Stored {
       lines_are_signed(before, after, tx),
     )
     proved require kept_signed
+
+    kept_moves = tx.keeps_rule(
+      "a departure or a return stays on record, with who made it and when",
+      departures_stay_on_record(before, after, tx),
+    )
+    proved require kept_moves
+
+    kept_absences =
+      tx.keeps_rule("only a return adds an absence", absences_really_ended(before, after))
+    proved require kept_absences
 
     // A leaver has no session to make a change with. The prover can't know that, so this one rule
     // is only checked as the server runs.

@@ -1,11 +1,13 @@
 // These tests break each rule on purpose. The mutations never do, so nothing else would notice if
 // one were weakened.
 
-// Kim keeps the VPN's password, which is at version 2. Dee has left.
+// Kim keeps the VPN's password, which is at version 2. Dee has left, and Eve has left and come
+// back.
 fn sample_state() -> State {
   var sample = State {}
-  for id in ["lea", "kim", "ann", "bo"] { sample.people.insert(id, Person { name: id }) }
+  for id in ["lea", "kim", "ann", "bo", "eve"] { sample.people.insert(id, Person { name: id }) }
   sample.people.insert("dee", Person { name: "dee", left_at: Moment.epoch() })
+  sample.absences.insert(("eve", 0), ended_by_lea())
   sample.credentials.insert("vpn", Credential { ..kept_by_kim("VPN"), version: 2 })
   for version in 1..=2 { tell(edit sample, "kim", version) }
   sample.needs.insert(("vpn", "kim"), :granted)
@@ -21,6 +23,10 @@ fn sample_state() -> State {
 
 fn kept_by_kim(name: Name) -> Credential {
   Credential { name, purpose: "", impact: :high, keeper_id: "kim", version_since: Moment.epoch() }
+}
+
+fn ended_by_lea() -> Absence {
+  Absence { left_at: Moment.epoch(), left_by_id: none, back_at: Moment.epoch(), back_by_id: "lea" }
 }
 
 fn tell(edit db: State, person_id: Str, version: Int, credential_id: Str = "vpn") {
@@ -63,7 +69,13 @@ test "nobody can be untold" {
   expect broken_by("kim", db => db.receipts.put(("vpn", 2, "kim"), later)) == rule
   expect broken_by("lea", db => db.history.remove(("vpn", 0))) == rule
   expect broken_by("lea", db => db.credentials.remove("vpn")) == rule
-  expect broken_by("lea", db => db.people.remove(each("kim", "dee"))) == rule
+  expect broken_by("lea", db => db.people.remove(each("kim", "dee", "eve"))) == rule
+  expect broken_by("lea", db => db.absences.remove(("eve", 0))) == rule
+  expect broken_by("lea", db => db.absences.put(("eve", 0), Absence {
+    ..ended_by_lea(),
+    back_by_id: "kim",
+  })) == rule
+
   expect broken_by("lea", db => db.people.remove("bo")) is none
 }
 
@@ -156,6 +168,47 @@ test "a line of history says who did it, when, and to which version" {
   expect broken_by("lea", db => db.history.insert(("vpn", 1), honest)) is none
   expect broken_by("lea", db => db.history.insert(("vpn", 1), forged))
     == "a line of history says who did it, when, and to which version"
+}
+
+const on_record = "a departure or a return stays on record, with who made it and when"
+
+test "a departure has the lead who made it and its time, and keeps them" {
+  honest = Person { name: "bo", left_at: Moment.epoch(), left_by_id: "lea" }
+  forged = each(
+    Person { ..honest, left_by_id: none },
+    Person { ..honest, left_by_id: "kim" },
+    Person { ..honest, left_at: Moment.epoch() + 1h },
+  )
+  expect broken_by("lea", db => db.people.put("bo", honest)) is none
+  expect broken_by("lea", db => db.people.put("bo", forged)) == on_record
+
+  rewritten =
+    each(Person { ..honest, name: "dee" }, Person { name: "dee", left_at: Moment.epoch() + 1h })
+  expect broken_by("lea", db => db.people.put("dee", rewritten)) == on_record
+}
+
+fn bring_dee_back(edit db: State, saved: [Absence]) {
+  db.people.put("dee", Person { name: "dee" })
+  for number, absence in saved { db.absences.insert(("dee", number), absence) }
+}
+
+test "a return keeps the departure as it was, and has the lead who made it and its time" {
+  (honest, later) = (ended_by_lea(), Moment.epoch() + 1h)
+  forged: List<Absence> = each(
+    [],
+    [Absence { ..honest, left_at: later }],
+    [Absence { ..honest, left_by_id: "lea" }],
+    [Absence { ..honest, back_at: later }],
+    [Absence { ..honest, back_by_id: "kim" }],
+  )
+  expect broken_by("lea", db => bring_dee_back(edit db, [honest])) is none
+  expect broken_by("lea", db => bring_dee_back(edit db, forged)) == on_record
+}
+
+test "only a return adds an absence" {
+  (rule, absence) = ("only a return adds an absence", ended_by_lea())
+  expect broken_by("lea", db => db.absences.insert((each("bo", "dee"), 0), absence)) == rule
+  expect broken_by("lea", db => bring_dee_back(edit db, [absence, absence])) == rule
 }
 
 test "a keeper knows what they keep" {
