@@ -4,11 +4,17 @@ import ./credentials { listed, make_keeper }
 import ./keeper { Team, ledger_of, rotate, small_team, tell }
 import ./main { play }
 import ./people { Actor, actor, first_lead, invitee }
+import ./sample_team { LeesTeam, lees_team }
 import ./account
+import ./history
 
 with scenarios
 
 pub fn see_off(lead: Actor, leaver: Actor) { lead.send(Server.departures.record(leaver.id)) }
+
+pub fn welcome_back(lead: Actor, leaver: Actor) {
+  lead.send(Server.departures.bring_back(leaver.id))
+}
 
 pub fn exposed_to(overseer: Actor, id: Str) -> List<Text> {
   ledger_of(overseer, id).exposed_to.map(it => it.name)
@@ -117,5 +123,54 @@ test "someone who has left and come back can't have their invitation withdrawn" 
 
     // Cy never left, so there was no return.
     lead.send(Server.people.withdraw(cy_id))
+  })
+}
+
+// Oldest first, from after it was listed.
+pub fn history_of(overseer: Actor, id: Str) -> List<Text> {
+  overseer.send(Server.history.lines(id)).reversed()[1..].map(it => it.text)
+}
+
+test "a departure and a return each add one line, even if they're recorded twice" {
+  play(() => {
+    LeesTeam { lee, kim, dev, vpn, orders, .. } = lees_team()
+    for _ in 0..2 { see_off(lee, dev) }
+    for _ in 0..2 { welcome_back(lee, dev) }
+    expect history_of(kim, vpn) == [
+      "Kim gave version 1 to Dev.",
+      "Lee recorded the departure of Dev, who knows version 1.",
+      "Lee brought back Dev, who knows version 1.",
+    ]
+    expect history_of(kim, orders).is_empty()
+    expect ledger_of(kim, vpn).entry.status is :in_use
+  })
+}
+
+test "a return adds no line to a credential that was replaced in the meantime" {
+  play(() => {
+    LeesTeam { lee, kim, dev, vpn, .. } = lees_team()
+    see_off(lee, dev)
+    rotate(kim, vpn)
+    welcome_back(lee, dev)
+    expect history_of(kim, vpn)[1..] == [
+      "Lee recorded the departure of Dev, who knows version 1.",
+      "Kim replaced it with version 2.",
+    ]
+  })
+}
+
+test "a retired credential gets no line, and one that was handed over late gets the return" {
+  play(() => {
+    LeesTeam { lee, kim, dev, vpn, orders, .. } = lees_team()
+    kim.send(Server.keeper.retire(vpn, 1))
+    rotate(kim, orders)
+    see_off(lee, dev)
+    kim.send(Server.keeper.hand_over_late(orders, 2, dev.id))
+    welcome_back(lee, dev)
+    expect history_of(kim, vpn)[1..] == ["Kim retired it."]
+    expect history_of(kim, orders)[1..] == [
+      "Kim recorded that Dev left knowing version 2.",
+      "Lee brought back Dev, who knows version 2.",
+    ]
   })
 }

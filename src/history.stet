@@ -40,6 +40,10 @@ fn deed_text(db: State, viewer: Viewer, event: Event) -> Text {
     :declined(id, note) => "declined {names(db, viewer, [id])}'s request{quoted(note)}"
     :access_ended(id) if id == event.by_id => "gave up access."
     :access_ended(id) => "ended {names(db, viewer, [id])}'s access."
+    :saw_off(id) =>
+      "recorded the departure of {names(db, viewer, [id])}, who knows version {event.version}."
+    :brought_back(id) =>
+      "brought back {names(db, viewer, [id])}, who knows version {event.version}."
   }
 }
 

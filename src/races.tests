@@ -4,7 +4,7 @@ import tasks
 import server/scenarios { wait }
 import ./colleagues
 import ./credentials
-import ./departures { exposed_to }
+import ./departures { exposed_to, history_of }
 import ./history
 import ./keeper { Team, known_to, ledger_of, small_team }
 import ./main { play }
@@ -24,11 +24,6 @@ fn race(racing: [(Actor, ExportCall<()>)]) -> List<Int> {
     (caller, call) = racing[i]
     caller.client.post_call(call).status()
   }))
-}
-
-// Oldest first, from after it was listed.
-fn history_of(overseer: Actor, id: Str) -> List<Text> {
-  overseer.send(Server.history.lines(id)).reversed()[1..].map(it => it.text)
 }
 
 test "a handover that races two replacements never lands on the new version" {

@@ -72,6 +72,7 @@ pub fn State.remove_invitee(edit self, id: Str) {
 pub fn State.record_departure(edit self, tx: Tx, id: Str) {
   person = @find_person(id)
   @people.put(id, Person { ..person, left_at: tx.now, left_by_id: tx.user_id })
+  @log_where_known(tx, id, :saw_off(id))
 }
 
 pub fn State.bring_back(edit self, tx: Tx, id: Str) {
@@ -86,4 +87,12 @@ pub fn State.bring_back(edit self, tx: Tx, id: Str) {
 
   @absences.insert((id, @absences.count_under(id)), absence)
   @people.put(id, Person { ..person, left_at: none, left_by_id: none })
+  @log_where_known(tx, id, :brought_back(id))
+}
+
+// Adds a line to the history of each credential whose current version this person has received.
+fn State.log_where_known(edit self, tx: Tx, person_id: Str, deed: Deed) {
+  for id in @credentials.all().keys() {
+    if @known_since(id, person_id) is not none { @log(tx, id, deed) }
+  }
 }

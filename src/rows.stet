@@ -92,6 +92,8 @@ pub type Deed =
   | request_withdrawn
   | declined(person_id: Text, note: Note)
   | access_ended(person_id: Text)
+  | saw_off(person_id: Text)
+  | brought_back(person_id: Text)
 
 // One line of a credential's history. `version` is the one that it had afterward.
 pub data Event { at: Moment, by_id: Text, version: Int, deed: Deed }

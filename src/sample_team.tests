@@ -57,6 +57,18 @@ pub fn sample_team() -> SampleTeam {
   SampleTeam { lena, kim, omar, ann, bo, dev, aws, orders, registrar, vpn, wifi }
 }
 
+// Lee is the lead. Kim keeps VPN and Orders, both at version 1, and has given VPN to Dev.
+pub data LeesTeam { lee: Actor, kim: Actor, dev: Actor, ann: Actor, vpn: Text, orders: Text }
+
+pub fn lees_team() -> LeesTeam {
+  lee = first_lead()
+  _ = lee.send(Server.people.rename(lee.id, Edit.of("Security lead", "Lee")))
+  (kim, dev, ann) = (invited("Kim"), invited("Dev"), invited("Ann"))
+  (vpn, orders) = (add(lee, "VPN", "", :normal, kim), add(lee, "Orders", "", :normal, kim))
+  tell(kim, vpn, [dev])
+  LeesTeam { lee, kim, dev, ann, vpn, orders }
+}
+
 fn add(lead: Actor, name: Str, purpose: Str, impact: Impact, keeper: Actor) -> Text {
   lead.send(Server.credentials.add(Details { name, purpose, impact }, keeper.id))
 }
