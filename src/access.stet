@@ -28,6 +28,34 @@ pub fn State.person_ids(self, _viewer: Viewer) -> List<Text> { @people.all().key
 
 pub fn State.person(self, _viewer: Viewer, id: Str) -> Person { @find_person(id) }
 
+// A departure or a return. A person's are numbered from 0, so absence n has 2n and 2n + 1.
+pub data Move { number: Int, is_return: Bool, at: Moment, by_id: Text? }
+
+// One page of a person's moves, newest first, for leads alone. Their numbers are under `before`.
+pub fn State.moves(self, staff: Staff, id: Str, before: Int?) -> List<Move> {
+  // These only grow too, and the checklist's screen waits for them.
+  claim if succeeds { result.size <= 100 }
+
+  _ = @lead_viewer(staff)
+  count = 2 * @absences.count_under(id) + if @find_person(id).left_at is none { 0 } else { 1 }
+  end = (before else count).clamp(0, count)
+  List.filled_by(min(end, history_page_size), i => @move_numbered(id, end - 1 - i))
+}
+
+fn State.move_numbered(self, id: Str, number: Int) -> Move {
+  is_return = number % 2 == 1
+  (at, by_id) = match @absences.get((id, number / 2)) {
+    some(absence) if is_return => (absence.back_at, some(absence.back_by_id))
+    some(absence) => (absence.left_at, absence.left_by_id)
+    none => {
+      person = @find_person(id)
+      (person.left_at else panic("only a leaver has a move after their absences"), person.left_by_id)
+    }
+  }
+
+  Move { number, is_return, at, by_id }
+}
+
 // Everyone sees the catalog, since that's what they request from.
 pub fn State.credential_ids(self, _viewer: Viewer) -> List<Text> { @credentials.all().keys() }
 

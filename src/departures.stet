@@ -2,6 +2,7 @@
 import calls
 import server/backend { Staff, Tx, User }
 import server/members
+import ./history { Line }
 import ./ledgers
 import ./notices
 import ./state { database, State, Viewer }
@@ -49,4 +50,20 @@ export mutation bring_back(lead: Staff, edit db: State, edit tx: Tx, id: Text) {
 
   db.bring_back(tx, id)
   members.enable(edit tx, id, members.as_staff(lead), database)
+}
+
+// One page of a person's departures and returns, newest first. For the next, pass the last line's
+// number as `before`.
+export query lines(lead: Staff, db: State, id: Text, before: Int? = none) -> List<Line> {
+  viewer = db.lead_viewer(lead)
+  db.moves(lead, id, before).map(move => Line {
+    number: move.number,
+    at: move.at,
+    text: match move.by_id.map(by_id => db.person(viewer, by_id).name) {
+      some(by) if move.is_return => "{by} brought them back."
+      some(by) => "{by} recorded their departure."
+      none => "Their departure was recorded."
+    },
+    starts_version: false,
+  })
 }

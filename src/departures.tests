@@ -1,9 +1,10 @@
 import calls { Edit }
-import server/scenarios { anonymous }
+import test_tabs { css }
+import server/scenarios { anonymous, kill, start, wait }
 import ./credentials { listed, make_keeper }
 import ./keeper { Team, ledger_of, rotate, small_team, tell }
 import ./main { play }
-import ./people { Actor, actor, first_lead, invitee }
+import ./people { Actor, actor, first_lead, invited, invitee }
 import ./sample_team { LeesTeam, lees_team }
 import ./account
 import ./history
@@ -131,7 +132,12 @@ pub fn history_of(overseer: Actor, id: Str) -> List<Text> {
   overseer.send(Server.history.lines(id)).reversed()[1..].map(it => it.text)
 }
 
-test "a departure and a return each add one line, even if they're recorded twice" {
+// What a lead sees of their departures and returns, newest first.
+pub fn moves_shown(lead: Actor, person: Actor) -> List<Text> {
+  lead.open_tab("/people/{person.id}").texts(css(".timeline p"))
+}
+
+test "a departure and a return each add one line, even if they're recorded twice" with test_tabs {
   play(() => {
     LeesTeam { lee, kim, dev, vpn, orders, .. } = lees_team()
     for _ in 0..2 { see_off(lee, dev) }
@@ -143,10 +149,12 @@ test "a departure and a return each add one line, even if they're recorded twice
     ]
     expect history_of(kim, orders).is_empty()
     expect ledger_of(kim, vpn).entry.status is :in_use
+    expect moves_shown(lee, dev) == ["Lee brought them back.", "Lee recorded their departure."]
+    expect not lee.open_tab("/people/{kim.id}").is_visible("Departures and returns")
   })
 }
 
-test "a return adds no line to a credential that was replaced in the meantime" {
+test "a return adds no line to a credential that was replaced in the meantime" with test_tabs {
   play(() => {
     LeesTeam { lee, kim, dev, vpn, .. } = lees_team()
     see_off(lee, dev)
@@ -156,6 +164,7 @@ test "a return adds no line to a credential that was replaced in the meantime" {
       "Lee recorded the departure of Dev, who knows version 1.",
       "Kim replaced it with version 2.",
     ]
+    expect moves_shown(lee, dev) == ["Lee brought them back.", "Lee recorded their departure."]
   })
 }
 
@@ -172,5 +181,56 @@ test "a retired credential gets no line, and one that was handed over late gets 
       "Kim recorded that Dev left knowing version 2.",
       "Lee brought back Dev, who knows version 2.",
     ]
+  })
+}
+
+test "each departure and return keeps its own lead and time, and only leads see them"
+    with test_tabs {
+  play(() => {
+    LeesTeam { lee, kim, dev, .. } = lees_team()
+    max = invited("Max", :lead)
+    for (lead, is_leaving) in [(lee, true), (max, true), (max, false), (lee, false), (max, true)] {
+      wait(1h)
+      if is_leaving { see_off(lead, dev) } else { welcome_back(lead, dev) }
+    }
+
+    kill()
+    start([])
+    expect lee.open_tab("/people/{dev.id}").texts(css(".timeline li")) == [
+      "Max recorded their departure. Mar 1, 2027, 2:00 PM",
+      "Max brought them back. Mar 1, 2027, 12:00 PM",
+      "Lee recorded their departure. Mar 1, 2027, 10:00 AM",
+    ]
+    for id in [dev.id, kim.id] {
+      expect kim.send(Server.departures.lines(id)) fails e and e.kind is :forbidden
+    }
+  })
+}
+
+test "every departure and return can be reached, a page at a time" with test_tabs {
+  set_time_limit(2m)
+  play(() => {
+    LeesTeam { lee, dev, .. } = lees_team()
+    for _ in 0..51 {
+      see_off(lee, dev)
+      welcome_back(lee, dev)
+    }
+
+    see_off(lee, dev)
+    written = List.filled_by(103, i => {
+      Text(if i % 2 == 0 { "Lee recorded their departure." } else { "Lee brought them back." })
+    })
+
+    tab = lee.open_tab("/people/{dev.id}")
+    for (button, from, to) in [
+      ("Show more", 0, 100), ("Show older lines", 100, 103), ("Back to the newest", 0, 100),
+    ] {
+      tab.click(button)
+      expect tab.texts(css(".timeline p")) == written[from..to]
+    }
+
+    for (before, size) in [(Int.min_value(), 0), (0, 0), (1, 1), (Int.max_value(), 100)] {
+      expect lee.send(Server.departures.lines(dev.id, before)).size == size
+    }
   })
 }

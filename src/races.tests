@@ -4,9 +4,9 @@ import tasks
 import server/scenarios { wait }
 import ./colleagues
 import ./credentials
-import ./departures { exposed_to, history_of }
+import ./departures { exposed_to, history_of, see_off }
 import ./history
-import ./keeper { Team, known_to, ledger_of, small_team }
+import ./keeper { Team, known_to, ledger_of, small_team, tell }
 import ./main { play }
 import ./people { Actor }
 import ./checklists
@@ -67,6 +67,27 @@ test "of two leads who see each other off at once, one stays" {
       kim.send(Server.colleagues.everyone()).filter(it => it.left_at is not none).map(it => it.id)
     expect (statuses == [200, 401] and left == [ann.id])
       or (statuses == [401, 200] and left == [lead.id])
+  })
+}
+
+test "returns that race a departure leave a record that alternates, and agrees with the history" {
+  set_time_limit(5m)
+  play(() => {
+    Team { lead, kim, ann, bo, vpn } = small_team()
+    lead.send(Server.people.set_role(ann.id, :lead))
+    tell(kim, vpn, [bo])
+    see_off(lead, bo)
+    (returning, leaving) = (Server.departures.bring_back(bo.id), Server.departures.record(bo.id))
+    expect race([(lead, returning), (ann, returning), (ann, leaving)]) == [200, 200, 200]
+
+    moves = lead.send(Server.departures.lines(bo.id)).reversed()
+    lines = kim.send(Server.history.lines(vpn)).reversed()[2..]
+    expect 2 <= moves.size <= 4 and lines.size == moves.size
+    expect exposed_to(kim, vpn).size == moves.size % 2
+    for i, move in moves {
+      expect [move, lines[i]].all(it => it.text.contains("departure") == (i % 2 == 0))
+      expect move.at == lines[i].at and move.text.cut(' ').0 == lines[i].text.cut(' ').0
+    }
   })
 }
 

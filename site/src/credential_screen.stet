@@ -42,7 +42,7 @@ view CredentialScreen(id: Text, edit history_before: Int? = none) at "/credentia
   if @ledger is some(ledger) {
     <div class="with-aside">
       <LedgerSections ledger={ledger}/>
-      <Timeline lines={@lines} before={edit @history_before}/>
+      <Timeline title="History" lines={@lines} before={edit @history_before}/>
     </div>
   }
 }

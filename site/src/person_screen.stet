@@ -10,11 +10,13 @@ import ./home_screen { Unkept }
 import ./key_card { KeyCard }
 import ./layout { Shell }
 import ./person_forms { AccountMenu }
+import ./timeline { Timeline }
 import ./words
 
-view PersonScreen(id: Text) at "/people/{id}" in Shell {
+view PersonScreen(id: Text, edit history_before: Int? = none) at "/people/{id}" in Shell {
   live person = await Server.people.one(id)
   live checklist = await Server.checklists.for_person(id)
+  live lines = await Server.departures.lines(id, @history_before)
   live to_replace = @checklist.to_replace
   live unkept = @to_replace.map(it => it.entry).filter(it => it.keeper.left_at is not none)
   live has_left = @checklist.left_at is not none
@@ -55,6 +57,9 @@ view PersonScreen(id: Text) at "/people/{id}" in Shell {
     </section>
   }
   if not @checklist.settled.is_empty() { <SettledList settled={@checklist.settled}/> }
+  if not @lines.is_empty() or @history_before is not none {
+    <Timeline title="Departures and returns" lines={@lines} before={edit @history_before}/>
+  }
 }
 
 action record_departure(person: Account, known_count: Int) {

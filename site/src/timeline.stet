@@ -1,16 +1,16 @@
-// A credential's history, newest first, a page at a time.
+// A credential's history or a person's, newest first, a page at a time.
 import locale
 import ../../src/history { Line }
 
 const recent_count = 10
 
-pub view Timeline(lines: [Line], edit before: Int?) {
+pub view Timeline(title: Str, lines: [Line], edit before: Int?) {
   var shows_all = @before is not none
   live older_count = lines.last()?.number else 0
   live shown_count = if @shows_all { lines.size } else { min(lines.size, recent_count) }
 
   <section class="card stack">
-    <h2>"History"</h2>
+    <h2>{title}</h2>
     <ol class="timeline">
       for line in lines[..@shown_count] {
         <li class.milestone={line.starts_version}>
