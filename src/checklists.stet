@@ -7,7 +7,12 @@ import ./state { Oversight, State, Viewer }
 // A credential that they left knowing, and that has been dealt with since.
 pub data Settled { entry: Entry, at: Moment, by: Text, was_retired: Bool }
 
-pub data Checklist { left_at: Moment?, to_replace: List<Ledger> = [], settled: List<Settled> = [] }
+pub data Checklist {
+  left_at: Moment?,
+  to_replace: List<Ledger> = [],
+  settled: List<Settled> = [],
+  cleared_by_return: List<Entry> = [],  // These would stop being exposed if they came back.
+}
 
 export query for_person(lead: Staff, db: State, id: Text) -> Checklist {
   // It has exactly the credentials whose current version they received.
@@ -43,6 +48,10 @@ export query for_person(lead: Staff, db: State, id: Text) -> Checklist {
     if db.knowers(overseen).has(id) {
       var ledger = ledgers.ledger(db, viewer, overseen)
       ledger.will_need.retain(person => person.id != id)  // They may not have left yet.
+      if checklist.left_at is not none and ledger.exposed_to.all(leaver => leaver.id == id) {
+        checklist.cleared_by_return.push(ledger.entry)
+      }
+
       checklist.to_replace.push(ledger)
     } else if settlement(db, viewer, overseen, id) is some(settled) {
       checklist.settled.push(settled)

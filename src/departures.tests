@@ -1,6 +1,7 @@
 import calls { Edit }
-import test_tabs { css }
+import test_tabs { BrowserTab, css }
 import server/scenarios { anonymous, kill, start, wait }
+import ./credential_screen { comes_to_show }
 import ./credentials { listed, make_keeper }
 import ./keeper { Team, ledger_of, rotate, small_team, tell }
 import ./main { play }
@@ -232,5 +233,51 @@ test "every departure and return can be reached, a page at a time" with test_tab
     for (before, size) in [(Int.min_value(), 0), (0, 0), (1, 1), (Int.max_value(), 100)] {
       expect lee.send(Server.departures.lines(dev.id, before)).size == size
     }
+  })
+}
+
+fn question(tab: BrowserTab) -> List<Text> { tab.texts(css("dialog :is(p, li)")) }
+
+test "the question before a return names the role, and what nobody else keeps exposed"
+    with test_tabs {
+  play(() => {
+    LeesTeam { lee, kim, dev, ann, vpn, orders } = lees_team()
+    tell(kim, vpn, [ann])
+    tell(kim, orders, [dev])
+    for leaver in [ann, dev] { see_off(lee, leaver) }
+    tab = lee.open_tab("/people/{dev.id}")
+    tab.click("Bring back")
+    expect question(tab) == [
+      "They'll be able to sign in, with the role of engineer and the access that they had before.",
+      "1 credential would stop being exposed:",
+      "Orders",
+    ]
+
+    tab.click("Yes, bring them back")
+    expect question(tab).is_empty() and tab.is_visible("Record departure")
+    for id in [vpn, orders] {
+      expect history_of(kim, id).last() == "Lee brought back Dev, who knows version 1."
+    }
+
+    expect exposed_to(kim, vpn) == ["Ann"] and exposed_to(kim, orders).is_empty()
+  })
+}
+
+test "the question says if nothing would stop being exposed, and follows changes while it's open"
+    with test_tabs {
+  play(() => {
+    LeesTeam { lee, kim, dev, ann, vpn, .. } = lees_team()
+    tell(kim, vpn, [ann])
+    for leaver in [ann, dev] { see_off(lee, leaver) }
+    tab = lee.open_tab("/people/{dev.id}")
+    tab.click("Bring back")
+    expect question(tab)[1..] == ["No credential would stop being exposed."]
+
+    lee.send(Server.people.set_role(dev.id, :lead))
+    welcome_back(lee, ann)
+    expect comes_to_show(tab, "1 credential would stop being exposed:")
+    expect question(tab)[0].contains("the role of security lead") and question(tab)[2..] == ["VPN"]
+    tab.click("Cancel")
+    expect question(tab).is_empty() and exposed_to(kim, vpn) == ["Dev"]
   })
 }

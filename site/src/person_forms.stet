@@ -5,6 +5,8 @@ import router
 import widgets/dialog
 import widgets/menus
 import widgets/toasts
+import ../../src/credentials { Entry }
+import ../../src/departures
 import ../../src/people { Account }
 import ../../src/roles { Role }
 import ./parts { Field, FormButtons, TitledDialog }
@@ -101,4 +103,30 @@ view RenameDialog(person: Account, on.close) {
       <FormButtons submit="Save" on.cancel={on.close()}/>
     </form>
   </TitledDialog>
+}
+
+// The question follows the server, since another departure or return changes what this one clears.
+// So it can't be a `dialog.confirm`, whose words are fixed when it opens.
+pub view BringBackButton(person: Account, cleared: [Entry]) {
+  var is_asking = false
+
+  <button on.click={@is_asking = true}>"Bring back"</button>
+  if @is_asking {
+    <TitledDialog title="Is {person.name} on the team again?" on.close={@is_asking = false}>
+      <form on.submit={await Server.departures.bring_back(person.id)}>
+        <p>
+          "They'll be able to sign in, with the role of {words.role(person.role).lower_ascii()} and the access that they had before."
+        </p>
+        if cleared.is_empty() {
+          <p>"No credential would stop being exposed."</p>
+        } else {
+          <p>"{cleared.size.with_noun("credential", "credentials")} would stop being exposed:"</p>
+          <ul>
+            for entry in cleared { <li>{entry.details.name}</li> }
+          </ul>
+        }
+        <FormButtons submit="Yes, bring them back" on.cancel={@is_asking = false}/>
+      </form>
+    </TitledDialog>
+  }
 }

@@ -9,7 +9,7 @@ import ./checklist_sections { CopyButton, Progress, SettledList }
 import ./home_screen { Unkept }
 import ./key_card { KeyCard }
 import ./layout { Shell }
-import ./person_forms { AccountMenu }
+import ./person_forms { AccountMenu, BringBackButton }
 import ./timeline { Timeline }
 import ./words
 
@@ -35,7 +35,7 @@ view PersonScreen(id: Text, edit history_before: Int? = none) at "/people/{id}" 
       <CopyButton name={@person.name} to_replace={@to_replace}/>
     }
     if @has_left {
-      <button on.click={bring_back(@person)}>"Bring back"</button>
+      <BringBackButton person={@person} cleared={@checklist.cleared_by_return}/>
     } else if not @person.is_me {
       <button class="primary" on.click={record_departure(@person, @to_replace.size)}>
         <Icon name={icons.door_open}/>"Record departure"
@@ -74,18 +74,5 @@ action record_departure(person: Account, known_count: Int) {
     is_destructive: true,
   ) {
     await Server.departures.record(person.id)
-  }
-}
-
-action bring_back(person: Account) {
-  skip if running
-
-  detail = "They'll be able to sign in, and have the access that they had before. What they know will no longer count as exposed."
-  if await dialog.confirm(
-    "Is {person.name} on the team again?",
-    detail: detail,
-    accept: "Yes, bring them back",
-  ) {
-    await Server.departures.bring_back(person.id)
   }
 }
