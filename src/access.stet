@@ -132,6 +132,12 @@ pub fn State.ending_after_departure(self, overseen: Oversight, person_id: Str) -
   none
 }
 
+// The latest retirement of a credential that's still retired.
+pub fn State.retirement(self, overseen: Oversight) -> Event? {
+  if not (try @credentials.get(overseen.id)).is_retired { return none }
+  @history.all_with_key(it => it.retirements, overseen.id).reversed().limit(1).values().first()
+}
+
 // ## What only a keeper may do
 
 fn State.kept_credential(self, tx: Tx, id: Str) -> Credential {

@@ -7,10 +7,14 @@ import ./state { Oversight, State, Viewer }
 // A credential that they left knowing, and that has been dealt with since.
 pub data Settled { entry: Entry, at: Moment, by: Text, was_retired: Bool }
 
+// A credential that nobody but this person has said is switched off.
+pub data OwnRetirement { entry: Entry, at: Moment }
+
 pub data Checklist {
   left_at: Moment?,
   to_replace: List<Ledger> = [],
   settled: List<Settled> = [],
+  own_retirements: List<OwnRetirement> = [],
   cleared_by_return: List<Entry> = [],  // These would stop being exposed if they came back.
 }
 
@@ -53,6 +57,9 @@ export query for_person(lead: Staff, db: State, id: Text) -> Checklist {
       }
 
       checklist.to_replace.push(ledger)
+    } else if db.retirement(overseen) is some(retirement) and retirement.by_id == id {
+      entry = credentials.entry(db, viewer, overseen.id)
+      checklist.own_retirements.push(OwnRetirement { entry, at: retirement.at })
     } else if settlement(db, viewer, overseen, id) is some(settled) {
       checklist.settled.push(settled)
     }

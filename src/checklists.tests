@@ -1,13 +1,14 @@
 import tasks
-import test_tabs { css }
-import server/scenarios
+import test_tabs { BrowserTab, css }
+import server/scenarios { wait }
 import ./credential_screen { comes_to_show }
+import ./credentials { listed, make_keeper }
 import ./departures { see_off }
 import ./home_screen { key_cards }
 import ./keeper { rotate }
 import ./main { play }
-import ./sample_team { SampleTeam, sample_team }
-import ./state { with_long_history }
+import ./sample_team { LeesTeam, SampleTeam, lees_team, sample_team }
+import ./state { with_long_history, with_old_retirement }
 
 test "a lead previews a departure, records it, and watches the keepers finish the list"
     with scenarios, test_tabs {
@@ -67,6 +68,92 @@ test "the list of people counts the current versions that each knows, and is onl
   })
 }
 
+// The names under "Still to replace", "Retired on their own word" and "Dealt with since they left".
+fn parts(tab: BrowserTab) -> List<Text> {
+  [".key-card h3", "#own-word a", "#settled a"].map(selector => tab.texts(css(selector)).join(", "))
+}
+
+const all_clear = "Nothing that they were told is still in use."
+
+test "what a leaver retired is listed apart and can be copied, and isn't counted or called clear"
+    with scenarios, test_tabs {
+  play(() => {
+    LeesTeam { lee, kim, vpn, orders, .. } = lees_team()
+    wait(1h)
+    kim.send(Server.keeper.retire(orders, 1))
+    wait(1h)
+    see_off(lee, kim)
+    tab = lee.open_tab("/people/{kim.id}")
+    expect parts(tab) == ["VPN", "Orders", ""] and tab.is_visible("0 of 1 dealt with")
+    expect tab.texts(css("#own-word :is(h2, p, li)")) == [
+      "Retired on their own word",
+      "Nobody else has said so. Check that these are really switched off.",
+      "Orders Retired Mar 1, 2027, 10:00 AM",
+    ]
+
+    tab.click("Copy the list")
+    expect tab.copied() == """
+      Keys to change for Kim
+
+      - [ ] VPN, version 1. Keeper: to be named. Then tell Dev.
+
+      Retired on their own word
+
+      - [ ] Orders, retired Mar 1, 2027, 10:00 AM. Check that it's really switched off.
+
+      """
+
+    make_keeper(lee, vpn, lee)
+    rotate(lee, vpn)
+    expect comes_to_show(tab, "1 of 1 dealt with")
+    expect parts(tab) == ["", "Orders", "VPN"] and not tab.is_visible(all_clear)
+    tab.click("Copy the list")
+    expect tab.copied() == """
+      Keys to change for Kim
+
+      Retired on their own word
+
+      - [ ] Orders, retired Mar 1, 2027, 10:00 AM. Check that it's really switched off.
+
+      """
+  })
+}
+
+test "only the latest retirement counts, and only while the credential is retired"
+    with scenarios, test_tabs {
+  play(() => {
+    LeesTeam { lee, kim, orders, .. } = lees_team()
+    kim.send(Server.keeper.retire(orders, 1))
+    see_off(lee, kim)
+    make_keeper(lee, orders, lee)
+    expect parts(lee.open_tab("/people/{kim.id}")) == ["VPN", "Orders", ""]
+
+    lee.send(Server.keeper.restore(orders))
+    expect lee.send(Server.credentials.one(orders)).status is :exposed
+    tab = lee.open_tab("/people/{kim.id}")
+    expect parts(tab) == ["Orders, VPN", "", ""] and not tab.is_visible("Retired on their own word")
+
+    lee.send(Server.keeper.retire(orders, 1))
+    expect parts(lee.open_tab("/people/{kim.id}")) == ["VPN", "", "Orders"]
+    expect parts(lee.open_tab("/people/{lee.id}")) == ["", "Orders", ""]
+  })
+}
+
+test "someone who retired everything has the worst first, with no tally and no all-clear"
+    with scenarios, test_tabs {
+  play(() => {
+    LeesTeam { lee, kim, vpn, orders, .. } = lees_team()
+    root = listed(lee, "Root", kim, :critical)
+    for id in [vpn, root, orders] { kim.send(Server.keeper.retire(id, 1)) }
+    tab = lee.open_tab("/people/{kim.id}")
+    expect parts(tab) == ["", "Root, Orders, VPN", ""]
+    tab.click("Record departure")
+    tab.click("Yes, they've left")
+    expect tab.is_visible("Bring back") and parts(tab) == ["", "Root, Orders, VPN", ""]
+    expect tab.count(css(".tally")) == 0 and not tab.is_visible(all_clear)
+  })
+}
+
 // A request may use 256 MiB. A smaller limit shows the same with a shorter history.
 test "a checklist's memory doesn't grow with a credential's history" {
   db = with_long_history(:requested("x".repeat(300)))
@@ -74,4 +161,11 @@ test "a checklist's memory doesn't grow with a credential's history" {
   overseen = db.oversight(viewer, "vpn") else panic("Kim keeps it")
   limits = tasks.Limits { memory: 1 << 20 }
   expect tasks.isolated(limits: limits, () => settlement(db, viewer, overseen, "dee")) is none
+}
+
+test "finding a retirement takes little memory, whatever has followed it" {
+  db = with_old_retirement(each(:edited, :retired))
+  overseen = db.oversight(db.viewer(backend.fake_user("kim")), "vpn") else panic("Kim keeps it")
+  limits = tasks.Limits { memory: 1 << 20 }
+  expect tasks.isolated(limits: limits, () => db.retirement(overseen))?.by_id == "kim"
 }

@@ -99,6 +99,8 @@ test "a keeper whose departure is being recorded can't retire a credential after
     checklist = lead.send(Server.checklists.for_person(kim.id))
     expect (statuses == [200, 200] and checklist.to_replace.is_empty())
       or (statuses == [401, 200] and checklist.to_replace.size == 1)
+    expect checklist.own_retirements.size + checklist.to_replace.size == 1
+      and checklist.settled.is_empty()
     expect checklist.left_at is some(left_at)
       and lead.send(Server.history.lines(vpn)).all(it => it.at <= left_at)
   })

@@ -106,3 +106,12 @@ pub fn Event.ended_version(self) -> Int? {
     else => none
   }
 }
+
+pub data EventIndexes { retirements: store.Index<Text> }  // by credential id
+
+// Any number of lines can follow a retirement, so a checklist can't walk back to one.
+pub EventIndexes is store.Indexes<(Text, Int), Event> {
+  fn add_keys(edit self, key: (Text, Int), event: Event) {
+    if event.deed is :retired { @retirements.add(key.0) }
+  }
+}

@@ -17,7 +17,7 @@ import server/saved_state { Tx }
 import server/store
 import ./roles { Role }
 import ./rows {
-  Absence, Credential, CredentialIndexes, Deed, Event, Impact, Name, Need, Note, Person,
+  Absence, Credential, CredentialIndexes, Deed, Event, EventIndexes, Impact, Name, Need, Note, Person,
   PersonIndexes, Receipt, ReceiptIndexes, ReceiptKey, Request,
 }
 
@@ -25,7 +25,8 @@ pub type State {
   credentials: store.Table<Text, Credential, store.InMemory, CredentialIndexes> = store.Table(),
   receipts: store.Table<ReceiptKey, Receipt, store.InMemory, ReceiptIndexes> = store.Table(),
   needs: store.Table<(Text, Text), Need> = store.Table(),    // by credential id and person id
-  history: store.Table<(Text, Int), Event> = store.Table(),  // by credential id, in order
+  // by credential id, in order
+  history: store.Table<(Text, Int), Event, store.InMemory, EventIndexes> = store.Table(),
   // by account id
   people: store.Table<Text, Person, store.InMemory, PersonIndexes> = store.Table(),
   absences: store.Table<(Text, Int), Absence> = store.Table(),  // by account id, in order

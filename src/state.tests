@@ -247,6 +247,16 @@ pub fn with_long_history(deed: Deed) -> State {
   db
 }
 
+// The same, if Kim had first retired the VPN.
+pub fn with_old_retirement(later_deed: Deed) -> State {
+  var db = sample_state()
+  tx = saved_state.fake_tx("kim", Moment.epoch() + 1h)
+  db.retire(tx, "vpn", 2)
+  for _ in 0..20_000 { db.log(tx, "vpn", later_deed) }
+
+  db
+}
+
 test "a person's or a credential's name is refused exactly when it reads as another's" {
   gap = each(" ", "   ", "\t", "\n", "\u{a0}", " \u{200b} ", "-", "")
   unseen = each("", "\u{200b}", "\u{ad}", "\u{200e}")

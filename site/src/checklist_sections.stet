@@ -2,7 +2,7 @@
 import icons { Icon }
 import locale
 import widgets/toasts
-import ../../src/checklists { Checklist, Settled }
+import ../../src/checklists { Checklist, OwnRetirement, Settled }
 import ../../src/ledgers { Ledger }
 import ./parts { CredentialLink }
 import ./words
@@ -11,16 +11,36 @@ pub view Progress(checklist: Checklist) {
   live done = checklist.settled.size
   live total = @done + checklist.to_replace.size
 
-  if checklist.to_replace.is_empty() {
+  if checklist.to_replace.is_empty() and checklist.own_retirements.is_empty() {
     <p class="alert success">
       <Icon name={icons.shield_check}/>"Nothing that they were told is still in use."
     </p>
-  } else {
+  } else if @total > 0 {
     <div class="stack tally">
       <p><strong>"{@done} of {@total}"</strong> " dealt with"</p>
       <progress aria-label="Dealt with" max={@total} value={@done}></progress>
     </div>
   }
+}
+
+const own_word_heading = "Retired on their own word"
+
+pub view OwnRetirements(retirements: [OwnRetirement]) {
+  <section id="own-word" class="stack">
+    <h2>{own_word_heading}</h2>
+    <p class="muted">"Nobody else has said so. Check that these are really switched off."</p>
+    <ul class="list">
+      for item in retirements key item.entry.id {
+        <li>
+          <Icon name={icons.circle_alert} class="warning"/>
+          <div>
+            <CredentialLink entry={item.entry}/>
+            <small>"Retired {locale.date_time(item.at)}"</small>
+          </div>
+        </li>
+      }
+    </ul>
+  </section>
 }
 
 pub view SettledList(settled: [Settled]) {
@@ -42,13 +62,11 @@ pub view SettledList(settled: [Settled]) {
 }
 
 // Copies the list as Markdown, to paste into a ticket.
-pub view CopyButton(name: Str, to_replace: [Ledger]) {
+pub view CopyButton(name: Str, checklist: Checklist) {
   <button
     class="ghost"
     on.click={
-      if await Clipboard.write(
-        "Keys to change for {name}\n\n{to_replace.map(task_line).join("")}"
-      ) {
+      if await Clipboard.write(markdown(name, checklist)) {
         toasts.show("The list is copied.", kind: :success)
       } else {
         toasts.show("Your browser didn't allow the list to be copied.", kind: :error)
@@ -57,6 +75,22 @@ pub view CopyButton(name: Str, to_replace: [Ledger]) {
   >
     <Icon name={icons.clipboard_list}/>"Copy the list"
   </button>
+}
+
+fn markdown(name: Str, checklist: Checklist) -> Text {
+  var text = "Keys to change for {name}\n"
+  if not checklist.to_replace.is_empty() {
+    text.add("\n{checklist.to_replace.map(task_line).join("")}")
+  }
+
+  if not checklist.own_retirements.is_empty() {
+    text.add("\n{own_word_heading}\n\n")
+    for item in checklist.own_retirements {
+      text.add("- [ ] {item.entry.details.name}, retired {locale.date_time(item.at)}. Check that it's really switched off.\n")
+    }
+  }
+
+  text
 }
 
 fn task_line(ledger: Ledger) -> Text {

@@ -5,7 +5,7 @@ import widgets/dialog
 import ../../src/checklists
 import ../../src/departures
 import ../../src/people { Account }
-import ./checklist_sections { CopyButton, Progress, SettledList }
+import ./checklist_sections { CopyButton, OwnRetirements, Progress, SettledList }
 import ./home_screen { Unkept }
 import ./key_card { KeyCard }
 import ./layout { Shell }
@@ -18,6 +18,7 @@ view PersonScreen(id: Text, edit history_before: Int? = none) at "/people/{id}" 
   live checklist = await Server.checklists.for_person(id)
   live lines = await Server.departures.lines(id, @history_before)
   live to_replace = @checklist.to_replace
+  live own_retirements = @checklist.own_retirements
   live unkept = @to_replace.map(it => it.entry).filter(it => it.keeper.left_at is not none)
   live has_left = @checklist.left_at is not none
 
@@ -31,8 +32,8 @@ view PersonScreen(id: Text, edit history_before: Int? = none) at "/people/{id}" 
         if @checklist.left_at is some(left_at) { " · Left {locale.date_time(left_at)}" }
       </p>
     </hgroup>
-    if not @to_replace.is_empty() {
-      <CopyButton name={@person.name} to_replace={@to_replace}/>
+    if not (@to_replace.is_empty() and @own_retirements.is_empty()) {
+      <CopyButton name={@person.name} checklist={@checklist}/>
     }
     if @has_left {
       <BringBackButton person={@person} cleared={@checklist.cleared_by_return}/>
@@ -56,6 +57,7 @@ view PersonScreen(id: Text, edit history_before: Int? = none) at "/people/{id}" 
       }
     </section>
   }
+  if not @own_retirements.is_empty() { <OwnRetirements retirements={@own_retirements}/> }
   if not @checklist.settled.is_empty() { <SettledList settled={@checklist.settled}/> }
   if not @lines.is_empty() or @history_before is not none {
     <Timeline title="Departures and returns" lines={@lines} before={edit @history_before}/>
