@@ -1,12 +1,13 @@
 // Four people do things at random, rightly or wrongly, and the server is compared with a plain
 // model after each. The model has no receipts. It just forgets who knew a credential when that's
 // replaced. This covers what the claims on the queries leave out: that they answer at all, with
-// nothing twice and in order, and what a checklist shows as dealt with.
+// nothing twice and in order, what a checklist shows as dealt with or as retired on someone's own
+// word, and the lines that tell of departures and returns.
 import random
 import server/scenarios { wait }
 import ./checklists
 import ./credentials { listed, make_keeper }
-import ./departures { see_off }
+import ./departures { history_of, see_off }
 import ./keeper { ledger_of }
 import ./main { play }
 import ./people { Actor, actor, first_lead, invited }
@@ -48,6 +49,8 @@ data Model {
   is_settled: List<Bool>,  // They left knowing it, and it has been replaced or retired since.
   version: Int = 1,
   is_retired: Bool = false,
+  retired_by: Int? = none,      // Who retired it last.
+  move_lines: List<Text> = [],  // The departures and returns in its history, oldest first.
 }
 
 fn Model.new(id: Text, keeper: Int) -> Model {
@@ -83,7 +86,7 @@ fn Model.apply(edit self, edit has_left: List<Bool>, step: Step) -> Bool {
       }
 
       if verb is :retire {
-        @is_retired = true
+        (@is_retired, @retired_by) = (true, by)
       } else {
         (@version, @knows) = (version + 1, only(by))
       }
@@ -112,6 +115,13 @@ fn Model.give(edit self, person: Int) {
 }
 
 fn Model.knows_current(self, person: Int) -> Bool { @knows[person] and not @is_retired }
+
+fn Model.note_move(edit self, person: Int, has_left: Bool) {
+  deed = if has_left { "recorded the departure of" } else { "brought back" }
+  if @knows_current(person) {
+    @move_lines.push("Security lead {deed} {names[person]}, who knows version {@version}.")
+  }
+}
 
 fn Model.needs_work(self, has_left: [Bool]) -> Bool {
   causes = names_where(i => if has_left[i] {
@@ -171,12 +181,29 @@ fn compare_lists(lead: Actor, team: [Actor], models: [Model], has_left: [Bool]) 
       == models.filter(it => it.knows_current(i)).map(it => (it.id, it.version, names[it.keeper]))
     expect checklist.settled.map(it => it.entry.id)
       == models.filter(it => it.is_settled[i] and not it.knows_current(i)).map(it => it.id)
+    expect checklist.own_retirements.map(it => it.entry.id)
+      == models.filter(it => it.is_retired and it.retired_by == i).map(it => it.id)
+    expect checklist.cleared_by_return.map(it => it.id)
+      == models
+        .filter(it => names_where(j => has_left[j] and it.knows_current(j)) == [names[i]])
+        .map(it => it.id)
     if has_left[i] {
       expect person.send(Server.ledgers.needing_work()) fails e and e.kind is :signed_out
     } else {
       expect person.send(Server.ledgers.needing_work()).map(it => it.entry.id)
         == to_do.filter(it => it.keeper == i).map(it => it.id)
     }
+  }
+}
+
+// `moves` has each person's departures and returns, oldest first.
+fn compare_moves(lead: Actor, team: [Actor], models: [Model], moves: [List<Text>]) {
+  for i, person in team {
+    expect lead.send(Server.departures.lines(person.id)).reversed().map(it => it.text) == moves[i]
+  }
+
+  for model in models {
+    expect history_of(lead, model.id).filter(it => it.contains("who knows")) == model.move_lines
   }
 }
 
@@ -187,6 +214,7 @@ test "the server agrees with a plain model, whatever people do" with scenarios {
     lead = first_lead()
     var team = names.map(name => invited(name)), has_left = List.filled(names.size, false)
     var models = List.filled_by(2, i => Model(listed(lead, "Key {i}", team[i]), i))
+    var moves = List.filled(names.size, List<Text>())
     var rng = random.new(u64(seed))
     for _ in 0..150 {
       edit model = models[rng.below(models.size)]
@@ -203,14 +231,23 @@ test "the server agrees with a plain model, whatever people do" with scenarios {
         was_accepted = false
       }
 
+      had_left = copy has_left[step.whom]
       expect was_accepted == model.apply(edit has_left, step)
       compare(lead, model, has_left)
       if step.verb is :come_back {
         for edit other in models { other.is_settled[step.whom] = false }
       }
 
+      if has_left[step.whom] != had_left {
+        deed = if had_left { "brought them back" } else { "recorded their departure" }
+        moves[step.whom].push("Security lead {deed}.")
+        for edit other in models { other.note_move(step.whom, has_left: not had_left) }
+      }
+
       compare_lists(lead, team, models, has_left)
       wait(10s)
     }
+
+    compare_moves(lead, team, models, moves)
   })
 }
