@@ -49,7 +49,10 @@ fn State.move_numbered(self, id: Str, number: Int) -> Move {
     some(absence) => (absence.left_at, absence.left_by_id)
     none => {
       person = @find_person(id)
-      (person.left_at else panic("only a leaver has a move after their absences"), person.left_by_id)
+      (
+        person.left_at else panic("only a leaver has a move after their absences"),
+        person.left_by_id,
+      )
     }
   }
 
@@ -134,8 +137,15 @@ pub fn State.ending_after_departure(self, overseen: Oversight, person_id: Str) -
 
 // The latest retirement of a credential that's still retired.
 pub fn State.retirement(self, overseen: Oversight) -> Event? {
+  claim every person_id: Text {
+    (result?.by_id == person_id) == @is_retired_by(person_id, overseen.id)
+  }
+
   if not (try @credentials.get(overseen.id)).is_retired { return none }
-  @history.all_with_key(it => it.retirements, overseen.id).reversed().limit(1).values().first()
+  newest_first = @history.all_with_key(it => it.retirements, overseen.id).reversed()
+  key = try newest_first.limit(1).keys().first()
+  prove key.0 == overseen.id and @is_latest_retirement(overseen.id, key.1)
+  @history.get(key)
 }
 
 // ## What only a keeper may do

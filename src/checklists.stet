@@ -46,16 +46,33 @@ export query for_person(lead: Staff, db: State, id: Text) -> Checklist {
     every settled in result.settled { not db.received_current(id, settled.entry.id) }
   }
 
+  // It has exactly the credentials that are retired on their word, and none of those as dealt with.
+  claim if succeeds {
+    every credential_id: Text {
+      result.own_retirements.any(it => it.entry.id == credential_id)
+        == db.is_retired_by(id, credential_id)
+    }
+  }
+
+  claim if succeeds {
+    every settled in result.settled { not db.is_retired_by(id, settled.entry.id) }
+  }
+
+  // A return would clear exactly the credentials that nobody else has left knowing.
+  claim if succeeds {
+    every credential_id: Text {
+      result.cleared_by_return.any(it => it.id == credential_id)
+        == db.is_exposed_only_by(id, credential_id)
+    }
+  }
+
   viewer = db.lead_viewer(lead)
   var checklist = Checklist { left_at: db.person(viewer, id).left_at }
   for overseen in ledgers.all_overseen(db, viewer) {
     if db.knowers(overseen).has(id) {
       var ledger = ledgers.ledger(db, viewer, overseen)
       ledger.will_need.retain(person => person.id != id)  // They may not have left yet.
-      if checklist.left_at is not none and ledger.exposed_to.all(leaver => leaver.id == id) {
-        checklist.cleared_by_return.push(ledger.entry)
-      }
-
+      if is_only_leaver(db, overseen, id) { checklist.cleared_by_return.push(ledger.entry) }
       checklist.to_replace.push(ledger)
     } else if db.retirement(overseen) is some(retirement) and retirement.by_id == id {
       entry = credentials.entry(db, viewer, overseen.id)
@@ -66,6 +83,13 @@ export query for_person(lead: Staff, db: State, id: Text) -> Checklist {
   }
 
   checklist
+}
+
+fn is_only_leaver(db: State, overseen: Oversight, person_id: Text) -> Bool {
+  claim result == db.is_exposed_only_by(person_id, overseen.id)
+
+  leavers = db.exposed_to(overseen)
+  leavers.has(person_id) and leavers.all(it => it == person_id)
 }
 
 fn settlement(db: State, viewer: Viewer, overseen: Oversight, person_id: Str) -> Settled? {

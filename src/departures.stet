@@ -24,6 +24,17 @@ export mutation record(lead: Staff, edit db: State, edit tx: Tx, id: Text) {
     }
   }
 
+  // Just the credentials that they know get a line, and nothing changes if they had already left.
+  claim if succeeds {
+    if (old db).is_leaver(id) {
+      identical(db, old db)
+    } else {
+      db.has_logged_where_known(old db, id, :saw_off(id))
+    }
+  }
+
+  claim nobody_learns_or_forgets(old db, db)
+
   if id == lead.id {
     fail calls.forbidden("Another lead has to record your departure.")
   }
@@ -48,8 +59,36 @@ export mutation bring_back(lead: Staff, edit db: State, edit tx: Tx, id: Text) {
     }
   }
 
+  // Just the credentials that they know get a line, and nothing changes if they hadn't left.
+  claim if succeeds {
+    if (old db).is_leaver(id) {
+      db.has_logged_where_known(old db, id, :brought_back(id))
+    } else {
+      identical(db, old db)
+    }
+  }
+
+  // An exposure never ends here without a trace in that credential's history.
+  claim if succeeds {
+    every known_id: Text {
+      if (old db).is_exposed(known_id) and not db.is_exposed(known_id) {
+        db.has_new_line(old db, known_id, :brought_back(id))
+      }
+    }
+  }
+
+  claim nobody_learns_or_forgets(old db, db)
+
   db.bring_back(tx, id)
   members.enable(edit tx, id, members.as_staff(lead), database)
+}
+
+spec fn nobody_learns_or_forgets(before: State, after: State) -> Bool {
+  every id: Text {
+    every person_id: Text {
+      after.received_current(person_id, id) == before.received_current(person_id, id)
+    }
+  }
 }
 
 // One page of a person's departures and returns, newest first. For the next, pass the last line's

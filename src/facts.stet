@@ -79,6 +79,55 @@ pub spec fn State.deed_since(self, earlier: State, id: Text) -> Deed? {
   @history.row((id, earlier.history.count_in(:under(id))))?.deed
 }
 
+// Whether a line with this deed has been added to the end of this credential's history.
+pub spec fn State.has_new_line(self, earlier: State, id: Text, deed: Deed) -> Bool {
+  any number: Int {
+    number == earlier.history.count_in(:under(id))
+      and earlier.history.row((id, number)) is none
+      and @history.row((id, number))?.deed == deed
+  }
+}
+
+spec fn State.line_count(self, id: Text) -> Int { @history.count_in(:under(id)) }
+
+// Whether each credential whose current version this person had received has gained just one line,
+// with this deed, and no other has gained any.
+pub spec fn State.has_logged_where_known(
+  self,
+  earlier: State,
+  person_id: Text,
+  deed: Deed,
+) -> Bool {
+  every id: Text {
+    if earlier.received_current(person_id, id) {
+      @line_count(id) == earlier.line_count(id) + 1 and @has_new_line(earlier, id, deed)
+    } else {
+      @line_count(id) == earlier.line_count(id)
+    }
+  }
+}
+
+// Whether this line of a credential's history is a retirement, and no later one is.
+pub spec fn State.is_latest_retirement(self, id: Text, number: Int) -> Bool {
+  @history.row((id, number))?.deed is some(:retired) and every later: Int {
+    later <= number or @history.row((id, later))?.deed is not some(:retired)
+  }
+}
+
+// Whether it's retired now, and this person recorded its latest retirement.
+pub spec fn State.is_retired_by(self, person_id: Text, id: Text) -> Bool {
+  @credentials.row(id)?.is_retired == true and any number: Int {
+    @is_latest_retirement(id, number) and @history.row((id, number))?.by_id == person_id
+  }
+}
+
+// Whether this person has left knowing it, and nobody else has.
+pub spec fn State.is_exposed_only_by(self, person_id: Text, id: Text) -> Bool {
+  every other_id: Text {
+    (@is_leaver(other_id) and @received_current(other_id, id)) == (other_id == person_id)
+  }
+}
+
 // Whether two States have the same team and catalog, and agree on what this user has of this
 // credential. They may differ in any way in their history, and in other people's rows.
 pub spec fn State.has_same_open_rows(self, other: State, user_id: Text, id: Text) -> Bool {

@@ -92,7 +92,37 @@ pub fn State.bring_back(edit self, tx: Tx, id: Str) {
 
 // Adds a line to the history of each credential whose current version this person has received.
 fn State.log_where_known(edit self, tx: Tx, person_id: Str, deed: Deed) {
-  for id in @credentials.all().keys() {
-    if @known_since(id, person_id) is not none { @log(tx, id, deed) }
+  proved require deed is :saw_off(_) | :brought_back(_)
+  claim if succeeds { @has_logged_where_known(old self, person_id, deed) }
+
+  spec earlier = self
+  ids = @credentials.all().keys()
+  for done, id in ids {
+    invariant every key: (Text, Int) {
+      if not ids[..done].has(key.0) or earlier.history.row(key) is not none {
+        identical(@history.row(key), earlier.history.row(key))
+      }
+    }
+
+    // So far, the loop has added a line to just those of these that they know.
+    invariant every other_id: Text {
+      if ids[..done].has(other_id) and earlier.received_current(person_id, other_id) {
+        @line_count(other_id) == earlier.line_count(other_id) + 1
+          and @has_new_line(earlier, other_id, deed)
+      } else {
+        @line_count(other_id) == earlier.line_count(other_id)
+      }
+    }
+
+    prove not ids[..done].has(id)
+    if @known_since(id, person_id) is none { continue }
+    spec unlogged = self
+    @log(tx, id, deed)
+    prove @line_count(id) == unlogged.line_count(id) + 1
+    prove every other_id: Text {
+      other_id == id or @line_count(other_id) == unlogged.line_count(other_id)
+    }
+
+    prove @has_new_line(earlier, id, deed)
   }
 }

@@ -17,14 +17,14 @@ import server/saved_state { Tx }
 import server/store
 import ./roles { Role }
 import ./rows {
-  Absence, Credential, CredentialIndexes, Deed, Event, EventIndexes, Impact, Name, Need, Note, Person,
-  PersonIndexes, Receipt, ReceiptIndexes, ReceiptKey, Request,
+  Absence, Credential, CredentialIndexes, Deed, Event, EventIndexes, Impact, Name, Need, Note,
+  Person, PersonIndexes, Receipt, ReceiptIndexes, ReceiptKey, Request,
 }
 
 pub type State {
   credentials: store.Table<Text, Credential, store.InMemory, CredentialIndexes> = store.Table(),
   receipts: store.Table<ReceiptKey, Receipt, store.InMemory, ReceiptIndexes> = store.Table(),
-  needs: store.Table<(Text, Text), Need> = store.Table(),    // by credential id and person id
+  needs: store.Table<(Text, Text), Need> = store.Table(),  // by credential id and person id
   // by credential id, in order
   history: store.Table<(Text, Int), Event, store.InMemory, EventIndexes> = store.Table(),
   // by account id

@@ -86,7 +86,9 @@ fn markdown(name: Str, checklist: Checklist) -> Text {
   if not checklist.own_retirements.is_empty() {
     text.add("\n{own_word_heading}\n\n")
     for item in checklist.own_retirements {
-      text.add("- [ ] {item.entry.details.name}, retired {locale.date_time(item.at)}. Check that it's really switched off.\n")
+      text.add(
+        "- [ ] {item.entry.details.name}, retired {locale.date_time(item.at)}. Check that it's really switched off.\n"
+      )
     }
   }
 
