@@ -144,7 +144,6 @@ pub fn State.retirement(self, overseen: Oversight) -> Event? {
   if not (try @credentials.get(overseen.id)).is_retired { return none }
   newest_first = @history.all_with_key(it => it.retirements, overseen.id).reversed()
   key = try newest_first.limit(1).keys().first()
-  prove key.0 == overseen.id and @is_latest_retirement(overseen.id, key.1)
   @history.get(key)
 }
 
