@@ -123,9 +123,38 @@ def change_under_readers():
     assert len(call("people/list")) == 1 + PEOPLE + 5
 
 
+def come_and_go(leavers, knows, rounds=60):
+    """Someone who knows every credential leaves and returns many times, and then all are retired."""
+    lead_id = call("account/me")["id"]
+    rover = next(it["id"] for it in call("colleagues/everyone") if it["name"] == f"Engineer {PEOPLE - 1}")
+    assert rover not in leavers
+    for key in knows:
+        call("keeper/hand_over", id=key, version=2, people=[rover])
+    for _ in range(rounds):
+        call("departures/record", id=rover)
+        call("departures/bring_back", id=rover)
+
+    timed("departures/record", id=rover)
+    cleared = timed("checklists/for_person", id=rover)["cleared_by_return"]
+    assert {entry["id"] for entry in cleared} == {key for key in knows if not knows[key] & leavers}
+    timed("departures/bring_back", id=rover)
+    newest = timed("departures/lines", id=rover)
+    assert len(newest) == 100 and newest[0]["number"] == 2 * rounds + 1
+
+    leaver = min(leavers)
+    known = {key for key in knows if leaver in knows[key]}
+    assert {it["entry"]["id"] for it in timed("checklists/for_person", id=leaver)["to_replace"]} == known
+    for key in knows:
+        call("keeper/retire", id=key, version=2)
+    assert {it["entry"]["id"] for it in timed("checklists/for_person", id=leaver)["settled"]} == known
+    retired = timed("checklists/for_person", id=lead_id)["own_retirements"]
+    assert {it["entry"]["id"] for it in retired} == set(knows)
+
+
 with tempfile.TemporaryDirectory() as data:
     with running_server(data):
         expected = fill(random.Random(1))
     with running_server(data):
         check(*expected)
         change_under_readers()
+        come_and_go(*expected[:2])
