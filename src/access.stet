@@ -121,18 +121,15 @@ pub fn State.events(self, overseen: Oversight, before: Int?) -> List<(Int, Event
 
 const history_page_size = 100
 
-// The latest replacement or retirement, since this person left, of a version that they were given.
+// The latest replacement or retirement of the last version that this person was given, if that came
+// after they left.
 pub fn State.ending_after_departure(self, overseen: Oversight, person_id: Str) -> Event? {
   left_at = try @people.get(person_id)?.left_at
-  for row in @history.all().under(overseen.id).reversed() {
-    event = row.value()
-    if event.at < left_at { break }
-    if event.ended_version() is some(version) and @receipts.has((overseen.id, version, person_id)) {
-      return event
-    }
-  }
-
-  none
+  given = @receipts.all_with_key(it => it.person, person_id).under(overseen.id)
+  (_, version, _) = try given.reversed().limit(1).keys().first()
+  endings = @history.all_with_key(it => it.endings, (overseen.id, version))
+  ending = try endings.reversed().limit(1).values().first()
+  if ending.at < left_at { none } else { ending }
 }
 
 // The latest retirement of a credential that's still retired.

@@ -5,7 +5,7 @@ import ./credential_screen { comes_to_show }
 import ./credentials { listed, make_keeper }
 import ./departures { see_off }
 import ./home_screen { key_cards }
-import ./keeper { rotate }
+import ./keeper { rotate, tell }
 import ./main { play }
 import ./sample_team { LeesTeam, SampleTeam, lees_team, sample_team }
 import ./state { with_long_history, with_old_retirement }
@@ -154,9 +154,28 @@ test "someone who retired everything has the worst first, with no tally and no a
   })
 }
 
+test "a credential is dealt with by what last ended the last version that they were given"
+    with scenarios {
+  play(() => {
+    LeesTeam { lee, kim, dev, ann, vpn, .. } = lees_team()
+    rotate(kim, vpn)
+    tell(kim, vpn, [dev])
+    wait(1h)
+    see_off(lee, dev)
+    kim.send(Server.keeper.retire(vpn, 2))
+    kim.send(Server.keeper.restore(vpn))
+    make_keeper(lee, vpn, ann)
+    rotate(ann, vpn)
+    make_keeper(lee, vpn, kim)
+    kim.send(Server.keeper.retire(vpn, 3))
+    settled = lee.send(Server.checklists.for_person(dev.id)).settled
+    expect settled.map(it => (it.entry.id, it.by, it.was_retired)) == [(vpn, "Ann", false)]
+  })
+}
+
 // A request may use 256 MiB. A smaller limit shows the same with a shorter history.
 test "a checklist's memory doesn't grow with a credential's history" {
-  db = with_long_history(:requested("x".repeat(300)))
+  db = with_long_history(each(:requested("x".repeat(300)), :replaced, :saw_off("kim")))
   viewer = db.viewer(backend.fake_user("kim"))
   overseen = db.oversight(viewer, "vpn") else panic("Kim keeps it")
   limits = tasks.Limits { memory: 1 << 20 }

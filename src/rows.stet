@@ -107,11 +107,15 @@ pub fn Event.ended_version(self) -> Int? {
   }
 }
 
-pub data EventIndexes { retirements: store.Index<Text> }  // by credential id
+pub data EventIndexes {
+  retirements: store.Index<Text>,     // by credential id
+  endings: store.Index<(Text, Int)>,  // by credential id and the version that was ended
+}
 
-// Any number of lines can follow a retirement, so a checklist can't walk back to one.
+// Any number of lines can follow the one that a checklist needs, so it can't walk back to that.
 pub EventIndexes is store.Indexes<(Text, Int), Event> {
   fn add_keys(edit self, key: (Text, Int), event: Event) {
     if event.deed is :retired { @retirements.add(key.0) }
+    if event.ended_version() is some(version) { @endings.add((key.0, version)) }
   }
 }
