@@ -33,6 +33,7 @@ h1, h2, h3 { overflow-wrap: anywhere }
 .picker > label { font-weight: 500 }
 .picker input:not(.multi-select input) { width: 100% }
 dialog.titled { width: 32rem; text-align: start; white-space: normal }
+.cleared { max-height: 35dvh; overflow-y: auto; overflow-wrap: anywhere }
 
 /* A name, with a line of detail under it */
 .named { display: flex; align-items: center; gap: 0.75rem }

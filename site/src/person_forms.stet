@@ -114,17 +114,19 @@ pub view BringBackButton(person: Account, cleared: [Entry]) {
   if @is_asking {
     <TitledDialog title="Is {person.name} on the team again?" on.close={@is_asking = false}>
       <form on.submit={await Server.departures.bring_back(person.id)}>
-        <p>
-          "They'll be able to sign in, with the role of {words.role(person.role).lower_ascii()} and the access that they had before."
-        </p>
-        if cleared.is_empty() {
-          <p>"No credential would stop being exposed."</p>
-        } else {
-          <p>"{cleared.size.with_noun("credential", "credentials")} would stop being exposed:"</p>
-          <ul>
-            for entry in cleared { <li>{entry.details.name}</li> }
-          </ul>
-        }
+        <div>
+          <p>
+            "They'll be able to sign in, with the role of {words.role(person.role).lower_ascii()} and the access that they had before."
+          </p>
+          if cleared.is_empty() {
+            <p>"No credential would stop being exposed."</p>
+          } else {
+            <p>"{cleared.size.with_noun("credential", "credentials")} would stop being exposed:"</p>
+            <ul class="cleared">
+              for entry in cleared { <li>{entry.details.name}</li> }
+            </ul>
+          }
+        </div>
         <FormButtons submit="Yes, bring them back" on.cancel={@is_asking = false}/>
       </form>
     </TitledDialog>
