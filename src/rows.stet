@@ -17,7 +17,7 @@ pub fn reading(name: Str) -> Text {
   unicode.name_key(unicode.words(drawn).join(" "))
 }
 
-// `left_by_id` is the lead who recorded the departure. Those that were saved early on have none.
+// `left_by_id` is the lead who recorded the departure. One that an earlier build saved has none.
 pub data Person { name: Name, left_at: Moment? = none, left_by_id: Text? = none }
 
 // A departure that's over, and the return that ended it.
