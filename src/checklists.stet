@@ -68,7 +68,15 @@ export query for_person(lead: Staff, db: State, id: Text) -> Checklist {
 
   viewer = db.lead_viewer(lead)
   var checklist = Checklist { left_at: db.person(viewer, id).left_at }
-  for overseen in ledgers.all_overseen(db, viewer) {
+  everything = ledgers.all_overseen(db, viewer)
+  for done, overseen in everything {
+    // The proof can find this by itself, but only by a long search.
+    invariant every credential_id: Text {
+      checklist.own_retirements.any(it => it.entry.id == credential_id)
+        == (everything[..done].any(it => it.id == credential_id)
+          and db.is_retired_by(id, credential_id))
+    }
+
     if db.knowers(overseen).has(id) {
       var ledger = ledgers.ledger(db, viewer, overseen)
       ledger.will_need.retain(person => person.id != id)  // They may not have left yet.
