@@ -14,20 +14,26 @@ None.
 8. Only a lead can list a credential, edit it, name its keeper, invite someone or record a departure.
 9. Someone who has left can't see or change anything.
 10. The app never asks for a secret, and has nowhere to keep one.
-11. A person's checklist says to replace exactly the credentials whose current version they received.
-12. A keeper's to-do list has exactly those of their credentials that are exposed, that someone with access hasn't been told, or that have an open request. A leaver's access and requests don't count.
+11. A person's checklist has, under "Still to replace", exactly the credentials whose current version they received. Under "Could have read" it has exactly those whose current version they could have read but didn't receive. No credential is in two parts.
+12. A keeper's to-do list has exactly those of their credentials that are exposed or at risk, that someone with access hasn't been told, or that have an open request. A leaver's access and requests don't count.
 13. Every handover, replacement and change of keeper adds a line to the credential's history, which says who did it and when.
 14. A keeper counts as having received every version that's current while they keep it, from the moment that a lead names them.
 15. A retired credential has no current version, so it isn't exposed. Putting it back in use brings back the same version, with everyone who knew it.
 16. Every departure and return is on record for good, and a new one has the lead who really made it and its time.
 17. However long a history grows, a checklist still loads.
+18. A person could have read a version exactly if, at some moment, it was the latest and was stored in a holder whose current version they had by then received or could have read. That isn't receiving, and gives no access.
+19. Once someone could have read a version, nothing erases that.
+20. A credential is at risk exactly when it isn't retired or exposed, and someone who has left could have read its current version, however deep it's stored.
+21. Only a credential's keeper records that it's stored in a holder, or taken out, and that adds a line to both histories.
+22. No credential is ever stored inside itself, at any depth, even through retired ones.
+23. Keeping a credential reveals nothing private about its holders, beyond which to replace first and the names of the leavers who could have read it.
 
 ### Who may see and do what
 | Who | Sees | Does |
 |-|-|-|
 | A visitor | The sign-in form | Nothing. People join only by invitation |
-| An engineer | Each credential's name, purpose, impact, keeper and version, their own access, everyone's name, and who has left | Requests a credential, withdraws the request, gives up access |
-| A credential's keeper, who may be an engineer or a lead | For that credential: who knows it, who needs it, whether it's exposed, and its history | Records handovers and replacements, declines requests, ends someone's access, retires it |
+| An engineer | Each credential's name, purpose, impact, keeper, version, holders and contents, their own access, everyone's name, and who has left | Requests a credential, withdraws the request, gives up access |
+| A credential's keeper, who may be an engineer or a lead | For that credential: who knows it, who needs it, whether it's exposed or at risk, and its history | Records handovers and replacements, declines requests, ends someone's access, retires it, stores it in a holder or takes it out |
 | A security lead | All of that for every credential, and everyone's account, departures and returns | Lists and edits credentials, names keepers, invites and renames people, gives roles, records departures and returns |
 
 ## Other rules
@@ -47,13 +53,29 @@ None.
 - A lead can't record their own departure or change their own role, so one lead is always left.
 - A name or a note that looks like a well-known kind of secret, such as a private key, a GitHub token or an AWS key's id, is refused. An ordinary password can't be recognized, and nor can the secret half of an AWS key.
 - A keeper is mailed when a departure exposes one of their credentials, when one is requested, when they take one over, and when one passes to another keeper. The mail names no credential and no person. None goes to the first keeper of a new credential, to someone who has left or hasn't accepted their invitation, or to whoever made the change.
-- To an engineer who doesn't keep it, an exposed credential shows as "In use".
+- To an engineer who doesn't keep it, an exposed or at-risk credential shows as "In use".
+
+### Storing
+- A credential may have several holders, and a holder may itself be stored. New versions count as stored there until it's taken out.
+- Storing is refused if either is retired, even if it's already stored there. Taking out is allowed whether or not they're retired. Repeating either changes nothing.
+- A retired holder opens nothing. A retired credential stays stored, and can still be read there.
+- A holder's handover form, and its late one, name all that it opens at any depth. That includes a retired credential, but not what's only inside that one.
+
+### At risk
+- The keeper and the leads see which leavers could have read an at-risk credential. Its page doesn't name them while it's exposed, and never names a reader who is on the team.
+- An exposed or at-risk credential says "Replace Vault first", naming each direct holder that's exposed or at risk now. So the preview of a departure doesn't say it of a holder that's still in use. The replacement form warns of it, but still records the replacement.
+- A keeper is mailed when a change makes a credential of theirs at risk, even a return that leaves an exposed one only at risk. A second leaver who could have read it sends no mail. They're also mailed when one that still needs replacing has no more holders to wait for. One change sends a keeper one mail at most, and the other rules of mail apply.
+
+### Could have read
+- A checklist has this part before and after the departure, unless it's empty. "Copy the list" has it under its own heading, and says what to replace first.
+- These count in "N of M dealt with", in the question before a departure, and in a leaver's "N to replace", but not in "Credentials known". While there are any, there's no all-clear. At-risk credentials count in "Keys to change".
+- "Dealt with since they left" goes by the last version that they received or could have read. It has the credential if that version was replaced or retired after they left, and it's in no other part.
 
 ### Departures and returns
 - One lead can bring back someone who has left. They then expose nothing, and have their role and the access that they had before.
-- The question before a return names that role, and the credentials that would stop being exposed, or says that none would. While it's open, it follows other people's changes.
+- The question before a return names that role, and the credentials that would stop being exposed, or says that none would. It also names any that would stop being at risk. While it's open, it follows other people's changes.
 - A person's page lists their departures and returns, newest first, with who recorded each and when. A departure that was saved before recorders were shows only its time, and stays after a return.
-- A departure or a return adds one line to the history of exactly those credentials whose current version that person has received at that moment, so a retired one gets none. It names the lead, the person and the version.
+- A departure or a return adds one line to the history of exactly those credentials whose current version that person has received or could have read at that moment, so a retired one gets none. It names the lead, the person and the version, and says "knows" if they received it, or else "could have read".
 - Recording the departure of someone who has already left, or bringing back someone who is on the team, adds nothing.
 
 ### Retired on their own word
