@@ -64,6 +64,16 @@ pub fn State.credential_ids(self, _viewer: Viewer) -> List<Text> { @credentials.
 
 pub fn State.credential(self, _viewer: Viewer, id: Str) -> Credential { @find_credential(id) }
 
+// Everyone sees what's stored where, too.
+pub fn State.holder_ids(self, _viewer: Viewer, id: Text) -> List<Text> { @holders_of(id) }
+
+pub fn State.content_ids(self, _viewer: Viewer, id: Text) -> List<Text> { @contents_of(id) }
+
+// What someone who is given this credential could read with it, at any depth.
+pub fn State.opened_ids(self, _viewer: Viewer, id: Text) -> List<Text> {
+  @within(id, skips_retired: true).into_list().filter(it => it != id)
+}
+
 pub fn State.own_need(self, viewer: Viewer, id: Str) -> Need? { @needs.get((id, viewer.id)) }
 
 pub fn State.knows(self, viewer: Viewer, id: Str) -> Bool {

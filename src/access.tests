@@ -7,6 +7,7 @@ import ./main { play }
 import ./people { Actor, first_lead, invited }
 import ./departures { see_off }
 import ./requests { ask }
+import ./storage { put_in }
 import ./history
 
 // This fails if an engineer can see or change what's another's, or use what's only for leads. It
@@ -16,7 +17,9 @@ test "each route keeps engineers apart" with scenarios {
   access_test.run(play, set_up_users, [
     :shared("/_calls/reset/*"),
     :shared("/_calls/colleagues/everyone"),
-    :shared("/_calls/credentials/list /_calls/credentials/one"),
+    :shared("/_calls/credentials/list /_calls/credentials/one /_calls/storage/one"),
+    // A keeper may store their own credential in any other.
+    :shared_input("/_calls/storage/store_in /_calls/storage/take_out", "holder_id"),
     // A keeper may hand their own credential to any colleague.
     :shared_input("/_calls/keeper/hand_over", "people"),
     :shared_input("/_calls/keeper/hand_over_late", "person_id"),
@@ -88,5 +91,7 @@ fn use_each_route(name: Str, lead: Actor, engineer: Actor) {
   engineer.send(Server.requests.end_access(id, lead.id))
   see_off(lead, gone)
   engineer.send(Server.keeper.hand_over_late(id, 1, gone.id))
+  safe = listed(lead, "Safe of {name}", engineer)
+  put_in(engineer, id, safe)
   _ = engineer.send(Server.history.lines(id))
 }

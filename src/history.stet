@@ -44,6 +44,10 @@ fn deed_text(db: State, viewer: Viewer, event: Event) -> Text {
       "recorded the departure of {names(db, viewer, [id])}, who knows version {event.version}."
     :brought_back(id) =>
       "brought back {names(db, viewer, [id])}, who knows version {event.version}."
+    :stored(id, holder_id) =>
+      "stored {db.credential(viewer, id).name} in {db.credential(viewer, holder_id).name}."
+    :taken_out(id, holder_id) =>
+      "took {db.credential(viewer, id).name} out of {db.credential(viewer, holder_id).name}."
   }
 }
 

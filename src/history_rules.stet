@@ -36,6 +36,13 @@ fn receipts_are_logged(before: State, after: State, tx: Tx) -> Bool {
   })
 }
 
+fn placements_are_logged(before: State, after: State) -> Bool {
+  after.placements.all_changes(before.placements, ((holder_id, id), _, placement) => {
+    deed: Deed = if placement is none { :taken_out(id, holder_id) } else { :stored(id, holder_id) }
+    logs(before, after, id, deed) and logs(before, after, holder_id, deed)
+  })
+}
+
 fn lines_are_signed(before: State, after: State, tx: Tx) -> Bool {
   after.history.all_changes(before.history, ((id, _), _, line) => {
     event = line else return true

@@ -9,7 +9,9 @@ import ./history
 import ./keeper { Team, known_to, ledger_of, small_team, tell }
 import ./main { play }
 import ./people { Actor }
+import ./sample_team { VaultTeam, vault_team }
 import ./checklists
+import ./storage { Storage }
 
 with scenarios
 
@@ -119,5 +121,19 @@ test "a handover that races a change of keeper comes before it or is refused" {
     var lines: List<Text> = ["Security lead made Bo its keeper."]
     if statuses[0] == 200 { lines.insert(0, "Kim gave version 1 to Ann.") }
     expect history_of(bo, vpn) == lines and known_to(bo, vpn).has("Ann") == (statuses[0] == 200)
+  })
+}
+
+test "of two keepers who would close a loop between them, one is refused" {
+  set_time_limit(5m)
+  play(() => {
+    VaultTeam { kim, omar, vault, orders, vpn, .. } = vault_team()
+    statuses = race([
+      (omar, Server.storage.store_in(vpn, orders)),
+      (kim, Server.storage.store_in(vault, vpn)),
+    ])
+    Storage { holders, contents, .. } = kim.send(Server.storage.one(vpn))
+    expect statuses.sorted() == [200, 400]
+    expect [holders.size, contents.size] == if statuses[0] == 200 { [1, 0] } else { [0, 1] }
   })
 }

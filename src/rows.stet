@@ -73,6 +73,17 @@ pub ReceiptIndexes is store.Indexes<ReceiptKey, Receipt> {
   fn add_keys(edit self, key: ReceiptKey, _receipt: Receipt) { @person.add(key.2) }
 }
 
+// The holder's id, and the id of the credential that's stored in it.
+pub type Place = (Text, Text)
+
+pub data Placement { at: Moment }
+
+pub data PlacementIndexes { content: store.Index<Text> }
+
+pub PlacementIndexes is store.Indexes<Place, Placement> {
+  fn add_keys(edit self, place: Place, _placement: Placement) { @content.add(place.1) }
+}
+
 pub data Request { reason: Note, at: Moment }
 
 // Where one person stands with one credential. Someone who is `granted` has access, and so should
@@ -94,6 +105,8 @@ pub type Deed =
   | access_ended(person_id: Text)
   | saw_off(person_id: Text)
   | brought_back(person_id: Text)
+  | stored(id: Text, holder_id: Text)
+  | taken_out(id: Text, holder_id: Text)
 
 // One line of a credential's history. `version` is the one that it had afterward.
 pub data Event { at: Moment, by_id: Text, version: Int, deed: Deed }

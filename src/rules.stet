@@ -65,6 +65,19 @@ fn only_keepers_grant(before: State, after: State, tx: Tx) -> Bool {
   })
 }
 
+fn only_keepers_store(before: State, after: State, tx: Tx) -> Bool {
+  after.placements.all_changes(before.placements, ((_, id), _, _) => {
+    before.credentials.get(id)?.keeper_id == tx.user_id
+  })
+}
+
+// A new loop would have to go through a new placement.
+fn makes_no_loop(before: State, after: State) -> Bool {
+  after.placements.all_changes(before.placements, ((holder_id, id), _, placement) => {
+    placement is none or not after.within(id).has(holder_id)
+  })
+}
+
 fn keepers_know(before: State, after: State) -> Bool {
   after.credentials.all_changes(before.credentials, (id, earlier, changed) => {
     credential = changed else return true

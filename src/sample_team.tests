@@ -6,6 +6,7 @@ import ./keeper { rotate, tell }
 import ./people { Actor, first_lead, invited }
 import ./requests { ask }
 import ./rows { Impact }
+import ./storage { put_in }
 
 pub data SampleTeam {
   lena: Actor,
@@ -67,6 +68,33 @@ pub fn lees_team() -> LeesTeam {
   (vpn, orders) = (add(lee, "VPN", "", :normal, kim), add(lee, "Orders", "", :normal, kim))
   tell(kim, vpn, [dev])
   LeesTeam { lee, kim, dev, ann, vpn, orders }
+}
+
+// Lee is the lead. Kim keeps Vault, and has given it to Dev. Omar keeps Orders and VPN, has given
+// Orders to Ann, and has stored Orders in Vault. All three are at version 1.
+pub data VaultTeam {
+  lee: Actor,
+  kim: Actor,
+  omar: Actor,
+  ann: Actor,
+  bo: Actor,
+  dev: Actor,
+  vault: Text,
+  orders: Text,
+  vpn: Text,
+}
+
+pub fn vault_team() -> VaultTeam {
+  lee = first_lead()
+  _ = lee.send(Server.people.rename(lee.id, Edit.of("Security lead", "Lee")))
+  (kim, omar) = (invited("Kim"), invited("Omar"))
+  (dev, bo, ann) = (invited("Dev"), invited("Bo"), invited("Ann"))
+  vault = add(lee, "Vault", "", :normal, kim)
+  (vpn, orders) = (add(lee, "VPN", "", :normal, omar), add(lee, "Orders", "", :normal, omar))
+  tell(kim, vault, [dev])
+  tell(omar, orders, [ann])
+  put_in(omar, orders, vault)
+  VaultTeam { lee, kim, omar, ann, bo, dev, vault, orders, vpn }
 }
 
 fn add(lead: Actor, name: Str, purpose: Str, impact: Impact, keeper: Actor) -> Text {

@@ -9,6 +9,7 @@ part keeping
 part needs
 part roster
 part rules
+part storing
 
 import calls
 import server/backend { Staff, User }
@@ -18,7 +19,8 @@ import server/store
 import ./roles { Role }
 import ./rows {
   Absence, Credential, CredentialIndexes, Deed, Event, EventIndexes, Impact, Name, Need, Note,
-  Person, PersonIndexes, Receipt, ReceiptIndexes, ReceiptKey, Request,
+  Person, PersonIndexes, Place, Placement, PlacementIndexes, Receipt, ReceiptIndexes, ReceiptKey,
+  Request,
 }
 
 pub type State {
@@ -30,6 +32,7 @@ pub type State {
   // by account id
   people: store.Table<Text, Person, store.InMemory, PersonIndexes> = store.Table(),
   absences: store.Table<(Text, Int), Absence> = store.Table(),  // by account id, in order
+  placements: store.Table<Place, Placement, store.InMemory, PlacementIndexes> = store.Table(),
 }
 
 pub State is store.Tables
@@ -106,6 +109,21 @@ pub State is saved_state.Stored {
     kept_absences =
       tx.keeps_rule("only a return adds an absence", absences_really_ended(before, after))
     proved require kept_absences
+
+    kept_storing = tx.keeps_rule(
+      "only its keeper stores a credential or takes it out",
+      only_keepers_store(before, after, tx),
+    )
+    proved require kept_storing
+
+    kept_storing_logged = tx.keeps_rule(
+      "storing or taking out adds a line to both histories",
+      placements_are_logged(before, after),
+    )
+    proved require kept_storing_logged
+
+    kept_loopless = tx.keeps_rule("nothing is stored inside itself", makes_no_loop(before, after))
+    proved require kept_loopless
 
     // A leaver has no session to make a change with. The prover can't know that, so this one rule
     // is only checked as the server runs.

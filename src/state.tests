@@ -21,6 +21,15 @@ fn sample_state() -> State {
   sample
 }
 
+// The same, and Ann keeps the safe's code.
+fn sample_with_safe() -> State {
+  var sample = sample_state()
+  sample.credentials.insert("safe", Credential { ..kept_by_kim("Safe"), keeper_id: "ann" })
+  tell(edit sample, "ann", 1, credential_id: "safe")
+  sample.needs.insert(("safe", "ann"), :granted)
+  sample
+}
+
 fn kept_by_kim(name: Name) -> Credential {
   Credential { name, purpose: "", impact: :high, keeper_id: "kim", version_since: Moment.epoch() }
 }
@@ -40,7 +49,7 @@ fn change_vpn(edit db: State, change: fn(edit Credential)) {
 // Returns the name of the rule that this edit breaks, if it breaks one. Lea is the only lead.
 // `logged` is what the same change adds to the VPN's history.
 fn broken_by(user_id: Str, make_edit: fn(edit State), logged: [Deed] = []) -> Text? {
-  (before, role) = (sample_state(), if user_id == "lea" { Role.lead } else { Role.engineer })
+  (before, role) = (sample_with_safe(), if user_id == "lea" { Role.lead } else { Role.engineer })
   var after = copy before, tx = saved_state.fake_tx(user_id, Moment.epoch(), role.rank())
   make_edit(edit after)
   for deed in logged { after.log(tx, "vpn", deed) }
@@ -209,6 +218,31 @@ test "only a return adds an absence" {
   (rule, absence) = ("only a return adds an absence", ended_by_lea())
   expect broken_by("lea", db => db.absences.insert((each("bo", "dee"), 0), absence)) == rule
   expect broken_by("lea", db => bring_dee_back(edit db, [absence, absence])) == rule
+}
+
+// Stores the VPN's password in this holder, and says so in these histories.
+fn store_vpn(edit db: State, by_id: Str, holder_id: Text, logged_in: [Text]) {
+  tx = saved_state.fake_tx(by_id, Moment.epoch())
+  db.placements.insert((holder_id, "vpn"), Placement { at: tx.now })
+  for id in logged_in { db.log(tx, id, :stored("vpn", holder_id)) }
+}
+
+test "only its keeper stores a credential or takes it out" {
+  (both, other) = (["vpn", "safe"].map(id => Text(id)), each("lea", "ann"))
+  expect broken_by("kim", db => store_vpn(edit db, "kim", "safe", both)) is none
+  expect broken_by(other, db => store_vpn(edit db, other, "safe", both))
+    == "only its keeper stores a credential or takes it out"
+}
+
+test "storing or taking out adds a line to both histories" {
+  logged_in: List<Text> = each([], ["vpn"], ["safe"])
+  expect broken_by("kim", db => store_vpn(edit db, "kim", "safe", logged_in))
+    == "storing or taking out adds a line to both histories"
+}
+
+test "nothing is stored inside itself" {
+  expect broken_by("kim", db => store_vpn(edit db, "kim", "vpn", ["vpn"]))
+    == "nothing is stored inside itself"
 }
 
 test "a keeper knows what they keep" {
