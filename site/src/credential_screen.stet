@@ -5,6 +5,7 @@ import ../../src/account
 import ../../src/credentials { Entry }
 import ../../src/history
 import ../../src/ledgers
+import ../../src/storage
 import ./badges { ImpactBadge, StatusBadge }
 import ./catalog_forms { EditButton, NameKeeperButton }
 import ./keeper_buttons { KeeperToolbar }
@@ -12,12 +13,14 @@ import ./layout { Shell }
 import ./ledger_sections { LedgerSections }
 import ./own_access { OwnAccess }
 import ./parts { PersonName }
+import ./storage_sections { StorageSections }
 import ./timeline { Timeline }
 
 view CredentialScreen(id: Text, edit history_before: Int? = none) at "/credentials/{id}" in Shell {
   live me = await Server.account.me()
   live entry = await Server.credentials.one(id)
   live ledger = await Server.ledgers.one(id)
+  live stored = await Server.storage.one(id)
   live lines = await Server.history.lines(id, @history_before)
 
   <title>{@entry.details.name}</title>
@@ -39,6 +42,7 @@ view CredentialScreen(id: Text, edit history_before: Int? = none) at "/credentia
   if @entry.standing is not :keeper and @entry.status is not :retired {
     <OwnAccess entry={@entry}/>
   }
+  <StorageSections entry={@entry} storage={@stored}/>
   if @ledger is some(ledger) {
     <div class="with-aside">
       <LedgerSections ledger={ledger}/>

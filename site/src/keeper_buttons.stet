@@ -7,6 +7,7 @@ import ../../src/credentials { Entry }
 import ../../src/keeper
 import ../../src/ledgers { Ledger, OpenRequest }
 import ../../src/requests
+import ../../src/storage { Mention }
 import ./keeper_forms
 import ./words
 
@@ -22,6 +23,9 @@ pub view KeeperToolbar(ledger: Ledger) {
       view label() { <Icon name={icons.ellipsis}/> }
       <menus.MenuItem on.click={keeper_forms.open(:late_handover(@entry))}>
         "Record a late handover"
+      </menus.MenuItem>
+      <menus.MenuItem on.click={keeper_forms.open(:storing(@entry))}>
+        "Record where it's stored"
       </menus.MenuItem>
       <menus.MenuItem on.click={retire(@entry)}>"Retire"</menus.MenuItem>
     </menus.Menu>
@@ -91,5 +95,27 @@ action end_access(entry: Entry, person: Colleague) {
     accept: "End their access",
   ) {
     await Server.requests.end_access(entry.id, person.id)
+  }
+}
+
+pub view TakeOutButton(entry: Entry, holder: Mention) {
+  <button
+    class="small ghost"
+    aria-label="Take it out of {holder.name}"
+    on.click={take_out(entry, holder)}
+  >
+    "Take it out"
+  </button>
+}
+
+action take_out(entry: Entry, holder: Mention) {
+  skip if running
+
+  if await dialog.confirm(
+    "Has {entry.details.name} been taken out of {holder.name}?",
+    detail: "New versions won't count as stored there. Whoever could have read this one still could have.",
+    accept: "Yes, it's out",
+  ) {
+    await Server.storage.take_out(entry.id, holder.id)
   }
 }

@@ -10,13 +10,15 @@ import ../../src/credentials { Entry }
 import ../../src/keeper
 import ../../src/ledgers { OpenRequest }
 import ../../src/requests
+import ../../src/storage
 import ./parts { Field, FormButtons, PeopleList, TitledDialog }
-import ./pickers { PeopleField, PersonField }
+import ./pickers { HolderField, PeopleField, PersonField }
 
 pub type KeeperForm =
   | handover(Entry, to: List<Colleague>)
   | late_handover(Entry)
   | replacement(Entry)
+  | storing(Entry)
   | decline(Entry, OpenRequest)
 
 var opened: KeeperForm? = none
@@ -36,6 +38,7 @@ pub view OpenForm() {
     some(:handover(entry, people)) => <HandoverForm entry={entry} people={people}/>
     some(:late_handover(entry)) => <LateHandoverForm entry={entry}/>
     some(:replacement(entry)) => <ReplacementForm entry={entry}/>
+    some(:storing(entry)) => <StoringForm entry={entry}/>
     some(:decline(entry, request)) => <DeclineForm entry={entry} request={request}/>
     none => {}
   }
@@ -64,6 +67,7 @@ view HandoverForm(entry: Entry, people: [Colleague]) {
         <strong>"version {entry.version}"</strong>
         " in your usual safe way, and record it here. A handover can't be undone."
       </p>
+      <Opens id={entry.id}/>
       if entry.status is :exposed {
         <p class="alert warning">
           "This version is exposed, so it's best to replace it before you tell anyone else."
@@ -80,6 +84,25 @@ view HandoverForm(entry: Entry, people: [Colleague]) {
   </TitledDialog>
 }
 
+// This follows the server, since another keeper can store something while the form is open.
+view Opens(id: Text) {
+  live reply = Server.storage.one(id)
+
+  if @reply is some(stored) and not stored.opens.is_empty() {
+    <div id="opens">
+      <p>"It opens {stored.opens.size.with_noun("other credential", "other credentials")}:"</p>
+      <ul class="names">
+        for opened in stored.opens {
+          <li>
+            {opened.name}
+            if opened.is_retired { " (retired)" }
+          </li>
+        }
+      </ul>
+    </div>
+  }
+}
+
 view LateHandoverForm(entry: Entry) {
   <TitledDialog title="Late handover of {entry.details.name}" on.close={close()}>
     <form
@@ -94,6 +117,7 @@ view LateHandoverForm(entry: Entry) {
         <strong>"version {entry.version}"</strong>
         " and it was never recorded, say so here. The credential will then be exposed."
       </p>
+      <Opens id={entry.id}/>
       <PersonField label="Who was told?" name="person_id" offers_leavers={true}/>
       <FormButtons submit="Record the handover" on.cancel={close()}/>
     </form>
@@ -122,6 +146,24 @@ view ReplacementForm(entry: Entry) {
         </div>
       }
       <FormButtons submit="I've replaced it" on.cancel={close()}/>
+    </form>
+  </TitledDialog>
+}
+
+view StoringForm(entry: Entry) {
+  <TitledDialog title="Where is {entry.details.name} stored?" on.close={close()}>
+    <form
+      data-never-store=""
+      on.submit={
+        await Server.storage.store_in(entry.id, form)
+        close()
+      }
+    >
+      <p>
+        "Whoever can open the holder could read this version, and that stays on record. The same goes for each new version, until you take it out."
+      </p>
+      <HolderField id={entry.id}/>
+      <FormButtons submit="Record it" on.cancel={close()}/>
     </form>
   </TitledDialog>
 }

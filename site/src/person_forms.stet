@@ -122,7 +122,7 @@ pub view BringBackButton(person: Account, cleared: [Entry]) {
             <p>"No credential would stop being exposed."</p>
           } else {
             <p>"{cleared.size.with_noun("credential", "credentials")} would stop being exposed:"</p>
-            <ul class="cleared">
+            <ul class="names">
               for entry in cleared { <li>{entry.details.name}</li> }
             </ul>
           }

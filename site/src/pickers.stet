@@ -1,7 +1,8 @@
-// Fields for choosing people by typing part of a name.
+// Fields for choosing people or a credential by typing part of a name.
 import text_search
 import widgets/combobox { Option }
 import ../../src/colleagues { Colleague }
+import ../../src/credentials
 
 fn options_for(people: [Colleague], typed: Str) -> List<Option> {
   people
@@ -45,6 +46,30 @@ pub view PeopleField(label: Str, edit chosen: List<Option>, edit typed: Text) {
       no_options="Nobody matches."
       on.search={@typed = value}
       on.change={@chosen = value}
+    />
+  </div>
+}
+
+// Offers the credentials that are in use, apart from this one.
+pub view HolderField(id: Text) {
+  live catalog = Server.credentials.list()
+  var typed = ""
+  live offered = @catalog?.filter(entry => {
+    entry.id != id
+      and entry.status is not :retired
+      and text_search.contains(entry.details.name, @typed)
+  })
+
+  <div class="picker">
+    <label for="holder_id">"Holder"</label>
+    <combobox.SearchableSelect
+      id="holder_id"
+      name="holder_id"
+      required
+      options={@offered?.map(entry => Option { value: entry.id, label: entry.details.name })}
+      placeholder="Type a name"
+      no_options="No credential matches."
+      on.search={@typed = value}
     />
   </div>
 }

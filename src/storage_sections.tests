@@ -1,0 +1,62 @@
+import test_tabs { css }
+import server/scenarios
+import ./credential_screen { comes_to_show }
+import ./keeper
+import ./main { play }
+import ./sample_team { VaultTeam, vault_team }
+import ./storage { put_in }
+
+with scenarios, test_tabs
+
+test "a keeper stores a credential and takes it out, and everyone else only sees where it is" {
+  play(() => {
+    VaultTeam { lee, omar, bo, vault, vpn, .. } = vault_team()
+    (tab, bos) = (omar.open_tab("/credentials/{vpn}"), bo.open_tab("/credentials/{vault}"))
+    expect tab.count(css("#holders, #contents")) == 0
+    tab.click("More")
+    tab.click("Record where it's stored")
+    tab.type("Holder", "V")
+    expect tab.texts(css("[role=option]")) == ["Vault"]
+    tab.click(css("[role=option]"))
+    tab.click("Record it")
+    expect tab.texts(css("#holders a")) == ["Vault"]
+    expect comes_to_show(bos, "Holds 2 credentials")
+    expect bos.texts(css("#contents li")) == ["Orders", "VPN"]
+    for other in [bo, lee] {
+      expect other.open_tab("/credentials/{vpn}").texts(css("#holders li")) == ["Vault"]
+    }
+
+    tab.click("Take it out of Vault")
+    tab.click("Yes, it's out")
+    expect tab.count(css("#holders")) == 0 and comes_to_show(bos, "Holds 1 credential")
+  })
+}
+
+test "the form says why a loop is refused" {
+  play(() => {
+    VaultTeam { kim, vault, .. } = vault_team()
+    tab = kim.open_tab("/credentials/{vault}")
+    tab.click("More")
+    tab.click("Record where it's stored")
+    tab.type("Holder", "Orders")
+    tab.click("Record it")
+    expect tab.has_text(css("dialog"), "That would make a loop, since Orders is inside Vault.")
+  })
+}
+
+test "a holder's handover forms name all that it opens, and follow changes while they're open" {
+  is_late = each(false, true)
+  play(() => {
+    VaultTeam { kim, omar, vault, orders, vpn, .. } = vault_team()
+    tab = kim.open_tab("/credentials/{vault}")
+    if is_late { tab.click("More") }
+    tab.click(if is_late { "Record a late handover" } else { "Record a handover" })
+    expect tab.texts(css("#opens :is(p, li)")) == ["It opens 1 other credential:", "Orders"]
+    put_in(omar, vpn, orders)
+    expect comes_to_show(tab, "It opens 2 other credentials:")
+    expect tab.texts(css("#opens li")) == ["Orders", "VPN"]
+    omar.send(Server.keeper.retire(orders, 1))
+    expect comes_to_show(tab, "It opens 1 other credential:")
+    expect tab.texts(css("#opens li")) == ["Orders (retired)"]
+  })
+}
