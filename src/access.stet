@@ -100,6 +100,11 @@ pub fn State.knowers(self, overseen: Oversight) -> List<Text> { @who_knows(overs
 
 pub fn State.exposed_to(self, overseen: Oversight) -> List<Text> { @leavers_who_know(overseen.id) }
 
+// Only leavers are named, since a reader on the team would give away who knows a holder.
+pub fn State.at_risk_from(self, overseen: Oversight) -> List<Text> {
+  @leavers_who_put_at_risk(overseen.id)
+}
+
 pub fn State.told_at(self, overseen: Oversight, person_id: Str) -> Moment? {
   @known_since(overseen.id, person_id)
 }

@@ -60,6 +60,7 @@ fn State.entrust_keeper(edit self, tx: Tx, id: Str) {
 
   @add_receipt(tx, (id, credential.version, credential.keeper_id))
   @needs.put((id, credential.keeper_id), :granted)
+  @note_readings(tx, id)
 }
 
 // Someone who is told a version twice keeps the date when they first knew it.

@@ -34,16 +34,17 @@ table standing(is_retired: Bool, is_keeper: Bool, need: Need?, knows_it: Bool) -
   _    | _    | none                | false => :no_access
 }
 
-// To someone who doesn't oversee it, an exposed credential is just in use.
-pub type Status = exposed | in_use | retired
+// To someone who doesn't oversee it, an exposed or at-risk credential is just in use.
+pub type Status = exposed | at_risk | in_use | retired
 
 fn status(db: State, viewer: Viewer, id: Text) -> Status {
   claim if succeeds {
     (result is :exposed) == (db.oversight(viewer, id) is not none and db.is_exposed(id))
   }
 
-  if db.oversight(viewer, id) is some(overseen) and not db.exposed_to(overseen).is_empty() {
-    return :exposed
+  if db.oversight(viewer, id) is some(overseen) {
+    if not db.exposed_to(overseen).is_empty() { return :exposed }
+    if not db.at_risk_from(overseen).is_empty() { return :at_risk }
   }
 
   if db.credential(viewer, id).is_retired { :retired } else { :in_use }

@@ -59,6 +59,7 @@ pub fn State.hand_over(edit self, tx: Tx, id: Str, version: Int, people: [Text])
     @needs.put((id, person_id), :granted)
   }
 
+  @note_readings(tx, id)
   @log(tx, id, :handed_over(each_once(people)))
 }
 
@@ -78,6 +79,7 @@ pub fn State.hand_over_late(edit self, tx: Tx, id: Str, version: Int, person_id:
   }
 
   @add_receipt(tx, (id, version, person_id))
+  @note_readings(tx, id)
   @log(tx, id, :handed_over_late(person_id))
 }
 
@@ -99,5 +101,6 @@ pub fn State.restore(edit self, tx: Tx, id: Str) {
   credential = @kept_credential(tx, id)
   if not credential.is_retired { return }
   @credentials.put(id, Credential { ..credential, is_retired: false })
+  @note_readings(tx, id)
   @log(tx, id, :restored)
 }

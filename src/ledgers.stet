@@ -15,8 +15,9 @@ pub data Ledger {
   is_mine: Bool,
   knowers: List<Knower>,
   exposed_to: List<Colleague>,
-  will_need: List<Colleague>,  // They have to be told the next version.
-  waiting: List<Colleague>,    // They have access, but haven't been told this version.
+  at_risk_from: List<Colleague>,  // The leavers who could have read it, unless it's exposed.
+  will_need: List<Colleague>,     // They have to be told the next version.
+  waiting: List<Colleague>,       // They have access, but haven't been told this version.
   requests: List<OpenRequest>,
 }
 
@@ -33,7 +34,9 @@ spec fn Ledger.agrees_with(self, db: State) -> Bool {
   }
 }
 
-fn Ledger.has_work(self) -> Bool { @exposed_to.size + @waiting.size + @requests.size > 0 }
+fn Ledger.has_work(self) -> Bool {
+  @exposed_to.size + @at_risk_from.size + @waiting.size + @requests.size > 0
+}
 
 proof fn shows_its_work(shown: Ledger, db: State) {
   require shown.agrees_with(db)
@@ -67,6 +70,7 @@ pub fn ledger(db: State, viewer: Viewer, overseen: Oversight) -> Ledger {
       has_access: db.is_granted(overseen, person.id) and person.left_at is none,
     }),
     exposed_to: colleagues.by_name(db, viewer, db.exposed_to(overseen)),
+    at_risk_from: colleagues.by_name(db, viewer, db.at_risk_from(overseen)),
     waiting: will_need.filter(person => db.told_at(overseen, person.id) is none),
     will_need,
     requests: db.requests(overseen).map(((person_id, request)) => OpenRequest {

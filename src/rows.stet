@@ -84,6 +84,15 @@ pub PlacementIndexes is store.Indexes<Place, Placement> {
   fn add_keys(edit self, place: Place, _placement: Placement) { @content.add(place.1) }
 }
 
+// That one person could have read one version, through a holder. It has the same key as a receipt.
+pub data Reading { at: Moment }
+
+pub data ReadingIndexes { person: store.Index<Text> }
+
+pub ReadingIndexes is store.Indexes<ReceiptKey, Reading> {
+  fn add_keys(edit self, key: ReceiptKey, _reading: Reading) { @person.add(key.2) }
+}
+
 pub data Request { reason: Note, at: Moment }
 
 // Where one person stands with one credential. Someone who is `granted` has access, and so should

@@ -13,6 +13,7 @@ fn only_leads_organize(before: State, after: State, tx: Tx) -> Bool {
 
 fn nothing_is_forgotten(before: State, after: State) -> Bool {
   after.receipts.all_old_rows(before.receipts, _ => false)
+    and after.readings.all_old_rows(before.readings, _ => false)
     and after.history.all_old_rows(before.history, _ => false)
     and after.absences.all_old_rows(before.absences, _ => false)
     and after.credentials.all_changes(
@@ -75,6 +76,17 @@ fn only_keepers_store(before: State, after: State, tx: Tx) -> Bool {
 fn makes_no_loop(before: State, after: State) -> Bool {
   after.placements.all_changes(before.placements, ((holder_id, id), _, placement) => {
     placement is none or not after.within(id).has(holder_id)
+  })
+}
+
+// Since there are no loops, following these holders always ends at one that was received.
+fn readings_have_a_holder(before: State, after: State) -> Bool {
+  after.readings.all_changes(before.readings, ((id, version, person_id), _, _) => {
+    after.credentials.get(id)?.version == version and after.holders_of(id).any(holder_id => {
+      current = after.credentials.get(holder_id)?.current_version() else return false
+      key = (holder_id, current, person_id)
+      after.receipts.has(key) or after.readings.has(key)
+    })
   })
 }
 

@@ -7,6 +7,7 @@ part facts
 part history_rules
 part keeping
 part needs
+part risk
 part roster
 part rules
 part storing
@@ -19,8 +20,8 @@ import server/store
 import ./roles { Role }
 import ./rows {
   Absence, Credential, CredentialIndexes, Deed, Event, EventIndexes, Impact, Name, Need, Note,
-  Person, PersonIndexes, Place, Placement, PlacementIndexes, Receipt, ReceiptIndexes, ReceiptKey,
-  Request,
+  Person, PersonIndexes, Place, Placement, PlacementIndexes, Reading, ReadingIndexes, Receipt,
+  ReceiptIndexes, ReceiptKey, Request,
 }
 
 pub type State {
@@ -33,6 +34,7 @@ pub type State {
   people: store.Table<Text, Person, store.InMemory, PersonIndexes> = store.Table(),
   absences: store.Table<(Text, Int), Absence> = store.Table(),  // by account id, in order
   placements: store.Table<Place, Placement, store.InMemory, PlacementIndexes> = store.Table(),
+  readings: store.Table<ReceiptKey, Reading, store.InMemory, ReadingIndexes> = store.Table(),
 }
 
 pub State is store.Tables
@@ -124,6 +126,12 @@ pub State is saved_state.Stored {
 
     kept_loopless = tx.keeps_rule("nothing is stored inside itself", makes_no_loop(before, after))
     proved require kept_loopless
+
+    kept_readings = tx.keeps_rule(
+      "a version is only read through a holder that's open",
+      readings_have_a_holder(before, after),
+    )
+    proved require kept_readings
 
     // A leaver has no session to make a change with. The prover can't know that, so this one rule
     // is only checked as the server runs.

@@ -21,12 +21,13 @@ fn sample_state() -> State {
   sample
 }
 
-// The same, and Ann keeps the safe's code.
+// The same, and Ann keeps the safe's code. She could have read the VPN's first version.
 fn sample_with_safe() -> State {
   var sample = sample_state()
   sample.credentials.insert("safe", Credential { ..kept_by_kim("Safe"), keeper_id: "ann" })
   tell(edit sample, "ann", 1, credential_id: "safe")
   sample.needs.insert(("safe", "ann"), :granted)
+  sample.readings.insert(("vpn", 1, "ann"), Reading { at: Moment.epoch() })
   sample
 }
 
@@ -76,6 +77,7 @@ test "nobody can be untold" {
   (rule, later) = ("nobody can be untold", Receipt { at: Moment.epoch() + 1h })
   expect broken_by(each("lea", "kim"), db => db.receipts.remove(("vpn", 1, "kim"))) == rule
   expect broken_by("kim", db => db.receipts.put(("vpn", 2, "kim"), later)) == rule
+  expect broken_by(each("lea", "kim"), db => db.readings.remove(("vpn", 1, "ann"))) == rule
   expect broken_by("lea", db => db.history.remove(("vpn", 0))) == rule
   expect broken_by("lea", db => db.credentials.remove("vpn")) == rule
   expect broken_by("lea", db => db.people.remove(each("kim", "dee", "eve"))) == rule
@@ -224,6 +226,7 @@ test "only a return adds an absence" {
 fn store_vpn(edit db: State, by_id: Str, holder_id: Text, logged_in: [Text]) {
   tx = saved_state.fake_tx(by_id, Moment.epoch())
   db.placements.insert((holder_id, "vpn"), Placement { at: tx.now })
+  db.note_readings(tx, "vpn")
   for id in logged_in { db.log(tx, id, :stored("vpn", holder_id)) }
 }
 
@@ -243,6 +246,18 @@ test "storing or taking out adds a line to both histories" {
 test "nothing is stored inside itself" {
   expect broken_by("kim", db => store_vpn(edit db, "kim", "vpn", ["vpn"]))
     == "nothing is stored inside itself"
+}
+
+test "a version is only read through a holder that's open" {
+  (rule, reading) =
+    ("a version is only read through a holder that's open", Reading { at: Moment.epoch() })
+  expect broken_by("kim", db => db.readings.insert(("vpn", 2, "ann"), reading)) == rule
+
+  forged: ReceiptKey = each(("vpn", 2, "bo"), ("vpn", 3, "ann"), ("safe", 1, "kim"))
+  expect broken_by("kim", db => {
+    store_vpn(edit db, "kim", "safe", ["vpn", "safe"])
+    db.readings.insert(forged, reading)
+  }) == rule
 }
 
 test "a keeper knows what they keep" {

@@ -5,8 +5,12 @@ fn State.holders_of(self, id: Text) -> List<Text> {
   @placements.all_with_key(it => it.content, id).keys().map(place => place.0)
 }
 
+fn State.places_in(self, holder_id: Text) -> List<Place> {
+  @placements.all().under(holder_id).keys()
+}
+
 fn State.contents_of(self, holder_id: Text) -> List<Text> {
-  @placements.all().under(holder_id).keys().map(place => place.1)
+  @places_in(holder_id).map(place => place.1)
 }
 
 // This credential, and all that's stored in it at any depth. With `skips_retired`, that leaves out
@@ -38,6 +42,7 @@ pub fn State.store_in(edit self, tx: Tx, id: Text, holder_id: Text) {
 
   if @placements.has((holder_id, id)) { return }
   @placements.insert((holder_id, id), Placement { at: tx.now })
+  @note_readings(tx, id)
   @log(tx, id, :stored(id, holder_id))
   @log(tx, holder_id, :stored(id, holder_id))
 }

@@ -14,6 +14,7 @@ pub view ImpactBadge(impact: Impact) {
 pub view StatusBadge(status: Status) {
   match status {
     :exposed => <span class="badge danger"><Icon name={icons.shield_alert}/>"Exposed"</span>
+    :at_risk => <span class="badge warning"><Icon name={icons.triangle_alert}/>"At risk"</span>
     :in_use => <span class="muted">"In use"</span>
     :retired => <span class="badge">"Retired"</span>
   }

@@ -1,0 +1,39 @@
+// Who could have read each credential through a holder, and whether that puts it at risk. A reading
+// is saved by the change that makes it possible, since it outlasts what caused it. Being at risk is
+// never saved, and is worked out from the readings each time.
+part of state
+
+// This follows every change that could let someone read more: a new receipt, version or holder for
+// this credential, or its being put back in use.
+fn State.note_readings(edit self, tx: Tx, id: Text) {
+  var pending = @holders_of(id).map(holder_id => (holder_id, id)) + @places_in(id)
+  while pending.pop() is some(place) {
+    if @note_readings_at(tx, place) { pending.extend(@places_in(place.1)) }
+  }
+}
+
+// Whoever can open the holder can read the latest version of what's in it, even if that's retired.
+// Returns whether any of them couldn't before.
+fn State.note_readings_at(edit self, tx: Tx, place: Place) -> Bool {
+  (holder_id, id) = place
+  version = @credentials.get(id)?.version else panic("only a listed credential is stored")
+  openers = @who_knows(holder_id) + @who_could_have_read(holder_id)
+  newcomers = openers.filter(person_id => not @readings.has((id, version, person_id)))
+  for person_id in newcomers {
+    @readings.put((id, version, person_id), Reading { at: tx.now })
+  }
+
+  not newcomers.is_empty()
+}
+
+// This is about the current version, and includes those who received it as well.
+fn State.who_could_have_read(self, id: Text) -> List<Text> {
+  version = @credentials.get(id)?.current_version() else return []
+  @readings.all().under((id, version)).keys().map(key => key.2)
+}
+
+// A credential is at risk if this isn't empty. One that's exposed isn't at risk as well.
+fn State.leavers_who_put_at_risk(self, id: Text) -> List<Text> {
+  leavers = @who_could_have_read(id).filter(person_id => @has_left(person_id))
+  if leavers.is_empty() or @leavers_who_know(id).is_empty() { leavers } else { [] }
+}
