@@ -63,7 +63,7 @@ dialog.titled { width: 32rem; text-align: start; white-space: normal }
 .roomy { gap: 2rem }
 .list strong { font-weight: 600 }
 .list li > div { overflow-wrap: anywhere }
-.card.exposed {
+.card:is(.exposed, .at-risk) {
   border-color: color-mix(in srgb, var(--destructive) 40%, transparent);
   background: color-mix(in srgb, var(--destructive) 3%, var(--card));
 }

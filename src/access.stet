@@ -105,6 +105,11 @@ pub fn State.at_risk_from(self, overseen: Oversight) -> List<Text> {
   @leavers_who_put_at_risk(overseen.id)
 }
 
+// This and those leavers' names are all that a keeper learns of the holders that others keep.
+pub fn State.replace_first(self, overseen: Oversight) -> List<Text> {
+  @holders_to_wait_for(overseen.id)
+}
+
 pub fn State.told_at(self, overseen: Oversight, person_id: Str) -> Moment? {
   @known_since(overseen.id, person_id)
 }

@@ -62,6 +62,18 @@ test "an engineer can't tell who else asked for a credential, knows it or expose
   })
 }
 
+test "keeping a credential doesn't tell who on the team knows or wants its holder" with scenarios {
+  set_time_limit(5m)
+  two_worlds.run(play, worlds => {
+    Team { lead, kim, ann, bo, vpn } = small_team()
+    put_in(bo, listed(lead, "Wi-Fi", bo), vpn)
+    _ = worlds.secretly(owner: kim.client, outsiders: [bo.client], () => {
+      ask(lead, vpn, "For the audit")
+      kim.client.post_call(Server.keeper.hand_over(vpn, 1, [ann.id]))
+    })
+  })
+}
+
 // This is called for each of two engineers, on one server.
 fn set_up_users(name: Str) -> Customer {
   (lead, engineer, signed_out) = (first_lead(), invited(name), invited("old-{name}").client)

@@ -2,11 +2,11 @@ import test_tabs { BrowserTab, css }
 import server/scenarios
 import ./credential_screen { comes_to_show }
 import ./departures { see_off }
-import ./keeper { Team, known_to, small_team }
+import ./keeper { Team, known_to, rotate, small_team }
 import ./main { play }
 import ./people { first_lead, invited }
 import ./requests { ask }
-import ./sample_team { SampleTeam, sample_team }
+import ./sample_team { SampleTeam, VaultTeam, sample_team, vault_team }
 
 with scenarios, test_tabs
 
@@ -70,6 +70,28 @@ test "a lead sees every exposed credential, worst first, and finds a keeper for 
     tab.click("Make them keeper")
     expect tab.count(css("#unkept")) == 0
     expect key_cards(tab)[2] == "Orders database, Version 2: Ann Okafor tells Bo Lindqvist"
+  })
+}
+
+test "an at-risk credential is on the to-do list, with who could have read it and what comes first" {
+  play(() => {
+    VaultTeam { lee, kim, omar, dev, vault, .. } = vault_team()
+    see_off(lee, dev)
+    tab = omar.open_tab("/")
+    expect key_cards(tab) == ["Orders, Version 1: Omar tells Ann"]
+    expect tab.texts(css(".stats dd")) == ["1", "0", "0"] and tab.is_visible("At risk")
+    expect tab.texts(css(".readers :is(h4, .name)")) == ["Could have read it", "Dev (left)"]
+    expect tab.texts(css(".replace-first")) == ["Replace Vault first"]
+    expect key_cards(kim.open_tab("/")) == ["Vault, Version 1: Kim tells Nobody else"]
+    expect lee.open_tab("/").texts(css(".stats dd")) == ["2", "0", "0"]
+
+    rotate(kim, vault)
+    tab.reload()
+    expect tab.is_visible("At risk") and tab.count(css(".replace-first")) == 0
+    tab.click("Record a replacement of Orders")
+    expect tab.count(css("dialog .alert")) == 0
+    tab.click("I've replaced it")
+    expect tab.texts(css(".stats dd")) == ["0", "1", "0"]
   })
 }
 

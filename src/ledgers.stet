@@ -4,6 +4,7 @@ import ./colleagues { Colleague }
 import ./credentials { Entry }
 import ./rows { Note }
 import ./state { Oversight, State, Viewer }
+import ./storage { Mention }
 
 // Someone who was given the current version.
 pub data Knower { person: Colleague, since: Moment, has_access: Bool }
@@ -16,6 +17,7 @@ pub data Ledger {
   knowers: List<Knower>,
   exposed_to: List<Colleague>,
   at_risk_from: List<Colleague>,  // The leavers who could have read it, unless it's exposed.
+  replace_first: List<Mention>,   // Its holders that have to be replaced too.
   will_need: List<Colleague>,     // They have to be told the next version.
   waiting: List<Colleague>,       // They have access, but haven't been told this version.
   requests: List<OpenRequest>,
@@ -71,6 +73,7 @@ pub fn ledger(db: State, viewer: Viewer, overseen: Oversight) -> Ledger {
     }),
     exposed_to: colleagues.by_name(db, viewer, db.exposed_to(overseen)),
     at_risk_from: colleagues.by_name(db, viewer, db.at_risk_from(overseen)),
+    replace_first: storage.mentions(db, viewer, db.replace_first(overseen)),
     waiting: will_need.filter(person => db.told_at(overseen, person.id) is none),
     will_need,
     requests: db.requests(overseen).map(((person_id, request)) => OpenRequest {

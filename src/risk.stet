@@ -37,3 +37,14 @@ fn State.leavers_who_put_at_risk(self, id: Text) -> List<Text> {
   leavers = @who_could_have_read(id).filter(person_id => @has_left(person_id))
   if leavers.is_empty() or @leavers_who_know(id).is_empty() { leavers } else { [] }
 }
+
+// Whether it's exposed or at risk.
+fn State.needs_replacing(self, id: Text) -> Bool {
+  (@who_knows(id) + @who_could_have_read(id)).any(person_id => @has_left(person_id))
+}
+
+// If it were replaced before these direct holders, a leaver could read the new version too.
+fn State.holders_to_wait_for(self, id: Text) -> List<Text> {
+  holders = @holders_of(id).filter(holder_id => @needs_replacing(holder_id))
+  if holders.is_empty() or @needs_replacing(id) { holders } else { [] }
+}

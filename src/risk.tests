@@ -18,6 +18,10 @@ fn at_risk_from(overseer: Actor, id: Str) -> List<Text> {
   ledger_of(overseer, id).at_risk_from.map(it => it.name)
 }
 
+fn replace_first(overseer: Actor, id: Str) -> List<Text> {
+  ledger_of(overseer, id).replace_first.map(it => it.name)
+}
+
 test "only its keeper and the leads see that a credential is at risk, and reading isn't receiving" {
   play(() => {
     VaultTeam { lee, kim, omar, ann, dev, vault, orders, vpn, .. } = vault_team()
@@ -54,7 +58,7 @@ test "taking a credential out stops new readers, and leaves the old ones" {
     see_off(lee, bo)
     expect statuses(omar, [orders]) == [:in_use]
     see_off(lee, dev)
-    expect at_risk_from(omar, orders) == ["Dev"]
+    expect at_risk_from(omar, orders) == ["Dev"] and replace_first(omar, orders).is_empty()
     rotate(omar, orders)
     expect statuses(lee, [vault, orders]) == [:exposed, :in_use]
   })
@@ -80,6 +84,7 @@ test "a version that could have been read opens what's inside it" {
     put_in(omar, vpn, orders)
     see_off(lee, dev)
     expect statuses(omar, [orders, vpn]) == [:at_risk, :at_risk]
+    expect replace_first(omar, vpn) == ["Orders"]
     rotate(kim, vault)
     rotate(omar, vpn)
     expect at_risk_from(omar, vpn) == ["Dev"]
@@ -94,7 +99,7 @@ test "a retired holder opens nothing until it's put back in use" {
     kim.send(Server.keeper.retire(vault, 1))
     expect put_in(omar, vpn, vault) fails e and e.message == "Vault has been retired."
     see_off(lee, dev)
-    expect statuses(omar, [orders]) == [:at_risk]
+    expect statuses(omar, [orders]) == [:at_risk] and replace_first(omar, orders).is_empty()
     rotate(omar, orders)
     expect statuses(omar, [orders]) == [:in_use]
     kim.send(Server.keeper.restore(vault))
@@ -143,5 +148,17 @@ test "storing a holder in another lets that one's leavers read all the way down"
     see_off(lee, bo)
     put_in(kim, vault, safe)
     expect statuses(lee, [safe, vault, orders]) == [:exposed, :at_risk, :at_risk]
+  })
+}
+
+test "only a credential that has to be replaced waits, and only for direct holders that do too" {
+  play(() => {
+    VaultTeam { lee, kim, omar, dev, vault, orders, vpn, .. } = vault_team()
+    for holder_id in [vault, orders, listed(lee, "Safe", kim)] { put_in(omar, vpn, holder_id) }
+    expect replace_first(omar, vpn).is_empty()
+    see_off(lee, dev)
+    expect replace_first(omar, vpn) == ["Orders", "Vault"]
+    omar.send(Server.keeper.retire(orders, 1))
+    expect replace_first(omar, vpn) == ["Vault"] and replace_first(omar, orders).is_empty()
   })
 }

@@ -1,6 +1,7 @@
 import test_tabs { css }
 import server/scenarios
 import ./credential_screen { comes_to_show }
+import ./departures { see_off }
 import ./keeper
 import ./main { play }
 import ./sample_team { VaultTeam, vault_team }
@@ -58,5 +59,34 @@ test "a holder's handover forms name all that it opens, and follow changes while
     omar.send(Server.keeper.retire(orders, 1))
     expect comes_to_show(tab, "It opens 1 other credential:")
     expect tab.texts(css("#opens li")) == ["Orders (retired)"]
+  })
+}
+
+test "an at-risk credential's page says why and what comes first, and its forms warn" {
+  play(() => {
+    VaultTeam { lee, kim, omar, ann, dev, orders, .. } = vault_team()
+    see_off(lee, dev)
+    for other in [ann, kim] {
+      theirs = other.open_tab("/credentials/{orders}")
+      expect theirs.is_visible("In use") and theirs.texts(css("#holders li")) == ["Vault"]
+      expect theirs.count(css(".at-risk, .replace-first")) == 0
+    }
+
+    catalog = lee.open_tab("/credentials")
+    expect catalog.texts(css("td:nth-child(2)")) == ["Exposed", "At risk", "In use"]
+
+    tab = omar.open_tab("/credentials/{orders}")
+    expect tab.texts(css(".at-risk :is(p, .name)")) == [
+      "This has to be replaced. Dev left the team, and could have read version 1 where it was stored.",
+      "Replace Vault first",
+      "Ann",
+    ]
+    tab.click("Record a handover")
+    expect tab.has_text(css("dialog"), "This version is at risk")
+    tab.click("Cancel")
+    tab.click("Record a replacement of Orders")
+    expect tab.has_text(css("dialog .alert"), "Replace Vault first.")
+    tab.click("I've replaced it")
+    expect tab.has_text(css(".at-risk"), "could have read version 2")
   })
 }

@@ -16,7 +16,7 @@ view HomeScreen() at "/" in Shell {
   live me = await Server.account.me()
   live catalog = await Server.credentials.list()
   live work = await Server.ledgers.needing_work()
-  live exposed = @work.filter(it => it.entry.status is :exposed)
+  live to_change = @work.filter(it => it.entry.status is :exposed | :at_risk)
   live due = @work.filter(it => it.is_mine and not it.waiting.is_empty())
   live requested = @work.filter(it => it.is_mine and not it.requests.is_empty())
   live in_use = @catalog.filter(it => it.status is not :retired)
@@ -28,7 +28,7 @@ view HomeScreen() at "/" in Shell {
   if @me.is_lead or @in_use.any(it => it.standing is :keeper) {
     <dl class="stats">
       <div>
-        <dt>"Keys to change"</dt><dd class.danger={not @exposed.is_empty()}>{@exposed.size}</dd>
+        <dt>"Keys to change"</dt><dd class.danger={not @to_change.is_empty()}>{@to_change.size}</dd>
       </div>
       <div><dt>"To hand over"</dt><dd>{@due.sum(it => it.waiting.size)}</dd></div>
       <div><dt>"To answer"</dt><dd>{@requested.sum(it => it.requests.size)}</dd></div>
@@ -37,13 +37,13 @@ view HomeScreen() at "/" in Shell {
   <div class="with-aside">
     <div class="stack roomy">
       if not @unkept.is_empty() { <Unkept entries={@unkept}/> }
-      if not @exposed.is_empty() { <KeysToChange exposed={@exposed}/> }
+      if not @to_change.is_empty() { <KeysToChange ledgers={@to_change}/> }
       if not @due.is_empty() { <HandoversDue due={@due}/> }
       if not @requested.is_empty() { <Requests requested={@requested}/> }
       if not @awaited.is_empty() { <Awaited entries={@awaited}/> }
       if @me.is_lead and @catalog.is_empty() {
         <FirstSteps/>
-      } else if @unkept.size + @exposed.size + @due.size + @requested.size + @awaited.size == 0 {
+      } else if @unkept.size + @to_change.size + @due.size + @requested.size + @awaited.size == 0 {
         <div class="card stack all-clear">
           <Icon name={icons.shield_check} class="success"/><p>"Nothing is waiting for you."</p>
         </div>
@@ -78,10 +78,10 @@ pub view Unkept(entries: [Entry]) {
   </section>
 }
 
-view KeysToChange(exposed: [Ledger]) {
+view KeysToChange(ledgers: [Ledger]) {
   <section class="stack">
     <h2>"Keys to change"</h2>
-    for ledger in exposed key ledger.entry.id { <KeyCard ledger={ledger}/> }
+    for ledger in ledgers key ledger.entry.id { <KeyCard ledger={ledger}/> }
   </section>
 }
 

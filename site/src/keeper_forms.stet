@@ -13,6 +13,7 @@ import ../../src/requests
 import ../../src/storage
 import ./parts { Field, FormButtons, PeopleList, TitledDialog }
 import ./pickers { HolderField, PeopleField, PersonField }
+import ./words
 
 pub type KeeperForm =
   | handover(Entry, to: List<Colleague>)
@@ -68,9 +69,10 @@ view HandoverForm(entry: Entry, people: [Colleague]) {
         " in your usual safe way, and record it here. A handover can't be undone."
       </p>
       <Opens id={entry.id}/>
-      if entry.status is :exposed {
+      if entry.status is :exposed | :at_risk {
+        status = if entry.status is :exposed { "exposed" } else { "at risk" }
         <p class="alert warning">
-          "This version is exposed, so it's best to replace it before you tell anyone else."
+          "This version is {status}, so it's best to replace it before you tell anyone else."
         </p>
       }
       <PeopleField label="Given to" chosen={edit @chosen} typed={edit @typed}/>
@@ -140,6 +142,11 @@ view ReplacementForm(entry: Entry) {
         " no longer works. Recording that can't be undone."
       </p>
       if @reply is some(some(ledger)) {
+        if words.replace_first(ledger) is some(advice) {
+          <p class="alert warning" role="alert">
+            "{advice}. Otherwise someone who has left could read the new version too, and you'll have to replace it again."
+          </p>
+        }
         <div class="labeled">
           <h3>"Will need the new version"</h3>
           <PeopleList people={ledger.will_need} empty="Nobody else"/>

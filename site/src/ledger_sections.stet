@@ -3,12 +3,12 @@ import locale
 import widgets/relative_time { RelativeTime }
 import ../../src/ledgers { Knower, Ledger, OpenRequest }
 import ./keeper_buttons { AnswerButtons, EndAccessButton, HandOverButton }
-import ./parts { Initials, PeopleList }
+import ./parts { Initials, PeopleList, ReplaceFirst }
 import ./words
 
 pub view LedgerSections(ledger: Ledger) {
   <div class="stack roomy">
-    if not ledger.exposed_to.is_empty() { <Exposure ledger={ledger}/> }
+    if ledger.entry.status is :exposed | :at_risk { <ReasonToReplace ledger={ledger}/> }
     if not ledger.requests.is_empty() { <Requests ledger={ledger}/> }
     if not ledger.waiting.is_empty() { <Waiting ledger={ledger}/> }
     if ledger.entry.status is :retired {
@@ -19,12 +19,19 @@ pub view LedgerSections(ledger: Ledger) {
   </div>
 }
 
-view Exposure(ledger: Ledger) {
-  <div class="card stack exposed">
+view ReasonToReplace(ledger: Ledger) {
+  live is_exposed = ledger.entry.status is :exposed
+
+  <div class="card stack" class.exposed={@is_exposed} class.at-risk={not @is_exposed}>
     <p>
       <strong class="danger">"This has to be replaced. "</strong>
-      "{words.names(ledger.exposed_to)} left the team knowing version {ledger.entry.version}."
+      if @is_exposed {
+        "{words.names(ledger.exposed_to)} left the team knowing version {ledger.entry.version}."
+      } else {
+        "{words.names(ledger.at_risk_from)} left the team, and could have read version {ledger.entry.version} where it was stored."
+      }
     </p>
+    <ReplaceFirst ledger={ledger}/>
     <div class="labeled">
       <h3>"Will need the new version"</h3>
       <PeopleList people={ledger.will_need} empty="Nobody else"/>

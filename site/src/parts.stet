@@ -1,8 +1,11 @@
 // Small views that several screens share.
 import avatar { Avatar }
+import icons { Icon }
 import widgets/dialog
 import ../../src/colleagues { Colleague }
 import ../../src/credentials { Entry }
+import ../../src/ledgers { Ledger }
+import ./words
 
 // An input and its label. If what's typed is refused, Stet puts the reason after the label, inside
 // the div.
@@ -54,4 +57,10 @@ pub view PeopleList(people: [Colleague], empty: Str = "") {
 
 pub view CredentialLink(entry: Entry) {
   <a class="credential" href="/credentials/{entry.id}">{entry.details.name}</a>
+}
+
+pub view ReplaceFirst(ledger: Ledger) {
+  if words.replace_first(ledger) is some(advice) {
+    <p class="alert warning replace-first"><Icon name={icons.list_ordered}/>{advice}</p>
+  }
 }

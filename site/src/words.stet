@@ -2,6 +2,7 @@
 import ../../share/prose
 import ../../src/colleagues { Colleague }
 import ../../src/credentials { Entry }
+import ../../src/ledgers { Ledger }
 import ../../src/roles { Role }
 import ../../src/rows { Impact }
 
@@ -33,4 +34,9 @@ pub fn standing(entry: Entry) -> Text {
 
 pub fn names(people: [Colleague]) -> Text {
   if people.is_empty() { "nobody" } else { prose.series(people.map(person => person.name)) }
+}
+
+pub fn replace_first(ledger: Ledger) -> Text? {
+  if ledger.replace_first.is_empty() { return none }
+  "Replace {prose.series(ledger.replace_first.map(holder => holder.name))} first"
 }
