@@ -105,6 +105,14 @@ pub fn State.at_risk_from(self, overseen: Oversight) -> List<Text> {
   @leavers_who_put_at_risk(overseen.id)
 }
 
+// Whether they could have read the current version. That says who knows a holder, so it's for
+// leads.
+pub fn State.could_read(self, lead: Viewer, overseen: Oversight, person_id: Str) -> Bool {
+  require lead.is_lead
+
+  @has_reading_of_current(overseen.id, person_id)
+}
+
 // This and those leavers' names are all that a keeper learns of the holders that others keep.
 pub fn State.replace_first(self, overseen: Oversight) -> List<Text> {
   @holders_to_wait_for(overseen.id)
@@ -141,12 +149,14 @@ pub fn State.events(self, overseen: Oversight, before: Int?) -> List<(Int, Event
 
 const history_page_size = 100
 
-// The latest replacement or retirement of the last version that this person was given, if that came
-// after they left.
+// The latest replacement or retirement of the last version that this person was given or could have
+// read, if that came after they left.
 pub fn State.ending_after_departure(self, overseen: Oversight, person_id: Str) -> Event? {
   left_at = try @people.get(person_id)?.left_at
   given = @receipts.all_with_key(it => it.person, person_id).under(overseen.id)
-  (_, version, _) = try given.reversed().limit(1).keys().first()
+  readable = @readings.all_with_key(it => it.person, person_id).under(overseen.id)
+  last_keys = given.reversed().limit(1).keys() + readable.reversed().limit(1).keys()
+  version = try last_keys.map(key => key.1).max()
   endings = @history.all_with_key(it => it.endings, (overseen.id, version))
   ending = try endings.reversed().limit(1).values().first()
   if ending.at < left_at { none } else { ending }

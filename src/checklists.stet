@@ -4,7 +4,7 @@ import ./credentials { Entry }
 import ./ledgers { Ledger }
 import ./state { Oversight, State, Viewer }
 
-// A credential that they left knowing, and that has been dealt with since.
+// A credential that they knew or could have read, and that has been dealt with since.
 pub data Settled { entry: Entry, at: Moment, by: Text, was_retired: Bool }
 
 // A credential that nobody but this person has said is switched off.
@@ -13,6 +13,7 @@ pub data OwnRetirement { entry: Entry, at: Moment }
 pub data Checklist {
   left_at: Moment?,
   to_replace: List<Ledger> = [],
+  could_have_read: List<Ledger> = [],  // They didn't receive these.
   settled: List<Settled> = [],
   own_retirements: List<OwnRetirement> = [],
   cleared_by_return: List<Entry> = [],  // These would stop being exposed if they came back.
@@ -78,10 +79,11 @@ export query for_person(lead: Staff, db: State, id: Text) -> Checklist {
     }
 
     if db.knowers(overseen).has(id) {
-      var ledger = ledgers.ledger(db, viewer, overseen)
-      ledger.will_need.retain(person => person.id != id)  // They may not have left yet.
+      ledger = ledger_without(db, viewer, overseen, id)
       if is_only_leaver(db, overseen, id) { checklist.cleared_by_return.push(ledger.entry) }
       checklist.to_replace.push(ledger)
+    } else if db.could_read(viewer, overseen, id) {
+      checklist.could_have_read.push(ledger_without(db, viewer, overseen, id))
     } else if db.retirement(overseen) is some(retirement) and retirement.by_id == id {
       entry = credentials.entry(db, viewer, overseen.id)
       checklist.own_retirements.push(OwnRetirement { entry, at: retirement.at })
@@ -91,6 +93,13 @@ export query for_person(lead: Staff, db: State, id: Text) -> Checklist {
   }
 
   checklist
+}
+
+// This person won't need the new version, though they may not have left yet.
+fn ledger_without(db: State, viewer: Viewer, overseen: Oversight, person_id: Text) -> Ledger {
+  var ledger = ledgers.ledger(db, viewer, overseen)
+  ledger.will_need.retain(person => person.id != person_id)
+  ledger
 }
 
 fn is_only_leaver(db: State, overseen: Oversight, person_id: Text) -> Bool {

@@ -7,8 +7,9 @@ import ./departures { see_off }
 import ./home_screen { key_cards }
 import ./keeper { rotate, tell }
 import ./main { play }
-import ./sample_team { LeesTeam, SampleTeam, lees_team, sample_team }
+import ./sample_team { LeesTeam, SampleTeam, VaultTeam, lees_team, sample_team, vault_team }
 import ./state { with_long_history, with_old_retirement }
+import ./storage { pull_out, put_in }
 
 test "a lead previews a departure, records it, and watches the keepers finish the list"
     with scenarios, test_tabs {
@@ -170,6 +171,107 @@ test "a credential is dealt with by what last ended the last version that they w
     kim.send(Server.keeper.retire(vpn, 3))
     settled = lee.send(Server.checklists.for_person(dev.id)).settled
     expect settled.map(it => (it.entry.id, it.by, it.was_retired)) == [(vpn, "Ann", false)]
+  })
+}
+
+// The names under "Still to replace", "Could have read" and "Dealt with since they left".
+fn stored_parts(tab: BrowserTab) -> List<Text> {
+  ["section:not(#could-have-read) > .key-card h3", "#could-have-read h3", "#settled a"].map(
+    selector => tab.texts(css(selector)).join(", ")
+  )
+}
+
+test "what a leaver could have read is listed, counted and copied, until it's replaced"
+    with scenarios, test_tabs {
+  play(() => {
+    VaultTeam { lee, kim, omar, dev, vault, orders, .. } = vault_team()
+    counts = css("td:nth-child(4)")
+    expect lee.open_tab("/people").texts(counts) == ["1", "0", "1", "1", "0", "2"]
+    tab = lee.open_tab("/people/{dev.id}")
+    expect stored_parts(tab) == ["Vault", "Orders", ""] and tab.count(css(".replace-first")) == 0
+    tab.click("Record departure")
+    expect tab.has_text(css("dialog"), "2 credentials will have to be replaced")
+    tab.click("Yes, they've left")
+    expect stored_parts(tab) == ["Vault", "Orders", ""] and tab.is_visible("0 of 2 dealt with")
+    expect tab.texts(css("#could-have-read :is(h2, .version, .name, .replace-first)"))
+      == ["Could have read", "Version 1", "Dev (left)", "Omar", "Ann", "Replace Vault first"]
+    expect lee.open_tab("/people").texts(counts)[2] == "2 to replace"
+    tab.click("Copy the list")
+    expect tab.copied() == """
+      Keys to change for Dev
+
+      - [ ] Vault, version 1. Keeper: Kim. Then tell nobody.
+
+      Could have read
+
+      - [ ] Orders, version 1. Replace Vault first. Keeper: Omar. Then tell Ann.
+
+      """
+
+    rotate(kim, vault)
+    expect comes_to_show(tab, "1 of 2 dealt with") and stored_parts(tab) == ["", "Orders", "Vault"]
+    expect not tab.is_visible(all_clear) and tab.count(css(".replace-first")) == 0
+    expect lee.open_tab("/people").texts(counts)[2] == "1 to replace"
+    tab.click("Copy the list")
+    expect tab.copied() is some(text)
+      and text.ends_with("read\n\n- [ ] Orders, version 1. Keeper: Omar. Then tell Ann.\n")
+
+    rotate(omar, orders)
+    expect comes_to_show(tab, all_clear) and stored_parts(tab) == ["", "", "Orders, Vault"]
+    expect not tab.is_visible("Could have read")
+  })
+}
+
+test "a replacement that the leaver could have read deals with nothing" with scenarios, test_tabs {
+  play(() => {
+    VaultTeam { lee, omar, dev, vault, orders, .. } = vault_team()
+    see_off(lee, dev)
+    rotate(omar, orders)
+    tab = lee.open_tab("/people/{dev.id}")
+    expect stored_parts(tab) == ["Vault", "Orders", ""] and tab.is_visible("0 of 2 dealt with")
+
+    wait(1h)
+    if each(false, true) {
+      omar.send(Server.keeper.retire(orders, 2))
+    } else {
+      pull_out(omar, orders, vault)
+      rotate(omar, orders)
+    }
+
+    expect comes_to_show(tab, "1 of 2 dealt with") and stored_parts(tab) == ["Vault", "", "Orders"]
+    expect tab.has_text(css("#settled small"), "by Omar · Mar 1, 2027, 10:00 AM")
+  })
+}
+
+test "a credential that they received and could have read is in one part"
+    with scenarios, test_tabs {
+  play(() => {
+    VaultTeam { lee, omar, dev, orders, .. } = vault_team()
+    tell(omar, orders, [dev])
+    see_off(lee, dev)
+    tab = lee.open_tab("/people/{dev.id}")
+    expect stored_parts(tab) == ["Orders, Vault", "", ""] and tab.is_visible("0 of 2 dealt with")
+    expect tab.texts(css(".exposed .replace-first")) == ["Replace Vault first"]
+    expect tab.count(css(".at-risk")) == 0
+    tab.click("Copy the list")
+    expect tab.copied() is some(text)
+      and text.contains("- [ ] Orders, version 1. Replace Vault first. Keeper: Omar.")
+
+    rotate(omar, orders)
+    expect comes_to_show(tab, "Could have read") and stored_parts(tab) == ["Vault", "Orders", ""]
+    expect tab.texts(css(".at-risk h3")) == ["Orders"] and tab.is_visible("0 of 2 dealt with")
+  })
+}
+
+test "what they could have read has the worst first, and asks for a keeper if it has none"
+    with scenarios, test_tabs {
+  play(() => {
+    VaultTeam { lee, omar, dev, vault, .. } = vault_team()
+    put_in(omar, listed(lee, "Root", omar, :critical), vault)
+    see_off(lee, omar)
+    tab = lee.open_tab("/people/{dev.id}")
+    expect stored_parts(tab) == ["Vault", "Root, Orders", ""]
+    expect tab.texts(css("#unkept a")) == ["Root", "Orders"]
   })
 }
 

@@ -42,27 +42,33 @@ pub data Account {
   role: Role,
   presence: Presence,
   is_me: Bool,
-  known_count: Int,  // How many credentials they know the current version of.
+
+  // How many credentials they know the current version of. A leaver's is shown as how many to
+  // replace, so it includes those that they could have read.
+  known_count: Int,
 }
 
 pub Account is fields.Fields
 
 fn account_of(db: State, viewer: Viewer, member: members.Member, overseen: [Oversight]) -> Account {
   person = db.person(viewer, member.id)
+  has_left = person.left_at is not none
   Account {
     id: member.id,
     name: person.name,
     email: member.name,
     role: roles.with_rank(member.role),
-    presence: presence(has_left: person.left_at is not none, is_invited: member.invited),
+    presence: presence(has_left: has_left, is_invited: member.invited),
     is_me: member.id == viewer.id,
-    known_count: overseen.count(it => db.told_at(it, member.id) is not none),
+    known_count: overseen.count(it => {
+      db.told_at(it, member.id) is not none or (has_left and db.could_read(viewer, it, member.id))
+    }),
   }
 }
 
 export query list(lead: Staff) -> List<Account> {
   db = database.state()
-  viewer = db.viewer(User.of_staff(lead))
+  viewer = db.lead_viewer(lead)
   overseen = ledgers.all_overseen(db, viewer)
 
   // The accounts are read after `db`, so they can include someone who has been invited since.
@@ -73,7 +79,7 @@ export query list(lead: Staff) -> List<Account> {
 
 export query one(lead: Staff, id: Text) -> Account {
   db = database.state()
-  viewer = db.viewer(User.of_staff(lead))
+  viewer = db.lead_viewer(lead)
   member = database.members().get(id) else fail calls.not_found("There's no such person.")
   account_of(db, viewer, member, ledgers.all_overseen(db, viewer))
 }

@@ -32,6 +32,11 @@ fn State.who_could_have_read(self, id: Text) -> List<Text> {
   @readings.all().under((id, version)).keys().map(key => key.2)
 }
 
+fn State.has_reading_of_current(self, id: Str, person_id: Str) -> Bool {
+  version = @credentials.get(id)?.current_version() else return false
+  @readings.has((id, version, person_id))
+}
+
 // A credential is at risk if this isn't empty. One that's exposed isn't at risk as well.
 fn State.leavers_who_put_at_risk(self, id: Text) -> List<Text> {
   leavers = @who_could_have_read(id).filter(person_id => @has_left(person_id))

@@ -4,14 +4,15 @@ import locale
 import widgets/toasts
 import ../../src/checklists { Checklist, OwnRetirement, Settled }
 import ../../src/ledgers { Ledger }
+import ./key_card { KeyCard }
 import ./parts { CredentialLink }
 import ./words
 
 pub view Progress(checklist: Checklist) {
   live done = checklist.settled.size
-  live total = @done + checklist.to_replace.size
+  live total = @done + checklist.to_replace.size + checklist.could_have_read.size
 
-  if checklist.to_replace.is_empty() and checklist.own_retirements.is_empty() {
+  if @done == @total and checklist.own_retirements.is_empty() {
     <p class="alert success">
       <Icon name={icons.shield_check}/>"Nothing that they were told is still in use."
     </p>
@@ -21,6 +22,18 @@ pub view Progress(checklist: Checklist) {
       <progress aria-label="Dealt with" max={@total} value={@done}></progress>
     </div>
   }
+}
+
+const could_have_read_heading = "Could have read"
+
+pub view CouldHaveRead(ledgers: [Ledger]) {
+  <section id="could-have-read" class="stack">
+    <h2>{could_have_read_heading}</h2>
+    <p class="muted">
+      "They weren't given these, but could have read them inside another credential."
+    </p>
+    for ledger in ledgers key ledger.entry.id { <KeyCard ledger={ledger}/> }
+  </section>
 }
 
 const own_word_heading = "Retired on their own word"
@@ -83,6 +96,10 @@ fn markdown(name: Str, checklist: Checklist) -> Text {
     text.add("\n{checklist.to_replace.map(task_line).join("")}")
   }
 
+  if not checklist.could_have_read.is_empty() {
+    text.add("\n{could_have_read_heading}\n\n{checklist.could_have_read.map(task_line).join("")}")
+  }
+
   if not checklist.own_retirements.is_empty() {
     text.add("\n{own_word_heading}\n\n")
     for item in checklist.own_retirements {
@@ -98,5 +115,6 @@ fn markdown(name: Str, checklist: Checklist) -> Text {
 fn task_line(ledger: Ledger) -> Text {
   entry = ledger.entry
   keeper = if entry.keeper.left_at is none { entry.keeper.name[..] } else { "to be named" }
-  "- [ ] {entry.details.name}, version {entry.version}. Keeper: {keeper}. Then tell {words.names(ledger.will_need)}.\n"
+  order = if words.replace_first(ledger) is some(advice) { " {advice}." } else { "" }
+  "- [ ] {entry.details.name}, version {entry.version}.{order} Keeper: {keeper}. Then tell {words.names(ledger.will_need)}.\n"
 }

@@ -5,7 +5,7 @@ import widgets/dialog
 import ../../src/checklists
 import ../../src/departures
 import ../../src/people { Account }
-import ./checklist_sections { CopyButton, OwnRetirements, Progress, SettledList }
+import ./checklist_sections { CopyButton, CouldHaveRead, OwnRetirements, Progress, SettledList }
 import ./home_screen { Unkept }
 import ./key_card { KeyCard }
 import ./layout { Shell }
@@ -18,8 +18,10 @@ view PersonScreen(id: Text, edit history_before: Int? = none) at "/people/{id}" 
   live checklist = await Server.checklists.for_person(id)
   live lines = await Server.departures.lines(id, @history_before)
   live to_replace = @checklist.to_replace
+  live could_have_read = @checklist.could_have_read
+  live to_change = (@to_replace + @could_have_read).map(it => it.entry)
   live own_retirements = @checklist.own_retirements
-  live unkept = @to_replace.map(it => it.entry).filter(it => it.keeper.left_at is not none)
+  live unkept = @to_change.filter(it => it.keeper.left_at is not none)
   live has_left = @checklist.left_at is not none
 
   <title>{@person.name}</title>
@@ -32,13 +34,13 @@ view PersonScreen(id: Text, edit history_before: Int? = none) at "/people/{id}" 
         if @checklist.left_at is some(left_at) { " · Left {locale.date_time(left_at)}" }
       </p>
     </hgroup>
-    if not (@to_replace.is_empty() and @own_retirements.is_empty()) {
+    if not (@to_change.is_empty() and @own_retirements.is_empty()) {
       <CopyButton name={@person.name} checklist={@checklist}/>
     }
     if @has_left {
       <BringBackButton person={@person} cleared={@checklist.cleared_by_return}/>
     } else if not @person.is_me {
-      <button class="primary" on.click={record_departure(@person, @to_replace.size)}>
+      <button class="primary" on.click={record_departure(@person, @to_change.size)}>
         <Icon name={icons.door_open}/>"Record departure"
       </button>
     }
@@ -57,6 +59,7 @@ view PersonScreen(id: Text, edit history_before: Int? = none) at "/people/{id}" 
       }
     </section>
   }
+  if not @could_have_read.is_empty() { <CouldHaveRead ledgers={@could_have_read}/> }
   if not @own_retirements.is_empty() { <OwnRetirements retirements={@own_retirements}/> }
   if not @checklist.settled.is_empty() { <SettledList settled={@checklist.settled}/> }
   if not @lines.is_empty() or @history_before is not none {
@@ -64,11 +67,11 @@ view PersonScreen(id: Text, edit history_before: Int? = none) at "/people/{id}" 
   }
 }
 
-action record_departure(person: Account, known_count: Int) {
+action record_departure(person: Account, change_count: Int) {
   skip if running
 
-  known = known_count.with_noun("credential", "credentials")
-  detail = "They'll be signed out, and {known} will have to be replaced."
+  to_change = change_count.with_noun("credential", "credentials")
+  detail = "They'll be signed out, and {to_change} will have to be replaced."
   if await dialog.confirm(
     "Has {person.name} left the team?",
     detail: detail,
