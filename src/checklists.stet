@@ -16,7 +16,8 @@ pub data Checklist {
   could_have_read: List<Ledger> = [],  // They didn't receive these.
   settled: List<Settled> = [],
   own_retirements: List<OwnRetirement> = [],
-  cleared_by_return: List<Entry> = [],  // These would stop being exposed if they came back.
+  cleared_by_return: List<Entry> = [],    // These would stop being exposed if they came back.
+  made_safe_by_return: List<Entry> = [],  // These would stop being at risk.
 }
 
 export query for_person(lead: Staff, db: State, id: Text) -> Checklist {
@@ -83,7 +84,9 @@ export query for_person(lead: Staff, db: State, id: Text) -> Checklist {
       if is_only_leaver(db, overseen, id) { checklist.cleared_by_return.push(ledger.entry) }
       checklist.to_replace.push(ledger)
     } else if db.could_read(viewer, overseen, id) {
-      checklist.could_have_read.push(ledger_without(db, viewer, overseen, id))
+      ledger = ledger_without(db, viewer, overseen, id)
+      if is_only(db.at_risk_from(overseen), id) { checklist.made_safe_by_return.push(ledger.entry) }
+      checklist.could_have_read.push(ledger)
     } else if db.retirement(overseen) is some(retirement) and retirement.by_id == id {
       entry = credentials.entry(db, viewer, overseen.id)
       checklist.own_retirements.push(OwnRetirement { entry, at: retirement.at })
@@ -105,9 +108,10 @@ fn ledger_without(db: State, viewer: Viewer, overseen: Oversight, person_id: Tex
 fn is_only_leaver(db: State, overseen: Oversight, person_id: Text) -> Bool {
   claim result == db.is_exposed_only_by(person_id, overseen.id)
 
-  leavers = db.exposed_to(overseen)
-  leavers.has(person_id) and leavers.all(it => it == person_id)
+  is_only(db.exposed_to(overseen), person_id)
 }
+
+fn is_only(ids: [Text], id: Text) -> Bool { ids.has(id) and ids.all(it => it == id) }
 
 fn settlement(db: State, viewer: Viewer, overseen: Oversight, person_id: Str) -> Settled? {
   ending = try db.ending_after_departure(overseen, person_id)

@@ -14,6 +14,10 @@ pub fn make_keeper(lead: Actor, id: Str, keeper: Actor) {
   lead.send(Server.credentials.name_keeper(id, seen, keeper.id))
 }
 
+pub fn statuses(viewer: Actor, ids: [Text]) -> List<Status> {
+  ids.map(id => viewer.send(Server.credentials.one(id)).status)
+}
+
 test "the whole team sees the catalog, and only a lead changes it" {
   play(() => {
     (lead, kim) = (first_lead(), invited("Kim"))

@@ -24,12 +24,13 @@ export mutation record(lead: Staff, edit db: State, edit tx: Tx, id: Text) {
     }
   }
 
-  // Just the credentials that they know get a line, and nothing changes if they had already left.
+  // Just the credentials that they know or could have read get a line, and nothing changes if they
+  // had already left.
   claim if succeeds {
     if (old db).is_leaver(id) {
       identical(db, old db)
     } else {
-      db.has_logged_where_known(old db, id, :saw_off(id))
+      db.has_logged_where_known(old db, id, :saw_off(id), :saw_off_reader(id))
     }
   }
 
@@ -59,10 +60,11 @@ export mutation bring_back(lead: Staff, edit db: State, edit tx: Tx, id: Text) {
     }
   }
 
-  // Just the credentials that they know get a line, and nothing changes if they hadn't left.
+  // Just the credentials that they know or could have read get a line, and nothing changes if they
+  // hadn't left.
   claim if succeeds {
     if (old db).is_leaver(id) {
-      db.has_logged_where_known(old db, id, :brought_back(id))
+      db.has_logged_where_known(old db, id, :brought_back(id), :brought_back_reader(id))
     } else {
       identical(db, old db)
     }

@@ -2,11 +2,11 @@ import calls { Edit }
 import test_tabs { BrowserTab, css }
 import server/scenarios { anonymous, kill, start, wait }
 import ./credential_screen { comes_to_show }
-import ./credentials { listed, make_keeper }
+import ./credentials { listed, make_keeper, statuses }
 import ./keeper { Team, ledger_of, rotate, small_team, tell }
 import ./main { play }
 import ./people { Actor, actor, first_lead, invited, invitee }
-import ./sample_team { LeesTeam, lees_team }
+import ./sample_team { LeesTeam, VaultTeam, lees_team, vault_team }
 import ./account
 import ./history
 
@@ -279,5 +279,54 @@ test "the question says if nothing would stop being exposed, and follows changes
     expect question(tab)[0].contains("the role of security lead") and question(tab)[2..] == ["VPN"]
     tab.click("Cancel")
     expect question(tab).is_empty() and exposed_to(kim, vpn) == ["Dev"]
+  })
+}
+
+test "a return names what would stop being at risk, and its lines say who only could have read"
+    with test_tabs {
+  play(() => {
+    VaultTeam { lee, dev, vault, orders, vpn, .. } = vault_team()
+    see_off(lee, dev)
+    tab = lee.open_tab("/people/{dev.id}")
+    tab.click("Bring back")
+    expect question(tab)[1..] == [
+      "1 credential would stop being exposed:",
+      "Vault",
+      "1 credential would stop being at risk:",
+      "Orders",
+    ]
+
+    tab.click("Yes, bring them back")
+    expect statuses(lee, [vault, orders]) == [:in_use, :in_use]
+    expect history_of(lee, vault)[2..] == [
+      "Lee recorded the departure of Dev, who knows version 1.",
+      "Lee brought back Dev, who knows version 1.",
+    ]
+    expect history_of(lee, orders)[2..] == [
+      "Lee recorded the departure of Dev, who could have read version 1.",
+      "Lee brought back Dev, who could have read version 1.",
+    ]
+    expect history_of(lee, vpn).is_empty()
+  })
+}
+
+test "a return doesn't promise what another leaver received or could have read" with test_tabs {
+  play(() => {
+    VaultTeam { lee, kim, ann, bo, dev, vault, .. } = vault_team()
+    tell(kim, vault, [bo])
+    for leaver in [dev, each(ann, bo)] { see_off(lee, leaver) }
+    tab = lee.open_tab("/people/{dev.id}")
+    tab.click("Bring back")
+    expect not tab.has_text(css("dialog"), "at risk") and not question(tab).has("Orders")
+  })
+}
+
+test "someone who received a version and could have read it too gets one line" {
+  play(() => {
+    VaultTeam { lee, omar, dev, orders, .. } = vault_team()
+    tell(omar, orders, [dev])
+    see_off(lee, dev)
+    expect history_of(lee, orders)[3..]
+      == ["Lee recorded the departure of Dev, who knows version 1."]
   })
 }

@@ -37,6 +37,15 @@ pub spec fn State.is_exposed(self, id: Text) -> Bool {
   any person_id: Text { @is_leaver(person_id) and @received_current(person_id, id) }
 }
 
+pub spec fn State.has_reading(self, key: ReceiptKey) -> Bool { @readings.row(key) is not none }
+
+// Whether this person could have read the version that's in use now.
+pub spec fn State.could_read_current(self, person_id: Text, id: Text) -> Bool {
+  @credentials.row(id) is some(credential)
+    and not credential.is_retired
+    and @has_reading((id, credential.version, person_id))
+}
+
 // Whether the keeper has to tell this person the next version.
 pub spec fn State.needs_next_version(self, person_id: Text, id: Text) -> Bool {
   @credentials.row(id) is some(kept)
@@ -90,17 +99,24 @@ pub spec fn State.has_new_line(self, earlier: State, id: Text, deed: Deed) -> Bo
 
 spec fn State.line_count(self, id: Text) -> Int { @history.count_in(:under(id)) }
 
-// Whether each credential whose current version this person had received has gained just one line,
-// with this deed, and no other has gained any.
+pub spec fn State.has_one_new_line(self, earlier: State, id: Text, deed: Deed) -> Bool {
+  @line_count(id) == earlier.line_count(id) + 1 and @has_new_line(earlier, id, deed)
+}
+
+// Whether each credential whose current version this person had received, or else could have read,
+// has gained just one line, with that deed, and no other has gained any.
 pub spec fn State.has_logged_where_known(
   self,
   earlier: State,
   person_id: Text,
-  deed: Deed,
+  if_received: Deed,
+  if_read: Deed,
 ) -> Bool {
   every id: Text {
     if earlier.received_current(person_id, id) {
-      @line_count(id) == earlier.line_count(id) + 1 and @has_new_line(earlier, id, deed)
+      @has_one_new_line(earlier, id, if_received)
+    } else if earlier.could_read_current(person_id, id) {
+      @has_one_new_line(earlier, id, if_read)
     } else {
       @line_count(id) == earlier.line_count(id)
     }

@@ -44,6 +44,9 @@ fn deed_text(db: State, viewer: Viewer, event: Event) -> Text {
       "recorded the departure of {names(db, viewer, [id])}, who knows version {event.version}."
     :brought_back(id) =>
       "brought back {names(db, viewer, [id])}, who knows version {event.version}."
+    :saw_off_reader(id) => "recorded the departure of {names(db, viewer, [id])}, who could have read version {event.version}."
+    :brought_back_reader(id) =>
+      "brought back {names(db, viewer, [id])}, who could have read version {event.version}."
     :stored(id, holder_id) =>
       "stored {db.credential(viewer, id).name} in {db.credential(viewer, holder_id).name}."
     :taken_out(id, holder_id) =>

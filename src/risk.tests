@@ -1,5 +1,5 @@
 import server/scenarios { kill, start }
-import ./credentials { Status, listed, make_keeper }
+import ./credentials { listed, make_keeper, statuses }
 import ./departures { see_off }
 import ./keeper { known_to, ledger_of, rotate, tell }
 import ./main { play }
@@ -9,10 +9,6 @@ import ./storage { pull_out, put_in }
 import ./requests
 
 with scenarios
-
-pub fn statuses(viewer: Actor, ids: [Text]) -> List<Status> {
-  ids.map(id => viewer.send(Server.credentials.one(id)).status)
-}
 
 fn at_risk_from(overseer: Actor, id: Str) -> List<Text> {
   ledger_of(overseer, id).at_risk_from.map(it => it.name)

@@ -72,7 +72,7 @@ pub fn State.remove_invitee(edit self, id: Str) {
 pub fn State.record_departure(edit self, tx: Tx, id: Str) {
   person = @find_person(id)
   @people.put(id, Person { ..person, left_at: tx.now, left_by_id: tx.user_id })
-  @log_where_known(tx, id, :saw_off(id))
+  @log_where_known(tx, id, :saw_off(id), :saw_off_reader(id))
 }
 
 pub fn State.bring_back(edit self, tx: Tx, id: Str) {
@@ -87,13 +87,17 @@ pub fn State.bring_back(edit self, tx: Tx, id: Str) {
 
   @absences.insert((id, @absences.count_under(id)), absence)
   @people.put(id, Person { ..person, left_at: none, left_by_id: none })
-  @log_where_known(tx, id, :brought_back(id))
+  @log_where_known(tx, id, :brought_back(id), :brought_back_reader(id))
 }
 
-// Adds a line to the history of each credential whose current version this person has received.
-fn State.log_where_known(edit self, tx: Tx, person_id: Str, deed: Deed) {
-  proved require deed is :saw_off(_) | :brought_back(_)
-  claim if succeeds { @has_logged_where_known(old self, person_id, deed) }
+// Adds a line to the history of each credential whose current version this person has received, or
+// else could have read.
+fn State.log_where_known(edit self, tx: Tx, person_id: Str, if_received: Deed, if_read: Deed) {
+  proved require if_received is :saw_off(_) | :brought_back(_)
+  proved require if_read is :saw_off_reader(_) | :brought_back_reader(_)
+  claim if succeeds {
+    @has_logged_where_known(old self, person_id, if_received, if_read)
+  }
 
   spec earlier = self
   ids = @credentials.all().keys()
@@ -104,18 +108,21 @@ fn State.log_where_known(edit self, tx: Tx, person_id: Str, deed: Deed) {
       }
     }
 
-    // So far, the loop has added a line to just those of these that they know.
+    // So far, the loop has added a line to just those of these that they know or could have read.
     invariant every other_id: Text {
       if ids[..done].has(other_id) and earlier.received_current(person_id, other_id) {
-        @line_count(other_id) == earlier.line_count(other_id) + 1
-          and @has_new_line(earlier, other_id, deed)
+        @has_one_new_line(earlier, other_id, if_received)
+      } else if ids[..done].has(other_id) and earlier.could_read_current(person_id, other_id) {
+        @has_one_new_line(earlier, other_id, if_read)
       } else {
         @line_count(other_id) == earlier.line_count(other_id)
       }
     }
 
     prove not ids[..done].has(id)
-    if @known_since(id, person_id) is none { continue }
+    has_received = @known_since(id, person_id) is not none
+    if not has_received and not @has_reading_of_current(id, person_id) { continue }
+    deed = if has_received { if_received } else { if_read }
     spec unlogged = self
     @log(tx, id, deed)
     prove @line_count(id) == unlogged.line_count(id) + 1

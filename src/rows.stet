@@ -114,6 +114,8 @@ pub type Deed =
   | access_ended(person_id: Text)
   | saw_off(person_id: Text)
   | brought_back(person_id: Text)
+  | saw_off_reader(person_id: Text)  // These two are for someone who only could have read it.
+  | brought_back_reader(person_id: Text)
   | stored(id: Text, holder_id: Text)
   | taken_out(id: Text, holder_id: Text)
 

@@ -107,7 +107,7 @@ view RenameDialog(person: Account, on.close) {
 
 // The question follows the server, since another departure or return changes what this one clears.
 // So it can't be a `dialog.confirm`, whose words are fixed when it opens.
-pub view BringBackButton(person: Account, cleared: [Entry]) {
+pub view BringBackButton(person: Account, cleared: [Entry], made_safe: [Entry]) {
   var is_asking = false
 
   <button on.click={@is_asking = true}>"Bring back"</button>
@@ -121,14 +121,19 @@ pub view BringBackButton(person: Account, cleared: [Entry]) {
           if cleared.is_empty() {
             <p>"No credential would stop being exposed."</p>
           } else {
-            <p>"{cleared.size.with_noun("credential", "credentials")} would stop being exposed:"</p>
-            <ul class="names">
-              for entry in cleared { <li>{entry.details.name}</li> }
-            </ul>
+            <WouldStopBeing status="exposed" entries={cleared}/>
           }
+          if not made_safe.is_empty() { <WouldStopBeing status="at risk" entries={made_safe}/> }
         </div>
         <FormButtons submit="Yes, bring them back" on.cancel={@is_asking = false}/>
       </form>
     </TitledDialog>
   }
+}
+
+view WouldStopBeing(status: Str, entries: [Entry]) {
+  <p>"{entries.size.with_noun("credential", "credentials")} would stop being {status}:"</p>
+  <ul class="names">
+    for entry in entries { <li>{entry.details.name}</li> }
+  </ul>
 }
