@@ -5,7 +5,7 @@ import server/members
 import ./history { Line }
 import ./ledgers
 import ./notices
-import ./state { database, State, Viewer }
+import ./state { Alert, database, State, Viewer }
 
 // This also signs them out and keeps them out. It never waits for the lead to have seen the latest
 // list, since a departure has happened whatever it exposes.
@@ -43,14 +43,18 @@ export mutation record(lead: Staff, edit db: State, edit tx: Tx, id: Text) {
   viewer = db.viewer(User.of_staff(lead))
   if db.person(viewer, id).left_at is not none { return }
 
+  earlier = copy db
   db.record_departure(tx, id)
   members.disable(edit tx, id, members.as_staff(lead), database)
-  for keeper_id in keepers_affected(db, viewer, id) { notices.queue(edit tx, keeper_id, :exposed) }
+  notices.queue_alerts(edit tx, exposure_alerts(db, viewer, id) + db.all_alerts(earlier))
 }
 
-fn keepers_affected(db: State, viewer: Viewer, leaver_id: Text) -> Set<Text> {
+fn exposure_alerts(db: State, viewer: Viewer, leaver_id: Text) -> List<Alert> {
   known = ledgers.all_overseen(db, viewer).filter(it => db.knowers(it).has(leaver_id))
-  Set.of(known.map(it => db.credential(viewer, it.id).keeper_id))
+  known.map(it => Alert {
+    keeper_id: db.credential(viewer, it.id).keeper_id,
+    news: :has_to_be_replaced,
+  })
 }
 
 export mutation bring_back(lead: Staff, edit db: State, edit tx: Tx, id: Text) {
@@ -81,8 +85,10 @@ export mutation bring_back(lead: Staff, edit db: State, edit tx: Tx, id: Text) {
 
   claim nobody_learns_or_forgets(old db, db)
 
+  earlier = copy db
   db.bring_back(tx, id)
   members.enable(edit tx, id, members.as_staff(lead), database)
+  notices.queue_alerts(edit tx, db.all_alerts(earlier))
 }
 
 spec fn nobody_learns_or_forgets(before: State, after: State) -> Bool {

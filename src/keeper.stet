@@ -3,6 +3,7 @@
 // The claims are on the mutations themselves, so they cover everything between a call and its save.
 import calls
 import server/backend { Tx }
+import ./notices
 import ./rows { Deed, ReceiptKey }
 import ./state { State }
 
@@ -67,7 +68,9 @@ export mutation hand_over_late(
     db.deed_since(old db, id) == Deed.handed_over_late(person_id)
   }
 
+  earlier = copy db
   db.hand_over_late(tx, id, version, person_id)
+  notices.queue_alerts(edit tx, db.alerts_within(earlier, id))
 }
 
 export mutation record_replacement(edit db: State, edit tx: Tx, id: Text, version: Int) {
@@ -99,7 +102,9 @@ export mutation record_replacement(edit db: State, edit tx: Tx, id: Text, versio
     every key: (Text, Text) { identical(db.need(key), (old db).need(key)) }
   }
 
+  earlier = copy db
   db.replace(tx, id, version)
+  notices.queue_alerts(edit tx, db.alerts_within(earlier, id))
 }
 
 export mutation retire(edit db: State, edit tx: Tx, id: Text, version: Int) {
@@ -117,7 +122,9 @@ export mutation retire(edit db: State, edit tx: Tx, id: Text, version: Int) {
     }
   }
 
+  earlier = copy db
   db.retire(tx, id, version)
+  notices.queue_alerts(edit tx, db.alerts_within(earlier, id))
 }
 
 export mutation restore(edit db: State, edit tx: Tx, id: Text) {
@@ -128,5 +135,7 @@ export mutation restore(edit db: State, edit tx: Tx, id: Text) {
     db.keeps_version(tx.user_id, id, kept.version)
   }
 
+  earlier = copy db
   db.restore(tx, id)
+  notices.queue_alerts(edit tx, db.alerts_within(earlier, id))
 }

@@ -7,13 +7,14 @@ import server/backend { Tx }
 import server/jobs
 import server/mail
 import ./mail_settings { Mailer }
-import ./state { database }
+import ./state { Alert, database }
 
 pub table Topic | subject: Str {
   exposed       | "A credential that you keep has to be replaced"
   requested     | "A colleague has requested a credential that you keep"
   named_keeper  | "You've been made the keeper of a credential"
   former_keeper | "A credential that you kept has a new keeper"
+  unblocked     | "A credential that you keep is now ready to be replaced"
 }
 
 pub Topic is Json { is_saved = true }
@@ -33,6 +34,14 @@ Notices is jobs.Queue {
 pub fn queue(edit tx: Tx, keeper_id: Str, topic: Topic) {
   if keeper_id != tx.user_id {
     Notices {}.add(edit tx, keeper_id, Notice { keeper_id, topic })
+  }
+}
+
+// Each keeper gets one mail at most, however many alerts a change has for them.
+pub fn queue_alerts(edit tx: Tx, alerts: [Alert]) {
+  for keeper_id in Set.of(alerts.map(it => it.keeper_id)) {
+    has_more_to_replace = alerts.has(Alert { keeper_id, news: :has_to_be_replaced })
+    queue(edit tx, keeper_id, if has_more_to_replace { :exposed } else { :unblocked })
   }
 }
 

@@ -2,12 +2,13 @@ import calls { Seen }
 import random
 import server/scenarios { Checkpoint, checkpoint, last_as_reply, wait }
 import ./credentials { listed, make_keeper }
-import ./departures { see_off }
-import ./keeper { Team, small_team }
+import ./departures { see_off, welcome_back }
+import ./keeper { Team, rotate, small_team, tell }
 import ./main { play }
 import ./people { invitee }
 import ./requests { ask }
-import ./sample_team { SampleTeam, sample_team }
+import ./sample_team { SampleTeam, VaultTeam, sample_team, vault_team }
+import ./storage { pull_out, put_in }
 import ./history
 
 with scenarios
@@ -84,6 +85,81 @@ test "a former keeper who has left, or hasn't accepted their invitation, isn't t
     lead.send(Server.credentials.name_keeper(vpn, Seen.of(cy_id), ann.id))
     wait(1m)
     expect ["kim", "cy", "ann"].map(name => mail_count(name, since)) == [0, 0, 1]
+  })
+}
+
+// How many mails this sends to Kim, and how many to Omar.
+fn mails_from(change: fn()) -> List<Int> {
+  wait(1m)
+  since = checkpoint()
+  change()
+  wait(1m)
+  ["kim", "omar"].map(name => mail_count(name, since))
+}
+
+test "a keeper hears that a credential is at risk, and again when it has no holder to wait for" {
+  play(() => {
+    VaultTeam { lee, kim, omar, dev, vault, orders, .. } = vault_team()
+    since = checkpoint()
+    expect mails_from(() => see_off(lee, dev)) == [1, 1]
+    first = last_mail("omar", since)
+    expect mails_from(() => rotate(kim, vault)) == [0, 1]
+    second = last_mail("omar", since)
+    expect first.contains("has to be replaced") and second.contains("is now ready to be replaced")
+    expect not ["Vault", "Orders", "Dev", "Kim"].any(name => (first + second).contains(name))
+    expect mails_from(() => rotate(omar, orders)) == [0, 0]
+  })
+}
+
+test "a departure sends one mail, whatever it exposes and puts at risk, and none if nothing's new" {
+  play(() => {
+    VaultTeam { lee, kim, omar, bo, dev, vault, orders, vpn, .. } = vault_team()
+    put_in(omar, vpn, orders)
+    tell(kim, vault, [bo])
+    if each(false, true) { tell(omar, listed(lee, "Wi-Fi", omar), [dev]) }
+    expect mails_from(() => see_off(lee, dev)) == [1, 1]
+    expect mails_from(() => see_off(lee, bo)) == [1, 0]
+  })
+}
+
+test "a keeper hears when a holder is put back in use, handed over late or stored by another" {
+  play(() => {
+    VaultTeam { lee, kim, omar, bo, dev, vault, orders, .. } = vault_team()
+    safe = listed(lee, "Safe", bo)
+    kim.send(Server.keeper.retire(vault, 1))
+    for leaver in [dev, bo] { see_off(lee, leaver) }
+    rotate(omar, orders)
+    expect mails_from(() => kim.send(Server.keeper.restore(vault))) == [0, 1]
+
+    for (keeper, id) in [(kim, vault), (omar, orders)] { rotate(keeper, id) }
+    expect mails_from(() => kim.send(Server.keeper.hand_over_late(vault, 2, dev.id))) == [0, 1]
+
+    for (keeper, id) in [(kim, vault), (omar, orders)] { rotate(keeper, id) }
+    expect mails_from(() => put_in(kim, vault, safe)) == [0, 1]
+  })
+}
+
+test "the wait only ends with the last holder, and nobody is told of their own change" {
+  play(() => {
+    VaultTeam { lee, kim, omar, dev, vault, orders, .. } = vault_team()
+    safe = listed(lee, "Safe", kim)
+    tell(kim, safe, [dev])
+    put_in(omar, orders, safe)
+    see_off(lee, dev)
+    expect mails_from(() => rotate(kim, vault)) == [0, 0]
+    expect mails_from(() => kim.send(Server.keeper.retire(safe, 1))) == [0, 1]
+    expect mails_from(() => kim.send(Server.keeper.restore(safe))) == [0, 0]
+    expect mails_from(() => pull_out(omar, orders, safe)) == [0, 0]
+  })
+}
+
+test "a return mails a keeper whose credential stops waiting, or is now only at risk" {
+  play(() => {
+    VaultTeam { lee, ann, dev, .. } = vault_team()
+    for leaver in [ann, dev] { see_off(lee, leaver) }
+    (first, last) = each((ann, dev), (dev, ann))
+    expect mails_from(() => welcome_back(lee, first)) == [0, 1]
+    expect mails_from(() => welcome_back(lee, last)) == [0, 0]
   })
 }
 

@@ -1,6 +1,7 @@
 // Credentials that are stored inside others. Everyone may see that, and keepers record it.
 import text_search
 import server/backend { Tx, User }
+import ./notices
 import ./state { State, Viewer }
 
 // A credential that's named beside another. It has no status, since that may be private.
@@ -32,9 +33,12 @@ export query one(user: User, db: State, id: Text) -> Storage {
 
 // This takes no version, since it goes for every version until the credential is taken out.
 export mutation store_in(edit db: State, edit tx: Tx, id: Text, holder_id: Text) {
+  earlier = copy db
   db.store_in(tx, id, holder_id)
+  notices.queue_alerts(edit tx, db.alerts_within(earlier, id))
 }
 
+// This can only end the wait of the caller's own credential, so there's nobody to mail.
 export mutation take_out(edit db: State, edit tx: Tx, id: Text, holder_id: Text) {
   db.take_out(tx, id, holder_id)
 }
