@@ -2,16 +2,19 @@
 // model after each. The model has no receipts. It just forgets who knew a credential when that's
 // replaced. This covers what the claims on the queries leave out: that they answer at all, with
 // nothing twice and in order, what a checklist shows as dealt with or as retired on someone's own
-// word, and the lines that tell of departures and returns.
+// word, the lines that tell of departures and returns, and who is mailed. To find who could have
+// read what, it looks at every holder after every step, until nothing changes.
 import random
-import server/scenarios { wait }
+import server/scenarios { checkpoint, wait }
 import ./checklists
-import ./credentials { listed, make_keeper }
+import ./credentials { Status, listed, make_keeper }
 import ./departures { history_of, see_off }
 import ./keeper { ledger_of }
 import ./main { play }
+import ./notices { mail_count }
 import ./people { Actor, actor, first_lead, invited }
 import ./requests { ask }
+import ./storage { pull_out, put_in }
 import ./ledgers
 
 const names: List<Text> = ["ann", "bo", "cy", "di"]
@@ -29,6 +32,8 @@ type Verb =
   | name_keeper
   | leave
   | come_back
+  | store
+  | take_out
 
 // A verb is here as many times as it takes to keep the team busy.
 const verbs: List<Verb> = [
@@ -37,8 +42,14 @@ const verbs: List<Verb> = [
   :come_back, :come_back,
 ]
 
-// People are their positions in `names`.
-data Step { verb: Verb, by: Int, whom: Int, version: Int }
+const storing_verbs: List<Verb> = [
+  :store, :store, :store, :store, :take_out, :take_out, :hand_over, :hand_over_late, :replace,
+  :replace, :replace, :replace, :retire, :restore, :restore, :restore, :give_up, :name_keeper,
+  :leave, :leave, :come_back, :come_back, :come_back,
+]
+
+// People are their positions in `names`, and credentials are theirs in the list of models.
+data Step { verb: Verb, by: Int, whom: Int, version: Int, holder: Int }
 
 data Model {
   id: Text,
@@ -46,7 +57,9 @@ data Model {
   knows: List<Bool>,
   has_access: List<Bool>,
   has_asked: List<Bool>,
-  is_settled: List<Bool>,  // They left knowing it, and it has been replaced or retired since.
+  could_read: List<Bool>,  // This is about the latest version, as `knows` is.
+  is_settled: List<Bool>,  // It was on their list after they left, and was replaced or retired.
+  holders: List<Int> = [],
   version: Int = 1,
   is_retired: Bool = false,
   retired_by: Int? = none,      // Who retired it last.
@@ -61,6 +74,7 @@ fn Model.new(id: Text, keeper: Int) -> Model {
     knows: only(keeper),
     has_access: only(keeper),
     has_asked: nobody,
+    could_read: nobody,
     is_settled: nobody,
   }
 }
@@ -72,8 +86,8 @@ fn names_where(is_wanted: fn(Int) -> Bool) -> List<Text> {
 }
 
 // Returns whether the step should be accepted. One that should be refused changes nothing.
-fn Model.apply(edit self, edit has_left: List<Bool>, step: Step) -> Bool {
-  Step { verb, by, whom, version } = step
+fn Model.apply(edit self, edit has_left: List<Bool>, step: Step, holder_fits: Bool) -> Bool {
+  Step { verb, by, whom, version, holder } = step
   is_keeper = by == @keeper and not has_left[by]
   may_record = is_keeper and version == @version and not @is_retired
   is_outsider = not has_left[whom] and not @has_access[whom]
@@ -82,13 +96,13 @@ fn Model.apply(edit self, edit has_left: List<Bool>, step: Step) -> Bool {
     :hand_over_late if may_record and has_left[whom] => @knows[whom] = true
     :replace | :retire if may_record => {
       for i in 0..names.size {
-        if has_left[i] and @knows[i] { @is_settled[i] = true }
+        if has_left[i] and @can_open(i) { @is_settled[i] = true }
       }
 
       if verb is :retire {
         (@is_retired, @retired_by) = (true, by)
       } else {
-        (@version, @knows) = (version + 1, only(by))
+        (@version, @knows, @could_read) = (version + 1, only(by), List.filled(names.size, false))
       }
     }
     :restore if is_keeper => @is_retired = false
@@ -102,6 +116,10 @@ fn Model.apply(edit self, edit has_left: List<Bool>, step: Step) -> Bool {
       @give(whom)
     }
     :leave | :come_back => has_left[whom] = verb is :leave
+    :store if is_keeper and not @is_retired and holder_fits => {
+      if not @holders.has(holder) { @holders.push(holder) }
+    }
+    :take_out if is_keeper => @holders.retain(it => it != holder)
     else => return false
   }
 
@@ -116,16 +134,62 @@ fn Model.give(edit self, person: Int) {
 
 fn Model.knows_current(self, person: Int) -> Bool { @knows[person] and not @is_retired }
 
+fn Model.only_could_read(self, person: Int) -> Bool {
+  @could_read[person] and not @knows[person] and not @is_retired
+}
+
+fn Model.can_open(self, person: Int) -> Bool { @knows_current(person) or @only_could_read(person) }
+
+fn is_inside(models: [Model], inner: Int, outer: Int) -> Bool {
+  inner == outer or models[inner].holders.any(holder => is_inside(models, holder, outer))
+}
+
+// No chain of holders is longer than the list.
+fn read_all_that_is_open(edit models: List<Model>) {
+  for _ in 0..models.size {
+    for at in 0..models.size {
+      for person in 0..names.size {
+        if models[at].holders.any(holder => models[holder].can_open(person)) {
+          models[at].could_read[person] = true
+        }
+      }
+    }
+  }
+}
+
+fn Model.status(self, has_left: [Bool]) -> Status {
+  if @is_retired { return :retired }
+  if names_where(i => has_left[i] and @knows[i]).size > 0 { return :exposed }
+  if names_where(i => has_left[i] and @could_read[i]).size > 0 { :at_risk } else { :in_use }
+}
+
+fn Model.needs_replacing(self, has_left: [Bool]) -> Bool {
+  @status(has_left) is :exposed | :at_risk
+}
+
+fn Model.at_risk_from(self, has_left: [Bool]) -> List<Text> {
+  names_where(i => @status(has_left) is :at_risk and has_left[i] and @could_read[i])
+}
+
+fn Model.waits_for(self, models: [Model], has_left: [Bool]) -> List<Text> {
+  if not @needs_replacing(has_left) { return [] }
+  @holders.sorted().filter(it => models[it].needs_replacing(has_left)).map(it => models[it].id)
+}
+
 fn Model.note_move(edit self, person: Int, has_left: Bool) {
   deed = if has_left { "recorded the departure of" } else { "brought back" }
   if @knows_current(person) {
     @move_lines.push("Security lead {deed} {names[person]}, who knows version {@version}.")
+  } else if @only_could_read(person) {
+    @move_lines.push(
+      "Security lead {deed} {names[person]}, who could have read version {@version}."
+    )
   }
 }
 
 fn Model.needs_work(self, has_left: [Bool]) -> Bool {
   causes = names_where(i => if has_left[i] {
-    @knows[i]
+    @can_open(i)
   } else {
     @has_asked[i] or (@has_access[i] and not @knows[i])
   })
@@ -133,7 +197,7 @@ fn Model.needs_work(self, has_left: [Bool]) -> Bool {
   not @is_retired and not causes.is_empty()
 }
 
-fn send(lead: Actor, edit team: List<Actor>, id: Str, step: Step) {
+fn send(lead: Actor, edit team: List<Actor>, id: Str, holder_id: Str, step: Step) {
   (by, whom) = (copy team[step.by], copy team[step.whom])
   match step.verb {
     :hand_over => by.send(Server.keeper.hand_over(id, step.version, [whom.id]))
@@ -146,6 +210,8 @@ fn send(lead: Actor, edit team: List<Actor>, id: Str, step: Step) {
     :give_up => whom.send(Server.requests.give_up(id))
     :end_access => by.send(Server.requests.end_access(id, whom.id))
     :name_keeper => make_keeper(lead, id, whom)
+    :store => put_in(by, id, holder_id)
+    :take_out => pull_out(by, id, holder_id)
     :leave => see_off(lead, whom)
     :come_back => {
       lead.send(Server.departures.bring_back(whom.id))
@@ -154,7 +220,7 @@ fn send(lead: Actor, edit team: List<Actor>, id: Str, step: Step) {
   }
 }
 
-fn compare(lead: Actor, model: Model, has_left: [Bool]) {
+fn compare(lead: Actor, model: Model, models: [Model], has_left: [Bool]) {
   (ledger, is_in_use) = (ledger_of(lead, model.id), not model.is_retired)
   knowers = names_where(i => is_in_use and model.knows[i])
   leavers = names_where(i => is_in_use and model.knows[i] and has_left[i])
@@ -162,6 +228,9 @@ fn compare(lead: Actor, model: Model, has_left: [Bool]) {
   expect ledger.exposed_to.map(it => it.name) == leavers
   expect (ledger.entry.status is :exposed) == (leavers.size > 0)
     and ledger.entry.version == model.version
+  expect ledger.entry.status == model.status(has_left)
+  expect ledger.at_risk_from.map(it => it.name) == model.at_risk_from(has_left)
+  expect ledger.replace_first.map(it => it.id) == model.waits_for(models, has_left)
   expect ledger.will_need.map(it => it.name)
     == names_where(i => is_in_use and model.has_access[i] and not has_left[i] and i != model.keeper)
   expect ledger.waiting.map(it => it.name) == names_where(
@@ -179,8 +248,12 @@ fn compare_lists(lead: Actor, team: [Actor], models: [Model], has_left: [Bool]) 
     checklist = lead.send(Server.checklists.for_person(person.id))
     expect checklist.to_replace.map(it => (it.entry.id, it.entry.version, it.entry.keeper.name))
       == models.filter(it => it.knows_current(i)).map(it => (it.id, it.version, names[it.keeper]))
+    expect checklist.could_have_read.map(it => it.entry.id)
+      == models.filter(it => it.only_could_read(i)).map(it => it.id)
+    expect checklist.made_safe_by_return.map(it => it.id)
+      == models.filter(it => it.at_risk_from(has_left) == [names[i]]).map(it => it.id)
     expect checklist.settled.map(it => it.entry.id)
-      == models.filter(it => it.is_settled[i] and not it.knows_current(i)).map(it => it.id)
+      == models.filter(it => it.is_settled[i] and not it.can_open(i)).map(it => it.id)
     expect checklist.own_retirements.map(it => it.entry.id)
       == models.filter(it => it.is_retired and it.retired_by == i).map(it => it.id)
     expect checklist.cleared_by_return.map(it => it.id)
@@ -203,51 +276,85 @@ fn compare_moves(lead: Actor, team: [Actor], models: [Model], moves: [List<Text>
   }
 
   for model in models {
-    expect history_of(lead, model.id).filter(it => it.contains("who knows")) == model.move_lines
+    expect history_of(lead, model.id).filter(it => it.contains(", who ")) == model.move_lines
   }
 }
 
-test "the server agrees with a plain model, whatever people do" with scenarios {
-  set_time_limit(5m)
-  seed = each(1..=6)
+// Whether a step that was accepted gives the keeper of the credential at this position any news,
+// apart from a request or a change of keeper.
+fn is_news(at: Int, before: [Model], had_left: [Bool], after: [Model], has_left: [Bool]) -> Bool {
+  (was, now) = (before[at], after[at])
+  names_where(i => has_left[i] and not had_left[i] and now.knows_current(i)).size > 0
+    or (now.status(has_left) is :at_risk and was.status(had_left) is not :at_risk)
+    or (now.needs_replacing(has_left)
+      and now.waits_for(after, has_left).is_empty()
+      and not was.waits_for(before, had_left).is_empty())
+}
+
+fn play_at_random(seed: Int, credential_count: Int, choices: [Verb]) {
   play(() => {
     lead = first_lead()
     var team = names.map(name => invited(name)), has_left = List.filled(names.size, false)
-    var models = List.filled_by(2, i => Model(listed(lead, "Key {i}", team[i]), i))
+    var models = List.filled_by(credential_count, i => Model(listed(lead, "Key {i}", team[i]), i))
     var moves = List.filled(names.size, List<Text>())
     var rng = random.new(u64(seed))
     for _ in 0..150 {
-      edit model = models[rng.below(models.size)]
+      (before, had_left, since) = (copy models, copy has_left, checkpoint())
+      at = rng.below(models.size)
+      model = before[at]
+      verb = choices[rng.below(choices.size)]
       step = Step {
-        verb: verbs[rng.below(verbs.size)],
+        verb,
         by: if rng.below(4) == 0 { rng.below(names.size) } else { model.keeper },
         whom: rng.below(names.size),
         version: if rng.below(5) == 0 { model.version - 1 } else { model.version },
+        holder: if verb is :store | :take_out { rng.below(models.size) } else { at },
       }
 
       var was_accepted = true
-      send(lead, edit team, model.id, step) catch refusal {
+      send(lead, edit team, model.id, before[step.holder].id, step) catch refusal {
         expect refusal.kind is :invalid | :forbidden | :signed_out
         was_accepted = false
       }
 
-      had_left = copy has_left[step.whom]
-      expect was_accepted == model.apply(edit has_left, step)
-      compare(lead, model, has_left)
+      holder_fits = not before[step.holder].is_retired and not is_inside(before, step.holder, at)
+      expect was_accepted == models[at].apply(edit has_left, step, holder_fits)
+      read_all_that_is_open(edit models)
+      for other in models { compare(lead, other, models, has_left) }
+
       if step.verb is :come_back {
         for edit other in models { other.is_settled[step.whom] = false }
       }
 
-      if has_left[step.whom] != had_left {
-        deed = if had_left { "brought them back" } else { "recorded their departure" }
+      if has_left != had_left {
+        deed = if had_left[step.whom] { "brought them back" } else { "recorded their departure" }
         moves[step.whom].push("Security lead {deed}.")
-        for edit other in models { other.note_move(step.whom, has_left: not had_left) }
+        for edit other in models { other.note_move(step.whom, has_left: has_left[step.whom]) }
       }
 
       compare_lists(lead, team, models, has_left)
       wait(10s)
+      if step.verb is :ask | :name_keeper { continue }
+      for i, name in names {
+        has_news = List
+          .filled_by(models.size, it => it)
+          .any(it => models[it].keeper == i and is_news(it, before, had_left, models, has_left))
+        made_it = i == step.by and step.verb is not :leave | :come_back
+        expect mail_count(name, since)
+          == if has_news and not made_it and not has_left[i] { 1 } else { 0 }
+      }
     }
 
     compare_moves(lead, team, models, moves)
   })
+}
+
+test "the server agrees with a plain model, whatever people do" with scenarios {
+  set_time_limit(5m)
+  play_at_random(each(1..=6), 2, verbs)
+}
+
+test "the server agrees with a plain model, wherever credentials are stored" with scenarios {
+  set_time_limit(5m)
+  play_at_random(each(1..=10), 4, storing_verbs)
 }
