@@ -69,7 +69,7 @@ None.
 ### Could have read
 - A checklist has this part before and after the departure, unless it's empty. "Copy the list" has it under its own heading, and says what to replace first.
 - These count in "N of M dealt with", in the question before a departure, and in a leaver's "N to replace", but not in "Credentials known". While there are any, there's no all-clear. At-risk credentials count in "Keys to change".
-- "Dealt with since they left" goes by the last version that they received or could have read. It has the credential if that version was replaced or retired after they left, and it's in no other part.
+- "Dealt with since they left" shows what last took a credential off their list. A version that was retired before they could have read it was never on the list, so it isn't counted.
 
 ### Departures and returns
 - One lead can bring back someone who has left. They then expose nothing, and have their role and the access that they had before.

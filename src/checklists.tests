@@ -275,6 +275,26 @@ test "what they could have read has the worst first, and asks for a keeper if it
   })
 }
 
+test "a version that was retired before they could read it was never on the list to deal with"
+    with scenarios {
+  was_told = each(false, true)
+  play(() => {
+    VaultTeam { lee, kim, omar, bo, vault, orders, .. } = vault_team()
+    if was_told { tell(omar, orders, [bo]) }
+    see_off(lee, bo)
+    rotate(omar, orders)
+    omar.send(Server.keeper.retire(orders, 2))
+    wait(1h)
+    kim.send(Server.keeper.hand_over_late(vault, 1, bo.id))
+    settled = lee.send(Server.checklists.for_person(bo.id)).settled
+    expect settled.map(it => it.was_retired) == if was_told { [false] } else { [] }
+
+    omar.send(Server.keeper.restore(orders))
+    omar.send(Server.keeper.retire(orders, 2))
+    expect lee.send(Server.checklists.for_person(bo.id)).settled.map(it => it.was_retired) == [true]
+  })
+}
+
 // A request may use 256 MiB. A smaller limit shows the same with a shorter history.
 test "a checklist's memory doesn't grow with a credential's history" {
   db = with_long_history(each(:requested("x".repeat(300)), :replaced, :saw_off("kim")))
