@@ -3,8 +3,20 @@ import test_tabs { css }
 import server/scenarios { anonymous, checkpoint, kill, start }
 import ./account { mailed_code }
 import ./main { play_on }
-import ./people { first_lead }
+import ./people { Actor, first_lead }
+import ./storage { put_in }
+import ./checklists
+import ./colleagues
+import ./credentials
 import ./reset
+
+// No password matches a hash that was made outside the tests, so this sets a new one.
+fn saved_lead() -> Actor {
+  since = checkpoint()
+  anonymous().send(Server.reset.send_link("admin@example.com"))
+  anonymous().send(Server.reset.set_password(mailed_code("admin", since), "a-password"))
+  first_lead()
+}
 
 // The last build that had no table of absences saved these on January 8, 2027. Kim kept VPN and
 // Orders, and gave VPN to Dev. She retired Orders at 11:28, and her departure was at 11:29.
@@ -17,12 +29,7 @@ test "a saved departure has no recorder and outlasts a return, and a saved retir
   play_on(
     [("data/state.0", journal), ("data/state.1", spare_journal), ("data/state.end", journal_end)],
     () => {
-      // No password matches a hash that was made outside the tests.
-      since = checkpoint()
-      anonymous().send(Server.reset.send_link("admin@example.com"))
-      anonymous().send(Server.reset.set_password(mailed_code("admin", since), "a-password"))
-
-      tab = first_lead().open_tab("/people")
+      tab = saved_lead().open_tab("/people")
       tab.click("Kim")
       departure: Text = "Their departure was recorded. Jan 8, 2027, 11:29 AM"
       expect tab.texts(css(".timeline li")) == [departure]
@@ -36,6 +43,52 @@ test "a saved departure has no recorder and outlasts a return, and a saved retir
       tab.reload()
       expect tab.texts(css(".timeline li"))
         == ["Security lead brought them back. Mar 1, 2027, 9:00 AM", departure]
+    },
+  )
+}
+
+// The last build that had no holders saved these. The lead kept Vault, Orders, VPN and Wi-Fi, and
+// gave all but VPN to Dev and Ann. Dev left, and then Orders was replaced and Wi-Fi was retired.
+const unstored_spare_journal: [u8] = embed "../test/before_storing/state.0"
+const unstored_journal: [u8] = embed "../test/before_storing/state.1"
+const unstored_journal_end: [u8] = embed "../test/before_storing/state.end"
+
+// Everyone's checklist: to replace, could have read, dealt with, and retired on their own word.
+fn all_checklists(lead: Actor) -> List<Text> {
+  lead.send(Server.colleagues.everyone()).map(person => {
+    checklist = lead.send(Server.checklists.for_person(person.id))
+    parts = [
+      checklist.to_replace.map(it => it.entry),
+      checklist.could_have_read.map(it => it.entry),
+      checklist.settled.map(it => it.entry),
+      checklist.own_retirements.map(it => it.entry),
+    ]
+    "{person.name}: {parts.map(part => part.map(it => it.details.name).join(",")).join("|")}"
+  })
+}
+
+test "older data has nothing stored anywhere and the same checklists, and its receipts open holders"
+    with scenarios {
+  play_on(
+    [
+      ("data/state.0", unstored_spare_journal),
+      ("data/state.1", unstored_journal),
+      ("data/state.end", unstored_journal_end),
+    ],
+    () => {
+      lead = saved_lead()
+      ids = Map.of(lead.send(Server.credentials.list()), it => (Text(it.details.name), it.id))
+      for _, id in ids {
+        stored = lead.send(Server.storage.one(id))
+        expect stored.holders.is_empty() and stored.contents.is_empty()
+      }
+
+      // These are what that build answered.
+      expect all_checklists(lead)
+        == ["Ann: Vault|||", "Dev: Vault||Orders,Wi-Fi|", "Security lead: Orders,Vault,VPN|||Wi-Fi"]
+
+      put_in(lead, ids["Orders"], ids["Vault"])
+      expect all_checklists(lead)[..2] == ["Ann: Vault|Orders||", "Dev: Vault|Orders|Wi-Fi|"]
     },
   )
 }

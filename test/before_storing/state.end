@@ -1,0 +1,2 @@
+
+3324447991 14901 25 2 5203
