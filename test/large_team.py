@@ -151,6 +151,62 @@ def come_and_go(leavers, knows, rounds=60):
     assert {it["entry"]["id"] for it in retired} == set(knows)
 
 
+def fill_vault(chain=20):
+    """The whole team knows one vault, with a chain below one of the credentials in it.
+
+    Returns the people, the vault, and all that's inside it, with the chain last.
+    """
+    call("account/sign_in", **LOGIN)
+    keeper_id = call("account/me")["id"]
+    for n in range(PEOPLE):
+        call("people/invite", name=f"Engineer {n}", email=f"e{n}@example.com", role="engineer")
+    people = [person["id"] for person in call("people/list") if not person["is_me"]]
+    vault, *inside = [
+        call("credentials/add", details={"name": f"Key {n}"}, keeper_id=keeper_id)
+        for n in range(1 + CREDENTIALS + chain)
+    ]
+
+    call("keeper/hand_over", id=vault, version=1, people=people)
+    for n, key in enumerate(inside):
+        call("storage/store_in", id=key, holder_id=vault if n < CREDENTIALS else inside[n - 1])
+    return people, vault, inside
+
+
+def leave_knowing_vault(people, vault, inside):
+    def checklist():
+        parts = timed("checklists/for_person", id=people[0])
+        return [{it["entry"]["id"] for it in parts[name]} for name in ["to_replace", "could_have_read", "settled"]]
+
+    assert len(timed("storage/one", id=vault)["opens"]) == len(inside) == 520
+    timed("departures/record", id=people[0])
+    assert checklist() == [{vault}, set(inside), set()]
+    assert {it["id"] for it in timed("credentials/list") if it["status"] == "at_risk"} == set(inside)
+    to_do = {it["entry"]["id"]: [holder["id"] for holder in it["replace_first"]] for it in timed("ledgers/needing_work")}
+    assert len(to_do) == 521 and to_do[inside[0]] == [vault] and to_do[inside[-1]] == [inside[-2]]
+    assert [it["known_count"] for it in timed("people/list") if it["presence"] == "left"] == [521]
+    timed("departures/bring_back", id=people[0])
+    call("departures/record", id=people[0])
+
+    # Only what's replaced after its holders is dealt with.
+    timed("keeper/record_replacement", id=vault, version=1)
+    for key in reversed(inside[CREDENTIALS - 1 :]):
+        call("keeper/record_replacement", id=key, version=1)
+    assert checklist() == [set(), set(inside) - {inside[CREDENTIALS - 1]}, {vault, inside[CREDENTIALS - 1]}]
+
+    for key in inside:
+        call("keeper/record_replacement", id=key, version=call("credentials/one", id=key)["version"])
+    assert checklist() == [set(), set(), {vault, *inside}]
+
+    # This is the largest change, since the whole team can then read every new version.
+    timed("keeper/hand_over", id=vault, version=2, people=people[1:])
+    timed("keeper/hand_over_late", id=vault, version=2, person_id=people[0])
+    timed("keeper/retire", id=vault, version=2)
+    timed("keeper/restore", id=vault)
+    timed("storage/take_out", id=inside[0], holder_id=vault)
+    timed("storage/store_in", id=inside[0], holder_id=vault)
+    assert checklist() == [{vault}, set(inside), set()]
+
+
 with tempfile.TemporaryDirectory() as data:
     with running_server(data):
         expected = fill(random.Random(1))
@@ -158,3 +214,9 @@ with tempfile.TemporaryDirectory() as data:
         check(*expected)
         change_under_readers()
         come_and_go(*expected[:2])
+
+with tempfile.TemporaryDirectory() as data:
+    with running_server(data):
+        expected = fill_vault()
+    with running_server(data):
+        leave_knowing_vault(*expected)
