@@ -33,7 +33,7 @@ h1, h2, h3 { overflow-wrap: anywhere }
 .picker > label { font-weight: 500 }
 .picker input:not(.multi-select input) { width: 100% }
 dialog.titled { width: 32rem; text-align: start; white-space: normal }
-.names { max-height: 35dvh; overflow-y: auto; overflow-wrap: anywhere }
+.names { max-height: 25dvh; overflow-y: auto; overflow-wrap: anywhere }
 
 /* A name, with a line of detail under it */
 .named { display: flex; align-items: center; gap: 0.75rem }
@@ -68,10 +68,15 @@ dialog.titled { width: 32rem; text-align: start; white-space: normal }
   background: color-mix(in srgb, var(--destructive) 3%, var(--card));
 }
 .labeled { display: grid; gap: 0.4rem; align-content: start }
-.labeled > :is(h3, h4) { color: var(--muted-foreground); font-size: 0.8125rem; font-weight: 400 }
+.labeled > :is(h2, h3, h4) { color: var(--muted-foreground); font-size: 0.8125rem; font-weight: 400 }
 .people li { display: flex }
 .people { display: flex; flex-wrap: wrap; gap: 0.4rem 1rem; margin: 0; padding: 0; list-style: none }
-.contents { display: flex; flex-wrap: wrap; gap: 0.4rem 1.5rem; max-height: 12rem; margin: 0; padding: 0; overflow-y: auto; list-style: none; overflow-wrap: anywhere }
+.storage { display: flex; flex-wrap: wrap; gap: 1rem 3rem }
+main .storage > section { flex: 1 1 16rem; gap: 0.25rem; margin: 0 }
+.storage ul { display: flex; flex-wrap: wrap; gap: 0 1.5rem; max-height: 12.4rem; margin: 0; padding: 0; overflow-y: auto; list-style: none }
+.storage li { display: flex; align-items: center; gap: 0.6rem; min-height: 2.25rem; margin: 0; overflow-wrap: anywhere }
+.storage button { flex: none }
+.replace-first { max-width: none; margin: 0; overflow-wrap: anywhere }
 
 /* Lists of work */
 .with-aside { display: grid; grid-template-columns: minmax(0, 1fr); gap: 2.5rem; align-items: start }

@@ -100,7 +100,7 @@ action end_access(entry: Entry, person: Colleague) {
 
 pub view TakeOutButton(entry: Entry, holder: Mention) {
   <button
-    class="small ghost"
+    class="small"
     aria-label="Take it out of {holder.name}"
     on.click={take_out(entry, holder)}
   >
