@@ -29,23 +29,29 @@ export query for_person(lead: Staff, db: State, id: Text) -> Checklist {
     }
   }
 
+  // Apart from those, it has exactly the credentials whose current version they could have read.
   claim if succeeds {
-    every listed in result.to_replace { listed.entry.agrees_with(db, is_overseen: true) }
+    every credential_id: Text {
+      result.could_have_read.any(it => it.entry.id == credential_id)
+        == (db.could_read_current(id, credential_id) and not db.received_current(id, credential_id))
+    }
   }
 
-  // For each, it names exactly the remaining colleagues who will need the new version.
   claim if succeeds {
-    every listed in result.to_replace {
-      every person_id: Text {
-        listed.will_need.any(it => it.id == person_id)
-          == (person_id != id and db.needs_next_version(person_id, listed.entry.id))
-      }
-    }
+    every listed in result.to_replace { is_right_without(listed, db, id) }
+  }
+
+  claim if succeeds {
+    every listed in result.could_have_read { is_right_without(listed, db, id) }
   }
 
   // Nothing that they could still use is shown as dealt with.
   claim if succeeds {
     every settled in result.settled { not db.received_current(id, settled.entry.id) }
+  }
+
+  claim if succeeds {
+    every settled in result.settled { not db.could_read_current(id, settled.entry.id) }
   }
 
   // It has exactly the credentials that are retired on their word, and none of those as dealt with.
@@ -68,16 +74,52 @@ export query for_person(lead: Staff, db: State, id: Text) -> Checklist {
     }
   }
 
+  // It would make safe exactly those that no other leaver puts at risk.
+  claim if succeeds {
+    every credential_id: Text {
+      result.made_safe_by_return.any(it => it.id == credential_id)
+        == db.is_at_risk_only_from(id, credential_id)
+    }
+  }
+
   viewer = db.lead_viewer(lead)
   var checklist = Checklist { left_at: db.person(viewer, id).left_at }
   everything = ledgers.all_overseen(db, viewer)
   for done, overseen in everything {
-    // The proof can find this by itself, but only by a long search.
+    // The proof can find these by itself, but only by a long search.
     invariant every credential_id: Text {
       checklist.own_retirements.any(it => it.entry.id == credential_id)
         == (everything[..done].any(it => it.id == credential_id)
           and db.is_retired_by(id, credential_id))
     }
+
+    invariant every credential_id: Text {
+      checklist.to_replace.any(it => it.entry.id == credential_id)
+        == (everything[..done].any(it => it.id == credential_id)
+          and db.received_current(id, credential_id))
+    }
+
+    invariant every credential_id: Text {
+      checklist.could_have_read.any(it => it.entry.id == credential_id)
+        == (everything[..done].any(it => it.id == credential_id)
+          and db.could_read_current(id, credential_id)
+          and not db.received_current(id, credential_id))
+    }
+
+    invariant every credential_id: Text {
+      checklist.cleared_by_return.any(it => it.id == credential_id)
+        == (everything[..done].any(it => it.id == credential_id)
+          and db.is_exposed_only_by(id, credential_id))
+    }
+
+    invariant every credential_id: Text {
+      checklist.made_safe_by_return.any(it => it.id == credential_id)
+        == (everything[..done].any(it => it.id == credential_id)
+          and db.is_at_risk_only_from(id, credential_id))
+    }
+
+    invariant every listed in checklist.to_replace { is_right_without(listed, db, id) }
+    invariant every listed in checklist.could_have_read { is_right_without(listed, db, id) }
 
     if db.knowers(overseen).has(id) {
       ledger = ledger_without(db, viewer, overseen, id)
@@ -85,7 +127,7 @@ export query for_person(lead: Staff, db: State, id: Text) -> Checklist {
       checklist.to_replace.push(ledger)
     } else if db.could_read(viewer, overseen, id) {
       ledger = ledger_without(db, viewer, overseen, id)
-      if is_only(db.at_risk_from(overseen), id) { checklist.made_safe_by_return.push(ledger.entry) }
+      if is_only_risk(db, overseen, id) { checklist.made_safe_by_return.push(ledger.entry) }
       checklist.could_have_read.push(ledger)
     } else if db.retirement(overseen) is some(retirement) and retirement.by_id == id {
       entry = credentials.entry(db, viewer, overseen.id)
@@ -98,8 +140,24 @@ export query for_person(lead: Staff, db: State, id: Text) -> Checklist {
   checklist
 }
 
+// It has the right version, keeper, status and holders to replace first, and names exactly the
+// remaining colleagues who will need the new version.
+spec fn is_right_without(listed: Ledger, db: State, leaver_id: Text) -> Bool {
+  listed.entry.agrees_with(db, is_overseen: true)
+    and listed.has_right_order(db)
+    and every person_id: Text {
+      listed.will_need.any(it => it.id == person_id)
+        == (person_id != leaver_id and db.needs_next_version(person_id, listed.entry.id))
+    }
+}
+
 // This person won't need the new version, though they may not have left yet.
 fn ledger_without(db: State, viewer: Viewer, overseen: Oversight, person_id: Text) -> Ledger {
+  claim if succeeds { result.entry.id == overseen.id }
+  claim if succeeds and db.oversees(viewer.id, viewer.is_lead, overseen.id) {
+    is_right_without(result, db, person_id)
+  }
+
   var ledger = ledgers.ledger(db, viewer, overseen)
   ledger.will_need.retain(person => person.id != person_id)
   ledger
@@ -109,6 +167,12 @@ fn is_only_leaver(db: State, overseen: Oversight, person_id: Text) -> Bool {
   claim result == db.is_exposed_only_by(person_id, overseen.id)
 
   is_only(db.exposed_to(overseen), person_id)
+}
+
+fn is_only_risk(db: State, overseen: Oversight, person_id: Text) -> Bool {
+  claim result == db.is_at_risk_only_from(person_id, overseen.id)
+
+  is_only(db.at_risk_from(overseen), person_id)
 }
 
 fn is_only(ids: [Text], id: Text) -> Bool { ids.has(id) and ids.all(it => it == id) }

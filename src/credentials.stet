@@ -42,6 +42,10 @@ fn status(db: State, viewer: Viewer, id: Text) -> Status {
     (result is :exposed) == (db.oversight(viewer, id) is not none and db.is_exposed(id))
   }
 
+  claim if succeeds {
+    (result is :at_risk) == (db.oversight(viewer, id) is not none and db.is_at_risk(id))
+  }
+
   if db.oversight(viewer, id) is some(overseen) {
     if not db.exposed_to(overseen).is_empty() { return :exposed }
     if not db.at_risk_from(overseen).is_empty() { return :at_risk }
@@ -99,12 +103,14 @@ pub fn worst_first(db: State, viewer: Viewer) -> List<Text> {
   })
 }
 
-// It has the right version and keeper. It shows as exposed exactly when it is, if they may know.
+// It has the right version and keeper. It shows as exposed or at risk exactly when it is, if they
+// may know.
 pub spec fn Entry.agrees_with(self, db: State, is_overseen: Bool) -> Bool {
   db.listed(@id) is some(credential)
     and @version == credential.version
     and @keeper.id == credential.keeper_id
     and (@status is :exposed) == (is_overseen and db.is_exposed(@id))
+    and (@status is :at_risk) == (is_overseen and db.is_at_risk(@id))
 }
 
 export query list(user: User, db: State) -> List<Entry> {

@@ -74,7 +74,16 @@ export mutation bring_back(lead: Staff, edit db: State, edit tx: Tx, id: Text) {
     }
   }
 
-  // An exposure never ends here without a trace in that credential's history.
+  // A risk never ends here without a trace in that credential's history.
+  claim if succeeds {
+    every readable_id: Text {
+      if (old db).is_at_risk(readable_id) and not db.is_at_risk(readable_id) {
+        db.has_new_line(old db, readable_id, :brought_back_reader(id))
+      }
+    }
+  }
+
+  // Nor does an exposure.
   claim if succeeds {
     every known_id: Text {
       if (old db).is_exposed(known_id) and not db.is_exposed(known_id) {

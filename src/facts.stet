@@ -46,6 +46,77 @@ pub spec fn State.could_read_current(self, person_id: Text, id: Text) -> Bool {
     and @has_reading((id, credential.version, person_id))
 }
 
+// It isn't exposed, and a departed person could have read its current version.
+pub spec fn State.is_at_risk(self, id: Text) -> Bool {
+  any person_id: Text { @puts_at_risk(person_id, id) }
+}
+
+pub spec fn State.puts_at_risk(self, person_id: Text, id: Text) -> Bool {
+  @is_leaver(person_id) and @could_read_current(person_id, id) and not @is_exposed(id)
+}
+
+pub spec fn State.is_stored(self, place: Place) -> Bool { @placements.row(place) is not none }
+
+// Whether this group has all that's stored in its members, or in those of them that aren't retired.
+spec fn State.has_its_contents(self, group: Set<Text>, skips_retired: Bool) -> Bool {
+  every place: Place {
+    if @is_stored(place) and group.has(place.0) {
+      group.has(place.1) or (skips_retired and @credentials.row(place.0)?.is_retired == true)
+    }
+  }
+}
+
+// Whether it's the outer credential, or is stored in that at any depth. That's so if no group can
+// have the outer one and all of its own contents, and leave this one out.
+pub spec fn State.is_within(self, id: Text, outer_id: Text, skips_retired: Bool) -> Bool {
+  every group: Set<Text> {
+    if group.has(outer_id) and @has_its_contents(group, skips_retired) { group.has(id) }
+  }
+}
+
+pub spec fn State.can_open(self, person_id: Text, id: Text) -> Bool {
+  @received_current(person_id, id) or @could_read_current(person_id, id)
+}
+
+// Whether this is the latest version, and is stored in a holder that this person can open.
+spec fn State.is_readable(self, key: ReceiptKey) -> Bool {
+  @credentials.row(key.0)?.version == key.1 and any holder_id: Text {
+    @is_stored((holder_id, key.0)) and @can_open(key.2, holder_id)
+  }
+}
+
+// Whether everyone who can open the holder is on record as able to read what's stored there.
+spec fn State.has_readings_at(self, place: Place) -> Bool {
+  every person_id: Text {
+    if @is_stored(place) and @can_open(person_id, place.0) {
+      @credentials.row(place.1) is some(content)
+        and @has_reading((place.1, content.version, person_id))
+    }
+  }
+}
+
+pub spec fn State.misses_no_reading(self) -> Bool {
+  every place: Place { @has_readings_at(place) }
+}
+
+// Whether every reading is as it was, apart from new ones of what's now readable.
+spec fn State.adds_only_true_readings(self, earlier: State) -> Bool {
+  every key: ReceiptKey {
+    if earlier.has_reading(key) {
+      identical(@readings.row(key), earlier.readings.row(key))
+    } else if @has_reading(key) {
+      @is_readable(key)
+    }
+  }
+}
+
+// Whether this is a direct holder that has to be replaced before this credential is.
+pub spec fn State.comes_first(self, holder_id: Text, id: Text) -> Bool {
+  @is_stored((holder_id, id))
+    and (@is_exposed(id) or @is_at_risk(id))
+    and (@is_exposed(holder_id) or @is_at_risk(holder_id))
+}
+
 // Whether the keeper has to tell this person the next version.
 pub spec fn State.needs_next_version(self, person_id: Text, id: Text) -> Bool {
   @credentials.row(id) is some(kept)
@@ -68,7 +139,7 @@ pub spec fn State.has_open_request(self, person_id: Text, id: Text) -> Bool {
 
 // Whether the keeper has to replace it, hand it over or answer a request.
 pub spec fn State.needs_work(self, id: Text) -> Bool {
-  @is_exposed(id) or any person_id: Text {
+  @is_exposed(id) or @is_at_risk(id) or any person_id: Text {
     @is_waiting_for(person_id, id) or @has_open_request(person_id, id)
   }
 }
@@ -144,6 +215,10 @@ pub spec fn State.is_exposed_only_by(self, person_id: Text, id: Text) -> Bool {
   }
 }
 
+pub spec fn State.is_at_risk_only_from(self, person_id: Text, id: Text) -> Bool {
+  every other_id: Text { @puts_at_risk(other_id, id) == (other_id == person_id) }
+}
+
 // Whether two States have the same team and catalog, and agree on what this user has of this
 // credential. They may differ in any way in their history, and in other people's rows.
 pub spec fn State.has_same_open_rows(self, other: State, user_id: Text, id: Text) -> Bool {
@@ -153,4 +228,8 @@ pub spec fn State.has_same_open_rows(self, other: State, user_id: Text, id: Text
     and every version: Int {
       @has_receipt((id, version, user_id)) == other.has_receipt((id, version, user_id))
     }
+}
+
+pub spec fn State.has_same_placements(self, other: State) -> Bool {
+  identical(@placements, other.placements)
 }

@@ -26,13 +26,20 @@ pub data Ledger {
 // Each of its lists has exactly the right people, and it has the right version, keeper and status.
 spec fn Ledger.agrees_with(self, db: State) -> Bool {
   id = @entry.id
-  @entry.agrees_with(db, is_overseen: true) and every person_id: Text {
+  @entry.agrees_with(db, is_overseen: true) and @has_right_order(db) and every person_id: Text {
     @knowers.any(it => it.person.id == person_id) == db.received_current(person_id, id)
       and @exposed_to.any(it => it.id == person_id)
         == (db.is_leaver(person_id) and db.received_current(person_id, id))
+      and @at_risk_from.any(it => it.id == person_id) == db.puts_at_risk(person_id, id)
       and @will_need.any(it => it.id == person_id) == db.needs_next_version(person_id, id)
       and @waiting.any(it => it.id == person_id) == db.is_waiting_for(person_id, id)
       and @requests.any(it => it.person.id == person_id) == db.has_open_request(person_id, id)
+  }
+}
+
+pub spec fn Ledger.has_right_order(self, db: State) -> Bool {
+  every holder_id: Text {
+    @replace_first.any(it => it.id == holder_id) == db.comes_first(holder_id, @entry.id)
   }
 }
 
@@ -49,6 +56,7 @@ proof fn shows_its_work(shown: Ledger, db: State) {
     prove db.is_leaver(leaver.id) and db.received_current(leaver.id, id)
   }
 
+  if shown.at_risk_from.first() is some(leaver) { prove db.puts_at_risk(leaver.id, id) }
   if shown.waiting.first() is some(person) { prove db.is_waiting_for(person.id, id) }
   if shown.requests.first() is some(request) { prove db.has_open_request(request.person.id, id) }
 }

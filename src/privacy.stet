@@ -5,6 +5,7 @@ import ./credentials
 import ./history
 import ./ledgers
 import ./state { State }
+import ./storage
 
 // A refusal could give something away too.
 type Outcome<T, E> = replied(T) | refused(E)
@@ -50,5 +51,16 @@ pub fn history_tells_nothing(
 
   here = outcome(() => history.lines(user, db, id, before))
   there = outcome(() => history.lines(user, other, id, before))
+  proof_only(identical(here, there))
+}
+
+// What's stored where is open to everyone, so this is about keepers too.
+pub fn storage_tells_nothing(db: State, other: State, user: User, id: Text) -> ProofOnly<Bool>
+    fails nothing {
+  proved require db.has_same_open_rows(other, user.id, id) and db.has_same_placements(other)
+  claim result
+
+  here = outcome(() => storage.one(user, db, id))
+  there = outcome(() => storage.one(user, other, id))
   proof_only(identical(here, there))
 }

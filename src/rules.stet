@@ -81,12 +81,17 @@ fn makes_no_loop(before: State, after: State) -> Bool {
 
 // Since there are no loops, following these holders always ends at one that was received.
 fn readings_have_a_holder(before: State, after: State) -> Bool {
-  after.readings.all_changes(before.readings, ((id, version, person_id), _, _) => {
-    after.credentials.get(id)?.version == version and after.holders_of(id).any(holder_id => {
-      current = after.credentials.get(holder_id)?.current_version() else return false
-      key = (holder_id, current, person_id)
-      after.receipts.has(key) or after.readings.has(key)
-    })
+  after.readings.all_changes(before.readings, (key, _, _) => is_in_open_holder(after, key))
+}
+
+fn is_in_open_holder(db: State, key: ReceiptKey) -> Bool {
+  claim result == db.is_readable(key)
+
+  (id, version, person_id) = key
+  db.credentials.get(id)?.version == version and db.holders_of(id).any(holder_id => {
+    current = db.credentials.get(holder_id)?.current_version() else return false
+    opened = (holder_id, current, person_id)
+    db.receipts.has(opened) or db.readings.has(opened)
   })
 }
 
@@ -144,3 +149,8 @@ spec fn State.is_valid_credential(self, id: Text) -> Bool {
 }
 
 pub proof fn new_state_is_valid() { claim State {}.is_valid() }
+
+pub proof fn nothing_is_missed_at_first(db: State) {
+  require every place: Place { not db.is_stored(place) }
+  claim db.misses_no_reading()
+}

@@ -133,6 +133,12 @@ pub State is saved_state.Stored {
     )
     proved require kept_readings
 
+    // To test this would take a walk of every holder, so it's only proved. It starts out true,
+    // since nothing is stored in a new State, or in one that was saved before there were holders.
+    if not tx.skips_proof {
+      proved require if before.misses_no_reading() { after.misses_no_reading() }
+    }
+
     // A leaver has no session to make a change with. The prover can't know that, so this one rule
     // is only checked as the server runs.
     tx.guard_rule("someone who has left changes nothing", not before.has_left(tx.user_id))

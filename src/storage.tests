@@ -45,6 +45,7 @@ test "only its own keeper stores a credential or takes it out" {
     }
 
     expect put_in(kim, vault, "nothing") fails e and e.kind is :not_found
+    expect pull_out(kim, vault, "nothing") fails e and e.kind is :not_found
   })
 }
 

@@ -2,22 +2,48 @@
 part of state
 
 fn State.holders_of(self, id: Text) -> List<Text> {
+  claim every holder_id: Text { result.has(holder_id) == @is_stored((holder_id, id)) }
+
   @placements.all_with_key(it => it.content, id).keys().map(place => place.0)
 }
 
 fn State.places_in(self, holder_id: Text) -> List<Place> {
+  claim every place: Place {
+    result.has(place) == (place.0 == holder_id and @is_stored(place))
+  }
+
   @placements.all().under(holder_id).keys()
 }
 
 fn State.contents_of(self, holder_id: Text) -> List<Text> {
+  claim every id: Text { result.has(id) == @is_stored((holder_id, id)) }
+
   @places_in(holder_id).map(place => place.1)
 }
 
 // This credential, and all that's stored in it at any depth. With `skips_retired`, that leaves out
 // what can only be reached by opening a retired one.
 fn State.within(self, id: Text, skips_retired: Bool = false) -> Set<Text> {
+  claim result.has(id) and @has_its_contents(result, skips_retired)
+  claim every inner_id: Text {
+    result.has(inner_id) == @is_within(inner_id, id, skips_retired)
+  }
+
   var found = Set<Text>(), pending: List<Text> = [id]
   while pending.pop() is some(next_id) {
+    invariant found.has(id) or pending.has(id)
+    invariant every inner_id: Text {
+      if found.has(inner_id) or pending.has(inner_id) { @is_within(inner_id, id, skips_retired) }
+    }
+
+    invariant every place: Place {
+      if @is_stored(place) and found.has(place.0) {
+        found.has(place.1)
+          or pending.has(place.1)
+          or (skips_retired and @credentials.row(place.0)?.is_retired == true)
+      }
+    }
+
     if found.has(next_id) { continue }
     found.add(next_id)
     if skips_retired and @credentials.get(next_id)?.is_retired == true { continue }
@@ -49,6 +75,7 @@ pub fn State.store_in(edit self, tx: Tx, id: Text, holder_id: Text) {
 
 pub fn State.take_out(edit self, tx: Tx, id: Text, holder_id: Text) {
   _ = @kept_credential(tx, id)
+  _ = @find_credential(holder_id)
   if not @placements.has((holder_id, id)) { return }
   @placements.remove((holder_id, id))
   @log(tx, id, :taken_out(id, holder_id))

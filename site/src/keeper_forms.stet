@@ -159,6 +159,7 @@ view ReplacementForm(entry: Entry) {
 
 view StoringForm(entry: Entry) {
   <TitledDialog title="Where is {entry.details.name} stored?" on.close={close()}>
+    // allow(unchecked-edit): its one field starts empty, and adds a holder without replacing any.
     <form
       data-never-store=""
       on.submit={
