@@ -43,9 +43,10 @@ const verbs: List<Verb> = [
 ]
 
 const storing_verbs: List<Verb> = [
-  :store, :store, :store, :store, :take_out, :take_out, :hand_over, :hand_over_late, :replace,
-  :replace, :replace, :replace, :retire, :restore, :restore, :restore, :give_up, :name_keeper,
-  :leave, :leave, :come_back, :come_back, :come_back,
+  :store, :store, :store, :store, :store, :store, :take_out, :take_out, :hand_over, :hand_over,
+  :hand_over_late, :hand_over_late, :replace, :replace, :replace, :replace, :replace, :retire,
+  :retire, :restore, :restore, :restore, :restore, :give_up, :name_keeper, :leave, :come_back,
+  :come_back, :come_back,
 ]
 
 // People are their positions in `names`, and credentials are theirs in the list of models.
@@ -291,14 +292,14 @@ fn is_news(at: Int, before: [Model], had_left: [Bool], after: [Model], has_left:
       and not was.waits_for(before, had_left).is_empty())
 }
 
-fn play_at_random(seed: Int, credential_count: Int, choices: [Verb]) {
+fn play_at_random(seed: Int, credential_count: Int, step_count: Int, choices: [Verb]) {
   play(() => {
     lead = first_lead()
     var team = names.map(name => invited(name)), has_left = List.filled(names.size, false)
     var models = List.filled_by(credential_count, i => Model(listed(lead, "Key {i}", team[i]), i))
     var moves = List.filled(names.size, List<Text>())
     var rng = random.new(u64(seed))
-    for _ in 0..150 {
+    for _ in 0..step_count {
       (before, had_left, since) = (copy models, copy has_left, checkpoint())
       at = rng.below(models.size)
       model = before[at]
@@ -351,10 +352,10 @@ fn play_at_random(seed: Int, credential_count: Int, choices: [Verb]) {
 
 test "the server agrees with a plain model, whatever people do" with scenarios {
   set_time_limit(5m)
-  play_at_random(each(1..=6), 2, verbs)
+  play_at_random(each(1..=6), 2, 150, verbs)
 }
 
 test "the server agrees with a plain model, wherever credentials are stored" with scenarios {
   set_time_limit(5m)
-  play_at_random(each(1..=10), 4, storing_verbs)
+  play_at_random(each(1..=10), 4, 300, storing_verbs)
 }

@@ -21,12 +21,18 @@ fn sample_state() -> State {
   sample
 }
 
-// The same, and Ann keeps the safe's code. She could have read the VPN's first version.
+// The same, and Ann keeps the safe's code. She could have read the VPN's first version, and still
+// keeps a retired holder of it.
 fn sample_with_safe() -> State {
   var sample = sample_state()
   sample.credentials.insert("safe", Credential { ..kept_by_kim("Safe"), keeper_id: "ann" })
   tell(edit sample, "ann", 1, credential_id: "safe")
   sample.needs.insert(("safe", "ann"), :granted)
+  retired = Credential { ..kept_by_kim("Drawer"), keeper_id: "ann", is_retired: true }
+  sample.credentials.insert("drawer", retired)
+  tell(edit sample, "ann", 1, credential_id: "drawer")
+  sample.needs.insert(("drawer", "ann"), :granted)
+  sample.placements.insert(("drawer", "vpn"), Placement { at: Moment.epoch() })
   sample.readings.insert(("vpn", 1, "ann"), Reading { at: Moment.epoch() })
   sample
 }
@@ -235,12 +241,17 @@ test "only its keeper stores a credential or takes it out" {
   expect broken_by("kim", db => store_vpn(edit db, "kim", "safe", both)) is none
   expect broken_by(other, db => store_vpn(edit db, other, "safe", both))
     == "only its keeper stores a credential or takes it out"
+  expect broken_by(other, db => db.placements.remove(("drawer", "vpn")))
+    == "only its keeper stores a credential or takes it out"
 }
 
 test "storing or taking out adds a line to both histories" {
   logged_in: List<Text> = each([], ["vpn"], ["safe"])
   expect broken_by("kim", db => store_vpn(edit db, "kim", "safe", logged_in))
     == "storing or taking out adds a line to both histories"
+  expect broken_by("kim", db => db.placements.remove(("drawer", "vpn")), logged: [
+    :taken_out("vpn", "drawer"),
+  ]) == "storing or taking out adds a line to both histories"
 }
 
 test "nothing is stored inside itself" {
