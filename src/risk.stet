@@ -150,13 +150,18 @@ pub fn nothing_is_too_deep(db: State, leaver_id: Text, outer_id: Text, id: Text)
 }
 
 // Tidying up can't make an at-risk credential look safe.
-pub fn tidying_hides_no_risk(edit db: State, tx: Tx, id: Text, holder_id: Text) -> Bool
-    fails nothing {
+pub fn tidying_hides_no_risk(
+  edit db: State,
+  tx: Tx,
+  holders_tx: Tx,
+  id: Text,
+  holder_id: Text,
+) -> Bool fails nothing {
   claim result
 
   if holder_id == id or not db.needs_replacing(id) { return true }
   version = db.credentials.get(holder_id)?.version else return true
   db.take_out(tx, id, holder_id) catch _ { return true }
-  db.retire(tx, holder_id, version) catch _ { return true }
+  db.retire(holders_tx, holder_id, version) catch _ { return true }
   db.needs_replacing(id)
 }
