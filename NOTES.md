@@ -62,7 +62,7 @@ None.
 - A holder's handover form, and its late one, name all that it opens at any depth. That includes a retired credential, but not what's only inside that one.
 
 ### At risk
-- The keeper and the leads see which leavers could have read an at-risk credential. Its page doesn't name them while it's exposed, and never names a reader who is on the team.
+- The keeper and the leads see which leavers could have read an at-risk credential. While it's exposed, only those who left knowing it are listed. A reader who is on the team is never listed, though the history keeps the lines of their departures and returns.
 - An exposed or at-risk credential says "Replace Vault first", naming each direct holder that's exposed or at risk now. So the preview of a departure doesn't say it of a holder that's still in use. The replacement form warns of it, but still records the replacement.
 - A keeper is mailed when a change makes a credential of theirs at risk, even a return that leaves an exposed one only at risk. A second leaver who could have read it sends no mail. They're also mailed when one that still needs replacing has no more holders to wait for. One change sends a keeper one mail at most, and the other rules of mail apply.
 

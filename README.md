@@ -3,8 +3,8 @@
 A record of who has been told which shared passwords, which gives the exact list to replace when somebody leaves the team. It never asks for the secrets themselves.
 
 - **Engineers** request a credential, and see whether they have its current version.
-- **Keepers** record handovers and replacements. Their to-do list says what's exposed, and who will need the new version.
-- **Security leads** list credentials, invite people and record departures. They can preview what a departure would expose, and then follow its checklist to the end. That also shows what was retired on the leaver's own word, and each time that they left or came back.
+- **Keepers** record handovers and replacements, and which credentials theirs are stored in, such as a vault. Their to-do list says what's exposed or at risk, what to replace first, and who will need the new version.
+- **Security leads** list credentials, invite people and record departures. They can preview what a departure would expose, and then follow its checklist to the end. That also shows what the leaver could have read inside other credentials, what was retired on their own word, and each time that they left or came back.
 
 [NOTES.md](NOTES.md) has the rules, including those that [the brief](SPEC.md) left open.
 
@@ -13,6 +13,10 @@ A record of who has been told which shared passwords, which gives the exact list
 - **Keepers and leads have no daily limit.** They're trusted, and a script of theirs could fill the server. The only daily limit is on requesting a credential, and that applies to everyone.
 - **One lead's word is enough** to demote or shut out another, to bring someone back, or to make themselves a credential's keeper. A return and a change of keeper show in the history, and the former keeper is mailed.
 - **The app only knows what people record.** If someone left and was brought back before returns were recorded, it has no trace of that.
+- **Storing can't make a loop,** of any length, even through retired credentials. If two credentials really are kept inside each other, only one direction can be recorded, and the app won't follow the other.
+- **Everything counts from when it's recorded,** even a late handover, and nothing can be dated back. If a credential was taken out of a vault before a late handover of that vault is recorded, it isn't put at risk. Nor is one whose time in a vault was never recorded. And storing by mistake can't be undone: whoever could open the holder could have read that version, until it's replaced.
+- **A keeper can learn a little about any holder** by storing their own credential in it: whether it has to be replaced, and which leavers could open it. That adds a line to the holder's history.
+- **One change has to fit in a request's memory.** It saves a row for each person and each version that they can newly read. Giving a vault of 520 credentials to 200 people at once takes about a second, and one of 2,000 about five. With 3,000 it's refused, and has to be given to fewer people at a time.
 
 ## Starting it
 It's written in Stet. Its tests and `stet run --watch` need Node 22.15 or later.
@@ -29,30 +33,36 @@ No mutation can break these (src/state.stet, src/rules.stet and src/history_rule
 - Only a credential's keeper records a handover, and only of its latest version. The one other way to count as knowing it is to be named its keeper.
 - Only its keeper replaces or retires a credential, or decides on someone else's access, though a new keeper gets access with the job. Versions go up one at a time.
 - The record that someone received a version is never changed or removed, and nor is a line of history. That person and that credential are never removed either, and nor is anyone who has ever left.
+- Whoever has received or could have read a holder's current version is on record as able to read the latest version of all that's stored in it. Nobody is put on that record in any other way, and it's never changed or removed.
+- Only its keeper stores a credential or takes it out, and that adds a line to both histories. Storing never makes a loop.
 - Every departure and return stays on record, unchanged, and a new one has the lead who really made it and its time. A person's record has no return that didn't happen.
 - Only a lead lists or edits a credential, names its keeper, adds or renames a person, or records or undoes a departure.
 - Every handover, replacement and change of keeper adds its line of history, and so does listing, retiring or restoring a credential. Each line has the person who really made the change, its time and the version. A handover's line names nobody twice.
 - A keeper knows the latest version of what they keep, and has access to it. Nobody has received a version that's still to come.
 
-The mutations do what they say (src/keeper.stet, src/departures.stet, src/requests.stet and src/people.stet):
+The mutations do what they say (src/keeper.stet, src/departures.stet, src/requests.stet, src/storage.stet and src/people.stet):
 - A handover is accepted exactly when the keeper makes it, names the current version, and gives it to one or more people who are on the team. So one from an old screen is refused. Just those people gain that version, and access.
 - A late handover is accepted exactly when the keeper makes it, names the current version, and gives it to someone who has left. It exposes the credential, and gives no access.
 - A replacement is accepted exactly when a keeper who is on the team names the current version. Then only the keeper knows the new one, so the exposure is over. Everyone's access and requests stay as they were, and so does who knows any other credential.
-- A retirement from an old screen is refused, and one that's accepted takes no other credential off a checklist. Restoring a credential brings back the same version.
-- Ending someone's access, or giving it up, changes no other access or request, and takes nothing off a checklist.
+- A retirement from an old screen is refused, and one that's accepted takes no other credential off "Still to replace". Restoring a credential brings back the same version.
+- Ending someone's access, or giving it up, changes no other access or request, and takes nothing off "Still to replace".
+- Storing is accepted exactly when the keeper does it, neither credential is retired, and the holder isn't that credential or inside it. Storing or taking out moves just that credential, gives nobody a version or access, and changes nothing if it's repeated.
 - Inviting or renaming someone changes nobody else's name or departure.
 - Once a departure is accepted, every credential whose current version that person received is exposed, and nobody else counts as having left because of it.
-- A departure or a return that's accepted adds one line, naming that person, to the history of exactly the credentials whose current version they received. So a return never ends an exposure without a line. Neither changes who knows what.
+- A departure or a return that's accepted adds one line, naming that person, to the history of exactly the credentials whose current version they received or could have read, and says which. So a return never ends an exposure or a risk without a line. Neither changes who knows what.
 - Recording the departure of someone who has left, or bringing back someone who hasn't, changes nothing on the record.
 
 Whenever these queries answer, their answers are right. src/facts.stet defines the words that the claims use.
-- **A checklist** says to replace exactly the credentials whose current version that person received, and for each, names exactly the other colleagues who will need the new version. None of them is also shown as dealt with. Apart from those, it has exactly the retired credentials whose latest retirement that person recorded, and none of these is shown as dealt with either.
-- **The list of what a return would clear** has exactly the credentials whose current version that person, and nobody else, has left knowing.
-- **A to-do list** has exactly those of the keeper's credentials that are exposed, that someone with access hasn't been told, or that have an open request. A lead's has every keeper's.
-- **The catalog** has every credential. One shows as exposed, to its keeper and the leads alone, exactly when someone who has left received its current version. Giving up access first hides nothing. A retired credential has no current version.
-- **A ledger** goes only to the keeper and the leads. It has exactly the people who know this version, left knowing it, are waiting for it, have requested it, or will need the next. Those last are the people who have access and haven't left, apart from the keeper.
+- **A checklist** has exactly the credentials whose current version that person received, and in another part, exactly those whose current version they could have read but didn't receive. For each, it names exactly the holders to replace first, and the other colleagues who will need the new version. None of them is also shown as dealt with. Apart from those, it has exactly the retired credentials whose latest retirement that person recorded, and none of these is shown as dealt with either.
+- **The list of what a return would clear** has exactly the credentials whose current version that person, and nobody else, has left knowing. A second has exactly those that are at risk because of them alone.
+- **A to-do list** has exactly those of the keeper's credentials that are exposed or at risk, that someone with access hasn't been told, or that have an open request. A lead's has every keeper's.
+- **The catalog** has every credential. One shows as exposed, to its keeper and the leads alone, exactly when someone who has left received its current version. Giving up access first hides nothing. A retired credential has no current version. One shows as at risk, to the same people, exactly when it isn't exposed and someone who has left could have read its current version.
+- **A credential's holders and contents** are exact, and so is the list of all that it opens at any depth.
+- **A ledger** goes only to the keeper and the leads. It has exactly the people who know this version, left knowing it, are waiting for it, have requested it, or will need the next. Those last are the people who have access and haven't left, apart from the keeper. If it's at risk, it names exactly the leavers who could have read it. If it's exposed or at risk, it names exactly the direct holders that are too.
 
-When an engineer asks for the entry, the ledger or the history of a credential that they don't keep, neither the reply nor a refusal depends on its history, or on anyone else's requests, access or handovers (src/privacy.stet).
+However deep a credential is stored, if a leaver received the current version of something that opens it, then it's exposed, at risk or retired. Taking it out and retiring the holder doesn't clear it (src/risk.stet).
+
+When an engineer asks for the entry, the ledger or the history of a credential that they don't keep, neither the reply nor a refusal depends on its history, or on anyone else's requests, access or handovers. Nor does anyone's list of a credential's holders and contents (src/privacy.stet).
 
 The proofs stop at the server's exports, and trust Stet's libraries to say who is calling and to store the rows. They say nothing of a call that panics, or of how long one takes.
 
@@ -63,20 +73,22 @@ The proofs stop at the server's exports, and trust Stet's libraries to say who i
 ## What's only tested
 - That the queries answer at all, in the right order and with nothing twice, and that a checklist shows all that's been dealt with. A plain model is compared with the server over random histories (src/model.tests).
 - That a person's page lists every departure and return that's on record, and only to leads.
-- That the data which the last release saved still opens, with its departures and retirements (src/old_data.tests).
+- That the data which the last two releases saved still opens, with its departures, retirements and checklists (src/old_data.tests).
+- That replacing holders first, and then what's in them, leaves nothing at risk.
+- That keeping a credential tells nothing of who on the team knows or wants its holder.
 - That a fair departure, return, request or change to the catalog is accepted.
 - That a leaver is shut out.
 - That the whole catalog, the to-do list and the mutations tell an engineer nothing about the requests and handovers of a credential that they don't keep.
 - That a request, an edit or the end of someone's access adds a line of history, that no line tells of something that didn't happen, and that the history shows every line, in the right words.
-- Six races, each in about 200 orders (src/races.tests). Also lost replies, crashes, and a team of 200 with 500 credentials, whose lists are read while it changes.
+- Seven races, each in about 200 orders (src/races.tests). Also lost replies, crashes, and a team of 200 with 500 credentials, whose lists are read while it changes, or who all know a vault of 520.
 - That a long history doesn't stop a screen from loading, and the limit on repeated requests.
 - Everything on the page, including that a form sends the version and the people that it showed.
-- Roles, signing in, the mail, the names and dates in a reply, and refusing a name that reads as another's, or text that looks like a secret.
+- Roles, signing in, the mail and who gets it, the counts, the names and dates in a reply, and refusing a name that reads as another's, or text that looks like a secret.
 
 ## The code
-Start at src/rows.stet and src/state.stet, and then read src/exposure.stet, src/keeping.stet and src/access.stet, which are parts of that module. The files that src/routes.stet lists export what the screens in site/src/ call.
+Start at src/rows.stet and src/state.stet, and then read src/exposure.stet, src/keeping.stet, src/storing.stet, src/risk.stet and src/access.stet, which are parts of that module. The files that src/routes.stet lists export what the screens in site/src/ call.
 
-The page uses Stet's look, data_table, dialog, menus, toasts, combobox, avatar and relative_time. It leaves out tabs, since a credential's history is more use beside its ledger than behind it. The question before a return is a dialog of its own and not `dialog.confirm`, whose words can't change while it's open.
+The page uses Stet's look, data_table, dialog, menus, toasts, combobox, avatar and relative_time. It leaves out tabs, since a credential's history is more use beside its ledger than behind it. It leaves out tree_view, since a credential can have several holders, and its page lists only the direct ones. The question before a return is a dialog of its own and not `dialog.confirm`, whose words can't change while it's open.
 
 ## Putting it online
 Stet's pages are experimental, and `stet doc KNOWN.pages` lists their known bugs.
