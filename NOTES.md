@@ -1,7 +1,7 @@
 # Notes
 
 ## Open questions
-None.
+- **Should a keeper see who could have read their credential through a holder that someone else keeps?** The ticket gives "Who could have read version N" to the keeper, but those names and times say who knows that holder, which rule 23 forbids. Any keeper could learn that of any credential, by storing their own in it. So rule 23 stands, and such a keeper gets a shorter list (below). To give them the whole one, the owner would have to loosen rule 23.
 
 ## Rules that must always hold
 1. A credential is exposed exactly when someone who has left received its current version, even if they gave up access earlier.
@@ -27,13 +27,15 @@ None.
 21. Only a credential's keeper records that it's stored in a holder, or taken out, and that adds a line to both histories.
 22. No credential is ever stored inside itself, at any depth, even through retired ones.
 23. Keeping a credential reveals nothing private about its holders, beyond which to replace first and the names of the leavers who could have read it.
+24. A lead sees a person under "Who could have read version N" exactly when that credential is under "Could have read" on the person's checklist.
+25. Nobody is under both "Who knows version N" and "Who could have read version N".
 
 ### Who may see and do what
 | Who | Sees | Does |
 |-|-|-|
 | A visitor | The sign-in form | Nothing. People join only by invitation |
 | An engineer | Each credential's name, purpose, impact, keeper, version, holders and contents, their own access, everyone's name, and who has left | Requests a credential, withdraws the request, gives up access |
-| A credential's keeper, who may be an engineer or a lead | For that credential: who knows it, who needs it, whether it's exposed or at risk, and its history | Records handovers and replacements, declines requests, ends someone's access, retires it, stores it in a holder or takes it out |
+| A credential's keeper, who may be an engineer or a lead | For that credential: who knows it, who could have read it as far as rule 23 allows, who needs it, whether it's exposed or at risk, and its history | Records handovers and replacements, declines requests, ends someone's access, retires it, stores it in a holder or takes it out |
 | A security lead | All of that for every credential, and everyone's account, departures and returns | Lists and edits credentials, names keepers, invites and renames people, gives roles, records departures and returns |
 
 ## Other rules
@@ -62,7 +64,7 @@ None.
 - A holder's handover form, and its late one, name all that it opens at any depth. That includes a retired credential, but not what's only inside that one.
 
 ### At risk
-- The keeper and the leads see which leavers could have read an at-risk credential. While it's exposed, only those who left knowing it are listed. A reader who is on the team is never listed, though the history keeps the lines of their departures and returns.
+- The warning on an at-risk credential tells the keeper and the leads which leavers could have read it. While it's exposed, it names only those who left knowing it. It never names a reader who is on the team, though the history keeps the lines of their departures and returns.
 - An exposed or at-risk credential says "Replace Vault first", naming each direct holder that's exposed or at risk now. So the preview of a departure doesn't say it of a holder that's still in use. The replacement form warns of it, but still records the replacement.
 - A keeper is mailed when a change makes a credential of theirs at risk, even a return that leaves an exposed one only at risk. A second leaver who could have read it sends no mail. They're also mailed when one that still needs replacing has no more holders to wait for. One change sends a keeper one mail at most, and the other rules of mail apply.
 
@@ -70,6 +72,13 @@ None.
 - A checklist has this part before and after the departure, unless it's empty. "Copy the list" has it under its own heading, and says what to replace first.
 - These count in "N of M dealt with", in the question before a departure, and in a leaver's "N to replace", but not in "Credentials known". While there are any, there's no all-clear. At-risk credentials count in "Keys to change".
 - "Dealt with since they left" shows what last took a credential off their list. A version that was retired before they could have read it was never on the list, so it isn't counted.
+
+### Who could have read version N
+- A credential's page has this part just below "Who knows version N", for the leads and the keeper. It names those who could have read the current version but didn't receive it, at any depth, whether or not they've left. It's hidden if it's empty, or the credential is retired.
+- It has the same order as the list above it, marks leavers in the same way, and has no buttons. One line says that they weren't given it, but could have read it inside another credential.
+- Each name has the first moment on record at which that person could have read this version. A second way in doesn't change it.
+- A keeper who isn't a lead sees all that a lead does, if they now keep every credential that has opened this version, at any depth. Taking it out of someone else's holder isn't enough, until it's replaced.
+- Otherwise they see only the leavers, and those who could have read it through nothing but holders that they keep. They see no times, since a first moment may have come from the other holder. A line tells them to ask a lead, even if the part is hidden, so that they don't take it for an all-clear.
 
 ### Departures and returns
 - One lead can bring back someone who has left. They then expose nothing, and have their role and the access that they had before.
