@@ -113,6 +113,12 @@ pub fn State.could_read(self, lead: Viewer, overseen: Oversight, person_id: Str)
   @has_reading_of_current(overseen.id, person_id)
 }
 
+pub fn State.readers(self, lead: Viewer, overseen: Oversight) -> Map<Text, Moment> {
+  require lead.is_lead
+
+  @who_only_could_read(overseen.id)
+}
+
 // This and those leavers' names are all that a keeper learns of the holders that others keep.
 pub fn State.replace_first(self, overseen: Oversight) -> List<Text> {
   @holders_to_wait_for(overseen.id)

@@ -2,6 +2,7 @@
 import server/backend { User }
 import ./colleagues { Colleague }
 import ./credentials { Entry }
+import ./readers { Reader }
 import ./rows { Note }
 import ./state { Oversight, State, Viewer }
 import ./storage { Mention }
@@ -21,6 +22,10 @@ pub data Ledger {
   will_need: List<Colleague>,     // They have to be told the next version.
   waiting: List<Colleague>,       // They have access, but haven't been told this version.
   requests: List<OpenRequest>,
+
+  // Only `one` gives this, since a list of ledgers would be slow with it. It comes in the same reply
+  // as `knowers`, so that a change can't fall between the two.
+  readers: List<Reader>? = none,
 }
 
 // Each of its lists has exactly the right people, and it has the right version, keeper and status.
@@ -99,7 +104,11 @@ export query one(user: User, db: State, id: Text) -> Ledger? {
   claim if succeeds and result is some(shown) { shown.entry.id == id and shown.agrees_with(db) }
 
   viewer = db.viewer(user)
-  ledger(db, viewer, try db.oversight(viewer, id))
+  overseen = try db.oversight(viewer, id)
+  var shown = ledger(db, viewer, overseen)
+  if viewer.is_lead { shown.readers = readers.of(db, viewer, overseen) }
+
+  shown
 }
 
 pub fn all_overseen(db: State, viewer: Viewer) -> List<Oversight> {

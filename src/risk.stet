@@ -67,6 +67,13 @@ fn State.who_could_have_read(self, id: Text) -> List<Text> {
   @readings.all().under((id, version)).keys().map(key => key.2)
 }
 
+// Those who could have read the current version but didn't receive it, and when they first could.
+fn State.who_only_could_read(self, id: Text) -> Map<Text, Moment> {
+  version = @credentials.get(id)?.current_version() else return Map()
+  readings = @readings.all().under((id, version)).to_list()
+  Map.of(readings.filter(((key, _)) => not @receipts.has(key)), ((key, it)) => (key.2, it.at))
+}
+
 fn State.has_reading_of_current(self, id: Str, person_id: Str) -> Bool {
   version = @credentials.get(id)?.current_version() else return false
   @readings.has((id, version, person_id))

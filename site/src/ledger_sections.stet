@@ -2,6 +2,7 @@
 import locale
 import widgets/relative_time { RelativeTime }
 import ../../src/ledgers { Knower, Ledger, OpenRequest }
+import ../../src/readers { Reader }
 import ./keeper_buttons { AnswerButtons, EndAccessButton, HandOverButton }
 import ./parts { Initials, PeopleList, ReplaceFirst }
 import ./words
@@ -15,6 +16,9 @@ pub view LedgerSections(ledger: Ledger) {
       <p class="card all-clear">"This has been retired, so it no longer matters who knows it."</p>
     } else {
       <Knowers ledger={ledger}/>
+      if ledger.readers is some(shown) and not shown.is_empty() {
+        <ReaderList people={shown} version={ledger.entry.version}/>
+      }
     }
   </div>
 }
@@ -108,4 +112,22 @@ view KnowerRow(knower: Knower, ledger: Ledger) {
       <EndAccessButton entry={ledger.entry} person={knower.person}/>
     }
   </li>
+}
+
+view ReaderList(people: [Reader], version: Int) {
+  <section id="readers" class="stack">
+    <h2>"Who could have read version {version}"</h2>
+    <p class="muted">"They weren't given it, but could have read it inside another credential."</p>
+    <ul class="list">
+      for reader in people key reader.person.id {
+        <li class.has-left={reader.person.left_at is not none}>
+          <Initials name={reader.person.name}/>
+          <div>
+            <strong>{reader.person.name}</strong><small>"Since {locale.date_time(reader.since)}"</small>
+          </div>
+          if reader.person.left_at is not none { <span class="badge danger">"Has left"</span> }
+        </li>
+      }
+    </ul>
+  </section>
 }
