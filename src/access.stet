@@ -100,7 +100,7 @@ pub fn State.knowers(self, overseen: Oversight) -> List<Text> { @who_knows(overs
 
 pub fn State.exposed_to(self, overseen: Oversight) -> List<Text> { @leavers_who_know(overseen.id) }
 
-// Only leavers are named, since a reader on the team would give away who knows a holder.
+// Only leavers are named here, since a reader on the team would give away who knows a holder.
 pub fn State.at_risk_from(self, overseen: Oversight) -> List<Text> {
   @leavers_who_put_at_risk(overseen.id)
 }
@@ -113,10 +113,18 @@ pub fn State.could_read(self, lead: Viewer, overseen: Oversight, person_id: Str)
   @has_reading_of_current(overseen.id, person_id)
 }
 
-pub fn State.readers(self, lead: Viewer, overseen: Oversight) -> Map<Text, Moment> {
-  require lead.is_lead
+// Who could have read the current version without receiving it, since when, and whether that's only
+// a partial answer. Once a holder that someone else keeps has opened it, any name or time might
+// tell who knows that holder. Then a keeper only gets the leavers and their own holders' people.
+pub fn State.readers(self, viewer: Viewer, overseen: Oversight) -> (Map<Text, Moment?>, Bool) {
+  times = @who_only_could_read(overseen.id)
+  if viewer.is_lead { return (times, false) }
+  ways = @ways_in(viewer.id, overseen.id)
+  if ways.all(it => @is_kept_by(viewer.id, it.id)) { return (times, false) }
 
-  @who_only_could_read(overseen.id)
+  own_people = @who_had(ways.filter(it => @is_kept_by(viewer.id, it.id)))
+  shown = times.keys().filter(it => @has_left(it) or own_people.has(it))
+  (Map.of(shown, it => (it, none)), true)
 }
 
 // This and those leavers' names are all that a keeper learns of the holders that others keep.

@@ -2,7 +2,7 @@
 import server/backend { User }
 import ./colleagues { Colleague }
 import ./credentials { Entry }
-import ./readers { Reader }
+import ./readers { Readers }
 import ./rows { Note }
 import ./state { Oversight, State, Viewer }
 import ./storage { Mention }
@@ -25,7 +25,7 @@ pub data Ledger {
 
   // Only `one` gives this, since a list of ledgers would be slow with it. It comes in the same reply
   // as `knowers`, so that a change can't fall between the two.
-  readers: List<Reader>? = none,
+  readers: Readers? = none,
 }
 
 // Each of its lists has exactly the right people, and it has the right version, keeper and status.
@@ -105,10 +105,7 @@ export query one(user: User, db: State, id: Text) -> Ledger? {
 
   viewer = db.viewer(user)
   overseen = try db.oversight(viewer, id)
-  var shown = ledger(db, viewer, overseen)
-  if viewer.is_lead { shown.readers = readers.of(db, viewer, overseen) }
-
-  shown
+  Ledger { ..ledger(db, viewer, overseen), readers: readers.of(db, viewer, overseen) }
 }
 
 pub fn all_overseen(db: State, viewer: Viewer) -> List<Oversight> {

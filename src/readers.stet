@@ -2,10 +2,13 @@
 import ./colleagues { Colleague }
 import ./state { Oversight, State, Viewer }
 
-pub data Reader { person: Colleague, since: Moment }
+pub data Reader { person: Colleague, since: Moment? }
 
-pub fn of(db: State, lead: Viewer, overseen: Oversight) -> List<Reader> {
-  times = db.readers(lead, overseen)
-  colleagues.by_name(db, lead, times.keys())
-    .map(person => Reader { person, since: times[person.id] })
+// If it's partial, it has no times, and there may be others whom only a lead can see.
+pub data Readers { people: List<Reader>, is_partial: Bool }
+
+pub fn of(db: State, viewer: Viewer, overseen: Oversight) -> Readers {
+  (times, is_partial) = db.readers(viewer, overseen)
+  people = colleagues.by_name(db, viewer, times.keys())
+  Readers { people: people.map(person => Reader { person, since: times[person.id] }), is_partial }
 }

@@ -1,12 +1,12 @@
 import test_tabs { BrowserTab, css }
 import server/scenarios { becomes_true, wait }
 import ./credential_screen { comes_to_show }
-import ./credentials { listed }
+import ./credentials { listed, make_keeper }
 import ./departures { see_off }
 import ./keeper { rotate, tell }
 import ./main { play }
 import ./people { Actor, first_lead, invited }
-import ./sample_team { VaultTeam }
+import ./sample_team { VaultTeam, vault_team }
 import ./storage { pull_out, put_in }
 
 with scenarios, test_tabs
@@ -25,6 +25,11 @@ fn kims_team(delay: Duration = 0s) -> VaultTeam {
   VaultTeam { lee, kim, omar, ann, bo, dev, vault, orders, vpn }
 }
 
+// Kim keeps every holder, so she should see just what Lee does.
+fn either(lead: Actor, keeper: Actor) -> Actor {
+  if each(false, true) { keeper } else { lead }
+}
+
 fn page(viewer: Actor, id: Str) -> BrowserTab { viewer.open_tab("/credentials/{id}") }
 
 fn names(tab: BrowserTab) -> List<Text> { tab.texts(css("#readers strong")) }
@@ -37,15 +42,16 @@ fn has_no_part(tab: BrowserTab) -> Bool {
 
 test "a credential's page names those who could have read it, below those who know it" {
   play(() => {
-    VaultTeam { lee, ann, dev, vault, orders, vpn, .. } = kims_team()
-    tab = page(lee, orders)
+    VaultTeam { lee, kim, ann, dev, vault, orders, vpn, .. } = kims_team()
+    viewer = either(lee, kim)
+    tab = page(viewer, orders)
     expect tab.texts(css("#knowers strong")) == ["Ann", "Bo", "Kim"] and names(tab) == ["Dev"]
     expect tab.texts(css("#knowers + #readers > :is(h2, p)")) == [
       "Who could have read version 1",
       "They weren't given it, but could have read it inside another credential.",
     ]
-    expect tab.count(css("#readers :is(button, .badge)")) == 0
-    for id in [vault, vpn] { expect has_no_part(page(lee, id)) }
+    expect tab.count(css("#readers :is(button, .badge), #ask-a-lead")) == 0
+    for id in [vault, vpn] { expect has_no_part(page(viewer, id)) }
     for engineer in [ann, dev] { expect has_no_part(page(engineer, orders)) }
   })
 }
@@ -53,28 +59,31 @@ test "a credential's page names those who could have read it, below those who kn
 test "readers at any depth are in the order of their names, whatever the case" {
   play(() => {
     VaultTeam { lee, kim, vault, orders, vpn, .. } = kims_team()
+    viewer = either(lee, kim)
     put_in(kim, vpn, orders)
-    expect names(page(lee, vpn)) == ["Ann", "Bo", "Dev"]
+    expect names(page(viewer, vpn)) == ["Ann", "Bo", "Dev"]
     tell(kim, vault, [invited("cy")])
-    expect names(page(lee, vpn)) == ["Ann", "Bo", "cy", "Dev"]
+    expect names(page(viewer, vpn)) == ["Ann", "Bo", "cy", "Dev"]
   })
 }
 
 test "taking a credential out keeps its readers and adds none, and replacing it ends the part" {
   play(() => {
     VaultTeam { lee, kim, omar, vault, orders, .. } = kims_team()
+    viewer = either(lee, kim)
     pull_out(kim, orders, vault)
     tell(kim, vault, [omar])
-    expect names(page(lee, orders)) == ["Dev"]
+    expect names(page(viewer, orders)) == ["Dev"]
     rotate(kim, orders)
-    expect has_no_part(page(lee, orders))
+    expect has_no_part(page(viewer, orders))
   })
 }
 
 test "a reader who is given the version moves to the other list, while the page is open" {
   play(() => {
     VaultTeam { lee, kim, bo, orders, .. } = kims_team()
-    tab = page(lee, orders)
+    viewer = either(lee, kim)
+    tab = page(viewer, orders)
     rotate(kim, orders)
     expect comes_to_show(tab, "Who could have read version 2")
     expect tab.texts(css("#knowers strong")) == ["Kim"] and names(tab) == ["Bo", "Dev"]
@@ -87,25 +96,27 @@ test "a reader who is given the version moves to the other list, while the page 
 test "a reader who leaves is marked, and stays until the credential itself is replaced" {
   play(() => {
     VaultTeam { lee, kim, dev, vault, orders, .. } = kims_team()
+    viewer = either(lee, kim)
     see_off(lee, dev)
-    expect page(lee, orders).texts(css("#readers .has-left :is(strong, .badge)"))
+    expect page(viewer, orders).texts(css("#readers .has-left :is(strong, .badge)"))
       == ["Dev", "Has left"]
     rotate(kim, vault)
-    expect names(page(lee, orders)) == ["Dev"]
+    expect names(page(viewer, orders)) == ["Dev"]
     rotate(kim, orders)
-    expect has_no_part(page(lee, orders))
+    expect has_no_part(page(viewer, orders))
   })
 }
 
 test "each reader has the first moment at which they could have read it" {
   play(() => {
     VaultTeam { lee, kim, omar, vault, orders, .. } = kims_team(delay: 24h)
+    viewer = either(lee, kim)
     wait(24h)
     tell(kim, vault, [omar])
     wait(24h)
     pull_out(kim, orders, vault)
     put_in(kim, orders, vault)
-    tab = page(lee, orders)
+    tab = page(viewer, orders)
     expect names(tab) == ["Dev", "Omar"]
     expect times(tab) == ["Since Mar 2, 2027, 9:00 AM", "Since Mar 3, 2027, 9:00 AM"]
   })
@@ -114,12 +125,98 @@ test "each reader has the first moment at which they could have read it" {
 test "a retired credential has no such part, and gets the same one back" {
   play(() => {
     VaultTeam { lee, kim, orders, .. } = kims_team()
+    viewer = either(lee, kim)
     wait(24h)
     kim.send(Server.keeper.retire(orders, 1))
-    expect has_no_part(page(lee, orders))
+    expect has_no_part(page(viewer, orders))
     wait(24h)
     kim.send(Server.keeper.restore(orders))
-    tab = page(lee, orders)
+    tab = page(viewer, orders)
     expect names(tab) == ["Dev"] and times(tab) == ["Since Mar 1, 2027, 9:00 AM"]
+  })
+}
+
+// ## Holders that someone else keeps
+
+fn is_partial(tab: BrowserTab) -> Bool {
+  tab.count(css("#ask-a-lead")) == 1 and times(tab).is_empty()
+}
+
+test "of those who know someone else's holder, a keeper is only shown the leavers' names" {
+  play(() => {
+    VaultTeam { lee, kim, omar, dev, orders, .. } = vault_team()
+    tab = page(omar, orders)
+    expect has_no_part(tab) and is_partial(tab)
+    see_off(lee, dev)
+    expect comes_to_show(tab, "Who could have read version 1")
+    expect names(tab) == ["Dev"] and is_partial(tab)
+    expect names(page(lee, orders)) == ["Dev", "Kim"] and has_no_part(page(kim, orders))
+    omar.send(Server.keeper.retire(orders, 1))
+    expect not is_partial(page(omar, orders))
+  })
+}
+
+test "a keeper still sees who could have read it through their own holder, but no times" {
+  play(() => {
+    VaultTeam { lee, kim, omar, ann, bo, dev, vault, orders, .. } = kims_team()
+    safe = listed(lee, "Safe", omar)
+    tell(omar, safe, [dev, invited("Cy")])
+    put_in(kim, orders, safe)
+    pull_out(kim, orders, vault)
+
+    // Omar gets Vault too late to read it there, so he could only have read it in Safe.
+    tell(kim, vault, [omar])
+    rotate(kim, vault)
+    tab = page(kim, orders)
+    expect names(tab) == ["Dev"] and is_partial(tab)
+    expect names(page(lee, orders)) == ["Cy", "Dev", "Omar"]
+  })
+}
+
+test "someone else's holder hides its people at any depth, until all that it opened is replaced" {
+  play(() => {
+    VaultTeam { lee, kim, omar, vault, orders, .. } = kims_team()
+    safe = listed(lee, "Safe", omar)
+    put_in(kim, vault, safe)
+    pull_out(kim, vault, safe)
+    for id in [orders, vault] {
+      rotate(kim, id)
+      tab = page(kim, orders)
+      expect names(tab) == ["Bo", "Dev"] and is_partial(tab)
+      expect names(page(lee, orders)) == ["Bo", "Dev", "Omar"]
+    }
+
+    tell(kim, vault, [omar])
+    rotate(kim, orders)
+    expect names(page(kim, orders)) == ["Omar"] and times(page(kim, orders)).size == 1
+  })
+}
+
+test "someone else's holder hides nothing if it never opened this version" {
+  play(() => {
+    VaultTeam { lee, kim, omar, vault, orders, .. } = kims_team()
+    safe = listed(lee, "Safe", omar)
+    if each(false, true) {
+      pull_out(kim, orders, vault)
+      put_in(kim, vault, safe)
+    } else {
+      put_in(kim, orders, safe)
+      omar.send(Server.keeper.retire(safe, 1))
+      rotate(kim, orders)
+    }
+
+    expect page(kim, orders).texts(css("#readers li"))
+      == page(lee, orders).texts(css("#readers li"))
+    expect names(page(kim, orders)).has("Dev") and not is_partial(page(kim, orders))
+  })
+}
+
+test "what a keeper sees follows who keeps the holder now" {
+  play(() => {
+    VaultTeam { lee, kim, omar, vault, orders, .. } = kims_team()
+    make_keeper(lee, vault, omar)
+    expect has_no_part(page(kim, orders)) and is_partial(page(kim, orders))
+    make_keeper(lee, orders, omar)
+    expect names(page(omar, orders)) == ["Dev"] and times(page(omar, orders)).size == 1
   })
 }

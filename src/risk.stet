@@ -68,10 +68,10 @@ fn State.who_could_have_read(self, id: Text) -> List<Text> {
 }
 
 // Those who could have read the current version but didn't receive it, and when they first could.
-fn State.who_only_could_read(self, id: Text) -> Map<Text, Moment> {
+fn State.who_only_could_read(self, id: Text) -> Map<Text, Moment?> {
   version = @credentials.get(id)?.current_version() else return Map()
   readings = @readings.all().under((id, version)).to_list()
-  Map.of(readings.filter(((key, _)) => not @receipts.has(key)), ((key, it)) => (key.2, it.at))
+  Map.of(readings.filter(((key, _)) => not @receipts.has(key)), ((key, it)) => (key.2, some(it.at)))
 }
 
 fn State.has_reading_of_current(self, id: Str, person_id: Str) -> Bool {

@@ -134,6 +134,8 @@ pub fn Event.ended_version(self) -> Int? {
 pub data EventIndexes {
   retirements: store.Index<Text>,     // by credential id
   endings: store.Index<(Text, Int)>,  // by credential id and the version that was ended
+  storings: store.Index<Text>,  // by the id of the credential that was stored or taken out
+  turns: store.Index<Text>,  // by the id of the credential that was replaced, retired or restored
 }
 
 // Any number of lines can follow the one that a checklist needs, so it can't walk back to that.
@@ -141,5 +143,7 @@ pub EventIndexes is store.Indexes<(Text, Int), Event> {
   fn add_keys(edit self, key: (Text, Int), event: Event) {
     if event.deed is :retired { @retirements.add(key.0) }
     if event.ended_version() is some(version) { @endings.add((key.0, version)) }
+    if event.deed is :stored(id, _) | :taken_out(id, _) and id == key.0 { @storings.add(id) }
+    if event.deed is :replaced | :retired | :restored { @turns.add(key.0) }
   }
 }

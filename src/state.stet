@@ -11,6 +11,7 @@ part risk
 part roster
 part rules
 part storing
+part ways_in
 
 import calls
 import server/backend { Staff, User }

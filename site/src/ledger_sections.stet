@@ -2,7 +2,7 @@
 import locale
 import widgets/relative_time { RelativeTime }
 import ../../src/ledgers { Knower, Ledger, OpenRequest }
-import ../../src/readers { Reader }
+import ../../src/readers { Reader, Readers }
 import ./keeper_buttons { AnswerButtons, EndAccessButton, HandOverButton }
 import ./parts { Initials, PeopleList, ReplaceFirst }
 import ./words
@@ -16,8 +16,8 @@ pub view LedgerSections(ledger: Ledger) {
       <p class="card all-clear">"This has been retired, so it no longer matters who knows it."</p>
     } else {
       <Knowers ledger={ledger}/>
-      if ledger.readers is some(shown) and not shown.is_empty() {
-        <ReaderList people={shown} version={ledger.entry.version}/>
+      if ledger.readers is some(shown) {
+        <CouldHaveRead shown={shown} version={ledger.entry.version}/>
       }
     }
   </div>
@@ -114,20 +114,31 @@ view KnowerRow(knower: Knower, ledger: Ledger) {
   </li>
 }
 
-view ReaderList(people: [Reader], version: Int) {
-  <section id="readers" class="stack">
-    <h2>"Who could have read version {version}"</h2>
-    <p class="muted">"They weren't given it, but could have read it inside another credential."</p>
-    <ul class="list">
-      for reader in people key reader.person.id {
-        <li class.has-left={reader.person.left_at is not none}>
-          <Initials name={reader.person.name}/>
-          <div>
-            <strong>{reader.person.name}</strong><small>"Since {locale.date_time(reader.since)}"</small>
-          </div>
-          if reader.person.left_at is not none { <span class="badge danger">"Has left"</span> }
-        </li>
-      }
-    </ul>
-  </section>
+view CouldHaveRead(shown: Readers, version: Int) {
+  if not shown.people.is_empty() {
+    <section id="readers" class="stack">
+      <h2>"Who could have read version {version}"</h2>
+      <p class="muted">"They weren't given it, but could have read it inside another credential."</p>
+      <ul class="list">
+        for reader in shown.people key reader.person.id { <ReaderRow reader={reader}/> }
+      </ul>
+    </section>
+  }
+  // Without this, a short list, or none, would pass for the whole answer.
+  if shown.is_partial {
+    <p id="ask-a-lead" class="muted">
+      "This version has been inside a credential that someone else keeps. Only a security lead can see everyone who could get at it, and since when."
+    </p>
+  }
+}
+
+view ReaderRow(reader: Reader) {
+  <li class.has-left={reader.person.left_at is not none}>
+    <Initials name={reader.person.name}/>
+    <div>
+      <strong>{reader.person.name}</strong>
+      if reader.since is some(since) { <small>"Since {locale.date_time(since)}"</small> }
+    </div>
+    if reader.person.left_at is not none { <span class="badge danger">"Has left"</span> }
+  </li>
 }
