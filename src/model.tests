@@ -3,7 +3,8 @@
 // replaced. This covers what the claims on the queries leave out: that they answer at all, with
 // nothing twice and in order, what a checklist shows as dealt with or as retired on someone's own
 // word, the lines that tell of departures and returns, and who is mailed. To find who could have
-// read what, it looks at every holder after every step, until nothing changes.
+// read what, it looks at every holder after every step, until nothing changes. It keeps each
+// reader's routes as it goes, where the server works them out afterward from the histories.
 import random
 import server/scenarios { checkpoint, wait }
 import ./checklists
@@ -49,8 +50,17 @@ const storing_verbs: List<Verb> = [
   :come_back, :come_back,
 ]
 
+// Nobody leaves or takes over, so that a keeper's own holders stay theirs and stay busy.
+const shuffling_verbs: List<Verb> = [
+  :store, :store, :store, :store, :take_out, :take_out, :take_out, :take_out, :take_out, :take_out,
+  :hand_over, :hand_over, :hand_over, :replace, :replace, :retire, :restore, :restore, :restore,
+]
+
 // People are their positions in `names`, and credentials are theirs in the list of models.
 data Step { verb: Verb, by: Int, whom: Int, version: Int, holder: Int }
+
+// A person could have read a version by opening just these holders, which are in order.
+data Route { person: Int, holders: List<Int> }
 
 data Model {
   id: Text,
@@ -61,6 +71,8 @@ data Model {
   could_read: List<Bool>,  // This is about the latest version, as `knows` is.
   is_settled: List<Bool>,  // It was on their list after they left, and was replaced or retired.
   holders: List<Int> = [],
+  routes: Set<Route> = Set(),            // These two are about the latest version too.
+  first_read: Map<Int, Moment> = Map(),  // by person, when the step began
   version: Int = 1,
   is_retired: Bool = false,
   retired_by: Int? = none,      // Who retired it last.
@@ -104,6 +116,7 @@ fn Model.apply(edit self, edit has_left: List<Bool>, step: Step, holder_fits: Bo
         (@is_retired, @retired_by) = (true, by)
       } else {
         (@version, @knows, @could_read) = (version + 1, only(by), List.filled(names.size, false))
+        (@routes, @first_read) = (Set(), Map())
       }
     }
     :restore if is_keeper => @is_retired = false
@@ -152,6 +165,26 @@ fn read_all_that_is_open(edit models: List<Model>) {
       for person in 0..names.size {
         if models[at].holders.any(holder => models[holder].can_open(person)) {
           models[at].could_read[person] = true
+        }
+      }
+    }
+  }
+}
+
+fn note_routes(edit models: List<Model>, now: Moment) {
+  for _ in 0..models.size {
+    for at in 0..models.size {
+      for holder in models[at].holders.filter(it => not models[it].is_retired) {
+        direct = List.filled_by(names.size, person => Route { person, holders: [] })
+        routes =
+          direct.filter(it => models[holder].knows[it.person]) + models[holder].routes.into_list()
+        for route in routes {
+          models[at].routes.add(Route {
+            ..route,
+            holders: Set.of(route.holders + [holder]).into_list().sorted(),
+          })
+
+          _ = models[at].first_read.get_or_insert(route.person, now)
         }
       }
     }
@@ -241,6 +274,30 @@ fn compare(lead: Actor, model: Model, models: [Model], has_left: [Bool]) {
     == names_where(i => is_in_use and model.has_asked[i] and not has_left[i])
 }
 
+// Who could have read it, as the lead sees that and as its keeper does.
+fn compare_readers(lead: Actor, keeper: Actor, model: Model, models: [Model], has_left: [Bool]) {
+  whole = ledger_of(lead, model.id).readers else panic("a page's ledger has readers")
+  expect whole.people.map(it => it.person.name) == names_where(i => model.only_could_read(i))
+  expect not whole.is_partial
+  for reader in whole.people {
+    began = model.first_read[names.find(reader.person.name) else panic("they're on the team")]
+    expect reader.since is some(since) and began - 1s < since < began + 5s
+  }
+
+  if has_left[model.keeper] { return }
+  shown = ledger_of(keeper, model.id).readers else panic("a page's ledger has readers")
+  own_routes = model.routes.into_list()
+    .filter(route => route.holders.all(it => models[it].keeper == model.keeper))
+  if model.is_retired or own_routes.size == model.routes.size {
+    expect shown == whole
+  } else {
+    expect shown.is_partial and shown.people.all(it => it.since is none)
+    expect shown.people.map(it => it.person.name) == names_where(
+      i => model.only_could_read(i) and (has_left[i] or own_routes.any(it => it.person == i))
+    )
+  }
+}
+
 // Each person's checklist and to-do list, and the lead's.
 fn compare_lists(lead: Actor, team: [Actor], models: [Model], has_left: [Bool]) {
   to_do = models.filter(it => it.needs_work(has_left))
@@ -292,11 +349,22 @@ fn is_news(at: Int, before: [Model], had_left: [Bool], after: [Model], has_left:
       and not was.waits_for(before, had_left).is_empty())
 }
 
-fn play_at_random(seed: Int, credential_count: Int, step_count: Int, choices: [Verb]) {
+// The credentials start out shared among `keeper_count` keepers.
+fn play_at_random(
+  seed: Int,
+  credential_count: Int,
+  keeper_count: Int,
+  step_count: Int,
+  choices: [Verb],
+) {
   play(() => {
     lead = first_lead()
     var team = names.map(name => invited(name)), has_left = List.filled(names.size, false)
-    var models = List.filled_by(credential_count, i => Model(listed(lead, "Key {i}", team[i]), i))
+    var models = List.filled_by(credential_count, i => {
+      keeper = i % keeper_count
+      Model(listed(lead, "Key {i}", team[keeper]), keeper)
+    })
+
     var moves = List.filled(names.size, List<Text>())
     var rng = random.new(u64(seed))
     for _ in 0..step_count {
@@ -312,6 +380,7 @@ fn play_at_random(seed: Int, credential_count: Int, step_count: Int, choices: [V
         holder: if verb is :store | :take_out { rng.below(models.size) } else { at },
       }
 
+      began = Clock.now()
       var was_accepted = true
       send(lead, edit team, model.id, before[step.holder].id, step) catch refusal {
         expect refusal.kind is :invalid | :forbidden | :signed_out
@@ -321,7 +390,11 @@ fn play_at_random(seed: Int, credential_count: Int, step_count: Int, choices: [V
       holder_fits = not before[step.holder].is_retired and not is_inside(before, step.holder, at)
       expect was_accepted == models[at].apply(edit has_left, step, holder_fits)
       read_all_that_is_open(edit models)
-      for other in models { compare(lead, other, models, has_left) }
+      note_routes(edit models, began)
+      for other in models {
+        compare(lead, other, models, has_left)
+        compare_readers(lead, team[other.keeper], other, models, has_left)
+      }
 
       if step.verb is :come_back {
         for edit other in models { other.is_settled[step.whom] = false }
@@ -352,10 +425,15 @@ fn play_at_random(seed: Int, credential_count: Int, step_count: Int, choices: [V
 
 test "the server agrees with a plain model, whatever people do" with scenarios {
   set_time_limit(5m)
-  play_at_random(each(1..=6), 2, 150, verbs)
+  play_at_random(each(1..=6), 2, 2, 150, verbs)
 }
 
 test "the server agrees with a plain model, wherever credentials are stored" with scenarios {
   set_time_limit(5m)
-  play_at_random(each(1..=10), 4, 300, storing_verbs)
+  play_at_random(each(1..=10), 4, 4, 300, storing_verbs)
+}
+
+test "the server agrees with a plain model, when a keeper has holders of their own" with scenarios {
+  set_time_limit(5m)
+  play_at_random(each(1..=8), 5, 2, 300, shuffling_verbs)
 }
