@@ -220,3 +220,17 @@ test "what a keeper sees follows who keeps the holder now" {
     expect names(page(omar, orders)) == ["Dev"] and times(page(omar, orders)).size == 1
   })
 }
+
+test "a keeper's own holder vouches for nobody who only got into it while it was retired" {
+  play(() => {
+    VaultTeam { lee, kim, omar, vault, orders, .. } = kims_team()
+    (safe, drawer) = (listed(lee, "Safe", omar), listed(lee, "Drawer", kim))
+    put_in(kim, orders, safe)
+    put_in(kim, vault, drawer)
+    kim.send(Server.keeper.retire(vault, 1))
+    tell(kim, drawer, [omar])
+    expect names(page(kim, orders)) == ["Dev"]
+    kim.send(Server.keeper.restore(vault))
+    expect names(page(kim, orders)) == ["Dev", "Omar"]
+  })
+}

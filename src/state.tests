@@ -1,5 +1,7 @@
 // These tests break each rule on purpose. The mutations never do, so nothing else would notice if
 // one were weakened.
+import tasks
+import server/backend
 
 // Kim keeps the VPN's password, which is at version 2. Dee has left, and Eve has left and come
 // back.
@@ -315,6 +317,34 @@ pub fn with_old_retirement(later_deed: Deed) -> State {
   for _ in 0..20_000 { db.log(tx, "vpn", later_deed) }
 
   db
+}
+
+// The names and times of the VPN's readers that Kim is shown, and whether that's partial.
+fn readers_for_kim(db: State) -> (List<(Text, Moment?)>, Bool) {
+  viewer = db.viewer(backend.fake_user("kim"))
+  (times, is_partial) = db.readers(viewer, db.oversight(viewer, "vpn") else panic("she keeps it"))
+  (times.map((id, since) => (id, since)), is_partial)
+}
+
+test "someone else's holder hides its people, even if the stay began and ended in one moment" {
+  var db = sample_with_safe()
+  tx = saved_state.fake_tx("kim", Moment.epoch() + 1h)
+  db.store_in(tx, "vpn", "safe")
+  db.take_out(tx, "vpn", "safe")
+  db.retire(saved_state.fake_tx("ann", tx.now), "safe", 1)
+  expect db.who_could_have_read("vpn") == ["ann"] and readers_for_kim(db) == ([], true)
+}
+
+test "finding a keeper's readers takes little memory, whatever has filled the histories" {
+  deed: Deed = each(:requested("x".repeat(300)), :stored("other", "safe"))
+  var db = sample_with_safe()
+  tx = saved_state.fake_tx("kim", Moment.epoch() + 1h)
+  db.name_keeper(tx, "safe", "kim")
+  db.store_in(tx, "vpn", "safe")
+  for _ in 0..20_000 { db.log(tx, "safe", deed) }
+
+  shown = tasks.isolated(limits: tasks.Limits { memory: 1 << 20 }, () => readers_for_kim(db))
+  expect shown == ([("ann", some(tx.now))], false)
 }
 
 test "a person's or a credential's name is refused exactly when it reads as another's" {
