@@ -14,6 +14,7 @@ import time
 PEOPLE, CREDENTIALS, TOLD_EACH, LEAVERS = 200, 500, 20, 10
 PORT = int(os.environ["PORT"])
 LOGIN = {"email": "lead@example.com", "password": "only-for-this-test"}
+SECOND_LOGIN = LOGIN | {"email": "second-lead@example.com"}
 headers = {"content-type": "application/json", "origin": f"http://127.0.0.1:{PORT}"}
 
 
@@ -36,8 +37,8 @@ def timed(name, /, **arguments):
 
 
 @contextlib.contextmanager
-def running_server(folder):
-    settings = {"DATA": folder, "ADMIN_EMAIL": LOGIN["email"], "ADMIN_PASSWORD": LOGIN["password"], "SMTP": "log"}
+def running_server(folder, lead=LOGIN):
+    settings = {"DATA": folder, "ADMIN_EMAIL": lead["email"], "ADMIN_PASSWORD": lead["password"], "SMTP": "log"}
     server = subprocess.Popen([os.environ["PROGRAM"]], env=os.environ | settings, stderr=subprocess.DEVNULL)
     try:
         for _ in range(600):
@@ -207,6 +208,28 @@ def leave_knowing_vault(people, vault, inside):
     assert checklist() == [{vault}, set(inside), set()]
 
 
+def see_readers(people, vault, inside):
+    """A page names the whole team, to a lead and to a keeper who is only an engineer."""
+    def check_pages(is_partial):
+        for key in [inside[0], inside[-1]]:
+            shown = timed("ledgers/one", id=key)["readers"]
+            assert sorted(it["person"]["id"] for it in shown["people"]) == sorted(people)
+            assert shown["is_partial"] == is_partial
+            assert all((it.get("since") is None) == is_partial for it in shown["people"])
+
+    keeper_id = call("account/me")["id"]
+    call("account/sign_in", **SECOND_LOGIN)
+    check_pages(is_partial=False)
+    safe = call("credentials/add", details={"name": "Safe"}, keeper_id=call("account/me")["id"])
+    call("people/set_role", id=keeper_id, role="engineer")
+    call("account/sign_in", **LOGIN)
+    check_pages(is_partial=False)
+
+    # The second lead can then read everything too, which is not for this keeper to see.
+    call("storage/store_in", id=vault, holder_id=safe)
+    check_pages(is_partial=True)
+
+
 with tempfile.TemporaryDirectory() as data:
     with running_server(data):
         expected = fill(random.Random(1))
@@ -220,3 +243,5 @@ with tempfile.TemporaryDirectory() as data:
         expected = fill_vault()
     with running_server(data):
         leave_knowing_vault(*expected)
+    with running_server(data, SECOND_LOGIN):
+        see_readers(*expected)
