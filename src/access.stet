@@ -117,6 +117,23 @@ pub fn State.could_read(self, lead: Viewer, overseen: Oversight, person_id: Str)
 // a partial answer. Once a holder that someone else keeps has opened it, any name or time might
 // tell who knows that holder. Then a keeper only gets the leavers and their own holders' people.
 pub fn State.readers(self, viewer: Viewer, overseen: Oversight) -> (Map<Text, Moment?>, Bool) {
+  claim every person_id, since in result.0 {
+    @only_could_read(person_id, overseen.id)
+      and since == if result.1 { none } else { @readable_since(person_id, overseen.id) }
+  }
+
+  claim every person_id: Text {
+    if @only_could_read(person_id, overseen.id) and (not result.1 or @is_leaver(person_id)) {
+      result.0.has(person_id)
+    }
+  }
+
+  claim if result.1 {
+    not viewer.is_lead and every person_id, _ in result.0 {
+      @is_leaver(person_id) or @has_received_from(person_id, viewer.id)
+    }
+  }
+
   times = @who_only_could_read(overseen.id)
   if viewer.is_lead { return (times, false) }
   ways = @ways_in(viewer.id, overseen.id)

@@ -1,7 +1,8 @@
 // The list of what to replace because one person has left, or would have to if they did.
-import server/backend { Staff }
+import server/backend { Staff, User }
 import ./credentials { Entry }
 import ./ledgers { Ledger }
+import ./roles { Role }
 import ./state { Oversight, State, Viewer }
 
 // A credential that they knew or could have read, and that has been dealt with since.
@@ -138,6 +139,19 @@ export query for_person(lead: Staff, db: State, id: Text) -> Checklist {
   }
 
   checklist
+}
+
+// A lead sees a person among a credential's readers exactly when it's under "Could have read" on
+// that person's checklist. Nothing calls this. It's here to be proved.
+pub fn agrees_with_the_page(lead: Staff, db: State, person_id: Text, id: Text) -> Bool
+    fails nothing {
+  proved require User.of_staff(lead).role >= Role.lead.rank()
+  claim result
+
+  checklist = for_person(lead, db, person_id) catch _ { return true }
+  page = ledgers.one(User.of_staff(lead), db, id) catch _ { return true }
+  is_on_page = page?.readers is some(found) and found.people.any(it => it.person.id == person_id)
+  is_on_page == checklist.could_have_read.any(it => it.entry.id == id)
 }
 
 // It has the right version, keeper, status and holders to replace first, and names exactly the

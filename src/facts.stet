@@ -46,6 +46,22 @@ pub spec fn State.could_read_current(self, person_id: Text, id: Text) -> Bool {
     and @has_reading((id, credential.version, person_id))
 }
 
+pub spec fn State.only_could_read(self, person_id: Text, id: Text) -> Bool {
+  @could_read_current(person_id, id) and not @received_current(person_id, id)
+}
+
+// The first moment on record at which this person could have read the latest version.
+pub spec fn State.readable_since(self, person_id: Text, id: Text) -> Moment? {
+  @readings.row((id, (try @credentials.row(id)).version, person_id))?.at
+}
+
+// Whether this person received any version of a credential that this keeper keeps.
+pub spec fn State.has_received_from(self, person_id: Text, keeper_id: Text) -> Bool {
+  any key: ReceiptKey {
+    key.2 == person_id and @has_receipt(key) and @credentials.row(key.0)?.keeper_id == keeper_id
+  }
+}
+
 // It isn't exposed, and a departed person could have read its current version.
 pub spec fn State.is_at_risk(self, id: Text) -> Bool {
   any person_id: Text { @puts_at_risk(person_id, id) }

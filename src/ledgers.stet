@@ -3,6 +3,7 @@ import server/backend { User }
 import ./colleagues { Colleague }
 import ./credentials { Entry }
 import ./readers { Readers }
+import ./roles { Role }
 import ./rows { Note }
 import ./state { Oversight, State, Viewer }
 import ./storage { Mention }
@@ -23,8 +24,8 @@ pub data Ledger {
   waiting: List<Colleague>,       // They have access, but haven't been told this version.
   requests: List<OpenRequest>,
 
-  // Only `one` gives this, since a list of ledgers would be slow with it. It comes in the same reply
-  // as `knowers`, so that a change can't fall between the two.
+  // Only `one` gives this, since a list of ledgers would be slow with it. It comes in the same
+  // reply as `knowers`, so that a change can't fall between the two.
   readers: Readers? = none,
 }
 
@@ -102,6 +103,21 @@ export query one(user: User, db: State, id: Text) -> Ledger? {
   claim if succeeds { (result is not none) == db.is_overseer(user, id) }
 
   claim if succeeds and result is some(shown) { shown.entry.id == id and shown.agrees_with(db) }
+
+  claim if succeeds and result is some(shown) {
+    shown.readers is some(found)
+      and found.agrees_with(db, id)
+      and if found.is_partial {
+        user.role < Role.lead.rank() and found.names_no_stranger(db, user.id)
+      }
+  }
+
+  // Nobody is in both of the page's lists.
+  claim if succeeds and result is some(shown) and shown.readers is some(found) {
+    every reader in found.people {
+      not shown.knowers.any(it => it.person.id == reader.person.id)
+    }
+  }
 
   viewer = db.viewer(user)
   overseen = try db.oversight(viewer, id)

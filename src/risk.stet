@@ -69,9 +69,12 @@ fn State.who_could_have_read(self, id: Text) -> List<Text> {
 
 // Those who could have read the current version but didn't receive it, and when they first could.
 fn State.who_only_could_read(self, id: Text) -> Map<Text, Moment?> {
+  claim every person_id: Text { result.has(person_id) == @only_could_read(person_id, id) }
+  claim every person_id, since in result { since == @readable_since(person_id, id) }
+
   version = @credentials.get(id)?.current_version() else return Map()
-  readings = @readings.all().under((id, version)).to_list()
-  Map.of(readings.filter(((key, _)) => not @receipts.has(key)), ((key, it)) => (key.2, some(it.at)))
+  readers = @who_could_have_read(id).filter(it => not @receipts.has((id, version, it)))
+  Map.of(readers, it => (it, @readings.get((id, version, it))?.at))
 }
 
 fn State.has_reading_of_current(self, id: Str, person_id: Str) -> Bool {

@@ -132,7 +132,7 @@ pub fn Event.ended_version(self) -> Int? {
 }
 
 pub data EventIndexes {
-  retirements: store.Index<Text>,     // by credential id
+  retirements: store.Index<Text>,  // by credential id
   endings: store.Index<(Text, Int)>,  // by credential id and the version that was ended
   storings: store.Index<Text>,  // by the id of the credential that was stored or taken out
   turns: store.Index<Text>,  // by the id of the credential that was replaced, retired or restored

@@ -72,6 +72,10 @@ fn State.ways_during(self, stay: Stay) -> List<Way> {
 
 // Those who were given one of these versions while it was a way in.
 fn State.who_had(self, ways: [Way]) -> Set<Text> {
+  claim every person_id in result {
+    any way in ways { @has_receipt((way.id, way.version, person_id)) }
+  }
+
   var people = Set<Text>()
   for way in ways {
     for (key, receipt) in @receipts.all().under((way.id, way.version)).to_list() {

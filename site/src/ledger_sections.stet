@@ -118,16 +118,19 @@ view CouldHaveRead(shown: Readers, version: Int) {
   if not shown.people.is_empty() {
     <section id="readers" class="stack">
       <h2>"Who could have read version {version}"</h2>
-      <p class="muted">"They weren't given it, but could have read it inside another credential."</p>
+      <p class="muted">
+        "They weren't given it, but could have read it inside another credential."
+      </p>
       <ul class="list">
         for reader in shown.people key reader.person.id { <ReaderRow reader={reader}/> }
       </ul>
     </section>
   }
+
   // Without this, a short list, or none, would pass for the whole answer.
   if shown.is_partial {
     <p id="ask-a-lead" class="muted">
-      "This version has been inside a credential that someone else keeps. Only a security lead can see everyone who could get at it, and since when."
+      "A credential that someone else keeps has been a way to get at this version. So only a security lead can see the whole list of people who could, and since when."
     </p>
   }
 }
