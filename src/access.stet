@@ -134,6 +134,11 @@ pub fn State.readers(self, viewer: Viewer, overseen: Oversight) -> (Map<Text, Mo
     }
   }
 
+  // It's only whole for an engineer if they keep each of these.
+  claim viewer.is_lead
+    or result.1
+    or every way in @ways_in(viewer.id, overseen.id) { @listed(way.id)?.keeper_id == viewer.id }
+
   times = @who_only_could_read(overseen.id)
   if viewer.is_lead { return (times, false) }
   ways = @ways_in(viewer.id, overseen.id)

@@ -162,6 +162,8 @@ pub spec fn State.needs_work(self, id: Text) -> Bool {
 
 pub spec fn State.listed(self, id: Text) -> Credential? { @credentials.row(id) }
 
+spec fn State.is_in_use(self, id: Text) -> Bool { @credentials.row(id)?.is_retired == false }
+
 pub spec fn State.oversees(self, user_id: Text, is_lead: Bool, id: Str) -> Bool {
   @credentials.row(id) is some(credential) and (is_lead or credential.keeper_id == user_id)
 }

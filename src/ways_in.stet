@@ -15,9 +15,21 @@ const forever = Moment.checked_from_micros(1 << 59) else panic("it's the last Mo
 // stops at a holder that someone else keeps, since what opened that one isn't this keeper's to
 // know.
 fn State.ways_in(self, keeper_id: Str, id: Text) -> List<Way> {
+  claim if @is_in_use(id) { is_open(result, id) }
+  claim every place: Place {
+    if @leads_out(keeper_id, place) and is_open(result, place.1) { is_open(result, place.0) }
+  }
+
   version = @credentials.get(id)?.current_version() else return []
   var found = Map<(Text, Int), Moment>(), pending: List<Way> = [Way { id, version, until: forever }]
   while pending.pop() is some(way) {
+    invariant is_found_open(found, id) or is_open(pending, id)
+    invariant every place: Place {
+      if @leads_out(keeper_id, place) and is_found_open(found, place.1) {
+        is_found_open(found, place.0) or is_open(pending, place.0)
+      }
+    }
+
     if found.get((way.id, way.version)) is some(until) and until >= way.until { continue }
     found[(way.id, way.version)] = way.until
     if @is_kept_by(keeper_id, way.id) {
@@ -28,18 +40,43 @@ fn State.ways_in(self, keeper_id: Str, id: Text) -> List<Way> {
   found.map((key, until) => Way { id: key.0, version: key.1, until })
 }
 
+// Whether some version of this credential is still a way in.
+spec fn is_open(ways: [Way], id: Text) -> Bool {
+  any way in ways { way.id == id and way.until == forever }
+}
+
+spec fn is_found_open(found: Map<(Text, Int), Moment>, id: Text) -> Bool {
+  any version: Int { found.get((id, version)) == forever }
+}
+
+// Whether one of this keeper's credentials is stored there, in a holder that's in use.
+spec fn State.leads_out(self, keeper_id: Str, place: Place) -> Bool {
+  @is_stored(place) and @listed(place.1)?.keeper_id == keeper_id and @is_in_use(place.0)
+}
+
 fn State.is_kept_by(self, keeper_id: Str, id: Str) -> Bool {
   @credentials.get(id)?.keeper_id == keeper_id
 }
 
 // Where this version was stored, for as long as it was a way in.
 fn State.stays(self, way: Way) -> List<Stay> {
+  claim every holder_id: Text {
+    if way.until == forever and @is_stored((holder_id, way.id)) {
+      any stay in result { stay.holder_id == holder_id and stay.until == forever }
+    }
+  }
+
   began = @ending_since(way.id, way.version - 1, Moment.epoch())?.at else Moment.epoch()
-  var stays = @placements.all_with_key(it => it.content, way.id).to_list().map(((place, it)) => {
-    Stay { holder_id: place.0, from: max(began, it.at), until: way.until }
+  present = @holders_of(way.id).map(holder_id => {
+    stored_at = @placements.get((holder_id, way.id))?.at else panic("a holder has its placement")
+    Stay { holder_id, from: max(began, stored_at), until: way.until }
   })
 
-  var taken_out = Map<Text, Moment>()
+  (present + @past_stays(way, began)).filter(it => it.from <= it.until)
+}
+
+fn State.past_stays(self, way: Way, began: Moment) -> List<Stay> {
+  var stays = List<Stay>(), taken_out = Map<Text, Moment>()
   for row in @history.all_with_key(it => it.storings, way.id).reversed() {
     line = row.value()
     if line.version < way.version { break }
@@ -50,15 +87,20 @@ fn State.stays(self, way: Way) -> List<Stay> {
   }
 
   // It was stored in the rest before this version began.
-  stays.extend(taken_out.map((holder_id, until) => Stay { holder_id, from: began, until }))
-  stays.filter(it => it.from <= it.until)
+  stays + taken_out.map((holder_id, until) => Stay { holder_id, from: began, until })
 }
 
 // The holder's versions that were in use during this stay.
 fn State.ways_during(self, stay: Stay) -> List<Way> {
+  claim if stay.until == forever and @is_in_use(stay.holder_id) { is_open(result, stay.holder_id) }
+
   id = stay.holder_id
   var ways = List<Way>(), in_use = @credentials.get(id)?.current_version(), until = stay.until
   for row in @history.all_with_key(it => it.turns, id).reversed() {
+    invariant if stay.until == forever and @is_in_use(id) {
+      is_open(ways, id) or (in_use is not none and until == forever)
+    }
+
     line = row.value()
     if line.at < stay.from { break }
     if line.at <= stay.until and in_use is some(version) { ways.push(Way { id, version, until }) }
@@ -84,4 +126,43 @@ fn State.who_had(self, ways: [Way]) -> Set<Text> {
   }
 
   people
+}
+
+// ## Harm that must never happen
+// Nothing calls this. It's here to be proved.
+
+// An engineer can't get the whole list of who knows a credential by storing their own in it,
+// however deep they put theirs.
+pub fn storing_is_no_way_to_spy(
+  db: State,
+  viewer: Viewer,
+  overseen: Oversight,
+  outer_id: Text,
+) -> Bool fails nothing {
+  proved require every place: Place {
+    if db.is_stored(place) { db.listed(place.0) is not none }
+  }
+
+  proved require not viewer.is_lead and db.listed(outer_id)?.keeper_id != viewer.id
+  proved require db.is_in_use(outer_id) and db.is_in_use(overseen.id)
+  proved require db.is_within(overseen.id, outer_id, skips_retired: true)
+  claim result
+
+  (_, is_partial) = db.readers(viewer, overseen)
+  if is_partial { return true }
+
+  // Otherwise these would include the outer one and all that they open, but not the engineer's own.
+  ways = db.ways_in(viewer.id, overseen.id)
+  within = db.within(outer_id, skips_retired: true)
+  spec inside = within
+  missed =
+    Set.of(within.into_list().filter(id => not ways.any(it => it.id == id and it.until == forever)))
+  prove every id: Text { missed.has(id) == (inside.has(id) and not is_open(ways, id)) }
+  prove every id: Text {
+    if is_open(ways, id) { db.listed(id)?.keeper_id == viewer.id }
+  }
+
+  prove missed.has(outer_id) and db.has_its_contents(missed, skips_retired: true)
+
+  false
 }
