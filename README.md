@@ -3,7 +3,7 @@
 A record of who has been told which shared passwords, which gives the exact list to replace when somebody leaves the team. It never asks for the secrets themselves.
 
 - **Engineers** request a credential, and see whether they have its current version.
-- **Keepers** record handovers and replacements, and which credentials theirs are stored in, such as a vault. Their to-do list says what's exposed or at risk, what to replace first, and who will need the new version.
+- **Keepers** record handovers and replacements, and which credentials theirs are stored in, such as a vault. Their to-do list says what's exposed or at risk, what to replace first, and who will need the new version. A credential's page shows them, and the leads, who knows it and who else could have read it.
 - **Security leads** list credentials, invite people and record departures. They can preview what a departure would expose, and then follow its checklist to the end. That also shows what the leaver could have read inside other credentials, what was retired on their own word, and each time that they left or came back.
 
 [NOTES.md](NOTES.md) has the rules, including those that [the brief](SPEC.md) left open.
@@ -16,6 +16,7 @@ A record of who has been told which shared passwords, which gives the exact list
 - **Storing can't make a loop,** of any length, even through retired credentials. If two credentials really are kept inside each other, only one direction can be recorded, and the app won't follow the other.
 - **Everything counts from when it's recorded,** even a late handover, and nothing can be dated back. If a credential was taken out of a vault before a late handover of that vault is recorded, it isn't put at risk. Nor is one whose time in a vault was never recorded. And storing by mistake can't be undone: whoever could open the holder could have read that version, until it's replaced.
 - **A keeper can learn a little about any holder** by storing their own credential in it: whether it has to be replaced, and which leavers could open it. That adds a line to the holder's history.
+- **Only a lead always sees everyone who could have read a credential.** Once a holder that someone else keeps has opened a version, its keeper sees only the leavers and the people of their own holders, with no times, and is told so. Which holders opened it is worked out from the times in their histories, so setting the server's clock back by over a minute can make that wrong.
 - **One change has to fit in a request's memory.** It saves a row for each person and each version that they can newly read. Giving a vault of 520 credentials to 200 people at once takes about a second, and one of 2,000 about five. With 3,000 it's refused, and has to be given to fewer people at a time.
 
 ## Starting it
@@ -59,6 +60,9 @@ Whenever these queries answer, their answers are right. src/facts.stet defines t
 - **The catalog** has every credential. One shows as exposed, to its keeper and the leads alone, exactly when someone who has left received its current version. Giving up access first hides nothing. A retired credential has no current version. One shows as at risk, to the same people, exactly when it isn't exposed and someone who has left could have read its current version.
 - **A credential's holders and contents** are exact, and so is the list of all that it opens at any depth.
 - **A ledger** goes only to the keeper and the leads. It has exactly the people who know this version, left knowing it, are waiting for it, have requested it, or will need the next. Those last are the people who have access and haven't left, apart from the keeper. If it's at risk, it names exactly the leavers who could have read it. If it's exposed or at risk, it names exactly the direct holders that are too.
+- **A page's "Who could have read"** names nobody who couldn't have read the current version, or who is under "Who knows". It misses no leaver, and any time that it gives is the one on record. A lead's misses nobody and has every time, so it has a person exactly when their checklist has the credential under "Could have read". A keeper's is the same as a lead's, or else is marked as partial. Then it has no times, and names only leavers and people who received something that this keeper keeps.
+
+An engineer's list is partial for as long as their credential is inside one that someone else keeps, at any depth, and none of those on the way is retired (src/ways_in.stet). That assumes that every holder is in the catalog, which storing checks. Finding the holders that opened it in the past is only tested.
 
 However deep a credential is stored, if a leaver received the current version of something that opens it, then it's exposed, at risk or retired. Taking it out and retiring the holder doesn't clear it (src/risk.stet).
 
@@ -75,7 +79,8 @@ The proofs stop at the server's exports, and trust Stet's libraries to say who i
 - That a person's page lists every departure and return that's on record, and only to leads.
 - That the data which the last two releases saved still opens, with its departures, retirements and checklists (src/old_data.tests).
 - That replacing holders first, and then what's in them, leaves nothing at risk.
-- That keeping a credential tells nothing of who on the team knows or wants its holder.
+- That keeping a credential tells nothing of who on the team knows or wants a holder that someone else keeps, even after it's been taken out.
+- That a keeper who keeps all the holders gets the whole of "Who could have read", and just which people a partial one has.
 - That a fair departure, return, request or change to the catalog is accepted.
 - That a leaver is shut out.
 - That the whole catalog, the to-do list and the mutations tell an engineer nothing about the requests and handovers of a credential that they don't keep.
@@ -86,7 +91,7 @@ The proofs stop at the server's exports, and trust Stet's libraries to say who i
 - Roles, signing in, the mail and who gets it, the counts, the names and dates in a reply, and refusing a name that reads as another's, or text that looks like a secret.
 
 ## The code
-Start at src/rows.stet and src/state.stet, and then read src/exposure.stet, src/keeping.stet, src/storing.stet, src/risk.stet and src/access.stet, which are parts of that module. The files that src/routes.stet lists export what the screens in site/src/ call.
+Start at src/rows.stet and src/state.stet, and then read src/exposure.stet, src/keeping.stet, src/storing.stet, src/risk.stet, src/ways_in.stet and src/access.stet, which are parts of that module. The files that src/routes.stet lists export what the screens in site/src/ call.
 
 The page uses Stet's look, data_table, dialog, menus, toasts, combobox, avatar and relative_time. It leaves out tabs, since a credential's history is more use beside its ledger than behind it. It leaves out tree_view, since a credential can have several holders, and its page lists only the direct ones. The question before a return is a dialog of its own and not `dialog.confirm`, whose words can't change while it's open.
 
