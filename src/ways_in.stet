@@ -158,6 +158,8 @@ pub fn storing_is_no_way_to_spy(
   missed =
     Set.of(within.into_list().filter(id => not ways.any(it => it.id == id and it.until == forever)))
   prove every id: Text { missed.has(id) == (inside.has(id) and not is_open(ways, id)) }
+
+  // The list was whole, so the engineer keeps every way in.
   prove every id: Text {
     if is_open(ways, id) { db.listed(id)?.keeper_id == viewer.id }
   }
