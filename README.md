@@ -30,21 +30,25 @@ Sign in at http://127.0.0.1:8081 as that first lead, and invite the others. Unti
     stet test --thorough --scripts
 
 ## What's proved
-No mutation can break these (src/state.stet, src/rules.stet and src/history_rules.stet):
+The proofs are about what the server saves and replies. They trust Stet's libraries to say who is calling and to store the rows. What the page then draws is only tested. Any call can still panic, be slow or be refused for lack of memory, even one that's said below to be accepted.
+
+A credential is *exposed* if someone who has left received its current version. Otherwise it's *at risk* if someone who has left could have read that version in a *holder*, which is a credential that it's stored in. A retired credential has no current version. src/facts.stet defines these words for the claims.
+
+No change can break these (src/state.stet, src/rules.stet and src/history_rules.stet):
 - Only a credential's keeper records a handover, and only of its latest version. The one other way to count as knowing it is to be named its keeper.
 - Only its keeper replaces or retires a credential, or decides on someone else's access, though a new keeper gets access with the job. Versions go up one at a time.
 - The record that someone received a version is never changed or removed, and nor is a line of history. That person and that credential are never removed either, and nor is anyone who has ever left.
-- Whoever has received or could have read a holder's current version is on record as able to read the latest version of all that's stored in it. Nobody is put on that record in any other way, and it's never changed or removed.
+- Whoever has received or could have read a holder's current version is on record as able to read the latest version of all that's stored in it. Nobody is put on that record in any other way, and it's never changed or removed. That it's saved with the right time is only tested.
 - Only its keeper stores a credential or takes it out, and that adds a line to both histories. Storing never makes a loop.
 - Every departure and return stays on record, unchanged, and a new one has the lead who really made it and its time. A person's record has no return that didn't happen.
 - Only a lead lists or edits a credential, names its keeper, adds or renames a person, or records or undoes a departure.
 - Every handover, replacement and change of keeper adds its line of history, and so does listing, retiring or restoring a credential. Each line has the person who really made the change, its time and the version. A handover's line names nobody twice.
 - A keeper knows the latest version of what they keep, and has access to it. Nobody has received a version that's still to come.
 
-The mutations do what they say (src/keeper.stet, src/departures.stet, src/requests.stet, src/storage.stet and src/people.stet):
+Each action does what it says (src/keeper.stet, src/departures.stet, src/requests.stet, src/storage.stet and src/people.stet):
 - A handover is accepted exactly when the keeper makes it, names the current version, and gives it to one or more people who are on the team. So one from an old screen is refused. Just those people gain that version, and access.
 - A late handover is accepted exactly when the keeper makes it, names the current version, and gives it to someone who has left. It exposes the credential, and gives no access.
-- A replacement is accepted exactly when a keeper who is on the team names the current version. Then only the keeper knows the new one, so the exposure is over. Everyone's access and requests stay as they were, and so does who knows any other credential.
+- A replacement is accepted exactly when a keeper who is on the team names the current version. Then only the keeper has received the new one, so the exposure is over. It's still at risk if it's in a holder that a leaver can open. Everyone's access and requests stay as they were, and so does who knows any other credential.
 - A retirement from an old screen is refused, and one that's accepted takes no other credential off "Still to replace". Restoring a credential brings back the same version.
 - Ending someone's access, or giving it up, changes no other access or request, and takes nothing off "Still to replace".
 - Storing is accepted exactly when the keeper does it, neither credential is retired, and the holder isn't that credential or inside it. Storing or taking out moves just that credential, gives nobody a version or access, and changes nothing if it's repeated.
@@ -53,35 +57,36 @@ The mutations do what they say (src/keeper.stet, src/departures.stet, src/reques
 - A departure or a return that's accepted adds one line, naming that person, to the history of exactly the credentials whose current version they received or could have read, and says which. So a return never ends an exposure or a risk without a line. Neither changes who knows what.
 - Recording the departure of someone who has left, or bringing back someone who hasn't, changes nothing on the record.
 
-Whenever these queries answer, their answers are right. src/facts.stet defines the words that the claims use.
-- **A checklist** has exactly the credentials whose current version that person received, and in another part, exactly those whose current version they could have read but didn't receive. For each, it names exactly the holders to replace first, and the other colleagues who will need the new version. None of them is also shown as dealt with. Apart from those, it has exactly the retired credentials whose latest retirement that person recorded, and none of these is shown as dealt with either.
-- **The list of what a return would clear** has exactly the credentials whose current version that person, and nobody else, has left knowing. A second has exactly those that are at risk because of them alone.
-- **A to-do list** has exactly those of the keeper's credentials that are exposed or at risk, that someone with access hasn't been told, or that have an open request. A lead's has every keeper's.
-- **The catalog** has every credential. One shows as exposed, to its keeper and the leads alone, exactly when someone who has left received its current version. Giving up access first hides nothing. A retired credential has no current version. One shows as at risk, to the same people, exactly when it isn't exposed and someone who has left could have read its current version.
+Whenever the server sends one of these lists, this much of it is right:
+- **A checklist** has exactly the credentials whose current version that person received. "Could have read" has exactly the others whose current version they could have read. Each credential in those two parts comes with exactly the holders to replace first, and the other colleagues who will need the new version. "Retired on their own word" has exactly the retired credentials whose latest retirement that person recorded. Nothing in these three parts is also shown as dealt with.
+- **The question before a return** lists exactly the credentials that are exposed because of that person alone, and exactly those that are at risk because of them alone. One that stops being exposed may still be at risk from another leaver.
+- **A to-do list** has exactly those of the keeper's credentials that are exposed or at risk, that someone with access hasn't been told, or that have an open request. A lead is sent every keeper's, but their page leaves out other keepers' requests and handovers.
+- **The catalog** has every credential, with the right version and keeper. To its keeper and the leads, one shows as exposed or at risk exactly when it is. To anyone else it never does. Giving up access before leaving hides nothing.
 - **A credential's holders and contents** are exact, and so is the list of all that it opens at any depth.
-- **A ledger** goes only to the keeper and the leads. It has exactly the people who know this version, left knowing it, are waiting for it, have requested it, or will need the next. Those last are the people who have access and haven't left, apart from the keeper. If it's at risk, it names exactly the leavers who could have read it. If it's exposed or at risk, it names exactly the direct holders that are too.
-- **A page's "Who could have read"** names nobody who couldn't have read the current version, or who is under "Who knows". It misses no leaver, and any time that it gives is the one on record. A lead's misses nobody and has every time, so it has a person exactly when their checklist has the credential under "Could have read". A keeper's is the same as a lead's, or else is marked as partial. Then it has no times, and names only leavers and people who received something that this keeper keeps.
+- **The people on a credential's page** go only to its keeper and the leads. They're exactly those who know this version, left knowing it, are waiting for it, have requested it, or will need the next. Those last are the people who have access and haven't left, apart from the keeper. An at-risk credential comes with exactly the leavers who could have read it. One that's exposed or at risk comes with exactly the direct holders that are too.
+- **"Who could have read version N"** names only people who could have, and nobody who is under "Who knows". It misses no leaver, and any time that it gives is the one on record. A lead's has everyone, with times, so it has a person exactly when their checklist has the credential under "Could have read". A keeper gets either that same list, or one that's marked as partial and has no times.
 
-An engineer's list is partial for as long as their credential is inside one that someone else keeps, at any depth, and none of those on the way is retired (src/ways_in.stet). That assumes that every holder is in the catalog, which storing checks. Finding the holders that opened it in the past is only tested.
+A keeper who isn't a lead isn't meant to learn who on the team knows someone else's holder. Only two parts of that are proved (src/ways_in.stet and src/readers.stet):
+- Their list is partial while their credential is inside that holder, at any depth, if none of those on the way is retired. That assumes that every holder is in the catalog, which storing checks. That it stays partial once it's taken out is only tested.
+- A partial list names only leavers, and people who have ever received anything that this keeper keeps. For the keeper of the office Wi-Fi, that could be everyone. That it names only those who could have read it through the keeper's own holders, apart from leavers, is only tested.
 
 However deep a credential is stored, if a leaver received the current version of something that opens it, then it's exposed, at risk or retired. Taking it out and retiring the holder doesn't clear it (src/risk.stet).
 
-When an engineer asks for the entry, the ledger or the history of a credential that they don't keep, neither the reply nor a refusal depends on its history, or on anyone else's requests, access or handovers. Nor does anyone's list of a credential's holders and contents (src/privacy.stet).
-
-The proofs stop at the server's exports, and trust Stet's libraries to say who is calling and to store the rows. They say nothing of a call that panics, or of how long one takes.
+When an engineer opens a credential that they don't keep, neither the server's reply nor a refusal depends on its history, or on anyone else's requests, access or handovers. Nor does anyone's list of a credential's holders and contents (src/privacy.stet).
 
 ## What's only checked as it runs
 - That someone who has left changes nothing. Every change is checked for that.
 - That the rows which another release saved fit together. If they don't, the server doesn't start. The proofs about a replacement rest on that.
 
 ## What's only tested
-- That the queries answer at all, in the right order and with nothing twice, and that a checklist shows all that's been dealt with. A plain model is compared with the server over random histories (src/model.tests).
+- That the queries answer at all, in the right order and with nothing twice, and that a checklist shows just what's been dealt with. A plain model is compared with the server over random histories (src/model.tests).
 - That a person's page lists every departure and return that's on record, and only to leads.
 - That the data which the last two releases saved still opens, with its departures, retirements and checklists (src/old_data.tests).
 - That replacing holders first, and then what's in them, leaves nothing at risk.
 - That keeping a credential tells nothing of who on the team knows or wants a holder that someone else keeps, even after it's been taken out.
 - That a keeper who keeps all the holders gets the whole of "Who could have read", and just which people a partial one has.
-- That a fair departure, return, request or change to the catalog is accepted.
+- That a fair departure, return, request, end of access or change to the catalog is accepted.
+- That a credential shows as retired exactly when it is, who is marked as having left or lost access, and what someone is told of their own access, such as "Up to date".
 - That a leaver is shut out.
 - That the whole catalog, the to-do list and the mutations tell an engineer nothing about the requests and handovers of a credential that they don't keep.
 - That a request, an edit or the end of someone's access adds a line of history, that no line tells of something that didn't happen, and that the history shows every line, in the right words.
