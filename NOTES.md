@@ -29,6 +29,8 @@
 23. Keeping a credential reveals nothing private about its holders, beyond which to replace first and the names of the leavers who could have read it.
 24. A lead sees a person under "Who could have read version N" exactly when that credential is under "Could have read" on the person's checklist.
 25. Nobody is under both "Who knows version N" and "Who could have read version N".
+26. A link that was waiting when its inviter left never lets anyone in.
+27. Ending a link erases nothing about who was told what.
 
 ### Who may see and do what
 | Who | Sees | Does |
@@ -56,6 +58,11 @@
 - A name or a note that looks like a well-known kind of secret, such as a private key, a GitHub token or an AWS key's id, is refused. An ordinary password can't be recognized, and nor can the secret half of an AWS key.
 - A keeper is mailed when a departure exposes one of their credentials, when one is requested, when they take one over, and when one passes to another keeper. The mail names no credential and no person. None goes to the first keeper of a new credential, to someone who has left or hasn't accepted their invitation, or to whoever made the change.
 - To an engineer who doesn't keep it, an exposed or at-risk credential shows as "In use".
+
+### Invitations
+- Whoever chooses "Invite again" counts as having invited that person, and so does everyone who invited them before.
+- A departure ends the link of everyone whom the leaver invited and who hasn't accepted, whatever the leaver's role is by then. That includes a link whose mail hasn't gone yet, and the leaver's own.
+- They stay on People, with whatever they've been given. Only "Invite again" sends them a link that works. A return revives none, and "Forgot your password?" sends none.
 
 ### Storing
 - A credential may have several holders, and a holder may itself be stored. New versions count as stored there until it's taken out.

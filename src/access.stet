@@ -28,6 +28,15 @@ pub fn State.person_ids(self, _viewer: Viewer) -> List<Text> { @people.all().key
 
 pub fn State.person(self, _viewer: Viewer, id: Str) -> Person { @find_person(id) }
 
+// Those whom this person has invited, whether or not they've accepted. It's for leads alone.
+pub fn State.invitee_ids(self, _staff: Staff, inviter_id: Text) -> List<Text> {
+  claim every id: Text { result.has(id) == @has_invited(inviter_id, id) }
+
+  @invitees.all()
+    .keys()
+    .filter(id => @invitees.get(id) is some(it) and it.inviter_ids.has(inviter_id))
+}
+
 // A departure or a return. A person's are numbered from 0, so absence n has 2n and 2n + 1.
 pub data Move { number: Int, is_return: Bool, at: Moment, by_id: Text? }
 

@@ -3,12 +3,13 @@ import calls
 import server/backend { Staff, Tx, User }
 import server/members
 import ./history { Line }
+import ./invitations
 import ./ledgers
 import ./notices
 import ./state { Alert, database, State, Viewer }
 
-// This also signs them out and keeps them out. It never waits for the lead to have seen the latest
-// list, since a departure has happened whatever it exposes.
+// This also signs them out, keeps them out and ends the links that they sent. It never waits for
+// the lead to have seen the latest list, since a departure has happened whatever it exposes.
 export mutation record(lead: Staff, edit db: State, edit tx: Tx, id: Text) {
   // This person has now left, and nobody else has left or come back.
   claim if succeeds {
@@ -45,6 +46,7 @@ export mutation record(lead: Staff, edit db: State, edit tx: Tx, id: Text) {
 
   earlier = copy db
   db.record_departure(tx, id)
+  invitations.end_links(lead, edit db, edit tx, id)
   members.disable(edit tx, id, members.as_staff(lead), database)
   notices.queue_alerts(edit tx, exposure_alerts(db, viewer, id) + db.all_alerts(earlier))
 }

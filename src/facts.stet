@@ -20,6 +20,14 @@ pub spec fn State.is_leaver(self, person_id: Text) -> Bool {
   @people.row(person_id)?.left_at is not none
 }
 
+pub spec fn State.has_invited(self, inviter_id: Text, person_id: Text) -> Bool {
+  @invitees.row(person_id) is some(invitee) and invitee.inviter_ids.has(inviter_id)
+}
+
+pub spec fn State.has_ended_link(self, person_id: Text) -> Bool {
+  @invitees.row(person_id)?.has_ended_link == true
+}
+
 pub spec fn State.has_receipt(self, key: ReceiptKey) -> Bool { @receipts.row(key) is not none }
 
 // The key is the credential's id and the person's.

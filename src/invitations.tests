@@ -61,6 +61,26 @@ test "a departure ends the links that the leaver sent, and only inviting again m
   })
 }
 
+fn resume_mail() {
+  set_peer("smtp", :ok, optional: true)
+  wait(2h)  // A mail is tried at least once an hour.
+}
+
+test "no link is mailed after its inviter has left, even if it was queued or is asked for" {
+  play(() => {
+    (lee, mal) = (first_lead(), invited("Mal", :lead))
+    set_peer("smtp", :down)
+    mal.send(Server.people.invite("Di", "di@example.com", :lead))
+    wait(1m)
+    see_off(lee, mal)
+    since = checkpoint()
+    resume_mail()
+    anonymous().send(Server.reset.send_link("di@example.com"))
+    wait(1h)
+    expect since.outgoing_calls("MAIL").is_empty()
+  })
+}
+
 // ## A plain model
 // Two leads invite people, leave and come back at random, while the mail and the server come and
 // go.
@@ -96,11 +116,6 @@ fn gets_in(guest: Guest, since: Checkpoint) -> Bool {
   since.outgoing_calls("MAIL {guest.name}@example.com")
     .map(mail => Text(mail.body.cut('#').1?.lines().first() else panic("each mail has a link")))
     .any(code => lets_in(code))
-}
-
-fn resume_mail() {
-  set_peer("smtp", :ok)
-  wait(2h)  // A mail is tried at least once an hour.
 }
 
 test "someone gets in exactly if they've been sent a link since any of their inviters last left" {
@@ -150,7 +165,7 @@ test "someone gets in exactly if they've been sent a link since any of their inv
           anonymous().send(Server.reset.send_link("{guests[at].name}@example.com"))
         }
         :stop_mail => {
-          set_peer("smtp", :down)
+          set_peer("smtp", :down, optional: true)  // There may be no mail to send meanwhile.
           is_mail_stopped = true
         }
         :resume_mail | :try_links if is_mail_stopped => {

@@ -105,17 +105,19 @@ Invitation is backend.Change {
     member = password_reset.invite(edit tx, @email, members.as_staff(lead), database)
     members.set_role(edit tx, member.id, @role.rank(), members.as_staff(lead), database)
     db.add_invitee(member.id, @name)
+    db.note_new_link(tx, member.id)
   }
 }
 
 // Mails a new link to someone who hasn't accepted, and ends their old one.
-export mutation invite_again(lead: Staff, edit _db: State, edit tx: Tx, id: Text) {
+export mutation invite_again(lead: Staff, edit db: State, edit tx: Tx, id: Text) {
   member = tx.members.get(id) else fail calls.not_found("That invitation has been withdrawn.")
   if not member.invited {
     fail calls.invalid("They've already accepted their invitation.")
   }
 
   _ = password_reset.invite(edit tx, member.name, members.as_staff(lead), database)
+  db.note_new_link(tx, id)
 }
 
 // Removes someone who hasn't accepted, which ends their link and frees their address.

@@ -1,14 +1,16 @@
 // Calls that are sent at about the same time. Each test checks every reply, and what was saved.
 import calls { ExportCall, Seen }
 import tasks
-import server/scenarios { wait }
+import server/scenarios { anonymous, checkpoint, wait }
+import ./account { mailed_code }
 import ./colleagues
 import ./credentials
 import ./departures { exposed_to, history_of, see_off }
 import ./history
 import ./keeper { Team, known_to, ledger_of, small_team, tell }
 import ./main { play }
-import ./people { Actor }
+import ./people { Actor, actor, first_lead, invited, invitee }
+import ./reset
 import ./sample_team { VaultTeam, vault_team }
 import ./checklists
 import ./storage { Storage }
@@ -135,5 +137,21 @@ test "of two keepers who would close a loop between them, one is refused" {
     Storage { holders, contents, .. } = kim.send(Server.storage.one(vpn))
     expect statuses.sorted() == [200, 400]
     expect [holders.size, contents.size] == if statuses[0] == 200 { [1, 0] } else { [0, 1] }
+  })
+}
+
+test "a link that races its inviter's departure is either used before it, or refused" {
+  set_time_limit(5m)
+  play(() => {
+    (lead, mal, since) = (first_lead(), invited("Mal", :lead), checkpoint())
+    di = Actor { id: invitee(mal, "Di"), client: anonymous() }
+    statuses = race([
+      (di, Server.reset.set_password(mailed_code("di", since), "a-password")),
+      (lead, Server.departures.record(mal.id)),
+    ])
+
+    presence = lead.send(Server.people.one(di.id)).presence
+    expect (statuses == [200, 200] and actor("di").id == di.id)
+      or (statuses == [400, 200] and presence is :invited)
   })
 }

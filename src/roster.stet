@@ -33,6 +33,16 @@ pub fn State.add_invitee(edit self, id: Str, name: Name) {
   @people.insert(id, Person { name })
 }
 
+pub fn State.note_new_link(edit self, tx: Tx, id: Str) {
+  var inviter_ids = @invitees.get(id)?.inviter_ids else []
+  if not inviter_ids.has(tx.user_id) { inviter_ids.push(tx.user_id) }
+  @invitees.put(id, Invitee { inviter_ids, has_ended_link: false })
+}
+
+pub fn State.end_link(edit self, id: Str) {
+  @invitees.put(id, Invitee { ..(@invitees.get(id) else Invitee {}), has_ended_link: true })
+}
+
 pub fn State.rename_person(edit self, id: Str, name: Name) {
   person = @find_person(id)
   @check_no_namesake(id, name)
@@ -66,6 +76,7 @@ pub fn State.remove_invitee(edit self, id: Str) {
   }
 
   @people.remove(id)
+  @invitees.remove(id)
 }
 
 // Exposure is worked out from this, so no credential or receipt changes.

@@ -23,6 +23,10 @@ pub data Person { name: Name, left_at: Moment? = none, left_by_id: Text? = none 
 // A departure that's over, and the return that ended it.
 pub data Absence { left_at: Moment, left_by_id: Text?, back_at: Moment, back_by_id: Text }
 
+// `inviter_ids` is everyone who has invited this person, or invited them again. An earlier build
+// didn't save that. `has_ended_link` lasts from a departure that ends their link until a new one.
+pub data Invitee { inviter_ids: List<Text> = [], has_ended_link: Bool = false }
+
 pub data PersonIndexes { name: store.Index<Text> }
 
 // Keepers pick people by name, so two with the same one could be given each other's handovers.

@@ -4,6 +4,7 @@ part of state
 fn only_leads_organize(before: State, after: State, tx: Tx) -> Bool {
   is_lead = tx.role >= Role.lead.rank()
   after.people.all_changes(before.people, (_, _, _) => is_lead)
+    and after.invitees.all_changes(before.invitees, (_, _, _) => is_lead)
     and after.credentials.all_new_values(
       before.credentials,
       it => (it.name, it.purpose, it.impact, it.keeper_id),

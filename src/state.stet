@@ -20,8 +20,8 @@ import server/saved_state { Tx }
 import server/store
 import ./roles { Role }
 import ./rows {
-  Absence, Credential, CredentialIndexes, Deed, Event, EventIndexes, Impact, Name, Need, Note,
-  Person, PersonIndexes, Place, Placement, PlacementIndexes, Reading, ReadingIndexes, Receipt,
+  Absence, Credential, CredentialIndexes, Deed, Event, EventIndexes, Impact, Invitee, Name, Need,
+  Note, Person, PersonIndexes, Place, Placement, PlacementIndexes, Reading, ReadingIndexes, Receipt,
   ReceiptIndexes, ReceiptKey, Request,
 }
 
@@ -36,6 +36,7 @@ pub type State {
   absences: store.Table<(Text, Int), Absence> = store.Table(),  // by account id, in order
   placements: store.Table<Place, Placement, store.InMemory, PlacementIndexes> = store.Table(),
   readings: store.Table<ReceiptKey, Reading, store.InMemory, ReadingIndexes> = store.Table(),
+  invitees: store.Table<Text, Invitee> = store.Table(),  // by account id
 }
 
 pub State is store.Tables
@@ -140,9 +141,16 @@ pub State is saved_state.Stored {
       proved require if before.misses_no_reading() { after.misses_no_reading() }
     }
 
-    // A leaver has no session to make a change with. The prover can't know that, so this one rule
-    // is only checked as the server runs.
+    // A leaver has no session to make a change with. The prover can't know that, so this rule and
+    // the next are only checked as the server runs.
     tx.guard_rule("someone who has left changes nothing", not before.has_left(tx.user_id))
+
+    // Choosing a password is a change too, so this stops a code that was being made at the time.
+    tx.guard_rule(
+      "a link that has ended lets nobody in",
+      before.invitees.get(tx.user_id)?.has_ended_link != true,
+      message: "This link has been used or has expired.",
+    )
   }
 
   // A release also tests these on the rows that it starts with.

@@ -72,6 +72,13 @@ test "only a lead can change who is on the team" {
     == "only a lead changes the team or the catalog"
 }
 
+test "only a lead can send or end a link" {
+  expect broken_by("lea", db => db.end_link("bo")) is none
+  expect broken_by("ann", db => db.invitees.put("bo", Invitee {
+    has_ended_link: each(false, true),
+  })) == "only a lead changes the team or the catalog"
+}
+
 test "only a lead can list a credential, edit it or name its keeper" {
   rule = "only a lead changes the team or the catalog"
   expect broken_by("lea", db => change_vpn(edit db, vpn => { vpn.name = "Wi-Fi" })) is none
@@ -134,6 +141,13 @@ test "only its keeper decides who has access" {
 
 test "someone who has left changes nothing" {
   expect broken_by("dee", _ => {}) == "someone who has left changes nothing"
+}
+
+test "a link that has ended lets nobody in" {
+  var db = sample_state(), tx = saved_state.fake_tx("bo", Moment.epoch())
+  db.end_link("bo")
+  saved_state.run_rules(db, db, edit tx)
+  expect tx.broken_rule.map(rule => "{rule.text()}") == "This link has been used or has expired."
 }
 
 fn make_lea_keeper(edit db: State, knows: Bool = true, has_access: Bool = true) {
