@@ -63,6 +63,8 @@
 - Whoever chooses "Invite again" counts as having invited that person, and so does everyone who invited them before.
 - A departure ends the link of everyone whom the leaver invited and who hasn't accepted, whatever the leaver's role is by then. That includes a link whose mail hasn't gone yet, and the leaver's own.
 - They stay on People, with whatever they've been given. Only "Invite again" sends them a link that works. A return revives none, and "Forgot your password?" sends none.
+- A person's page has "People they invited" before and after the departure, unless it's empty. It lists those who haven't left, alphabetically, with address and role. It says who hasn't accepted, and whose link any departure has ended, and asks the lead to check that none is that person's own account.
+- That part doesn't change the counts, the all-clear or the copied list.
 
 ### Storing
 - A credential may have several holders, and a holder may itself be stored. New versions count as stored there until it's taken out.

@@ -4,7 +4,7 @@ A record of who has been told which shared passwords, which gives the exact list
 
 - **Engineers** request a credential, and see whether they have its current version.
 - **Keepers** record handovers and replacements, and which credentials theirs are stored in, such as a vault. Their to-do list says what's exposed or at risk, what to replace first, and who will need the new version. A credential's page shows them, and the leads, who knows it and who else could have read it.
-- **Security leads** list credentials, invite people and record departures. They can preview what a departure would expose, and then follow its checklist to the end. That also shows what the leaver could have read inside other credentials, what was retired on their own word, and each time that they left or came back.
+- **Security leads** list credentials, invite people and record departures. They can preview what a departure would expose, and then follow its checklist to the end. That also shows what the leaver could have read inside other credentials, what was retired on their own word, whom they invited, and each time that they left or came back.
 
 [NOTES.md](NOTES.md) has the rules, including those that [the brief](SPEC.md) left open.
 
@@ -12,8 +12,8 @@ A record of who has been told which shared passwords, which gives the exact list
 - **A note is never erased.** What's typed in a request, or in the refusal of one, stays in the history, where every lead and later keeper can read it. If a password is typed into one, replace that password.
 - **Keepers and leads have no daily limit.** They're trusted, and a script of theirs could fill the server. The only daily limit is on requesting a credential, and that applies to everyone.
 - **One lead's word is enough** to demote or shut out another, to bring someone back, or to make themselves a credential's keeper. A return and a change of keeper show in the history, and the former keeper is mailed.
-- **The app can't tell whose an address is.** A departure ends the links that the leaver sent, but an account that has already been accepted goes on working, even if it's really the leaver's own.
-- **It can't tell who made an invitation before inviters were recorded.** No departure of an inviter ends such a link. Check those who are "Invited" on People, and withdraw any that you don't know. "Invite again" records you as an inviter.
+- **The app can't tell whose an address is.** A departure ends the links that the leaver sent, but an account that has already been accepted goes on working, even if it's really the leaver's own. So check "People they invited" on their page.
+- **It can't tell who made an invitation before inviters were recorded.** No page says who sent it, and their departure doesn't end its link. Check those who are "Invited" on People, and withdraw any that you don't know. "Invite again" records you as an inviter.
 - **The app only knows what people record.** If someone left and was brought back before returns were recorded, it has no trace of that.
 - **Storing can't make a loop,** of any length, even through retired credentials. If two credentials really are kept inside each other, only one direction can be recorded, and the app won't follow the other.
 - **Everything counts from when it's recorded,** even a late handover, and nothing can be dated back. If a credential was taken out of a vault before a late handover of that vault is recorded, it isn't put at risk. Nor is one whose time in a vault was never recorded. And storing by mistake can't be undone: whoever could open the holder could have read that version, until it's replaced.

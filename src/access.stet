@@ -37,6 +37,10 @@ pub fn State.invitee_ids(self, _staff: Staff, inviter_id: Text) -> List<Text> {
     .filter(id => @invitees.get(id) is some(it) and it.inviter_ids.has(inviter_id))
 }
 
+pub fn State.is_link_ended(self, _staff: Staff, id: Str) -> Bool {
+  @invitees.get(id)?.has_ended_link == true
+}
+
 // A departure or a return. A person's are numbered from 0, so absence n has 2n and 2n + 1.
 pub data Move { number: Int, is_return: Bool, at: Moment, by_id: Text? }
 

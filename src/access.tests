@@ -84,7 +84,7 @@ fn set_up_users(name: Str) -> Customer {
     people: [engineer.client],
     staff: [lead.client],
     staff_only: [
-      "/_calls/people/* /_calls/departures/* /_calls/checklists/*",
+      "/_calls/people/* /_calls/departures/* /_calls/checklists/* /_calls/invitations/*",
       "/_calls/credentials/* except /_calls/credentials/list /_calls/credentials/one",
     ],
     refused: [(signed_out, "/_calls/account/me")],

@@ -1,7 +1,9 @@
 // A lead can invite an address of their own, so an invitation mustn't outlast whoever made it.
-import server/backend { Staff, Tx, User }
+import server/backend { Staff, Tx }
 import server/jobs { Queue }
 import server/members
+import ./colleagues
+import ./roles { Role }
 import ./state { database, State }
 
 // Ends the link of everyone whom this leaver invited and who hasn't accepted, and the leaver's own.
@@ -15,4 +17,32 @@ pub fn end_links(lead: Staff, edit db: State, edit tx: Tx, leaver_id: Text) {
     members.end_sessions(edit tx, id, members.as_staff(lead), database)
     members.ResetMails {}.remove_for(edit tx, id)
   }
+}
+
+pub type LinkStatus = accepted | waiting | ended
+
+table link_status(has_accepted: Bool, has_ended_link: Bool) -> LinkStatus {
+  true  | _     => :accepted
+  false | false => :waiting
+  false | true  => :ended
+}
+
+pub data InvitedPerson { key id: Text, name: Text, email: Text, role: Role, link: LinkStatus }
+
+// Those whom this person invited and who haven't left, by name.
+export query made_by(lead: Staff, id: Text) -> List<InvitedPerson> {
+  db = database.state()
+  viewer = db.lead_viewer(lead)
+  invitees = colleagues.by_name(db, viewer, db.invitee_ids(lead, id))
+  invitees.filter(it => it.left_at is none).filter_map(person => {
+    // The account is read after `db`, so its invitation may have been withdrawn since.
+    member = try database.members().get(person.id)
+    InvitedPerson {
+      id: person.id,
+      name: person.name,
+      email: member.name,
+      role: roles.with_rank(member.role),
+      link: link_status(not member.invited, db.is_link_ended(lead, person.id)),
+    }
+  })
 }

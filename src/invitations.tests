@@ -1,11 +1,12 @@
 // What a departure does to the invitations that the leaver made.
 import random
+import test_tabs { BrowserTab, css }
 import server/scenarios {
-  Checkpoint, anonymous, checkpoint, kill, move_clock, set_peer, start, wait,
+  Checkpoint, anonymous, becomes_true, checkpoint, kill, move_clock, set_peer, start, wait,
 }
 import ./account { mailed_code }
 import ./departures { see_off, welcome_back }
-import ./keeper { known_to }
+import ./keeper { known_to, tell }
 import ./main { play }
 import ./people { Actor, actor, first_lead, invited }
 import ./roles { Role }
@@ -81,6 +82,59 @@ test "no link is mailed after its inviter has left, even if it was queued or is 
   })
 }
 
+fn rows(tab: BrowserTab) -> List<Text> { tab.texts(css("#invited li > div")) }
+
+test "a person's page lists those they invited who haven't left, before the departure and after"
+    with test_tabs {
+  play(() => {
+    VaultTeam { lee, kim, .. } = vault_team()
+    mal = invited("Mal", :lead)
+    expect lets_in(invite(mal, "Cy").code)
+    contractor = invite(mal, "Contractor", :lead)
+    tab = lee.open_tab("/people/{mal.id}")
+    waiting: Text = "Contractor Security lead · contractor@example.com Hasn't accepted"
+    ended: Text = "{waiting}, and a departure has ended their link"
+    cy: Text = "Cy Engineer · cy@example.com"
+    expect rows(tab) == [waiting, cy] and tab.is_visible("People they invited")
+    expect tab.has_text(css("#invited > p"), "Check that none of these is their own account.")
+
+    tab.click("Record departure")
+    expect tab.has_text(css("dialog"), "0 credentials will have to be replaced")
+    tab.click("Yes, they've left")
+    expect rows(tab) == [ended, cy]
+    expect tab.is_visible("Nothing that they were told is still in use.")
+    expect not tab.is_visible("Copy the list")
+
+    see_off(lee, actor("cy"))
+    tab.reload()
+    expect rows(tab) == [ended]
+    lee.send(Server.people.invite_again(contractor.id))
+    expect becomes_true(15s, () => rows(tab) == [waiting])
+    lee.send(Server.people.withdraw(contractor.id))
+    for person in [mal, kim] {
+      page = lee.open_tab("/people/{person.id}")
+      expect page.is_visible("All people") and not page.is_visible("People they invited")
+    }
+  })
+}
+
+test "the people they invited are in order whatever the case, and aren't counted or copied"
+    with test_tabs {
+  play(() => {
+    VaultTeam { lee, omar, vpn, .. } = vault_team()
+    mal = invited("Mal", :lead)
+    for name in ["Zoe", "di", "Ed"] { _ = invite(mal, name) }
+    tell(omar, vpn, [mal])
+    see_off(lee, mal)
+    tab = lee.open_tab("/people/{mal.id}")
+    expect tab.texts(css("#invited a")) == ["di", "Ed", "Zoe"]
+      and tab.is_visible("0 of 1 dealt with")
+    tab.click("Copy the list")
+    expect tab.copied()
+      == "Keys to change for Mal\n\n- [ ] VPN, version 1. Keeper: Omar. Then tell nobody.\n"
+  })
+}
+
 // ## A plain model
 // Two leads invite people, leave and come back at random, while the mail and the server come and
 // go.
@@ -109,6 +163,10 @@ data Guest {
   has_link: Bool = true,
   has_accepted: Bool = false,
   has_left: Bool = false,
+}
+
+fn Guest.link(self) -> LinkStatus {
+  if @has_accepted { :accepted } else if @has_link { :waiting } else { :ended }
 }
 
 // Tries every code that they've ever been mailed.
@@ -184,6 +242,10 @@ test "someone gets in exactly if they've been sent a link since any of their inv
         }
         else => {}
       }
+
+      listed = guests.filter(it => it.inviters.has(by) and not it.has_left).sorted_by(it => it.name)
+      expect lee.send(Server.invitations.made_by(leads[by].id)).map(it => (it.id, it.link))
+        == listed.map(it => (it.id, it.link()))
     }
 
     resume_mail()

@@ -8,6 +8,7 @@ import ./colleagues
 import ./credentials
 import ./departures
 import ./history
+import ./invitations
 import ./keeper
 import ./ledgers
 import ./notices
@@ -32,6 +33,7 @@ pub fn add(edit router: backend.Router) {
   credentials.add_routes(edit router)
   departures.add_routes(edit router)
   history.add_routes(edit router)
+  invitations.add_routes(edit router)
   keeper.add_routes(edit router)
   ledgers.add_routes(edit router)
   people.add_routes(edit router)

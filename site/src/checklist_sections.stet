@@ -3,9 +3,10 @@ import icons { Icon }
 import locale
 import widgets/toasts
 import ../../src/checklists { Checklist, OwnRetirement, Settled }
+import ../../src/invitations { InvitedPerson }
 import ../../src/ledgers { Ledger }
 import ./key_card { KeyCard }
-import ./parts { CredentialLink }
+import ./parts { CredentialLink, Initials }
 import ./words
 
 pub view Progress(checklist: Checklist) {
@@ -49,6 +50,31 @@ pub view OwnRetirements(retirements: [OwnRetirement]) {
           <div>
             <CredentialLink entry={item.entry}/>
             <small>"Retired {locale.date_time(item.at)}"</small>
+          </div>
+        </li>
+      }
+    </ul>
+  </section>
+}
+
+pub view InvitedPeople(people: [InvitedPerson]) {
+  <section id="invited" class="stack">
+    <h2>"People they invited"</h2>
+    <p class="muted">
+      "The app can't tell whose an address is. Check that none of these is their own account."
+    </p>
+    <ul class="list">
+      for person in people {
+        <li>
+          <Initials name={person.name}/>
+          <div>
+            <a href="/people/{person.id}"><strong>{person.name}</strong></a>
+            <small>"{words.role(person.role)} · {person.email}"</small>
+            match person.link {
+              :accepted => {}
+              :waiting => <small>"Hasn't accepted"</small>
+              :ended => <small>"Hasn't accepted, and a departure has ended their link"</small>
+            }
           </div>
         </li>
       }

@@ -4,8 +4,9 @@ import locale
 import widgets/dialog
 import ../../src/checklists
 import ../../src/departures
+import ../../src/invitations
 import ../../src/people { Account }
-import ./checklist_sections { CopyButton, CouldHaveRead, OwnRetirements, Progress, SettledList }
+import ./checklist_sections { CopyButton, CouldHaveRead, InvitedPeople, OwnRetirements, Progress, SettledList }
 import ./home_screen { Unkept }
 import ./key_card { KeyCard }
 import ./layout { Shell }
@@ -17,6 +18,7 @@ view PersonScreen(id: Text, edit history_before: Int? = none) at "/people/{id}" 
   live person = await Server.people.one(id)
   live checklist = await Server.checklists.for_person(id)
   live lines = await Server.departures.lines(id, @history_before)
+  live invited = await Server.invitations.made_by(id)
   live to_replace = @checklist.to_replace
   live could_have_read = @checklist.could_have_read
   live to_change = (@to_replace + @could_have_read).map(it => it.entry)
@@ -65,6 +67,7 @@ view PersonScreen(id: Text, edit history_before: Int? = none) at "/people/{id}" 
   }
   if not @could_have_read.is_empty() { <CouldHaveRead ledgers={@could_have_read}/> }
   if not @own_retirements.is_empty() { <OwnRetirements retirements={@own_retirements}/> }
+  if not @invited.is_empty() { <InvitedPeople people={@invited}/> }
   if not @checklist.settled.is_empty() { <SettledList settled={@checklist.settled}/> }
   if not @lines.is_empty() or @history_before is not none {
     <Timeline title="Departures and returns" lines={@lines} before={edit @history_before}/>
