@@ -1,11 +1,13 @@
-import test_tabs { css }
+import test_tabs { BrowserTab, css }
 import server/scenarios
 import ./credential_screen { comes_to_show }
 import ./departures { see_off }
-import ./keeper
+import ./credentials
+import ./keeper { rotate }
 import ./main { play }
+import ./people { Actor }
 import ./sample_team { VaultTeam, vault_team }
-import ./storage { put_in }
+import ./storage { pull_out, put_in }
 
 with scenarios, test_tabs
 
@@ -59,6 +61,48 @@ test "a holder's handover forms name all that it opens, and follow changes while
     omar.send(Server.keeper.retire(orders, 1))
     expect comes_to_show(tab, "It opens 1 other credential:")
     expect tab.texts(css("#opens li")) == ["Orders (retired)"]
+  })
+}
+
+pub fn late_handover_form(keeper: Actor, id: Str) -> BrowserTab {
+  tab = keeper.open_tab("/credentials/{id}")
+  tab.click("More")
+  tab.click("Record a late handover")
+  tab
+}
+
+test "the late handover form names what was taken out, which the handover doesn't put at risk" {
+  play(() => {
+    VaultTeam { lee, kim, omar, bo, vault, orders, .. } = vault_team()
+    see_off(lee, bo)
+    pull_out(omar, orders, vault)
+    tab = late_handover_form(kim, vault)
+    expect tab.texts(css("#taken-out :is(p, li)")) == [
+      "1 credential was taken out of this version:",
+      "Orders",
+      "This handover won't put it at risk. Ask its keeper to replace it, and whatever it holds.",
+    ]
+
+    tab.type("Who was told?", "Bo")
+    tab.click("Record the handover")
+    statuses = [vault, orders].map(id => lee.send(Server.credentials.one(id)).status)
+    expect statuses == [:exposed, :in_use]
+  })
+}
+
+test "the late handover form doesn't name what's replaced, put back or out of an older version" {
+  play(() => {
+    VaultTeam { lee, kim, omar, bo, vault, orders, .. } = vault_team()
+    see_off(lee, bo)
+    pull_out(omar, orders, vault)
+    match each(0..3) {
+      0 => rotate(omar, orders)
+      1 => put_in(omar, orders, vault)
+      else => rotate(kim, vault)
+    }
+
+    tab = late_handover_form(kim, vault)
+    expect tab.is_visible("Who was told?") and tab.count(css("#taken-out")) == 0
   })
 }
 
