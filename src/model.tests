@@ -71,8 +71,9 @@ data Model {
   could_read: List<Bool>,  // This is about the latest version, as `knows` is.
   is_settled: List<Bool>,  // It was on their list after they left, and was replaced or retired.
   holders: List<Int> = [],
-  routes: Set<Route> = Set(),            // These two are about the latest version too.
-  first_read: Map<Int, Moment> = Map(),  // by person, when the step began
+  routes: Set<Route> = Set(),             // These three are about the latest version too.
+  first_read: Map<Int, Moment> = Map(),   // by person, when the step began
+  left_holders: Set<(Int, Int)> = Set(),  // Those that it was taken out of, each with its version.
   version: Int = 1,
   is_retired: Bool = false,
   retired_by: Int? = none,      // Who retired it last.
@@ -116,7 +117,7 @@ fn Model.apply(edit self, edit has_left: List<Bool>, step: Step, holder_fits: Bo
         (@is_retired, @retired_by) = (true, by)
       } else {
         (@version, @knows, @could_read) = (version + 1, only(by), List.filled(names.size, false))
-        (@routes, @first_read) = (Set(), Map())
+        (@routes, @first_read, @left_holders) = (Set(), Map(), Set())
       }
     }
     :restore if is_keeper => @is_retired = false
@@ -156,6 +157,13 @@ fn Model.can_open(self, person: Int) -> Bool { @knows_current(person) or @only_c
 
 fn is_inside(models: [Model], inner: Int, outer: Int) -> Bool {
   inner == outer or models[inner].holders.any(holder => is_inside(models, holder, outer))
+}
+
+fn is_opened_by(models: [Model], inner: Int, outer: Int) -> Bool {
+  inner == outer
+    or models[inner].holders.any(
+      it => not models[it].is_retired and is_opened_by(models, it, outer)
+    )
 }
 
 // No chain of holders is longer than the list.
@@ -298,6 +306,16 @@ fn compare_readers(lead: Actor, keeper: Actor, model: Model, models: [Model], ha
   }
 }
 
+// What the late handover form of the credential at this position names as taken out.
+fn compare_taken_out(lead: Actor, models: [Model], at: Int) {
+  missed = List.filled_by(models.size, i => i).filter(i => {
+    models[i].left_holders.has((at, models[at].version)) and not is_opened_by(models, i, at)
+  })
+
+  expect lead.send(Server.storage.taken_out(models[at].id)).map(it => it.id)
+    == missed.map(i => models[i].id)
+}
+
 // Each person's checklist and to-do list, and the lead's.
 fn compare_lists(lead: Actor, team: [Actor], models: [Model], has_left: [Bool]) {
   to_do = models.filter(it => it.needs_work(has_left))
@@ -389,10 +407,15 @@ fn play_at_random(
 
       holder_fits = not before[step.holder].is_retired and not is_inside(before, step.holder, at)
       expect was_accepted == models[at].apply(edit has_left, step, holder_fits)
+      if model.holders.has(step.holder) and not models[at].holders.has(step.holder) {
+        models[at].left_holders.add((step.holder, models[step.holder].version))
+      }
+
       read_all_that_is_open(edit models)
       note_routes(edit models, began)
-      for other in models {
+      for position, other in models {
         compare(lead, other, models, has_left)
+        compare_taken_out(lead, models, position)
         compare_readers(lead, team[other.keeper], other, models, has_left)
       }
 

@@ -50,6 +50,21 @@ export query one(user: User, db: State, id: Text) -> Storage {
   }
 }
 
+// What a late handover of this holder won't put at risk, though the leaver may have read it there.
+// This comes from the holder's history, so it's empty for anyone but its keeper and the leads.
+export query taken_out(user: User, db: State, id: Text) -> List<Mention> {
+  claim if succeeds {
+    every other_id: Text {
+      result.any(it => it.id == other_id)
+        == (db.is_overseer(user, id)
+          and db.has_parted_at_latest((id, other_id))
+          and not db.is_within(other_id, id, skips_retired: true))
+    }
+  }
+
+  mentions(db, db.viewer(user), [])
+}
+
 // This takes no version, since it goes for every version until the credential is taken out.
 export mutation store_in(edit db: State, edit tx: Tx, id: Text, holder_id: Text) {
   claim succeeds

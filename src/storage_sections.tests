@@ -64,7 +64,7 @@ test "a holder's handover forms name all that it opens, and follow changes while
   })
 }
 
-pub fn late_handover_form(keeper: Actor, id: Str) -> BrowserTab {
+fn late_handover_form(keeper: Actor, id: Str) -> BrowserTab {
   tab = keeper.open_tab("/credentials/{id}")
   tab.click("More")
   tab.click("Record a late handover")
