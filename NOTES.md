@@ -71,6 +71,7 @@
 - Storing is refused if either is retired, even if it's already stored there. Taking out is allowed whether or not they're retired. Repeating either changes nothing.
 - A retired holder opens nothing. A retired credential stays stored, and can still be read there.
 - A holder's handover form, and its late one, name all that it opens at any depth. That includes a retired credential, but not what's only inside that one.
+- The late one also names each credential that was taken directly out of this holder during its current version, hasn't been replaced since, and is no longer opened by it, even a retired one. It says that the handover won't put them at risk, and to ask their keepers to replace them and whatever they hold. No status changes, since the app can't know when the leaver was told.
 
 ### At risk
 - The warning on an at-risk credential tells the keeper and the leads which leavers could have read it. While it's exposed, it names only those who left knowing it. It never names a reader who is on the team, though the history keeps the lines of their departures and returns.

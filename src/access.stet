@@ -167,6 +167,15 @@ pub fn State.replace_first(self, overseen: Oversight) -> List<Text> {
   @holders_to_wait_for(overseen.id)
 }
 
+// What was taken directly out of this version, is still as it was then, and isn't opened by it now.
+pub fn State.taken_out_ids(self, overseen: Oversight) -> List<Text> {
+  opened = @within(overseen.id, skips_retired: true)
+  @partings_of(overseen.id)
+    .into_list()
+    .filter(it => it.0 == overseen.id and not opened.has(it.1) and @partings_of(it.1).has(it))
+    .map(place => place.1)
+}
+
 pub fn State.told_at(self, overseen: Oversight, person_id: Str) -> Moment? {
   @known_since(overseen.id, person_id)
 }

@@ -54,6 +54,16 @@ pub fn history_tells_nothing(
   proof_only(identical(here, there))
 }
 
+pub fn taking_out_tells_nothing(db: State, other: State, user: User, id: Text) -> ProofOnly<Bool>
+    fails nothing {
+  proved require look_alike(db, other, user, id)
+  claim result
+
+  here = outcome(() => storage.taken_out(user, db, id))
+  there = outcome(() => storage.taken_out(user, other, id))
+  proof_only(identical(here, there))
+}
+
 // What's stored where is open to everyone, so this is about keepers too.
 pub fn storage_tells_nothing(db: State, other: State, user: User, id: Text) -> ProofOnly<Bool>
     fails nothing {

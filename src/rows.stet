@@ -140,6 +140,7 @@ pub data EventIndexes {
   endings: store.Index<(Text, Int)>,  // by credential id and the version that was ended
   storings: store.Index<Text>,  // by the id of the credential that was stored or taken out
   turns: store.Index<Text>,  // by the id of the credential that was replaced, retired or restored
+  partings: store.Index<(Text, Int)>,  // by credential id and version, for each `taken_out` line
 }
 
 // Any number of lines can follow the one that a checklist needs, so it can't walk back to that.
@@ -149,5 +150,6 @@ pub EventIndexes is store.Indexes<(Text, Int), Event> {
     if event.ended_version() is some(version) { @endings.add((key.0, version)) }
     if event.deed is :stored(id, _) | :taken_out(id, _) and id == key.0 { @storings.add(id) }
     if event.deed is :replaced | :retired | :restored { @turns.add(key.0) }
+    if event.deed is :taken_out(_, _) { @partings.add((key.0, event.version)) }
   }
 }

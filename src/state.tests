@@ -361,6 +361,12 @@ test "finding a keeper's readers takes little memory, whatever has filled the hi
   expect shown == ([("ann", some(tx.now))], false)
 }
 
+test "finding what was taken out takes little memory, however often that was done" {
+  db = with_long_history(:taken_out("safe", "vpn"))
+  limits = tasks.Limits { memory: 1 << 20 }
+  expect tasks.isolated(limits: limits, () => db.partings_of("vpn")).size == 1
+}
+
 test "a person's or a credential's name is refused exactly when it reads as another's" {
   gap = each(" ", "   ", "\t", "\n", "\u{a0}", " \u{200b} ", "-", "")
   unseen = each("", "\u{200b}", "\u{ad}", "\u{200e}")

@@ -62,7 +62,9 @@ export query taken_out(user: User, db: State, id: Text) -> List<Mention> {
     }
   }
 
-  mentions(db, db.viewer(user), [])
+  viewer = db.viewer(user)
+  overseen = db.oversight(viewer, id) else return []
+  mentions(db, viewer, db.taken_out_ids(overseen))
 }
 
 // This takes no version, since it goes for every version until the credential is taken out.

@@ -106,6 +106,28 @@ test "the late handover form doesn't name what's replaced, put back or out of an
   })
 }
 
+test "the late handover form follows what's taken out, and only overseers are told of that" {
+  play(() => {
+    VaultTeam { kim, omar, vault, orders, vpn, .. } = vault_team()
+    for holder in [vault, orders] { put_in(omar, vpn, holder) }
+    pull_out(omar, vpn, vault)
+    tab = late_handover_form(kim, vault)
+    expect tab.texts(css("#opens li")) == ["Orders", "VPN"] and tab.count(css("#taken-out")) == 0
+
+    omar.send(Server.keeper.retire(orders, 1))
+    expect comes_to_show(tab, "1 credential was taken out")
+    expect tab.texts(css("#taken-out li")) == ["VPN"]
+    pull_out(omar, orders, vault)
+    expect comes_to_show(tab, "2 credentials were taken out")
+    expect tab.texts(css("#taken-out :is(li, .alert)")) == [
+      "Orders (retired)",
+      "VPN",
+      "This handover won't put them at risk. Ask their keepers to replace them, and whatever they hold.",
+    ]
+    expect omar.send(Server.storage.taken_out(vault)).is_empty()
+  })
+}
+
 test "an at-risk credential's page says why and what comes first, and its forms warn" {
   play(() => {
     VaultTeam { lee, kim, omar, ann, dev, orders, .. } = vault_team()

@@ -53,6 +53,19 @@ fn State.within(self, id: Text, skips_retired: Bool = false) -> Set<Text> {
   found
 }
 
+// What has been taken out of this credential, or it out of, since it was last replaced.
+fn State.partings_of(self, id: Text) -> Set<Place> {
+  claim every place: Place { result.has(place) == @tells_of_taking_out(id, place) }
+
+  version = @credentials.get(id)?.version else return Set()
+  var places = Set<Place>()
+  for row in @history.all_with_key(it => it.partings, (id, version)) {
+    if row.value().deed is :taken_out(content_id, holder_id) { places.add((holder_id, content_id)) }
+  }
+
+  places
+}
+
 pub fn State.store_in(edit self, tx: Tx, id: Text, holder_id: Text) {
   (credential, holder) = (@kept_credential(tx, id), @find_credential(holder_id))
   if credential.is_retired { fail calls.invalid("{credential.name} has been retired.") }

@@ -10,7 +10,7 @@ import ../../src/credentials { Entry }
 import ../../src/keeper
 import ../../src/ledgers { OpenRequest }
 import ../../src/requests
-import ../../src/storage
+import ../../src/storage { Mention }
 import ./parts { Field, FormButtons, PeopleList, TitledDialog }
 import ./pickers { HolderField, PeopleField, PersonField }
 import ./words
@@ -93,16 +93,39 @@ view Opens(id: Text) {
   if @reply is some(stored) and not stored.opens.is_empty() {
     <div id="opens">
       <p>"It opens {stored.opens.size.with_noun("other credential", "other credentials")}:"</p>
-      <ul class="names">
-        for opened in stored.opens {
-          <li>
-            {opened.name}
-            if opened.is_retired { " (retired)" }
-          </li>
-        }
-      </ul>
+      <Names mentions={stored.opens}/>
     </div>
   }
+}
+
+// The app can't know when a leaver was told, so it can only warn of what they may have read.
+view TakenOut(id: Text) {
+  live reply = Server.storage.taken_out(id)
+
+  if @reply is some(missed) and not missed.is_empty() {
+    <div id="taken-out">
+      <p>"{missed.size.with_noun("credential was", "credentials were")} taken out of this version:"</p>
+      <Names mentions={missed}/>
+      <p class="alert warning" role="alert">
+        if missed.size == 1 {
+          "This handover won't put it at risk. Ask its keeper to replace it, and whatever it holds."
+        } else {
+          "This handover won't put them at risk. Ask their keepers to replace them, and whatever they hold."
+        }
+      </p>
+    </div>
+  }
+}
+
+view Names(mentions: [Mention]) {
+  <ul class="names">
+    for mention in mentions {
+      <li>
+        {mention.name}
+        if mention.is_retired { " (retired)" }
+      </li>
+    }
+  </ul>
 }
 
 view LateHandoverForm(entry: Entry) {
@@ -120,6 +143,7 @@ view LateHandoverForm(entry: Entry) {
         " and it was never recorded, say so here. The credential will then be exposed."
       </p>
       <Opens id={entry.id}/>
+      <TakenOut id={entry.id}/>
       <PersonField label="Who was told?" name="person_id" offers_leavers={true}/>
       <FormButtons submit="Record the handover" on.cancel={close()}/>
     </form>
