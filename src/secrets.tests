@@ -6,7 +6,8 @@ import ./keeper { Team, ledger_of, small_team }
 import ./main { play }
 import ./people
 import ./requests { ask }
-import ./rows { Name }
+import ./rows { Name, Note }
+import ./sample_team { VaultTeam, vault_team }
 
 const digits = "0123456789"
 const base32 = "ABCDEFGHIJKLMNOPQRSTUVWXYZ234567"
@@ -65,5 +66,42 @@ test "no name or note saves a secret" with scenarios {
     }
 
     expect count_writes_containing(secret) == 0
+  })
+}
+
+test "a token is refused after a dash or an underscore, and a name that starts like one is saved"
+    with scenarios {
+  play(() => {
+    VaultTeam { lee, omar, bo, orders, .. } = vault_team()
+    tail = "a1B2c3D4e5F6g7H8i9J0k1L2m3N4o5P6q7R8"
+    refused: List<Note> = [
+      "mine is ghu_{tail}",
+      "ghr_{tail}",
+      "token-ghp_{tail}",
+      "GITHUB_TOKEN_ghp_{tail}",
+      "-ghp_{tail}",
+      "backup_AKIAIOSFODNN7EXAMPLE",
+      "key-AKIAIOSFODNN7EXAMPLE",
+    ]
+
+    for text in refused {
+      expect bo.send(Server.requests.make(orders, text)) fails e
+        and e.message.contains("looks like a secret")
+      expect lee.send(
+        Server.credentials.add(Details { name: "Key", purpose: text }, omar.id)
+      ) fails e and e.message.contains("looks like a secret")
+    }
+
+    saved: List<Note> = [
+      "backup_ghu_token",
+      "npm_publishing_token_for_ci",
+      "ASIA-PACIFIC-VPN-GATEWAY",
+      "EURASIAPACIFICGATEWAY001",
+    ]
+
+    for i, purpose in saved {
+      id = lee.send(Server.credentials.add(Details { name: "Key {i}", purpose }, omar.id))
+      expect lee.send(Server.credentials.one(id)).details.purpose == purpose
+    }
   })
 }
