@@ -20,13 +20,13 @@ fn drawn(edit rng: random.Rng, count: Int, alphabet: Str) -> Text {
   text
 }
 
-test "every token of a well-known kind is recognized, wherever it is in the text" (seed: u64) {
-  var rng = random.new(seed)
-  tokens: List<Text> = [
+// One of each well-known kind.
+fn drawn_secrets(edit rng: random.Rng) -> List<Text> {
+  [
     "AKIA{drawn(edit rng, 16, base32)}",
     "ASIA{drawn(edit rng, 16, base32)}",
     "AIza{drawn(edit rng, 35, "{base62}-_")}",
-    "gh{drawn(edit rng, 1, "pos")}_{drawn(edit rng, 36, base62)}",
+    "gh{drawn(edit rng, 1, "pousr")}_{drawn(edit rng, 36, base62)}",
     "github_pat_{drawn(edit rng, 22, base62)}_{drawn(edit rng, 59, base62)}",
     "glpat-{drawn(edit rng, 20, "{base62}-_")}",
     "npm_{drawn(edit rng, 36, base62)}",
@@ -35,10 +35,31 @@ test "every token of a well-known kind is recognized, wherever it is in the text
     "xoxb-{drawn(edit rng, 12, digits)}-{drawn(edit rng, 24, base62)}",
     "xoxp-{drawn(edit rng, 10, digits)}-{drawn(edit rng, 32, "{digits}abcdef")}",
     "eyJhbGciOiJIUzI1NiJ9.{drawn(edit rng, 40, base62)}.{drawn(edit rng, 43, base62)}",
+    "postgres://app:{drawn(edit rng, 12, base62)}@db.example/orders",
+    "-----BEGIN OPENSSH PRIVATE KEY-----",
   ]
+}
 
-  for token in tokens {
+test "every token of a well-known kind is recognized, wherever it is in the text" (seed: u64) {
+  var rng = random.new(seed)
+  for token in drawn_secrets(edit rng) {
     expect has_secret(token) and has_secret("Clé: key=\"{token}\", for backups")
+  }
+}
+
+// Random text seldom has these, which could be taken for the start of another secret.
+const false_starts: List<Text> = ["", "backup", "ghp", "xoxb-1", "eyJ", "https://wiki.example/db"]
+
+test "no text around a secret hides it, unless it directly follows a letter or a digit" (
+  seed: u64,
+  before: Text,
+  after: Text,
+) {
+  var rng = random.new(seed)
+  for secret in drawn_secrets(edit rng) {
+    start = false_starts[rng.below(false_starts.size)]
+    gap = drawn(edit rng, 1, " \t\n!\"#$%&'()*+,-./:;<=>?@[\\]^_`\{|}~")
+    expect has_secret("{before}{start}{gap}{secret}{after}")
   }
 }
 
