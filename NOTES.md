@@ -55,7 +55,8 @@
 - A new invitation is refused if its address already has one. "Invite again" sends that person a new link.
 - Someone who has been invited can be given credentials before they first sign in. After that their invitation can't be withdrawn, and a lead records their departure instead. Nor can it be withdrawn if they have ever left.
 - A lead can't record their own departure or change their own role, so one lead is always left.
-- A name or a note that looks like a well-known kind of secret, such as a private key, a GitHub token or an AWS key's id, is refused. An ordinary password can't be recognized, and nor can the secret half of an AWS key.
+- A name or a note that looks like a well-known kind of secret, such as a private key, a GitHub token or an AWS key's id, is refused. A token is refused anywhere in the text, unless it directly follows a letter or a digit. An ordinary password can't be recognized, and nor can the secret half of an AWS key.
+- What's already saved stays, even if it would be refused now. A lead has to take it out of a credential's name or purpose to save any other edit of them, or of its impact.
 - A keeper is mailed when a departure exposes one of their credentials, when one is requested, when they take one over, and when one passes to another keeper. The mail names no credential and no person. None goes to the first keeper of a new credential, to someone who has left or hasn't accepted their invitation, or to whoever made the change.
 - To an engineer who doesn't keep it, an exposed or at-risk credential shows as "In use".
 

@@ -20,7 +20,10 @@ data TokenKind { prefixes: List<Text>, size: Size, alphabet: Alphabet }
 const token_kinds: List<TokenKind> = [
   TokenKind { prefixes: ["AKIA", "ASIA"], size: 16, alphabet: :capitals_and_digits },
   TokenKind {
-    prefixes: ["ghp_", "gho_", "ghs_", "github_pat_", "npm_", "sk_live_", "sk_test_", "rk_live_"],
+    prefixes: [
+      "ghp_", "gho_", "ghu_", "ghs_", "ghr_", "github_pat_", "npm_", "sk_live_", "sk_test_",
+      "rk_live_",
+    ],
     size: 20,
     alphabet: :letters_and_digits,
   },
@@ -28,8 +31,6 @@ const token_kinds: List<TokenKind> = [
   TokenKind { prefixes: ["AIza", "glpat-"], size: 20, alphabet: :url_safe },
   TokenKind { prefixes: ["eyJ"], size: 17, alphabet: :url_safe },
 ]
-
-const token_bytes = ascii_set_where(c => Alphabet.url_safe.has(c))
 
 pub fn refuse_in(text: Str, field: Str) {
   if has_secret(text) {
@@ -44,32 +45,37 @@ fn has_secret(text: Str) -> Bool {
   text.contains("PRIVATE KEY-----")
     or text.contains("PRIVATE KEY BLOCK-----")
     or has_token(text)
-    or text.words().list().any(word => is_link_with_password(word))
+    or text.words().list().any(word => has_link_with_password(word))
 }
 
+// A token can start anywhere but in the middle of a word, as ASIA does in EURASIA.
 fn has_token(text: [u8]) -> Bool {
-  var start = 0
-  while start < text.size {
-    end = text.skip(start, token_bytes)
-    if token_kinds.any(kind => kind.fits(text[start..end])) { return true }
-    start = end + 1
+  for start in 0..text.size {
+    if start > 0 and Alphabet.letters_and_digits.has(text[start - 1]) { continue }
+    if token_kinds.any(kind => kind.begins(text[start..])) { return true }
   }
 
   false
 }
 
-fn TokenKind.fits(self, word: [u8]) -> Bool {
+fn TokenKind.begins(self, text: [u8]) -> Bool {
   @prefixes.any(prefix => {
-    word.strip_prefix(prefix) is some(rest)
+    text.strip_prefix(prefix) is some(rest)
       and rest.size >= @size
       and rest[..@size].all(c => @alphabet.has(c))
   })
 }
 
-fn is_link_with_password(word: [u8]) -> Bool {
-  rest = word.cut_bytes("://").1 else return false
-  (login, host) = rest.cut('/').0.cut_last('@')
-  host is not none and login.has(':')
+// One link can be inside another, or straight after it.
+fn has_link_with_password(word: [u8]) -> Bool {
+  var rest = word
+  while rest.cut_bytes("://").1 is some(address) {
+    (login, host) = address.cut('/').0.cut_last('@')
+    if host is not none and login.has(':') { return true }
+    rest = address
+  }
+
+  false
 }
 
 expect has_secret(
@@ -80,6 +86,7 @@ expect has_secret(
     "AKIAIOSFODNNQEXAMPLE",
     "use key=\"AKIAIOSFODNN7EXAMPLE\" for backups",
     "postgres://app:hunter2@db.example/orders",
+    "https://wiki.example/connect?to=postgres://app:hunter2@db.example",
   )
 )
 
