@@ -1,0 +1,87 @@
+// Setting the server's clock back changes the times that are shown, and nobody on any list.
+import test_tabs { css }
+import server/scenarios { kill, move_clock, start, wait }
+import ./checklists
+import ./departures { see_off }
+import ./keeper { ledger_of, rotate, tell }
+import ./main { play }
+import ./people { Actor }
+import ./requests { ask }
+import ./sample_team { VaultTeam, vault_team }
+import ./storage { pull_out, put_in }
+
+with scenarios, test_tabs
+
+// The readers on a credential's page, and whether it says to ask a lead.
+fn readers_shown(viewer: Actor, id: Str) -> (List<Text>, Bool) {
+  tab = viewer.open_tab("/credentials/{id}")
+  (tab.texts(css("#readers strong")), tab.count(css("#ask-a-lead")) == 1)
+}
+
+test "a keeper isn't shown who knows someone else's holder" {
+  play(() => {
+    VaultTeam { lee, omar, vault, vpn, .. } = vault_team()
+    put_in(omar, vpn, vault)
+    wait(5s)
+    kill()
+    move_clock(each(-30s, -24h))
+    start([])
+    pull_out(omar, vpn, vault)
+    expect readers_shown(omar, vpn) == ([], true)
+    expect readers_shown(lee, vpn) == (["Dev", "Kim"], false)
+  })
+}
+
+test "a keeper is shown everyone who could have read it through their own holder" {
+  play(() => {
+    VaultTeam { omar, bo, vault, orders, vpn, .. } = vault_team()
+    put_in(omar, vpn, vault)
+    wait(10m)
+    put_in(omar, vpn, orders)
+    move_clock(-30s)
+    tell(omar, orders, [bo])
+    wait(10s)
+    pull_out(omar, vpn, orders)
+    expect readers_shown(omar, vpn) == (["Ann", "Bo"], true)
+  })
+}
+
+test "a replacement that follows a departure is dealt with, and one that came before it isn't" {
+  play(() => {
+    VaultTeam { lee, omar, bo, orders, vpn, .. } = vault_team()
+    for id in [orders, vpn] { tell(omar, id, [bo]) }
+    rotate(omar, orders)
+    move_clock(each(0s, -2m))
+    see_off(lee, bo)
+    move_clock(-2m)
+    wait(10s)
+    rotate(omar, vpn)
+    expect lee.open_tab("/people/{bo.id}").texts(css("#settled :is(h2, a)"))
+      == ["Dealt with since they left", "VPN"]
+  })
+}
+
+test "requests stay in the order that they were made" {
+  play(() => {
+    VaultTeam { omar, ann, bo, dev, vpn, .. } = vault_team()
+    for engineer in [dev, ann, bo] {
+      ask(engineer, vpn)
+      move_clock(-2m)
+    }
+
+    expect ledger_of(omar, vpn).requests.map(it => it.person.name) == ["Dev", "Ann", "Bo"]
+  })
+}
+
+test "a new request isn't declined from an old screen, though it has the same reason and time" {
+  play(() => {
+    VaultTeam { omar, bo, vpn, .. } = vault_team()
+    ask(bo, vpn)
+    seen = ledger_of(omar, vpn).requests[0]
+    move_clock(-30s)  // The store's time then stands still.
+    bo.send(Server.requests.withdraw(vpn))
+    ask(bo, vpn)
+    expect omar.send(Server.requests.decline(vpn, seen, "")) fails e
+      and e.message.contains("since you saw it")
+  })
+}
