@@ -6,7 +6,7 @@
 // read what, it looks at every holder after every step, until nothing changes. It keeps each
 // reader's routes as it goes, where the server works them out afterward from the histories.
 import random
-import server/scenarios { checkpoint, wait }
+import server/scenarios { checkpoint, kill, move_clock, start, wait }
 import ./checklists
 import ./credentials { Status, listed, make_keeper }
 import ./departures { history_of, see_off }
@@ -70,6 +70,7 @@ data Model {
   has_asked: List<Bool>,
   could_read: List<Bool>,  // This is about the latest version, as `knows` is.
   is_settled: List<Bool>,  // It was on their list after they left, and was replaced or retired.
+  askers: List<Int> = [],  // Everyone who has ever asked, in the order of their latest requests.
   holders: List<Int> = [],
   routes: Set<Route> = Set(),             // These three are about the latest version too.
   first_read: Map<Int, Moment> = Map(),   // by person, when the step began
@@ -121,7 +122,10 @@ fn Model.apply(edit self, edit has_left: List<Bool>, step: Step, holder_fits: Bo
       }
     }
     :restore if is_keeper => @is_retired = false
-    :ask if is_outsider and not @has_asked[whom] and not @is_retired => @has_asked[whom] = true
+    :ask if is_outsider and not @has_asked[whom] and not @is_retired => {
+      @has_asked[whom] = true
+      @askers = @askers.filter(it => it != whom) + [whom]
+    }
     :withdraw if is_outsider => @has_asked[whom] = false
     :give_up if whom != @keeper and not has_left[whom] => @has_access[whom] = false
     :end_access if whom != @keeper and (is_keeper or (by == whom and not has_left[by])) =>
@@ -278,8 +282,10 @@ fn compare(lead: Actor, model: Model, models: [Model], has_left: [Bool]) {
   expect ledger.waiting.map(it => it.name) == names_where(
     i => is_in_use and model.has_access[i] and not has_left[i] and not model.knows[i]
   )
-  expect ledger.requests.map(it => Text(it.person.name)).sorted()
-    == names_where(i => is_in_use and model.has_asked[i] and not has_left[i])
+  expect ledger.requests.map(it => it.person.name)
+    == model.askers
+      .filter(i => is_in_use and model.has_asked[i] and not has_left[i])
+      .map(i => names[i])
 }
 
 // Who could have read it, as the lead sees that and as its keeper does.
@@ -287,11 +293,6 @@ fn compare_readers(lead: Actor, keeper: Actor, model: Model, models: [Model], ha
   whole = ledger_of(lead, model.id).readers else panic("a page's ledger has readers")
   expect whole.people.map(it => it.person.name) == names_where(i => model.only_could_read(i))
   expect not whole.is_partial
-  for reader in whole.people {
-    began = model.first_read[names.find(reader.person.name) else panic("they're on the team")]
-    expect reader.since is some(since) and began - 1s < since < began + 5s
-  }
-
   if has_left[model.keeper] { return }
   shown = ledger_of(keeper, model.id).readers else panic("a page's ledger has readers")
   own_routes = model.routes.into_list()
@@ -303,6 +304,13 @@ fn compare_readers(lead: Actor, keeper: Actor, model: Model, models: [Model], ha
     expect shown.people.map(it => it.person.name) == names_where(
       i => model.only_could_read(i) and (has_left[i] or own_routes.any(it => it.person == i))
     )
+  }
+}
+
+fn compare_first_moments(lead: Actor, model: Model) {
+  for reader in ledger_of(lead, model.id).readers?.people else [] {
+    began = model.first_read[names.find(reader.person.name) else panic("they're on the team")]
+    expect reader.since is some(since) and began - 1s < since < began + 5s
   }
 }
 
@@ -367,6 +375,16 @@ fn is_news(at: Int, before: [Model], had_left: [Bool], after: [Model], has_left:
       and not was.waits_for(before, had_left).is_empty())
 }
 
+// The store's time stands still through a step back of under a minute, unless the server restarts.
+fn disturb_clock(edit rng: random.Rng) {
+  jumps = [0s, -30s, -30s, -2m, -2m, -24h, 24h]
+  move_clock(jumps[rng.below(jumps.size)])
+  if rng.below(20) == 0 {
+    kill()
+    start([])
+  }
+}
+
 // The credentials start out shared among `keeper_count` keepers.
 fn play_at_random(
   seed: Int,
@@ -374,6 +392,7 @@ fn play_at_random(
   keeper_count: Int,
   step_count: Int,
   choices: [Verb],
+  moves_clock: Bool = false,
 ) {
   play(() => {
     lead = first_lead()
@@ -398,6 +417,8 @@ fn play_at_random(
         holder: if verb is :store | :take_out { rng.below(models.size) } else { at },
       }
 
+      if moves_clock { disturb_clock(edit rng) }
+
       began = Clock.now()
       var was_accepted = true
       send(lead, edit team, model.id, before[step.holder].id, step) catch refusal {
@@ -417,6 +438,7 @@ fn play_at_random(
         compare(lead, other, models, has_left)
         compare_taken_out(lead, models, position)
         compare_readers(lead, team[other.keeper], other, models, has_left)
+        if not moves_clock { compare_first_moments(lead, other) }
       }
 
       if step.verb is :come_back {
@@ -431,6 +453,7 @@ fn play_at_random(
 
       compare_lists(lead, team, models, has_left)
       wait(10s)
+
       if step.verb is :ask | :name_keeper { continue }
       for i, name in names {
         has_news = List
@@ -459,4 +482,15 @@ test "the server agrees with a plain model, wherever credentials are stored" wit
 test "the server agrees with a plain model, when a keeper has holders of their own" with scenarios {
   set_time_limit(5m)
   play_at_random(each(1..=8), 5, 2, 300, shuffling_verbs)
+}
+
+// The model knows nothing of the clock, apart from the times that it expects to be shown.
+test "the server agrees with a plain model, whatever its clock does" with scenarios {
+  set_time_limit(5m)
+  seed = each(1..=3)
+  match each(0..3) {
+    0 => play_at_random(seed, 2, 2, 150, verbs, moves_clock: true)
+    1 => play_at_random(seed, 4, 4, 300, storing_verbs, moves_clock: true)
+    else => play_at_random(seed, 5, 2, 300, shuffling_verbs, moves_clock: true)
+  }
 }
