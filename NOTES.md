@@ -31,6 +31,7 @@
 25. Nobody is under both "Who knows version N" and "Who could have read version N".
 26. A link that was waiting when its inviter left never lets anyone in.
 27. Ending a link erases nothing about who was told what.
+28. Moving the clock never changes who could have read a credential, or who may see that.
 
 ### Who may see and do what
 | Who | Sees | Does |
@@ -45,6 +46,8 @@
 - A keeper can record a handover that nobody requested, or whose request was withdrawn, since what matters is who was told. A handover gives access, unless it's a late one.
 - A keeper can record a late handover to someone who has left, and the credential is then exposed. An ordinary handover to them is refused, so that nobody makes a late one by accident.
 - The handover form records nothing while a name is typed in it but not picked, and warns if someone in it has left.
+- Whatever the clock does, the same changes in the same order give the same people and credentials on every list. The times shown follow the clock, and so do a link's expiry and the limit on requests.
+- Requests are listed in the order that they were made.
 - A history is shown 100 lines at a time, and so are a person's departures and returns.
 - A handover or a replacement can't be undone. A departure takes effect when it's recorded, and can't be dated ahead.
 - A replacement, a retirement or a refusal of a request is also refused if it comes from an old screen.

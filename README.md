@@ -19,7 +19,8 @@ A record of who has been told which shared passwords, which gives the exact list
 - **Everything counts from when it's recorded,** even a late handover, and nothing can be dated back. If a credential was taken out of a vault before a late handover of that vault is recorded, it isn't put at risk. Nor is one whose time in a vault was never recorded. And storing by mistake can't be undone: whoever could open the holder could have read that version, until it's replaced.
 - **The late handover form only warns of what was taken directly out of that holder,** and no checklist, to-do list or mail follows it up. It doesn't name what was taken out of something deeper, such as a safe inside the vault. Nor does it name what a credential held, which may have been moved since, and which is still unsafe after that credential itself has been replaced and has left the form. The same goes for what's inside a credential that has since been retired.
 - **A keeper can learn a little about any holder** by storing their own credential in it: whether it has to be replaced, and which leavers could open it. That adds a line to the holder's history.
-- **Only a lead always sees everyone who could have read a credential.** Once a holder that someone else keeps has opened a version, its keeper sees only the leavers and the people of their own holders, with no times, and is told so. Which holders opened it is worked out from the times in their histories, so setting the server's clock back by over a minute can make that wrong.
+- **Only a lead always sees everyone who could have read a credential.** Once a holder that someone else keeps has opened a version, its keeper sees only the leavers and the people of their own holders, with no times, and is told so.
+- **Changes that were saved before their order was have only their times.** If the server's clock was set back between two of those, which came first can't always be recovered. A keeper may then be shown too many or too few readers of a version from that time, until it's replaced, and "Dealt with since they left" may be wrong about a replacement from then. What's exposed, at risk or still to replace never depended on the clock, and nor did a lead's list of readers.
 - **One change has to fit in a request's memory.** It saves a row for each person and each version that they can newly read. Giving a vault of 520 credentials to 200 people at once takes about a second, and one of 2,000 about five. With 3,000 it's refused, and has to be given to fewer people at a time.
 
 ## Starting it

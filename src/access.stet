@@ -210,23 +210,23 @@ const history_page_size = 100
 // The latest replacement or retirement that took this credential off this person's checklist, if
 // that came after they left.
 pub fn State.ending_after_departure(self, overseen: Oversight, person_id: Str) -> Event? {
-  left_at = try @people.get(person_id)?.left_at
+  left = try @people.get(person_id)?.left_position()
   given = @receipts.all_with_key(it => it.person, person_id).under(overseen.id)
   readable = @readings.all_with_key(it => it.person, person_id).under(overseen.id)
 
   // Their last reading may be of a version that was already retired, so the one before counts too.
-  last_versions = given.reversed().limit(1).keys().map(key => (key.1, left_at))
-    + readable.reversed().limit(2).to_list().map(((key, it)) => (key.1, max(left_at, it.at)))
+  last_versions = given.reversed().limit(1).keys().map(key => (key.1, left))
+    + readable.reversed().limit(2).to_list().map(((key, it)) => (key.1, max(left, it.position())))
   last_versions
     .sorted_by(((version, _)) => version)
     .filter_map(((version, since)) => @ending_since(overseen.id, version, since))
     .last()
 }
 
-fn State.ending_since(self, id: Str, version: Int, since: Moment) -> Event? {
+fn State.ending_since(self, id: Str, version: Int, since: Position) -> Event? {
   endings = @history.all_with_key(it => it.endings, (id, version))
   ending = try endings.reversed().limit(1).values().first()
-  if ending.at < since { none } else { ending }
+  if ending.position() < since { none } else { ending }
 }
 
 // The latest retirement of a credential that's still retired.

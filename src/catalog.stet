@@ -65,5 +65,7 @@ fn State.entrust_keeper(edit self, tx: Tx, id: Str) {
 
 // Someone who is told a version twice keeps the date when they first knew it.
 fn State.add_receipt(edit self, tx: Tx, key: ReceiptKey) {
-  if not @receipts.has(key) { @receipts.insert(key, Receipt { at: tx.now }) }
+  if not @receipts.has(key) {
+    @receipts.insert(key, Receipt { at: tx.now, serial: @next_serial() })
+  }
 }

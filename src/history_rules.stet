@@ -73,3 +73,22 @@ fn absences_really_ended(before: State, after: State) -> Bool {
       and after.people.get(id)?.left_at is none
   })
 }
+
+// A row that was saved with no serial would be taken for one of the oldest.
+fn rows_are_in_order(before: State, after: State) -> Bool {
+  first = before.history.size() + 1
+  last = max(first, after.history.size())
+  after.history.all_new_values(before.history, it => it.serial, it => first <= it <= last)
+    and after.receipts.all_new_values(before.receipts, it => it.serial, it => first <= it <= last)
+    and after.readings.all_new_values(before.readings, it => it.serial, it => first <= it <= last)
+    and after.placements.all_new_values(
+      before.placements,
+      it => it.serial,
+      it => first <= it <= last,
+    )
+    and after.people.all_new_values(
+      before.people,
+      it => (it.left_at, it.left_serial),
+      ((left_at, serial)) => left_at is none or first <= serial <= last,
+    )
+}

@@ -11,7 +11,7 @@ import ./storage { Mention }
 // Someone who was given the current version.
 pub data Knower { person: Colleague, since: Moment, has_access: Bool }
 
-pub data OpenRequest { person: Colleague, reason: Note, at: Moment }
+pub data OpenRequest { person: Colleague, reason: Note, at: Moment, line_number: Int }
 
 pub data Ledger {
   entry: Entry,
@@ -94,6 +94,7 @@ pub fn ledger(db: State, viewer: Viewer, overseen: Oversight) -> Ledger {
       person: colleagues.one(db, viewer, person_id),
       reason: request.reason,
       at: request.at,
+      line_number: request.line_number,
     }),
   }
 }

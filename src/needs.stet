@@ -40,7 +40,7 @@ fn State.open_requests(self, id: Text) -> List<(Text, Request)> {
     if @has_left(person_id) { none } else { some((person_id, request)) }
   })
 
-  open.sorted_by(((_, request)) => request.at)
+  open.sorted_by(((_, request)) => (request.line_number, request.at))
 }
 
 // This is for one person and one credential. Each request sends a mail, and stays in the history.
@@ -72,7 +72,8 @@ pub fn State.request(edit self, tx: Tx, id: Str, reason: Note) {
     )
   }
 
-  @needs.put((id, tx.user_id), :requested(Request { reason, at: tx.now }))
+  request = Request { reason, at: tx.now, line_number: @history.count_under(id) }
+  @needs.put((id, tx.user_id), :requested(request))
   @log(tx, id, :requested(reason))
 }
 

@@ -17,7 +17,8 @@ export mutation withdraw(edit db: State, edit tx: Tx, id: Text) { db.drop_reques
 // `seen` is the request that the keeper read, so that a newer one isn't declined unread.
 export mutation decline(edit db: State, edit tx: Tx, id: Text, seen: OpenRequest, note: Note) {
   secrets.refuse_in(note, "note")
-  db.decline(tx, id, seen.person.id, Request { reason: seen.reason, at: seen.at }, note)
+  request = Request { reason: seen.reason, at: seen.at, line_number: seen.line_number }
+  db.decline(tx, id, seen.person.id, request, note)
 }
 
 export mutation end_access(edit db: State, edit tx: Tx, id: Text, person_id: Text) {

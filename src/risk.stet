@@ -53,7 +53,7 @@ fn State.note_readings_at(edit self, tx: Tx, place: Place) -> Bool {
       }
     }
 
-    @readings.put((id, version, person_id), Reading { at: tx.now })
+    @readings.put((id, version, person_id), Reading { at: tx.now, serial: @next_serial() })
   }
 
   not newcomers.is_empty()

@@ -82,7 +82,13 @@ pub fn State.remove_invitee(edit self, id: Str) {
 // Exposure is worked out from this, so no credential or receipt changes.
 pub fn State.record_departure(edit self, tx: Tx, id: Str) {
   person = @find_person(id)
-  @people.put(id, Person { ..person, left_at: tx.now, left_by_id: tx.user_id })
+  @people.put(id, Person {
+    ..person,
+    left_at: tx.now,
+    left_by_id: tx.user_id,
+    left_serial: @next_serial(),
+  })
+
   @log_where_known(tx, id, :saw_off(id), :saw_off_reader(id))
 }
 
@@ -97,7 +103,7 @@ pub fn State.bring_back(edit self, tx: Tx, id: Str) {
   }
 
   @absences.insert((id, @absences.count_under(id)), absence)
-  @people.put(id, Person { ..person, left_at: none, left_by_id: none })
+  @people.put(id, Person { ..person, left_at: none, left_by_id: none, left_serial: 0 })
   @log_where_known(tx, id, :brought_back(id), :brought_back_reader(id))
 }
 

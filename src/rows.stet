@@ -17,8 +17,21 @@ pub fn reading(name: Str) -> Text {
   unicode.name_key(unicode.words(drawn).join(" "))
 }
 
+// Says which of two rows was saved first. Their times can't, since a clock can be set back. A row's
+// `serial` is the number that the next line of history would get, counting all the credentials'.
+// Rows from an earlier build have 0, so they come before the rest, and have only their times.
+pub data Position { serial: Int, at: Moment = Moment.epoch() }
+
+pub Position is Ordered
+
+fn position_of(serial: Int, at: Moment) -> Position {
+  if serial == 0 { Position { serial, at } } else { Position { serial } }
+}
+
 // `left_by_id` is the lead who recorded the departure. One that an earlier build saved has none.
-pub data Person { name: Name, left_at: Moment? = none, left_by_id: Text? = none }
+pub data Person { name: Name, left_at: Moment? = none, left_by_id: Text? = none, left_serial: Int = 0 }
+
+pub fn Person.left_position(self) -> Position? { position_of(@left_serial, try @left_at) }
 
 // A departure that's over, and the return that ended it.
 pub data Absence { left_at: Moment, left_by_id: Text?, back_at: Moment, back_by_id: Text }
@@ -69,7 +82,9 @@ pub CredentialIndexes is store.Indexes<Text, Credential> {
 pub type ReceiptKey = (Text, Int, Text)
 
 // That one person received one version, by a handover or by being its keeper.
-pub data Receipt { at: Moment }
+pub data Receipt { at: Moment, serial: Int = 0 }
+
+pub fn Receipt.position(self) -> Position { position_of(@serial, @at) }
 
 pub data ReceiptIndexes { person: store.Index<Text> }
 
@@ -80,7 +95,9 @@ pub ReceiptIndexes is store.Indexes<ReceiptKey, Receipt> {
 // The holder's id, and the id of the credential that's stored in it.
 pub type Place = (Text, Text)
 
-pub data Placement { at: Moment }
+pub data Placement { at: Moment, serial: Int = 0 }
+
+pub fn Placement.position(self) -> Position { position_of(@serial, @at) }
 
 pub data PlacementIndexes { content: store.Index<Text> }
 
@@ -89,7 +106,9 @@ pub PlacementIndexes is store.Indexes<Place, Placement> {
 }
 
 // That one person could have read one version, through a holder. It has the same key as a receipt.
-pub data Reading { at: Moment }
+pub data Reading { at: Moment, serial: Int = 0 }
+
+pub fn Reading.position(self) -> Position { position_of(@serial, @at) }
 
 pub data ReadingIndexes { person: store.Index<Text> }
 
@@ -97,7 +116,9 @@ pub ReadingIndexes is store.Indexes<ReceiptKey, Reading> {
   fn add_keys(edit self, key: ReceiptKey, _reading: Reading) { @person.add(key.2) }
 }
 
-pub data Request { reason: Note, at: Moment }
+// `line_number` is that of its line in the credential's history, or 0 if an earlier build saved it.
+// It goes to the keeper, whom a serial would tell how much is happening to other credentials.
+pub data Request { reason: Note, at: Moment, line_number: Int = 0 }
 
 // Where one person stands with one credential. Someone who is `granted` has access, and so should
 // be told each new version. That says nothing of what they know, which is in the receipts.
@@ -124,7 +145,9 @@ pub type Deed =
   | taken_out(id: Text, holder_id: Text)
 
 // One line of a credential's history. `version` is the one that it had afterward.
-pub data Event { at: Moment, by_id: Text, version: Int, deed: Deed }
+pub data Event { at: Moment, by_id: Text, version: Int, deed: Deed, serial: Int = 0 }
+
+pub fn Event.position(self) -> Position { position_of(@serial, @at) }
 
 // The version that this put out of use, if it did.
 pub fn Event.ended_version(self) -> Int? {

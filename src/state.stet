@@ -21,8 +21,8 @@ import server/store
 import ./roles { Role }
 import ./rows {
   Absence, Credential, CredentialIndexes, Deed, Event, EventIndexes, Impact, Invitee, Name, Need,
-  Note, Person, PersonIndexes, Place, Placement, PlacementIndexes, Reading, ReadingIndexes, Receipt,
-  ReceiptIndexes, ReceiptKey, Request,
+  Note, Person, PersonIndexes, Place, Placement, PlacementIndexes, Position, Reading,
+  ReadingIndexes, Receipt, ReceiptIndexes, ReceiptKey, Request,
 }
 
 pub type State {
@@ -135,6 +135,12 @@ pub State is saved_state.Stored {
     )
     proved require kept_readings
 
+    kept_order = tx.keeps_rule(
+      "a row's serial puts it after those of earlier changes",
+      rows_are_in_order(before, after),
+    )
+    proved require kept_order
+
     // To test this would take a walk of every holder, so it's only proved. It starts out true,
     // since nothing is stored in a new State, or in one that was saved before there were holders.
     if not tx.skips_proof {
@@ -183,10 +189,14 @@ pub State is saved_state.Stored {
   }
 }
 
+// No line of history is ever removed, so this never goes back.
+fn State.next_serial(self) -> Int { @history.size() + 1 }
+
 fn State.log(edit self, tx: Tx, id: Str, deed: Deed) {
   // A line is never removed, so none may be longer than the team is large.
   proved require if deed is :handed_over(told_ids) { told_ids.all_distinct(it => it) }
 
-  event = Event { at: tx.now, by_id: tx.user_id, version: @find_credential(id).version, deed }
+  version = @find_credential(id).version
+  event = Event { at: tx.now, by_id: tx.user_id, version, deed, serial: @next_serial() }
   @history.insert((id, @history.count_under(id)), event)
 }

@@ -48,7 +48,8 @@ fn ended_by_lea() -> Absence {
 }
 
 fn tell(edit db: State, person_id: Str, version: Int, credential_id: Str = "vpn") {
-  db.receipts.put((credential_id, version, person_id), Receipt { at: Moment.epoch() })
+  receipt = Receipt { at: Moment.epoch(), serial: db.next_serial() }
+  db.receipts.put((credential_id, version, person_id), receipt)
 }
 
 fn change_vpn(edit db: State, change: fn(edit Credential)) {
@@ -192,7 +193,7 @@ test "one change may add several lines of history" {
 }
 
 test "a line of history says who did it, when, and to which version" {
-  honest = Event { at: Moment.epoch(), by_id: "lea", version: 2, deed: :edited }
+  honest = Event { at: Moment.epoch(), by_id: "lea", version: 2, deed: :edited, serial: 2 }
   forged = each(
     Event { ..honest, by_id: "kim" },
     Event { ..honest, at: honest.at + 1h },
@@ -206,7 +207,7 @@ test "a line of history says who did it, when, and to which version" {
 const on_record = "a departure or a return stays on record, with who made it and when"
 
 test "a departure has the lead who made it and its time, and keeps them" {
-  honest = Person { name: "bo", left_at: Moment.epoch(), left_by_id: "lea" }
+  honest = Person { name: "bo", left_at: Moment.epoch(), left_by_id: "lea", left_serial: 2 }
   forged = each(
     Person { ..honest, left_by_id: none },
     Person { ..honest, left_by_id: "kim" },
@@ -247,7 +248,7 @@ test "only a return adds an absence" {
 // Stores the VPN's password in this holder, and says so in these histories.
 fn store_vpn(edit db: State, by_id: Str, holder_id: Text, logged_in: [Text]) {
   tx = saved_state.fake_tx(by_id, Moment.epoch())
-  db.placements.insert((holder_id, "vpn"), Placement { at: tx.now })
+  db.placements.insert((holder_id, "vpn"), Placement { at: tx.now, serial: db.next_serial() })
   db.note_readings(tx, "vpn")
   for id in logged_in { db.log(tx, id, :stored("vpn", holder_id)) }
 }
@@ -285,6 +286,37 @@ test "a version is only read through a holder that's open" {
     store_vpn(edit db, "kim", "safe", ["vpn", "safe"])
     db.readings.insert(forged, reading)
   }) == rule
+}
+
+test "a row's serial puts it after those of earlier changes" {
+  (at, serial, row) = (Moment.epoch(), each(0, 1, 2, 4), each(0..5))
+  broken = match row {
+    0 => broken_by("kim", db => {
+      db.history.insert(("vpn", 1), Event { at, by_id: "kim", version: 2, deed: :edited, serial })
+    })
+    1 => broken_by(
+      "kim",
+      db => db.receipts.insert(("vpn", 2, "ann"), Receipt { at, serial }),
+      logged: [:handed_over(["ann"])],
+    )
+    2 | 3 => broken_by("kim", db => {
+      store_vpn(edit db, "kim", "safe", ["vpn", "safe"])
+      if row == 2 { db.placements.put(("safe", "vpn"), Placement { at, serial }) }
+      if row == 3 { db.readings.put(("vpn", 2, "ann"), Reading { at, serial }) }
+    })
+    else => broken_by("lea", db => {
+      db.people.put("bo", Person {
+        name: "bo",
+        left_at: at,
+        left_by_id: "lea",
+        left_serial: serial,
+      })
+    })
+  }
+
+  // The sample has one line of history.
+  expect broken
+    == if serial == 2 { none } else { "a row's serial puts it after those of earlier changes" }
 }
 
 test "a keeper knows what they keep" {
@@ -347,6 +379,18 @@ test "someone else's holder hides its people, even if the stay began and ended i
   db.take_out(tx, "vpn", "safe")
   db.retire(saved_state.fake_tx("ann", tx.now), "safe", 1)
   expect db.who_could_have_read("vpn") == ["ann"] and readers_for_kim(db) == ([], true)
+}
+
+test "it hides them too if an earlier build saved the stay, and its times don't run forward" {
+  var db = sample_with_safe()
+  stored_at = Moment.epoch() + 1h
+  db.store_in(saved_state.fake_tx("kim", stored_at), "vpn", "safe")
+  db.take_out(saved_state.fake_tx("kim", stored_at - each(0s, 30s)), "vpn", "safe")
+  for key in db.history.all().keys() {
+    _ = db.history.update(key, line => { line.serial = 0 })
+  }
+
+  expect readers_for_kim(db) == ([], true)
 }
 
 test "finding a keeper's readers takes little memory, whatever has filled the histories" {

@@ -80,7 +80,7 @@ pub fn State.store_in(edit self, tx: Tx, id: Text, holder_id: Text) {
   }
 
   if @placements.has((holder_id, id)) { return }
-  @placements.insert((holder_id, id), Placement { at: tx.now })
+  @placements.insert((holder_id, id), Placement { at: tx.now, serial: @next_serial() })
   @note_readings(tx, id)
   @log(tx, id, :stored(id, holder_id))
   @log(tx, holder_id, :stored(id, holder_id))

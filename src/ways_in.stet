@@ -4,12 +4,18 @@ part of state
 
 // Whoever had this version by `until` could have read the credential. It's `forever` if that goes
 // on.
-data Way { id: Text, version: Int, until: Moment }
+data Way { id: Text, version: Int, until: Position }
 
-// A time that one version spent in a holder. Both ends count, since two changes can share a moment.
-data Stay { holder_id: Text, from: Moment, until: Moment }
+// A time that one version spent in a holder. Both ends count, since two changes that an earlier
+// build saved can share a moment.
+data Stay { holder_id: Text, from: Position, until: Position }
 
-const forever = Moment.checked_from_micros(1 << 59) else panic("it's the last Moment")
+const outset = Position { serial: 0 }
+
+const forever = Position {
+  serial: Int.max_value(),
+  at: Moment.checked_from_micros(1 << 59) else panic("it's the last Moment"),
+}
 
 // The current version itself, and each version of a holder that has opened it, at any depth. This
 // stops at a holder that someone else keeps, since what opened that one isn't this keeper's to
@@ -21,7 +27,8 @@ fn State.ways_in(self, keeper_id: Str, id: Text) -> List<Way> {
   }
 
   version = @credentials.get(id)?.current_version() else return []
-  var found = Map<(Text, Int), Moment>(), pending: List<Way> = [Way { id, version, until: forever }]
+  var found = Map<(Text, Int), Position>()
+  var pending: List<Way> = [Way { id, version, until: forever }]
   while pending.pop() is some(way) {
     invariant is_found_open(found, id) or is_open(pending, id)
     invariant every place: Place {
@@ -45,7 +52,7 @@ spec fn is_open(ways: [Way], id: Text) -> Bool {
   any way in ways { way.id == id and way.until == forever }
 }
 
-spec fn is_found_open(found: Map<(Text, Int), Moment>, id: Text) -> Bool {
+spec fn is_found_open(found: Map<(Text, Int), Position>, id: Text) -> Bool {
   any version: Int { found.get((id, version)) == forever }
 }
 
@@ -66,28 +73,33 @@ fn State.stays(self, way: Way) -> List<Stay> {
     }
   }
 
-  began = @ending_since(way.id, way.version - 1, Moment.epoch())?.at else Moment.epoch()
+  began = @ending_since(way.id, way.version - 1, outset)?.position() else outset
   present = @holders_of(way.id).map(holder_id => {
-    stored_at = @placements.get((holder_id, way.id))?.at else panic("a holder has its placement")
-    Stay { holder_id, from: max(began, stored_at), until: way.until }
+    placement = @placements.get((holder_id, way.id)) else panic("a holder has its placement")
+    Stay { holder_id, from: max(began, placement.position()), until: way.until }
   })
 
   (present + @past_stays(way, began)).filter(it => it.from <= it.until)
 }
 
-fn State.past_stays(self, way: Way, began: Moment) -> List<Stay> {
-  var stays = List<Stay>(), taken_out = Map<Text, Moment>()
+fn State.past_stays(self, way: Way, began: Position) -> List<Stay> {
+  var stays = List<Stay>(), taken_out = Map<Text, Position>()
   for row in @history.all_with_key(it => it.storings, way.id).reversed() {
     line = row.value()
     if line.version < way.version { break }
-    if line.deed is :taken_out(_, holder_id) { taken_out[holder_id] = min(line.at, way.until) }
-    if line.deed is :stored(_, holder_id) and taken_out.swap_remove(holder_id) is some(until) {
-      stays.push(Stay { holder_id, from: line.at, until })
+    if line.deed is :taken_out(_, holder_id) { taken_out[holder_id] = line.position() }
+    if line.deed is :stored(_, holder_id) and taken_out.swap_remove(holder_id) is some(out) {
+      stays.push(past_stay(way, holder_id, line.position(), out))
     }
   }
 
   // It was stored in the rest before this version began.
-  stays + taken_out.map((holder_id, until) => Stay { holder_id, from: began, until })
+  stays + taken_out.map((holder_id, out) => past_stay(way, holder_id, began, out))
+}
+
+// The history shows that it came out after `from`, even if an earlier build's times say otherwise.
+fn past_stay(way: Way, holder_id: Text, from: Position, out: Position) -> Stay {
+  Stay { holder_id, from, until: min(max(from, out), way.until) }
 }
 
 // The holder's versions that were in use during this stay.
@@ -102,9 +114,10 @@ fn State.ways_during(self, stay: Stay) -> List<Way> {
     }
 
     line = row.value()
-    if line.at < stay.from { break }
-    if line.at <= stay.until and in_use is some(version) { ways.push(Way { id, version, until }) }
-    (in_use, until) = (line.ended_version(), min(line.at, stay.until))
+    turned = line.position()
+    if turned < stay.from { break }
+    if turned <= stay.until and in_use is some(version) { ways.push(Way { id, version, until }) }
+    (in_use, until) = (line.ended_version(), min(turned, stay.until))
   }
 
   if in_use is some(version) { ways.push(Way { id, version, until }) }
@@ -121,7 +134,7 @@ fn State.who_had(self, ways: [Way]) -> Set<Text> {
   var people = Set<Text>()
   for way in ways {
     for (key, receipt) in @receipts.all().under((way.id, way.version)).to_list() {
-      if receipt.at < way.until { people.add(key.2) }
+      if receipt.position() < way.until { people.add(key.2) }
     }
   }
 
