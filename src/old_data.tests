@@ -1,22 +1,27 @@
 // This build, started on the data that an earlier one saved.
 import test_tabs { css }
-import server/scenarios { anonymous, checkpoint, kill, start }
+import server/scenarios { anonymous, checkpoint, kill, move_clock, start }
 import ./account { mailed_code }
+import ./keeper { ledger_of, rotate }
 import ./main { play_on }
-import ./people { Actor, first_lead }
-import ./storage { put_in }
+import ./people { Actor, actor, invitee }
+import ./requests { ask }
+import ./storage { pull_out, put_in }
 import ./checklists
 import ./colleagues
 import ./credentials
+import ./invitations
 import ./reset
 
 // No password matches a hash that was made outside the tests, so this sets a new one.
-fn saved_lead() -> Actor {
+fn saved_actor(name: Str) -> Actor {
   since = checkpoint()
-  anonymous().send(Server.reset.send_link("admin@example.com"))
-  anonymous().send(Server.reset.set_password(mailed_code("admin", since), "a-password"))
-  first_lead()
+  anonymous().send(Server.reset.send_link("{name}@example.com"))
+  anonymous().send(Server.reset.set_password(mailed_code(name, since), "a-password"))
+  actor(name)
 }
+
+fn saved_lead() -> Actor { saved_actor("admin") }
 
 // The last build that had no table of absences saved these on January 8, 2027. Kim kept VPN and
 // Orders, and gave VPN to Dev. She retired Orders at 11:28, and her departure was at 11:29.
@@ -91,4 +96,51 @@ test "older data has nothing stored anywhere and the same checklists, and its re
       expect all_checklists(lead)[..2] == ["Ann: Vault|Orders||", "Dev: Vault|Orders|Wi-Fi|"]
     },
   )
+}
+
+// The last build that saved no serials or inviters saved these. Kim kept Vault and gave it to Dev.
+// Omar kept the rest, gave Orders to Ann, stored VPN in both of those, and took it out of Vault. Bo
+// left knowing DNS and Wi-Fi, and DNS was replaced. Then Kim requested VPN.
+const unordered_spare_journal: [u8] = embed "../test/before_serials/state.0"
+const unordered_journal: [u8] = embed "../test/before_serials/state.1"
+const unordered_journal_end: [u8] = embed "../test/before_serials/state.end"
+
+test "new changes come after those that were saved with only a time, whatever the clock says"
+    with scenarios {
+  play_on(
+    [
+      ("data/state.0", unordered_spare_journal),
+      ("data/state.1", unordered_journal),
+      ("data/state.end", unordered_journal_end),
+    ],
+    () => {
+      move_clock(-24h * 365)
+      (lead, omar) = (saved_lead(), saved_actor("omar"))
+      ids = Map.of(lead.send(Server.credentials.list()), it => (Text(it.details.name), it.id))
+      (vpn, orders) = (ids["VPN"], ids["Orders"])
+      expect readers_of(omar, vpn) == (["Ann"], true)
+        and all_checklists(lead)[1] == "Bo: Wi-Fi||DNS|"
+      expect lead.send(Server.storage.taken_out(ids["Vault"])).map(it => it.name) == ["VPN"]
+      expect lead.send(Server.invitations.made_by(lead.id)).is_empty()
+
+      rotate(omar, ids["Wi-Fi"])
+      omar.send(Server.keeper.hand_over(orders, 1, [invitee(lead, "Cy")]))
+      pull_out(omar, vpn, orders)
+      vault_knowers = ledger_of(lead, ids["Vault"]).knowers.map(it => it.person.id)
+      omar.send(Server.keeper.hand_over(orders, 1, vault_knowers))  // It's too late to read VPN.
+      expect readers_of(omar, vpn) == (["Ann", "Cy"], true)
+      expect all_checklists(lead)[1] == "Bo: ||DNS,Wi-Fi|"
+
+      ask(lead, vpn)
+      requests = ledger_of(omar, vpn).requests
+      expect requests.map(it => it.person.name) == ["Kim", "Security lead"]
+      omar.send(Server.requests.decline(vpn, requests[0], ""))
+    },
+  )
+}
+
+// Their names, and whether the list is partial.
+fn readers_of(keeper: Actor, id: Str) -> (List<Text>, Bool) {
+  shown = ledger_of(keeper, id).readers else panic("a page's ledger has readers")
+  (shown.people.map(it => it.person.name), shown.is_partial)
 }

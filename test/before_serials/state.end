@@ -1,0 +1,2 @@
+
+520810097 21745 43 2 5559
