@@ -47,6 +47,7 @@
 - A keeper can record a late handover to someone who has left, and the credential is then exposed. An ordinary handover to them is refused, so that nobody makes a late one by accident.
 - The handover form records nothing while a name is typed in it but not picked, and warns if someone in it has left.
 - Whatever the clock does, the same changes in the same order give the same people and credentials on every list. The times shown follow the clock, and so do a link's expiry and the limit on requests.
+- A table's search finds a row by any of the words that it shows, such as "Security lead", "to replace" or "(left)".
 - Requests are listed in the order that they were made.
 - A history is shown 100 lines at a time, and so are a person's departures and returns.
 - A handover or a replacement can't be undone. A departure takes effect when it's recorded, and can't be dated ahead.

@@ -66,8 +66,6 @@ pub data Entry {
   refusal: Text,  // What the keeper said, if they declined this person's request.
 }
 
-pub Entry is fields.Fields
-
 fn details_of(credential: Credential) -> Details {
   Details { name: credential.name, purpose: credential.purpose, impact: credential.impact }
 }

@@ -1,12 +1,34 @@
 // Every credential, in a table whose search, filters and order are kept in the address.
+import fields
 import icons { Icon }
 import extra/data_table { DataTable, Query }
 import ../../src/account
-import ../../src/credentials { Entry }
+import ../../src/colleagues { Colleague }
+import ../../src/credentials { Details, Entry, Standing, Status }
 import ./badges { ImpactBadge, StandingBadge, StatusBadge }
 import ./catalog_forms { NewCredentialDialog }
 import ./layout { Shell }
 import ./parts { PersonName }
+import ./words
+
+// The search only reads a row's fields, so the mark after a keeper's name is one too. The others'
+// names are in addresses that people may have saved.
+data Row {
+  id: Text,
+  details: Details,
+  status: Status,
+  keeper: Colleague,
+  keeper_mark: Text?,
+  version: Int,
+  standing: Standing,
+}
+
+Row is fields.Fields
+
+fn row_of(entry: Entry) -> Row {
+  Entry { id, details, status, keeper, version, standing, .. } = entry
+  Row { id, details, status, keeper, keeper_mark: words.left_mark(keeper), version, standing }
+}
 
 view CatalogScreen(
   edit search: Text = "",
@@ -31,13 +53,14 @@ view CatalogScreen(
     ]),
     data_table.column("status", "Status", filter: true),
     data_table.column("details.impact", "Impact", filter: true),
-    data_table.column("keeper.name", "Keeper", filter: true),
+    data_table.column("keeper.name", "Keeper", filter: true, also_shows: ["keeper_mark"]),
     data_table.column("version", "Version"),
     data_table.column("standing", "Your access", filter: true),
   ]
+  live rows = @catalog.map(row_of)
   live table = data_table.table(
-    @catalog,
-    entry => entry.id,
+    @rows,
+    row => row.id,
     @columns,
     @query,
     default_sort: "status,details.name",
@@ -60,25 +83,25 @@ view CatalogScreen(
     }
   </header>
   <DataTable table={@table} label="Credentials" empty="No credentials have been listed yet.">
-    view cell(entry, field) {
+    view cell(row, field) {
       match field {
-        "details.name" => <NameCell entry={entry}/>
-        "status" => <StatusBadge status={entry.status}/>
-        "details.impact" => <ImpactBadge impact={entry.details.impact}/>
-        "keeper.name" => <PersonName person={entry.keeper}/>
-        "standing" => <StandingBadge standing={entry.standing}/>
-        else => "{@table.cell_text(entry, field)}"
+        "details.name" => <NameCell row={row}/>
+        "status" => <StatusBadge status={row.status}/>
+        "details.impact" => <ImpactBadge impact={row.details.impact}/>
+        "keeper.name" => <PersonName person={row.keeper}/>
+        "standing" => <StandingBadge standing={row.standing}/>
+        else => "{@table.cell_text(row, field)}"
       }
     }
   </DataTable>
   if @is_adding { <NewCredentialDialog on.close={@is_adding = false}/> }
 }
 
-view NameCell(entry: Entry) {
+view NameCell(row: Row) {
   <div class="named">
     <div>
-      <a class="row-link" href="/credentials/{entry.id}">{entry.details.name}</a>
-      <small>{entry.details.purpose}</small>
+      <a class="row-link" href="/credentials/{row.id}">{row.details.name}</a>
+      <small>{row.details.purpose}</small>
     </div>
   </div>
 }

@@ -40,7 +40,7 @@ pub view PersonName(person: Colleague) {
     <Initials name={person.name}/>
     <span class="name">
       {person.name}
-      if person.left_at is not none { " (left)" }
+      if words.left_mark(person) is some(mark) { " {mark}" }
     </span>
   </span>
 }

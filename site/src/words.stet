@@ -32,6 +32,10 @@ pub fn standing(entry: Entry) -> Text {
   }
 }
 
+pub fn left_mark(person: Colleague) -> Text? {
+  if person.left_at is none { none } else { "(left)" }
+}
+
 pub fn names(people: [Colleague]) -> Text {
   if people.is_empty() { "nobody" } else { prose.series(people.map(person => person.name)) }
 }
