@@ -1,8 +1,5 @@
 # Notes
 
-## Open questions
-- **Should a keeper see who could have read their credential through a holder that someone else keeps?** The ticket gives "Who could have read version N" to the keeper, but those names and times say who knows that holder, which rule 23 forbids. Any keeper could learn that of any credential, by storing their own in it. So rule 23 stands, and such a keeper gets a shorter list (below). To give them the whole one, the owner would have to loosen rule 23.
-
 ## Rules that must always hold
 1. A credential is exposed exactly when someone who has left received its current version, even if they gave up access earlier.
 2. Only a credential's keeper can record a handover. A lead who isn't its keeper can't.
