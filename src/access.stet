@@ -169,6 +169,12 @@ pub fn State.replace_first(self, overseen: Oversight) -> List<Text> {
 
 // What was taken directly out of this version, is still as it was then, and isn't opened by it now.
 pub fn State.taken_out_ids(self, overseen: Oversight) -> List<Text> {
+  claim every id: Text {
+    result.has(id)
+      == (@has_parted_at_latest((overseen.id, id))
+        and not @is_within(id, overseen.id, skips_retired: true))
+  }
+
   opened = @within(overseen.id, skips_retired: true)
   @partings_of(overseen.id)
     .into_list()

@@ -1,7 +1,6 @@
 // Setting the server's clock back changes the times that are shown, and nobody on any list.
 import test_tabs { css }
 import server/scenarios { kill, move_clock, start, wait }
-import ./checklists
 import ./departures { see_off }
 import ./keeper { ledger_of, rotate, tell }
 import ./main { play }

@@ -37,6 +37,11 @@ export mutation record(lead: Staff, edit db: State, edit tx: Tx, id: Text) {
 
   claim nobody_learns_or_forgets(old db, db)
 
+  // It ends just their own link and those of the people they invited, unless they'd been accepted.
+  claim if succeeds and not (old db).is_leaver(id) {
+    invitations.has_ended_waiting_links(old db, db, (old tx).members, id)
+  }
+
   if id == lead.id {
     fail calls.forbidden("Another lead has to record your departure.")
   }
@@ -95,6 +100,11 @@ export mutation bring_back(lead: Staff, edit db: State, edit tx: Tx, id: Text) {
   }
 
   claim nobody_learns_or_forgets(old db, db)
+
+  // No link works again.
+  claim every person_id: Text {
+    db.has_ended_link(person_id) == (old db).has_ended_link(person_id)
+  }
 
   earlier = copy db
   db.bring_back(tx, id)

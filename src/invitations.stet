@@ -8,14 +8,39 @@ import ./state { database, State }
 
 // Ends the link of everyone whom this leaver invited and who hasn't accepted, and the leaver's own.
 pub fn end_links(lead: Staff, edit db: State, edit tx: Tx, leaver_id: Text) {
+  claim if succeeds {
+    has_ended_waiting_links(old db, db, (old tx).members, leaver_id)
+  }
+
+  spec earlier = db
   invitee_ids = db.invitee_ids(lead, leaver_id) + [leaver_id]
   waiting_ids = invitee_ids.filter(id => tx.members.get(id)?.invited == true)
-  for id in waiting_ids {
+  for done, id in waiting_ids {
+    invariant every other_id: Text {
+      db.has_ended_link(other_id)
+        == (earlier.has_ended_link(other_id) or waiting_ids[..done].has(other_id))
+    }
+
     db.end_link(id)
 
     // The first ends their code. A mail that's still queued would make another as it's sent.
     members.end_sessions(edit tx, id, members.as_staff(lead), database)
     members.ResetMails {}.remove_for(edit tx, id)
+  }
+}
+
+// Just those links have ended since `before`, and none works again.
+pub spec fn has_ended_waiting_links(
+  before: State,
+  after: State,
+  accounts: members.Members,
+  leaver_id: Text,
+) -> Bool {
+  every id: Text {
+    after.has_ended_link(id)
+      == (before.has_ended_link(id)
+        or ((id == leaver_id or before.has_invited(leaver_id, id))
+          and accounts.get(id)?.invited == true))
   }
 }
 

@@ -102,6 +102,15 @@ Invitation is backend.Change {
       (old db).person_row(id) is none or identical(db.person_row(id), (old db).person_row(id))
     }
 
+    // Whoever is added is on record as invited by the caller.
+    claim if succeeds {
+      every id: Text {
+        if (old db).person_row(id) is none and db.person_row(id) is not none {
+          db.has_invited(tx.user_id, id)
+        }
+      }
+    }
+
     member = password_reset.invite(edit tx, @email, members.as_staff(lead), database)
     members.set_role(edit tx, member.id, @role.rank(), members.as_staff(lead), database)
     db.add_invitee(member.id, @name)
@@ -111,6 +120,17 @@ Invitation is backend.Change {
 
 // Mails a new link to someone who hasn't accepted, and ends their old one.
 export mutation invite_again(lead: Staff, edit db: State, edit tx: Tx, id: Text) {
+  // This link will end when the caller leaves, or any earlier inviter does. No other is revived.
+  claim if succeeds { db.has_invited(tx.user_id, id) and not db.has_ended_link(id) }
+
+  claim every inviter_id: Text {
+    if (old db).has_invited(inviter_id, id) { db.has_invited(inviter_id, id) }
+  }
+
+  claim every other_id: Text {
+    other_id == id or db.has_ended_link(other_id) == (old db).has_ended_link(other_id)
+  }
+
   member = tx.members.get(id) else fail calls.not_found("That invitation has been withdrawn.")
   if not member.invited {
     fail calls.invalid("They've already accepted their invitation.")

@@ -136,6 +136,13 @@ fn State.log_where_known(edit self, tx: Tx, person_id: Str, if_received: Deed, i
       }
     }
 
+    // Each new line's serial is after those of the earlier lines.
+    invariant @history.size() >= earlier.history.size() and every key: (Text, Int) {
+      if earlier.history.row(key) is none and @history.row(key) is some(line) {
+        earlier.history.size() < line.serial <= @history.size()
+      }
+    }
+
     prove not ids[..done].has(id)
     has_received = @known_since(id, person_id) is not none
     if not has_received and not @has_reading_of_current(id, person_id) { continue }

@@ -29,7 +29,12 @@ fn position_of(serial: Int, at: Moment) -> Position {
 }
 
 // `left_by_id` is the lead who recorded the departure. One that an earlier build saved has none.
-pub data Person { name: Name, left_at: Moment? = none, left_by_id: Text? = none, left_serial: Int = 0 }
+pub data Person {
+  name: Name,
+  left_at: Moment? = none,
+  left_by_id: Text? = none,
+  left_serial: Int = 0,
+}
 
 pub fn Person.left_position(self) -> Position? { position_of(@left_serial, try @left_at) }
 

@@ -60,6 +60,15 @@ fn State.partings_of(self, id: Text) -> Set<Place> {
   version = @credentials.get(id)?.version else return Set()
   var places = Set<Place>()
   for row in @history.all_with_key(it => it.partings, (id, version)) {
+    invariant every place in places { @tells_of_taking_out(id, place) }
+    invariant every number: Int {
+      if @history.row((id, number)) is some(line)
+          and line.version == version
+          and line.deed is :taken_out(content_id, holder_id) {
+        places.has((holder_id, content_id)) or _rest.rows_left().get((id, number)) is not none
+      }
+    }
+
     if row.value().deed is :taken_out(content_id, holder_id) { places.add((holder_id, content_id)) }
   }
 

@@ -104,7 +104,9 @@ view TakenOut(id: Text) {
 
   if @reply is some(missed) and not missed.is_empty() {
     <div id="taken-out">
-      <p>"{missed.size.with_noun("credential was", "credentials were")} taken out of this version:"</p>
+      <p>
+        "{missed.size.with_noun("credential was", "credentials were")} taken out of this version:"
+      </p>
       <Names mentions={missed}/>
       <p class="alert warning" role="alert">
         if missed.size == 1 {
@@ -130,6 +132,7 @@ view Names(mentions: [Mention]) {
 
 view LateHandoverForm(entry: Entry) {
   <TitledDialog title="Late handover of {entry.details.name}" on.close={close()}>
+    // allow(unchecked-edit): its one field starts empty, and adds a handover without replacing any.
     <form
       data-never-store=""
       on.submit={

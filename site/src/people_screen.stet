@@ -48,7 +48,9 @@ view PeopleScreen() at "/people" in Shell {
     view cell(row, field) {
       match field {
         "person.name" => <NameCell person={row.person}/>
-        "person.known_count" if row.to_replace is some(badge) => <span class="badge danger">{badge}</span>
+        "person.known_count" if row.to_replace is some(badge) => <span class="badge danger">
+          {badge}
+        </span>
         else => "{@table.cell_text(row, field)}"
       }
     }

@@ -6,7 +6,9 @@ import ../../src/checklists
 import ../../src/departures
 import ../../src/invitations
 import ../../src/people { Account }
-import ./checklist_sections { CopyButton, CouldHaveRead, InvitedPeople, OwnRetirements, Progress, SettledList }
+import ./checklist_sections {
+  CopyButton, CouldHaveRead, InvitedPeople, OwnRetirements, Progress, SettledList,
+}
 import ./home_screen { Unkept }
 import ./key_card { KeyCard }
 import ./layout { Shell }
