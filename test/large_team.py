@@ -230,6 +230,19 @@ def see_readers(people, vault, inside):
     check_pages(is_partial=True)
 
 
+def empty_vault_and_leave(people, vault, inside):
+    """The keeper, who invited the whole team, takes everything out of the vault and leaves."""
+    keeper_id = call("account/me")["id"]
+    for key in inside[:CREDENTIALS]:
+        call("storage/take_out", id=key, holder_id=vault)
+    assert {it["id"] for it in timed("storage/taken_out", id=vault)} == set(inside[:CREDENTIALS])
+
+    call("account/sign_in", **SECOND_LOGIN)
+    timed("departures/record", id=keeper_id)
+    links = {it["id"]: it["link"] for it in timed("invitations/made_by", id=keeper_id)}
+    assert links == {person: "ended" for person in people[1:]}
+
+
 with tempfile.TemporaryDirectory() as data:
     with running_server(data):
         expected = fill(random.Random(1))
@@ -245,3 +258,4 @@ with tempfile.TemporaryDirectory() as data:
         leave_knowing_vault(*expected)
     with running_server(data, SECOND_LOGIN):
         see_readers(*expected)
+        empty_vault_and_leave(*expected)
