@@ -23,7 +23,7 @@ pub fn end_links(lead: Staff, edit db: State, edit tx: Tx, leaver_id: Text) {
 
     db.end_link(id)
 
-    // The first ends their code. A mail that's still queued would make another as it's sent.
+    // Signing them out ends their code, but a mail that's still queued would make another.
     members.end_sessions(edit tx, id, members.as_staff(lead), database)
     members.ResetMails {}.remove_for(edit tx, id)
   }
