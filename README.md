@@ -16,7 +16,7 @@ A record of who has been told which shared passwords, which gives the exact list
 - **It can't tell who made an invitation before inviters were recorded.** No page says who sent it, and the sender's departure doesn't end its link. Check those who are "Invited" on People, and withdraw any that you don't know. "Invite again" records you as an inviter.
 - **The app only knows what people record.** If someone left and was brought back before returns were recorded, it has no trace of that.
 - **Storing can't make a loop,** of any length, even through retired credentials. If two credentials really are kept inside each other, only one direction can be recorded, and the app won't follow the other.
-- **Everything counts from when it's recorded,** even a late handover, and nothing can be dated back. If a credential was taken out of a vault before a late handover of that vault is recorded, it isn't put at risk. Nor is one whose time in a vault was never recorded. And storing by mistake can't be undone: whoever could open the holder could have read that version, until it's replaced.
+- **Everything counts from when it's recorded,** even a late handover. Nothing can be dated back or ahead, and a handover or a replacement can't be undone. If a credential was taken out of a vault before a late handover of that vault is recorded, it isn't put at risk. Nor is one whose time in a vault was never recorded. And storing by mistake can't be undone: whoever could open the holder could have read that version, until it's replaced.
 - **The late handover form only warns of what was taken directly out of that holder,** and no checklist, to-do list or mail follows it up. It doesn't name what was taken out of something deeper, such as a safe inside the vault. Nor does it name what a credential held, which may have been moved since, and which is still unsafe after that credential itself has been replaced and has left the form. The same goes for what's inside a credential that has since been retired.
 - **A keeper can learn a little about any holder** by storing their own credential in it: whether it has to be replaced, and which leavers could open it. That adds a line to the holder's history.
 - **Only a lead always sees everyone who could have read a credential.** Once a holder that someone else keeps has opened a version, its keeper sees only the leavers and the people of their own holders, with no times, and is told so.
