@@ -3,7 +3,7 @@ import server/scenarios
 import ./departures { see_off }
 import ./main { play }
 import ./people { first_lead, invited }
-import ./sample_team { SampleTeam, sample_team }
+import ./sample_team { SampleTeam, VaultTeam, sample_team, vault_team }
 
 with scenarios, test_tabs
 
@@ -43,5 +43,41 @@ test "the catalog puts exposed credentials first, for those who may know" {
       == ["Requested", "No access", "No access", "Out of date", "Up to date"]
     tab.type(css("input[type=search]"), "postgres")
     expect tab.texts(names) == ["Orders database"]
+  })
+}
+
+test "a saved address keeps its search and its order" {
+  play(() => {
+    VaultTeam { lee, .. } = vault_team()
+    expect lee.open_tab("/credentials?search=omar&sort=-details.name").texts(css("tbody a"))
+      == ["VPN", "Orders"]
+    expect lee.open_tab("/credentials?sort=keeper.name,details.name").texts(css("tbody a"))
+      == ["Vault", "Orders", "VPN"]
+  })
+}
+
+test "a name may have 80 characters and a purpose 300, however many bytes they take" {
+  play(() => {
+    VaultTeam { lee, .. } = vault_team()
+    (name, purpose) = ("é".repeat(80), "é".repeat(300))
+    tab = lee.open_tab("/credentials")
+    tab.click("List a credential")
+    tab.type("Kept by", "Kim")
+    refused: List<(Text, Text, Text)> = [
+      ("{name}é", purpose, "Enter a name of up to 80 characters."),
+      (name, "{purpose}é", "Keep it to 300 characters."),
+      ("   ", purpose, "Enter a name of up to 80 characters."),
+    ]
+
+    for (typed_name, typed_purpose, message) in refused {
+      tab.type("Name", typed_name)
+      tab.type("What it opens", typed_purpose)
+      tab.click("List it")
+      expect tab.is_visible(message) and tab.count(css("tbody a")) == 3
+    }
+
+    tab.type("Name", name)
+    tab.click("List it")
+    expect tab.texts(css("tbody td")).has("{name} {purpose}")
   })
 }

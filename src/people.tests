@@ -6,6 +6,7 @@ import ./account { mailed_code, signed_in }
 import ./main { play }
 import ./people
 import ./reset
+import ./sample_team { VaultTeam, vault_team }
 
 // Someone in a scene, who is signed in.
 pub data Actor { id: Text, client: TestClient }
@@ -52,6 +53,24 @@ test "a lead invites another, renames them and makes them an engineer" with scen
     tab.click("Account of Ann Lee")
     tab.click("Make an engineer")
     expect ann.send(Server.people.list()) fails e and e.kind is :forbidden
+  })
+}
+
+test "an engineer only becomes a lead once that's confirmed" with scenarios, test_tabs {
+  play(() => {
+    VaultTeam { lee, bo, orders, .. } = vault_team()
+    tab = lee.open_tab("/people/{bo.id}")
+    for (answer, role) in [("Cancel", Role.engineer), ("Make lead", Role.lead)] {
+      tab.click("Account of Bo")
+      tab.click("Make a security lead")
+      expect tab.is_visible("Make Bo a security lead?")
+      tab.click(answer)
+      expect lee.send(Server.people.one(bo.id)).role == role
+    }
+
+    expect bo.open_tab("/people").texts(css("h1")) == ["People"]
+    expect bo.open_tab("/credentials/{orders}").texts(css("#readers :is(h2, strong)"))
+      == ["Who could have read version 1", "Dev", "Kim"]
   })
 }
 
