@@ -6,7 +6,7 @@ pub data Me { id: Text, name: Text, is_lead: Bool }
 
 export query me(user: User, db: State) -> Me {
   viewer = db.viewer(user)
-  Me { id: viewer.id, name: db.person(viewer, viewer.id).name, is_lead: viewer.is_lead }
+  Me { id: viewer.id, name: viewer.find_person(db, viewer.id).name, is_lead: viewer.is_lead }
 }
 
 // Until there's a lead nobody can sign in, so the form says how to add one.

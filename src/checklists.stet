@@ -84,7 +84,7 @@ export query for_person(lead: Staff, db: State, id: Text) -> Checklist {
   }
 
   viewer = db.lead_viewer(lead)
-  var checklist = Checklist { left_at: db.person(viewer, id).left_at }
+  var checklist = Checklist { left_at: viewer.find_person(db, id).left_at }
   everything = ledgers.all_overseen(db, viewer)
   for done, overseen in everything {
     // The proof can find these by itself, but only by a long search.
@@ -122,15 +122,15 @@ export query for_person(lead: Staff, db: State, id: Text) -> Checklist {
     invariant every listed in checklist.to_replace { is_right_without(listed, db, id) }
     invariant every listed in checklist.could_have_read { is_right_without(listed, db, id) }
 
-    if db.knowers(overseen).has(id) {
+    if overseen.who_knows(db).has(id) {
       ledger = ledger_without(db, viewer, overseen, id)
       if is_only_leaver(db, overseen, id) { checklist.cleared_by_return.push(ledger.entry) }
       checklist.to_replace.push(ledger)
-    } else if db.could_read(viewer, overseen, id) {
+    } else if overseen.has_reading_of_current(db, viewer, id) {
       ledger = ledger_without(db, viewer, overseen, id)
       if is_only_risk(db, overseen, id) { checklist.made_safe_by_return.push(ledger.entry) }
       checklist.could_have_read.push(ledger)
-    } else if db.retirement(overseen) is some(retirement) and retirement.by_id == id {
+    } else if overseen.retirement(db) is some(retirement) and retirement.by_id == id {
       entry = credentials.entry(db, viewer, overseen.id)
       checklist.own_retirements.push(OwnRetirement { entry, at: retirement.at })
     } else if settlement(db, viewer, overseen, id) is some(settled) {
@@ -180,23 +180,23 @@ fn ledger_without(db: State, viewer: Viewer, overseen: Oversight, person_id: Tex
 fn is_only_leaver(db: State, overseen: Oversight, person_id: Text) -> Bool {
   claim result == db.is_exposed_only_by(person_id, overseen.id)
 
-  is_only(db.exposed_to(overseen), person_id)
+  is_only(overseen.leavers_who_know(db), person_id)
 }
 
 fn is_only_risk(db: State, overseen: Oversight, person_id: Text) -> Bool {
   claim result == db.is_at_risk_only_from(person_id, overseen.id)
 
-  is_only(db.at_risk_from(overseen), person_id)
+  is_only(overseen.leavers_who_put_at_risk(db), person_id)
 }
 
 fn is_only(ids: [Text], id: Text) -> Bool { ids.has(id) and ids.all(it => it == id) }
 
 fn settlement(db: State, viewer: Viewer, overseen: Oversight, person_id: Str) -> Settled? {
-  ending = try db.ending_after_departure(overseen, person_id)
+  ending = try overseen.ending_after_departure(db, person_id)
   Settled {
     entry: credentials.entry(db, viewer, overseen.id),
     at: ending.at,
-    by: db.person(viewer, ending.by_id).name,
+    by: viewer.find_person(db, ending.by_id).name,
     was_retired: ending.deed is :retired,
   }
 }

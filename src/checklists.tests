@@ -308,5 +308,5 @@ test "finding a retirement takes little memory, whatever has followed it" {
   db = with_old_retirement(each(:edited, :retired))
   overseen = db.oversight(db.viewer(backend.fake_user("kim")), "vpn") else panic("Kim keeps it")
   limits = tasks.Limits { memory: 1 << 20 }
-  expect tasks.isolated(limits: limits, () => db.retirement(overseen))?.by_id == "kim"
+  expect tasks.isolated(limits: limits, () => overseen.retirement(db))?.by_id == "kim"
 }

@@ -9,7 +9,7 @@ pub data Colleague { key id: Text, name: Text, left_at: Moment? }
 pub Colleague is fields.Fields
 
 pub fn one(db: State, viewer: Viewer, id: Str) -> Colleague {
-  person = db.person(viewer, id)
+  person = viewer.find_person(db, id)
   Colleague { id, name: person.name, left_at: person.left_at }
 }
 
@@ -24,5 +24,5 @@ pub fn by_name(db: State, viewer: Viewer, ids: [Text]) -> List<Colleague> {
 // This includes those who have left, whom a keeper needs for a late handover.
 export query everyone(user: User, db: State) -> List<Colleague> {
   viewer = db.viewer(user)
-  by_name(db, viewer, db.person_ids(viewer))
+  by_name(db, viewer, viewer.person_ids(db))
 }

@@ -47,11 +47,11 @@ fn status(db: State, viewer: Viewer, id: Text) -> Status {
   }
 
   if db.oversight(viewer, id) is some(overseen) {
-    if not db.exposed_to(overseen).is_empty() { return :exposed }
-    if not db.at_risk_from(overseen).is_empty() { return :at_risk }
+    if not overseen.leavers_who_know(db).is_empty() { return :exposed }
+    if not overseen.leavers_who_put_at_risk(db).is_empty() { return :at_risk }
   }
 
-  if db.credential(viewer, id).is_retired { :retired } else { :in_use }
+  if viewer.find_credential(db, id).is_retired { :retired } else { :in_use }
 }
 
 // A credential, as the catalog shows it to one person.
@@ -75,7 +75,7 @@ pub fn entry(db: State, viewer: Viewer, id: Str) -> Entry {
     result.id == id and result.agrees_with(db, db.oversees(viewer.id, viewer.is_lead, id))
   }
 
-  (credential, need) = (db.credential(viewer, id), db.own_need(viewer, id))
+  (credential, need) = (viewer.find_credential(db, id), viewer.own_need(db, id))
   is_keeper = credential.keeper_id == viewer.id
   Entry {
     id,
@@ -84,7 +84,7 @@ pub fn entry(db: State, viewer: Viewer, id: Str) -> Entry {
     version: credential.version,
     version_since: credential.version_since,
     status: status(db, viewer, id),
-    standing: standing(credential.is_retired, is_keeper, need, db.knows(viewer, id)),
+    standing: standing(credential.is_retired, is_keeper, need, viewer.knows(db, id)),
     refusal: if need is some(:declined(note)) { note } else { "" },
   }
 }
@@ -95,8 +95,8 @@ pub fn worst_first(db: State, viewer: Viewer) -> List<Text> {
     every id: Text { result.has(id) == (db.listed(id) is not none) }
   }
 
-  db.credential_ids(viewer).sorted_by(id => {
-    credential = db.credential(viewer, id)
+  viewer.credential_ids(db).sorted_by(id => {
+    credential = viewer.find_credential(db, id)
     (Int(credential.impact), text_search.fold(credential.name))
   })
 }
@@ -157,7 +157,7 @@ export mutation describe(
   id: Text,
   change: Edit<Details>,
 ) -> Details {
-  details = change.over(details_of(db.credential(db.viewer(User.of_staff(lead)), id)))
+  details = change.over(details_of(db.viewer(User.of_staff(lead)).find_credential(db, id)))
   refuse_secrets(details)
   db.describe_credential(tx, id, details.name, details.purpose, details.impact)
   details
@@ -175,7 +175,7 @@ export mutation name_keeper(
     db.listed(id)?.keeper_id == keeper_id and db.is_on_team(keeper_id)
   }
 
-  credential = db.credential(db.viewer(User.of_staff(lead)), id)
+  credential = db.viewer(User.of_staff(lead)).find_credential(db, id)
   seen_keeper_id.check_unchanged(
     credential.keeper_id,
     message: "Another lead has just named a keeper for this.",

@@ -47,7 +47,7 @@ export mutation record(lead: Staff, edit db: State, edit tx: Tx, id: Text) {
   }
 
   viewer = db.viewer(User.of_staff(lead))
-  if db.person(viewer, id).left_at is not none { return }
+  if viewer.find_person(db, id).left_at is not none { return }
 
   earlier = copy db
   db.record_departure(tx, id)
@@ -57,9 +57,9 @@ export mutation record(lead: Staff, edit db: State, edit tx: Tx, id: Text) {
 }
 
 fn exposure_alerts(db: State, viewer: Viewer, leaver_id: Text) -> List<Alert> {
-  known = ledgers.all_overseen(db, viewer).filter(it => db.knowers(it).has(leaver_id))
+  known = ledgers.all_overseen(db, viewer).filter(it => it.who_knows(db).has(leaver_id))
   known.map(it => Alert {
-    keeper_id: db.credential(viewer, it.id).keeper_id,
+    keeper_id: viewer.find_credential(db, it.id).keeper_id,
     news: :has_to_be_replaced,
   })
 }
@@ -124,10 +124,10 @@ spec fn nobody_learns_or_forgets(before: State, after: State) -> Bool {
 // number as `before`.
 export query lines(lead: Staff, db: State, id: Text, before: Int? = none) -> List<Line> {
   viewer = db.lead_viewer(lead)
-  db.moves(lead, id, before).map(move => Line {
+  viewer.moves(db, id, before).map(move => Line {
     number: move.number,
     at: move.at,
-    text: match move.by_id.map(by_id => db.person(viewer, by_id).name) {
+    text: match move.by_id.map(by_id => viewer.find_person(db, by_id).name) {
       some(by) if move.is_return => "{by} brought them back."
       some(by) => "{by} recorded their departure."
       none => "Their departure was recorded."

@@ -12,7 +12,7 @@ export query lines(user: User, db: State, id: Text, before: Int? = none) -> List
   viewer = db.viewer(user)
   overseen = db.oversight(viewer, id) else return []
   var told = List<Line>()
-  for (number, event) in db.events(overseen, before) {
+  for (number, event) in overseen.events(db, before) {
     told.push(Line {
       number,
       at: event.at,
@@ -48,14 +48,18 @@ fn deed_text(db: State, viewer: Viewer, event: Event) -> Text {
     :brought_back_reader(id) =>
       "brought back {names(db, viewer, [id])}, who could have read version {event.version}."
     :stored(id, holder_id) =>
-      "stored {db.credential(viewer, id).name} in {db.credential(viewer, holder_id).name}."
+      "stored {name_of(db, viewer, id)} in {name_of(db, viewer, holder_id)}."
     :taken_out(id, holder_id) =>
-      "took {db.credential(viewer, id).name} out of {db.credential(viewer, holder_id).name}."
+      "took {name_of(db, viewer, id)} out of {name_of(db, viewer, holder_id)}."
   }
 }
 
 fn names(db: State, viewer: Viewer, ids: [Text]) -> Text {
-  prose.series(ids.map(id => db.person(viewer, id).name))
+  prose.series(ids.map(id => viewer.find_person(db, id).name))
+}
+
+fn name_of(db: State, viewer: Viewer, credential_id: Str) -> Text {
+  viewer.find_credential(db, credential_id).name
 }
 
 fn quoted(note: Str) -> Text {

@@ -13,7 +13,7 @@ pub fn end_links(lead: Staff, edit db: State, edit tx: Tx, leaver_id: Text) {
   }
 
   spec earlier = db
-  invitee_ids = db.invitee_ids(lead, leaver_id) + [leaver_id]
+  invitee_ids = db.lead_viewer(lead).invitee_ids(db, leaver_id) + [leaver_id]
   waiting_ids = invitee_ids.filter(id => tx.members.get(id)?.invited == true)
   for done, id in waiting_ids {
     invariant every other_id: Text {
@@ -58,7 +58,7 @@ pub data InvitedPerson { key id: Text, name: Text, email: Text, role: Role, link
 export query made_by(lead: Staff, id: Text) -> List<InvitedPerson> {
   db = database.state()
   viewer = db.lead_viewer(lead)
-  invitees = colleagues.by_name(db, viewer, db.invitee_ids(lead, id))
+  invitees = colleagues.by_name(db, viewer, viewer.invitee_ids(db, id))
   invitees.filter(it => it.left_at is none).filter_map(person => {
     // The account is read after `db`, so its invitation may have been withdrawn since.
     member = try database.members().get(person.id)
@@ -67,7 +67,7 @@ export query made_by(lead: Staff, id: Text) -> List<InvitedPerson> {
       name: person.name,
       email: member.name,
       role: roles.with_rank(member.role),
-      link: link_status(not member.invited, db.is_link_ended(lead, person.id)),
+      link: link_status(not member.invited, viewer.has_ended_link(db, person.id)),
     }
   })
 }

@@ -76,21 +76,21 @@ pub fn ledger(db: State, viewer: Viewer, overseen: Oversight) -> Ledger {
     result.agrees_with(db)
   }
 
-  will_need = colleagues.by_name(db, viewer, db.will_need(overseen))
+  will_need = colleagues.by_name(db, viewer, overseen.who_will_need(db))
   Ledger {
     entry: credentials.entry(db, viewer, overseen.id),
     is_mine: overseen.is_keeper,
-    knowers: colleagues.by_name(db, viewer, db.knowers(overseen)).map(person => Knower {
+    knowers: colleagues.by_name(db, viewer, overseen.who_knows(db)).map(person => Knower {
       person,
-      since: db.told_at(overseen, person.id) else panic("a knower has a receipt"),
-      has_access: db.is_granted(overseen, person.id) and person.left_at is none,
+      since: overseen.known_since(db, person.id) else panic("a knower has a receipt"),
+      has_access: overseen.has_access(db, person.id) and person.left_at is none,
     }),
-    exposed_to: colleagues.by_name(db, viewer, db.exposed_to(overseen)),
-    at_risk_from: colleagues.by_name(db, viewer, db.at_risk_from(overseen)),
-    replace_first: storage.mentions(db, viewer, db.replace_first(overseen)),
-    waiting: will_need.filter(person => db.told_at(overseen, person.id) is none),
+    exposed_to: colleagues.by_name(db, viewer, overseen.leavers_who_know(db)),
+    at_risk_from: colleagues.by_name(db, viewer, overseen.leavers_who_put_at_risk(db)),
+    replace_first: storage.mentions(db, viewer, overseen.holders_to_wait_for(db)),
+    waiting: will_need.filter(person => overseen.known_since(db, person.id) is none),
     will_need,
-    requests: db.requests(overseen).map(((person_id, request)) => OpenRequest {
+    requests: overseen.open_requests(db).map(((person_id, request)) => OpenRequest {
       person: colleagues.one(db, viewer, person_id),
       reason: request.reason,
       at: request.at,

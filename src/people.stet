@@ -51,7 +51,7 @@ pub data Account {
 pub Account is fields.Fields
 
 fn account_of(db: State, viewer: Viewer, member: members.Member, overseen: [Oversight]) -> Account {
-  person = db.person(viewer, member.id)
+  person = viewer.find_person(db, member.id)
   has_left = person.left_at is not none
   Account {
     id: member.id,
@@ -61,7 +61,8 @@ fn account_of(db: State, viewer: Viewer, member: members.Member, overseen: [Over
     presence: presence(has_left: has_left, is_invited: member.invited),
     is_me: member.id == viewer.id,
     known_count: overseen.count(it => {
-      db.told_at(it, member.id) is not none or (has_left and db.could_read(viewer, it, member.id))
+      it.known_since(db, member.id) is not none
+        or (has_left and it.has_reading_of_current(db, viewer, member.id))
     }),
   }
 }
@@ -72,7 +73,7 @@ export query list(lead: Staff) -> List<Account> {
   overseen = ledgers.all_overseen(db, viewer)
 
   // The accounts are read after `db`, so they can include someone who has been invited since.
-  person_ids = Set.of(db.person_ids(viewer))
+  person_ids = Set.of(viewer.person_ids(db))
   accounts = database.members().list().items.filter(member => person_ids.has(member.id))
   accounts.map(member => account_of(db, viewer, member, overseen))
 }
@@ -153,7 +154,7 @@ export mutation rename(lead: Staff, edit db: State, id: Text, name: Edit<Name>) 
     other_id == id or identical(db.person_row(other_id), (old db).person_row(other_id))
   }
 
-  new_name = name.over(db.person(db.viewer(User.of_staff(lead)), id).name)
+  new_name = name.over(db.viewer(User.of_staff(lead)).find_person(db, id).name)
   secrets.refuse_in(new_name, "name")
   db.rename_person(id, new_name)
   new_name

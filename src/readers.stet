@@ -33,7 +33,7 @@ pub fn of(db: State, viewer: Viewer, overseen: Oversight) -> Readers {
     not viewer.is_lead and result.names_no_stranger(db, viewer.id)
   }
 
-  (times, is_partial) = db.readers(viewer, overseen)
+  (times, is_partial) = overseen.readers(db, viewer)
   people = colleagues.by_name(db, viewer, times.keys())
   Readers { people: people.map(person => Reader { person, since: times[person.id] }), is_partial }
 }

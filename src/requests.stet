@@ -9,7 +9,7 @@ import ./state { State }
 export mutation make(user: User, edit db: State, edit tx: Tx, id: Text, reason: Note) {
   secrets.refuse_in(reason, "reason")
   db.request(tx, id, reason)
-  notices.queue(edit tx, db.credential(db.viewer(user), id).keeper_id, :requested)
+  notices.queue(edit tx, db.viewer(user).find_credential(db, id).keeper_id, :requested)
 }
 
 export mutation withdraw(edit db: State, edit tx: Tx, id: Text) { db.drop_request(tx, id) }

@@ -23,6 +23,15 @@ fn State.check_no_namesake(self, id: Str, name: Str) {
   }
 }
 
+// Those whom this person has invited, whether or not they've accepted.
+fn State.invitee_ids(self, inviter_id: Text) -> List<Text> {
+  claim every id: Text { result.has(id) == @has_invited(inviter_id, id) }
+
+  @invitees.all()
+    .keys()
+    .filter(id => @invitees.get(id) is some(it) and it.inviter_ids.has(inviter_id))
+}
+
 // An invitation to an address that already has one is given the earlier account's id.
 pub fn State.add_invitee(edit self, id: Str, name: Name) {
   if @people.get(id) is some(earlier) {

@@ -4,6 +4,7 @@ part access
 part catalog
 part exposure
 part facts
+part history_reads
 part history_rules
 part keeping
 part needs

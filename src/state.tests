@@ -368,7 +368,8 @@ pub fn with_old_retirement(later_deed: Deed) -> State {
 // The names and times of the VPN's readers that Kim is shown, and whether that's partial.
 fn readers_for_kim(db: State) -> (List<(Text, Moment?)>, Bool) {
   viewer = db.viewer(backend.fake_user("kim"))
-  (times, is_partial) = db.readers(viewer, db.oversight(viewer, "vpn") else panic("she keeps it"))
+  overseen = db.oversight(viewer, "vpn") else panic("she keeps it")
+  (times, is_partial) = overseen.readers(db, viewer)
   (times.map((id, since) => (id, since)), is_partial)
 }
 

@@ -17,7 +17,7 @@ pub fn mentions(db: State, viewer: Viewer, ids: [Text]) -> List<Mention> {
 }
 
 fn mention(db: State, viewer: Viewer, id: Str) -> Mention {
-  credential = db.credential(viewer, id)
+  credential = viewer.find_credential(db, id)
   Mention { id, name: credential.name, is_retired: credential.is_retired }
 }
 
@@ -44,9 +44,9 @@ export query one(user: User, db: State, id: Text) -> Storage {
 
   viewer = db.viewer(user)
   Storage {
-    holders: mentions(db, viewer, db.holder_ids(viewer, id)),
-    contents: mentions(db, viewer, db.content_ids(viewer, id)),
-    opens: mentions(db, viewer, db.opened_ids(viewer, id)),
+    holders: mentions(db, viewer, viewer.holders_of(db, id)),
+    contents: mentions(db, viewer, viewer.contents_of(db, id)),
+    opens: mentions(db, viewer, viewer.opened_ids(db, id)),
   }
 }
 
@@ -64,7 +64,7 @@ export query taken_out(user: User, db: State, id: Text) -> List<Mention> {
 
   viewer = db.viewer(user)
   overseen = db.oversight(viewer, id) else return []
-  mentions(db, viewer, db.taken_out_ids(overseen))
+  mentions(db, viewer, overseen.taken_out_ids(db))
 }
 
 // This takes no version, since it goes for every version until the credential is taken out.

@@ -53,6 +53,27 @@ fn State.within(self, id: Text, skips_retired: Bool = false) -> Set<Text> {
   found
 }
 
+// What someone who is given this credential could read with it, at any depth.
+fn State.opened_ids(self, id: Text) -> List<Text> {
+  @within(id, skips_retired: true).into_list().filter(it => it != id)
+}
+
+// What was taken directly out of the latest version, is still as it was then, and isn't opened by
+// it now.
+fn State.taken_out_ids(self, holder_id: Text) -> List<Text> {
+  claim every id: Text {
+    result.has(id)
+      == (@has_parted_at_latest((holder_id, id))
+        and not @is_within(id, holder_id, skips_retired: true))
+  }
+
+  opened = @within(holder_id, skips_retired: true)
+  @partings_of(holder_id)
+    .into_list()
+    .filter(it => it.0 == holder_id and not opened.has(it.1) and @partings_of(it.1).has(it))
+    .map(place => place.1)
+}
+
 // What has been taken out of this credential, or it out of, since it was last replaced.
 fn State.partings_of(self, id: Text) -> Set<Place> {
   claim every place: Place { result.has(place) == @tells_of_taking_out(id, place) }
