@@ -132,40 +132,43 @@ pub fn Oversight.has_reading_of_current(self, db: State, lead: Viewer, person_id
   db.has_reading_of_current(@id, person_id)
 }
 
-// Who could have read the current version without receiving it, since when, and whether that's only
-// a partial answer. Once a holder that someone else keeps has opened it, any name or time might
-// tell who knows that holder. Then a keeper only gets the leavers and their own holders' people.
-pub fn Oversight.readers(self, db: State, viewer: Viewer) -> (Map<Text, Moment?>, Bool) {
-  claim every person_id, since in result.0 {
+// `times` has those who could have read the current version without receiving it, and since when.
+// A partial answer may leave some out, and has no times.
+pub data VisibleReaders { times: Map<Text, Moment?>, is_partial: Bool }
+
+// Once a holder that someone else keeps has opened this version, any name or time might tell who
+// knows that holder. Then a keeper only gets the leavers and their own holders' people.
+pub fn Oversight.readers(self, db: State, viewer: Viewer) -> VisibleReaders {
+  claim every person_id, since in result.times {
     db.only_could_read(person_id, @id)
-      and since == if result.1 { none } else { db.readable_since(person_id, @id) }
+      and since == if result.is_partial { none } else { db.readable_since(person_id, @id) }
   }
 
   claim every person_id: Text {
-    if db.only_could_read(person_id, @id) and (not result.1 or db.is_leaver(person_id)) {
-      result.0.has(person_id)
+    if db.only_could_read(person_id, @id) and (not result.is_partial or db.is_leaver(person_id)) {
+      result.times.has(person_id)
     }
   }
 
-  claim if result.1 {
-    not viewer.is_lead and every person_id, _ in result.0 {
+  claim if result.is_partial {
+    not viewer.is_lead and every person_id, _ in result.times {
       db.is_leaver(person_id) or db.has_received_from(person_id, viewer.id)
     }
   }
 
   // It's only whole for an engineer if they keep each of these.
   claim viewer.is_lead
-    or result.1
+    or result.is_partial
     or every way in db.ways_in(viewer.id, @id) { db.listed(way.id)?.keeper_id == viewer.id }
 
-  times = db.who_only_could_read(@id)
-  if viewer.is_lead { return (times, false) }
+  whole = VisibleReaders { times: db.who_only_could_read(@id), is_partial: false }
+  if viewer.is_lead { return whole }
   ways = db.ways_in(viewer.id, @id)
-  if ways.all(it => db.is_kept_by(viewer.id, it.id)) { return (times, false) }
+  if ways.all(it => db.is_kept_by(viewer.id, it.id)) { return whole }
 
   own_people = db.who_had(ways.filter(it => db.is_kept_by(viewer.id, it.id)))
-  shown = times.keys().filter(it => db.has_left(it) or own_people.has(it))
-  (Map.of(shown, it => (it, none)), true)
+  shown = whole.times.keys().filter(it => db.has_left(it) or own_people.has(it))
+  VisibleReaders { times: Map.of(shown, it => (it, none)), is_partial: true }
 }
 
 // ## What only a keeper may do

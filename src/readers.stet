@@ -1,6 +1,6 @@
 // Those who could have read a credential's current version inside another, but weren't given it.
 import ./colleagues { Colleague }
-import ./state { Oversight, State, Viewer }
+import ./state { Oversight, State, Viewer, VisibleReaders }
 
 pub data Reader { person: Colleague, since: Moment? }
 
@@ -33,7 +33,7 @@ pub fn of(db: State, viewer: Viewer, overseen: Oversight) -> Readers {
     not viewer.is_lead and result.names_no_stranger(db, viewer.id)
   }
 
-  (times, is_partial) = overseen.readers(db, viewer)
+  VisibleReaders { times, is_partial } = overseen.readers(db, viewer)
   people = colleagues.by_name(db, viewer, times.keys())
   Readers { people: people.map(person => Reader { person, since: times[person.id] }), is_partial }
 }

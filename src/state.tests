@@ -369,7 +369,7 @@ pub fn with_old_retirement(later_deed: Deed) -> State {
 fn readers_for_kim(db: State) -> (List<(Text, Moment?)>, Bool) {
   viewer = db.viewer(backend.fake_user("kim"))
   overseen = db.oversight(viewer, "vpn") else panic("she keeps it")
-  (times, is_partial) = overseen.readers(db, viewer)
+  VisibleReaders { times, is_partial } = overseen.readers(db, viewer)
   (times.map((id, since) => (id, since)), is_partial)
 }
 

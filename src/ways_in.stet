@@ -161,8 +161,7 @@ pub fn storing_is_no_way_to_spy(
   proved require db.is_within(overseen.id, outer_id, skips_retired: true)
   claim result
 
-  (_, is_partial) = overseen.readers(db, viewer)
-  if is_partial { return true }
+  if overseen.readers(db, viewer).is_partial { return true }
 
   // Otherwise these would include the outer one and all that they open, but not the engineer's own.
   ways = db.ways_in(viewer.id, overseen.id)
