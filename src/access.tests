@@ -1,14 +1,16 @@
 import server/access_test { Customer }
 import server/scenarios { anonymous }
 import server/two_worlds
-import ./credentials { listed }
-import ./keeper { Team, ledger_of, small_team, tell }
-import ./main { play }
-import ./people { Actor, first_lead, invited }
-import ./departures { see_off }
-import ./requests { ask }
-import ./storage { put_in }
+import ./departures
 import ./history
+import ./keeper
+import ./main { play }
+import ./people
+import ./requests
+import ./testing/actors { Actor, first_lead, invited }
+import ./testing/readouts { ledger_of }
+import ./testing/steps { ask, listed, put_in, see_off, tell }
+import ./testing/teams { SmallTeam, small_team }
 
 // This fails if an engineer can see or change what's another's, or use what's only for leads. It
 // finds each export by itself.
@@ -48,7 +50,7 @@ test "an engineer can't tell who else asked for a credential, knows it or expose
   set_time_limit(5m)
   is_bo_a_keeper = each(false, true)
   two_worlds.run(play, worlds => {
-    Team { lead, kim, ann, bo, vpn } = small_team()
+    SmallTeam { lead, kim, ann, bo, vpn } = small_team()
     tell(kim, vpn, [bo])
 
     // Keeping another credential, which Ann also leaves knowing, tells Bo no more about this one.
@@ -65,7 +67,7 @@ test "an engineer can't tell who else asked for a credential, knows it or expose
 test "keeping a credential doesn't tell who on the team knows or wants its holder" with scenarios {
   set_time_limit(5m)
   two_worlds.run(play, worlds => {
-    Team { lead, kim, ann, bo, vpn } = small_team()
+    SmallTeam { lead, kim, ann, bo, vpn } = small_team()
     put_in(bo, listed(lead, "Wi-Fi", bo), vpn)
     _ = worlds.secretly(owner: kim.client, outsiders: [bo.client], () => {
       ask(lead, vpn, "For the audit")

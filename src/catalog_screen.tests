@@ -1,9 +1,9 @@
 import test_tabs { css }
 import server/scenarios
-import ./departures { see_off }
 import ./main { play }
-import ./people { first_lead, invited }
-import ./sample_team { SampleTeam, VaultTeam, sample_team, vault_team }
+import ./testing/actors { first_lead, invited }
+import ./testing/steps { see_off }
+import ./testing/teams { SampleTeam, VaultTeam, sample_team, vault_team }
 
 with scenarios, test_tabs
 

@@ -1,15 +1,13 @@
 import tasks
 import test_tabs { BrowserTab, css }
 import server/scenarios { wait }
-import ./credential_screen { comes_to_show }
-import ./credentials { listed, make_keeper }
-import ./departures { see_off }
-import ./home_screen { key_cards }
-import ./keeper { rotate, tell }
+import ./credentials
+import ./keeper
 import ./main { play }
-import ./sample_team { LeesTeam, SampleTeam, VaultTeam, lees_team, sample_team, vault_team }
 import ./state { with_long_history, with_old_retirement }
-import ./storage { pull_out, put_in }
+import ./testing/readouts { comes_to_show, key_cards }
+import ./testing/steps { listed, make_keeper, pull_out, put_in, rotate, see_off, tell }
+import ./testing/teams { LeesTeam, SampleTeam, VaultTeam, lees_team, sample_team, vault_team }
 
 test "a lead previews a departure, records it, and watches the keepers finish the list"
     with scenarios, test_tabs {

@@ -1,13 +1,12 @@
 // Setting the server's clock back changes the times that are shown, and nobody on any list.
 import test_tabs { css }
 import server/scenarios { kill, move_clock, start, wait }
-import ./departures { see_off }
-import ./keeper { ledger_of, rotate, tell }
 import ./main { play }
-import ./people { Actor }
-import ./requests { ask }
-import ./sample_team { VaultTeam, vault_team }
-import ./storage { pull_out, put_in }
+import ./requests
+import ./testing/actors { Actor }
+import ./testing/readouts { ledger_of }
+import ./testing/steps { ask, pull_out, put_in, rotate, see_off, tell }
+import ./testing/teams { VaultTeam, vault_team }
 
 with scenarios, test_tabs
 

@@ -1,21 +1,16 @@
-import test_tabs { BrowserTab, css }
-import server/scenarios { becomes_true, wait }
-import ./departures { see_off }
-import ./keeper { Team, known_to, ledger_of, rotate, small_team, tell }
+import test_tabs { css }
+import server/scenarios { wait }
 import ./main { play }
-import ./requests { ask }
-import ./sample_team { SampleTeam, sample_team }
+import ./requests
+import ./testing/readouts { comes_to_show, known_to, ledger_of }
+import ./testing/steps { ask, rotate, see_off, tell }
+import ./testing/teams { SampleTeam, SmallTeam, sample_team, small_team }
 
 with scenarios, test_tabs
 
-// Waits for someone else's change to reach this tab.
-pub fn comes_to_show(tab: BrowserTab, text: Str) -> Bool {
-  becomes_true(15s, () => tab.has_text(css("body"), text))
-}
-
 test "an engineer requests a credential, follows it through a replacement and gives it up" {
   play(() => {
-    Team { kim, ann, vpn, .. } = small_team()
+    SmallTeam { kim, ann, vpn, .. } = small_team()
     tab = ann.open_tab("/credentials/{vpn}")
     expect not tab.is_visible("Edit")
     tab.click("Request it")
@@ -36,7 +31,7 @@ test "an engineer requests a credential, follows it through a replacement and gi
 
 test "a lead edits a credential and names another keeper" {
   play(() => {
-    Team { lead, vpn, .. } = small_team()
+    SmallTeam { lead, vpn, .. } = small_team()
     tab = lead.open_tab("/credentials/{vpn}")
     tab.click("Edit")
     tab.type("Name", "Office VPN")
@@ -70,7 +65,7 @@ test "a ledger shows who knows this version, who is waiting and who will need th
 
 test "a credential's screen dates its version, and when each person first knew it" {
   play(() => {
-    Team { kim, ann, vpn, .. } = small_team()
+    SmallTeam { kim, ann, vpn, .. } = small_team()
     wait(24h)
     rotate(kim, vpn)
     for _ in 0..2 {
@@ -87,7 +82,7 @@ test "a credential's screen dates its version, and when each person first knew i
 
 test "a keeper grants one request, declines another and later ends the access" {
   play(() => {
-    Team { kim, ann, bo, vpn, .. } = small_team()
+    SmallTeam { kim, ann, bo, vpn, .. } = small_team()
     for engineer in [ann, bo] { ask(engineer, vpn) }
     tab = kim.open_tab("/credentials/{vpn}")
     tab.click("Hand over VPN to Ann")
@@ -107,7 +102,7 @@ test "a keeper grants one request, declines another and later ends the access" {
 
 test "a handover form that was opened before a replacement is refused, however often it's sent" {
   play(() => {
-    Team { kim, ann, vpn, .. } = small_team()
+    SmallTeam { kim, ann, vpn, .. } = small_team()
     ask(ann, vpn)
     tab = kim.open_tab("/credentials/{vpn}")
     tab.click("Hand over VPN to Ann")
@@ -128,7 +123,7 @@ test "a handover form that was opened before a replacement is refused, however o
 
 test "a replacement is recorded once, whatever the network does" {
   play(() => {
-    Team { kim, vpn, .. } = small_team()
+    SmallTeam { kim, vpn, .. } = small_team()
     tab = kim.open_tab("/credentials/{vpn}")
     tab.click("Record a replacement of VPN")
     tab.set_network(each(:lost_request(1), :lost_reply(1), :repeat(5s)))
@@ -140,7 +135,7 @@ test "a replacement is recorded once, whatever the network does" {
 
 test "a keeper owns up to a late handover, retires the credential and restores it" {
   play(() => {
-    Team { lead, kim, ann, vpn, .. } = small_team()
+    SmallTeam { lead, kim, ann, vpn, .. } = small_team()
     see_off(lead, ann)
     tab = kim.open_tab("/credentials/{vpn}")
     tab.click("More")

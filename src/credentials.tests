@@ -1,22 +1,10 @@
 import server/scenarios { anonymous }
 import ./main { play }
-import ./people { Actor, first_lead, invited, invitee }
+import ./people
+import ./testing/actors { first_lead, invited, invitee }
+import ./testing/steps { listed, make_keeper }
 
 with scenarios
-
-// Lists a credential, and returns its id.
-pub fn listed(lead: Actor, name: Str, keeper: Actor, impact: Impact = :normal) -> Text {
-  lead.send(Server.credentials.add(Details { name, impact }, keeper.id))
-}
-
-pub fn make_keeper(lead: Actor, id: Str, keeper: Actor) {
-  seen = Seen.of(lead.send(Server.credentials.one(id)).keeper.id)
-  lead.send(Server.credentials.name_keeper(id, seen, keeper.id))
-}
-
-pub fn statuses(viewer: Actor, ids: [Text]) -> List<Status> {
-  ids.map(id => viewer.send(Server.credentials.one(id)).status)
-}
 
 test "the whole team sees the catalog, and only a lead changes it" {
   play(() => {

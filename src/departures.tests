@@ -1,30 +1,20 @@
 import calls { Edit }
 import test_tabs { BrowserTab, css }
 import server/scenarios { anonymous, kill, start, wait }
-import ./credential_screen { comes_to_show }
-import ./credentials { listed, make_keeper, statuses }
-import ./keeper { Team, ledger_of, rotate, small_team, tell }
-import ./main { play }
-import ./people { Actor, actor, first_lead, invited, invitee }
-import ./sample_team { LeesTeam, VaultTeam, lees_team, vault_team }
 import ./account
-import ./history
+import ./keeper
+import ./main { play }
+import ./people
+import ./testing/actors { Actor, actor, first_lead, invited, invitee }
+import ./testing/readouts { comes_to_show, exposed_to, history_of, ledger_of, statuses }
+import ./testing/steps { listed, make_keeper, rotate, see_off, tell, welcome_back }
+import ./testing/teams { LeesTeam, SmallTeam, VaultTeam, lees_team, small_team, vault_team }
 
 with scenarios
 
-pub fn see_off(lead: Actor, leaver: Actor) { lead.send(Server.departures.record(leaver.id)) }
-
-pub fn welcome_back(lead: Actor, leaver: Actor) {
-  lead.send(Server.departures.bring_back(leaver.id))
-}
-
-pub fn exposed_to(overseer: Actor, id: Str) -> List<Text> {
-  ledger_of(overseer, id).exposed_to.map(it => it.name)
-}
-
 test "a departure exposes the current version, until it's replaced, and never an older one" {
   play(() => {
-    Team { lead, kim, ann, bo, vpn } = small_team()
+    SmallTeam { lead, kim, ann, bo, vpn } = small_team()
     tell(kim, vpn, [ann, bo])
     expect exposed_to(kim, vpn).is_empty()
     see_off(lead, ann)
@@ -37,7 +27,7 @@ test "a departure exposes the current version, until it's replaced, and never an
 
 test "a keeper who leaves exposes what they kept, and a new keeper has to replace it" {
   play(() => {
-    Team { lead, kim, ann, vpn, .. } = small_team()
+    SmallTeam { lead, kim, ann, vpn, .. } = small_team()
     rotate(kim, vpn)
     see_off(lead, kim)
     make_keeper(lead, vpn, ann)
@@ -53,7 +43,7 @@ test "a keeper who leaves exposes what they kept, and a new keeper has to replac
 
 test "renaming a leaver, inviting them again or restoring a credential hides no exposure" {
   play(() => {
-    Team { lead, kim, ann, vpn, .. } = small_team()
+    SmallTeam { lead, kim, ann, vpn, .. } = small_team()
     tell(kim, vpn, [ann])
     see_off(lead, ann)
     _ = lead.send(Server.people.rename(ann.id, Edit.of("Ann", "Ann Lee")))
@@ -67,7 +57,7 @@ test "renaming a leaver, inviting them again or restoring a credential hides no 
 
 test "a handover to someone who has left has to be a late one, which exposes the credential" {
   play(() => {
-    Team { lead, kim, ann, bo, vpn } = small_team()
+    SmallTeam { lead, kim, ann, bo, vpn } = small_team()
     see_off(lead, ann)
     rotate(kim, vpn)
     expect tell(kim, vpn, [ann]) fails e and e.message.contains("record a late handover")
@@ -84,7 +74,7 @@ test "a handover to someone who has left has to be a late one, which exposes the
 
 test "a leaver is shut out until they're brought back, and then exposes nothing" {
   play(() => {
-    Team { lead, kim, vpn, .. } = small_team()
+    SmallTeam { lead, kim, vpn, .. } = small_team()
     see_off(lead, kim)
     expect kim.send(Server.keeper.record_replacement(vpn, 1)) fails e and e.kind is :signed_out
     expect anonymous().send(Server.account.sign_in("kim@example.com", "a-password")) fails _
@@ -95,7 +85,7 @@ test "a leaver is shut out until they're brought back, and then exposes nothing"
 
 test "only a lead records a departure, and not their own" {
   play(() => {
-    Team { lead, kim, ann, .. } = small_team()
+    SmallTeam { lead, kim, ann, .. } = small_team()
     expect see_off(kim, ann) fails e and e.kind is :forbidden
     expect see_off(lead, lead) fails e and e.message == "Another lead has to record your departure."
   })
@@ -103,7 +93,7 @@ test "only a lead records a departure, and not their own" {
 
 test "withdrawing a leaver's invitation doesn't erase their departure" {
   play(() => {
-    Team { lead, kim, vpn, .. } = small_team()
+    SmallTeam { lead, kim, vpn, .. } = small_team()
     cy_id = invitee(lead, "Cy")
     lead.send(Server.departures.record(cy_id))
     expect lead.send(Server.people.withdraw(cy_id)) fails e
@@ -128,13 +118,8 @@ test "someone who has left and come back can't have their invitation withdrawn" 
   })
 }
 
-// Oldest first, from after it was listed.
-pub fn history_of(overseer: Actor, id: Str) -> List<Text> {
-  overseer.send(Server.history.lines(id)).reversed()[1..].map(it => it.text)
-}
-
 // What a lead sees of their departures and returns, newest first.
-pub fn moves_shown(lead: Actor, person: Actor) -> List<Text> {
+fn moves_shown(lead: Actor, person: Actor) -> List<Text> {
   lead.open_tab("/people/{person.id}").texts(css(".timeline p"))
 }
 

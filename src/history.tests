@@ -2,19 +2,21 @@ import calls { Edit }
 import tasks
 import test_tabs { css }
 import server/scenarios
-import ./credentials { Details, make_keeper }
-import ./departures { see_off }
-import ./keeper { Team, known_to, ledger_of, rotate, small_team, tell }
+import ./credentials { Details }
+import ./keeper
+import ./ledgers
 import ./main { play }
-import ./requests { ask }
+import ./requests
 import ./rows { Deed }
 import ./state { with_long_history }
-import ./ledgers
+import ./testing/readouts { known_to, ledger_of }
+import ./testing/steps { ask, make_keeper, rotate, see_off, tell }
+import ./testing/teams { SmallTeam, small_team }
 
 test "the history says who did each thing, and only to those who may know"
     with scenarios, test_tabs {
   play(() => {
-    Team { lead, kim, ann, bo, vpn } = small_team()
+    SmallTeam { lead, kim, ann, bo, vpn } = small_team()
     ask(ann, vpn, "On call")
     kim.send(Server.requests.decline(vpn, ledger_of(kim, vpn).requests[0], "Not yet"))
     ask(bo, vpn)
@@ -56,7 +58,7 @@ test "the history says who did each thing, and only to those who may know"
 
 test "a lead who makes themselves keeper, and then hands it back, leaves a trace" with scenarios {
   play(() => {
-    Team { lead, kim, vpn, .. } = small_team()
+    SmallTeam { lead, kim, vpn, .. } = small_team()
     for keeper in [lead, kim] { make_keeper(lead, vpn, keeper) }
     expect kim.send(Server.history.lines(vpn)).map(it => it.text) == [
       "Security lead made Kim its keeper.",
@@ -87,7 +89,7 @@ test "what a keeper's screens read takes little memory, whatever has filled the 
 test "every line of a long history can be reached, a page at a time" with scenarios, test_tabs {
   set_time_limit(2m)
   play(() => {
-    Team { kim, vpn, .. } = small_team()
+    SmallTeam { kim, vpn, .. } = small_team()
     var written: List<Text> = ["Security lead listed it, with Kim as keeper."]
     for version in 1..=200 {
       kim.send(Server.keeper.record_replacement(vpn, version))
@@ -114,7 +116,7 @@ test "every line of a long history can be reached, a page at a time" with scenar
 
 test "a handover's line names each person once" with scenarios {
   play(() => {
-    Team { kim, ann, bo, vpn, .. } = small_team()
+    SmallTeam { kim, ann, bo, vpn, .. } = small_team()
     tell(kim, vpn, [ann, bo, ann, ann])
     expect kim.send(Server.history.lines(vpn))[0].text == "Kim gave version 1 to Ann and Bo."
   })

@@ -1,24 +1,12 @@
-import test_tabs { BrowserTab, css }
+import test_tabs { css }
 import server/scenarios
-import ./credential_screen { comes_to_show }
-import ./departures { see_off }
-import ./keeper { Team, known_to, rotate, small_team }
 import ./main { play }
-import ./people { first_lead, invited }
-import ./requests { ask }
-import ./sample_team { SampleTeam, VaultTeam, sample_team, vault_team }
+import ./testing/actors { first_lead, invited }
+import ./testing/readouts { comes_to_show, key_cards, known_to }
+import ./testing/steps { ask, rotate, see_off }
+import ./testing/teams { SampleTeam, SmallTeam, VaultTeam, sample_team, small_team, vault_team }
 
 with scenarios, test_tabs
-
-// Reads each card as "CREDENTIAL, VERSION: KEEPER tells PEOPLE".
-pub fn key_cards(tab: BrowserTab) -> List<Text> {
-  List.filled_by(tab.count(css(".key-card")), i => {
-    parts = ["h3", ".version", ".keeper .name", ".will-need :is(.name, p)"].map(
-      selector => tab.texts(css(".key-card:nth-of-type({i + 1}) {selector}")).join(", ")
-    )
-    "{parts[0]}, {parts[1]}: {parts[2]} tells {parts[3]}"
-  })
-}
 
 test "a departure puts a keeper's own credentials on their list, and they work through it" {
   play(() => {
@@ -97,7 +85,7 @@ test "an at-risk credential is on the to-do list, with who could have read it an
 
 test "each request for a credential is counted, and the oldest comes first" {
   play(() => {
-    Team { kim, ann, bo, vpn, .. } = small_team()
+    SmallTeam { kim, ann, bo, vpn, .. } = small_team()
     for engineer in [ann, bo] { ask(engineer, vpn) }
     tab = kim.open_tab("/")
     expect tab.texts(css(".stats dd")) == ["0", "0", "2"]

@@ -4,15 +4,17 @@ import test_tabs { BrowserTab, css }
 import server/scenarios {
   Checkpoint, anonymous, becomes_true, checkpoint, kill, move_clock, set_peer, start, wait,
 }
-import ./account { mailed_code }
-import ./departures { see_off, welcome_back }
-import ./keeper { known_to, tell }
-import ./main { play }
-import ./people { Actor, actor, first_lead, invited }
-import ./roles { Role }
-import ./sample_team { VaultTeam, vault_team }
 import ./credentials
+import ./departures
+import ./keeper
+import ./main { play }
+import ./people
 import ./reset
+import ./roles { Role }
+import ./testing/actors { Actor, actor, first_lead, invited, mailed_code }
+import ./testing/readouts { known_to }
+import ./testing/steps { see_off, tell, welcome_back }
+import ./testing/teams { VaultTeam, vault_team }
 
 with scenarios
 

@@ -1,41 +1,15 @@
 import server/scenarios { anonymous, kill, start }
-import ./credentials { listed, make_keeper }
-import ./main { play }
-import ./people { Actor, first_lead, invited }
 import ./ledgers
+import ./main { play }
+import ./testing/readouts { known_to, version_of }
+import ./testing/steps { make_keeper, rotate, tell }
+import ./testing/teams { SmallTeam, small_team }
 
 with scenarios
 
-// Most scenes start from this, in which Kim keeps the VPN's password.
-pub data Team { lead: Actor, kim: Actor, ann: Actor, bo: Actor, vpn: Text }
-
-pub fn small_team() -> Team {
-  (lead, kim) = (first_lead(), invited("Kim"))
-  Team { vpn: listed(lead, "VPN", kim), lead, kim, bo: invited("Bo"), ann: invited("Ann") }
-}
-
-// These two act as a keeper whose screen is up to date.
-pub fn tell(keeper: Actor, id: Str, people: [Actor]) {
-  keeper.send(Server.keeper.hand_over(id, version_of(keeper, id), people.map(it => it.id)))
-}
-
-pub fn rotate(keeper: Actor, id: Str) {
-  keeper.send(Server.keeper.record_replacement(id, version_of(keeper, id)))
-}
-
-fn version_of(anyone: Actor, id: Str) -> Int { anyone.send(Server.credentials.one(id)).version }
-
-pub fn ledger_of(overseer: Actor, id: Str) -> ledgers.Ledger {
-  overseer.send(Server.ledgers.one(id)) else panic("they don't oversee it")
-}
-
-pub fn known_to(overseer: Actor, id: Str) -> List<Text> {
-  ledger_of(overseer, id).knowers.map(it => it.person.name)
-}
-
 test "a handover is for one version, and a new version is known only to its keeper" {
   play(() => {
-    Team { lead, kim, ann, bo, vpn } = small_team()
+    SmallTeam { lead, kim, ann, bo, vpn } = small_team()
     tell(kim, vpn, [ann, bo, ann])
     expect known_to(kim, vpn) == ["Ann", "Bo", "Kim"]
     rotate(kim, vpn)
@@ -46,7 +20,7 @@ test "a handover is for one version, and a new version is known only to its keep
 
 test "nobody but the keeper records anything: not a lead, a holder or a former keeper" {
   play(() => {
-    Team { lead, kim, ann, bo, vpn } = small_team()
+    SmallTeam { lead, kim, ann, bo, vpn } = small_team()
     tell(kim, vpn, [ann])
     make_keeper(lead, vpn, bo)
     for call in [
@@ -68,7 +42,7 @@ test "nobody but the keeper records anything: not a lead, a holder or a former k
 
 test "whatever comes from a screen with another version is refused" {
   play(() => {
-    Team { kim, ann, vpn, .. } = small_team()
+    SmallTeam { kim, ann, vpn, .. } = small_team()
     rotate(kim, vpn)
     for version in [1, 3] {
       for call in [
@@ -86,7 +60,7 @@ test "whatever comes from a screen with another version is refused" {
 
 test "a handover to several people is recorded whole or not at all" {
   play(() => {
-    Team { kim, ann, vpn, .. } = small_team()
+    SmallTeam { kim, ann, vpn, .. } = small_team()
     expect kim.send(Server.keeper.hand_over(vpn, 1, [ann.id, "nobody"])) fails e
       and e.kind is :not_found
     expect tell(kim, vpn, []) fails e and e.message == "Choose who you gave it to."
@@ -96,7 +70,7 @@ test "a handover to several people is recorded whole or not at all" {
 
 test "a retired credential has no version to know, until it's back in use" {
   play(() => {
-    Team { kim, ann, bo, vpn, .. } = small_team()
+    SmallTeam { kim, ann, bo, vpn, .. } = small_team()
     tell(kim, vpn, [ann])
     kim.send(Server.keeper.retire(vpn, 1))
     expect known_to(kim, vpn).is_empty()
@@ -108,7 +82,7 @@ test "a retired credential has no version to know, until it's back in use" {
 
 test "a replacement is recorded once, even if the server crashes or its disk fails" {
   play(() => {
-    Team { kim, ann, vpn, .. } = small_team()
+    SmallTeam { kim, ann, vpn, .. } = small_team()
     same_call = kim.client.with_header("idempotency-key", "first")
     _ = simulate(() => same_call.post_call(Server.keeper.record_replacement(vpn, 1)))
     same_call.send(Server.keeper.record_replacement(vpn, 1))

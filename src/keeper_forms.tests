@@ -1,17 +1,18 @@
 import test_tabs { css }
 import server/scenarios { wait }
-import ./credentials { make_keeper }
-import ./departures { see_off }
-import ./keeper { Team, known_to, ledger_of, rotate, small_team, tell }
-import ./main { play }
-import ./requests { ask }
+import ./departures
 import ./ledgers
+import ./main { play }
+import ./requests
+import ./testing/readouts { known_to, ledger_of }
+import ./testing/steps { ask, make_keeper, rotate, see_off, tell }
+import ./testing/teams { SmallTeam, small_team }
 
 with scenarios, test_tabs
 
 test "a handover waits for a name that's typed to be picked" {
   play(() => {
-    Team { kim, ann, vpn, .. } = small_team()
+    SmallTeam { kim, ann, vpn, .. } = small_team()
     ask(ann, vpn)
     tab = kim.open_tab("/credentials/{vpn}")
     tab.click("Hand over VPN to Ann")
@@ -31,7 +32,7 @@ test "a handover that's recorded has everyone whom its form showed" {
   set_time_limit(5m)
   (typed, last_key) = (each("Bo", "b", "Nobody", ""), each("end", "down", "tab", "enter"))
   play(() => {
-    Team { kim, ann, vpn, .. } = small_team()
+    SmallTeam { kim, ann, vpn, .. } = small_team()
     ask(ann, vpn)
     tab = kim.open_tab("/credentials/{vpn}")
     tab.click("Hand over VPN to Ann")
@@ -52,7 +53,7 @@ test "a handover that's recorded has everyone whom its form showed" {
 
 test "an open replacement form stops naming someone who leaves" {
   play(() => {
-    Team { lead, kim, ann, bo, vpn } = small_team()
+    SmallTeam { lead, kim, ann, bo, vpn } = small_team()
     tell(kim, vpn, [ann, bo])
     tab = kim.open_tab("/credentials/{vpn}")
     tab.click("Record a replacement of VPN")
@@ -68,7 +69,7 @@ test "an open replacement form follows who will need it, and keeps its version" 
   set_time_limit(5m)
   (address, meanwhile) = (each("/", "/credentials/ID"), Meanwhile.all[each(0..Meanwhile.all.size)])
   play(() => {
-    Team { lead, kim, ann, bo, vpn } = small_team()
+    SmallTeam { lead, kim, ann, bo, vpn } = small_team()
     tell(kim, vpn, [ann, bo])
     see_off(lead, bo)
     tab = kim.open_tab(address.replace("ID", vpn))
@@ -96,7 +97,7 @@ test "an open handover form warns of exactly those in it who have left" {
   set_time_limit(5m)
   (ann_leaves, bo_leaves) = (each(false, true), each(false, true))
   play(() => {
-    Team { lead, kim, ann, bo, vpn } = small_team()
+    SmallTeam { lead, kim, ann, bo, vpn } = small_team()
     ask(ann, vpn)
     tab = kim.open_tab("/")
     tab.click("Hand over VPN to Ann")

@@ -1,9 +1,9 @@
 // What takes a screen's place when it can't be shown.
 import test_tabs { css }
 import server/scenarios { becomes_true }
-import ./departures { see_off }
 import ./main { play }
-import ./sample_team { VaultTeam, vault_team }
+import ./testing/steps { see_off }
+import ./testing/teams { VaultTeam, vault_team }
 
 with scenarios, test_tabs
 

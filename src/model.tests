@@ -8,15 +8,16 @@
 import random
 import server/scenarios { checkpoint, kill, move_clock, start, wait }
 import ./checklists
-import ./credentials { Status, listed, make_keeper }
-import ./departures { history_of, see_off }
-import ./keeper { ledger_of }
-import ./main { play }
-import ./notices { mail_count }
-import ./people { Actor, actor, first_lead, invited }
-import ./requests { ask }
-import ./storage { pull_out, put_in }
+import ./credentials { Status }
+import ./departures
+import ./keeper
 import ./ledgers
+import ./main { play }
+import ./requests
+import ./storage
+import ./testing/actors { Actor, actor, first_lead, invited }
+import ./testing/readouts { history_of, ledger_of, mail_count }
+import ./testing/steps { ask, listed, make_keeper, pull_out, put_in, see_off }
 
 const names: List<Text> = ["ann", "bo", "cy", "di"]
 

@@ -1,21 +1,19 @@
 import calls { Seen }
 import random
 import server/scenarios { Checkpoint, checkpoint, last_as_reply, wait }
-import ./credentials { listed, make_keeper }
-import ./departures { see_off, welcome_back }
-import ./keeper { Team, rotate, small_team, tell }
-import ./main { play }
-import ./people { invitee }
-import ./requests { ask }
-import ./sample_team { SampleTeam, VaultTeam, sample_team, vault_team }
-import ./storage { pull_out, put_in }
+import ./credentials
 import ./history
+import ./keeper
+import ./main { play }
+import ./requests
+import ./testing/actors { invitee }
+import ./testing/readouts { mail_count }
+import ./testing/steps {
+  ask, listed, make_keeper, pull_out, put_in, rotate, see_off, tell, welcome_back,
+}
+import ./testing/teams { SampleTeam, SmallTeam, VaultTeam, sample_team, small_team, vault_team }
 
 with scenarios
-
-pub fn mail_count(name: Str, since: Checkpoint) -> Int {
-  since.outgoing_calls("MAIL {name}@example.com").size
-}
 
 fn last_mail(name: Str, since: Checkpoint) -> Text {
   last_as_reply(since.outgoing_calls("MAIL {name}@example.com")).body
@@ -43,7 +41,7 @@ test "a departure mails each keeper who has something to replace, once, and name
 
 test "a keeper hears of a request and of being named, unless they have left" {
   play(() => {
-    Team { lead, kim, ann, bo, vpn } = small_team()
+    SmallTeam { lead, kim, ann, bo, vpn } = small_team()
     since = checkpoint()
     ask(ann, vpn)
     wait(1m)
@@ -58,7 +56,7 @@ test "a keeper hears of a request and of being named, unless they have left" {
 
 test "a former keeper is told, unless they made the change, and the mail names nothing" {
   play(() => {
-    Team { lead, ann, vpn, .. } = small_team()
+    SmallTeam { lead, ann, vpn, .. } = small_team()
     (mailboxes, since) = (["kim", "admin", "ann"], checkpoint())
     make_keeper(lead, vpn, lead)
     wait(1m)
@@ -76,7 +74,7 @@ test "a former keeper is told, unless they made the change, and the mail names n
 
 test "a former keeper who has left, or hasn't accepted their invitation, isn't told" {
   play(() => {
-    Team { lead, kim, ann, vpn, .. } = small_team()
+    SmallTeam { lead, kim, ann, vpn, .. } = small_team()
     cy_id = invitee(lead, "Cy")
     see_off(lead, kim)
     wait(1m)
@@ -165,7 +163,7 @@ test "a return mails a keeper whose credential stops waiting, or is now only at 
 
 test "requesting and withdrawing over and over doesn't fill a keeper's mailbox" {
   play(() => {
-    Team { ann, vpn, .. } = small_team()
+    SmallTeam { ann, vpn, .. } = small_team()
     since = checkpoint()
     for _ in 0..30 {
       _ = ann.client.post_call(Server.requests.make(vpn, ""))
@@ -182,7 +180,7 @@ test "in a day, each engineer can cause five mails and ten lines for each creden
   set_time_limit(5m)
   seed = each(1..=2)
   play(() => {
-    Team { lead, kim, ann, bo, vpn } = small_team()
+    SmallTeam { lead, kim, ann, bo, vpn } = small_team()
     (engineers, ids) = ([ann, bo], [vpn, listed(lead, "Wi-Fi", kim)])
     wait(1m)
     var rng = random.new(u64(seed))

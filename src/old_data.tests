@@ -1,17 +1,18 @@
 // This build, started on the data that an earlier one saved.
 import test_tabs { css }
 import server/scenarios { anonymous, checkpoint, kill, move_clock, start }
-import ./account { mailed_code }
-import ./keeper { ledger_of, rotate }
-import ./main { play_on }
-import ./people { Actor, actor, invitee }
-import ./requests { ask }
-import ./storage { pull_out, put_in }
 import ./checklists
 import ./colleagues
 import ./credentials
 import ./invitations
+import ./keeper
+import ./main { play_on }
+import ./requests
 import ./reset
+import ./storage
+import ./testing/actors { Actor, actor, invitee, mailed_code }
+import ./testing/readouts { ledger_of }
+import ./testing/steps { ask, pull_out, put_in, rotate }
 
 // No password matches a hash that was made outside the tests, so this sets a new one.
 fn saved_actor(name: Str) -> Actor {

@@ -1,12 +1,10 @@
 // What someone is told of their own access to a credential, and the buttons that go with that.
 import test_tabs { BrowserTab, css }
 import server/scenarios
-import ./credential_screen { comes_to_show }
-import ./departures { history_of, see_off }
-import ./keeper { rotate }
 import ./main { play }
-import ./requests { ask }
-import ./sample_team { VaultTeam, vault_team }
+import ./testing/readouts { comes_to_show, history_of }
+import ./testing/steps { ask, rotate, see_off }
+import ./testing/teams { VaultTeam, vault_team }
 
 with scenarios, test_tabs
 

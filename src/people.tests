@@ -1,33 +1,11 @@
-import calls { ExportCall }
-import json { Json }
-import test_tabs { BrowserTab, css }
-import server/scenarios { TestClient, anonymous, checkpoint }
-import ./account { mailed_code, signed_in }
+import test_tabs { css }
+import server/scenarios { anonymous, checkpoint }
+import ./account
 import ./main { play }
 import ./people
 import ./reset
-import ./sample_team { VaultTeam, vault_team }
-
-// Someone in a scene, who is signed in.
-pub data Actor { id: Text, client: TestClient }
-
-pub fn Actor.send<T: Json + Owned>(self, call: ExportCall<T>) -> T { @client.send(call) }
-pub fn Actor.open_tab(self, address: Str) -> BrowserTab { @client.open_tab(address) }
-
-pub fn actor(name: Str) -> Actor {
-  client = signed_in(name)
-  Actor { id: client.send(Server.account.me()).id, client }
-}
-
-pub fn first_lead() -> Actor { actor("admin") }
-
-// Has the first lead invite someone, who accepts.
-pub fn invited(name: Str, role: Role = :engineer) -> Actor {
-  (lead, since, mailbox) = (first_lead(), checkpoint(), name.cut(' ').0.lower_ascii())
-  lead.send(Server.people.invite(name, "{mailbox}@example.com", role))
-  anonymous().send(Server.reset.set_password(mailed_code(mailbox, since), "a-password"))
-  actor(mailbox)
-}
+import ./testing/actors { actor, first_lead, invited, invitee, mailed_code }
+import ./testing/teams { VaultTeam, vault_team }
 
 test "a lead invites another, renames them and makes them an engineer" with scenarios, test_tabs {
   play(() => {
@@ -91,12 +69,6 @@ test "nobody can change their own role" with scenarios {
     expect ann.send(Server.people.set_role(ann.id, :lead)) fails e and e.kind is :forbidden
     expect lead.send(Server.people.set_role(lead.id, :engineer)) fails e and e.kind is :forbidden
   })
-}
-
-// Invites someone who doesn't accept, and returns their id.
-pub fn invitee(lead: Actor, name: Str) -> Text {
-  lead.send(Server.people.invite(name, "{name.lower_ascii()}@example.com", :engineer))
-  lead.send(Server.people.list()).first_where(it => it.name == name)?.id else panic("not listed")
 }
 
 test "inviting someone again, or withdrawing the invitation, ends their link"

@@ -2,18 +2,20 @@
 import calls { ExportCall, Seen }
 import tasks
 import server/scenarios { anonymous, checkpoint, wait }
-import ./account { mailed_code }
+import ./checklists
 import ./colleagues
 import ./credentials
-import ./departures { exposed_to, history_of, see_off }
+import ./departures
 import ./history
-import ./keeper { Team, known_to, ledger_of, small_team, tell }
+import ./keeper
 import ./main { play }
-import ./people { Actor, actor, first_lead, invited, invitee }
+import ./people
 import ./reset
-import ./sample_team { VaultTeam, vault_team }
-import ./checklists
 import ./storage { Storage }
+import ./testing/actors { Actor, actor, first_lead, invited, invitee, mailed_code }
+import ./testing/readouts { exposed_to, history_of, known_to, ledger_of }
+import ./testing/steps { see_off, tell }
+import ./testing/teams { SmallTeam, VaultTeam, small_team, vault_team }
 
 with scenarios
 
@@ -33,7 +35,7 @@ fn race(racing: [(Actor, ExportCall<()>)]) -> List<Int> {
 test "a handover that races two replacements never lands on the new version" {
   set_time_limit(5m)
   play(() => {
-    Team { kim, ann, vpn, .. } = small_team()
+    SmallTeam { kim, ann, vpn, .. } = small_team()
     replacing = (kim, Server.keeper.record_replacement(vpn, 1))
     statuses = race([replacing, replacing, (kim, Server.keeper.hand_over(vpn, 1, [ann.id]))])
     expect statuses[..2].sorted() == [200, 400] and statuses[2] is 200 | 400
@@ -48,7 +50,7 @@ test "a handover that races two replacements never lands on the new version" {
 test "a handover that races a departure either exposes the credential or is refused" {
   set_time_limit(5m)
   play(() => {
-    Team { lead, kim, ann, vpn, .. } = small_team()
+    SmallTeam { lead, kim, ann, vpn, .. } = small_team()
     statuses = race([
       (kim, Server.keeper.hand_over(vpn, 1, [ann.id])),
       (lead, Server.departures.record(ann.id)),
@@ -63,7 +65,7 @@ test "a handover that races a departure either exposes the credential or is refu
 test "of two leads who see each other off at once, one stays" {
   set_time_limit(5m)
   play(() => {
-    Team { lead, kim, ann, .. } = small_team()
+    SmallTeam { lead, kim, ann, .. } = small_team()
     lead.send(Server.people.set_role(ann.id, :lead))
     statuses =
       race([(lead, Server.departures.record(ann.id)), (ann, Server.departures.record(lead.id))])
@@ -77,7 +79,7 @@ test "of two leads who see each other off at once, one stays" {
 test "returns that race a departure leave a record that alternates, and agrees with the history" {
   set_time_limit(5m)
   play(() => {
-    Team { lead, kim, ann, bo, vpn } = small_team()
+    SmallTeam { lead, kim, ann, bo, vpn } = small_team()
     lead.send(Server.people.set_role(ann.id, :lead))
     tell(kim, vpn, [bo])
     see_off(lead, bo)
@@ -98,7 +100,7 @@ test "returns that race a departure leave a record that alternates, and agrees w
 test "a keeper whose departure is being recorded can't retire a credential after it" {
   set_time_limit(5m)
   play(() => {
-    Team { lead, kim, vpn, .. } = small_team()
+    SmallTeam { lead, kim, vpn, .. } = small_team()
     statuses = race([(kim, Server.keeper.retire(vpn, 1)), (lead, Server.departures.record(kim.id))])
     checklist = lead.send(Server.checklists.for_person(kim.id))
     expect (statuses == [200, 200] and checklist.to_replace.is_empty())
@@ -113,7 +115,7 @@ test "a keeper whose departure is being recorded can't retire a credential after
 test "a handover that races a change of keeper comes before it or is refused" {
   set_time_limit(5m)
   play(() => {
-    Team { lead, kim, ann, bo, vpn } = small_team()
+    SmallTeam { lead, kim, ann, bo, vpn } = small_team()
     statuses = race([
       (kim, Server.keeper.hand_over(vpn, 1, [ann.id])),
       (lead, Server.credentials.name_keeper(vpn, Seen.of(kim.id), bo.id)),

@@ -1,13 +1,11 @@
 import test_tabs { BrowserTab, css }
 import server/scenarios { becomes_true, wait }
-import ./credential_screen { comes_to_show }
-import ./credentials { listed, make_keeper }
-import ./departures { see_off }
-import ./keeper { rotate, tell }
+import ./keeper
 import ./main { play }
-import ./people { Actor, first_lead, invited }
-import ./sample_team { VaultTeam, vault_team }
-import ./storage { pull_out, put_in }
+import ./testing/actors { Actor, first_lead, invited }
+import ./testing/readouts { comes_to_show }
+import ./testing/steps { listed, make_keeper, pull_out, put_in, rotate, see_off, tell }
+import ./testing/teams { VaultTeam, vault_team }
 
 with scenarios, test_tabs
 

@@ -1,21 +1,19 @@
 import server/scenarios
-import ./credentials { Standing, make_keeper }
-import ./departures { exposed_to, see_off }
-import ./keeper { Team, ledger_of, rotate, small_team, tell }
+import ./credentials { Standing }
+import ./keeper
 import ./main { play }
-import ./people { Actor, invited }
+import ./testing/actors { Actor, invited }
+import ./testing/readouts { exposed_to, ledger_of }
+import ./testing/steps { ask, make_keeper, rotate, see_off, tell }
+import ./testing/teams { SmallTeam, small_team }
 
 with scenarios
-
-pub fn ask(engineer: Actor, id: Str, reason: Note = "") {
-  engineer.send(Server.requests.make(id, reason))
-}
 
 fn standing(person: Actor, id: Str) -> Standing { person.send(Server.credentials.one(id)).standing }
 
 test "an engineer requests a credential, is given it, falls behind and catches up" {
   play(() => {
-    Team { kim, ann, bo, vpn, .. } = small_team()
+    SmallTeam { kim, ann, bo, vpn, .. } = small_team()
     expect standing(ann, vpn) is :no_access and standing(kim, vpn) is :keeper
     ask(ann, vpn, "On call")
     ask(bo, vpn)
@@ -34,7 +32,7 @@ test "an engineer requests a credential, is given it, falls behind and catches u
 
 test "someone whose access has ended still exposes the version that they were given" {
   play(() => {
-    Team { lead, kim, ann, bo, vpn } = small_team()
+    SmallTeam { lead, kim, ann, bo, vpn } = small_team()
     tell(kim, vpn, [ann, bo])
     ann.send(Server.requests.give_up(vpn))
     kim.send(Server.requests.end_access(vpn, bo.id))
@@ -46,7 +44,7 @@ test "someone whose access has ended still exposes the version that they were gi
 
 test "the new version is for those who have access and remain, even if they missed the last" {
   play(() => {
-    Team { lead, kim, ann, bo, vpn } = small_team()
+    SmallTeam { lead, kim, ann, bo, vpn } = small_team()
     (leaver, quitter, asker) = (invited("Cy"), invited("Di"), invited("Ed"))
     tell(kim, vpn, [ann])
     rotate(kim, vpn)
@@ -62,7 +60,7 @@ test "the new version is for those who have access and remain, even if they miss
 
 test "a keeper declines only the request that they read, and says why" {
   play(() => {
-    Team { lead, kim, ann, vpn, .. } = small_team()
+    SmallTeam { lead, kim, ann, vpn, .. } = small_team()
     ask(ann, vpn, "Curious")
     declining = Server.requests.decline(vpn, ledger_of(kim, vpn).requests[0], "Use SSO")
     expect lead.send(declining) fails e and e.kind is :forbidden
@@ -78,7 +76,7 @@ test "a keeper declines only the request that they read, and says why" {
 
 test "a handover counts though its request was withdrawn, and can't be withdrawn itself" {
   play(() => {
-    Team { kim, ann, vpn, .. } = small_team()
+    SmallTeam { kim, ann, vpn, .. } = small_team()
     ask(ann, vpn)
     ann.send(Server.requests.withdraw(vpn))
     expect ledger_of(kim, vpn).requests.is_empty()
@@ -90,7 +88,7 @@ test "a handover counts though its request was withdrawn, and can't be withdrawn
 
 test "nobody but the keeper ends another's access, and the keeper's own can't end" {
   play(() => {
-    Team { lead, kim, ann, bo, vpn } = small_team()
+    SmallTeam { lead, kim, ann, bo, vpn } = small_team()
     tell(kim, vpn, [ann, bo])
     for other in [lead, bo] {
       expect other.send(Server.requests.end_access(vpn, ann.id)) fails e and e.kind is :forbidden
@@ -103,7 +101,7 @@ test "nobody but the keeper ends another's access, and the keeper's own can't en
 
 test "no request stays open for a leaver or a retired credential, or is saved with a secret" {
   play(() => {
-    Team { lead, kim, ann, bo, vpn } = small_team()
+    SmallTeam { lead, kim, ann, bo, vpn } = small_team()
     expect ask(ann, vpn, "Is it still AKIAIOSFODNN7EXAMPLE?") fails e
       and e.message.contains("looks like a secret")
     for engineer in [ann, bo] { ask(engineer, vpn) }

@@ -1,12 +1,12 @@
 import server/scenarios { kill, start }
-import ./credentials { listed, make_keeper, statuses }
-import ./departures { see_off }
-import ./keeper { known_to, ledger_of, rotate, tell }
+import ./credentials
+import ./keeper
 import ./main { play }
-import ./people { Actor }
-import ./sample_team { VaultTeam, vault_team }
-import ./storage { pull_out, put_in }
 import ./requests
+import ./testing/actors { Actor }
+import ./testing/readouts { known_to, ledger_of, statuses }
+import ./testing/steps { listed, make_keeper, pull_out, put_in, rotate, see_off, tell }
+import ./testing/teams { VaultTeam, vault_team }
 
 with scenarios
 

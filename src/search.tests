@@ -1,13 +1,13 @@
 // The search above each table.
 import test_tabs { BrowserTab, css }
 import server/scenarios
-import ./keeper { ledger_of }
-import ./departures { see_off }
+import ./keeper
 import ./main { play }
-import ./people { invited, invitee }
-import ./requests { ask }
-import ./storage { put_in }
-import ./sample_team { SampleTeam, VaultTeam, sample_team, vault_team }
+import ./requests
+import ./testing/actors { invited, invitee }
+import ./testing/readouts { ledger_of }
+import ./testing/steps { ask, put_in, see_off }
+import ./testing/teams { SampleTeam, VaultTeam, sample_team, vault_team }
 
 with scenarios, test_tabs
 

@@ -2,12 +2,13 @@ import calls { Edit }
 import random
 import server/scenarios { count_writes_containing }
 import ./credentials { Details }
-import ./keeper { Team, ledger_of, small_team }
 import ./main { play }
 import ./people
-import ./requests { ask }
+import ./requests
 import ./rows { Name, Note }
-import ./sample_team { VaultTeam, vault_team }
+import ./testing/readouts { ledger_of }
+import ./testing/steps { ask }
+import ./testing/teams { SmallTeam, VaultTeam, small_team, vault_team }
 
 const digits = "0123456789"
 const base32 = "ABCDEFGHIJKLMNOPQRSTUVWXYZ234567"
@@ -65,7 +66,7 @@ test "no text around a secret hides it, unless it directly follows a letter or a
 
 test "no name or note saves a secret" with scenarios {
   play(() => {
-    Team { lead, kim, ann, bo, vpn } = small_team()
+    SmallTeam { lead, kim, ann, bo, vpn } = small_team()
     ask(ann, vpn)
     secret: Name = "AKIAIOSFODNN7EXAMPLE"
     (named, described) = (Details { name: secret }, Details { name: "AWS", purpose: secret })

@@ -1,20 +1,12 @@
 import server/scenarios
-import ./credentials { listed }
-import ./departures { history_of }
 import ./keeper
 import ./main { play }
-import ./people { Actor }
-import ./sample_team { VaultTeam, vault_team }
+import ./testing/actors { Actor }
+import ./testing/readouts { history_of }
+import ./testing/steps { listed, pull_out, put_in }
+import ./testing/teams { VaultTeam, vault_team }
 
 with scenarios
-
-pub fn put_in(keeper: Actor, id: Str, holder_id: Str) {
-  keeper.send(Server.storage.store_in(id, holder_id))
-}
-
-pub fn pull_out(keeper: Actor, id: Str, holder_id: Str) {
-  keeper.send(Server.storage.take_out(id, holder_id))
-}
 
 // The names of its holders, of its contents and of all that it opens.
 fn names_around(anyone: Actor, id: Str) -> List<Text> {

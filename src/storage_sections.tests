@@ -1,13 +1,13 @@
 import test_tabs { BrowserTab, css }
 import server/scenarios
-import ./credential_screen { comes_to_show }
-import ./departures { see_off }
 import ./credentials
-import ./keeper { rotate }
+import ./keeper
 import ./main { play }
-import ./people { Actor }
-import ./sample_team { VaultTeam, vault_team }
-import ./storage { pull_out, put_in }
+import ./storage
+import ./testing/actors { Actor }
+import ./testing/readouts { comes_to_show }
+import ./testing/steps { pull_out, put_in, rotate, see_off }
+import ./testing/teams { VaultTeam, vault_team }
 
 with scenarios, test_tabs
 

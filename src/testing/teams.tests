@@ -1,13 +1,22 @@
-// A team with some history, for the page's tests and for screenshots.
+// The teams that scenes start from.
 import calls { Edit }
 import server/scenarios { wait }
-import ./credentials { Details }
-import ./keeper { rotate, tell }
-import ./people { Actor, first_lead, invited }
-import ./requests { ask }
-import ./rows { Impact }
-import ./storage { put_in }
+import ../credentials { Details }
+import ../people
+import ../requests
+import ../rows { Impact }
+import ./actors { Actor, first_lead, invited }
+import ./steps { ask, listed, put_in, rotate, tell }
 
+// Most scenes start from this, in which Kim keeps the VPN's password.
+pub data SmallTeam { lead: Actor, kim: Actor, ann: Actor, bo: Actor, vpn: Text }
+
+pub fn small_team() -> SmallTeam {
+  (lead, kim) = (first_lead(), invited("Kim"))
+  SmallTeam { vpn: listed(lead, "VPN", kim), lead, kim, bo: invited("Bo"), ann: invited("Ann") }
+}
+
+// A team with some history, for the page's tests and for screenshots.
 pub data SampleTeam {
   lena: Actor,
   kim: Actor,
