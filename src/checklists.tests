@@ -7,7 +7,7 @@ import ./main { play }
 import ./state { with_long_history, with_old_retirement }
 import ./testing/readouts { comes_to_show, key_cards }
 import ./testing/steps { listed, make_keeper, pull_out, put_in, rotate, see_off, tell }
-import ./testing/teams { LeesTeam, SampleTeam, VaultTeam, lees_team, sample_team, vault_team }
+import ./testing/teams { SampleTeam, SmallTeam, VaultTeam, sample_team, small_team, vault_team }
 
 test "a lead previews a departure, records it, and watches the keepers finish the list"
     with scenarios, test_tabs {
@@ -77,12 +77,14 @@ const all_clear = "Nothing that they were told is still in use."
 test "what a leaver retired is listed apart and can be copied, and isn't counted or called clear"
     with scenarios, test_tabs {
   play(() => {
-    LeesTeam { lee, kim, vpn, orders, .. } = lees_team()
+    SmallTeam { lead, kim, bo, vpn, .. } = small_team()
+    orders = listed(lead, "Orders", kim)
+    tell(kim, vpn, [bo])
     wait(1h)
     kim.send(Server.keeper.retire(orders, 1))
     wait(1h)
-    see_off(lee, kim)
-    tab = lee.open_tab("/people/{kim.id}")
+    see_off(lead, kim)
+    tab = lead.open_tab("/people/{kim.id}")
     expect parts(tab) == ["VPN", "Orders", ""] and tab.is_visible("0 of 1 dealt with")
     expect tab.texts(css("#own-word :is(h2, p, li)")) == [
       "Retired on their own word",
@@ -94,7 +96,7 @@ test "what a leaver retired is listed apart and can be copied, and isn't counted
     expect tab.copied() == """
       Keys to change for Kim
 
-      - [ ] VPN, version 1. Keeper: to be named. Then tell Dev.
+      - [ ] VPN, version 1. Keeper: to be named. Then tell Bo.
 
       Retired on their own word
 
@@ -102,8 +104,8 @@ test "what a leaver retired is listed apart and can be copied, and isn't counted
 
       """
 
-    make_keeper(lee, vpn, lee)
-    rotate(lee, vpn)
+    make_keeper(lead, vpn, lead)
+    rotate(lead, vpn)
     expect comes_to_show(tab, "1 of 1 dealt with")
     expect parts(tab) == ["", "Orders", "VPN"] and not tab.is_visible(all_clear)
     tab.click("Copy the list")
@@ -121,30 +123,34 @@ test "what a leaver retired is listed apart and can be copied, and isn't counted
 test "only the latest retirement counts, and only while the credential is retired"
     with scenarios, test_tabs {
   play(() => {
-    LeesTeam { lee, kim, orders, .. } = lees_team()
+    SmallTeam { lead, kim, bo, vpn, .. } = small_team()
+    orders = listed(lead, "Orders", kim)
+    tell(kim, vpn, [bo])
     kim.send(Server.keeper.retire(orders, 1))
-    see_off(lee, kim)
-    make_keeper(lee, orders, lee)
-    expect parts(lee.open_tab("/people/{kim.id}")) == ["VPN", "Orders", ""]
+    see_off(lead, kim)
+    make_keeper(lead, orders, lead)
+    expect parts(lead.open_tab("/people/{kim.id}")) == ["VPN", "Orders", ""]
 
-    lee.send(Server.keeper.restore(orders))
-    expect lee.send(Server.credentials.one(orders)).status is :exposed
-    tab = lee.open_tab("/people/{kim.id}")
+    lead.send(Server.keeper.restore(orders))
+    expect lead.send(Server.credentials.one(orders)).status is :exposed
+    tab = lead.open_tab("/people/{kim.id}")
     expect parts(tab) == ["Orders, VPN", "", ""] and not tab.is_visible("Retired on their own word")
 
-    lee.send(Server.keeper.retire(orders, 1))
-    expect parts(lee.open_tab("/people/{kim.id}")) == ["VPN", "", "Orders"]
-    expect parts(lee.open_tab("/people/{lee.id}")) == ["", "Orders", ""]
+    lead.send(Server.keeper.retire(orders, 1))
+    expect parts(lead.open_tab("/people/{kim.id}")) == ["VPN", "", "Orders"]
+    expect parts(lead.open_tab("/people/{lead.id}")) == ["", "Orders", ""]
   })
 }
 
 test "someone who retired everything has the worst first, with no tally and no all-clear"
     with scenarios, test_tabs {
   play(() => {
-    LeesTeam { lee, kim, vpn, orders, .. } = lees_team()
-    root = listed(lee, "Root", kim, :critical)
+    SmallTeam { lead, kim, bo, vpn, .. } = small_team()
+    orders = listed(lead, "Orders", kim)
+    tell(kim, vpn, [bo])
+    root = listed(lead, "Root", kim, :critical)
     for id in [vpn, root, orders] { kim.send(Server.keeper.retire(id, 1)) }
-    tab = lee.open_tab("/people/{kim.id}")
+    tab = lead.open_tab("/people/{kim.id}")
     expect parts(tab) == ["", "Root, Orders, VPN", ""]
     tab.click("Record departure")
     tab.click("Yes, they've left")
@@ -156,18 +162,19 @@ test "someone who retired everything has the worst first, with no tally and no a
 test "a credential is dealt with by what last ended the last version that they were given"
     with scenarios {
   play(() => {
-    LeesTeam { lee, kim, dev, ann, vpn, .. } = lees_team()
+    SmallTeam { lead, kim, ann, bo, vpn } = small_team()
+    tell(kim, vpn, [bo])
     rotate(kim, vpn)
-    tell(kim, vpn, [dev])
+    tell(kim, vpn, [bo])
     wait(1h)
-    see_off(lee, dev)
+    see_off(lead, bo)
     kim.send(Server.keeper.retire(vpn, 2))
     kim.send(Server.keeper.restore(vpn))
-    make_keeper(lee, vpn, ann)
+    make_keeper(lead, vpn, ann)
     rotate(ann, vpn)
-    make_keeper(lee, vpn, kim)
+    make_keeper(lead, vpn, kim)
     kim.send(Server.keeper.retire(vpn, 3))
-    settled = lee.send(Server.checklists.for_person(dev.id)).settled
+    settled = lead.send(Server.checklists.for_person(bo.id)).settled
     expect settled.map(it => (it.entry.id, it.by, it.was_retired)) == [(vpn, "Ann", false)]
   })
 }

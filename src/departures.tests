@@ -8,7 +8,7 @@ import ./people
 import ./testing/actors { Actor, actor, first_lead, invited, invitee }
 import ./testing/readouts { comes_to_show, exposed_to, history_of, ledger_of, statuses }
 import ./testing/steps { listed, make_keeper, rotate, see_off, tell, welcome_back }
-import ./testing/teams { LeesTeam, SmallTeam, VaultTeam, lees_team, small_team, vault_team }
+import ./testing/teams { SmallTeam, VaultTeam, small_team, vault_team }
 
 with scenarios
 
@@ -125,47 +125,54 @@ fn moves_shown(lead: Actor, person: Actor) -> List<Text> {
 
 test "a departure and a return each add one line, even if they're recorded twice" with test_tabs {
   play(() => {
-    LeesTeam { lee, kim, dev, vpn, orders, .. } = lees_team()
-    for _ in 0..2 { see_off(lee, dev) }
-    for _ in 0..2 { welcome_back(lee, dev) }
+    SmallTeam { lead, kim, bo, vpn, .. } = small_team()
+    orders = listed(lead, "Orders", kim)
+    tell(kim, vpn, [bo])
+    for _ in 0..2 { see_off(lead, bo) }
+    for _ in 0..2 { welcome_back(lead, bo) }
     expect history_of(kim, vpn) == [
-      "Kim gave version 1 to Dev.",
-      "Lee recorded the departure of Dev, who knows version 1.",
-      "Lee brought back Dev, who knows version 1.",
+      "Kim gave version 1 to Bo.",
+      "Security lead recorded the departure of Bo, who knows version 1.",
+      "Security lead brought back Bo, who knows version 1.",
     ]
     expect history_of(kim, orders).is_empty()
     expect ledger_of(kim, vpn).entry.status is :in_use
-    expect moves_shown(lee, dev) == ["Lee brought them back.", "Lee recorded their departure."]
-    expect not lee.open_tab("/people/{kim.id}").is_visible("Departures and returns")
+    expect moves_shown(lead, bo)
+      == ["Security lead brought them back.", "Security lead recorded their departure."]
+    expect not lead.open_tab("/people/{kim.id}").is_visible("Departures and returns")
   })
 }
 
 test "a return adds no line to a credential that was replaced in the meantime" with test_tabs {
   play(() => {
-    LeesTeam { lee, kim, dev, vpn, .. } = lees_team()
-    see_off(lee, dev)
+    SmallTeam { lead, kim, bo, vpn, .. } = small_team()
+    tell(kim, vpn, [bo])
+    see_off(lead, bo)
     rotate(kim, vpn)
-    welcome_back(lee, dev)
+    welcome_back(lead, bo)
     expect history_of(kim, vpn)[1..] == [
-      "Lee recorded the departure of Dev, who knows version 1.",
+      "Security lead recorded the departure of Bo, who knows version 1.",
       "Kim replaced it with version 2.",
     ]
-    expect moves_shown(lee, dev) == ["Lee brought them back.", "Lee recorded their departure."]
+    expect moves_shown(lead, bo)
+      == ["Security lead brought them back.", "Security lead recorded their departure."]
   })
 }
 
 test "a retired credential gets no line, and one that was handed over late gets the return" {
   play(() => {
-    LeesTeam { lee, kim, dev, vpn, orders, .. } = lees_team()
+    SmallTeam { lead, kim, bo, vpn, .. } = small_team()
+    orders = listed(lead, "Orders", kim)
+    tell(kim, vpn, [bo])
     kim.send(Server.keeper.retire(vpn, 1))
     rotate(kim, orders)
-    see_off(lee, dev)
-    kim.send(Server.keeper.hand_over_late(orders, 2, dev.id))
-    welcome_back(lee, dev)
+    see_off(lead, bo)
+    kim.send(Server.keeper.hand_over_late(orders, 2, bo.id))
+    welcome_back(lead, bo)
     expect history_of(kim, vpn)[1..] == ["Kim retired it."]
     expect history_of(kim, orders)[1..] == [
-      "Kim recorded that Dev left knowing version 2.",
-      "Lee brought back Dev, who knows version 2.",
+      "Kim recorded that Bo left knowing version 2.",
+      "Security lead brought back Bo, who knows version 2.",
     ]
   })
 }
@@ -173,21 +180,22 @@ test "a retired credential gets no line, and one that was handed over late gets 
 test "each departure and return keeps its own lead and time, and only leads see them"
     with test_tabs {
   play(() => {
-    LeesTeam { lee, kim, dev, .. } = lees_team()
+    SmallTeam { lead, kim, bo, vpn, .. } = small_team()
+    tell(kim, vpn, [bo])
     max = invited("Max", :lead)
-    for (lead, is_leaving) in [(lee, true), (max, true), (max, false), (lee, false), (max, true)] {
+    for (by, is_leaving) in [(lead, true), (max, true), (max, false), (lead, false), (max, true)] {
       wait(1h)
-      if is_leaving { see_off(lead, dev) } else { welcome_back(lead, dev) }
+      if is_leaving { see_off(by, bo) } else { welcome_back(by, bo) }
     }
 
     kill()
     start([])
-    expect lee.open_tab("/people/{dev.id}").texts(css(".timeline li")) == [
+    expect lead.open_tab("/people/{bo.id}").texts(css(".timeline li")) == [
       "Max recorded their departure. Mar 1, 2027, 2:00 PM",
       "Max brought them back. Mar 1, 2027, 12:00 PM",
-      "Lee recorded their departure. Mar 1, 2027, 10:00 AM",
+      "Security lead recorded their departure. Mar 1, 2027, 10:00 AM",
     ]
-    for id in [dev.id, kim.id] {
+    for id in [bo.id, kim.id] {
       expect kim.send(Server.departures.lines(id)) fails e and e.kind is :forbidden
     }
   })
@@ -196,18 +204,20 @@ test "each departure and return keeps its own lead and time, and only leads see 
 test "every departure and return can be reached, a page at a time" with test_tabs {
   set_time_limit(2m)
   play(() => {
-    LeesTeam { lee, dev, .. } = lees_team()
+    SmallTeam { lead, kim, bo, vpn, .. } = small_team()
+    tell(kim, vpn, [bo])
     for _ in 0..51 {
-      see_off(lee, dev)
-      welcome_back(lee, dev)
+      see_off(lead, bo)
+      welcome_back(lead, bo)
     }
 
-    see_off(lee, dev)
+    see_off(lead, bo)
     written = List.filled_by(103, i => {
-      Text(if i % 2 == 0 { "Lee recorded their departure." } else { "Lee brought them back." })
+      deed = if i % 2 == 0 { "recorded their departure" } else { "brought them back" }
+      Text("Security lead {deed}.")
     })
 
-    tab = lee.open_tab("/people/{dev.id}")
+    tab = lead.open_tab("/people/{bo.id}")
     for (button, from, to) in [
       ("Show more", 0, 100), ("Show older lines", 100, 103), ("Back to the newest", 0, 100),
     ] {
@@ -216,7 +226,7 @@ test "every departure and return can be reached, a page at a time" with test_tab
     }
 
     for (before, size) in [(Int.min_value(), 0), (0, 0), (1, 1), (Int.max_value(), 100)] {
-      expect lee.send(Server.departures.lines(dev.id, before)).size == size
+      expect lead.send(Server.departures.lines(bo.id, before)).size == size
     }
   })
 }
@@ -226,11 +236,12 @@ fn question(tab: BrowserTab) -> List<Text> { tab.texts(css("dialog :is(p, li)"))
 test "the question before a return names the role, and what nobody else keeps exposed"
     with test_tabs {
   play(() => {
-    LeesTeam { lee, kim, dev, ann, vpn, orders } = lees_team()
-    tell(kim, vpn, [ann])
-    tell(kim, orders, [dev])
-    for leaver in [ann, dev] { see_off(lee, leaver) }
-    tab = lee.open_tab("/people/{dev.id}")
+    SmallTeam { lead, kim, ann, bo, vpn } = small_team()
+    orders = listed(lead, "Orders", kim)
+    tell(kim, vpn, [ann, bo])
+    tell(kim, orders, [bo])
+    for leaver in [ann, bo] { see_off(lead, leaver) }
+    tab = lead.open_tab("/people/{bo.id}")
     tab.click("Bring back")
     expect question(tab) == [
       "They'll be able to sign in, with the role of engineer and the access that they had before.",
@@ -241,7 +252,7 @@ test "the question before a return names the role, and what nobody else keeps ex
     tab.click("Yes, bring them back")
     expect question(tab).is_empty() and tab.is_visible("Record departure")
     for id in [vpn, orders] {
-      expect history_of(kim, id).last() == "Lee brought back Dev, who knows version 1."
+      expect history_of(kim, id).last() == "Security lead brought back Bo, who knows version 1."
     }
 
     expect exposed_to(kim, vpn) == ["Ann"] and exposed_to(kim, orders).is_empty()
@@ -251,19 +262,19 @@ test "the question before a return names the role, and what nobody else keeps ex
 test "the question says if nothing would stop being exposed, and follows changes while it's open"
     with test_tabs {
   play(() => {
-    LeesTeam { lee, kim, dev, ann, vpn, .. } = lees_team()
-    tell(kim, vpn, [ann])
-    for leaver in [ann, dev] { see_off(lee, leaver) }
-    tab = lee.open_tab("/people/{dev.id}")
+    SmallTeam { lead, kim, ann, bo, vpn } = small_team()
+    tell(kim, vpn, [ann, bo])
+    for leaver in [ann, bo] { see_off(lead, leaver) }
+    tab = lead.open_tab("/people/{bo.id}")
     tab.click("Bring back")
     expect question(tab)[1..] == ["No credential would stop being exposed."]
 
-    lee.send(Server.people.set_role(dev.id, :lead))
-    welcome_back(lee, ann)
+    lead.send(Server.people.set_role(bo.id, :lead))
+    welcome_back(lead, ann)
     expect comes_to_show(tab, "1 credential would stop being exposed:")
     expect question(tab)[0].contains("the role of security lead") and question(tab)[2..] == ["VPN"]
     tab.click("Cancel")
-    expect question(tab).is_empty() and exposed_to(kim, vpn) == ["Dev"]
+    expect question(tab).is_empty() and exposed_to(kim, vpn) == ["Bo"]
   })
 }
 

@@ -1,9 +1,7 @@
 // What a departure does to the invitations that the leaver made.
 import random
 import test_tabs { BrowserTab, css }
-import server/scenarios {
-  Checkpoint, anonymous, becomes_true, checkpoint, kill, move_clock, set_peer, start, wait,
-}
+import server/scenarios { Checkpoint, anonymous, becomes_true, checkpoint, kill, move_clock, set_peer, start, wait }
 import ./credentials
 import ./departures
 import ./keeper

@@ -2,26 +2,12 @@ import test_tabs { BrowserTab, css }
 import server/scenarios { becomes_true, wait }
 import ./keeper
 import ./main { play }
-import ./testing/actors { Actor, first_lead, invited }
+import ./testing/actors { Actor, invited }
 import ./testing/readouts { comes_to_show }
 import ./testing/steps { listed, make_keeper, pull_out, put_in, rotate, see_off, tell }
 import ./testing/teams { VaultTeam, vault_team }
 
 with scenarios, test_tabs
-
-// Lee is the lead. Kim keeps Vault, Orders and VPN. She has given Vault to Bo and Dev, and Orders
-// to Ann and Bo, and after the delay has stored Orders in Vault.
-fn kims_team(delay: Duration = 0s) -> VaultTeam {
-  (lee, kim, omar) = (first_lead(), invited("Kim"), invited("Omar"))
-  (dev, bo, ann) = (invited("Dev"), invited("Bo"), invited("Ann"))
-  (vault, orders) = (listed(lee, "Vault", kim), listed(lee, "Orders", kim))
-  vpn = listed(lee, "VPN", kim)
-  tell(kim, vault, [bo, dev])
-  tell(kim, orders, [ann, bo])
-  wait(delay)
-  put_in(kim, orders, vault)
-  VaultTeam { lee, kim, omar, ann, bo, dev, vault, orders, vpn }
-}
 
 // Kim keeps every holder, so she should see just what Lee does.
 fn either(lead: Actor, keeper: Actor) -> Actor {
@@ -40,7 +26,7 @@ fn has_no_part(tab: BrowserTab) -> Bool {
 
 test "a credential's page names those who could have read it, below those who know it" {
   play(() => {
-    VaultTeam { lee, kim, ann, dev, vault, orders, vpn, .. } = kims_team()
+    VaultTeam { lee, kim, ann, dev, vault, orders, vpn, .. } = vault_team(kim_keeps_all: true)
     viewer = either(lee, kim)
     tab = page(viewer, orders)
     expect tab.texts(css("#knowers strong")) == ["Ann", "Bo", "Kim"] and names(tab) == ["Dev"]
@@ -56,7 +42,7 @@ test "a credential's page names those who could have read it, below those who kn
 
 test "readers at any depth are in the order of their names, whatever the case" {
   play(() => {
-    VaultTeam { lee, kim, vault, orders, vpn, .. } = kims_team()
+    VaultTeam { lee, kim, vault, orders, vpn, .. } = vault_team(kim_keeps_all: true)
     viewer = either(lee, kim)
     put_in(kim, vpn, orders)
     expect names(page(viewer, vpn)) == ["Ann", "Bo", "Dev"]
@@ -67,7 +53,7 @@ test "readers at any depth are in the order of their names, whatever the case" {
 
 test "taking a credential out keeps its readers and adds none, and replacing it ends the part" {
   play(() => {
-    VaultTeam { lee, kim, omar, vault, orders, .. } = kims_team()
+    VaultTeam { lee, kim, omar, vault, orders, .. } = vault_team(kim_keeps_all: true)
     viewer = either(lee, kim)
     pull_out(kim, orders, vault)
     tell(kim, vault, [omar])
@@ -79,7 +65,7 @@ test "taking a credential out keeps its readers and adds none, and replacing it 
 
 test "a reader who is given the version moves to the other list, while the page is open" {
   play(() => {
-    VaultTeam { lee, kim, bo, orders, .. } = kims_team()
+    VaultTeam { lee, kim, bo, orders, .. } = vault_team(kim_keeps_all: true)
     viewer = either(lee, kim)
     tab = page(viewer, orders)
     rotate(kim, orders)
@@ -93,7 +79,7 @@ test "a reader who is given the version moves to the other list, while the page 
 
 test "a reader who leaves is marked, and stays until the credential itself is replaced" {
   play(() => {
-    VaultTeam { lee, kim, dev, vault, orders, .. } = kims_team()
+    VaultTeam { lee, kim, dev, vault, orders, .. } = vault_team(kim_keeps_all: true)
     viewer = either(lee, kim)
     see_off(lee, dev)
     expect page(viewer, orders).texts(css("#readers .has-left :is(strong, .badge)"))
@@ -107,22 +93,25 @@ test "a reader who leaves is marked, and stays until the credential itself is re
 
 test "each reader has the first moment at which they could have read it" {
   play(() => {
-    VaultTeam { lee, kim, omar, vault, orders, .. } = kims_team(delay: 24h)
+    VaultTeam { lee, kim, omar, vault, vpn, .. } = vault_team(kim_keeps_all: true)
     viewer = either(lee, kim)
+    wait(24h)
+    put_in(kim, vpn, vault)
     wait(24h)
     tell(kim, vault, [omar])
     wait(24h)
-    pull_out(kim, orders, vault)
-    put_in(kim, orders, vault)
-    tab = page(viewer, orders)
-    expect names(tab) == ["Dev", "Omar"]
-    expect times(tab) == ["Since Mar 2, 2027, 9:00 AM", "Since Mar 3, 2027, 9:00 AM"]
+    pull_out(kim, vpn, vault)
+    put_in(kim, vpn, vault)
+    tab = page(viewer, vpn)
+    expect names(tab) == ["Bo", "Dev", "Omar"]
+    expect times(tab)
+      == ["Since Mar 2, 2027, 9:00 AM", "Since Mar 2, 2027, 9:00 AM", "Since Mar 3, 2027, 9:00 AM"]
   })
 }
 
 test "a retired credential has no such part, and gets the same one back" {
   play(() => {
-    VaultTeam { lee, kim, orders, .. } = kims_team()
+    VaultTeam { lee, kim, orders, .. } = vault_team(kim_keeps_all: true)
     viewer = either(lee, kim)
     wait(24h)
     kim.send(Server.keeper.retire(orders, 1))
@@ -156,7 +145,7 @@ test "of those who know someone else's holder, a keeper is only shown the leaver
 
 test "a keeper still sees who could have read it through their own holder, but no times" {
   play(() => {
-    VaultTeam { lee, kim, omar, ann, bo, dev, vault, orders, .. } = kims_team()
+    VaultTeam { lee, kim, omar, ann, bo, dev, vault, orders, .. } = vault_team(kim_keeps_all: true)
     safe = listed(lee, "Safe", omar)
     tell(omar, safe, [dev, invited("Cy")])
     put_in(kim, orders, safe)
@@ -173,7 +162,7 @@ test "a keeper still sees who could have read it through their own holder, but n
 
 test "someone else's holder hides its people at any depth, until all that it opened is replaced" {
   play(() => {
-    VaultTeam { lee, kim, omar, vault, orders, .. } = kims_team()
+    VaultTeam { lee, kim, omar, vault, orders, .. } = vault_team(kim_keeps_all: true)
     safe = listed(lee, "Safe", omar)
     put_in(kim, vault, safe)
     pull_out(kim, vault, safe)
@@ -192,7 +181,7 @@ test "someone else's holder hides its people at any depth, until all that it ope
 
 test "someone else's holder hides nothing if it never opened this version" {
   play(() => {
-    VaultTeam { lee, kim, omar, vault, orders, .. } = kims_team()
+    VaultTeam { lee, kim, omar, vault, orders, .. } = vault_team(kim_keeps_all: true)
     safe = listed(lee, "Safe", omar)
     if each(false, true) {
       pull_out(kim, orders, vault)
@@ -211,7 +200,7 @@ test "someone else's holder hides nothing if it never opened this version" {
 
 test "what a keeper sees follows who keeps the holder now" {
   play(() => {
-    VaultTeam { lee, kim, omar, vault, orders, .. } = kims_team()
+    VaultTeam { lee, kim, omar, vault, orders, .. } = vault_team(kim_keeps_all: true)
     make_keeper(lee, vault, omar)
     expect has_no_part(page(kim, orders)) and is_partial(page(kim, orders))
     make_keeper(lee, orders, omar)
@@ -221,7 +210,7 @@ test "what a keeper sees follows who keeps the holder now" {
 
 test "a keeper's own holder vouches for nobody who only got into it while it was retired" {
   play(() => {
-    VaultTeam { lee, kim, omar, vault, orders, .. } = kims_team()
+    VaultTeam { lee, kim, omar, vault, orders, .. } = vault_team(kim_keeps_all: true)
     (safe, drawer) = (listed(lee, "Safe", omar), listed(lee, "Drawer", kim))
     put_in(kim, orders, safe)
     put_in(kim, vault, drawer)

@@ -2,9 +2,7 @@
 import calls { ExportCall }
 import json { Json }
 import test_tabs { BrowserTab }
-import server/scenarios {
-  Checkpoint, TestClient, anonymous, as_user, becomes_true, checkpoint, last_as_reply,
-}
+import server/scenarios { Checkpoint, TestClient, anonymous, as_user, becomes_true, checkpoint, last_as_reply }
 import ../account
 import ../people
 import ../reset

@@ -10,8 +10,8 @@ import ./actors { Actor }
 import ./readouts { version_of }
 
 // Lists a credential, and returns its id.
-pub fn listed(lead: Actor, name: Str, keeper: Actor, impact: Impact = :normal) -> Text {
-  lead.send(Server.credentials.add(Details { name, impact }, keeper.id))
+pub fn listed(lead: Actor, name: Str, keeper: Actor, impact: Impact = :normal, purpose: Str = "") -> Text {
+  lead.send(Server.credentials.add(Details { name, purpose, impact }, keeper.id))
 }
 
 pub fn make_keeper(lead: Actor, id: Str, keeper: Actor) {

@@ -1,19 +1,51 @@
 // The teams that scenes start from.
 import calls { Edit }
 import server/scenarios { wait }
-import ../credentials { Details }
 import ../people
 import ../requests
-import ../rows { Impact }
+import ../rows { Name }
 import ./actors { Actor, first_lead, invited }
 import ./steps { ask, listed, put_in, rotate, tell }
 
-// Most scenes start from this, in which Kim keeps the VPN's password.
+// The lead is called "Security lead". Kim keeps VPN, which is at version 1, and has told nobody.
 pub data SmallTeam { lead: Actor, kim: Actor, ann: Actor, bo: Actor, vpn: Text }
 
 pub fn small_team() -> SmallTeam {
   (lead, kim) = (first_lead(), invited("Kim"))
   SmallTeam { vpn: listed(lead, "VPN", kim), lead, kim, bo: invited("Bo"), ann: invited("Ann") }
+}
+
+// Lee is the lead, and the others are engineers. All three credentials are at version 1.
+pub data VaultTeam {
+  lee: Actor,
+  kim: Actor,
+  omar: Actor,
+  ann: Actor,
+  bo: Actor,
+  dev: Actor,
+  vault: Text,
+  orders: Text,
+  vpn: Text,
+}
+
+// Kim keeps Vault, and has given it to Dev. Omar keeps Orders and VPN, has given Orders to Ann, and
+// has stored Orders in Vault.
+//
+// With `kim_keeps_all`, Kim takes Omar's part too, and has also given Vault and Orders to Bo.
+pub fn vault_team(kim_keeps_all: Bool = false) -> VaultTeam {
+  (lee, kim, omar) = (lead_named("Lee"), invited("Kim"), invited("Omar"))
+  (dev, bo, ann) = (invited("Dev"), invited("Bo"), invited("Ann"))
+  keeper = if kim_keeps_all { kim } else { omar }
+  vault = listed(lee, "Vault", kim)
+  (vpn, orders) = (listed(lee, "VPN", keeper), listed(lee, "Orders", keeper))
+  tell(kim, vault, [dev])
+  tell(keeper, orders, [ann])
+  if kim_keeps_all {
+    for id in [vault, orders] { tell(kim, id, [bo]) }
+  }
+
+  put_in(keeper, orders, vault)
+  VaultTeam { lee, kim, omar, ann, bo, dev, vault, orders, vpn }
 }
 
 // A team with some history, for the page's tests and for screenshots.
@@ -41,15 +73,14 @@ pub data SampleTeam {
 //     vpn         Kim     2        Bo            Dev and Ann have access, but only had version 1
 //     wifi        Kim     1        Dev           Dev has given up access
 pub fn sample_team() -> SampleTeam {
-  lena = first_lead()
-  _ = lena.send(Server.people.rename(lena.id, Edit.of("Security lead", "Lena Fischer")))
+  lena = lead_named("Lena Fischer")
   (kim, omar) = (invited("Kim Park"), invited("Omar Haddad"))
   (dev, bo, ann) = (invited("Dev Patel"), invited("Bo Lindqvist"), invited("Ann Okafor"))
-  wifi = add(lena, "Office Wi-Fi", "The staff network on both floors", :normal, kim)
-  vpn = add(lena, "VPN shared key", "The tunnel to staging and production", :high, kim)
-  orders = add(lena, "Orders database", "The Postgres superuser in production", :high, omar)
-  aws = add(lena, "AWS root account", "Billing, and every cloud resource", :critical, kim)
-  registrar = add(lena, "Domain registrar", "DNS and renewals for all our domains", :critical, lena)
+  wifi = listed(lena, "Office Wi-Fi", kim, :normal, "The staff network on both floors")
+  vpn = listed(lena, "VPN shared key", kim, :high, "The tunnel to staging and production")
+  orders = listed(lena, "Orders database", omar, :high, "The Postgres superuser in production")
+  aws = listed(lena, "AWS root account", kim, :critical, "Billing, and every cloud resource")
+  registrar = listed(lena, "Domain registrar", lena, :critical, "DNS and renewals for all our domains")
 
   tell(kim, aws, [ann, dev])
   tell(omar, orders, [ann, bo])
@@ -67,45 +98,8 @@ pub fn sample_team() -> SampleTeam {
   SampleTeam { lena, kim, omar, ann, bo, dev, aws, orders, registrar, vpn, wifi }
 }
 
-// Lee is the lead. Kim keeps VPN and Orders, both at version 1, and has given VPN to Dev.
-pub data LeesTeam { lee: Actor, kim: Actor, dev: Actor, ann: Actor, vpn: Text, orders: Text }
-
-pub fn lees_team() -> LeesTeam {
-  lee = first_lead()
-  _ = lee.send(Server.people.rename(lee.id, Edit.of("Security lead", "Lee")))
-  (kim, dev, ann) = (invited("Kim"), invited("Dev"), invited("Ann"))
-  (vpn, orders) = (add(lee, "VPN", "", :normal, kim), add(lee, "Orders", "", :normal, kim))
-  tell(kim, vpn, [dev])
-  LeesTeam { lee, kim, dev, ann, vpn, orders }
-}
-
-// Lee is the lead. Kim keeps Vault, and has given it to Dev. Omar keeps Orders and VPN, has given
-// Orders to Ann, and has stored Orders in Vault. All three are at version 1.
-pub data VaultTeam {
-  lee: Actor,
-  kim: Actor,
-  omar: Actor,
-  ann: Actor,
-  bo: Actor,
-  dev: Actor,
-  vault: Text,
-  orders: Text,
-  vpn: Text,
-}
-
-pub fn vault_team() -> VaultTeam {
-  lee = first_lead()
-  _ = lee.send(Server.people.rename(lee.id, Edit.of("Security lead", "Lee")))
-  (kim, omar) = (invited("Kim"), invited("Omar"))
-  (dev, bo, ann) = (invited("Dev"), invited("Bo"), invited("Ann"))
-  vault = add(lee, "Vault", "", :normal, kim)
-  (vpn, orders) = (add(lee, "VPN", "", :normal, omar), add(lee, "Orders", "", :normal, omar))
-  tell(kim, vault, [dev])
-  tell(omar, orders, [ann])
-  put_in(omar, orders, vault)
-  VaultTeam { lee, kim, omar, ann, bo, dev, vault, orders, vpn }
-}
-
-fn add(lead: Actor, name: Str, purpose: Str, impact: Impact, keeper: Actor) -> Text {
-  lead.send(Server.credentials.add(Details { name, purpose, impact }, keeper.id))
+fn lead_named(name: Name) -> Actor {
+  lead = first_lead()
+  _ = lead.send(Server.people.rename(lead.id, Edit.of("Security lead", name)))
+  lead
 }
