@@ -67,9 +67,16 @@ test "the list of people counts the current versions that each knows, and is onl
   })
 }
 
-// The names under "Still to replace", "Retired on their own word" and "Dealt with since they left".
-fn parts(tab: BrowserTab) -> List<Text> {
-  [".key-card h3", "#own-word a", "#settled a"].map(selector => tab.texts(css(selector)).join(", "))
+// The names in each part of a checklist.
+data Parts { to_replace: Text = "", could_read: Text = "", own_word: Text = "", settled: Text = "" }
+
+fn parts(tab: BrowserTab) -> Parts {
+  Parts {
+    to_replace: tab.texts(css("section:not(#could-have-read) > .key-card h3")).join(", "),
+    could_read: tab.texts(css("#could-have-read h3")).join(", "),
+    own_word: tab.texts(css("#own-word a")).join(", "),
+    settled: tab.texts(css("#settled a")).join(", "),
+  }
 }
 
 const all_clear = "Nothing that they were told is still in use."
@@ -85,7 +92,8 @@ test "what a leaver retired is listed apart and can be copied, and isn't counted
     wait(1h)
     see_off(lead, kim)
     tab = lead.open_tab("/people/{kim.id}")
-    expect parts(tab) == ["VPN", "Orders", ""] and tab.is_visible("0 of 1 dealt with")
+    expect parts(tab) == Parts { to_replace: "VPN", own_word: "Orders" }
+      and tab.is_visible("0 of 1 dealt with")
     expect tab.texts(css("#own-word :is(h2, p, li)")) == [
       "Retired on their own word",
       "Nobody else has said so. Check that these are really switched off.",
@@ -107,7 +115,8 @@ test "what a leaver retired is listed apart and can be copied, and isn't counted
     make_keeper(lead, vpn, lead)
     rotate(lead, vpn)
     expect comes_to_show(tab, "1 of 1 dealt with")
-    expect parts(tab) == ["", "Orders", "VPN"] and not tab.is_visible(all_clear)
+    expect parts(tab) == Parts { own_word: "Orders", settled: "VPN" }
+      and not tab.is_visible(all_clear)
     tab.click("Copy the list")
     expect tab.copied() == """
       Keys to change for Kim
@@ -129,16 +138,19 @@ test "only the latest retirement counts, and only while the credential is retire
     kim.send(Server.keeper.retire(orders, 1))
     see_off(lead, kim)
     make_keeper(lead, orders, lead)
-    expect parts(lead.open_tab("/people/{kim.id}")) == ["VPN", "Orders", ""]
+    expect parts(lead.open_tab("/people/{kim.id}"))
+      == Parts { to_replace: "VPN", own_word: "Orders" }
 
     lead.send(Server.keeper.restore(orders))
     expect lead.send(Server.credentials.one(orders)).status is :exposed
     tab = lead.open_tab("/people/{kim.id}")
-    expect parts(tab) == ["Orders, VPN", "", ""] and not tab.is_visible("Retired on their own word")
+    expect parts(tab) == Parts { to_replace: "Orders, VPN" }
+      and not tab.is_visible("Retired on their own word")
 
     lead.send(Server.keeper.retire(orders, 1))
-    expect parts(lead.open_tab("/people/{kim.id}")) == ["VPN", "", "Orders"]
-    expect parts(lead.open_tab("/people/{lead.id}")) == ["", "Orders", ""]
+    expect parts(lead.open_tab("/people/{kim.id}"))
+      == Parts { to_replace: "VPN", settled: "Orders" }
+    expect parts(lead.open_tab("/people/{lead.id}")) == Parts { own_word: "Orders" }
   })
 }
 
@@ -151,10 +163,10 @@ test "someone who retired everything has the worst first, with no tally and no a
     root = listed(lead, "Root", kim, :critical)
     for id in [vpn, root, orders] { kim.send(Server.keeper.retire(id, 1)) }
     tab = lead.open_tab("/people/{kim.id}")
-    expect parts(tab) == ["", "Root, Orders, VPN", ""]
+    expect parts(tab) == Parts { own_word: "Root, Orders, VPN" }
     tab.click("Record departure")
     tab.click("Yes, they've left")
-    expect tab.is_visible("Bring back") and parts(tab) == ["", "Root, Orders, VPN", ""]
+    expect tab.is_visible("Bring back") and parts(tab) == Parts { own_word: "Root, Orders, VPN" }
     expect tab.count(css(".tally")) == 0 and not tab.is_visible(all_clear)
   })
 }
@@ -179,13 +191,6 @@ test "a credential is dealt with by what last ended the last version that they w
   })
 }
 
-// The names under "Still to replace", "Could have read" and "Dealt with since they left".
-fn stored_parts(tab: BrowserTab) -> List<Text> {
-  ["section:not(#could-have-read) > .key-card h3", "#could-have-read h3", "#settled a"].map(
-    selector => tab.texts(css(selector)).join(", ")
-  )
-}
-
 test "what a leaver could have read is listed, counted and copied, until it's replaced"
     with scenarios, test_tabs {
   play(() => {
@@ -193,11 +198,13 @@ test "what a leaver could have read is listed, counted and copied, until it's re
     counts = css("td:nth-child(4)")
     expect lee.open_tab("/people").texts(counts) == ["1", "0", "1", "1", "0", "2"]
     tab = lee.open_tab("/people/{dev.id}")
-    expect stored_parts(tab) == ["Vault", "Orders", ""] and tab.count(css(".replace-first")) == 0
+    expect parts(tab) == Parts { to_replace: "Vault", could_read: "Orders" }
+      and tab.count(css(".replace-first")) == 0
     tab.click("Record departure")
     expect tab.has_text(css("dialog"), "2 credentials will have to be replaced")
     tab.click("Yes, they've left")
-    expect stored_parts(tab) == ["Vault", "Orders", ""] and tab.is_visible("0 of 2 dealt with")
+    expect parts(tab) == Parts { to_replace: "Vault", could_read: "Orders" }
+      and tab.is_visible("0 of 2 dealt with")
     expect tab.texts(css("#could-have-read :is(h2, .version, .name, .replace-first)"))
       == ["Could have read", "Version 1", "Dev (left)", "Omar", "Ann", "Replace Vault first"]
     expect lee.open_tab("/people").texts(counts)[2] == "2 to replace"
@@ -214,7 +221,8 @@ test "what a leaver could have read is listed, counted and copied, until it's re
       """
 
     rotate(kim, vault)
-    expect comes_to_show(tab, "1 of 2 dealt with") and stored_parts(tab) == ["", "Orders", "Vault"]
+    expect comes_to_show(tab, "1 of 2 dealt with")
+      and parts(tab) == Parts { could_read: "Orders", settled: "Vault" }
     expect not tab.is_visible(all_clear) and tab.count(css(".replace-first")) == 0
     expect lee.open_tab("/people").texts(counts)[2] == "1 to replace"
     tab.click("Copy the list")
@@ -222,7 +230,7 @@ test "what a leaver could have read is listed, counted and copied, until it's re
       and text.ends_with("read\n\n- [ ] Orders, version 1. Keeper: Omar. Then tell Ann.\n")
 
     rotate(omar, orders)
-    expect comes_to_show(tab, all_clear) and stored_parts(tab) == ["", "", "Orders, Vault"]
+    expect comes_to_show(tab, all_clear) and parts(tab) == Parts { settled: "Orders, Vault" }
     expect not tab.is_visible("Could have read")
   })
 }
@@ -233,7 +241,8 @@ test "a replacement that the leaver could have read deals with nothing" with sce
     see_off(lee, dev)
     rotate(omar, orders)
     tab = lee.open_tab("/people/{dev.id}")
-    expect stored_parts(tab) == ["Vault", "Orders", ""] and tab.is_visible("0 of 2 dealt with")
+    expect parts(tab) == Parts { to_replace: "Vault", could_read: "Orders" }
+      and tab.is_visible("0 of 2 dealt with")
 
     wait(1h)
     if each(false, true) {
@@ -243,7 +252,8 @@ test "a replacement that the leaver could have read deals with nothing" with sce
       rotate(omar, orders)
     }
 
-    expect comes_to_show(tab, "1 of 2 dealt with") and stored_parts(tab) == ["Vault", "", "Orders"]
+    expect comes_to_show(tab, "1 of 2 dealt with")
+      and parts(tab) == Parts { to_replace: "Vault", settled: "Orders" }
     expect tab.has_text(css("#settled small"), "by Omar · Mar 1, 2027, 10:00 AM")
   })
 }
@@ -255,7 +265,8 @@ test "a credential that they received and could have read is in one part"
     tell(omar, orders, [dev])
     see_off(lee, dev)
     tab = lee.open_tab("/people/{dev.id}")
-    expect stored_parts(tab) == ["Orders, Vault", "", ""] and tab.is_visible("0 of 2 dealt with")
+    expect parts(tab) == Parts { to_replace: "Orders, Vault" }
+      and tab.is_visible("0 of 2 dealt with")
     expect tab.texts(css(".exposed .replace-first")) == ["Replace Vault first"]
     expect tab.count(css(".at-risk")) == 0
     tab.click("Copy the list")
@@ -263,7 +274,8 @@ test "a credential that they received and could have read is in one part"
       and text.contains("- [ ] Orders, version 1. Replace Vault first. Keeper: Omar.")
 
     rotate(omar, orders)
-    expect comes_to_show(tab, "Could have read") and stored_parts(tab) == ["Vault", "Orders", ""]
+    expect comes_to_show(tab, "Could have read")
+      and parts(tab) == Parts { to_replace: "Vault", could_read: "Orders" }
     expect tab.texts(css(".at-risk h3")) == ["Orders"] and tab.is_visible("0 of 2 dealt with")
   })
 }
@@ -275,7 +287,7 @@ test "what they could have read has the worst first, and asks for a keeper if it
     put_in(omar, listed(lee, "Root", omar, :critical), vault)
     see_off(lee, omar)
     tab = lee.open_tab("/people/{dev.id}")
-    expect stored_parts(tab) == ["Vault", "Root, Orders", ""]
+    expect parts(tab) == Parts { to_replace: "Vault", could_read: "Root, Orders" }
     expect tab.texts(css("#unkept a")) == ["Root", "Orders"]
   })
 }

@@ -3,18 +3,11 @@ import test_tabs { css }
 import server/scenarios { kill, move_clock, start, wait }
 import ./main { play }
 import ./requests
-import ./testing/actors { Actor }
-import ./testing/readouts { ledger_of }
+import ./testing/readouts { is_partial, ledger_of, page, reader_names }
 import ./testing/steps { ask, pull_out, put_in, rotate, see_off, tell }
 import ./testing/teams { VaultTeam, vault_team }
 
 with scenarios, test_tabs
-
-// The readers on a credential's page, and whether it says to ask a lead.
-fn readers_shown(viewer: Actor, id: Str) -> (List<Text>, Bool) {
-  tab = viewer.open_tab("/credentials/{id}")
-  (tab.texts(css("#readers strong")), tab.count(css("#ask-a-lead")) == 1)
-}
 
 test "a keeper isn't shown who knows someone else's holder" {
   play(() => {
@@ -25,8 +18,9 @@ test "a keeper isn't shown who knows someone else's holder" {
     move_clock(each(-30s, -24h))
     start([])
     pull_out(omar, vpn, vault)
-    expect readers_shown(omar, vpn) == ([], true)
-    expect readers_shown(lee, vpn) == (["Dev", "Kim"], false)
+    (omars, lees) = (page(omar, vpn), page(lee, vpn))
+    expect reader_names(omars).is_empty() and is_partial(omars)
+    expect reader_names(lees) == ["Dev", "Kim"] and not is_partial(lees)
   })
 }
 
@@ -40,7 +34,8 @@ test "a keeper is shown everyone who could have read it through their own holder
     tell(omar, orders, [bo])
     wait(10s)
     pull_out(omar, vpn, orders)
-    expect readers_shown(omar, vpn) == (["Ann", "Bo"], true)
+    tab = page(omar, vpn)
+    expect reader_names(tab) == ["Ann", "Bo"] and is_partial(tab)
   })
 }
 

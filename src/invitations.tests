@@ -1,7 +1,9 @@
 // What a departure does to the invitations that the leaver made.
 import random
 import test_tabs { BrowserTab, css }
-import server/scenarios { Checkpoint, anonymous, becomes_true, checkpoint, kill, move_clock, set_peer, start, wait }
+import server/scenarios {
+  Checkpoint, anonymous, becomes_true, checkpoint, kill, move_clock, set_peer, start, wait,
+}
 import ./credentials
 import ./departures
 import ./keeper
@@ -9,25 +11,12 @@ import ./main { play }
 import ./people
 import ./reset
 import ./roles { Role }
-import ./testing/actors { Actor, actor, first_lead, invited, mailed_code }
+import ./testing/actors { actor, first_lead, invited, invitee, mailed_code }
 import ./testing/readouts { known_to }
 import ./testing/steps { see_off, tell, welcome_back }
 import ./testing/teams { VaultTeam, vault_team }
 
 with scenarios
-
-// Someone who has been invited, and the code that they were mailed.
-data Link { id: Text, code: Text }
-
-fn invite(lead: Actor, name: Str, role: Role = :engineer) -> Link {
-  since = checkpoint()
-  lead.send(Server.people.invite(name, "{name.lower_ascii()}@example.com", role))
-  Link { id: id_of(lead, name), code: mailed_code(name, since) }
-}
-
-fn id_of(lead: Actor, name: Str) -> Text {
-  lead.send(Server.people.list()).first_where(it => it.name == name)?.id else panic("not listed")
-}
 
 fn lets_in(code: Str) -> Bool {
   anonymous().send(Server.reset.set_password(code, "a-password")) catch refusal {
@@ -41,24 +30,26 @@ fn lets_in(code: Str) -> Bool {
 test "a departure ends the links that the leaver sent, and only inviting again makes a new one" {
   play(() => {
     VaultTeam { lee, kim, vault, .. } = vault_team()
-    mal = invited("Mal", :lead)
-    (contractor, di, ed) = (invite(mal, "Contractor", :lead), invite(mal, "Di"), invite(lee, "Ed"))
-    kim.send(Server.keeper.hand_over(vault, 1, [di.id]))
+    (mal, at_first) = (invited("Mal", :lead), checkpoint())
+    (_, di_id, _) = (invitee(mal, "Contractor", :lead), invitee(mal, "Di"), invitee(lee, "Ed"))
+    contractors_code = mailed_code("contractor", at_first)
+    (dis_code, eds_code) = (mailed_code("di", at_first), mailed_code("ed", at_first))
+    kim.send(Server.keeper.hand_over(vault, 1, [di_id]))
     lee.send(Server.people.set_role(mal.id, :engineer))
     see_off(lee, mal)
-    expect not lets_in(contractor.code) and not lets_in(di.code)
+    expect not lets_in(contractors_code) and not lets_in(dis_code)
     kill()
     start([])
-    expect not lets_in(contractor.code) and not lets_in(di.code) and lets_in(ed.code)
+    expect not lets_in(contractors_code) and not lets_in(dis_code) and lets_in(eds_code)
     expect known_to(kim, vault) == ["Dev", "Di", "Kim"]
     expect lee.send(Server.credentials.one(vault)).status is :in_use
 
     since = checkpoint()
-    lee.send(Server.people.invite_again(di.id))
-    expect not lets_in(di.code) and lets_in(mailed_code("di", since))
+    lee.send(Server.people.invite_again(di_id))
+    expect not lets_in(dis_code) and lets_in(mailed_code("di", since))
     expect actor("di").send(Server.credentials.one(vault)).standing is :up_to_date
     welcome_back(lee, mal)
-    expect not lets_in(contractor.code)
+    expect not lets_in(contractors_code)
   })
 }
 
@@ -88,9 +79,9 @@ test "a person's page lists those they invited who haven't left, before the depa
     with test_tabs {
   play(() => {
     VaultTeam { lee, kim, .. } = vault_team()
-    mal = invited("Mal", :lead)
-    expect lets_in(invite(mal, "Cy").code)
-    contractor = invite(mal, "Contractor", :lead)
+    (mal, since) = (invited("Mal", :lead), checkpoint())
+    (_, contractor_id) = (invitee(mal, "Cy"), invitee(mal, "Contractor", :lead))
+    expect lets_in(mailed_code("cy", since))
     tab = lee.open_tab("/people/{mal.id}")
     waiting: Text = "Contractor Security lead · contractor@example.com Hasn't accepted"
     ended: Text = "{waiting}, and a departure has ended their link"
@@ -108,9 +99,9 @@ test "a person's page lists those they invited who haven't left, before the depa
     see_off(lee, actor("cy"))
     tab.reload()
     expect rows(tab) == [ended]
-    lee.send(Server.people.invite_again(contractor.id))
+    lee.send(Server.people.invite_again(contractor_id))
     expect becomes_true(15s, () => rows(tab) == [waiting])
-    lee.send(Server.people.withdraw(contractor.id))
+    lee.send(Server.people.withdraw(contractor_id))
     for person in [mal, kim] {
       page = lee.open_tab("/people/{person.id}")
       expect page.is_visible("All people") and not page.is_visible("People they invited")
@@ -123,7 +114,7 @@ test "the people they invited are in order whatever the case, and aren't counted
   play(() => {
     VaultTeam { lee, omar, vpn, .. } = vault_team()
     mal = invited("Mal", :lead)
-    for name in ["Zoe", "di", "Ed"] { _ = invite(mal, name) }
+    for name in ["Zoe", "di", "Ed"] { _ = invitee(mal, name) }
     tell(omar, vpn, [mal])
     see_off(lee, mal)
     tab = lee.open_tab("/people/{mal.id}")
@@ -191,8 +182,7 @@ test "someone gets in exactly if they've been sent a link since any of their inv
         :invite if not is_away[by] => {
           name: Text = "guest{guests.size}"
           role = Role.all[rng.below(Role.all.size)]
-          leads[by].send(Server.people.invite(name, "{name}@example.com", role))
-          guests.push(Guest { id: id_of(lee, name), name, inviters: [by] })
+          guests.push(Guest { id: invitee(leads[by], name, role), name, inviters: [by] })
         }
         :invite_again if not (is_away[by] or guests[at].has_accepted or guests[at].has_left) => {
           leads[by].send(Server.people.invite_again(guests[at].id))

@@ -8,7 +8,9 @@ import ./main { play }
 import ./requests
 import ./testing/actors { invitee }
 import ./testing/readouts { mail_count }
-import ./testing/steps { ask, listed, make_keeper, pull_out, put_in, rotate, see_off, tell, welcome_back }
+import ./testing/steps {
+  ask, listed, make_keeper, pull_out, put_in, rotate, see_off, tell, welcome_back,
+}
 import ./testing/teams { SampleTeam, SmallTeam, VaultTeam, sample_team, small_team, vault_team }
 
 with scenarios

@@ -10,7 +10,7 @@ import ./main { play_on }
 import ./requests
 import ./reset
 import ./storage
-import ./testing/actors { Actor, actor, invitee, mailed_code }
+import ./testing/actors { Actor, invitee, signed_in_by_link }
 import ./testing/readouts { ledger_of }
 import ./testing/steps { ask, pull_out, put_in, rotate }
 
@@ -18,8 +18,7 @@ import ./testing/steps { ask, pull_out, put_in, rotate }
 fn saved_actor(name: Str) -> Actor {
   since = checkpoint()
   anonymous().send(Server.reset.send_link("{name}@example.com"))
-  anonymous().send(Server.reset.set_password(mailed_code(name, since), "a-password"))
-  actor(name)
+  signed_in_by_link(name, since)
 }
 
 fn saved_lead() -> Actor { saved_actor("admin") }

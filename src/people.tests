@@ -4,7 +4,7 @@ import ./account
 import ./main { play }
 import ./people
 import ./reset
-import ./testing/actors { actor, first_lead, invited, invitee, mailed_code }
+import ./testing/actors { actor, first_lead, invited, invitee, mailed_code, signed_in_by_link }
 import ./testing/teams { VaultTeam, vault_team }
 
 test "a lead invites another, renames them and makes them an engineer" with scenarios, test_tabs {
@@ -15,8 +15,7 @@ test "a lead invites another, renames them and makes them an engineer" with scen
     tab.type("Their email", "ann@example.com")
     tab.type("Their role", "Security lead")
     tab.click("Invite")
-    anonymous().send(Server.reset.set_password(mailed_code("ann", since), "a-password"))
-    ann = actor("ann")
+    ann = signed_in_by_link("ann", since)
     expect ann.send(Server.people.list()).size == 2
 
     tab.click("Ann")

@@ -3,7 +3,7 @@ import server/scenarios { becomes_true, wait }
 import ./keeper
 import ./main { play }
 import ./testing/actors { Actor, invited }
-import ./testing/readouts { comes_to_show }
+import ./testing/readouts { comes_to_show, is_partial, page, reader_names, reader_times }
 import ./testing/steps { listed, make_keeper, pull_out, put_in, rotate, see_off, tell }
 import ./testing/teams { VaultTeam, vault_team }
 
@@ -14,12 +14,6 @@ fn either(lead: Actor, keeper: Actor) -> Actor {
   if each(false, true) { keeper } else { lead }
 }
 
-fn page(viewer: Actor, id: Str) -> BrowserTab { viewer.open_tab("/credentials/{id}") }
-
-fn names(tab: BrowserTab) -> List<Text> { tab.texts(css("#readers strong")) }
-
-fn times(tab: BrowserTab) -> List<Text> { tab.texts(css("#readers small")) }
-
 fn has_no_part(tab: BrowserTab) -> Bool {
   tab.is_visible("Status") and not tab.has_text(css("body"), "Who could have read")
 }
@@ -29,7 +23,8 @@ test "a credential's page names those who could have read it, below those who kn
     VaultTeam { lee, kim, ann, dev, vault, orders, vpn, .. } = vault_team(kim_keeps_all: true)
     viewer = either(lee, kim)
     tab = page(viewer, orders)
-    expect tab.texts(css("#knowers strong")) == ["Ann", "Bo", "Kim"] and names(tab) == ["Dev"]
+    expect tab.texts(css("#knowers strong")) == ["Ann", "Bo", "Kim"]
+      and reader_names(tab) == ["Dev"]
     expect tab.texts(css("#knowers + #readers > :is(h2, p)")) == [
       "Who could have read version 1",
       "They weren't given it, but could have read it inside another credential.",
@@ -45,9 +40,9 @@ test "readers at any depth are in the order of their names, whatever the case" {
     VaultTeam { lee, kim, vault, orders, vpn, .. } = vault_team(kim_keeps_all: true)
     viewer = either(lee, kim)
     put_in(kim, vpn, orders)
-    expect names(page(viewer, vpn)) == ["Ann", "Bo", "Dev"]
+    expect reader_names(page(viewer, vpn)) == ["Ann", "Bo", "Dev"]
     tell(kim, vault, [invited("cy")])
-    expect names(page(viewer, vpn)) == ["Ann", "Bo", "cy", "Dev"]
+    expect reader_names(page(viewer, vpn)) == ["Ann", "Bo", "cy", "Dev"]
   })
 }
 
@@ -57,7 +52,7 @@ test "taking a credential out keeps its readers and adds none, and replacing it 
     viewer = either(lee, kim)
     pull_out(kim, orders, vault)
     tell(kim, vault, [omar])
-    expect names(page(viewer, orders)) == ["Dev"]
+    expect reader_names(page(viewer, orders)) == ["Dev"]
     rotate(kim, orders)
     expect has_no_part(page(viewer, orders))
   })
@@ -70,10 +65,10 @@ test "a reader who is given the version moves to the other list, while the page 
     tab = page(viewer, orders)
     rotate(kim, orders)
     expect comes_to_show(tab, "Who could have read version 2")
-    expect tab.texts(css("#knowers strong")) == ["Kim"] and names(tab) == ["Bo", "Dev"]
+    expect tab.texts(css("#knowers strong")) == ["Kim"] and reader_names(tab) == ["Bo", "Dev"]
     tell(kim, orders, [bo])
     expect becomes_true(15s, () => tab.texts(css("#knowers strong")) == ["Bo", "Kim"])
-    expect names(tab) == ["Dev"]
+    expect reader_names(tab) == ["Dev"]
   })
 }
 
@@ -85,7 +80,7 @@ test "a reader who leaves is marked, and stays until the credential itself is re
     expect page(viewer, orders).texts(css("#readers .has-left :is(strong, .badge)"))
       == ["Dev", "Has left"]
     rotate(kim, vault)
-    expect names(page(viewer, orders)) == ["Dev"]
+    expect reader_names(page(viewer, orders)) == ["Dev"]
     rotate(kim, orders)
     expect has_no_part(page(viewer, orders))
   })
@@ -103,8 +98,8 @@ test "each reader has the first moment at which they could have read it" {
     pull_out(kim, vpn, vault)
     put_in(kim, vpn, vault)
     tab = page(viewer, vpn)
-    expect names(tab) == ["Bo", "Dev", "Omar"]
-    expect times(tab)
+    expect reader_names(tab) == ["Bo", "Dev", "Omar"]
+    expect reader_times(tab)
       == ["Since Mar 2, 2027, 9:00 AM", "Since Mar 2, 2027, 9:00 AM", "Since Mar 3, 2027, 9:00 AM"]
   })
 }
@@ -119,15 +114,11 @@ test "a retired credential has no such part, and gets the same one back" {
     wait(24h)
     kim.send(Server.keeper.restore(orders))
     tab = page(viewer, orders)
-    expect names(tab) == ["Dev"] and times(tab) == ["Since Mar 1, 2027, 9:00 AM"]
+    expect reader_names(tab) == ["Dev"] and reader_times(tab) == ["Since Mar 1, 2027, 9:00 AM"]
   })
 }
 
 // ## Holders that someone else keeps
-
-fn is_partial(tab: BrowserTab) -> Bool {
-  tab.count(css("#ask-a-lead")) == 1 and times(tab).is_empty()
-}
 
 test "of those who know someone else's holder, a keeper is only shown the leavers' names" {
   play(() => {
@@ -136,8 +127,8 @@ test "of those who know someone else's holder, a keeper is only shown the leaver
     expect has_no_part(tab) and is_partial(tab)
     see_off(lee, dev)
     expect comes_to_show(tab, "Who could have read version 1")
-    expect names(tab) == ["Dev"] and is_partial(tab)
-    expect names(page(lee, orders)) == ["Dev", "Kim"] and has_no_part(page(kim, orders))
+    expect reader_names(tab) == ["Dev"] and is_partial(tab)
+    expect reader_names(page(lee, orders)) == ["Dev", "Kim"] and has_no_part(page(kim, orders))
     omar.send(Server.keeper.retire(orders, 1))
     expect not is_partial(page(omar, orders))
   })
@@ -155,8 +146,8 @@ test "a keeper still sees who could have read it through their own holder, but n
     tell(kim, vault, [omar])
     rotate(kim, vault)
     tab = page(kim, orders)
-    expect names(tab) == ["Dev"] and is_partial(tab)
-    expect names(page(lee, orders)) == ["Cy", "Dev", "Omar"]
+    expect reader_names(tab) == ["Dev"] and is_partial(tab)
+    expect reader_names(page(lee, orders)) == ["Cy", "Dev", "Omar"]
   })
 }
 
@@ -169,13 +160,13 @@ test "someone else's holder hides its people at any depth, until all that it ope
     for id in [orders, vault] {
       rotate(kim, id)
       tab = page(kim, orders)
-      expect names(tab) == ["Bo", "Dev"] and is_partial(tab)
-      expect names(page(lee, orders)) == ["Bo", "Dev", "Omar"]
+      expect reader_names(tab) == ["Bo", "Dev"] and is_partial(tab)
+      expect reader_names(page(lee, orders)) == ["Bo", "Dev", "Omar"]
     }
 
     tell(kim, vault, [omar])
     rotate(kim, orders)
-    expect names(page(kim, orders)) == ["Omar"] and times(page(kim, orders)).size == 1
+    expect reader_names(page(kim, orders)) == ["Omar"] and reader_times(page(kim, orders)).size == 1
   })
 }
 
@@ -194,7 +185,7 @@ test "someone else's holder hides nothing if it never opened this version" {
 
     expect page(kim, orders).texts(css("#readers li"))
       == page(lee, orders).texts(css("#readers li"))
-    expect names(page(kim, orders)).has("Dev") and not is_partial(page(kim, orders))
+    expect reader_names(page(kim, orders)).has("Dev") and not is_partial(page(kim, orders))
   })
 }
 
@@ -204,7 +195,8 @@ test "what a keeper sees follows who keeps the holder now" {
     make_keeper(lee, vault, omar)
     expect has_no_part(page(kim, orders)) and is_partial(page(kim, orders))
     make_keeper(lee, orders, omar)
-    expect names(page(omar, orders)) == ["Dev"] and times(page(omar, orders)).size == 1
+    expect reader_names(page(omar, orders)) == ["Dev"]
+      and reader_times(page(omar, orders)).size == 1
   })
 }
 
@@ -216,8 +208,8 @@ test "a keeper's own holder vouches for nobody who only got into it while it was
     put_in(kim, vault, drawer)
     kim.send(Server.keeper.retire(vault, 1))
     tell(kim, drawer, [omar])
-    expect names(page(kim, orders)) == ["Dev"]
+    expect reader_names(page(kim, orders)) == ["Dev"]
     kim.send(Server.keeper.restore(vault))
-    expect names(page(kim, orders)) == ["Dev", "Omar"]
+    expect reader_names(page(kim, orders)) == ["Dev", "Omar"]
   })
 }

@@ -2,7 +2,9 @@
 import calls { ExportCall }
 import json { Json }
 import test_tabs { BrowserTab }
-import server/scenarios { Checkpoint, TestClient, anonymous, as_user, becomes_true, checkpoint, last_as_reply }
+import server/scenarios {
+  Checkpoint, TestClient, anonymous, as_user, becomes_true, checkpoint, last_as_reply,
+}
 import ../account
 import ../people
 import ../reset
@@ -29,22 +31,33 @@ pub fn actor(name: Str) -> Actor {
 pub fn first_lead() -> Actor { actor("admin") }
 
 // Invites someone who doesn't accept, and returns their id.
-pub fn invitee(lead: Actor, name: Str) -> Text {
-  lead.send(Server.people.invite(name, "{name.lower_ascii()}@example.com", :engineer))
+pub fn invitee(lead: Actor, name: Str, role: Role = :engineer) -> Text {
+  send_invitation(lead, name, role)
   lead.send(Server.people.list()).first_where(it => it.name == name)?.id else panic("not listed")
 }
 
 // Has the first lead invite someone, who accepts.
 pub fn invited(name: Str, role: Role = :engineer) -> Actor {
-  (lead, since, mailbox) = (first_lead(), checkpoint(), name.cut(' ').0.lower_ascii())
-  lead.send(Server.people.invite(name, "{mailbox}@example.com", role))
-  anonymous().send(Server.reset.set_password(mailed_code(mailbox, since), "a-password"))
-  actor(mailbox)
+  (lead, since) = (first_lead(), checkpoint())
+  send_invitation(lead, name, role)
+  signed_in_by_link(name, since)
 }
+
+fn send_invitation(lead: Actor, name: Str, role: Role) {
+  lead.send(Server.people.invite(name, "{mailbox_of(name)}@example.com", role))
+}
+
+// Has them choose a password by the newest link that they've been mailed.
+pub fn signed_in_by_link(name: Str, since: Checkpoint) -> Actor {
+  anonymous().send(Server.reset.set_password(mailed_code(name, since), "a-password"))
+  actor(mailbox_of(name))
+}
+
+fn mailbox_of(name: Str) -> Text { name.cut(' ').0.lower_ascii() }
 
 // Returns the code in the newest mail to them, which starts with a link that ends in it.
 pub fn mailed_code(name: Str, since: Checkpoint) -> Text {
-  to_them: Text = "MAIL {name.lower_ascii()}@example.com"
+  to_them: Text = "MAIL {mailbox_of(name)}@example.com"
   expect becomes_true(20s, () => not since.outgoing_calls(to_them).is_empty())
   line = copy last_as_reply(since.outgoing_calls(to_them)).body.lines()[0]
   Text(line.cut('#').1 else line)

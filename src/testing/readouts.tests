@@ -47,3 +47,16 @@ pub fn key_cards(tab: BrowserTab) -> List<Text> {
     "{parts[0]}, {parts[1]}: {parts[2]} tells {parts[3]}"
   })
 }
+
+pub fn page(viewer: Actor, id: Str) -> BrowserTab { viewer.open_tab("/credentials/{id}") }
+
+// These three read "Who could have read version N" on a credential's page.
+pub fn reader_names(tab: BrowserTab) -> List<Text> { tab.texts(css("#readers strong")) }
+
+pub fn reader_times(tab: BrowserTab) -> List<Text> { tab.texts(css("#readers small")) }
+
+pub fn is_partial(tab: BrowserTab) -> Bool {
+  if tab.count(css("#ask-a-lead")) == 0 { return false }
+  expect tab.count(css("#ask-a-lead")) == 1 and reader_times(tab).is_empty()
+  true
+}

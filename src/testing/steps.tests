@@ -10,7 +10,13 @@ import ./actors { Actor }
 import ./readouts { version_of }
 
 // Lists a credential, and returns its id.
-pub fn listed(lead: Actor, name: Str, keeper: Actor, impact: Impact = :normal, purpose: Str = "") -> Text {
+pub fn listed(
+  lead: Actor,
+  name: Str,
+  keeper: Actor,
+  impact: Impact = :normal,
+  purpose: Str = "",
+) -> Text {
   lead.send(Server.credentials.add(Details { name, purpose, impact }, keeper.id))
 }
 

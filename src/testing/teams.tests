@@ -80,7 +80,8 @@ pub fn sample_team() -> SampleTeam {
   vpn = listed(lena, "VPN shared key", kim, :high, "The tunnel to staging and production")
   orders = listed(lena, "Orders database", omar, :high, "The Postgres superuser in production")
   aws = listed(lena, "AWS root account", kim, :critical, "Billing, and every cloud resource")
-  registrar = listed(lena, "Domain registrar", lena, :critical, "DNS and renewals for all our domains")
+  registrar =
+    listed(lena, "Domain registrar", lena, :critical, "DNS and renewals for all our domains")
 
   tell(kim, aws, [ann, dev])
   tell(omar, orders, [ann, bo])
