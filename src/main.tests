@@ -4,8 +4,8 @@ import server/scenarios
 // Starts the server and runs a scene.
 pub fn play(scene: fn()) { play_on([], scene) }
 
-// The same, with these files already on its disk.
-pub fn play_on(files: [(Str, [u8])], scene: fn()) {
+// The same, with these files already in its data folder.
+pub fn play_on(saved: [(Str, [u8])], scene: fn()) {
   settings: [Str] = [
     "ADMIN_EMAIL=admin@example.com",
     "ADMIN_PASSWORD=a-password",
@@ -14,6 +14,8 @@ pub fn play_on(files: [(Str, [u8])], scene: fn()) {
     "SITE_URL=https://app.example",
   ]
 
+  paths = saved.map(((name, _)) => Text("data/{name}"))
+  files = List.filled_by(saved.size, i => (paths[i][..], saved[i].1))
   scenarios.run(main, settings: settings, files: files, scene)
 }
 
