@@ -6,7 +6,7 @@
 // read what, it looks at every holder after every step, until nothing changes. It keeps each
 // reader's routes as it goes, where the server works them out afterward from the histories.
 import random
-import server/scenarios { checkpoint, kill, move_clock, start, wait }
+import server/scenarios { Checkpoint, checkpoint, kill, move_clock, start, wait }
 import ./checklists
 import ./credentials { Status }
 import ./departures
@@ -58,11 +58,26 @@ const shuffling_verbs: List<Verb> = [
 ]
 
 // People are their positions in `names`, and credentials are theirs in the list of models.
-data Step { verb: Verb, by: Int, whom: Int, version: Int, holder: Int }
+data Step { at: Int, verb: Verb, by: Int, whom: Int, version: Int, holder: Int }
+
+// Most steps come from the credential's keeper, and name its current version.
+fn draw_step(edit rng: random.Rng, models: [Model], choices: [Verb]) -> Step {
+  at = rng.below(models.size)
+  (model, verb) = (models[at], choices[rng.below(choices.size)])
+  Step {
+    at,
+    verb,
+    by: if rng.below(4) == 0 { rng.below(names.size) } else { model.keeper },
+    whom: rng.below(names.size),
+    version: if rng.below(5) == 0 { model.version - 1 } else { model.version },
+    holder: if verb is :store | :take_out { rng.below(models.size) } else { at },
+  }
+}
 
 // A person could have read a version by opening just these holders, which are in order.
 data Route { person: Int, holders: List<Int> }
 
+// One credential.
 data Model {
   id: Text,
   keeper: Int,
@@ -103,7 +118,7 @@ fn names_where(is_wanted: fn(Int) -> Bool) -> List<Text> {
 
 // Returns whether the step should be accepted. One that should be refused changes nothing.
 fn Model.apply(edit self, edit has_left: List<Bool>, step: Step, holder_fits: Bool) -> Bool {
-  Step { verb, by, whom, version, holder } = step
+  Step { verb, by, whom, version, holder, .. } = step
   is_keeper = by == @keeper and not has_left[by]
   may_record = is_keeper and version == @version and not @is_retired
   is_outsider = not has_left[whom] and not @has_access[whom]
@@ -244,6 +259,56 @@ fn Model.needs_work(self, has_left: [Bool]) -> Bool {
   not @is_retired and not causes.is_empty()
 }
 
+// All the credentials, and the team. `moves` has each person's departures and returns, oldest
+// first.
+data World { models: List<Model>, has_left: List<Bool>, moves: List<List<Text>> }
+
+fn World.new(models: List<Model>) -> World {
+  World {
+    models,
+    has_left: List.filled(names.size, false),
+    moves: List.filled(names.size, List<Text>()),
+  }
+}
+
+// Returns whether the step should be accepted.
+fn World.apply(edit self, step: Step, began: Moment) -> Bool {
+  Step { at, whom, holder, .. } = step
+  (was_stored, had_left) = (@models[at].holders.has(holder), copy @has_left[whom])
+  holder_fits = not @models[holder].is_retired and not is_inside(@models, holder, at)
+  is_allowed = @models[at].apply(edit @has_left, step, holder_fits)
+  if was_stored and not @models[at].holders.has(holder) {
+    @models[at].left_holders.add((holder, @models[holder].version))
+  }
+
+  read_all_that_is_open(edit @models)
+  note_routes(edit @models, began)
+  if @has_left[whom] != had_left { @note_move(whom) }
+
+  is_allowed
+}
+
+fn World.note_move(edit self, person: Int) {
+  has_left = copy @has_left[person]
+  deed = if has_left { "recorded their departure" } else { "brought them back" }
+  @moves[person].push("Security lead {deed}.")
+  for edit model in @models {
+    model.note_move(person, has_left: has_left)
+    if not has_left { model.is_settled[person] = false }
+  }
+}
+
+// ## Taking a step on the server
+
+fn is_accepted(lead: Actor, edit team: List<Actor>, models: [Model], step: Step) -> Bool {
+  send(lead, edit team, models[step.at].id, models[step.holder].id, step) catch refusal {
+    expect refusal.kind is :invalid | :forbidden | :signed_out
+    return false
+  }
+
+  true
+}
+
 fn send(lead: Actor, edit team: List<Actor>, id: Str, holder_id: Str, step: Step) {
   (by, whom) = (copy team[step.by], copy team[step.whom])
   match step.verb {
@@ -267,7 +332,19 @@ fn send(lead: Actor, edit team: List<Actor>, id: Str, holder_id: Str, step: Step
   }
 }
 
-fn compare(lead: Actor, model: Model, models: [Model], has_left: [Bool]) {
+// ## Comparing the two
+
+fn compare_credentials(lead: Actor, team: [Actor], world: World, checks_times: Bool) {
+  World { models, has_left, .. } = world
+  for at, model in models {
+    compare_ledger(lead, model, models, has_left)
+    compare_taken_out(lead, models, at)
+    compare_readers(lead, team[model.keeper], model, models, has_left)
+    if checks_times { compare_first_moments(lead, model) }
+  }
+}
+
+fn compare_ledger(lead: Actor, model: Model, models: [Model], has_left: [Bool]) {
   (ledger, is_in_use) = (ledger_of(lead, model.id), not model.is_retired)
   knowers = names_where(i => is_in_use and model.knows[i])
   leavers = names_where(i => is_in_use and model.knows[i] and has_left[i])
@@ -326,7 +403,8 @@ fn compare_taken_out(lead: Actor, models: [Model], at: Int) {
 }
 
 // Each person's checklist and to-do list, and the lead's.
-fn compare_lists(lead: Actor, team: [Actor], models: [Model], has_left: [Bool]) {
+fn compare_lists(lead: Actor, team: [Actor], world: World) {
+  World { models, has_left, .. } = world
   to_do = models.filter(it => it.needs_work(has_left))
   expect lead.send(Server.ledgers.needing_work()).map(it => it.entry.id) == to_do.map(it => it.id)
   for i, person in team {
@@ -354,8 +432,8 @@ fn compare_lists(lead: Actor, team: [Actor], models: [Model], has_left: [Bool]) 
   }
 }
 
-// `moves` has each person's departures and returns, oldest first.
-fn compare_moves(lead: Actor, team: [Actor], models: [Model], moves: [List<Text>]) {
+fn compare_moves(lead: Actor, team: [Actor], world: World) {
+  World { models, moves, .. } = world
   for i, person in team {
     expect lead.send(Server.departures.lines(person.id)).reversed().map(it => it.text) == moves[i]
   }
@@ -365,16 +443,30 @@ fn compare_moves(lead: Actor, team: [Actor], models: [Model], moves: [List<Text>
   }
 }
 
-// Whether a step that was accepted gives the keeper of the credential at this position any news,
-// apart from a request or a change of keeper.
-fn is_news(at: Int, before: [Model], had_left: [Bool], after: [Model], has_left: [Bool]) -> Bool {
-  (was, now) = (before[at], after[at])
+// notices.tests has the mail for a request and for a change of keeper.
+fn compare_mail(step: Step, before: World, after: World, since: Checkpoint) {
+  if step.verb is :ask | :name_keeper { return }
+  positions = List.filled_by(after.models.size, at => at)
+  for i, name in names {
+    has_news = positions.any(at => after.models[at].keeper == i and is_news(at, before, after))
+    made_it = i == step.by and step.verb is not :leave | :come_back
+    expect mail_count(name, since)
+      == if has_news and not made_it and not after.has_left[i] { 1 } else { 0 }
+  }
+}
+
+// Whether the keeper of the credential at this position should hear of the difference.
+fn is_news(at: Int, before: World, after: World) -> Bool {
+  (was, now) = (before.models[at], after.models[at])
+  (had_left, has_left) = (before.has_left, after.has_left)
   names_where(i => has_left[i] and not had_left[i] and now.knows_current(i)).size > 0
     or (now.status(has_left) is :at_risk and was.status(had_left) is not :at_risk)
     or (now.needs_replacing(has_left)
-      and now.waits_for(after, has_left).is_empty()
-      and not was.waits_for(before, had_left).is_empty())
+      and now.waits_for(after.models, has_left).is_empty()
+      and not was.waits_for(before.models, had_left).is_empty())
 }
+
+// ## Playing
 
 // The store's time stands still through a step back of under a minute, unless the server restarts.
 fn disturb_clock(edit rng: random.Rng) {
@@ -397,76 +489,26 @@ fn play_at_random(
 ) {
   play(() => {
     lead = first_lead()
-    var team = names.map(name => invited(name)), has_left = List.filled(names.size, false)
-    var models = List.filled_by(credential_count, i => {
+    var team = names.map(name => invited(name)), rng = random.new(u64(seed))
+    var world = World(List.filled_by(credential_count, i => {
       keeper = i % keeper_count
       Model(listed(lead, "Key {i}", team[keeper]), keeper)
-    })
+    }))
 
-    var moves = List.filled(names.size, List<Text>())
-    var rng = random.new(u64(seed))
     for _ in 0..step_count {
-      (before, had_left, since) = (copy models, copy has_left, checkpoint())
-      at = rng.below(models.size)
-      model = before[at]
-      verb = choices[rng.below(choices.size)]
-      step = Step {
-        verb,
-        by: if rng.below(4) == 0 { rng.below(names.size) } else { model.keeper },
-        whom: rng.below(names.size),
-        version: if rng.below(5) == 0 { model.version - 1 } else { model.version },
-        holder: if verb is :store | :take_out { rng.below(models.size) } else { at },
-      }
-
+      (before, since) = (copy world, checkpoint())
+      step = draw_step(edit rng, world.models, choices)
       if moves_clock { disturb_clock(edit rng) }
 
-      began = Clock.now()
-      var was_accepted = true
-      send(lead, edit team, model.id, before[step.holder].id, step) catch refusal {
-        expect refusal.kind is :invalid | :forbidden | :signed_out
-        was_accepted = false
-      }
-
-      holder_fits = not before[step.holder].is_retired and not is_inside(before, step.holder, at)
-      expect was_accepted == models[at].apply(edit has_left, step, holder_fits)
-      if model.holders.has(step.holder) and not models[at].holders.has(step.holder) {
-        models[at].left_holders.add((step.holder, models[step.holder].version))
-      }
-
-      read_all_that_is_open(edit models)
-      note_routes(edit models, began)
-      for position, other in models {
-        compare(lead, other, models, has_left)
-        compare_taken_out(lead, models, position)
-        compare_readers(lead, team[other.keeper], other, models, has_left)
-        if not moves_clock { compare_first_moments(lead, other) }
-      }
-
-      if step.verb is :come_back {
-        for edit other in models { other.is_settled[step.whom] = false }
-      }
-
-      if has_left != had_left {
-        deed = if had_left[step.whom] { "brought them back" } else { "recorded their departure" }
-        moves[step.whom].push("Security lead {deed}.")
-        for edit other in models { other.note_move(step.whom, has_left: has_left[step.whom]) }
-      }
-
-      compare_lists(lead, team, models, has_left)
+      should_be_accepted = world.apply(step, began: Clock.now())
+      expect is_accepted(lead, edit team, world.models, step) == should_be_accepted
+      compare_credentials(lead, team, world, checks_times: not moves_clock)
+      compare_lists(lead, team, world)
       wait(10s)
-
-      if step.verb is :ask | :name_keeper { continue }
-      for i, name in names {
-        has_news = List
-          .filled_by(models.size, it => it)
-          .any(it => models[it].keeper == i and is_news(it, before, had_left, models, has_left))
-        made_it = i == step.by and step.verb is not :leave | :come_back
-        expect mail_count(name, since)
-          == if has_news and not made_it and not has_left[i] { 1 } else { 0 }
-      }
+      compare_mail(step, before, world, since)
     }
 
-    compare_moves(lead, team, models, moves)
+    compare_moves(lead, team, world)
   })
 }
 
