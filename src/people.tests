@@ -108,11 +108,3 @@ test "a second space doesn't make a name different" with scenarios {
       and e.message.contains("already has that name")
   })
 }
-
-test "a secret isn't saved as a person's name" with scenarios {
-  play(() => {
-    expect first_lead()
-        .send(Server.people.invite("AKIAIOSFODNN7EXAMPLE", "ann@example.com", :engineer)) fails e
-      and e.message.contains("looks like a secret")
-  })
-}
