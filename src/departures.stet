@@ -4,9 +4,7 @@ import server/backend { Staff, Tx, User }
 import server/members
 import ./history { Line }
 import ./invitations
-import ./ledgers
-import ./notices
-import ./state { Alert, database, State, Viewer }
+import ./state { database, State }
 
 // This also signs them out, keeps them out and ends the links that they sent. It never waits for
 // the lead to have seen the latest list, since a departure has happened whatever it exposes.
@@ -49,18 +47,10 @@ export mutation record(lead: Staff, edit db: State, edit tx: Tx, id: Text) {
   viewer = db.viewer(User.of_staff(lead))
   if viewer.find_person(db, id).left_at is not none { return }
 
-  earlier = copy db
-  db.record_departure(tx, id)
-  invitations.end_links(lead, edit db, edit tx, id)
-  members.disable(edit tx, id, members.as_staff(lead), database)
-  notices.queue_alerts(edit tx, exposure_alerts(db, viewer, id) + db.all_alerts(earlier))
-}
-
-fn exposure_alerts(db: State, viewer: Viewer, leaver_id: Text) -> List<Alert> {
-  known = ledgers.all_overseen(db, viewer).filter(it => it.who_knows(db).has(leaver_id))
-  known.map(it => Alert {
-    keeper_id: viewer.find_credential(db, it.id).keeper_id,
-    news: :has_to_be_replaced,
+  db.with_alerts(edit tx, :person(id), (draft, by) => {
+    draft.record_departure(by, id)
+    invitations.end_links(lead, edit draft, edit by, id)
+    members.disable(edit by, id, members.as_staff(lead), database)
   })
 }
 
@@ -106,10 +96,10 @@ export mutation bring_back(lead: Staff, edit db: State, edit tx: Tx, id: Text) {
     db.has_ended_link(person_id) == (old db).has_ended_link(person_id)
   }
 
-  earlier = copy db
-  db.bring_back(tx, id)
-  members.enable(edit tx, id, members.as_staff(lead), database)
-  notices.queue_alerts(edit tx, db.all_alerts(earlier))
+  db.with_alerts(edit tx, :person(id), (draft, by) => {
+    draft.bring_back(by, id)
+    members.enable(edit by, id, members.as_staff(lead), database)
+  })
 }
 
 spec fn nobody_learns_or_forgets(before: State, after: State) -> Bool {

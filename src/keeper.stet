@@ -3,7 +3,6 @@
 // The claims are on the mutations themselves, so they cover everything between a call and its save.
 import calls
 import server/backend { Tx }
-import ./notices
 import ./rows { Deed, ReceiptKey }
 import ./state { State }
 
@@ -44,6 +43,8 @@ export mutation hand_over(edit db: State, edit tx: Tx, id: Text, version: Int, p
   }
 
   if people.is_empty() { fail calls.invalid("Choose who you gave it to.") }
+
+  // This needs no `with_alerts`. Everyone who is told is on the team, so no leaver can open more.
   db.hand_over(tx, id, version, people)
 }
 
@@ -68,9 +69,7 @@ export mutation hand_over_late(
     db.deed_since(old db, id) == Deed.handed_over_late(person_id)
   }
 
-  earlier = copy db
-  db.hand_over_late(tx, id, version, person_id)
-  notices.queue_alerts(edit tx, db.alerts_within(earlier, id))
+  db.with_alerts(edit tx, :credential(id), (draft, by) => draft.hand_over_late(by, id, version, person_id))
 }
 
 export mutation record_replacement(edit db: State, edit tx: Tx, id: Text, version: Int) {
@@ -102,9 +101,7 @@ export mutation record_replacement(edit db: State, edit tx: Tx, id: Text, versio
     every key: (Text, Text) { identical(db.need(key), (old db).need(key)) }
   }
 
-  earlier = copy db
-  db.replace(tx, id, version)
-  notices.queue_alerts(edit tx, db.alerts_within(earlier, id))
+  db.with_alerts(edit tx, :credential(id), (draft, by) => draft.replace(by, id, version))
 }
 
 export mutation retire(edit db: State, edit tx: Tx, id: Text, version: Int) {
@@ -122,9 +119,7 @@ export mutation retire(edit db: State, edit tx: Tx, id: Text, version: Int) {
     }
   }
 
-  earlier = copy db
-  db.retire(tx, id, version)
-  notices.queue_alerts(edit tx, db.alerts_within(earlier, id))
+  db.with_alerts(edit tx, :credential(id), (draft, by) => draft.retire(by, id, version))
 }
 
 export mutation restore(edit db: State, edit tx: Tx, id: Text) {
@@ -135,7 +130,5 @@ export mutation restore(edit db: State, edit tx: Tx, id: Text) {
     db.keeps_version(tx.user_id, id, kept.version)
   }
 
-  earlier = copy db
-  db.restore(tx, id)
-  notices.queue_alerts(edit tx, db.alerts_within(earlier, id))
+  db.with_alerts(edit tx, :credential(id), (draft, by) => draft.restore(by, id))
 }

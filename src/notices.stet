@@ -1,5 +1,6 @@
 // Mail that tells a keeper when something is waiting for them, or has passed to another. It names
 // no credential and no person, since a mailbox is a poor place for a list of what's exposed.
+// alerts.stet decides who hears of something to replace.
 import error
 import json { Json }
 import smtp
@@ -7,17 +8,28 @@ import server/backend { Tx }
 import server/jobs
 import server/mail
 import ./mail_settings { Mailer }
-import ./state { Alert, database }
+import ./state { database }
 
-pub table Topic | subject: Str {
-  exposed       | "A credential that you keep has to be replaced"
-  requested     | "A colleague has requested a credential that you keep"
-  named_keeper  | "You've been made the keeper of a credential"
-  former_keeper | "A credential that you kept has a new keeper"
-  unblocked     | "A credential that you keep is now ready to be replaced"
+pub table Topic      | subject: Str {
+  has_to_be_replaced | "A credential that you keep has to be replaced"
+  requested          | "A colleague has requested a credential that you keep"
+  named_keeper       | "You've been made the keeper of a credential"
+  former_keeper      | "A credential that you kept has a new keeper"
+  ready_to_replace   | "A credential that you keep is now ready to be replaced"
 }
 
-pub Topic is Json { is_saved = true }
+// What the mail says that they'll find on their to-do list.
+table Topic.to_do_has(self) -> Str {
+  :former_keeper => "the ones that you still keep"
+  else           => "the details"
+}
+
+// Mail that an earlier build queued has these names.
+pub Topic is Json {
+  is_saved = true
+  has_to_be_replaced as "exposed"
+  ready_to_replace as "unblocked"
+}
 
 data Notice { keeper_id: Text, topic: Topic }
 
@@ -37,14 +49,6 @@ pub fn queue(edit tx: Tx, keeper_id: Str, topic: Topic) {
   }
 }
 
-// Each keeper gets one mail at most, however many alerts a change has for them.
-pub fn queue_alerts(edit tx: Tx, alerts: [Alert]) {
-  for keeper_id in Set.of(alerts.map(it => it.keeper_id)) {
-    has_more_to_replace = alerts.has(Alert { keeper_id, news: :has_to_be_replaced })
-    queue(edit tx, keeper_id, if has_more_to_replace { :exposed } else { :unblocked })
-  }
-}
-
 // Runs until the server stops. `account_mail.send_links` logs what's wrong with the settings.
 pub fn send_queued() {
   mailer = mail_settings.mailer() catch _ { return }
@@ -60,18 +64,13 @@ fn send(mailer: Mailer, site_url: Href, job: jobs.Job<Notice>) {
   if member.disabled or member.invited { return }
   address =
     smtp.Address.parse_international(member.name) else fail jobs.give_up(error.other("bad address"))
-  subject = job.value.topic.subject
-  shown = if job.value.topic is :former_keeper {
-    "the ones that you still keep"
-  } else {
-    "the details"
-  }
 
+  topic = job.value.topic
   message = smtp.Mail {
     sender: smtp.Mailbox { name: "Keys to Change", address: mailer.sender },
     to: [smtp.Mailbox { name: "", address }],
-    subject,
-    text: "{subject}.\n\nYour to-do list has {shown}: {site_url}\n",
+    subject: topic.subject,
+    text: "{topic.subject}.\n\nYour to-do list has {topic.to_do_has()}: {site_url}\n",
   }
 
   jobs.require_sent(mail.try_send_smtp(mailer.relay, job.idempotency_key, message))

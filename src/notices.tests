@@ -33,6 +33,7 @@ test "a departure mails each keeper who has something to replace, once, and name
     wait(1m)
     expect ["kim", "omar", "ann", "dev"].map(name => mail_count(name, since)) == [2, 1, 0, 0]
     text = last_mail("omar", since)
+    expect text.contains("Your to-do list has the details: https://app.example")
     expect text.contains("has to be replaced")
       and not text.contains("Orders")
       and not text.contains("Dev")
@@ -62,6 +63,7 @@ test "a former keeper is told, unless they made the change, and the mail names n
     wait(1m)
     expect mailboxes.map(name => mail_count(name, since)) == [1, 0, 0]
     text = last_mail("kim", since)
+    expect text.contains("Your to-do list has the ones that you still keep: https://app.example")
     expect text.contains("A credential that you kept has a new keeper")
       and not ["VPN", "Kim", "Security lead"].any(name => text.contains(name))
 
@@ -161,6 +163,22 @@ test "a return mails a keeper whose credential stops waiting, or is now only at 
   })
 }
 
+test "a keeper who has news of both kinds gets the mail that there's more to replace" {
+  play(() => {
+    VaultTeam { lee, kim, omar, ann, bo, dev, vpn, .. } = vault_team()
+    (safe, waiting) = (listed(lee, "Safe", kim), each(vpn, listed(lee, "Wi-Fi", omar)))
+    tell(kim, safe, [ann])
+    tell(omar, waiting, [bo])
+    put_in(omar, waiting, safe)
+    for leaver in [ann, bo, dev] { see_off(lee, leaver) }
+
+    // This ends the wait for Safe, and leaves Orders at risk.
+    since = checkpoint()
+    expect mails_from(() => welcome_back(lee, ann)) == [0, 1]
+    expect last_mail("omar", since).contains("has to be replaced")
+  })
+}
+
 test "requesting and withdrawing over and over doesn't fill a keeper's mailbox" {
   play(() => {
     SmallTeam { ann, vpn, .. } = small_team()
@@ -210,4 +228,9 @@ test "in a day, each engineer can cause five mails and ten lines for each creden
       wait(1h)
     }
   })
+}
+
+test "mail that an earlier build queued keeps its topic" {
+  expect json.decode<List<Topic>>(`["exposed", "unblocked"]`)
+    == [:has_to_be_replaced, :ready_to_replace]
 }

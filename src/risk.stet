@@ -105,37 +105,6 @@ fn State.holders_to_wait_for(self, id: Text) -> List<Text> {
   if holders.is_empty() or @needs_replacing(id) { holders } else { [] }
 }
 
-// ## What a change should tell keepers
-// These are only for their mail, so they ask for no Oversight, and mustn't go into a reply.
-
-pub type News = has_to_be_replaced | has_stopped_waiting
-
-pub data Alert { keeper_id: Text, news: News }
-
-// A change to one credential can only affect it and what's inside it.
-pub fn State.alerts_within(self, earlier: State, id: Text) -> List<Alert> {
-  @within(id).into_list().filter_map(inner_id => @alert_since(earlier, inner_id))
-}
-
-pub fn State.all_alerts(self, earlier: State) -> List<Alert> {
-  @credentials.all().keys().filter_map(id => @alert_since(earlier, id))
-}
-
-fn State.alert_since(self, earlier: State, id: Text) -> Alert? {
-  keeper_id = try @credentials.get(id)?.keeper_id
-  if not @leavers_who_put_at_risk(id).is_empty()
-      and earlier.leavers_who_put_at_risk(id).is_empty() {
-    return Alert { keeper_id, news: :has_to_be_replaced }
-  }
-
-  was_waiting = not earlier.holders_to_wait_for(id).is_empty()
-  if was_waiting and @needs_replacing(id) and @holders_to_wait_for(id).is_empty() {
-    return Alert { keeper_id, news: :has_stopped_waiting }
-  }
-
-  none
-}
-
 // ## Harm that must never happen
 // Nothing calls these. They're here to be proved.
 

@@ -1,6 +1,7 @@
 // What the server saves, and the rules that every change has to follow. The tables are private to
 // this module, so the exports can only reach a row through one of its parts.
 part access
+part alerts
 part catalog
 part exposure
 part facts
@@ -19,6 +20,7 @@ import server/backend { Staff, User }
 import server/members
 import server/saved_state { Tx }
 import server/store
+import ./notices { Topic }
 import ./roles { Role }
 import ./rows {
   Absence, Credential, CredentialIndexes, Deed, Event, EventIndexes, Impact, Invitee, Name, Need,

@@ -1,7 +1,6 @@
 // Credentials that are stored inside others. Everyone may see that, and keepers record it.
 import text_search
 import server/backend { Tx, User }
-import ./notices
 import ./rows { Place, ReceiptKey }
 import ./state { State, Viewer }
 
@@ -76,9 +75,7 @@ export mutation store_in(edit db: State, edit tx: Tx, id: Text, holder_id: Text)
       and not (old db).is_within(holder_id, id, skips_retired: false))
   claim if succeeds { only_moves(old db, db, (holder_id, id), is_stored: true) }
 
-  earlier = copy db
-  db.store_in(tx, id, holder_id)
-  notices.queue_alerts(edit tx, db.alerts_within(earlier, id))
+  db.with_alerts(edit tx, :credential(id), (draft, by) => draft.store_in(by, id, holder_id))
 }
 
 // This can only end the wait of the caller's own credential, so there's nobody to mail.
