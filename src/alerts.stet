@@ -7,10 +7,17 @@ pub type Changed = credential(id: Text) | person(id: Text)
 
 // Makes a change, and then queues one mail for each keeper who has news of it. Any change that can
 // affect what a leaver can open has to go through this.
-pub fn State.with_alerts<E>(edit self, edit tx: Tx, changed: Changed, change: fn(edit State, edit Tx) fails E) {
+pub fn State.with_alerts<E>(
+  edit self,
+  edit tx: Tx,
+  changed: Changed,
+  change: fn(edit State, edit Tx) fails E,
+) {
   earlier = copy self
   change(edit self, edit tx)
-  for keeper_id, topic in @alerts_since(earlier, changed) { notices.queue(edit tx, keeper_id, topic) }
+  for keeper_id, topic in @alerts_since(earlier, changed) {
+    notices.queue(edit tx, keeper_id, topic)
+  }
 }
 
 // By keeper. One who has news of both kinds is told that there's more to replace.
@@ -32,7 +39,9 @@ fn State.alerts_since(self, earlier: State, changed: Changed) -> Map<Text, Topic
 
 fn State.news_of(self, id: Text, earlier: State, changed: Changed) -> Topic? {
   // Someone has just left knowing it. Only its own keeper can expose it in any other way.
-  if changed is :person(person_id) and @known_since(id, person_id) is not none and @has_left(person_id) {
+  if changed is :person(person_id)
+      and @known_since(id, person_id) is not none
+      and @has_left(person_id) {
     return :has_to_be_replaced
   }
 

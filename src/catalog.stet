@@ -1,22 +1,9 @@
 // The changes that leads make to credentials.
 part of state
 
-fn State.find_credential(self, id: Str) -> Credential {
-  @credentials.get(id) else fail calls.not_found("There's no such credential.")
-}
-
-fn State.check_name_is_free(self, id: Str, name: Str) {
-  wanted = rows.reading(name)
-  for (other_id, other) in @credentials.all().to_list() {
-    if other_id != id and rows.reading(other.name) == wanted {
-      fail calls.invalid("Another credential already has that name.", field: "name")
-    }
-  }
-}
-
 pub fn State.list_credential(edit self, edit tx: Tx, credential: Credential) -> Text {
   id = tx.new_id()
-  @check_name_is_free(id, credential.name)
+  @check_name_is_free(:credential, id, credential.name)
   @credentials.insert(id, credential)
   @entrust_keeper(tx, id)
   @log(tx, id, :listed(credential.keeper_id))
@@ -32,7 +19,7 @@ pub fn State.describe_credential(
   impact: Impact,
 ) {
   credential = @find_credential(id)
-  @check_name_is_free(id, name)
+  @check_name_is_free(:credential, id, name)
   edited = Credential { ..credential, name, purpose, impact }
   if edited == credential { return }
   @credentials.put(id, edited)

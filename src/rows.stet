@@ -6,17 +6,6 @@ import server/store
 pub type Name = Text
   where not it.is_blank() and it.char_count() <= 80, "Enter a name of up to 80 characters."
 
-// Names with the same reading differ only in case, in spacing or in characters that aren't drawn.
-// The indexes below don't use this, since names that are already saved may differ in just that way.
-pub fn reading(name: Str) -> Text {
-  var drawn = ""
-  for c in name.chars {
-    if not unicode.is_default_ignorable(c) { drawn.push_char(c) }
-  }
-
-  unicode.name_key(unicode.words(drawn).join(" "))
-}
-
 // Says which of two rows was saved first. Their times can't, since a clock can be set back. A row's
 // `serial` is the number that the next line of history would get, counting all the credentials'.
 // Rows from an earlier build have 0, so they come before the rest, and have only their times.

@@ -7,15 +7,18 @@ part exposure
 part facts
 part history_reads
 part history_rules
+part inviting
 part keeping
+part leaving
+part naming
 part needs
 part risk
-part roster
 part rules
 part storing
 part ways_in
 
 import calls
+import unicode
 import server/backend { Staff, User }
 import server/members
 import server/saved_state { Tx }
@@ -190,6 +193,14 @@ pub State is saved_state.Stored {
 
     proved require if before.is_valid() and checks.have_passed() { after.is_valid() }
   }
+}
+
+fn State.find_person(self, id: Str) -> Person {
+  @people.get(id) else fail calls.not_found("There's no such person.")
+}
+
+fn State.find_credential(self, id: Str) -> Credential {
+  @credentials.get(id) else fail calls.not_found("There's no such credential.")
 }
 
 // No line of history is ever removed, so this never goes back.

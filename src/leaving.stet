@@ -1,92 +1,8 @@
-// Changes to who is on the team.
+// Leaving the team and coming back. departures.stet makes these changes, together with those to the
+// accounts.
 part of state
 
-fn State.find_person(self, id: Str) -> Person {
-  @people.get(id) else fail calls.not_found("There's no such person.")
-}
-
 fn State.has_left(self, id: Str) -> Bool { @people.get(id)?.left_at is not none }
-
-fn State.has_namesake(self, id: Str, name: Str) -> Bool {
-  wanted = rows.reading(name)
-  @people.all()
-    .to_list()
-    .any(((other_id, other)) => other_id != id and rows.reading(other.name) == wanted)
-}
-
-fn State.check_no_namesake(self, id: Str, name: Str) {
-  if @has_namesake(id, name) {
-    fail calls.invalid(
-      "Someone already has that name. Add an initial to tell them apart.",
-      field: "name",
-    )
-  }
-}
-
-// Those whom this person has invited, whether or not they've accepted.
-fn State.invitee_ids(self, inviter_id: Text) -> List<Text> {
-  claim every id: Text { result.has(id) == @has_invited(inviter_id, id) }
-
-  @invitees.all()
-    .keys()
-    .filter(id => @invitees.get(id) is some(it) and it.inviter_ids.has(inviter_id))
-}
-
-// An invitation to an address that already has one is given the earlier account's id.
-pub fn State.add_invitee(edit self, id: Str, name: Name) {
-  if @people.get(id) is some(earlier) {
-    fail calls.invalid("{earlier.name} has already been invited at that address.", field: "email")
-  }
-
-  @check_no_namesake(id, name)
-  @people.insert(id, Person { name })
-}
-
-pub fn State.note_new_link(edit self, tx: Tx, id: Str) {
-  var inviter_ids = @invitees.get(id)?.inviter_ids else []
-  if not inviter_ids.has(tx.user_id) { inviter_ids.push(tx.user_id) }
-  @invitees.put(id, Invitee { inviter_ids, has_ended_link: false })
-}
-
-pub fn State.end_link(edit self, id: Str) {
-  @invitees.put(id, Invitee { ..(@invitees.get(id) else Invitee {}), has_ended_link: true })
-}
-
-pub fn State.rename_person(edit self, id: Str, name: Name) {
-  person = @find_person(id)
-  @check_no_namesake(id, name)
-  @people.put(id, Person { ..person, name })
-}
-
-// A lead who comes from the server's settings has only an address, until they rename themselves.
-pub fn State.add_unnamed_lead(edit self, tx: Tx, id: Str) {
-  require tx.role >= Role.lead.rank()
-
-  var name: Name = "Security lead", number = 1
-  while @has_namesake(id, name) {
-    number += 1
-    name = "Security lead {number}"
-  }
-
-  @people.insert(id, Person { name })
-}
-
-pub fn State.remove_invitee(edit self, id: Str) {
-  if @has_left(id) {
-    fail calls.invalid("They've left the team, so they stay on the record.")
-  }
-
-  if @absences.count_under(id) > 0 {
-    fail calls.invalid("They've left the team before, so they stay on the record.")
-  }
-
-  if @receipts.count_by(it => it.person, id) > 0 {
-    fail calls.invalid("They've already been told a credential. Record their departure instead.")
-  }
-
-  @people.remove(id)
-  @invitees.remove(id)
-}
 
 // Exposure is worked out from this, so no credential or receipt changes.
 pub fn State.record_departure(edit self, tx: Tx, id: Str) {
