@@ -69,7 +69,11 @@ export mutation hand_over_late(
     db.deed_since(old db, id) == Deed.handed_over_late(person_id)
   }
 
-  db.with_alerts(edit tx, :credential(id), (draft, by) => draft.hand_over_late(by, id, version, person_id))
+  db.with_alerts(
+    edit tx,
+    :credential(id),
+    (draft, by) => draft.hand_over_late(by, id, version, person_id),
+  )
 }
 
 export mutation record_replacement(edit db: State, edit tx: Tx, id: Text, version: Int) {

@@ -3,7 +3,7 @@ part of state
 
 fn State.kept_at_version(self, tx: Tx, id: Str, version: Int) -> Credential {
   credential = @kept_credential(tx, id)
-  if credential.is_retired { fail calls.invalid("{credential.name} has been retired.") }
+  check_in_use(credential)
   if credential.version != version {
     fail calls.invalid(
       "Nothing was recorded. Your screen showed version {version}, but {credential.name} has since been replaced, and is at version {credential.version}."
@@ -94,6 +94,10 @@ pub fn State.retire(edit self, tx: Tx, id: Str, version: Int) {
   credential = @kept_at_version(tx, id, version)
   @credentials.put(id, Credential { ..credential, is_retired: true })
   @log(tx, id, :retired)
+}
+
+fn check_in_use(credential: Credential) {
+  if credential.is_retired { fail calls.invalid("{credential.name} has been retired.") }
 }
 
 // The version that was retired is current again, so this can't be used to clear an exposure.

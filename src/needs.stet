@@ -59,7 +59,7 @@ fn State.requests_since(self, id: Str, person_id: Str, since: Moment) -> Int {
 
 pub fn State.request(edit self, tx: Tx, id: Str, reason: Note) {
   credential = @find_credential(id)
-  if credential.is_retired { fail calls.invalid("{credential.name} has been retired.") }
+  check_in_use(credential)
   match @needs.get((id, tx.user_id)) {
     some(:granted) => fail calls.invalid("You already have access to {credential.name}.")
     some(:requested(_)) => fail calls.invalid("You've already requested {credential.name}.")

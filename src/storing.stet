@@ -98,8 +98,8 @@ fn State.partings_of(self, id: Text) -> Set<Place> {
 
 pub fn State.store_in(edit self, tx: Tx, id: Text, holder_id: Text) {
   (credential, holder) = (@kept_credential(tx, id), @find_credential(holder_id))
-  if credential.is_retired { fail calls.invalid("{credential.name} has been retired.") }
-  if holder.is_retired { fail calls.invalid("{holder.name} has been retired.") }
+  check_in_use(credential)
+  check_in_use(holder)
   if holder_id == id {
     fail calls.invalid("{credential.name} can't be stored in itself.")
   }
