@@ -1,7 +1,6 @@
 import server/scenarios { anonymous }
 import ./main { play }
-import ./people
-import ./testing/actors { first_lead, invited, invitee }
+import ./testing/actors { first_lead, invited }
 import ./testing/steps { listed, make_keeper }
 
 with scenarios
@@ -50,16 +49,5 @@ test "a keeper isn't named over one that the lead hasn't seen" {
     expect lead.send(Server.credentials.name_keeper(vpn, Seen.of(kim.id), lead.id)) fails e
       and e.message == "Another lead has just named a keeper for this."
     expect kim.send(Server.credentials.one(vpn)).keeper.name == "Ann"
-  })
-}
-
-test "an invitation can't be withdrawn from someone who knows a credential" {
-  play(() => {
-    lead = first_lead()
-    ann_id = invitee(lead, "Ann")
-    _ = lead.send(Server.credentials.add(Details { name: "VPN" }, ann_id))
-    expect lead.send(Server.people.withdraw(ann_id)) fails e
-      and e.message.contains("Record their departure")
-    expect lead.send(Server.people.list()).size == 2
   })
 }

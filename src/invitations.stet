@@ -1,10 +1,65 @@
-// A lead can invite an address of their own, so an invitation mustn't outlast whoever made it.
+// An invitation, from when it's made until it's withdrawn or a departure ends its link. A lead can
+// invite an address of their own, so an invitation mustn't outlast whoever made it.
+import calls
 import server/backend { Staff, Tx }
 import server/jobs { Queue }
 import server/members
+import server/password_reset
+import ./account_mail
 import ./colleagues
 import ./roles { Role }
+import ./rows { Name }
+import ./secrets
 import ./state { database, State }
+
+pub type Invitation { name: Name, email: Text, role: Role }
+
+pub fn prepare(name: Name, email: Text, role: Role) -> Invitation {
+  secrets.refuse_in(name, "name")
+  account_mail.check_can_send()
+  Invitation { name, email, role }
+}
+
+pub Invitation is backend.Change {
+  // Adds a person, and mails them a link.
+  fn save(self, lead: Staff, edit db: State, edit tx: Tx) {
+    // Everyone who was already on the record stays just as they were.
+    claim every id: Text {
+      (old db).person_row(id) is none or identical(db.person_row(id), (old db).person_row(id))
+    }
+
+    // Whoever is added is on record as invited by the caller.
+    claim if succeeds {
+      every id: Text {
+        if (old db).person_row(id) is none and db.person_row(id) is not none {
+          db.has_invited(tx.user_id, id)
+        }
+      }
+    }
+
+    member = password_reset.invite(edit tx, @email, members.as_staff(lead), database)
+    members.set_role(edit tx, member.id, @role.rank(), members.as_staff(lead), database)
+    db.add_invitee(member.id, @name)
+    db.note_new_link(tx, member.id)
+  }
+}
+
+// Mails a new link to someone who hasn't accepted, and ends their old one.
+pub fn invite_again(lead: Staff, edit db: State, edit tx: Tx, id: Text) {
+  member = tx.members.get(id) else fail calls.not_found("That invitation has been withdrawn.")
+  if not member.invited {
+    fail calls.invalid("They've already accepted their invitation.")
+  }
+
+  _ = password_reset.invite(edit tx, member.name, members.as_staff(lead), database)
+  db.note_new_link(tx, id)
+}
+
+// Removes someone who hasn't accepted, which ends their link and frees their address.
+pub fn withdraw(lead: Staff, edit db: State, edit tx: Tx, id: Text) {
+  members.withdraw_invitation(edit tx, id, members.as_staff(lead), database)
+  db.remove_invitee(id)
+}
 
 // Ends the link of everyone whom this leaver invited and who hasn't accepted, and the leaver's own.
 pub fn end_links(lead: Staff, edit db: State, edit tx: Tx, leaver_id: Text) {

@@ -1,10 +1,11 @@
-// What a departure does to the invitations that the leaver made.
+// Making and withdrawing invitations, and what a departure does to those that the leaver made.
 import random
 import test_tabs { BrowserTab, css }
 import server/scenarios {
   Checkpoint, anonymous, becomes_true, checkpoint, kill, move_clock, set_peer, start, wait,
 }
-import ./credentials
+import ./account
+import ./credentials { Details }
 import ./departures
 import ./keeper
 import ./main { play }
@@ -17,6 +18,49 @@ import ./testing/steps { see_off, tell, welcome_back }
 import ./testing/teams { VaultTeam, vault_team }
 
 with scenarios
+
+test "inviting someone again, or withdrawing the invitation, ends their link" with test_tabs {
+  play(() => {
+    (lead, at_first) = (first_lead(), checkpoint())
+    (ann_id, first_code) = (invitee(lead, "Ann"), mailed_code("ann", at_first))
+    later = checkpoint()
+    lead.send(Server.people.invite_again(ann_id))
+    second_code = mailed_code("ann", later)
+    expect anonymous().send(Server.reset.set_password(first_code, "a-password")) fails _
+
+    tab = lead.open_tab("/people/{ann_id}")
+    tab.click("Account of Ann")
+    tab.click("Withdraw the invitation")
+    expect tab.address() == "/people"
+    expect anonymous().send(Server.reset.set_password(second_code, "a-password")) fails _
+    expect lead.send(Server.people.list()).size == 1
+  })
+}
+
+test "an invitation can't take over the address of someone who is already invited" {
+  play(() => {
+    (lead, since) = (first_lead(), checkpoint())
+    (_, code) = (invitee(lead, "Ann"), mailed_code("ann", since))
+    expect lead.send(Server.people.invite("Bo", "ANN@example.com", :lead)) fails e
+      and e.message == "Ann has already been invited at that address."
+    anonymous().send(Server.reset.set_password(code, "a-password"))
+    me = actor("ann").send(Server.account.me())
+    expect me.name == "Ann" and not me.is_lead
+  })
+}
+
+test "an invitation can't be withdrawn from someone who knows a credential" {
+  play(() => {
+    lead = first_lead()
+    ann_id = invitee(lead, "Ann")
+    _ = lead.send(Server.credentials.add(Details { name: "VPN" }, ann_id))
+    expect lead.send(Server.people.withdraw(ann_id)) fails e
+      and e.message.contains("Record their departure")
+    expect lead.send(Server.people.list()).size == 2
+  })
+}
+
+// ## When the inviter leaves
 
 fn lets_in(code: Str) -> Bool {
   anonymous().send(Server.reset.set_password(code, "a-password")) catch refusal {

@@ -7,8 +7,7 @@ import calls { Edit }
 import fields
 import server/backend { After, Staff, Tx, User }
 import server/members
-import server/password_reset
-import ./account_mail
+import ./invitations { Invitation }
 import ./ledgers
 import ./roles { Role }
 import ./rows { Name }
@@ -85,68 +84,6 @@ export query one(lead: Staff, id: Text) -> Account {
   account_of(db, viewer, member, ledgers.all_overseen(db, viewer))
 }
 
-// Adds a person, and mails them a link.
-// Checking the mail settings needs a port, which a transaction can't use. So this returns `After`,
-// and Invitation's `save` is the transaction.
-export mutation invite(_: Staff, name: Name, email: Text, role: Role) -> After<Invitation, ()> {
-  secrets.refuse_in(name, "name")
-  account_mail.check_can_send()
-  After(Invitation { name, email, role })
-}
-
-data Invitation { name: Name, email: Text, role: Role }
-
-Invitation is backend.Change {
-  fn save(self, lead: Staff, edit db: State, edit tx: Tx) {
-    // Everyone who was already on the record stays just as they were.
-    claim every id: Text {
-      (old db).person_row(id) is none or identical(db.person_row(id), (old db).person_row(id))
-    }
-
-    // Whoever is added is on record as invited by the caller.
-    claim if succeeds {
-      every id: Text {
-        if (old db).person_row(id) is none and db.person_row(id) is not none {
-          db.has_invited(tx.user_id, id)
-        }
-      }
-    }
-
-    member = password_reset.invite(edit tx, @email, members.as_staff(lead), database)
-    members.set_role(edit tx, member.id, @role.rank(), members.as_staff(lead), database)
-    db.add_invitee(member.id, @name)
-    db.note_new_link(tx, member.id)
-  }
-}
-
-// Mails a new link to someone who hasn't accepted, and ends their old one.
-export mutation invite_again(lead: Staff, edit db: State, edit tx: Tx, id: Text) {
-  // This link will end when the caller leaves, or any earlier inviter does. No other is revived.
-  claim if succeeds { db.has_invited(tx.user_id, id) and not db.has_ended_link(id) }
-
-  claim every inviter_id: Text {
-    if (old db).has_invited(inviter_id, id) { db.has_invited(inviter_id, id) }
-  }
-
-  claim every other_id: Text {
-    other_id == id or db.has_ended_link(other_id) == (old db).has_ended_link(other_id)
-  }
-
-  member = tx.members.get(id) else fail calls.not_found("That invitation has been withdrawn.")
-  if not member.invited {
-    fail calls.invalid("They've already accepted their invitation.")
-  }
-
-  _ = password_reset.invite(edit tx, member.name, members.as_staff(lead), database)
-  db.note_new_link(tx, id)
-}
-
-// Removes someone who hasn't accepted, which ends their link and frees their address.
-export mutation withdraw(lead: Staff, edit db: State, edit tx: Tx, id: Text) {
-  members.withdraw_invitation(edit tx, id, members.as_staff(lead), database)
-  db.remove_invitee(id)
-}
-
 export mutation rename(lead: Staff, edit db: State, id: Text, name: Edit<Name>) -> Name {
   // This saves their whole row, so it mustn't undo a departure.
   claim db.is_leaver(id) == (old db).is_leaver(id)
@@ -162,4 +99,33 @@ export mutation rename(lead: Staff, edit db: State, id: Text, name: Edit<Name>) 
 
 export mutation set_role(lead: Staff, edit _db: State, edit tx: Tx, id: Text, role: Role) {
   members.set_role(edit tx, id, role.rank(), members.as_staff(lead), database)
+}
+
+// ## Invitations
+// invitations.stet does the work. These are exported here, since a call's address has its file's
+// name.
+
+// Checking the mail settings needs a port, which a transaction can't use. So this returns `After`,
+// and Invitation's `save` is the transaction.
+export mutation invite(_: Staff, name: Name, email: Text, role: Role) -> After<Invitation, ()> {
+  After(invitations.prepare(name, email, role))
+}
+
+export mutation invite_again(lead: Staff, edit db: State, edit tx: Tx, id: Text) {
+  // This link will end when the caller leaves, or any earlier inviter does. No other is revived.
+  claim if succeeds { db.has_invited(tx.user_id, id) and not db.has_ended_link(id) }
+
+  claim every inviter_id: Text {
+    if (old db).has_invited(inviter_id, id) { db.has_invited(inviter_id, id) }
+  }
+
+  claim every other_id: Text {
+    other_id == id or db.has_ended_link(other_id) == (old db).has_ended_link(other_id)
+  }
+
+  invitations.invite_again(lead, edit db, edit tx, id)
+}
+
+export mutation withdraw(lead: Staff, edit db: State, edit tx: Tx, id: Text) {
+  invitations.withdraw(lead, edit db, edit tx, id)
 }

@@ -1,10 +1,8 @@
 import test_tabs { css }
-import server/scenarios { anonymous, checkpoint }
-import ./account
+import server/scenarios { checkpoint }
 import ./main { play }
 import ./people
-import ./reset
-import ./testing/actors { actor, first_lead, invited, invitee, mailed_code, signed_in_by_link }
+import ./testing/actors { first_lead, invited, signed_in_by_link }
 import ./testing/teams { VaultTeam, vault_team }
 
 test "a lead invites another, renames them and makes them an engineer" with scenarios, test_tabs {
@@ -67,37 +65,6 @@ test "nobody can change their own role" with scenarios {
     (lead, ann) = (first_lead(), invited("Ann"))
     expect ann.send(Server.people.set_role(ann.id, :lead)) fails e and e.kind is :forbidden
     expect lead.send(Server.people.set_role(lead.id, :engineer)) fails e and e.kind is :forbidden
-  })
-}
-
-test "inviting someone again, or withdrawing the invitation, ends their link"
-    with scenarios, test_tabs {
-  play(() => {
-    (lead, at_first) = (first_lead(), checkpoint())
-    (ann_id, first_code) = (invitee(lead, "Ann"), mailed_code("ann", at_first))
-    later = checkpoint()
-    lead.send(Server.people.invite_again(ann_id))
-    second_code = mailed_code("ann", later)
-    expect anonymous().send(Server.reset.set_password(first_code, "a-password")) fails _
-
-    tab = lead.open_tab("/people/{ann_id}")
-    tab.click("Account of Ann")
-    tab.click("Withdraw the invitation")
-    expect tab.address() == "/people"
-    expect anonymous().send(Server.reset.set_password(second_code, "a-password")) fails _
-    expect lead.send(Server.people.list()).size == 1
-  })
-}
-
-test "an invitation can't take over the address of someone who is already invited" with scenarios {
-  play(() => {
-    (lead, since) = (first_lead(), checkpoint())
-    (_, code) = (invitee(lead, "Ann"), mailed_code("ann", since))
-    expect lead.send(Server.people.invite("Bo", "ANN@example.com", :lead)) fails e
-      and e.message == "Ann has already been invited at that address."
-    anonymous().send(Server.reset.set_password(code, "a-password"))
-    me = actor("ann").send(Server.account.me())
-    expect me.name == "Ann" and not me.is_lead
   })
 }
 
