@@ -34,7 +34,7 @@ export query for_person(lead: Staff, db: State, id: Text) -> Checklist {
   claim if succeeds {
     every credential_id: Text {
       result.could_have_read.any(it => it.entry.id == credential_id)
-        == (db.could_read_current(id, credential_id) and not db.received_current(id, credential_id))
+        == db.only_could_read(id, credential_id)
     }
   }
 
@@ -103,8 +103,7 @@ export query for_person(lead: Staff, db: State, id: Text) -> Checklist {
     invariant every credential_id: Text {
       checklist.could_have_read.any(it => it.entry.id == credential_id)
         == (everything[..done].any(it => it.id == credential_id)
-          and db.could_read_current(id, credential_id)
-          and not db.received_current(id, credential_id))
+          and db.only_could_read(id, credential_id))
     }
 
     invariant every credential_id: Text {

@@ -33,7 +33,7 @@ export mutation record(lead: Staff, edit db: State, edit tx: Tx, id: Text) {
     }
   }
 
-  claim nobody_learns_or_forgets(old db, db)
+  claim db.nobody_learns_or_forgets(old db)
 
   // It ends just their own link and those of the people they invited, unless they'd been accepted.
   claim if succeeds and not (old db).is_leaver(id) {
@@ -89,7 +89,7 @@ export mutation bring_back(lead: Staff, edit db: State, edit tx: Tx, id: Text) {
     }
   }
 
-  claim nobody_learns_or_forgets(old db, db)
+  claim db.nobody_learns_or_forgets(old db)
 
   // No link works again.
   claim every person_id: Text {
@@ -100,14 +100,6 @@ export mutation bring_back(lead: Staff, edit db: State, edit tx: Tx, id: Text) {
     draft.bring_back(by, id)
     members.enable(edit by, id, members.as_staff(lead), database)
   })
-}
-
-spec fn nobody_learns_or_forgets(before: State, after: State) -> Bool {
-  every id: Text {
-    every person_id: Text {
-      after.received_current(person_id, id) == before.received_current(person_id, id)
-    }
-  }
 }
 
 // One page of a person's departures and returns, newest first. For the next, pass the last line's

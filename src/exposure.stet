@@ -12,10 +12,7 @@ fn State.who_knows(self, id: Text) -> List<Text> {
 // A credential is exposed if this isn't empty. Whether someone still has access plays no part.
 fn State.leavers_who_know(self, id: Text) -> List<Text> {
   claim every person_id: Text {
-    result.has(person_id)
-      == (@people.row(person_id) is some(person)
-        and person.left_at is not none
-        and @received_current(person_id, id))
+    result.has(person_id) == (@is_leaver(person_id) and @received_current(person_id, id))
   }
 
   @who_knows(id).filter(person_id => @has_left(person_id))

@@ -40,6 +40,17 @@ pub spec fn State.received_current(self, person_id: Text, id: Text) -> Bool {
     and @receipts.row((id, credential.version, person_id)) is not none
 }
 
+// Whether each credential's current version has been received by just those who had it `earlier`.
+pub spec fn State.nobody_learns_or_forgets(self, earlier: State) -> Bool {
+  every id: Text { @has_same_knowers(earlier, id) }
+}
+
+pub spec fn State.has_same_knowers(self, earlier: State, id: Text) -> Bool {
+  every person_id: Text {
+    @received_current(person_id, id) == earlier.received_current(person_id, id)
+  }
+}
+
 // The brief's rule: a departed person received its current version.
 pub spec fn State.is_exposed(self, id: Text) -> Bool {
   any person_id: Text { @is_leaver(person_id) and @received_current(person_id, id) }

@@ -92,13 +92,7 @@ export mutation record_replacement(edit db: State, edit tx: Tx, id: Text, versio
   claim if succeeds and (old db).is_valid() { not db.is_exposed(id) }
 
   // It takes no other credential off anyone's checklist.
-  claim every other_id: Text {
-    every person_id: Text {
-      other_id == id
-        or db.received_current(person_id, other_id)
-          == (old db).received_current(person_id, other_id)
-    }
-  }
+  claim every other_id: Text { other_id == id or db.has_same_knowers(old db, other_id) }
 
   // Everyone's access and requests stay as they were.
   claim if (old db).is_valid() {
@@ -115,13 +109,7 @@ export mutation retire(edit db: State, edit tx: Tx, id: Text, version: Int) {
   }
 
   // It takes no other credential off anyone's checklist.
-  claim every other_id: Text {
-    every person_id: Text {
-      other_id == id
-        or db.received_current(person_id, other_id)
-          == (old db).received_current(person_id, other_id)
-    }
-  }
+  claim every other_id: Text { other_id == id or db.has_same_knowers(old db, other_id) }
 
   db.with_alerts(edit tx, :credential(id), (draft, by) => draft.retire(by, id, version))
 }

@@ -16,9 +16,8 @@ fn State.kept_at_version(self, tx: Tx, id: Str, version: Int) -> Credential {
 fn State.check_handover(self, tx: Tx, id: Str, version: Int, people: [Text]) {
   // The rules would all hold if every handover were refused, so this says exactly when one isn't.
   claim succeeds
-    == (@keeps_version(tx.user_id, id, version) and every person_id in people {
-      @people.row(person_id) is some(person) and person.left_at is none
-    })
+    == (@keeps_version(tx.user_id, id, version)
+      and every person_id in people { @is_on_team(person_id) })
 
   _ = @kept_at_version(tx, id, version)
   for person_id in people {

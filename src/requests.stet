@@ -39,9 +39,5 @@ spec fn only_ends_access(before: State, after: State, id: Text, person_id: Text)
     and (every key: (Text, Text) {
       key == (id, person_id) or identical(after.need(key), before.need(key))
     })
-    and every known_id: Text {
-      every knower_id: Text {
-        after.received_current(knower_id, known_id) == before.received_current(knower_id, known_id)
-      }
-    }
+    and after.nobody_learns_or_forgets(before)
 }
