@@ -111,14 +111,16 @@ pub spec fn State.is_within(self, id: Text, outer_id: Text, skips_retired: Bool)
 
 // Whether the credential has been taken out of the holder since either of them was last replaced.
 pub spec fn State.has_parted_at_latest(self, place: Place) -> Bool {
-  @tells_of_taking_out(place.0, place) and @tells_of_taking_out(place.1, place)
+  (holder_id, content_id) = place
+  @tells_of_taking_out(holder_id, place) and @tells_of_taking_out(content_id, place)
 }
 
 // Whether this credential's history has a line for that, during its latest version.
 spec fn State.tells_of_taking_out(self, id: Text, place: Place) -> Bool {
+  (holder_id, content_id) = place
   any number: Int {
     @history.row((id, number)) is some(line)
-      and line.deed == Deed.taken_out(place.1, place.0)
+      and line.deed == Deed.taken_out(content_id: content_id, holder_id: holder_id)
       and @credentials.row(id)?.version == line.version
   }
 }

@@ -86,7 +86,7 @@ pub ReceiptIndexes is store.Indexes<ReceiptKey, Receipt> {
   fn add_keys(edit self, key: ReceiptKey, _receipt: Receipt) { @person.add(key.2) }
 }
 
-// The holder's id, and the id of the credential that's stored in it.
+// The holder's id, and the id of the credential that's stored in it, which is its content.
 pub type Place = (Text, Text)
 
 pub data Placement { at: Moment, serial: Int = 0 }
@@ -135,8 +135,9 @@ pub type Deed =
   | brought_back(person_id: Text)
   | saw_off_reader(person_id: Text)  // These two are for someone who only could have read it.
   | brought_back_reader(person_id: Text)
-  | stored(id: Text, holder_id: Text)
-  | taken_out(id: Text, holder_id: Text)
+  // These two have the holder last, unlike a Place. Both orders are saved, so neither can change.
+  | stored(content_id: Text, holder_id: Text)
+  | taken_out(content_id: Text, holder_id: Text)
 
 // One line of a credential's history. `version` is the one that it had afterward.
 pub data Event { at: Moment, by_id: Text, version: Int, deed: Deed, serial: Int = 0 }
