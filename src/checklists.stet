@@ -1,4 +1,5 @@
 // The list of what to replace because one person has left, or would have to if they did.
+import json { Json }
 import server/backend { Staff, User }
 import ./credentials { Entry }
 import ./ledgers { Ledger }
@@ -17,8 +18,16 @@ pub data Checklist {
   could_have_read: List<Ledger> = [],  // They didn't receive these.
   settled: List<Settled> = [],
   own_retirements: List<OwnRetirement> = [],
-  cleared_by_return: List<Entry> = [],    // These would stop being exposed if they came back.
-  made_safe_by_return: List<Entry> = [],  // These would stop being at risk.
+
+  // A return would end the exposure of the first, and the risk to the second.
+  exposed_only_by_them: List<Entry> = [],
+  at_risk_only_from_them: List<Entry> = [],
+}
+
+// A page that's already open expects these names in the reply.
+pub Checklist is Json {
+  exposed_only_by_them as "cleared_by_return"
+  at_risk_only_from_them as "made_safe_by_return"
 }
 
 export query for_person(lead: Staff, db: State, id: Text) -> Checklist {
@@ -67,18 +76,18 @@ export query for_person(lead: Staff, db: State, id: Text) -> Checklist {
     every settled in result.settled { not db.is_retired_by(id, settled.entry.id) }
   }
 
-  // A return would clear exactly the credentials that nobody else has left knowing.
+  // A return would end the exposure of exactly the credentials that nobody else has left knowing.
   claim if succeeds {
     every credential_id: Text {
-      result.cleared_by_return.any(it => it.id == credential_id)
+      result.exposed_only_by_them.any(it => it.id == credential_id)
         == db.is_exposed_only_by(id, credential_id)
     }
   }
 
-  // It would make safe exactly those that no other leaver puts at risk.
+  // It would end the risk to exactly those that no other leaver puts at risk.
   claim if succeeds {
     every credential_id: Text {
-      result.made_safe_by_return.any(it => it.id == credential_id)
+      result.at_risk_only_from_them.any(it => it.id == credential_id)
         == db.is_at_risk_only_from(id, credential_id)
     }
   }
@@ -107,13 +116,13 @@ export query for_person(lead: Staff, db: State, id: Text) -> Checklist {
     }
 
     invariant every credential_id: Text {
-      checklist.cleared_by_return.any(it => it.id == credential_id)
+      checklist.exposed_only_by_them.any(it => it.id == credential_id)
         == (everything[..done].any(it => it.id == credential_id)
           and db.is_exposed_only_by(id, credential_id))
     }
 
     invariant every credential_id: Text {
-      checklist.made_safe_by_return.any(it => it.id == credential_id)
+      checklist.at_risk_only_from_them.any(it => it.id == credential_id)
         == (everything[..done].any(it => it.id == credential_id)
           and db.is_at_risk_only_from(id, credential_id))
     }
@@ -123,11 +132,11 @@ export query for_person(lead: Staff, db: State, id: Text) -> Checklist {
 
     if overseen.who_knows(db).has(id) {
       ledger = ledger_without(db, viewer, overseen, id)
-      if is_only_leaver(db, overseen, id) { checklist.cleared_by_return.push(ledger.entry) }
+      if is_only_leaver(db, overseen, id) { checklist.exposed_only_by_them.push(ledger.entry) }
       checklist.to_replace.push(ledger)
     } else if overseen.has_reading_of_current(db, viewer, id) {
       ledger = ledger_without(db, viewer, overseen, id)
-      if is_only_risk(db, overseen, id) { checklist.made_safe_by_return.push(ledger.entry) }
+      if is_only_risk(db, overseen, id) { checklist.at_risk_only_from_them.push(ledger.entry) }
       checklist.could_have_read.push(ledger)
     } else if overseen.retirement(db) is some(retirement) and retirement.by_id == id {
       entry = credentials.entry(db, viewer, overseen.id)

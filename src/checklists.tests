@@ -312,6 +312,16 @@ test "a version that was retired before they could read it was never on the list
   })
 }
 
+test "the reply keeps the names that a page which is already open reads" with scenarios {
+  play(() => {
+    VaultTeam { lee, dev, vault, orders, .. } = vault_team()
+    see_off(lee, dev)
+    reply = lee.client.post("/_calls/checklists/for_person", `{"id":"` + dev.id + `"}`)
+    expect reply.text_at("cleared_by_return.0.id") == vault
+    expect reply.text_at("made_safe_by_return.0.id") == orders
+  })
+}
+
 // A request may use 256 MiB. A smaller limit shows the same with a shorter history.
 test "a checklist's memory doesn't grow with a credential's history" {
   db = with_long_history(each(:requested("x".repeat(300)), :replaced, :saw_off("kim")))

@@ -413,13 +413,13 @@ fn compare_lists(lead: Actor, team: [Actor], world: World) {
       == models.filter(it => it.knows_current(i)).map(it => (it.id, it.version, names[it.keeper]))
     expect checklist.could_have_read.map(it => it.entry.id)
       == models.filter(it => it.only_could_read(i)).map(it => it.id)
-    expect checklist.made_safe_by_return.map(it => it.id)
+    expect checklist.at_risk_only_from_them.map(it => it.id)
       == models.filter(it => it.at_risk_from(has_left) == [names[i]]).map(it => it.id)
     expect checklist.settled.map(it => it.entry.id)
       == models.filter(it => it.is_settled[i] and not it.can_open(i)).map(it => it.id)
     expect checklist.own_retirements.map(it => it.entry.id)
       == models.filter(it => it.is_retired and it.retired_by == i).map(it => it.id)
-    expect checklist.cleared_by_return.map(it => it.id)
+    expect checklist.exposed_only_by_them.map(it => it.id)
       == models
         .filter(it => names_where(j => has_left[j] and it.knows_current(j)) == [names[i]])
         .map(it => it.id)

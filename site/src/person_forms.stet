@@ -5,6 +5,7 @@ import router
 import widgets/dialog
 import widgets/menus
 import widgets/toasts
+import ../../src/checklists { Checklist }
 import ../../src/credentials { Entry }
 import ../../src/departures
 import ../../src/people { Account }
@@ -107,7 +108,9 @@ view RenameDialog(person: Account, on.close) {
 
 // The question follows the server, since another departure or return changes what this one clears.
 // So it can't be a `dialog.confirm`, whose words are fixed when it opens.
-pub view BringBackButton(person: Account, cleared: [Entry], made_safe: [Entry]) {
+pub view BringBackButton(person: Account, checklist: Checklist) {
+  live exposed = checklist.exposed_only_by_them
+  live at_risk = checklist.at_risk_only_from_them
   var is_asking = false
 
   <button on.click={@is_asking = true}>"Bring back"</button>
@@ -118,12 +121,12 @@ pub view BringBackButton(person: Account, cleared: [Entry], made_safe: [Entry]) 
           <p>
             "They'll be able to sign in, with the role of {words.role(person.role).lower_ascii()} and the access that they had before."
           </p>
-          if cleared.is_empty() {
+          if @exposed.is_empty() {
             <p>"No credential would stop being exposed."</p>
           } else {
-            <WouldStopBeing status="exposed" entries={cleared}/>
+            <WouldStopBeing status="exposed" entries={@exposed}/>
           }
-          if not made_safe.is_empty() { <WouldStopBeing status="at risk" entries={made_safe}/> }
+          if not @at_risk.is_empty() { <WouldStopBeing status="at risk" entries={@at_risk}/> }
         </div>
         <FormButtons submit="Yes, bring them back" on.cancel={@is_asking = false}/>
       </form>

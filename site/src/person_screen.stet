@@ -42,11 +42,7 @@ view PersonScreen(id: Text, edit history_before: Int? = none) at "/people/{id}" 
       <CopyButton name={@person.name} checklist={@checklist}/>
     }
     if @has_left {
-      <BringBackButton
-        person={@person}
-        cleared={@checklist.cleared_by_return}
-        made_safe={@checklist.made_safe_by_return}
-      />
+      <BringBackButton person={@person} checklist={@checklist}/>
     } else if not @person.is_me {
       <button class="primary" on.click={record_departure(@person, @to_change.size)}>
         <Icon name={icons.door_open}/>"Record departure"
