@@ -11,7 +11,7 @@ import ../../src/keeper
 import ../../src/ledgers { OpenRequest }
 import ../../src/requests
 import ../../src/storage { Mention }
-import ./parts { Field, FormButtons, PeopleList, TitledDialog }
+import ./parts { Field, FormButtons, TitledDialog, WillNeed }
 import ./pickers { HolderField, PeopleField, PersonField }
 import ./words
 
@@ -174,10 +174,7 @@ view ReplacementForm(entry: Entry) {
             "{advice}. Otherwise someone who has left could read the new version too, and you'll have to replace it again."
           </p>
         }
-        <div class="labeled">
-          <h3>"Will need the new version"</h3>
-          <PeopleList people={ledger.will_need} empty="Nobody else"/>
-        </div>
+        <WillNeed ledger={ledger}/>
       }
       <FormButtons submit="I've replaced it" on.cancel={close()}/>
     </form>

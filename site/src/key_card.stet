@@ -2,7 +2,7 @@
 import ../../src/ledgers { Ledger }
 import ./badges { ImpactBadge, StatusBadge }
 import ./keeper_buttons { ReplaceButton }
-import ./parts { CredentialLink, PeopleList, ReplaceFirst }
+import ./parts { CredentialLink, PeopleList, ReplaceFirst, WillNeed }
 
 pub view KeyCard(ledger: Ledger) {
   live entry = ledger.entry
@@ -31,10 +31,7 @@ pub view KeyCard(ledger: Ledger) {
         </div>
       }
       <div class="labeled keeper"><h4>"Keeper"</h4><PeopleList people={[@entry.keeper]}/></div>
-      <div class="labeled will-need">
-        <h4>"Will need the new version"</h4>
-        <PeopleList people={ledger.will_need} empty="Nobody else"/>
-      </div>
+      <WillNeed ledger={ledger} is_in_key_card={true}/>
     </div>
     <ReplaceFirst ledger={ledger}/>
     if ledger.is_mine and @entry.status is :exposed | :at_risk {

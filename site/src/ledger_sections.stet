@@ -1,10 +1,11 @@
 // The part of a credential's screen that's for its keeper and the leads.
 import locale
 import widgets/relative_time { RelativeTime }
-import ../../src/ledgers { Knower, Ledger, OpenRequest }
-import ../../src/readers { Reader, Readers }
+import ../../src/colleagues { Colleague }
+import ../../src/ledgers { Ledger, OpenRequest }
+import ../../src/readers { Readers }
 import ./keeper_buttons { AnswerButtons, EndAccessButton, HandOverButton }
-import ./parts { Initials, PeopleList, ReplaceFirst }
+import ./parts { Initials, ReplaceFirst, WillNeed }
 import ./words
 
 pub view LedgerSections(ledger: Ledger) {
@@ -36,10 +37,7 @@ view ReasonToReplace(ledger: Ledger) {
       }
     </p>
     <ReplaceFirst ledger={ledger}/>
-    <div class="labeled">
-      <h3>"Will need the new version"</h3>
-      <PeopleList people={ledger.will_need} empty="Nobody else"/>
-    </div>
+    <WillNeed ledger={ledger}/>
   </div>
 }
 
@@ -90,28 +88,18 @@ view Knowers(ledger: Ledger) {
     <h2>"Who knows version {ledger.entry.version}"</h2>
     <ul class="list">
       for knower in ledger.knowers key knower.person.id {
-        <KnowerRow knower={knower} ledger={ledger}/>
+        <PersonRow person={knower.person} since={knower.since}>
+          if knower.person.id == ledger.entry.keeper.id {
+            <span class="badge primary">"Keeper"</span>
+          } else if not knower.has_access {
+            <span class="badge">"Access ended"</span>
+          } else if ledger.is_mine {
+            <EndAccessButton entry={ledger.entry} person={knower.person}/>
+          }
+        </PersonRow>
       }
     </ul>
   </section>
-}
-
-view KnowerRow(knower: Knower, ledger: Ledger) {
-  <li class.has-left={knower.person.left_at is not none}>
-    <Initials name={knower.person.name}/>
-    <div>
-      <strong>{knower.person.name}</strong><small>"Since {locale.date_time(knower.since)}"</small>
-    </div>
-    if knower.person.left_at is not none {
-      <span class="badge danger">"Has left"</span>
-    } else if knower.person.id == ledger.entry.keeper.id {
-      <span class="badge primary">"Keeper"</span>
-    } else if not knower.has_access {
-      <span class="badge">"Access ended"</span>
-    } else if ledger.is_mine {
-      <EndAccessButton entry={ledger.entry} person={knower.person}/>
-    }
-  </li>
 }
 
 view CouldHaveRead(shown: Readers, version: Int) {
@@ -122,7 +110,9 @@ view CouldHaveRead(shown: Readers, version: Int) {
         "They weren't given it, but could have read it inside another credential."
       </p>
       <ul class="list">
-        for reader in shown.people key reader.person.id { <ReaderRow reader={reader}/> }
+        for reader in shown.people key reader.person.id {
+          <PersonRow person={reader.person} since={reader.since}/>
+        }
       </ul>
     </section>
   }
@@ -135,13 +125,18 @@ view CouldHaveRead(shown: Readers, version: Int) {
   }
 }
 
-view ReaderRow(reader: Reader) {
-  <li class.has-left={reader.person.left_at is not none}>
-    <Initials name={reader.person.name}/>
+// It ends with its children, unless the person has left.
+view PersonRow(person: Colleague, since: Moment?, children: view() = view() {}) {
+  <li class.has-left={person.left_at is not none}>
+    <Initials name={person.name}/>
     <div>
-      <strong>{reader.person.name}</strong>
-      if reader.since is some(since) { <small>"Since {locale.date_time(since)}"</small> }
+      <strong>{person.name}</strong>
+      if since is some(at) { <small>"Since {locale.date_time(at)}"</small> }
     </div>
-    if reader.person.left_at is not none { <span class="badge danger">"Has left"</span> }
+    if person.left_at is not none {
+      <span class="badge danger">"Has left"</span>
+    } else {
+      children()
+    }
   </li>
 }

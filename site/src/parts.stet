@@ -55,6 +55,16 @@ pub view PeopleList(people: [Colleague], empty: Str = "") {
   }
 }
 
+// In a key card, it's a level down, under the credential's own heading.
+pub view WillNeed(ledger: Ledger, is_in_key_card: Bool = false) {
+  heading = "Will need the new version"
+
+  <div class="labeled will-need">
+    if is_in_key_card { <h4>{heading}</h4> } else { <h3>{heading}</h3> }
+    <PeopleList people={ledger.will_need} empty="Nobody else"/>
+  </div>
+}
+
 pub view CredentialLink(entry: Entry) {
   <a class="credential" href="/credentials/{entry.id}">{entry.details.name}</a>
 }

@@ -16,19 +16,14 @@ pub view PersonField(label: Str, name: HtmlName, hint: Str = "", offers_leavers:
   var typed = ""
   live offered = @everyone?.filter(person => (person.left_at is not none) == offers_leavers)
 
-  <div class="picker">
-    <label for={name}>{label}</label>
-    <combobox.SearchableSelect
-      id={name}
-      name={name}
-      required
-      options={@offered.map(people => options_for(people, @typed))}
-      placeholder="Type a name"
-      no_options="Nobody matches."
-      on.search={@typed = value}
-    />
-    if not hint.is_empty() { <small class="muted">{hint}</small> }
-  </div>
+  <Picker
+    label={label}
+    name={name}
+    hint={hint}
+    options={@offered.map(people => options_for(people, @typed))}
+    no_options="Nobody matches."
+    typed={edit @typed}
+  />
 }
 
 // `typed` is what's in the field and hasn't been picked, which the form mustn't ignore.
@@ -60,16 +55,35 @@ pub view HolderField(id: Text) {
       and text_search.contains(entry.details.name, @typed)
   })
 
+  <Picker
+    label="Holder"
+    name="holder_id"
+    options={@offered?.map(entry => Option { value: entry.id, label: entry.details.name })}
+    no_options="No credential matches."
+    typed={edit @typed}
+  />
+}
+
+// A required choice of one. `options` are those that match `typed`, or none until they've come.
+view Picker(
+  label: Str,
+  name: HtmlName,
+  options: List<Option>?,
+  no_options: Str,
+  edit typed: Text,
+  hint: Str = "",
+) {
   <div class="picker">
-    <label for="holder_id">"Holder"</label>
+    <label for={name}>{label}</label>
     <combobox.SearchableSelect
-      id="holder_id"
-      name="holder_id"
+      id={name}
+      name={name}
       required
-      options={@offered?.map(entry => Option { value: entry.id, label: entry.details.name })}
+      options={options}
       placeholder="Type a name"
-      no_options="No credential matches."
+      no_options={no_options}
       on.search={@typed = value}
     />
+    if not hint.is_empty() { <small class="muted">{hint}</small> }
   </div>
 }
