@@ -35,7 +35,12 @@ table standing(is_retired: Bool, is_keeper: Bool, need: Need?, knows_it: Bool) -
 }
 
 // To someone who doesn't oversee it, an exposed or at-risk credential is just in use.
-pub type Status = exposed | at_risk | in_use | retired
+pub table Status | needs_replacing: Bool {
+  exposed        | true
+  at_risk        | true
+  in_use         | false
+  retired        | false
+}
 
 fn status(db: State, viewer: Viewer, id: Text) -> Status {
   claim if succeeds {

@@ -27,7 +27,7 @@ pub view Progress(checklist: Checklist) {
 
 const could_have_read_heading = "Could have read"
 
-pub view CouldHaveRead(ledgers: [Ledger]) {
+pub view ReadableCredentials(ledgers: [Ledger]) {
   <section id="could-have-read" class="stack">
     <h2>{could_have_read_heading}</h2>
     <p class="muted">

@@ -4,19 +4,19 @@ import ../../src/account
 import ../../src/credentials { Entry }
 import ../../src/ledgers { Ledger }
 import ./badges { StandingBadge }
-import ./catalog_forms { NameKeeperButton }
 import ./keeper_buttons { AnswerButtons, HandOverButton }
 import ./key_card { KeyCard }
 import ./layout { Shell }
 import ./ledger_sections { RequestDetail }
 import ./parts { CredentialLink, Initials }
+import ./unkept { Unkept }
 import ./words
 
 view HomeScreen() at "/" in Shell {
   live me = await Server.account.me()
   live catalog = await Server.credentials.list()
   live work = await Server.ledgers.needing_work()
-  live to_change = @work.filter(it => it.entry.status is :exposed | :at_risk)
+  live to_change = @work.filter(it => it.entry.status.needs_replacing)
   live due = @work.filter(it => it.is_mine and not it.waiting.is_empty())
   live requested = @work.filter(it => it.is_mine and not it.requests.is_empty())
   live in_use = @catalog.filter(it => it.status is not :retired)
@@ -39,7 +39,7 @@ view HomeScreen() at "/" in Shell {
       if not @unkept.is_empty() { <Unkept entries={@unkept}/> }
       if not @to_change.is_empty() { <KeysToChange ledgers={@to_change}/> }
       if not @due.is_empty() { <HandoversDue due={@due}/> }
-      if not @requested.is_empty() { <Requests requested={@requested}/> }
+      if not @requested.is_empty() { <RequestsToAnswer requested={@requested}/> }
       if not @awaited.is_empty() { <Awaited entries={@awaited}/> }
       if @me.is_lead and @catalog.is_empty() {
         <FirstSteps/>
@@ -61,20 +61,6 @@ view FirstSteps() {
       <li><a href="/credentials">"List the shared credentials"</a> ", each with a keeper."</li>
       <li>"Ask each keeper to record who has already been told."</li>
     </ol>
-  </section>
-}
-
-pub view Unkept(entries: [Entry]) {
-  <section id="unkept" class="stack">
-    <h2>"Needs a new keeper"</h2>
-    <ul class="list">
-      for entry in entries {
-        <li>
-          <div><CredentialLink entry={entry}/><small>"{entry.keeper.name} has left."</small></div>
-          <NameKeeperButton entry={entry}/>
-        </li>
-      }
-    </ul>
   </section>
 }
 
@@ -102,7 +88,7 @@ view HandoversDue(due: [Ledger]) {
   </section>
 }
 
-view Requests(requested: [Ledger]) {
+view RequestsToAnswer(requested: [Ledger]) {
   <section id="requests" class="stack">
     <h2>"Requests to answer"</h2>
     <ul class="list">

@@ -43,7 +43,7 @@ action retire(entry: Entry) {
 
 pub view ReplaceButton(ledger: Ledger) {
   <button
-    class.primary={ledger.entry.status is :exposed | :at_risk}
+    class.primary={ledger.entry.status.needs_replacing}
     aria-label="Record a replacement of {ledger.entry.details.name}"
     on.click={keeper_forms.open(:replacement(ledger.entry))}
   >

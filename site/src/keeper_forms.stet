@@ -69,7 +69,7 @@ view HandoverForm(entry: Entry, people: [Colleague]) {
         " in your usual safe way, and record it here. A handover can't be undone."
       </p>
       <Opens id={entry.id}/>
-      if entry.status is :exposed | :at_risk {
+      if entry.status.needs_replacing {
         status = if entry.status is :exposed { "exposed" } else { "at risk" }
         <p class="alert warning">
           "This version is {status}, so it's best to replace it before you tell anyone else."

@@ -34,7 +34,7 @@ pub view KeyCard(ledger: Ledger) {
       <WillNeed ledger={ledger} is_in_key_card={true}/>
     </div>
     <ReplaceFirst ledger={ledger}/>
-    if ledger.is_mine and @entry.status is :exposed | :at_risk {
+    if ledger.is_mine and @entry.status.needs_replacing {
       <div><ReplaceButton ledger={ledger}/></div>
     }
   </article>

@@ -10,15 +10,15 @@ import ./words
 
 pub view LedgerSections(ledger: Ledger) {
   <div class="stack roomy">
-    if ledger.entry.status is :exposed | :at_risk { <ReasonToReplace ledger={ledger}/> }
-    if not ledger.requests.is_empty() { <Requests ledger={ledger}/> }
+    if ledger.entry.status.needs_replacing { <ReasonToReplace ledger={ledger}/> }
+    if not ledger.requests.is_empty() { <OpenRequests ledger={ledger}/> }
     if not ledger.waiting.is_empty() { <Waiting ledger={ledger}/> }
     if ledger.entry.status is :retired {
       <p class="card all-clear">"This has been retired, so it no longer matters who knows it."</p>
     } else {
       <Knowers ledger={ledger}/>
       if ledger.readers is some(shown) {
-        <CouldHaveRead shown={shown} version={ledger.entry.version}/>
+        <WhoCouldHaveRead shown={shown} version={ledger.entry.version}/>
       }
     }
   </div>
@@ -41,7 +41,7 @@ view ReasonToReplace(ledger: Ledger) {
   </div>
 }
 
-view Requests(ledger: Ledger) {
+view OpenRequests(ledger: Ledger) {
   <section id="requests" class="stack">
     <h2>"Requests"</h2>
     <ul class="list">
@@ -102,7 +102,7 @@ view Knowers(ledger: Ledger) {
   </section>
 }
 
-view CouldHaveRead(shown: Readers, version: Int) {
+view WhoCouldHaveRead(shown: Readers, version: Int) {
   if not shown.people.is_empty() {
     <section id="readers" class="stack">
       <h2>"Who could have read version {version}"</h2>

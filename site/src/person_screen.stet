@@ -7,13 +7,13 @@ import ../../src/departures
 import ../../src/invitations
 import ../../src/people { Account }
 import ./checklist_sections {
-  CopyButton, CouldHaveRead, InvitedPeople, OwnRetirements, Progress, SettledList,
+  CopyButton, InvitedPeople, OwnRetirements, Progress, ReadableCredentials, SettledList,
 }
-import ./home_screen { Unkept }
 import ./key_card { KeyCard }
 import ./layout { Shell }
 import ./person_forms { AccountMenu, BringBackButton }
 import ./timeline { Timeline }
+import ./unkept { Unkept }
 import ./words
 
 view PersonScreen(id: Text, edit history_before: Int? = none) at "/people/{id}" in Shell {
@@ -63,7 +63,7 @@ view PersonScreen(id: Text, edit history_before: Int? = none) at "/people/{id}" 
       }
     </section>
   }
-  if not @could_have_read.is_empty() { <CouldHaveRead ledgers={@could_have_read}/> }
+  if not @could_have_read.is_empty() { <ReadableCredentials ledgers={@could_have_read}/> }
   if not @own_retirements.is_empty() { <OwnRetirements retirements={@own_retirements}/> }
   if not @invited.is_empty() { <InvitedPeople people={@invited}/> }
   if not @checklist.settled.is_empty() { <SettledList settled={@checklist.settled}/> }
