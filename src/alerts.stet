@@ -40,8 +40,8 @@ fn State.alerts_since(self, earlier: State, changed: Changed) -> Map<Text, Topic
 fn State.news_of(self, id: Text, earlier: State, changed: Changed) -> Topic? {
   // Someone has just left knowing it. Only its own keeper can expose it in any other way.
   if changed is :person(person_id)
-      and @known_since(id, person_id) is not none
-      and @has_left(person_id) {
+      and @has_left(person_id)
+      and @known_since(id, person_id) is not none {
     return :has_to_be_replaced
   }
 
