@@ -1,4 +1,4 @@
-// Signing in, and a person's own account. Nobody joins without an invitation (people.stet).
+// Signing in, and a person's own account. Nobody joins without an invitation (invitations.stet).
 import server/backend { Password, Session, User }
 import ./state { database, State }
 
